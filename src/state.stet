@@ -4,6 +4,8 @@ import server/members
 import server/saved_state
 import server/store
 import ../share/flavor { Description, Look }
+import time
+import ./bake { Bake }
 import ./roles { Role }
 
 // A form shows the message that follows each `where`.
@@ -16,6 +18,7 @@ pub type State {
   // By user id. Show these to others, and not email addresses.
   pub names: store.Table<Text, UserName> = store.Table(),
   pub flavors: store.Table<Text, SavedFlavor> = store.Table(),  // by name
+  pub bakes: store.Table<time.Date, Bake> = store.Table(),
 }
 
 pub State is store.Tables
@@ -41,7 +44,7 @@ pub State is saved_state.Stored {
   // This runs after every change, whichever mutation, job or sign-up made it. If a rule is broken,
   // nothing is saved.
   fn rules(before: State, after: State, edit tx: saved_state.Tx) {
-    State { names, flavors } = after
+    State { names, flavors, bakes: _ } = after
     is_staff = tx.role >= Role.staff.rank()
 
     only_own_name = names.all_changes(before.names, (member_id, _, _) => member_id == tx.user_id)

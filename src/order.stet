@@ -1,0 +1,21 @@
+// One box: what was asked for, and what the baker has added. It doesn't say whose it is.
+import ../share/wishes { Progress, Wishes, count_of }
+
+pub data Order { wishes: Wishes, surprises: List<Text> = [], progress: Progress = :waiting }
+  // A box never contains a flavor that its customer ruled out, and is never overfilled.
+  where wishes.must_haves.all(flavor => not wishes.nevers.has(flavor))
+    and surprises.all(flavor => not wishes.nevers.has(flavor))
+    and wishes.must_haves.size + surprises.size <= wishes.size.spaces
+
+pub fn Order.holds(self, flavor: Str) -> Int {
+  claim if @wishes.nevers.has(flavor) { result == 0 }
+
+  count_of(@wishes.must_haves, flavor) + count_of(@surprises, flavor)
+}
+
+// These are the baker's to fill, and any that are left after the fill are flagged.
+pub fn Order.empty_spaces(self) -> Int {
+  claim result >= 0
+
+  @wishes.size.spaces - @wishes.must_haves.size - @surprises.size
+}

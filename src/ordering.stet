@@ -1,0 +1,90 @@
+// What customers do to a day before its cutoff.
+part of bake
+
+// A day is saved as one row and filled in one go, so this keeps both quick.
+pub const max_boxes = 500
+
+// Accepts an order, which reserves its must-haves, and returns the box's number.
+pub fn Bake.place(edit self, wishes: Wishes, now: Moment) -> Int {
+  claim succeeds
+    == (old @stage is :ordering
+      and now < old @cutoff
+      and (old @orders).size < max_boxes
+      and makes_sense(wishes)
+      and wishes.size.spaces <= old @room()
+      and every flavor in wishes.must_haves {
+        count_of(wishes.must_haves, flavor) <= (old self).spare(flavor)
+      })
+
+  claim if succeeds { @orders.get(result)?.wishes == wishes }
+  claim every number, order in old @orders { @orders.get(number) == order }
+
+  @check_open(now)
+  if @orders.size >= max_boxes {
+    fail calls.invalid("We can't take any more boxes for this day.")
+  }
+
+  check_makes_sense(wishes)
+  check_room(wishes, @room())
+  for flavor in wishes.must_haves { check_left(wishes, flavor, @spare(flavor)) }
+
+  @last_number += 1
+  @put_order(@last_number, Order { wishes })
+  @last_number
+}
+
+// What the box has already reserved is still its own to keep.
+pub fn Bake.change(edit self, number: Int, wishes: Wishes, now: Moment) {
+  claim if fails { identical(self, old self) } else { @orders.get(number)?.wishes == wishes }
+  claim every other, order in old @orders { other == number or @orders.get(other) == order }
+
+  @check_open(now)
+  current = @order(number)
+  check_makes_sense(wishes)
+  check_room(wishes, current.wishes.size.spaces + max(0, @room()))
+  for flavor in wishes.must_haves {
+    check_left(wishes, flavor, @spare(flavor) + current.holds(flavor))
+  }
+
+  @put_order(number, Order { wishes })
+}
+
+pub fn Bake.withdraw(edit self, number: Int, now: Moment) {
+  @check_open(now)
+  _ = @orders.swap_remove(number)
+}
+
+fn Bake.check_open(self, now: Moment) {
+  if not @is_open(now) {
+    fail calls.invalid("Orders for this day have closed. Ask at the shop if you need anything.")
+  }
+}
+
+spec fn makes_sense(wishes: Wishes) -> Bool {
+  wishes.must_haves.size <= wishes.size.spaces
+    and every flavor in wishes.must_haves { not wishes.nevers.has(flavor) }
+}
+
+fn check_makes_sense(wishes: Wishes) {
+  if wishes.must_haves.size > wishes.size.spaces {
+    fail calls.invalid("This box only holds {wishes.size.spaces}, so choose fewer must-haves.")
+  }
+
+  for flavor in wishes.must_haves {
+    if wishes.nevers.has(flavor) {
+      fail calls.invalid("{flavor} can't be both a must-have and a never.")
+    }
+  }
+}
+
+fn check_room(wishes: Wishes, room: Int) {
+  if wishes.size.spaces > room {
+    fail calls.invalid("There aren't enough doughnuts left for a box of {wishes.size.spaces}.")
+  }
+}
+
+fn check_left(wishes: Wishes, flavor: Str, left: Int) {
+  if count_of(wishes.must_haves, flavor) <= left { return }
+  if left == 0 { fail calls.invalid("There's no {flavor} left for this day.") }
+  fail calls.invalid("We only have {left} {flavor} left for this day.")
+}
