@@ -1,0 +1,108 @@
+fn empty_box(empty_spaces: Int, allowed: List<Size> = [0, 1, 2]) -> OpenBox {
+  OpenBox { empty_spaces, held: [0, 0, 0], allowed }
+}
+
+test "the most plentiful flavors go first, counting what has been dealt so far" {
+  expect deal([3, 9, 5], [empty_box(2)]) == [[1, 2]]
+  expect deal([1, 5, 4], List.filled(3, empty_box(1))) == [[1], [1], [2]]
+}
+
+test "a scarce flavor is better than a repeat, even of a must-have" {
+  expect deal([50, 1, 1], [empty_box(4)]) == [[0, 0, 1, 2]]
+  expect deal([50, 1, 2], [OpenBox { ..empty_box(1), held: [1, 0, 0] }]) == [[2]]
+}
+
+test "an easygoing box gives up the only flavor that a choosy one accepts" {
+  expect deal([2, 1, 0], [empty_box(1), empty_box(1, [0]), empty_box(1, [0])]) == [[1], [0], [0]]
+}
+
+test "a chain of trades can pass through several boxes" {
+  boxes = [empty_box(1, [0, 1]), empty_box(1, [1, 2]), empty_box(1, [0])]
+  expect deal([1, 1, 1], boxes) == [[1], [2], [0]]
+}
+
+test "a shortage is shared, and the latest boxes go short first" {
+  expect deal([7, 0, 0], List.filled(3, empty_box(4))).map(it => it.size) == [3, 2, 2]
+}
+
+test "there may be no boxes, no doughnuts, or nothing that a box accepts" {
+  expect deal([1, 1, 1], []).is_empty()
+  expect deal([0, 0, 0], [empty_box(2)])[0].is_empty()
+  expect deal([5, 5, 5], [empty_box(2, [])])[0].is_empty()
+}
+
+// ## Against trying every deal
+
+type Few = Int where 0 <= it <= 3
+type Stock = Int where 0 <= it <= 5
+type Taste = ruled_out | welcome | has_one | has_two
+data Sample { spaces: Few, tastes: [Taste; 4] }
+
+// Lower is better. It has the boxes' empty spaces from the most down, then how early the short
+// boxes were ordered, then the pairs within boxes, and then how uneven the trays are left.
+type Score = (List<Int>, Int, Int, Int)
+
+fn score(spare: [Int], boxes: [OpenBox]) -> Score {
+  var earliness = 0
+  for turn, box in boxes { earliness -= turn * box.empty_spaces }
+
+  (
+    boxes.map(box => box.empty_spaces).sorted().reversed(),
+    earliness,
+    boxes.sum(box => box.held.sum(held => held * (held - 1) / 2)),
+    spare.sum(left => left * left),
+  )
+}
+
+// Tries every way to add flavors from `least` up to the box at `turn`, and any to those after it.
+fn best_score(spare: List<Int>, boxes: List<OpenBox>, turn: Int, least: Int) -> Score {
+  if turn == boxes.size { return score(spare, boxes) }
+  var best = best_score(spare, boxes, turn + 1, 0)
+  for flavor in boxes[turn].allowed {
+    if flavor < least or spare[flavor] == 0 or boxes[turn].empty_spaces == 0 { continue }
+    var next_spare = copy spare, next_boxes = copy boxes
+    move(edit next_spare, edit next_boxes[turn], flavor)
+    tried = best_score(next_spare, next_boxes, turn, flavor)
+    if tried < best { best = tried }
+  }
+
+  best
+}
+
+fn move(edit spare: List<Int>, edit box: OpenBox, flavor: Size) {
+  spare[flavor] -= 1
+  box.held[flavor] += 1
+  box.empty_spaces -= 1
+}
+
+fn Sample.box(self) -> OpenBox {
+  var box = OpenBox { empty_spaces: @spaces, held: [], allowed: [] }
+  for flavor, taste in @tastes {
+    box.held.push(match taste {
+      :has_two => 2
+      :has_one => 1
+      else => 0
+    })
+
+    if taste is not :ruled_out { box.allowed.push(flavor) }
+  }
+
+  box
+}
+
+test "no other deal is fuller, fairer, more varied or takes more from the plentiful" (
+  stock: [Stock; 4],
+  samples: [Sample; 3],
+) {
+  set_time_limit(2m)
+  var spare = stock.map(left => Int(left)), boxes = samples.map(sample => sample.box())
+  best = best_score(spare, boxes, 0, 0)
+  for turn, surprises in deal(spare, boxes) {
+    for flavor in surprises {
+      expect boxes[turn].allowed.has(flavor) and spare[flavor] > 0
+      move(edit spare, edit boxes[turn], flavor)
+    }
+  }
+
+  expect score(spare, boxes) == best
+}
