@@ -1,10 +1,12 @@
 // One day's doughnuts, and the boxes that they go in. Only this module can change a Bake.
+part filling
 part ordering
 
 import calls
 import server/store
 import ../share/day { Count, Stage }
 import ../share/wishes { Wishes, count_of }
+import ./dealing
 import ./order { Order }
 
 pub type Bake {
@@ -20,6 +22,12 @@ pub type Bake {
   // allow(slow-guard): A box holds at most twelve.
   claim every _, order in @orders { is_on_menu(order, @counts) }
   claim every number, _ in @orders { number <= @last_number }
+  // Nothing but ordering changes what any box asks for, so no fill or swap takes a must-have.
+  claim every method except [place, change, withdraw, put_order] {
+    every number: Int {
+      @orders.get(number)?.wishes == (old @orders).get(number)?.wishes
+    }
+  }
 
 pub Bake is store.Row
 

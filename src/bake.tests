@@ -64,3 +64,62 @@ test "a day takes 500 boxes" {
   for _ in 0..500 { _ = bake.place(six(), morning) }
   expect bake.place(six(), morning) fails e and e.message.contains("any more boxes")
 }
+
+// ## Filling
+
+// Box 1 insists on both Maples and rules out Lemon, and box 2 leaves it all to the baker.
+fn two_boxes() -> Bake {
+  var bake = bake_of([("Glazed", 20), ("Jam", 9), ("Lemon", 3), ("Maple", 2)])
+  _ = bake.place(six(["Maple", "Maple"], nevers: ["Lemon"]), morning)
+  _ = bake.place(six(), morning)
+  bake
+}
+
+fn two_filled_boxes() -> Bake {
+  var bake = two_boxes()
+  bake.close()
+  bake
+}
+
+test "the fill leaves out nevers and other people's must-haves" {
+  bake = two_filled_boxes()
+  expect bake.order(1).surprises == ["Glazed", "Glazed", "Jam", "Jam"]
+  expect bake.order(2).surprises == ["Glazed", "Glazed", "Jam", "Jam", "Lemon", "Lemon"]
+  expect bake.empty_spaces() == 0
+}
+
+test "a space stays empty sooner than take a never" {
+  var bake = bake_of([("Glazed", 20), ("Jam", 2)])
+  _ = bake.place(six(nevers: ["Glazed"]), morning)
+  bake.close()
+  expect bake.order(1).surprises == ["Jam", "Jam"] and bake.empty_spaces() == 4
+}
+
+test "a swap can't use a never or a reserved doughnut, or take out a must-have" {
+  var bake = two_filled_boxes()
+  expect bake.swap(1, "Jam", "Lemon") fails e and e.message == "This customer has ruled out Lemon."
+  expect bake.swap(2, "Jam", "Maple") fails e and e.message == "There's no Maple to spare."
+  expect bake.swap(1, "Maple", "Jam") fails e and e.message.contains("isn't one of this box's")
+}
+
+test "a swap lasts until the fill is started over" {
+  var bake = two_filled_boxes()
+  bake.swap(1, "Jam", "Glazed")
+  bake.close()
+  expect bake.order(1).surprises == ["Glazed", "Glazed", "Glazed", "Jam"]
+  bake.refill()
+  expect bake.orders == two_filled_boxes().orders
+}
+
+test "the largest day is filled to its last doughnut" {
+  set_time_limit(5m)
+  flavors = List.filled_by(30, i => "Flavor {i}")
+  var bake =
+    Bake(evening, Map.of(List.filled_by(30, i => i), i => (flavors[i], Count(55 + 10 * i))))
+  for i in 0..max_boxes {
+    _ = bake.place(Wishes { nevers: [flavors[i % 30], flavors[29 - i % 7]] }, morning)
+  }
+
+  bake.close()
+  expect bake.room() == 0 and bake.empty_spaces() == 0
+}

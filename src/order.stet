@@ -1,5 +1,6 @@
 // One box: what was asked for, and what the baker has added. It doesn't say whose it is.
 import ../share/wishes { Progress, Wishes, count_of }
+import ./dealing { OpenBox }
 
 pub data Order { wishes: Wishes, surprises: List<Text> = [], progress: Progress = :waiting }
   // A box never contains a flavor that its customer ruled out, and is never overfilled.
@@ -18,4 +19,14 @@ pub fn Order.empty_spaces(self) -> Int {
   claim result >= 0
 
   @wishes.size.spaces - @wishes.must_haves.size - @surprises.size
+}
+
+pub fn Order.to_deal(self, flavors: [Text]) -> OpenBox {
+  var box = OpenBox { empty_spaces: @empty_spaces(), held: [], allowed: [] }
+  for position, flavor in flavors {
+    box.held.push(@holds(flavor))
+    if not @wishes.nevers.has(flavor) { box.allowed.push(position) }
+  }
+
+  box
 }

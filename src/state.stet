@@ -1,10 +1,10 @@
 // What the server saves, and the rules that it follows. Rows are held in memory, and each change is
 // synced to a log on disk before the reply is sent.
+import time
 import server/members
 import server/saved_state
 import server/store
 import ../share/flavor { Description, Look }
-import time
 import ./bake { Bake }
 import ./roles { Role }
 
