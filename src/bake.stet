@@ -1,11 +1,12 @@
 // One day's doughnuts, and the boxes that they go in. Only this module can change a Bake.
 part filling
 part ordering
+part staffing
 
 import calls
 import server/store
 import ../share/day { Count, Stage }
-import ../share/wishes { Wishes, count_of }
+import ../share/wishes { Progress, Wishes, count_of }
 import ./dealing
 import ./order { Order }
 
@@ -22,10 +23,27 @@ pub type Bake {
   // allow(slow-guard): A box holds at most twelve.
   claim every _, order in @orders { is_on_menu(order, @counts) }
   claim every number, _ in @orders { number <= @last_number }
-  // Nothing but ordering changes what any box asks for, so no fill or swap takes a must-have.
-  claim every method except [place, change, withdraw, put_order] {
+  // Only ordering and canceling change what the boxes ask for, so no fill or swap takes a
+  // must-have.
+  claim every method except [place, change, withdraw, cancel, put_order] {
     every number: Int {
       @orders.get(number)?.wishes == (old @orders).get(number)?.wishes
+    }
+  }
+  // A box is only packed from a confirmed fill, and doesn't change while it's confirmed or packed.
+  // The exceptions are private steps of the other methods.
+  claim if @stage is :ordering {
+    every _, order in @orders { order.progress is :waiting }
+  }
+  claim every method except [put_order, fill, add_surprises, clear_surprises, refill_if_fuller] {
+    every number, was in old @orders {
+      if @orders.get(number) is some(order) {
+        if old @stage is :confirmed or was.progress is not :waiting {
+          order.wishes == was.wishes and order.surprises == was.surprises
+        } else {
+          order.progress is :waiting
+        }
+      }
     }
   }
 
@@ -39,6 +57,8 @@ fn is_on_menu(order: Order, counts: Map<Text, Count>) -> Bool {
 }
 
 fn promised_in(orders: Map<Int, Order>, flavor: Str) -> Int {
+  claim every _, order in orders { order.holds(flavor) <= result }
+
   orders.values().sum(order => order.holds(flavor))
 }
 
@@ -66,6 +86,7 @@ pub fn Bake.order(self, number: Int) -> Order {
 // Every doughnut that goes in a box goes through here.
 fn Bake.put_order(edit self, number: Int, take order: Order) {
   proved require number <= @last_number and is_on_menu(order, @counts)
+  proved require @stage is not :ordering or order.progress is :waiting
   proved require every flavor, _ in @counts {
     order.holds(flavor) <= @spare(flavor) + (@orders.get(number)?.holds(flavor) else 0)
   }

@@ -77,7 +77,7 @@ fn two_boxes() -> Bake {
 
 fn two_filled_boxes() -> Bake {
   var bake = two_boxes()
-  bake.close()
+  bake.close(evening)
   bake
 }
 
@@ -91,7 +91,7 @@ test "the fill leaves out nevers and other people's must-haves" {
 test "a space stays empty sooner than take a never" {
   var bake = bake_of([("Glazed", 20), ("Jam", 2)])
   _ = bake.place(six(nevers: ["Glazed"]), morning)
-  bake.close()
+  bake.close(evening)
   expect bake.order(1).surprises == ["Jam", "Jam"] and bake.empty_spaces() == 4
 }
 
@@ -105,7 +105,7 @@ test "a swap can't use a never or a reserved doughnut, or take out a must-have" 
 test "a swap lasts until the fill is started over" {
   var bake = two_filled_boxes()
   bake.swap(1, "Jam", "Glazed")
-  bake.close()
+  bake.close(evening)
   expect bake.order(1).surprises == ["Glazed", "Glazed", "Glazed", "Jam"]
   bake.refill()
   expect bake.orders == two_filled_boxes().orders
@@ -120,6 +120,63 @@ test "the largest day is filled to its last doughnut" {
     _ = bake.place(Wishes { nevers: [flavors[i % 30], flavors[29 - i % 7]] }, morning)
   }
 
-  bake.close()
+  bake.close(evening)
   expect bake.room() == 0 and bake.empty_spaces() == 0
+}
+
+// ## What staff do
+
+test "a count can't go below what's reserved, and nor can its flavor be dropped" {
+  var bake = each(two_boxes(), two_filled_boxes())
+  fewer = each(bake_of([("Glazed", 20), ("Maple", 1)]), bake_of([("Glazed", 20)]))
+  expect bake.set_counts(fewer.counts) fails e
+    and e.message == "Customers have been promised 2 Maple, so make at least that."
+}
+
+test "new counts are filled from at once, and what's short is flagged" {
+  var bake = two_filled_boxes()
+  bake.set_counts(bake_of([("Lemon", 20), ("Maple", 2)]).counts)
+  expect bake.order(1).empty_spaces() == 4 and bake.order(2).holds("Lemon") == 6
+}
+
+test "a later cutoff opens the orders again, unless packing has begun" {
+  var bake = two_filled_boxes()
+  expect bake.set_cutoff(evening + 1h, evening + 1h) fails e and e.message.contains("has already")
+  bake.set_cutoff(evening + 1h, evening)
+  expect bake.is_open(evening) and bake.spare("Glazed") == 20
+
+  bake.close(evening)
+  bake.confirm()
+  bake.set_progress(1, :packed)
+  if each(true, false) { bake.reopen() }
+  expect bake.set_cutoff(evening + 2h, evening) fails e and e.message.contains("Packing has begun")
+}
+
+test "nothing is packed before the fill is confirmed, and the fill can't change after" {
+  var bake = two_filled_boxes()
+  expect bake.set_progress(1, each(:packed, :collected)) fails _
+  bake.confirm()
+  expect bake.refill() fails _
+  expect bake.swap(1, "Jam", "Glazed") fails _
+  expect bake.set_counts(bake_of([("Glazed", 99), ("Maple", 99)]).counts) fails _
+}
+
+test "when a tray is dropped, packed boxes keep what they have and the rest are filled again" {
+  var bake = two_filled_boxes()
+  bake.confirm()
+  bake.set_progress(1, :packed)
+  bake.reopen()
+  bake.set_counts(bake_of([("Glazed", 20), ("Jam", 2), ("Maple", 2)]).counts)
+  expect bake.order(1).holds("Jam") == 2 and bake.order(2).holds("Glazed") == 6
+  expect bake.swap(1, "Jam", "Glazed") fails e and e.message.contains("already been packed")
+  bake.set_progress(1, :collected)
+  expect bake.cancel(1) fails e and e.message == "That box has already been picked up."
+}
+
+test "a canceled box's doughnuts go to the flagged spaces" {
+  var bake = two_filled_boxes()
+  bake.set_counts(bake_of([("Glazed", 4), ("Maple", 2)]).counts)
+  expect bake.empty_spaces() == 6
+  bake.cancel(1)
+  expect bake.empty_spaces() == 0 and bake.order(2).holds("Maple") == 2
 }

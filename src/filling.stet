@@ -2,8 +2,9 @@
 part of bake
 
 // Ends the ordering and fills the boxes, if that hasn't been done yet.
-pub fn Bake.close(edit self) {
+pub fn Bake.close(edit self, now: Moment) {
   if @stage is not :ordering { return }
+  if now < @cutoff { @cutoff = now }
   @stage = :reviewing
   @fill()
 }
@@ -38,13 +39,30 @@ fn Bake.check_reviewing(self) {
   }
 }
 
+// All that differs is the surprises in boxes that haven't been packed.
+spec fn only_refills(before: Map<Int, Order>, after: Map<Int, Order>) -> Bool {
+  every number: Int {
+    match (before.get(number), after.get(number)) {
+      (some(was), some(order)) => order.wishes == was.wishes
+        and order.progress == was.progress
+        and (was.progress is :waiting or order.surprises == was.surprises)
+      (none, none) => true
+      else => false
+    }
+  }
+}
+
 // Fills every box that hasn't been packed, from scratch.
 fn Bake.fill(edit self) {
+  claim only_refills(old @orders, @orders)
+
   @clear_surprises()
   flavors = @counts.keys()
   numbers = @orders.filter((_, order) => order.progress is :waiting).keys().sorted()
   boxes = numbers.filter_map(number => @orders.get(number)?.to_deal(flavors))
   for turn, surprises in dealing.deal(flavors.map(flavor => @spare(flavor)), boxes) {
+    invariant only_refills(old @orders, @orders)
+
     @add_surprises(numbers[turn], surprises.map(position => flavors[position]))
   }
 }
@@ -61,7 +79,11 @@ fn Bake.add_surprises(edit self, number: Int, surprises: List<Text>) {
 }
 
 fn Bake.clear_surprises(edit self) {
+  claim only_refills(old @orders, @orders)
+
   for number in @orders.keys() {
+    invariant only_refills(old @orders, @orders)
+
     if @orders.get(number) is some(order) and order.progress is :waiting {
       @put_order(number, Order { wishes: order.wishes })
     }

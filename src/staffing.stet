@@ -1,0 +1,84 @@
+// What staff do to a day: change what was posted, confirm the fill, pack, and cancel.
+part of bake
+
+// During the review, this fills the boxes again from the new counts.
+pub fn Bake.set_counts(edit self, counts: Map<Text, Count>) {
+  if counts == @counts { return }
+  if @stage is :confirmed {
+    fail calls.invalid("This day's fill has been confirmed. Reopen it to change the counts.")
+  }
+
+  var cleared = copy self
+  cleared.clear_surprises()
+  for flavor in @counts.keys() + counts.keys() {
+    promised = promised_in(cleared.orders, flavor)
+    if (counts.get(flavor) else 0) < promised {
+      fail calls.invalid("Customers have been promised {promised} {flavor}, so make at least that.")
+    }
+  }
+
+  self = Bake { ..cleared, counts }
+  if @stage is :reviewing { @fill() }
+}
+
+// If orders have closed, this opens them again, and throws the fill away.
+pub fn Bake.set_cutoff(edit self, cutoff: Moment, now: Moment) {
+  if cutoff == @cutoff { return }
+  check_is_ahead(cutoff, now)
+  if @stage is :confirmed or @orders.any((_, order) => order.progress is not :waiting) {
+    fail calls.invalid("Packing has begun for this day, so its cutoff can't be moved.")
+  }
+
+  @clear_surprises()
+  @cutoff = cutoff
+  @stage = :ordering
+}
+
+pub fn check_is_ahead(cutoff: Moment, now: Moment) {
+  if cutoff <= now {
+    fail calls.invalid("That cutoff has already passed. Choose a later one.")
+  }
+}
+
+pub fn Bake.confirm(edit self) {
+  @check_reviewing()
+  @stage = :confirmed
+}
+
+// For when something goes wrong after the fill was confirmed, such as a dropped tray.
+pub fn Bake.reopen(edit self) {
+  if @stage is not :confirmed { fail calls.invalid("This day's fill isn't confirmed.") }
+  @stage = :reviewing
+}
+
+pub fn Bake.set_progress(edit self, number: Int, progress: Progress) {
+  order = copy @order(number)
+
+  // A box that's already packed can still be handed over while the fill is reopened.
+  if @stage is not :confirmed and (order.progress is :waiting or progress is :waiting) {
+    fail calls.invalid("Confirm the fill before you pack or unpack a box.")
+  }
+
+  @put_order(number, Order { ..order, progress })
+}
+
+pub fn Bake.cancel(edit self, number: Int) {
+  claim every other: Int {
+    other == number or @orders.get(other)?.wishes == (old @orders).get(other)?.wishes
+  }
+
+  if @order(number).progress is :collected {
+    fail calls.invalid("That box has already been picked up.")
+  }
+
+  _ = @orders.swap_remove(number)
+  if @stage is :reviewing { @refill_if_fuller() }
+}
+
+// A canceled box's doughnuts may fill a flagged space, which matters more than keeping any swaps.
+fn Bake.refill_if_fuller(edit self) {
+  if @empty_spaces() == 0 { return }
+  var refilled = copy self
+  refilled.fill()
+  if refilled.empty_spaces() < @empty_spaces() { self = refilled }
+}
