@@ -13,6 +13,7 @@ test "each route keeps users apart" with scenarios {
     :shared("/_calls/account/join"),
     :shared("/_calls/reset/*"),
     :shared("/_calls/flavors/list"),
+    :shared("/_calls/shop/details"),
   ])
 }
 
@@ -48,8 +49,12 @@ fn set_up_users(name: Str) -> Customer {
   Customer {
     people: [user],
     staff: [copy admin, copy clerk],  // They may see every user's data.
-    staff_only: ["/_calls/people/*"],
-    refused: [(signed_out, "/_calls/account/my_name"), (clerk, only_for_admins)],
+    staff_only: ["/_calls/people/*", "/_calls/shop/update", "/_calls/shop/time_zones"],
+    refused: [
+      (signed_out, "/_calls/account/my_name"),
+      (copy clerk, "/_calls/shop/update"),
+      (clerk, only_for_admins),
+    ],
     leavers: [(leaver, admin.new_call(Server.people.set_disabled(leaver_id, true)))],
   }
 }

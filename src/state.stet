@@ -5,6 +5,7 @@ import server/members
 import server/saved_state
 import server/store
 import ../share/flavor { Description, Look }
+import ../share/shop_text { Notice, ShopName }
 import ./bake { Bake }
 import ./roles { Role }
 
@@ -12,9 +13,17 @@ import ./roles { Role }
 pub type UserName = Text
   where not it.is_blank() and it.char_count() <= 100, "Enter a name of up to 100 characters."
 
+pub data Shop {
+  name: ShopName = "Baker's Choice Dozen",
+  notice: Notice = "Pay at the counter when you pick up.",
+  time_zone: Text = "UTC",
+}
+
 pub data SavedFlavor { description: Description, look: Look, is_retired: Bool = false }
 
 pub type State {
+  pub shop: Shop = Shop {},
+
   // By user id. Show these to others, and not email addresses.
   pub names: store.Table<Text, UserName> = store.Table(),
   pub flavors: store.Table<Text, SavedFlavor> = store.Table(),  // by name
@@ -44,11 +53,14 @@ pub State is saved_state.Stored {
   // This runs after every change, whichever mutation, job or sign-up made it. If a rule is broken,
   // nothing is saved.
   fn rules(before: State, after: State, edit tx: saved_state.Tx) {
-    State { names, flavors, bakes: _ } = after
+    State { shop, names, flavors, bakes: _ } = after
     is_staff = tx.role >= Role.staff.rank()
 
     only_own_name = names.all_changes(before.names, (member_id, _, _) => member_id == tx.user_id)
     tx.guard_rule("only staff can set someone else's name", only_own_name or is_staff)
+
+    admins_keep_shop = shop == before.shop or tx.role >= Role.admin.rank()
+    tx.guard_rule("only an admin changes the shop's settings", admins_keep_shop)
 
     staff_keep_flavors =
       flavors.all_changes(before.flavors, (_, _, flavor) => { is_staff and flavor is not none })

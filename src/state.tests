@@ -26,3 +26,8 @@ test "only staff change flavors, and none is renamed or removed" {
   expect not is_allowed("ann", current => current.flavors.put("Maple", plain_ring))
   expect not is_allowed("sam", staff, current => current.flavors.remove("Glazed"))
 }
+
+test "only an admin changes the shop's settings" {
+  expect is_allowed("al", Role.admin.rank(), current => { current.shop.name = "Holes" })
+  expect not is_allowed("sam", Role.staff.rank(), current => { current.shop.name = "Holes" })
+}

@@ -1,0 +1,33 @@
+import test_tabs { css, open_tab }
+import server/scenarios { becomes_true }
+import ./account { joined, signed_in }
+import ./main { play }
+import ./people { invited }
+
+test "an admin names the shop, and a visitor's page follows" with scenarios, test_tabs {
+  play(() => {
+    (visitor, office) = (open_tab("/"), signed_in("admin").open_tab("/"))
+    office.click("Account menu")
+    office.click("Shop settings")
+    office.type("Shop name", "Hole Foods")
+    office.type("Time zone", "America/Chicago")
+    office.click("Save settings")
+    expect becomes_true(10s, () => visitor.texts(css(".brand")) == ["Hole Foods"])
+    office.reload()
+    expect office.value("Time zone") == "America/Chicago"
+  })
+}
+
+test "only an admin changes the settings, and only to a real time zone" with scenarios {
+  play(() => {
+    admin = signed_in("admin")
+    was = admin.send(Server.shop.details())
+    renaming = Server.shop.update(Edit.of(was, ShopDetails { ..was, name: "Mine" }))
+    for other in [joined("ann"), invited("sam", :staff).0] {
+      expect other.send(renaming) fails e and e.kind is :forbidden
+    }
+
+    moving = Server.shop.update(Edit.of(was, ShopDetails { ..was, time_zone: "Mars/Olympus" }))
+    expect admin.send(moving) fails e and e.message == "Choose a time zone from the list."
+  })
+}
