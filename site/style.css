@@ -11,6 +11,12 @@
 .brand { font-family: var(--font-heading); font-size: 1.15rem }
 .my-name { max-width: 10rem; overflow: hidden; text-overflow: ellipsis }
 
+.flavor-grid { display: grid; grid-template-columns: repeat(auto-fill, minmax(min(11rem, 45%), 1fr)); gap: 0.75rem; padding: 0; list-style: none }
+.flavor { --doughnut-size: 5.5rem; display: flex; flex-direction: column; align-items: center; gap: 0.4rem; margin: 0; padding: 1rem 0.75rem; text-align: center; overflow-wrap: anywhere }
+.flavor > h3 { margin: 0; font-size: 1rem }
+.flavor > p { flex: 1; margin: 0; font-size: 0.85rem; color: var(--muted-foreground) }
+.is-faded > .doughnut { filter: grayscale(1); opacity: 0.4 }
+
 .sign-in { width: 100%; max-width: 24rem; margin-inline: auto }
 .signed-out { visibility: hidden }
 .sign-in-again { width: 26rem; border: 0; background: none; box-shadow: none }

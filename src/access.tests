@@ -49,7 +49,12 @@ fn set_up_users(name: Str) -> Customer {
   Customer {
     people: [user],
     staff: [copy admin, copy clerk],  // They may see every user's data.
-    staff_only: ["/_calls/people/*", "/_calls/shop/update", "/_calls/shop/time_zones"],
+    staff_only: [
+      "/_calls/people/*",
+      "/_calls/flavors/* except /_calls/flavors/list",
+      "/_calls/shop/update",
+      "/_calls/shop/time_zones",
+    ],
     refused: [
       (signed_out, "/_calls/account/my_name"),
       (copy clerk, "/_calls/shop/update"),

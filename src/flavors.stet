@@ -1,12 +1,50 @@
 // The shop's list of flavors, which anyone may read and staff keep.
-import server/backend { User }
-import ../share/flavor { Flavor }
+import calls { Edit }
+import unicode
+import server/backend { Staff, User }
+import ../share/flavor { Flavor, FlavorName }
+import ./classics { classics }
 import ./state { SavedFlavor, State }
 
-export query list(_: User?, db: State) -> List<Flavor> by anyone {
+export query list(_: User?, db: State) -> List<Flavor> by anyone { all_flavors(db) }
+
+export query to_manage(_: Staff, db: State) -> List<Flavor> {
+  all_flavors(db).sorted_by(flavor => flavor.is_retired)
+}
+
+export mutation add(_: Staff, edit db: State, flavor: Flavor) {
+  name = FlavorName.of(Text(unicode.trim(flavor.name))) else fail calls.invalid("Enter a name.")
+  if name_like(db, name) is some(taken) { fail calls.invalid("The shop already has {taken}.") }
+  db.flavors.insert(name, to_save(flavor))
+}
+
+export mutation add_classics(_: Staff, edit db: State) {
+  for flavor in classics {
+    if name_like(db, flavor.name) is none { db.flavors.insert(flavor.name, to_save(flavor)) }
+  }
+}
+
+// The flavor keeps its name, whatever the form sends.
+export mutation update(_: Staff, edit db: State, name: Text, change: Edit<Flavor>) -> Flavor {
+  saved = db.flavors.get(name) else fail calls.not_found("The shop has no such flavor.")
+  edited = to_save(change.over(shown(name, saved)))
+  db.flavors.put(name, edited)
+  shown(name, edited)
+}
+
+// With two spellings of one flavor, a customer could rule out one and be given the other.
+fn name_like(db: State, name: Str) -> Text? {
+  db.flavors.all().keys().first_where(other => unicode.name_key(other) == unicode.name_key(name))
+}
+
+fn all_flavors(db: State) -> List<Flavor> {
   db.flavors.all().map(row => shown(row.key(), row.value()))
 }
 
 fn shown(name: Str, saved: SavedFlavor) -> Flavor {
   Flavor { name, description: saved.description, look: saved.look, is_retired: saved.is_retired }
+}
+
+fn to_save(flavor: Flavor) -> SavedFlavor {
+  SavedFlavor { description: flavor.description, look: flavor.look, is_retired: flavor.is_retired }
 }

@@ -1,6 +1,45 @@
+import test_tabs { css }
 import server/scenarios { anonymous }
+import ./account { joined, signed_in }
 import ./main { play }
 
 test "a new shop has no flavors, which anyone can see" with scenarios {
   play(() => { expect anonymous().send(Server.flavors.list()).is_empty() })
+}
+
+test "staff add a flavor, see it drawn, and retire it" with scenarios, test_tabs {
+  play(() => {
+    tab = signed_in("admin").open_tab("/flavors")
+    tab.click("New flavor")
+    tab.type("Name", " Ube ")
+    tab.type("Icing", "berry")
+    tab.click("Add flavor")
+    expect tab.texts(css(".flavor h3")) == ["Ube"]
+    expect tab.count(css(".flavor .shape-ring.icing-berry.topping-plain")) == 1
+
+    tab.click("Edit Ube")
+    tab.type("Description", "Purple yam.")
+    tab.click("Retire it from new menus")
+    tab.click("Save")
+    expect tab.is_visible("Purple yam.") and tab.is_visible("Retired")
+  })
+}
+
+test "a flavor has one spelling, and keeps its name" with scenarios {
+  play(() => {
+    (admin, mine) = (signed_in("admin"), Flavor { name: "PISTACHIO" })
+    admin.send(Server.flavors.add(mine))
+    expect admin.send(Server.flavors.add(Flavor { name: "pistachio" })) fails e
+      and e.message == "The shop already has PISTACHIO."
+    renaming = Server.flavors.update(mine.name, Edit.of(mine, Flavor { name: "Peanut" }))
+    expect admin.send(renaming) == mine
+    for _ in 0..2 { admin.send(Server.flavors.add_classics()) }
+    expect admin.send(Server.flavors.list()).size == 12
+  })
+}
+
+test "a customer can't open the staff's list of flavors" with scenarios, test_tabs {
+  play(() => {
+    expect not joined("ann").open_tab("/flavors").is_visible("New flavor")
+  })
 }

@@ -35,6 +35,9 @@ pub view Shell(children: view()) in Layout {
       <a class="brand" href="/"><Icon name={icons.donut}/>{@details.name}</a>
       <nav>
         <NavLink section="" href="/"><Icon name={icons.store}/>"Menu"</NavLink>
+        if @me?.is_staff == true {
+          <NavLink section="flavors" href="/flavors"><Icon name={icons.donut}/>"Flavors"</NavLink>
+        }
       </nav>
       if @me is some(me) {
         <AccountMenu me={me}/>

@@ -1,0 +1,85 @@
+// The dialogs that add a flavor and edit one.
+import editing { Draft }
+import widgets/dialog
+import ../../share/flavor { Flavor, Icing, Look, Shape, Topping }
+import ../../src/flavors
+import ./doughnut { Doughnut }
+import ./layout { Field }
+
+pub view NewFlavor(on.close) {
+  var draft = Draft<Flavor>.blank()
+
+  <dialog.Dialog aria-label="New flavor" on.close={on.close()}>
+    <form
+      edits={edit @draft}
+      key={1}
+      on.submit={
+        await Server.flavors.add(form)
+        on.close()
+      }
+    >
+      <h2>"New flavor"</h2>
+      <label>
+        "Name"
+        <input aria-label="Name" value={edit @draft.name} required autofocus/>
+        <small>"This can't be changed later, since customers rule flavors out by name."</small>
+      </label>
+      <FlavorFields flavor={edit @draft}/>
+      <footer>
+        <button type="button" on.click={on.close()}>"Cancel"</button>
+        <button class="primary">"Add flavor"</button>
+      </footer>
+    </form>
+  </dialog.Dialog>
+}
+
+pub view FlavorEditor(flavor: Flavor, on.close) {
+  var draft = Draft.of(flavor)
+
+  <dialog.Dialog aria-label={flavor.name} on.close={on.close()}>
+    <form
+      edits={edit @draft}
+      key={flavor.name}
+      on.submit={
+        await Server.flavors.update(flavor.name, form)
+        on.close()
+      }
+    >
+      <h2>{flavor.name}</h2>
+      <FlavorFields flavor={edit @draft}/>
+      <label>
+        <input type="checkbox" role="switch" checked={edit @draft.is_retired}/>
+        "Retire it from new menus"
+      </label>
+      <footer>
+        <button type="button" on.click={on.close()}>"Cancel"</button>
+        <button class="primary">"Save"</button>
+      </footer>
+    </form>
+  </dialog.Dialog>
+}
+
+view FlavorFields(edit flavor: Draft<Flavor>) {
+  <Field label="Description" value={edit @flavor.description}/>
+  <div class="look-picker">
+    <Doughnut look={@flavor.look.value() else Look {}}/>
+    <label>
+      "Shape"
+      <select value={edit @flavor.look.shape}>
+        for shape in Shape.all { <option value={shape.name}>{shape.name}</option> }
+      </select>
+    </label>
+    <label>
+      "Icing"
+      <select value={edit @flavor.look.icing}>
+        for icing in Icing.all { <option value={icing.name}>{icing.name}</option> }
+      </select>
+    </label>
+    <label>
+      "Topping"
+      <select value={edit @flavor.look.topping}>
+        for topping in Topping.all { <option value={topping.name}>{topping.name}</option> }
+      </select>
+    </label>
+  </div>
+}
