@@ -50,6 +50,7 @@ fn set_up_users(name: Str) -> Customer {
     people: [user],
     staff: [copy admin, copy clerk],  // They may see every user's data.
     staff_only: [
+      "/_calls/days/*",
       "/_calls/people/*",
       "/_calls/flavors/* except /_calls/flavors/list",
       "/_calls/shop/update",

@@ -1,5 +1,6 @@
 // What the server saves, and the rules that it follows. Rows are held in memory, and each change is
 // synced to a log on disk before the reply is sent.
+import calls
 import time
 import server/members
 import server/saved_state
@@ -27,7 +28,7 @@ pub type State {
   // By user id. Show these to others, and not email addresses.
   pub names: store.Table<Text, UserName> = store.Table(),
   pub flavors: store.Table<Text, SavedFlavor> = store.Table(),  // by name
-  pub bakes: store.Table<time.Date, Bake> = store.Table(),
+  pub bakes: store.Table<time.Date, Bake> = store.Table(),      // by pickup day
 }
 
 pub State is store.Tables
@@ -67,4 +68,8 @@ pub State is saved_state.Stored {
 
     tx.guard_rule("only staff change flavors, and none is renamed or removed", staff_keep_flavors)
   }
+}
+
+pub fn State.bake(self, day: time.Date) -> Bake {
+  @bakes.get(day) else fail calls.not_found("There's no menu for that day.")
 }

@@ -1,0 +1,100 @@
+// Posting a day's counts and cutoff, and changing them.
+import calls { Edit }
+import time { Date }
+import server/backend { Now, Staff, Tx }
+import ../share/day { Batch, Count, LocalCutoff, Plan }
+import ./bake { Bake, check_is_ahead }
+import ./shop_clock
+import ./state { State }
+
+pub data NewDay { day: Date, plan: Plan }
+
+const usual_cutoff = LocalCutoff {
+  days_before: 1,
+  time: time.TimeOfDay { hour: 18, minute: 0, second: 0, ms: 0 },
+}
+
+// Suggests the first day after today that isn't posted, with the plan of the last one before it.
+export query suggestion(_: Staff, db: State, now: Now) -> NewDay {
+  var day = next_day(shop_clock.today(db.shop, now))
+  while db.bakes.has(day) { day = next_day(day) }
+  plan = match db.bakes.all().before(day).reversed().limit(1).keys().first() {
+    some(previous) => plan_of(db, previous)
+    none => Plan { cutoff: usual_cutoff, batches: batches_of(db, Map()) }
+  }
+
+  NewDay {
+    day,
+    plan: Plan { ..plan, batches: plan.batches.filter(it => is_offered(db, it.flavor)) },
+  }
+}
+
+export query plan(_: Staff, db: State, day: Date) -> Plan { plan_of(db, day) }
+
+export mutation post(_: Staff, edit db: State, edit tx: Tx, new: NewDay) -> Date {
+  if db.bakes.has(new.day) {
+    fail calls.invalid("That day has already been posted. Open it from the Kitchen to change it.")
+  }
+
+  cutoff = shop_clock.cutoff_moment(db.shop, new.day, new.plan.cutoff)
+  check_is_ahead(cutoff, tx.now)
+  db.bakes.insert(new.day, Bake(cutoff, counts_of(db, new.plan.batches, Map())))
+  new.day
+}
+
+export mutation update(
+  _: Staff,
+  edit db: State,
+  edit tx: Tx,
+  day: Date,
+  change: Edit<Plan>,
+) -> Plan {
+  var bake = db.bake(day)
+  was = plan_of(db, day)
+  edited = change.over(was)
+  if edited.cutoff != was.cutoff {
+    bake.set_cutoff(shop_clock.cutoff_moment(db.shop, day, edited.cutoff), tx.now)
+  }
+
+  counts = counts_of(db, edited.batches, bake.counts)
+  bake.set_counts(counts)
+  db.bakes.put(day, bake)
+  plan_of(db, day)
+}
+
+fn next_day(day: Date) -> Date {
+  day.plus_days(1) else panic("the calendar runs to the year 9999")
+}
+
+fn is_offered(db: State, flavor: Str) -> Bool { db.flavors.get(flavor)?.is_retired == false }
+
+fn plan_of(db: State, day: Date) -> Plan {
+  bake = db.bake(day)
+  Plan {
+    cutoff: shop_clock.local_cutoff(db.shop, day, bake.cutoff),
+    batches: batches_of(db, bake.counts),
+  }
+}
+
+// Gives a row for each flavor that's on the menu or could be added to it.
+fn batches_of(db: State, counts: Map<Text, Count>) -> List<Batch> {
+  listed = db.flavors.all().keys().filter(flavor => counts.has(flavor) or is_offered(db, flavor))
+  listed.map(flavor => Batch { flavor, count: counts.get(flavor) else 0 })
+}
+
+fn counts_of(db: State, batches: [Batch], posted: Map<Text, Count>) -> Map<Text, Count> {
+  var counts = Map<Text, Count>()
+  for batch in batches.filter(it => it.count > 0).sorted_by(it => it.flavor[..]) {
+    if not (posted.has(batch.flavor) or is_offered(db, batch.flavor)) {
+      fail calls.invalid("The shop doesn't make {batch.flavor} now.")
+    }
+
+    counts[batch.flavor] = batch.count
+  }
+
+  if counts.is_empty() {
+    fail calls.invalid("Enter how many you'll make of at least one flavor.")
+  }
+
+  counts
+}
