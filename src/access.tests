@@ -51,6 +51,7 @@ fn set_up_users(name: Str) -> Customer {
     staff: [copy admin, copy clerk],  // They may see every user's data.
     staff_only: [
       "/_calls/days/*",
+      "/_calls/kitchen/*",
       "/_calls/people/*",
       "/_calls/flavors/* except /_calls/flavors/list",
       "/_calls/shop/update",

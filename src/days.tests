@@ -1,4 +1,5 @@
 // A scene starts on Monday 2027-03-01, just after 09:00 UTC.
+import test_tabs { css }
 import server/scenarios { TestClient }
 import ./account { signed_in }
 import ./main { play }
@@ -59,5 +60,33 @@ test "a form that's out of date doesn't undo someone else's counts" with scenari
     stale = Edit.of(admin.send(Server.days.plan(tuesday)), plan_with([(glazed, 5)]))
     set_counts(admin, [(glazed, 48)])
     expect admin.send(Server.days.update(tuesday, stale)) fails e and e.code == "changed_elsewhere"
+  })
+}
+
+// ## Through the page
+
+test "a new shop posts tomorrow's counts, and then changes them" with scenarios, test_tabs {
+  play(() => {
+    tab = signed_in("admin").open_tab("/kitchen")
+    tab.click("Post a day")
+    tab.click("Add twelve classics")
+    tab.type(glazed, "20")
+    tab.type(maple, "-1")
+    tab.click("Post this day")
+    expect tab.count(css(".field-error")) == 1
+    tab.type(maple, "15")
+    expect tab.has_text(css("output"), "35 doughnuts in all, enough for 2 dozen.")
+    tab.click("Post this day")
+    tab.visit("/kitchen")
+    expect tab.texts(css("td"))
+      == ["Tuesday, Mar 2", "Taking orders", "Mon, Mar 1 at 6:00 PM", "0", "0 of 35"]
+
+    tab.visit("/kitchen/2027-03-02/plan")
+    tab.type(jam, "5")
+    tab.type("Orders close", "On the day")
+    tab.type("Cutoff time", "05:30")
+    tab.click("Save")
+    tab.visit("/kitchen")
+    expect tab.texts(css("td"))[2..] == ["Tue, Mar 2 at 5:30 AM", "0", "0 of 40"]
   })
 }

@@ -5,6 +5,7 @@ import ./account
 import ./account_mail
 import ./days
 import ./flavors
+import ./kitchen
 import ./people
 import ./reset
 import ./shop
@@ -22,6 +23,7 @@ pub fn add(edit router: backend.Router) {
   account.add_routes(edit router)
   days.add_routes(edit router)
   flavors.add_routes(edit router)
+  kitchen.add_routes(edit router)
   people.add_routes(edit router)
   reset.add_routes(edit router)
   shop.add_routes(edit router)

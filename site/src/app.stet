@@ -5,7 +5,9 @@ import site
 import ./layout { Shell }
 import ./account_screen
 import ./flavors_screen
+import ./kitchen_screen
 import ./people_screen
+import ./plan_screens
 import ./reset_screens
 import ./shop_screen
 import ./sign_in { SignInForm }

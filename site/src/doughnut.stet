@@ -1,5 +1,14 @@
 // Draws a doughnut from above. Its colors are in doughnut.css.
 import ../../share/flavor { Look, Topping }
+import ../../src/flavors
+
+// All of these on a screen share one request for the flavors.
+pub view FlavorPicture(name: Str) {
+  live all_flavors = Server.flavors.list()
+  live look = @all_flavors?.first_where(flavor => flavor.name == name)?.look
+
+  <Doughnut look={@look else Look { icing: :bare }}/>
+}
 
 pub view Doughnut(look: Look) {
   <svg

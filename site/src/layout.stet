@@ -36,6 +36,9 @@ pub view Shell(children: view()) in Layout {
       <nav>
         <NavLink section="" href="/"><Icon name={icons.store}/>"Menu"</NavLink>
         if @me?.is_staff == true {
+          <NavLink section="kitchen" href="/kitchen">
+            <Icon name={icons.chef_hat}/>"Kitchen"
+          </NavLink>
           <NavLink section="flavors" href="/flavors"><Icon name={icons.donut}/>"Flavors"</NavLink>
         }
       </nav>
