@@ -15,3 +15,11 @@ pub fn count_of(doughnuts: [Text], flavor: Str) -> Size {
 
   doughnuts.count(doughnut => doughnut == flavor)
 }
+
+pub type BoxName = Text
+  where not it.is_blank() and it.char_count() <= 100, "Enter a name of up to 100 characters."
+
+pub type Note = Text where it.char_count() <= 200, "Keep the note to 200 characters."
+
+// All that a customer enters. `name` is what to call out at the counter.
+pub data OrderForm { wishes: Wishes, name: BoxName, note: Note = "" }

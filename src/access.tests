@@ -1,19 +1,25 @@
+import calls { Edit, Seen }
 import server/access_test { Customer }
-import server/scenarios { anonymous }
+import server/scenarios { TestClient, anonymous }
 import server/two_worlds
+import ../share/wishes { OrderForm }
 import ./account { joined, signed_in }
+import ./bake { six }
+import ./days { glazed, open_shop, set_counts, tuesday }
 import ./main { play }
+import ./orders { ordering }
 import ./people { invited }
 
 // This fails if a user can see or change what's another's, or use what's only for staff. It finds
 // each export by itself. What the app is meant to share is listed here.
 test "each route keeps users apart" with scenarios {
   set_time_limit(5m)
-  access_test.run(play, set_up_users, [
+  access_test.run(play_with_menu, set_up_users, [
     :shared("/_calls/account/join"),
     :shared("/_calls/reset/*"),
     :shared("/_calls/flavors/list"),
     :shared("/_calls/shop/details"),
+    :shared_table("bakes"),  // Every order for a day changes that day's row.
   ])
 }
 
@@ -39,6 +45,13 @@ const only_for_admins = """
   /_calls/people/set_disabled
   """
 
+fn play_with_menu(scene: fn()) {
+  play(() => {
+    set_counts(open_shop(), [(glazed, 900)])
+    scene()
+  })
+}
+
 // This is called for each of two users, on one server. If the test can't make an export work, it
 // prints a line to add here, and a release waits for that.
 fn set_up_users(name: Str) -> Customer {
@@ -46,6 +59,7 @@ fn set_up_users(name: Str) -> Customer {
   expect signed_out.post("/_calls/sign_out", "").status() == 204
   ((clerk, _), (leaver, leaver_id)) =
     (invited("clerk-{name}", :staff), invited("left-{name}", :staff))
+  order_boxes(user, name)
   Customer {
     people: [user],
     staff: [copy admin, copy clerk],  // They may see every user's data.
@@ -64,4 +78,15 @@ fn set_up_users(name: Str) -> Customer {
     ],
     leavers: [(leaver, admin.new_call(Server.people.set_disabled(leaver_id, true)))],
   }
+}
+
+// Shows the test a call that works for each thing that a customer does, and leaves them one box.
+fn order_boxes(user: TestClient, name: Str) {
+  form = OrderForm { wishes: six([glazed]), name: "Box of {name}" }
+  (kept, dropped) =
+    (user.send(ordering(form.name, form.wishes)), user.send(ordering(form.name, form.wishes)))
+  noted = OrderForm { ..form, note: "Note from {name}" }
+  _ = user.send(Server.orders.change(tuesday, kept, Edit.of(form, noted)))
+  _ = user.send(Server.orders.saved_form(tuesday, kept))
+  user.send(Server.orders.withdraw(tuesday, dropped, Seen.of(form)))
 }

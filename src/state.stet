@@ -3,11 +3,14 @@
 import calls
 import time
 import server/members
+import server/private_rows { Private }
 import server/saved_state
 import server/store
 import ../share/flavor { Description, Look }
 import ../share/shop_text { Notice, ShopName }
+import ../share/wishes { BoxName, Note }
 import ./bake { Bake }
+import ./bake_rules
 import ./roles { Role }
 
 // A form shows the message that follows each `where`.
@@ -22,6 +25,17 @@ pub data Shop {
 
 pub data SavedFlavor { description: Description, look: Look, is_retired: Bool = false }
 
+// The personal side of an order. If staff cancel the order, this stays to tell its customer why.
+pub data Ticket { name: BoxName, note: Note, canceled_because: Text? = none }
+
+pub data TicketIndexes { owner: store.Index<Text> }
+
+pub TicketIndexes is store.Indexes<(time.Date, Int), Private<Ticket>> {
+  fn add_keys(edit self, _key: (time.Date, Int), ticket: Private<Ticket>) {
+    @owner.add(ticket.owner)
+  }
+}
+
 pub type State {
   pub shop: Shop = Shop {},
 
@@ -29,6 +43,10 @@ pub type State {
   pub names: store.Table<Text, UserName> = store.Table(),
   pub flavors: store.Table<Text, SavedFlavor> = store.Table(),  // by name
   pub bakes: store.Table<time.Date, Bake> = store.Table(),      // by pickup day
+
+  // By pickup day and box number.
+  pub tickets: store.Table<(time.Date, Int), Private<Ticket>, store.InMemory, TicketIndexes> =
+    store.Table(),
 }
 
 pub State is store.Tables
@@ -54,7 +72,7 @@ pub State is saved_state.Stored {
   // This runs after every change, whichever mutation, job or sign-up made it. If a rule is broken,
   // nothing is saved.
   fn rules(before: State, after: State, edit tx: saved_state.Tx) {
-    State { shop, names, flavors, bakes: _ } = after
+    State { shop, names, flavors, bakes, tickets } = after
     is_staff = tx.role >= Role.staff.rank()
 
     only_own_name = names.all_changes(before.names, (member_id, _, _) => member_id == tx.user_id)
@@ -67,9 +85,50 @@ pub State is saved_state.Stored {
       flavors.all_changes(before.flavors, (_, _, flavor) => { is_staff and flavor is not none })
 
     tx.guard_rule("only staff change flavors, and none is renamed or removed", staff_keep_flavors)
+
+    staff_run_days = is_staff or bakes.all_changes(before.bakes, (day, old_bake, new_bake) => {
+      (some(was), some(bake)) = (old_bake, new_bake) else return false
+      bake_rules.needs_no_staff(was, bake, tx.now, number => {
+        (before.owner_of(day, number) else after.owner_of(day, number)) == tx.user_id
+      })
+    })
+
+    tx.guard_rule("a customer changes only their own boxes, while orders are open", staff_run_days)
+
+    own_wishes = bakes.all_changes(before.bakes, (day, was, new_bake) => {
+      bake = new_bake else return true
+      bake_rules.new_wishes(was, bake).all(number => {
+        was?.is_open(tx.now) == true and after.owner_of(day, number) == tx.user_id
+      })
+    })
+
+    tx.guard_rule("only its customer says what a box asks for, before the cutoff", own_wishes)
+
+    own_tickets = tickets.all_new_values(before.tickets, it => it.owner, id => id == tx.user_id)
+      and tickets.all_changes(before.tickets, (_, old_ticket, ticket) => {
+        was = old_ticket else return true
+        was.owner == tx.user_id or (is_staff and ticket?.owner == was.owner)
+      })
+
+    tx.guard_rule("a ticket stays with the customer who ordered", own_tickets)
+  }
+
+  fn invariants(before: State, after: State, edit checks: saved_state.Checks) {
+    State { bakes, tickets, .. } = after
+    boxes_have_tickets = bakes.all_changes(before.bakes, (day, _, new_bake) => {
+      bake = new_bake else return tickets.count_under(day) == 0
+      bake.orders.all((number, _) => tickets.has((day, number)))
+    })
+      and tickets.all_changes(before.tickets, ((day, number), _, ticket) => {
+        if ticket is none { bakes.get(day)?.orders.has(number) != true } else { bakes.has(day) }
+      })
+
+    checks.guard_rule("every box has a ticket, and every ticket has a day", boxes_have_tickets)
   }
 }
 
 pub fn State.bake(self, day: time.Date) -> Bake {
   @bakes.get(day) else fail calls.not_found("There's no menu for that day.")
 }
+
+fn State.owner_of(self, day: time.Date, number: Int) -> Text? { @tickets.get((day, number))?.owner }

@@ -1,18 +1,54 @@
 // These tests break each rule in `State.rules` on purpose. The mutations never do, so nothing else
 // would notice if a rule were weakened or removed.
 
+import ./bake { bake_of, six }
+import ./days { tuesday }
+
+const morning = Moment.epoch()
+const staff = Role.staff.rank()
 const plain_ring = SavedFlavor { description: "", look: Look {} }
 
-// Returns whether the rules let `user_id` make this edit, starting from a State that has one
-// flavor.
-fn is_allowed(user_id: Str, role: Int = 0, make_edit: fn(edit State)) -> Bool {
+// Returns whether the rules let `user_id` make this edit, in a shop where Ann has ordered box 1.
+fn is_allowed(
+  user_id: Str,
+  role: Int = 0,
+  now: Moment = morning,
+  make_edit: fn(edit State),
+) -> Bool {
   var before = State {}
   before.flavors.insert("Glazed", plain_ring)
-  var after = copy before, tx = saved_state.fake_tx(user_id, Moment.epoch(), role)
+  before.bakes.insert(tuesday, bake_of([("Glazed", 30)]))
+  place(edit before, "ann")
+  var after = copy before, tx = saved_state.fake_tx(user_id, now, role)
   make_edit(edit after)
   saved_state.run_rules(before, after, edit tx)
   tx.broken_rule is none  // It's an Error, whose text() is the rule's message, or else its name.
 }
+
+fn edit_bake(edit current: State, change: fn(edit Bake) fails calls.CallError) {
+  _ = current.bakes.update(tuesday, change) catch e { panic("{e.message}") }
+}
+
+fn give_ticket(edit current: State, number: Int, owner: Str, note: Str = "") {
+  current.tickets.put((tuesday, number), Private(owner, Ticket { name: "Someone", note }))
+}
+
+fn place(edit current: State, owner: Str) {
+  var number = 0
+  edit_bake(edit current, bake => { number = bake.place(six(), morning) })
+  give_ticket(edit current, number, owner)
+}
+
+fn withdraw(edit current: State) {
+  edit_bake(edit current, bake => bake.withdraw(1, morning))
+  current.tickets.remove((tuesday, 1))
+}
+
+fn insist(edit current: State) {
+  edit_bake(edit current, bake => bake.change(1, six(["Glazed"]), morning))
+}
+
+fn close(edit current: State) { edit_bake(edit current, bake => bake.close(morning + 10h)) }
 
 test "only staff can set someone else's name" {
   expect is_allowed("ann", current => current.names.put("ann", "Ann"))
@@ -21,7 +57,6 @@ test "only staff can set someone else's name" {
 }
 
 test "only staff change flavors, and none is renamed or removed" {
-  staff = Role.staff.rank()
   expect is_allowed("sam", staff, current => current.flavors.put("Maple", plain_ring))
   expect not is_allowed("ann", current => current.flavors.put("Maple", plain_ring))
   expect not is_allowed("sam", staff, current => current.flavors.remove("Glazed"))
@@ -30,4 +65,30 @@ test "only staff change flavors, and none is renamed or removed" {
 test "only an admin changes the shop's settings" {
   expect is_allowed("al", Role.admin.rank(), current => { current.shop.name = "Holes" })
   expect not is_allowed("sam", Role.staff.rank(), current => { current.shop.name = "Holes" })
+}
+
+test "a customer changes only their own boxes, while orders are open" {
+  expect is_allowed("ann", withdraw) and not is_allowed("bo", withdraw)
+  expect not is_allowed("ann", now: morning + 10h, withdraw)
+  expect is_allowed("sam", staff, close) and not is_allowed(each("ann", ""), close)
+  more = bake_of([("Glazed", 99)])
+  expect not is_allowed("ann", it => edit_bake(edit it, bake => bake.set_counts(more.counts)))
+  expect not is_allowed("ann", it => it.bakes.put(tuesday.with_day(3), more))
+}
+
+test "only its customer says what a box asks for, before the cutoff" {
+  expect is_allowed("ann", insist) and not is_allowed("sam", staff, insist)
+  expect not is_allowed("ann", staff, now: morning + 10h, insist)
+}
+
+test "a ticket stays with the customer who ordered" {
+  expect is_allowed("sam", staff, it => give_ticket(edit it, 1, "ann", note: "Canceled"))
+  expect not is_allowed("bo", it => give_ticket(edit it, 1, "ann", note: "Canceled"))
+  expect not is_allowed("sam", staff, it => give_ticket(edit it, 1, "sam"))
+  expect not is_allowed("bo", it => give_ticket(edit it, 2, "ann"))
+}
+
+test "every box has a ticket, and every ticket has a day" {
+  expect not is_allowed("ann", it => it.tickets.remove((tuesday, 1)))
+  expect not is_allowed("sam", staff, it => it.bakes.remove(tuesday))
 }

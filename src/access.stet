@@ -1,0 +1,39 @@
+// Who may see and do what with an order. Exports get their tickets from here, and don't test the
+// user themselves.
+import calls
+import time { Date }
+import server/backend { User }
+import server/private_rows
+import ./roles { Role }
+import ./state { State, Ticket }
+
+// This keeps one account from reserving a whole day's doughnuts.
+const max_boxes_each = 6
+
+// Someone else's box gets the same answer as one that doesn't exist.
+pub fn own_ticket(db: State, user: User, day: Date, number: Int) -> Ticket {
+  claim succeeds == (db.tickets.row((day, number))?.owner == user.id)
+
+  if db.tickets.get((day, number)) is some(stored)
+      and stored.read(private_rows.read_as(user.id)) is some(ticket) {
+    return ticket
+  }
+
+  fail calls.not_found("You have no such box. It may have been canceled.")
+}
+
+// Returns the day and the number of each of their boxes, from the earliest.
+pub fn own_boxes(db: State, user: User) -> List<(Date, Int)> {
+  db.tickets.all_with_key(it => it.owner, user.id).keys()
+}
+
+// Staff have no limit, since they take orders over the phone.
+pub fn check_may_order(db: State, user: User, day: Date) {
+  if user.role >= Role.staff.rank() { return }
+  orders = db.bake(day).orders
+  if own_boxes(db, user).count(box => box.0 == day and orders.has(box.1)) >= max_boxes_each {
+    fail calls.invalid(
+      "You can order {max_boxes_each} boxes for one day. For more, ask at the shop."
+    )
+  }
+}

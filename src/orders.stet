@@ -1,0 +1,68 @@
+// What customers do with their own boxes.
+import calls { Edit, Seen }
+import time { Date }
+import server/backend { Tx, User }
+import server/private_rows { Private }
+import ../share/wishes { OrderForm, Wishes }
+import ./access
+import ./state { State, Ticket }
+
+// Returns the box's number.
+export mutation place(user: User, edit db: State, edit tx: Tx, day: Date, form: OrderForm) -> Int {
+  access.check_may_order(db, user, day)
+  var bake = db.bake(day)
+  number = bake.place(tidied(db, form.wishes), tx.now)
+  db.bakes.put(day, bake)
+  db.tickets.insert((day, number), Private(user.id, Ticket { name: form.name, note: form.note }))
+  number
+}
+
+export query saved_form(user: User, db: State, day: Date, number: Int) -> OrderForm {
+  own_form(user, db, day, number)
+}
+
+export mutation change(
+  user: User,
+  edit db: State,
+  edit tx: Tx,
+  day: Date,
+  number: Int,
+  form: Edit<OrderForm>,
+) -> OrderForm {
+  OrderForm { wishes, name, note } = form.over(own_form(user, db, day, number))
+  var bake = db.bake(day)
+  bake.change(number, tidied(db, wishes), tx.now)
+  db.bakes.put(day, bake)
+  db.tickets.put((day, number), Private(user.id, Ticket { name, note }))
+  own_form(user, db, day, number)
+}
+
+export mutation withdraw(
+  user: User,
+  edit db: State,
+  edit tx: Tx,
+  day: Date,
+  number: Int,
+  seen: Seen<OrderForm>,
+) {
+  seen.check_unchanged(own_form(user, db, day, number))
+  var bake = db.bake(day)
+  bake.withdraw(number, tx.now)
+  db.bakes.put(day, bake)
+  db.tickets.remove((day, number))
+}
+
+fn own_form(user: User, db: State, day: Date, number: Int) -> OrderForm {
+  ticket = access.own_ticket(db, user, day, number)
+  OrderForm { wishes: db.bake(day).order(number).wishes, name: ticket.name, note: ticket.note }
+}
+
+// A misspelled never would rule nothing out, so it's refused.
+fn tidied(db: State, wishes: Wishes) -> Wishes {
+  if not (wishes.must_haves + wishes.nevers).all(flavor => db.flavors.has(flavor)) {
+    fail calls.invalid("One of those flavors isn't ours. Choose them from the menu.")
+  }
+
+  nevers = db.flavors.all().keys().filter(flavor => wishes.nevers.has(flavor))
+  Wishes { size: wishes.size, must_haves: wishes.must_haves.sorted(), nevers }
+}
