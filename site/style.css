@@ -17,6 +17,22 @@
 .flavor > p { flex: 1; margin: 0; font-size: 0.85rem; color: var(--muted-foreground) }
 .is-faded > .doughnut { filter: grayscale(1); opacity: 0.4 }
 
+.shop-notice { white-space: pre-line; overflow-wrap: anywhere }
+
+/* A pink bakery box, seen from above. */
+.carton {
+  --doughnut-size: 100%;
+  display: grid;
+  grid-template-columns: repeat(3, 1fr);
+  gap: 0.3rem;
+  padding: 0.55rem;
+  border: 0.45rem solid light-dark(#f7b3c8, #8f4660);
+  border-radius: 0.8rem;
+  background: light-dark(#fff0f4, #3a262d);
+  box-shadow: inset 0 2px 6px #8f1d4526, 0 6px 14px -8px #8f1d4566;
+}
+.carton.size-dozen { grid-template-columns: repeat(4, 1fr) }
+
 .sign-in { width: 100%; max-width: 24rem; margin-inline: auto }
 .signed-out { visibility: hidden }
 .sign-in-again { width: 26rem; border: 0; background: none; box-shadow: none }

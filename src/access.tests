@@ -18,6 +18,7 @@ test "each route keeps users apart" with scenarios {
     :shared("/_calls/account/join"),
     :shared("/_calls/reset/*"),
     :shared("/_calls/flavors/list"),
+    :shared("/_calls/menu/*"),
     :shared("/_calls/shop/details"),
     :shared_table("bakes"),  // Every order for a day changes that day's row.
   ])

@@ -70,6 +70,11 @@ pub fn Bake.spare(self, flavor: Str) -> Int {
   count - promised_in(@orders, flavor)
 }
 
+// How many of a flavor are someone's must-have.
+pub fn Bake.reserved(self, flavor: Str) -> Int {
+  @orders.values().sum(order => Int(count_of(order.wishes.must_haves, flavor)))
+}
+
 pub fn Bake.total_doughnuts(self) -> Int { @counts.values().sum(count => Int(count)) }
 pub fn Bake.total_spaces(self) -> Int { @orders.values().sum(order => order.wishes.size.spaces) }
 

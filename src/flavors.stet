@@ -2,8 +2,8 @@
 import calls { Edit }
 import unicode
 import server/backend { Staff, User }
+import ../share/classics { classics }
 import ../share/flavor { Flavor, FlavorName }
-import ./classics { classics }
 import ./state { SavedFlavor, State }
 
 export query list(_: User?, db: State) -> List<Flavor> by anyone { all_flavors(db) }
@@ -37,7 +37,7 @@ fn name_like(db: State, name: Str) -> Text? {
   db.flavors.all().keys().first_where(other => unicode.name_key(other) == unicode.name_key(name))
 }
 
-fn all_flavors(db: State) -> List<Flavor> {
+pub fn all_flavors(db: State) -> List<Flavor> {
   db.flavors.all().map(row => shown(row.key(), row.value()))
 }
 

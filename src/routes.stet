@@ -6,6 +6,7 @@ import ./account_mail
 import ./days
 import ./flavors
 import ./kitchen
+import ./menu
 import ./orders
 import ./people
 import ./reset
@@ -25,6 +26,7 @@ pub fn add(edit router: backend.Router) {
   days.add_routes(edit router)
   flavors.add_routes(edit router)
   kitchen.add_routes(edit router)
+  menu.add_routes(edit router)
   orders.add_routes(edit router)
   people.add_routes(edit router)
   reset.add_routes(edit router)

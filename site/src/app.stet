@@ -6,6 +6,7 @@ import ./layout { Shell }
 import ./account_screen
 import ./flavors_screen
 import ./kitchen_screen
+import ./menu_screen
 import ./people_screen
 import ./plan_screens
 import ./reset_screens

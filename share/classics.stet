@@ -1,5 +1,5 @@
 // Flavors that a new shop can start with.
-import ../share/flavor { Flavor, Icing, Look, Shape, Topping }
+import ./flavor { Flavor, Icing, Look, Shape, Topping }
 
 pub const classics: List<Flavor> = [
   classic("Honey Glazed", "The one we open the doors for.", :ring, :honey, :plain),

@@ -1,0 +1,35 @@
+import test_tabs { css, open_tab }
+import server/scenarios { becomes_true }
+import ../share/wishes { Wishes }
+import ./bake { six }
+import ./days { NewDay, jam, maple, open_shop, plan_with, tuesday }
+import ./main { play }
+import ./orders { ordering }
+
+test "a visitor watches the menu appear, run down and sell out" with scenarios, test_tabs {
+  play(() => {
+    tab = open_tab("/")
+    expect tab.has_text(css(".empty"), "We aren't taking orders right now.")
+    admin = open_shop()
+    _ = admin.send(ordering("Ann", six([maple, maple, jam])))
+    left: List<Text> = ["20 left", "Only 3 left", "All reserved", "8 left"]
+    expect becomes_true(10s, () => tab.texts(css(".flavor .badge")) == left)
+    expect tab.texts(css(".flavor h3")) == ["Honey Glazed", "Lemon Drizzle", maple, jam]
+    expect tab.has_text(css("hgroup"), "on Mon, Mar 1 at 6:00 PM") and tab.is_visible("Order a box")
+
+    for _ in 0..2 { _ = admin.send(ordering("Bo", Wishes { size: :dozen })) }
+    expect becomes_true(10s, () => tab.is_visible("Sold out")) and not tab.is_visible("Order a box")
+  })
+}
+
+test "with several days posted, the soonest is shown first" with scenarios, test_tabs {
+  play(() => {
+    friday = NewDay { day: tuesday.with_day(5), plan: plan_with([(jam, 12)]) }
+    _ = open_shop().send(Server.days.post(friday))
+    tab = open_tab("/")
+    expect tab.attribute("Order a box", "href") == "/order/2027-03-02"
+    tab.click("Friday, Mar 5")
+    expect tab.attribute("Order a box", "href") == "/order/2027-03-05"
+    expect tab.texts(css(".flavor h3")) == [jam]
+  })
+}
