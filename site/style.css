@@ -5,7 +5,7 @@
 :root {
   --radius: 0.75rem;
   --font-heading: "Iowan Old Style", "Palatino Linotype", Palatino, Georgia, serif;
-  --cream: light-dark(#fff3e6, #2b211d);
+  --cream: color-mix(in srgb, #f5a65b 14%, var(--card));
 }
 
 .brand { font-family: var(--font-heading); font-size: 1.15rem }
@@ -26,9 +26,9 @@
   grid-template-columns: repeat(3, 1fr);
   gap: 0.3rem;
   padding: 0.55rem;
-  border: 0.45rem solid light-dark(#f7b3c8, #8f4660);
+  border: 0.45rem solid color-mix(in srgb, #f0608f 48%, var(--card));
   border-radius: 0.8rem;
-  background: light-dark(#fff0f4, #3a262d);
+  background: color-mix(in srgb, #f0608f 9%, var(--card));
   box-shadow: inset 0 2px 6px #8f1d4526, 0 6px 14px -8px #8f1d4566;
 }
 .carton.size-dozen { grid-template-columns: repeat(4, 1fr) }

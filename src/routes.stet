@@ -7,6 +7,7 @@ import ./days
 import ./flavors
 import ./kitchen
 import ./menu
+import ./my_boxes
 import ./orders
 import ./people
 import ./reset
@@ -27,6 +28,7 @@ pub fn add(edit router: backend.Router) {
   flavors.add_routes(edit router)
   kitchen.add_routes(edit router)
   menu.add_routes(edit router)
+  my_boxes.add_routes(edit router)
   orders.add_routes(edit router)
   people.add_routes(edit router)
   reset.add_routes(edit router)

@@ -7,6 +7,7 @@ import ./account_screen
 import ./flavors_screen
 import ./kitchen_screen
 import ./menu_screen
+import ./my_boxes_screen
 import ./people_screen
 import ./plan_screens
 import ./reset_screens

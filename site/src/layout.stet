@@ -35,6 +35,7 @@ pub view Shell(children: view()) in Layout {
       <a class="brand" href="/"><Icon name={icons.donut}/>{@details.name}</a>
       <nav>
         <NavLink section="" href="/"><Icon name={icons.store}/>"Menu"</NavLink>
+        <NavLink section="boxes" href="/boxes"><Icon name={icons.package}/>"My boxes"</NavLink>
         if @me?.is_staff == true {
           <NavLink section="kitchen" href="/kitchen">
             <Icon name={icons.chef_hat}/>"Kitchen"
@@ -45,7 +46,7 @@ pub view Shell(children: view()) in Layout {
       if @me is some(me) {
         <AccountMenu me={me}/>
       } else {
-        <a class="button" href="/account">"Sign in or join"</a>
+        <a class="button" href="/boxes">"Sign in or join"</a>
       }
     </header>
     children()

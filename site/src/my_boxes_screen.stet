@@ -1,0 +1,97 @@
+// A customer's own boxes.
+import calls
+import widgets/dialog
+import ../../src/my_boxes { OwnBox, Status }
+import ../../src/orders
+import ../../src/shop
+import ./box_views { BoxContents, BoxPicture }
+import ./layout { Shell }
+import ./wording
+
+view MyBoxesScreen() at "/boxes" in Shell {
+  live boxes = await Server.my_boxes.list()
+  live details = await Server.shop.details()
+
+  <title>"My boxes"</title>
+  <main class="flow">
+    <header>
+      <hgroup><h1>"My boxes"</h1><p class="shop-notice">{@details.notice}</p></hgroup>
+      <a class="button primary" href="/">"See the menu"</a>
+    </header>
+    for canceled in @boxes.canceled key (canceled.day, canceled.number) {
+      <p class="alert warning">
+        "The shop canceled box {canceled.number} for {wording.day_name(canceled.day)}: {canceled.reason}"
+      </p>
+    }
+    if @boxes.upcoming.is_empty() {
+      <p class="empty">"You have no boxes coming. Pick a day from the menu to order one."</p>
+    }
+    <BoxList boxes={@boxes.upcoming}/>
+    if not @boxes.past.is_empty() {
+      <section><h2>"Earlier boxes"</h2><BoxList boxes={@boxes.past}/></section>
+    }
+  </main>
+}
+
+view BoxList(boxes: List<OwnBox>) {
+  <div class="own-boxes">
+    for box in boxes key (box.day, box.number) { <BoxCard box={box}/> }
+  </div>
+}
+
+view BoxCard(box: OwnBox) {
+  <article class="card stack">
+    <div class="row">
+      <hgroup>
+        <h2>{wording.day_name(box.day)}</h2>
+        <p>"Box {box.number} · {box.form.wishes.size.label} for {box.form.name}"</p>
+      </hgroup>
+      <StatusBadge status={box.status}/>
+    </div>
+    <div class="inside">
+      <BoxPicture wishes={box.form.wishes} surprises={box.surprises}/>
+      <div class="stack">
+        <BoxContents wishes={box.form.wishes} surprises={box.surprises}/>
+        if not box.form.note.is_blank() { <p class="muted">"“{box.form.note}”"</p> }
+      </div>
+    </div>
+    if box.status is :open { <Changes box={box}/> }
+  </article>
+}
+
+view StatusBadge(status: Status) {
+  match status {
+    :open => <span class="badge end">"Ordered"</span>
+    :being_filled => <span class="badge warning end">"The baker is choosing"</span>
+    :filled => <span class="badge primary end">"Flavors chosen"</span>
+    :ready => <span class="badge success end">"Ready for pickup"</span>
+    :collected => <span class="badge end">"Picked up"</span>
+  }
+}
+
+view Changes(box: OwnBox) {
+  live decision = calls.deciding_on(box.form)
+
+  <div class="row">
+    <small class="muted">"You can change it until {wording.deadline(box.cutoff)}."</small>
+    <div class="row end">
+      <button
+        class="ghost"
+        aria-label="Cancel box {box.number}"
+        on.click={
+          if await dialog.confirm(
+            "Cancel box {box.number}?",
+            detail: "Its must-haves go back on the menu.",
+            accept: "Cancel the box",
+            decline: "Keep it",
+            is_destructive: true,
+          ) {
+            await Server.orders.withdraw(box.day, box.number, @decision.seen)
+          }
+        }
+      >
+        "Cancel"
+      </button>
+    </div>
+  </div>
+}

@@ -1,0 +1,69 @@
+// A customer's list of their own boxes.
+import time { Date }
+import server/backend { Now, User }
+import ../share/day { Stage }
+import ../share/wishes { OrderForm, Progress }
+import ./access
+import ./shop_clock
+import ./state { State, Ticket }
+
+pub type Status = open | being_filled | filled | ready | collected
+
+pub data OwnBox {
+  day: Date,
+  number: Int,
+  cutoff: Moment,
+  status: Status,
+  form: OrderForm,
+  surprises: List<Text>?,  // none until staff have confirmed them
+}
+
+pub data Canceled { day: Date, number: Int, reason: Text }
+
+pub data OwnBoxes {
+  upcoming: List<OwnBox> = [],
+  past: List<OwnBox> = [],
+  canceled: List<Canceled> = [],
+}
+
+const max_past_boxes = 12
+
+// Gives the upcoming boxes from the soonest, and the past ones from the latest.
+export query list(user: User, db: State, now: Now) -> OwnBoxes {
+  today = shop_clock.today(db.shop, now)
+  var boxes = OwnBoxes {}
+  for (day, number) in access.own_boxes(db, user).reversed() {
+    ticket = access.own_ticket(db, user, day, number)
+    if ticket.canceled_because is some(reason) {
+      if day >= today { boxes.canceled.insert(0, Canceled { day, number, reason }) }
+    } else if day >= today {
+      boxes.upcoming.insert(0, own_box(db, day, number, ticket, now))
+    } else if boxes.past.size < max_past_boxes {
+      boxes.past.push(own_box(db, day, number, ticket, now))
+    }
+  }
+
+  boxes
+}
+
+fn own_box(db: State, day: Date, number: Int, ticket: Ticket, now: Moment) -> OwnBox {
+  bake = db.bake(day)
+  order = bake.order(number)
+  status = status_of(order.progress, bake.stage, bake.is_open(now))
+  OwnBox {
+    day,
+    number,
+    cutoff: bake.cutoff,
+    status,
+    form: OrderForm { wishes: order.wishes, name: ticket.name, note: ticket.note },
+    surprises: if status is :open | :being_filled { none } else { some(order.surprises) },
+  }
+}
+
+table status_of(progress: Progress, stage: Stage, is_open: Bool) -> Status {
+  :collected | _          | _     => :collected
+  :packed    | _          | _     => :ready
+  :waiting   | :confirmed | _     => :filled
+  :waiting   | _          | true  => :open
+  :waiting   | _          | false => :being_filled
+}

@@ -1,0 +1,38 @@
+import test_tabs { css }
+import server/scenarios { wait }
+import ./account { joined }
+import ./bake { six }
+import ./days { jam, lemon, maple, open_shop }
+import ./main { play }
+import ./orders { ordering }
+
+test "a customer sees only their own box, and canceling it frees its must-haves"
+    with scenarios, test_tabs {
+  play(() => {
+    (_, ann, bo) = (open_shop(), joined("ann"), joined("bo"))
+    _ = bo.send(ordering("Bo", six()))
+    _ = ann.send(ordering("Ann", six([maple, jam, maple], nevers: [lemon])))
+    tab = ann.open_tab("/boxes")
+    expect tab.texts(css("article hgroup p")) == ["Box 2 · Half dozen for Ann"]
+    expect tab.texts(css(".line")) == ["2 × Maple Pecan", "1 × Raspberry Jam", "3 × Baker's choice"]
+    expect tab.is_visible("Never: Lemon Drizzle")
+    expect tab.count(css(".carton .icing-maple")) == 2 and tab.count(css(".carton .open")) == 3
+
+    tab.click("Cancel box 2")
+    tab.click("Cancel the box")
+    expect tab.has_text(css(".empty"), "You have no boxes coming.")
+    _ = bo.send(ordering("Bo", six([maple, maple])))
+  })
+}
+
+test "a box is upcoming until its pickup day is over" with scenarios {
+  play(() => {
+    (_, ann) = (open_shop(), joined("ann"))
+    _ = ann.send(ordering("Ann", six()))
+    wait(38h)
+    expect ann.send(Server.my_boxes.list()).upcoming.size == 1
+    wait(1h)
+    boxes = ann.send(Server.my_boxes.list())
+    expect boxes.upcoming.is_empty() and boxes.past.size == 1
+  })
+}
