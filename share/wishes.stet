@@ -8,6 +8,18 @@ pub table BoxSize | spaces: Int | label: Str {
 // `must_haves` has an item for each doughnut, so a flavor may be there several times.
 pub data Wishes { size: BoxSize = :dozen, must_haves: List<Text> = [], nevers: List<Text> = [] }
 
+pub fn Wishes.with_count(self, flavor: Str, count: Int) -> Wishes {
+  others = @must_haves.filter(other => other != flavor)
+  Wishes { ..self, must_haves: (others + List.filled(count, Text(flavor))).sorted() }
+}
+
+// Ruling a flavor out also takes it off the must-haves.
+pub fn Wishes.with_never(self, flavor: Str, is_never: Bool) -> Wishes {
+  others = @nevers.filter(other => other != flavor)
+  if not is_never { return Wishes { ..self, nevers: others } }
+  Wishes { ..@with_count(flavor, 0), nevers: (others + [Text(flavor)]).sorted() }
+}
+
 pub type Progress = waiting | packed | collected
 
 pub fn count_of(doughnuts: [Text], flavor: Str) -> Size {

@@ -4,6 +4,7 @@ import calls
 import time { Date }
 import server/backend { User }
 import server/private_rows
+import ./order { Order }
 import ./roles { Role }
 import ./state { State, Ticket }
 
@@ -25,6 +26,16 @@ pub fn own_ticket(db: State, user: User, day: Date, number: Int) -> Ticket {
 // Returns the day and the number of each of their boxes, from the earliest.
 pub fn own_boxes(db: State, user: User) -> List<(Date, Int)> {
   db.tickets.all_with_key(it => it.owner, user.id).keys()
+}
+
+// Returns their latest box. Staff have none, since their boxes are mostly for other people.
+pub fn usual_order(db: State, user: User) -> Order? {
+  if user.role >= Role.staff.rank() { return none }
+  for (day, number) in own_boxes(db, user).reversed() {
+    if db.bake(day).orders.get(number) is some(order) { return order }
+  }
+
+  none
 }
 
 // Staff have no limit, since they take orders over the phone.

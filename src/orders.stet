@@ -5,7 +5,14 @@ import server/backend { Tx, User }
 import server/private_rows { Private }
 import ../share/wishes { OrderForm, Wishes }
 import ./access
+import ./account
 import ./state { State, Ticket }
+
+// A new order starts with the customer's name, and the nevers from their latest box.
+export query blank_form(user: User, db: State) -> OrderForm {
+  nevers = access.usual_order(db, user)?.wishes.nevers else []
+  OrderForm { wishes: Wishes { nevers }, name: account.name_of(db, user.id) }
+}
 
 // Returns the box's number.
 export mutation place(user: User, edit db: State, edit tx: Tx, day: Date, form: OrderForm) -> Int {

@@ -1,6 +1,7 @@
 import tasks
-import server/scenarios { anonymous, kill, start, wait }
-import ./account { joined }
+import test_tabs { css, open_tab }
+import server/scenarios { anonymous, becomes_true, kill, start, wait }
+import ./account { join_by_form, joined }
 import ./bake { six }
 import ./days { glazed, jam, lemon, maple, open_shop, set_counts, tuesday }
 import ./main { play }
@@ -83,5 +84,78 @@ test "a customer can order six boxes for a day, and staff can take more" with sc
     for _ in 0..7 { _ = admin.send(ordering("By phone", six())) }
     for _ in 0..6 { _ = ann.send(ordering("Ann", six())) }
     expect ann.send(ordering("Ann", six())) fails e and e.message.contains("6 boxes for one day")
+  })
+}
+
+// ## Through the page
+
+test "a visitor joins, builds a box, and changes it" with scenarios, test_tabs {
+  play(() => {
+    (_, tab) = (open_shop(), open_tab("/"))
+    tab.click("Order a box")
+    join_by_form(tab, "ann")
+    for flavor in [maple, maple, lemon, jam] { tab.click("One more {flavor}") }
+    expect tab.is_disabled("One more {maple}")
+    for flavor in [lemon, "Pistachio"] { tab.click("Never {flavor}") }
+    expect tab.is_visible("3 of 12 picked") and tab.is_disabled("One more {lemon}")
+    tab.click("Place order")
+    expect tab.address() == "/boxes" and tab.is_visible("Box 1 · Dozen for ann")
+    expect tab.texts(css(".line")) == ["2 × Maple Pecan", "1 × Raspberry Jam", "9 × Baker's choice"]
+
+    // The menu has no Maples left, but this box may keep its own.
+    tab.click("Change box 1")
+    for label in ["One less {maple}", "One more {maple}", "One less {jam}", "Half dozen"] {
+      tab.click(label)
+    }
+
+    tab.click("Save changes")
+    expect tab.address() == "/boxes"
+    expect tab.texts(css(".line")) == ["2 × Maple Pecan", "4 × Baker's choice"]
+
+    tab.visit("/order/2027-03-02")
+    expect tab.is_visible("Never: Lemon Drizzle, Pistachio") and tab.is_visible("0 of 12 picked")
+  })
+}
+
+test "the builder warns of a box that would be short, or overfull" with scenarios, test_tabs {
+  play(() => {
+    tab = open_shop().open_tab("/order/2027-03-02")
+    for _ in 0..8 { tab.click("One more {glazed}") }
+    tab.click("Half dozen")
+    expect tab.is_visible("This box holds 6, so take out 2.")
+    for flavor in [glazed, jam] { tab.click("Never {flavor}") }
+    expect tab.is_visible("With these nevers, at least 1 space would stay empty.")
+  })
+}
+
+test "someone who is beaten to a must-have is told, and keeps their other choices"
+    with scenarios, test_tabs {
+  play(() => {
+    (admin, tab) = (open_shop(), joined("ann").open_tab("/order/2027-03-02"))
+    for flavor in [maple, jam, lemon] { tab.click("One more {flavor}") }
+    tab.set_network(:late_request(2s))
+    tab.click("Place order")
+    _ = admin.send(ordering("Bo", six([maple, maple])))
+    expect becomes_true(10s, () => tab.is_visible("There's no Maple Pecan left for this day."))
+    tab.set_network(:ok)
+    tab.click("One less {maple}")
+
+    set_counts(admin, [(glazed, 20), (jam, 9), (maple, 2)])
+    wait(10s)
+    tab.click("Take out {lemon}")
+    tab.click("Place order")
+    expect tab.address() == "/boxes"
+    expect tab.texts(css(".line")) == ["1 × Raspberry Jam", "11 × Baker's choice"]
+  })
+}
+
+test "a box is ordered once, whatever the network does" with scenarios, test_tabs {
+  play(() => {
+    (_, tab) = (open_shop(), joined("ann").open_tab("/order/2027-03-02"))
+    tab.click("Never {lemon}")
+    tab.set_network(each(:lost_request(1), :lost_reply(1), :repeat(5s)))
+    tab.click("Place order")
+    wait(45s)
+    expect tab.texts(css("article hgroup p")) == ["Box 1 · Dozen for ann"]
   })
 }

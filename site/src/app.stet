@@ -8,6 +8,7 @@ import ./flavors_screen
 import ./kitchen_screen
 import ./menu_screen
 import ./my_boxes_screen
+import ./order_screens
 import ./people_screen
 import ./plan_screens
 import ./reset_screens

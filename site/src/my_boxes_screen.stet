@@ -92,6 +92,9 @@ view Changes(box: OwnBox) {
       >
         "Cancel"
       </button>
+      <a class="button" href="/boxes/{box.day}/{box.number}" aria-label="Change box {box.number}">
+        "Change"
+      </a>
     </div>
   </div>
 }

@@ -1,0 +1,91 @@
+// The fields of an order, beside a picture of the box so far.
+import editing { Draft }
+import ../../share/wishes { BoxSize, OrderForm, Wishes, count_of }
+import ../../src/menu { Menu, MenuItem }
+import ./box_views { BoxContents, BoxPicture }
+import ./flavor_choices { FlavorChoice, OtherNevers }
+import ./layout { Field }
+import ./wording
+
+// `saved` is what this box has already reserved, and `children` are the form's buttons.
+pub view BoxBuilder(
+  edit order: Draft<OrderForm>,
+  menu: Menu,
+  saved: Wishes? = none,
+  children: view(),
+) {
+  live wishes = @order.wishes.value() else Wishes {}
+  live room = menu.room + (saved?.size.spaces else 0)
+  live items = menu.items.map(item => MenuItem {
+    flavor: item.flavor,
+    left: item.left + count_of(saved?.must_haves else [], item.flavor.name),
+  })
+
+  <div class="stack">
+    <div class="row progress">
+      <div class="segmented" role="group" aria-label="Box size">
+        for size in BoxSize.all {
+          <button
+            type="button"
+            aria-pressed={size == @wishes.size}
+            on.click={@order.wishes.size.set(size)}
+          >
+            {size.label}
+          </button>
+        }
+      </div>
+      <span class="muted end" role="status">
+        "{@wishes.must_haves.size} of {@wishes.size.spaces} picked"
+      </span>
+    </div>
+    <ul class="flavor-grid">
+      for item in @items key item.flavor.name {
+        <FlavorChoice item={item} wishes={@wishes} on.choose={@order.wishes.set(value)}/>
+      }
+    </ul>
+    <OtherNevers items={@items} wishes={@wishes} on.choose={@order.wishes.set(value)}/>
+  </div>
+  <aside class="card stack" aria-label="Your box">
+    <BoxPicture wishes={@wishes}/>
+    <BoxContents wishes={@wishes}/>
+    if warning(@wishes, @items, @room) is some(text) {
+      <p class="alert warning" role="status">{text}</p>
+    }
+    for flavor in Set.of(@wishes.must_haves) if not @items.any(it => it.flavor.name == flavor) {
+      <p class="alert warning">"{flavor} has just left the menu."</p>
+      <button type="button" on.click={@order.wishes.set(@wishes.with_count(flavor, 0))}>
+        "Take out {flavor}"
+      </button>
+    }
+    <Field label="Name on the box" value={edit @order.name} required/>
+    <Field
+      label="Note for the shop"
+      value={edit @order.note}
+      placeholder="Such as when you'll come by"
+    />
+    children()
+    if menu.is_open {
+      <small class="muted">
+        "You can change it until {wording.deadline(menu.cutoff)}. Nevers go by flavor, so ask us about allergies."
+      </small>
+    } else {
+      <p class="alert danger">"Orders for this day have closed."</p>
+    }
+  </aside>
+}
+
+// The server decides. This only tells the customer sooner.
+fn warning(wishes: Wishes, items: [MenuItem], room: Int) -> Text? {
+  spaces = wishes.size.spaces
+  if spaces > room {
+    return "There aren't enough doughnuts left for a box of {spaces}."
+  }
+
+  if wishes.must_haves.size > spaces {
+    return "This box holds {spaces}, so take out {wishes.must_haves.size - spaces}."
+  }
+
+  acceptable = items.filter(item => not wishes.nevers.has(item.flavor.name)).sum(item => item.left)
+  if acceptable >= spaces { return none }
+  "With these nevers, at least {(spaces - acceptable).with_noun("space", "spaces")} would stay empty."
+}
