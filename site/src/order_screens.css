@@ -1,4 +1,6 @@
 .builder { display: grid; grid-template-columns: minmax(0, 1fr) 20rem; gap: 1.5rem; align-items: start; max-width: none }
+.builder button { width: 100%; min-height: 2.6rem }
+.builder > :global(.form-error) { grid-column: -2 }
 
 @media (width < 52rem) {
   .builder { grid-template-columns: minmax(0, 1fr) }

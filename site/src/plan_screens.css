@@ -3,4 +3,5 @@ form { max-width: none }
 .when .alert { grid-column: 1 / -1 }
 .batches { display: grid; grid-template-columns: repeat(auto-fill, minmax(min(18rem, 100%), 1fr)); gap: 0.6rem }
 .batch { --doughnut-size: 2.75rem; padding: 0.6rem 0.8rem }
-.batch label { display: grid; grid-template-columns: auto 1fr 5.5rem; gap: 0.75rem; align-items: center; overflow-wrap: anywhere }
+.batch label { display: flex; gap: 0.75rem; align-items: center; overflow-wrap: anywhere }
+.batch input { flex: none; width: 5.5rem; margin-inline-start: auto }
