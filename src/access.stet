@@ -2,7 +2,7 @@
 // user themselves.
 import calls
 import time { Date }
-import server/backend { User }
+import server/backend { Staff, User }
 import server/private_rows
 import ./order { Order }
 import ./roles { Role }
@@ -21,6 +21,13 @@ pub fn own_ticket(db: State, user: User, day: Date, number: Int) -> Ticket {
   }
 
   fail calls.not_found("You have no such box. It may have been canceled.")
+}
+
+// Returns a ticket's owner too. Only an export that's for staff has a `Staff` to pass.
+pub fn any_ticket(db: State, _: Staff, day: Date, number: Int) -> (Text, Ticket) {
+  stored = db.tickets.get((day, number)) else fail calls.not_found("That box has been canceled.")
+  ticket = stored.read(private_rows.read_as(stored.owner)) else panic("its owner can read it")
+  (stored.owner, ticket)
 }
 
 // Returns the day and the number of each of their boxes, from the earliest.

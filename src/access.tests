@@ -67,6 +67,7 @@ fn set_up_users(name: Str) -> Customer {
     staff_only: [
       "/_calls/days/*",
       "/_calls/kitchen/*",
+      "/_calls/review/*",
       "/_calls/people/*",
       "/_calls/flavors/* except /_calls/flavors/list",
       "/_calls/shop/update",

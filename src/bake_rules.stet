@@ -3,7 +3,7 @@
 import ./bake { Bake }
 
 // Returns the numbers of the boxes that were added, changed or removed.
-pub fn changed_boxes(was: Bake, bake: Bake) -> List<Int> {
+fn changed_boxes(was: Bake, bake: Bake) -> List<Int> {
   (was.orders.keys() + bake.orders.keys()).filter(it => was.orders.get(it) != bake.orders.get(it))
 }
 
@@ -12,9 +12,18 @@ pub fn new_wishes(was: Bake?, bake: Bake) -> List<Int> {
   bake.orders.keys().filter(it => was?.orders.get(it)?.wishes != bake.orders.get(it)?.wishes)
 }
 
-// Whether a change can be made without being staff. That's a customer's change to their own boxes
-// while orders are open.
-pub fn needs_no_staff(was: Bake, bake: Bake, now: Moment, is_own: fn(Int) -> Bool) -> Bool {
+// Whether this only changes the customer's own boxes, while orders are open.
+pub fn is_own_change(was: Bake, bake: Bake, now: Moment, is_own: fn(Int) -> Bool) -> Bool {
   if bake.counts != was.counts or bake.cutoff != was.cutoff { return false }
   was.is_open(now) and bake.stage is :ordering and changed_boxes(was, bake).all(it => is_own(it))
+}
+
+// This is the one change that's made with nobody signed in.
+pub fn is_fill_at_cutoff(was: Bake, bake: Bake, now: Moment) -> Bool {
+  was.stage is :ordering
+    and was.cutoff <= now
+    and bake.stage is :reviewing
+    and bake.counts == was.counts
+    and bake.cutoff == was.cutoff
+    and bake.orders.size == was.orders.size
 }

@@ -1,9 +1,14 @@
 // What staff see of each day.
+import codec
 import fields
+import sha256
 import time { Date }
 import extra/data_table { Query, ServerPage }
 import server/backend { Staff }
 import ../share/day { Stage }
+import ../share/wishes { Progress, Wishes }
+import ./access
+import ./account
 import ./bake { Bake }
 import ./state { State }
 
@@ -22,6 +27,29 @@ pub data DaySummary {
 
 pub DaySummary is fields.Fields
 
+// Where a flavor's doughnuts are going.
+pub data Tray { flavor: Text, baking: Int, must_haves: Int, surprises: Int, spare: Int }
+
+pub Tray is fields.Fields
+
+pub data KitchenBox {
+  key number: Int,
+  name: Text,
+  note: Text,
+  ordered_by: Text,
+  wishes: Wishes,
+  surprises: List<Text>,
+  flagged: Int,
+  progress: Progress,
+}
+
+pub data DayDetails {
+  summary: DaySummary,
+  trays: List<Tray>,
+  boxes: List<KitchenBox>,
+  fingerprint: Text,
+}
+
 // Gives the latest days first.
 export query calendar(_: Staff, db: State, query: Query) -> ServerPage<DaySummary> {
   page = query.page_of(db.bakes.all().reversed().keys())
@@ -29,6 +57,45 @@ export query calendar(_: Staff, db: State, query: Query) -> ServerPage<DaySummar
     rows: page.rows.map(day => summarize(day, db.bake(day))),
     total: page.total,
     query: page.query,
+  }
+}
+
+export query day_details(staff: Staff, db: State, day: Date) -> DayDetails {
+  bake = db.bake(day)
+  DayDetails {
+    summary: summarize(day, bake),
+    trays: bake.counts.map((flavor, count) => tray_of(bake, flavor, count)),
+    boxes: bake.orders.keys().sorted().map(number => box_of(staff, db, day, bake, number)),
+    fingerprint: fingerprint(bake),
+  }
+}
+
+// Stands for what's in all the boxes, so that a page can say which fill it showed.
+pub fn fingerprint(bake: Bake) -> Text {
+  lines = bake.orders.map((number, order) => {
+    "{number} {order.empty_spaces()} {(order.wishes.must_haves + order.surprises).join("\t")}"
+  })
+
+  codec.hex(sha256.sha256(lines.sorted().join("\n")))
+}
+
+fn tray_of(bake: Bake, flavor: Str, baking: Int) -> Tray {
+  (must_haves, spare) = (bake.reserved(flavor), bake.spare(flavor))
+  Tray { flavor, baking, must_haves, surprises: baking - must_haves - spare, spare }
+}
+
+fn box_of(staff: Staff, db: State, day: Date, bake: Bake, number: Int) -> KitchenBox {
+  order = bake.order(number)
+  (owner, ticket) = access.any_ticket(db, staff, day, number)
+  KitchenBox {
+    number,
+    name: ticket.name,
+    note: ticket.note,
+    ordered_by: account.name_of(db, owner),
+    wishes: order.wishes,
+    surprises: order.surprises,
+    flagged: if bake.stage is :ordering { 0 } else { order.empty_spaces() },
+    progress: order.progress,
   }
 }
 

@@ -11,6 +11,7 @@ import ./my_boxes
 import ./orders
 import ./people
 import ./reset
+import ./review
 import ./shop
 import ./state { database }
 
@@ -32,8 +33,10 @@ pub fn add(edit router: backend.Router) {
   orders.add_routes(edit router)
   people.add_routes(edit router)
   reset.add_routes(edit router)
+  review.add_routes(edit router)
   shop.add_routes(edit router)
   backend.add_sign_out(edit router, database)
+  router.background(() => review.fill_at_cutoffs())
   router.background(() => account_mail.send_codes(database))
   router.background(() => account_mail.send_links(database))
 }

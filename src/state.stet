@@ -25,6 +25,14 @@ pub data Shop {
 
 pub data SavedFlavor { description: Description, look: Look, is_retired: Bool = false }
 
+pub data BakeIndexes { cutoff: store.Due }
+
+pub BakeIndexes is store.Indexes<time.Date, Bake> {
+  fn add_keys(edit self, _day: time.Date, bake: Bake) {
+    if bake.stage is :ordering { @cutoff.add(bake.cutoff) }
+  }
+}
+
 // The personal side of an order. If staff cancel the order, this stays to tell its customer why.
 pub data Ticket { name: BoxName, note: Note, canceled_because: Text? = none }
 
@@ -42,7 +50,8 @@ pub type State {
   // By user id. Show these to others, and not email addresses.
   pub names: store.Table<Text, UserName> = store.Table(),
   pub flavors: store.Table<Text, SavedFlavor> = store.Table(),  // by name
-  pub bakes: store.Table<time.Date, Bake> = store.Table(),      // by pickup day
+  // by pickup day
+  pub bakes: store.Table<time.Date, Bake, store.InMemory, BakeIndexes> = store.Table(),
 
   // By pickup day and box number.
   pub tickets: store.Table<(time.Date, Int), Private<Ticket>, store.InMemory, TicketIndexes> =
@@ -88,7 +97,8 @@ pub State is saved_state.Stored {
 
     staff_run_days = is_staff or bakes.all_changes(before.bakes, (day, old_bake, new_bake) => {
       (some(was), some(bake)) = (old_bake, new_bake) else return false
-      bake_rules.needs_no_staff(was, bake, tx.now, number => {
+      if tx.user_id.is_empty() { return bake_rules.is_fill_at_cutoff(was, bake, tx.now) }
+      bake_rules.is_own_change(was, bake, tx.now, number => {
         (before.owner_of(day, number) else after.owner_of(day, number)) == tx.user_id
       })
     })

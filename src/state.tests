@@ -71,6 +71,8 @@ test "a customer changes only their own boxes, while orders are open" {
   expect is_allowed("ann", withdraw) and not is_allowed("bo", withdraw)
   expect not is_allowed("ann", now: morning + 10h, withdraw)
   expect is_allowed("sam", staff, close) and not is_allowed(each("ann", ""), close)
+  expect is_allowed("", now: morning + 10h, close)
+  expect not is_allowed("ann", now: morning + 10h, close)
   more = bake_of([("Glazed", 99)])
   expect not is_allowed("ann", it => edit_bake(edit it, bake => bake.set_counts(more.counts)))
   expect not is_allowed("ann", it => it.bakes.put(tuesday.with_day(3), more))
