@@ -1,3 +1,4 @@
+import test_tabs { css }
 import server/scenarios { TestClient, kill, start, wait }
 import ./account { joined }
 import ./bake { six }
@@ -72,5 +73,74 @@ test "a fill that has changed isn't confirmed, redone or swapped from an old scr
     ] {
       expect admin.send(call) fails e and e.code == "changed_elsewhere"
     }
+  })
+}
+
+// ## Through the page
+
+test "staff see the fill arrive, with its short box flagged and first" with scenarios, test_tabs {
+  play(() => {
+    (admin, _, _) = two_orders()
+    wait(8h + 58m)
+    tab = admin.open_tab("/kitchen/2027-03-02")
+    expect tab.texts(css("dd")) == ["2", "12 of 34"] and tab.count(css(".flagged")) == 0
+    wait(3m)
+    expect tab.texts(css("dd")) == ["2", "12 of 34", "3"]
+    expect tab.texts(css("article h3")) == ["Bo", "Ann"]
+    expect tab.texts(css(".shortage")) == ["3 spaces couldn't be filled"]
+    expect tab.count(css("#box-2 .flagged")) == 3
+      and tab.count(css("#box-2 .carton .icing-lemon")) == 3
+
+    tab.click("By flavor")
+    expect tab.texts(css("td")).chunks(5).map(row => row.join(" ")) == [
+      "Honey Glazed 20 0 2 18",
+      "Lemon Drizzle 3 0 3 0",
+      "Maple Pecan 2 2 0 0",
+      "Raspberry Jam 9 0 2 7",
+    ]
+  })
+}
+
+test "staff bake more to clear a flag, swap a surprise, and confirm" with scenarios, test_tabs {
+  play(() => {
+    (admin, ann, _) = two_orders()
+    tab = admin.open_tab("/kitchen")
+    for label in ["Tuesday, Mar 2", "Close orders now", "Close and fill", "Counts and cutoff"] {
+      tab.click(label)
+    }
+
+    tab.type(lemon, "7")
+    tab.type(maple, "1")
+    tab.click("Save")
+    expect tab.is_visible("Customers have been promised 2 Maple Pecan, so make at least that.")
+    tab.type(maple, "2")
+    tab.click("Save")
+    expect tab.texts(css("dd")) == ["2", "12 of 38", "0"]
+
+    tab.click("Swap in box 1")
+    expect tab.texts(css("[name=taken] option"))
+      == ["Honey Glazed (18 spare)", "Raspberry Jam (7 spare)"]
+    tab.type("Take out", jam)
+    tab.click("Swap")
+    tab.click("Confirm the fill")
+    expect tab.is_visible("The fill is confirmed")
+    expect ann.open_tab("/boxes").texts(css(".line"))
+      == ["3 × Honey Glazed", "2 × Maple Pecan", "1 × Raspberry Jam"]
+  })
+}
+
+test "staff are asked before they confirm a short box, and its customer is told"
+    with scenarios, test_tabs {
+  play(() => {
+    (admin, _, bo) = two_orders()
+    close_now(admin)
+    (tab, phone) = (admin.open_tab("/kitchen/2027-03-02"), bo.open_tab("/boxes"))
+    tab.click("Confirm the fill")
+    expect tab.is_visible("Leave 3 spaces empty?")
+    expect phone.is_visible("The baker is choosing") and not phone.is_visible("Change box 2")
+    tab.click("Confirm anyway")
+    wait(5s)
+    expect phone.texts(css(".line")) == ["3 × Lemon Drizzle"]
+    expect phone.is_visible("3 spaces couldn't be filled")
   })
 }

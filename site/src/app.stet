@@ -4,6 +4,7 @@ import calls { CallError }
 import site
 import ./layout { Shell }
 import ./account_screen
+import ./day_screen
 import ./flavors_screen
 import ./kitchen_screen
 import ./menu_screen

@@ -38,9 +38,7 @@ view KitchenScreen(edit page: Int = 1, edit page_size: Int = 25) at "/kitchen" i
     >
       view cell(row, field) {
         match field {
-          "day" => <a class="row-link" href="/kitchen/{row.day}/plan">
-            {wording.day_name(row.day)}
-          </a>
+          "day" => <a class="row-link" href="/kitchen/{row.day}">{wording.day_name(row.day)}</a>
           "stage" => <DayStatus summary={row}/>
           "cutoff" => "{wording.deadline(row.cutoff)}"
           "boxes" => "{row.boxes}"

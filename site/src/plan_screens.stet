@@ -25,8 +25,8 @@ view NewDayScreen() at "/kitchen/new" in Shell {
         edits={edit @draft}
         key={1}
         on.submit={
-          _ = await Server.days.post(form)
-          router.push("/kitchen")
+          day = await Server.days.post(form)
+          router.push("/kitchen/{day}")
         }
       >
         <PlanFields plan={edit @draft.plan}>
@@ -58,12 +58,12 @@ view PlanScreen(day: Date) at "/kitchen/{day}/plan" in Shell {
       key={day}
       on.submit={
         await Server.days.update(day, form)
-        router.push("/kitchen")
+        router.push("/kitchen/{day}")
       }
     >
       <PlanFields plan={edit @draft}/>
       <footer>
-        <button type="button" on.click={router.push("/kitchen")}>"Cancel"</button>
+        <button type="button" on.click={router.push("/kitchen/{day}")}>"Cancel"</button>
         <button class="primary">"Save"</button>
       </footer>
     </form>

@@ -1,0 +1,1 @@
+.tray { --doughnut-size: 1.75rem; flex-wrap: nowrap }

@@ -1,0 +1,89 @@
+// One day in the kitchen.
+import icons { Icon }
+import time { Date }
+import extra/data_table { column }
+import widgets/tabs
+import ../../src/kitchen { DaySummary, Tray }
+import ./doughnut { FlavorPicture }
+import ./kitchen_boxes { KitchenBoxes }
+import ./layout { Shell }
+import ./next_step { NextStep }
+import ./wording
+
+type Section = boxes | trays
+
+view DayScreen(day: Date, edit show: Section = :boxes) at "/kitchen/{day}" in Shell {
+  live details = await Server.kitchen.day_details(day)
+
+  <title>"Kitchen: {wording.day_name(day)}"</title>
+  <main class="flow">
+    <header>
+      <hgroup>
+        <h1>{wording.day_name(day)}</h1>
+        <p>"Cutoff: {wording.deadline(@details.summary.cutoff)}"</p>
+      </hgroup>
+      <a class="button screen-only" href="/kitchen/{day}/plan">
+        <Icon name={icons.pencil}/>"Counts and cutoff"
+      </a>
+    </header>
+    <NextStep details={@details}/>
+    <Figures summary={@details.summary}/>
+    <tabs.Tabs
+      id="day"
+      class="screen-only"
+      aria-label="Show"
+      items={Section.all}
+      selected={@show}
+      on.select={@show = value}
+    >
+      view label(section) {
+        match section {
+          :boxes if @details.summary.stage is :confirmed => "Packing lists"
+          :boxes => "By box"
+          :trays => "By flavor"
+        }
+      }
+    </tabs.Tabs>
+    <tabs.Panel id="day">
+      match @show {
+        :boxes => <KitchenBoxes details={@details}/>
+        :trays => <Trays trays={@details.trays}/>
+      }
+    </tabs.Panel>
+  </main>
+}
+
+view Figures(summary: DaySummary) {
+  <dl class="stats screen-only">
+    <div><dt>"Boxes"</dt><dd>"{summary.boxes}"</dd></div>
+    <div>
+      <dt>"Doughnuts ordered"</dt>
+      <dd class.danger={summary.spaces > summary.doughnuts}>
+        "{summary.spaces} of {summary.doughnuts}"
+      </dd>
+    </div>
+    if summary.stage is not :ordering {
+      <div>
+        <dt>"Flagged spaces"</dt><dd class.danger={summary.flagged > 0}>"{summary.flagged}"</dd>
+      </div>
+    }
+  </dl>
+}
+
+view Trays(trays: List<Tray>) {
+  live columns = [
+    column("flavor", "Flavor"), column("baking", "Baking"), column("must_haves", "Must-haves"),
+    column("surprises", "Surprises"), column("spare", "Spare"),
+  ]
+  live table = data_table.table(trays, tray => tray.flavor, @columns, default_sort: "flavor")
+
+  <data_table.Table table={@table} label="Flavors">
+    view cell(tray, field) {
+      match field {
+        "flavor" => <span class="row tray"><FlavorPicture name={tray.flavor}/>{tray.flavor}</span>
+        else => "{@table.cell_text(tray, field)}"
+      }
+    }
+  </data_table.Table>
+  if trays.size > 25 { <data_table.Footer table={@table}/> }
+}

@@ -1,0 +1,99 @@
+// Tells staff where a day has got to, with the buttons that move it on.
+import calls
+import widgets/dialog
+import widgets/relative_time { RelativeTime }
+import ../../src/kitchen { DayDetails, DaySummary }
+import ../../src/review
+
+pub view NextStep(details: DayDetails) {
+  match details.summary.stage {
+    :ordering => <Ordering summary={details.summary}/>
+    :reviewing => <Reviewing summary={details.summary} fingerprint={details.fingerprint}/>
+    :confirmed => <Confirmed summary={details.summary} fingerprint={details.fingerprint}/>
+  }
+}
+
+view Ordering(summary: DaySummary) {
+  live decision = calls.deciding_on(summary.cutoff)
+
+  fn close_early() {
+    detail = "Customers won't be able to order or change a box for this day."
+    if await dialog.confirm("Close orders now?", detail: detail, accept: "Close and fill") {
+      await Server.review.close_early(summary.day, @decision.seen)
+    }
+  }
+
+  <div class="step row">
+    <hgroup>
+      <h2>"Taking orders"</h2>
+      <p>"The open spaces will be filled " <RelativeTime at={summary.cutoff}/> "."</p>
+    </hgroup>
+    <button class="end" on.click={await close_early()}>"Close orders now"</button>
+  </div>
+}
+
+view Reviewing(summary: DaySummary, fingerprint: Text) {
+  live decision = calls.deciding_on(fingerprint)
+  live flagged = summary.flagged.with_noun("space", "spaces")
+
+  fn refill() {
+    if await dialog.confirm(
+      "Fill the boxes again?",
+      detail: "Any swaps will be undone.",
+      accept: "Start over",
+    ) {
+      await Server.review.refill(summary.day, @decision.seen)
+    }
+  }
+
+  fn confirm() {
+    if summary.flagged > 0 {
+      detail = "Those customers will see that their box is short."
+      if not await dialog.confirm(
+        "Leave {@flagged} empty?",
+        detail: detail,
+        accept: "Confirm anyway",
+      ) {
+        return
+      }
+    }
+
+    await Server.review.confirm(summary.day, @decision.seen)
+  }
+
+  <div class="step row">
+    <hgroup>
+      <h2>"Check the fill before you pack"</h2>
+      <p>
+        if summary.flagged == 0 {
+          "Every box is full. Swap any surprise that you'd like to, and then confirm."
+        } else {
+          "{@flagged} couldn't be filled. Bake more of a flavor that those customers accept, or confirm it as it is."
+        }
+      </p>
+    </hgroup>
+    <div class="row end">
+      <button on.click={await refill()}>"Fill again"</button>
+      <button class="primary" on.click={await confirm()}>"Confirm the fill"</button>
+    </div>
+  </div>
+}
+
+view Confirmed(summary: DaySummary, fingerprint: Text) {
+  live decision = calls.deciding_on(fingerprint)
+
+  fn reopen() {
+    detail = "Packing stops until it's confirmed again. Packed boxes keep what's in them."
+    if await dialog.confirm("Reopen the fill?", detail: detail, accept: "Reopen") {
+      await Server.review.reopen(summary.day, @decision.seen)
+    }
+  }
+
+  <div class="step row screen-only">
+    <hgroup>
+      <h2>"The fill is confirmed"</h2>
+      <p>"Pack each box from its list. Customers can now see what's in theirs."</p>
+    </hgroup>
+    <button class="end" on.click={await reopen()}>"Reopen the fill"</button>
+  </div>
+}
