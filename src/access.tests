@@ -68,6 +68,7 @@ fn set_up_users(name: Str) -> Customer {
       "/_calls/days/*",
       "/_calls/kitchen/*",
       "/_calls/review/*",
+      "/_calls/packing/*",
       "/_calls/people/*",
       "/_calls/flavors/* except /_calls/flavors/list",
       "/_calls/shop/update",

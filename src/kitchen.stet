@@ -84,7 +84,7 @@ fn tray_of(bake: Bake, flavor: Str, baking: Int) -> Tray {
   Tray { flavor, baking, must_haves, surprises: baking - must_haves - spare, spare }
 }
 
-fn box_of(staff: Staff, db: State, day: Date, bake: Bake, number: Int) -> KitchenBox {
+pub fn box_of(staff: Staff, db: State, day: Date, bake: Bake, number: Int) -> KitchenBox {
   order = bake.order(number)
   (owner, ticket) = access.any_ticket(db, staff, day, number)
   KitchenBox {

@@ -9,6 +9,7 @@ import ./kitchen
 import ./menu
 import ./my_boxes
 import ./orders
+import ./packing
 import ./people
 import ./reset
 import ./review
@@ -31,6 +32,7 @@ pub fn add(edit router: backend.Router) {
   menu.add_routes(edit router)
   my_boxes.add_routes(edit router)
   orders.add_routes(edit router)
+  packing.add_routes(edit router)
   people.add_routes(edit router)
   reset.add_routes(edit router)
   review.add_routes(edit router)

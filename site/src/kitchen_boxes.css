@@ -7,3 +7,4 @@ article { display: flex; flex-direction: column; gap: 0.8rem; overflow-wrap: any
 .note { padding: 0.4rem 0.7rem; border-radius: 0.5rem; background: var(--muted) }
 .picture { width: 12.5rem }
 .actions { margin-top: auto }
+input { flex: 0 1 16rem }

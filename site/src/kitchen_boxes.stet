@@ -1,18 +1,58 @@
 // A day's boxes, to review and then to pack from.
+import icons { Icon }
+import text_search
 import time { Date }
 import ../../share/day { Stage }
 import ../../src/kitchen { DayDetails, KitchenBox, Tray }
-import ./box_dialogs { SwapDialog }
+import ./box_actions { BoxActions }
 import ./box_views { BoxContents, BoxPicture }
 
+table Filter   | label: Str {
+  everything   | "All"
+  flagged      | "Flagged"
+  to_pack      | "To pack"
+  to_hand_over | "To hand over"
+}
+
+fn Filter.passes(self, box: KitchenBox) -> Bool {
+  match self {
+    :everything => true
+    :flagged => box.flagged > 0
+    :to_pack => box.progress is :waiting
+    :to_hand_over => box.progress is :packed
+  }
+}
+
+fn is_found(box: KitchenBox, search: Str) -> Bool {
+  search == "{box.number}" or text_search.contains("{box.name} {box.ordered_by}", search)
+}
+
 pub view KitchenBoxes(details: DayDetails) {
+  var search = ""
+  var chosen = Filter.everything
   live stage = details.summary.stage
+  live filter = if @stage is :confirmed { @chosen } else { Filter.everything }
 
   // Flagged boxes come first while there's still something to be done about them.
-  live shown = details.boxes.sorted_by(box => @stage is not :reviewing or box.flagged == 0)
+  live shown = details.boxes
+    .filter(box => @filter.passes(box) and is_found(box, @search.trim()))
+    .sorted_by(box => @stage is not :reviewing or box.flagged == 0)
 
   <div class="stack">
-    if details.boxes.is_empty() { <p class="empty">"There are no boxes for this day."</p> }
+    <div class="row screen-only">
+      <input
+        type="search"
+        aria-label="Find a box"
+        placeholder="Name or number"
+        value={edit @search}
+      />
+      if @stage is :confirmed { <PackingTools chosen={edit @chosen}/> }
+    </div>
+    if details.boxes.is_empty() {
+      <p class="empty">"There are no boxes for this day."</p>
+    } else if @shown.is_empty() {
+      <p class="empty">"No boxes match."</p>
+    }
     <div class="kitchen-boxes">
       for box in @shown {
         <BoxCard day={details.summary.day} stage={@stage} box={box} trays={details.trays}/>
@@ -21,9 +61,19 @@ pub view KitchenBoxes(details: DayDetails) {
   </div>
 }
 
+view PackingTools(edit chosen: Filter) {
+  <div class="segmented" role="group" aria-label="Which boxes">
+    for filter in Filter.all {
+      <button aria-pressed={filter == @chosen} on.click={@chosen = filter}>{filter.label}</button>
+    }
+  </div>
+  <button class="end wide-only" on.click={Window.print()}>
+    <Icon name={icons.printer}/>"Print these lists"
+  </button>
+}
+
 view BoxCard(day: Date, stage: Stage, box: KitchenBox, trays: List<Tray>) {
   live surprises = if stage is :ordering { none } else { some(box.surprises) }
-  var is_swapping = false
 
   <article class="card" class.is-short={box.flagged > 0} id="box-{box.number}">
     <div class="heading">
@@ -41,14 +91,7 @@ view BoxCard(day: Date, stage: Stage, box: KitchenBox, trays: List<Tray>) {
     }
     <BoxContents wishes={box.wishes} surprises={@surprises}/>
     <div class="row actions screen-only">
-      if stage is :reviewing and box.progress is :waiting and not box.surprises.is_empty() {
-        <button aria-label="Swap in box {box.number}" on.click={@is_swapping = true}>
-          "Swap a surprise"
-        </button>
-      }
+      <BoxActions day={day} stage={stage} box={box} trays={trays}/>
     </div>
-    if @is_swapping {
-      <SwapDialog day={day} box={box} trays={trays} on.close={@is_swapping = false}/>
-    }
   </article>
 }

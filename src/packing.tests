@@ -1,0 +1,79 @@
+import tasks
+import test_tabs { css }
+import server/scenarios { TestClient, wait }
+import ./days { tuesday }
+import ./main { play }
+import ./people { invited }
+import ./review { close_now, confirm_fill, details, two_orders }
+
+fn confirmed_day() -> (TestClient, TestClient, TestClient) {
+  (admin, ann, bo) = two_orders()
+  close_now(admin)
+  confirm_fill(admin)
+  (admin, ann, bo)
+}
+
+fn packing_first_box(staff: TestClient) -> calls.ExportCall<()> {
+  Server.packing.set_progress(tuesday, Seen.of(details(staff).boxes[0]), :packed)
+}
+
+test "a box is packed from its list and handed over, while its customer watches"
+    with scenarios, test_tabs {
+  play(() => {
+    (admin, ann, _) = confirmed_day()
+    (tab, phone) = (admin.open_tab("/kitchen/2027-03-02"), ann.open_tab("/boxes"))
+    expect tab.texts(css("#box-1 .line"))
+      == ["2 × Honey Glazed", "2 × Maple Pecan", "2 × Raspberry Jam"]
+    expect tab.texts(css(".nevers"))
+      == ["Never: Lemon Drizzle", "Never: Honey Glazed, Raspberry Jam"]
+    expect tab.texts(css("#box-2 .shortage")) == ["3 spaces couldn't be filled"]
+
+    tab.click("Mark box 1 packed")
+    wait(5s)
+    expect phone.is_visible("Ready for pickup")
+      and tab.texts(css("dd"))[3..] == ["1 of 2", "0 of 2"]
+    tab.click("Hand over box 1")
+    wait(5s)
+    expect phone.is_visible("Picked up") and tab.texts(css("dd"))[3..] == ["1 of 2", "1 of 2"]
+
+    tab.click("Kitchen")
+    expect tab.texts(css("td .badge")) == ["1 to pack", "3 flagged"]
+    expect tab.texts(css("td"))[3..] == ["2", "12 of 34"]
+  })
+}
+
+test "staff find a box by its name, its number or its state" with scenarios, test_tabs {
+  play(() => {
+    tab = confirmed_day().0.open_tab("/kitchen/2027-03-02")
+    tab.click("Mark box 1 packed")
+    for (filter, name) in [("Flagged", "Bo"), ("To hand over", "Ann"), ("To pack", "Bo")] {
+      tab.click(filter)
+      expect tab.texts(css("article h3")) == [name]
+    }
+
+    tab.click("All")
+    tab.type("Find a box", each("bo", "2"))
+    expect tab.texts(css("article h3")) == ["Bo"]
+  })
+}
+
+test "of two packers who take the same box, the second is told" with scenarios {
+  play(() => {
+    packers = [confirmed_day().0, invited("sam", :staff).0]
+    call = packing_first_box(packers[0])
+    replies = tasks.map_index(2, i => packers[i].post_call(call))
+    expect replies.count(reply => reply.contains("changed_elsewhere")) == 1
+    expect details(packers[0]).summary.packed == 1
+  })
+}
+
+test "only staff pack, and only while the fill is confirmed" with scenarios, test_tabs {
+  play(() => {
+    (admin, ann, _) = confirmed_day()
+    expect ann.send(packing_first_box(admin)) fails e and e.kind is :forbidden
+    tab = admin.open_tab("/kitchen/2027-03-02")
+    for label in ["Reopen the fill", "Reopen"] { tab.click(label) }
+    expect not tab.is_visible("Mark box 1 packed")
+    expect admin.send(packing_first_box(admin)) fails e and e.message.contains("Confirm the fill")
+  })
+}
