@@ -62,6 +62,15 @@ export mutation update(
   plan_of(db, day)
 }
 
+// For a day that was posted by mistake.
+export mutation remove(_: Staff, edit db: State, day: Date) {
+  if db.tickets.count_under(day) > 0 {
+    fail calls.invalid("This day has had orders, so it can't be removed. Close it instead.")
+  }
+
+  db.bakes.remove(day)
+}
+
 fn next_day(day: Date) -> Date {
   day.plus_days(1) else panic("the calendar runs to the year 9999")
 }

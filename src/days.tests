@@ -3,6 +3,7 @@ import test_tabs { css }
 import server/scenarios { TestClient }
 import ./account { signed_in }
 import ./main { play }
+import ./review { two_orders }
 import ./flavors
 
 pub const tuesday = Date { year: 2027, month: 3, day: 2 }
@@ -88,5 +89,21 @@ test "a new shop posts tomorrow's counts, and then changes them" with scenarios,
     tab.click("Save")
     tab.visit("/kitchen")
     expect tab.texts(css("td"))[2..] == ["Tue, Mar 2 at 5:30 AM", "0", "0 of 40"]
+  })
+}
+
+test "a day with no orders can be removed" with scenarios, test_tabs {
+  play(() => {
+    tab = open_shop().open_tab("/kitchen/2027-03-02")
+    for label in ["Remove this day", "Remove"] { tab.click(label) }
+    expect tab.address() == "/kitchen" and tab.has_text(css("main"), "Nothing is posted yet.")
+  })
+}
+
+test "a day with orders can't be removed" with scenarios, test_tabs {
+  play(() => {
+    (admin, _, _) = two_orders()
+    expect not admin.open_tab("/kitchen/2027-03-02").is_visible("Remove this day")
+    expect admin.send(Server.days.remove(tuesday)) fails e and e.message.contains("has had orders")
   })
 }

@@ -48,6 +48,7 @@ pub data DayDetails {
   trays: List<Tray>,
   boxes: List<KitchenBox>,
   fingerprint: Text,
+  may_remove: Bool,
 }
 
 // Gives the latest days first.
@@ -67,6 +68,7 @@ export query day_details(staff: Staff, db: State, day: Date) -> DayDetails {
     trays: bake.counts.map((flavor, count) => tray_of(bake, flavor, count)),
     boxes: bake.orders.keys().sorted().map(number => box_of(staff, db, day, bake, number)),
     fingerprint: fingerprint(bake),
+    may_remove: db.tickets.count_under(day) == 0,
   }
 }
 

@@ -1,10 +1,15 @@
-// Packing the boxes and handing them over.
+// What staff do with one box: pack it, hand it over, or cancel it.
 import calls { Seen }
 import time { Date }
 import server/backend { Staff }
+import server/private_rows { Private }
 import ../share/wishes { Progress }
+import ./access
 import ./kitchen { KitchenBox, box_of }
-import ./state { State }
+import ./state { State, Ticket }
+
+pub type Reason = Text
+  where not it.is_blank() and it.char_count() <= 200, "Give a reason of up to 200 characters."
 
 export mutation set_progress(
   staff: Staff,
@@ -17,4 +22,21 @@ export mutation set_progress(
   seen.check_unchanged(box_of(staff, db, day, bake, seen.value.number))
   bake.set_progress(seen.value.number, progress)
   db.bakes.put(day, bake)
+}
+
+export mutation cancel(
+  staff: Staff,
+  edit db: State,
+  day: Date,
+  seen: Seen<KitchenBox>,
+  reason: Reason,
+) {
+  number = seen.value.number
+  var bake = db.bake(day)
+  seen.check_unchanged(box_of(staff, db, day, bake, number))
+  bake.cancel(number)
+  db.bakes.put(day, bake)
+
+  (owner, ticket) = access.any_ticket(db, staff, day, number)
+  db.tickets.put((day, number), Private(owner, Ticket { ..ticket, canceled_because: reason }))
 }

@@ -77,3 +77,21 @@ test "only staff pack, and only while the fill is confirmed" with scenarios, tes
     expect admin.send(packing_first_box(admin)) fails e and e.message.contains("Confirm the fill")
   })
 }
+
+test "a box that staff cancel fills another's flags, and its customer sees why"
+    with scenarios, test_tabs {
+  play(() => {
+    (admin, ann, _) = two_orders()
+    close_now(admin)
+    tab = admin.open_tab("/kitchen/2027-03-02")
+    tab.click("Cancel box 1")
+    tab.type("What to tell the customer", "You phoned to cancel.")
+    tab.click("Cancel the box")
+    expect tab.texts(css(".line")) == ["3 × Lemon Drizzle", "2 × Maple Pecan"]
+    expect tab.texts(css("dd")) == ["1", "6 of 34", "1"]
+
+    phone = ann.open_tab("/boxes")
+    expect phone.is_visible("The shop canceled box 1 for Tuesday, Mar 2: You phoned to cancel.")
+    expect phone.count(css("article")) == 0
+  })
+}

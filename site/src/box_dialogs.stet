@@ -1,9 +1,12 @@
 // What staff can change about one box.
 import calls
+import icons { Icon }
 import time { Date }
 import widgets/dialog
 import ../../src/kitchen { KitchenBox, Tray }
+import ../../src/packing
 import ../../src/review
+import ./layout { Field }
 
 pub view SwapDialog(day: Date, box: KitchenBox, trays: List<Tray>, on.close) {
   live decision = calls.deciding_on(box.surprises)
@@ -42,4 +45,30 @@ pub view SwapDialog(day: Date, box: KitchenBox, trays: List<Tray>, on.close) {
       </footer>
     </form>
   </dialog.Dialog>
+}
+
+pub view CancelButton(day: Date, box: KitchenBox) {
+  live decision = calls.deciding_on(box)
+  var is_asking = false
+
+  <button
+    class="icon ghost screen-only"
+    aria-label="Cancel box {box.number}"
+    title="Cancel this box"
+    on.click={@is_asking = true}
+  >
+    <Icon name={icons.trash}/>
+  </button>
+  if @is_asking {
+    <dialog.Dialog aria-label="Cancel a box" on.close={@is_asking = false}>
+      <form on.submit={await Server.packing.cancel(day, @decision.seen, form)}>
+        <h2>"Cancel box {box.number} for {box.name}?"</h2>
+        <Field label="What to tell the customer" name="reason" required autofocus/>
+        <footer>
+          <button type="button" on.click={@is_asking = false}>"Keep it"</button>
+          <button class="danger">"Cancel the box"</button>
+        </footer>
+      </form>
+    </dialog.Dialog>
+  }
 }

@@ -1,8 +1,11 @@
 // One day in the kitchen.
 import icons { Icon }
+import router
 import time { Date }
 import extra/data_table { column }
+import widgets/dialog
 import widgets/tabs
+import ../../src/days
 import ../../src/kitchen { DaySummary, Tray }
 import ./doughnut { FlavorPicture }
 import ./kitchen_boxes { KitchenBoxes }
@@ -15,6 +18,17 @@ type Section = boxes | trays
 view DayScreen(day: Date, edit show: Section = :boxes) at "/kitchen/{day}" in Shell {
   live details = await Server.kitchen.day_details(day)
 
+  fn remove() {
+    if await dialog.confirm(
+      "Remove {wording.day_name(day)}?",
+      accept: "Remove",
+      is_destructive: true,
+    ) {
+      await Server.days.remove(day)
+      router.replace("/kitchen")
+    }
+  }
+
   <title>"Kitchen: {wording.day_name(day)}"</title>
   <main class="flow">
     <header>
@@ -22,6 +36,9 @@ view DayScreen(day: Date, edit show: Section = :boxes) at "/kitchen/{day}" in Sh
         <h1>{wording.day_name(day)}</h1>
         <p>"Cutoff: {wording.deadline(@details.summary.cutoff)}"</p>
       </hgroup>
+      if @details.may_remove {
+        <button class="ghost" on.click={await remove()}>"Remove this day"</button>
+      }
       <a class="button screen-only" href="/kitchen/{day}/plan">
         <Icon name={icons.pencil}/>"Counts and cutoff"
       </a>

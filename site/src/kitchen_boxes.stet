@@ -5,6 +5,7 @@ import time { Date }
 import ../../share/day { Stage }
 import ../../src/kitchen { DayDetails, KitchenBox, Tray }
 import ./box_actions { BoxActions }
+import ./box_dialogs { CancelButton }
 import ./box_views { BoxContents, BoxPicture }
 
 table Filter   | label: Str {
@@ -84,6 +85,7 @@ view BoxCard(day: Date, stage: Stage, box: KitchenBox, trays: List<Tray>) {
           {box.wishes.size.label} if box.ordered_by != box.name { ", ordered by {box.ordered_by}" }
         </p>
       </hgroup>
+      if box.progress is not :collected { <CancelButton day={day} box={box}/> }
     </div>
     if not box.note.is_blank() { <p class="note">"“{box.note}”"</p> }
     if stage is not :confirmed {
