@@ -77,7 +77,7 @@ fn two_boxes() -> Bake {
 
 fn two_filled_boxes() -> Bake {
   var bake = two_boxes()
-  bake.close(evening)
+  bake.close()
   bake
 }
 
@@ -91,7 +91,7 @@ test "the fill leaves out nevers and other people's must-haves" {
 test "a space stays empty sooner than take a never" {
   var bake = bake_of([("Glazed", 20), ("Jam", 2)])
   _ = bake.place(six(nevers: ["Glazed"]), morning)
-  bake.close(evening)
+  bake.close()
   expect bake.order(1).surprises == ["Jam", "Jam"] and bake.empty_spaces() == 4
 }
 
@@ -105,7 +105,7 @@ test "a swap can't use a never or a reserved doughnut, or take out a must-have" 
 test "a swap lasts until the fill is started over" {
   var bake = two_filled_boxes()
   bake.swap(1, "Jam", "Glazed")
-  bake.close(evening)
+  bake.close()
   expect bake.order(1).surprises == ["Glazed", "Glazed", "Glazed", "Jam"]
   bake.refill()
   expect bake.orders == two_filled_boxes().orders
@@ -120,7 +120,7 @@ test "the largest day is filled to its last doughnut" {
     _ = bake.place(Wishes { nevers: [flavors[i % 30], flavors[29 - i % 7]] }, morning)
   }
 
-  bake.close(evening)
+  bake.close()
   expect bake.room() == 0 and bake.empty_spaces() == 0
 }
 
@@ -145,7 +145,7 @@ test "a later cutoff opens the orders again, unless packing has begun" {
   bake.set_cutoff(evening + 1h, evening)
   expect bake.is_open(evening) and bake.spare("Glazed") == 20
 
-  bake.close(evening)
+  bake.close()
   bake.confirm()
   bake.set_progress(1, :packed)
   if each(true, false) { bake.reopen() }

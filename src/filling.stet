@@ -2,9 +2,8 @@
 part of bake
 
 // Ends the ordering and fills the boxes, if that hasn't been done yet.
-pub fn Bake.close(edit self, now: Moment) {
+pub fn Bake.close(edit self) {
   if @stage is not :ordering { return }
-  if now < @cutoff { @cutoff = now }
   @stage = :reviewing
   @fill()
 }

@@ -4,7 +4,7 @@ import fields
 import sha256
 import time { Date }
 import extra/data_table { Query, ServerPage }
-import server/backend { Staff }
+import server/backend { Now, Staff }
 import ../share/day { Stage }
 import ../share/wishes { Progress, Wishes }
 import ./access
@@ -49,6 +49,7 @@ pub data DayDetails {
   boxes: List<KitchenBox>,
   fingerprint: Text,
   may_remove: Bool,
+  may_resume_orders: Bool,
 }
 
 // Gives the latest days first.
@@ -61,14 +62,16 @@ export query calendar(_: Staff, db: State, query: Query) -> ServerPage<DaySummar
   }
 }
 
-export query day_details(staff: Staff, db: State, day: Date) -> DayDetails {
+export query day_details(staff: Staff, db: State, now: Now, day: Date) -> DayDetails {
   bake = db.bake(day)
+  summary = summarize(day, bake)
   DayDetails {
-    summary: summarize(day, bake),
+    summary,
     trays: bake.counts.map((flavor, count) => tray_of(bake, flavor, count)),
     boxes: bake.orders.keys().sorted().map(number => box_of(staff, db, day, bake, number)),
     fingerprint: fingerprint(bake),
     may_remove: db.tickets.count_under(day) == 0,
+    may_resume_orders: bake.stage is :reviewing and now < bake.cutoff and summary.packed == 0,
   }
 }
 

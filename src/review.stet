@@ -12,9 +12,7 @@ pub fn fill_at_cutoffs() {
   jobs.when_due(database, db => db.bakes.times(it => it.cutoff), close)
 }
 
-fn close(edit db: State, edit tx: Tx, day: Date) {
-  _ = db.bakes.update(day, bake => bake.close(tx.now))
-}
+fn close(edit db: State, edit _tx: Tx, day: Date) { _ = db.bakes.update(day, bake => bake.close()) }
 
 export mutation close_early(
   _: Staff,
@@ -28,6 +26,13 @@ export mutation close_early(
     message: "Someone has just changed this day's cutoff.",
   )
   close(edit db, edit tx, day)
+}
+
+// Takes back an early close.
+export mutation resume_orders(_: Staff, edit db: State, edit tx: Tx, day: Date, seen: Seen<Text>) {
+  var bake = as_seen(db, day, seen)
+  bake.set_cutoff(bake.cutoff, tx.now)
+  db.bakes.put(day, bake)
 }
 
 export mutation swap(

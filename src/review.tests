@@ -144,3 +144,21 @@ test "staff are asked before they confirm a short box, and its customer is told"
     expect phone.is_visible("3 spaces couldn't be filled")
   })
 }
+
+test "an early close can be taken back, and doesn't move the cutoff" with scenarios, test_tabs {
+  play(() => {
+    (admin, ann, _) = two_orders()
+    close_now(admin)
+    expect admin.send(Server.days.suggestion()).plan.cutoff.time.hour == 18
+    tab = admin.open_tab("/kitchen/2027-03-02")
+    for label in ["Take orders again", "Take orders"] { tab.click(label) }
+    expect ann.send(ordering("Ann", six([lemon, lemon, lemon]))) == 3
+    tab.close()
+
+    wait(9h)
+    late = details(admin)
+    expect late.summary.flagged == 6 and not late.may_resume_orders
+    expect admin.send(Server.review.resume_orders(tuesday, Seen.of(late.fingerprint))) fails e
+      and e.message.contains("already passed")
+  })
+}

@@ -23,10 +23,9 @@ pub fn Bake.set_counts(edit self, counts: Map<Text, Count>) {
 
 // If orders have closed, this opens them again, and throws the fill away.
 pub fn Bake.set_cutoff(edit self, cutoff: Moment, now: Moment) {
-  if cutoff == @cutoff { return }
   check_is_ahead(cutoff, now)
   if @stage is :confirmed or @orders.any((_, order) => order.progress is not :waiting) {
-    fail calls.invalid("Packing has begun for this day, so its cutoff can't be moved.")
+    fail calls.invalid("Packing has begun for this day, so it can't take orders again.")
   }
 
   @clear_surprises()

@@ -48,7 +48,7 @@ fn insist(edit current: State) {
   edit_bake(edit current, bake => bake.change(1, six(["Glazed"]), morning))
 }
 
-fn close(edit current: State) { edit_bake(edit current, bake => bake.close(morning + 10h)) }
+fn close(edit current: State) { edit_bake(edit current, bake => bake.close()) }
 
 test "only staff can set someone else's name" {
   expect is_allowed("ann", current => current.names.put("ann", "Ann"))

@@ -8,7 +8,11 @@ import ../../src/review
 pub view NextStep(details: DayDetails) {
   match details.summary.stage {
     :ordering => <Ordering summary={details.summary}/>
-    :reviewing => <Reviewing summary={details.summary} fingerprint={details.fingerprint}/>
+    :reviewing => <Reviewing
+      summary={details.summary}
+      fingerprint={details.fingerprint}
+      may_resume={details.may_resume_orders}
+    />
     :confirmed => <Confirmed summary={details.summary} fingerprint={details.fingerprint}/>
   }
 }
@@ -32,9 +36,16 @@ view Ordering(summary: DaySummary) {
   </div>
 }
 
-view Reviewing(summary: DaySummary, fingerprint: Text) {
+view Reviewing(summary: DaySummary, fingerprint: Text, may_resume: Bool) {
   live decision = calls.deciding_on(fingerprint)
   live flagged = summary.flagged.with_noun("space", "spaces")
+
+  fn resume() {
+    detail = "This fill is dropped, and a new one is made at the cutoff."
+    if await dialog.confirm("Take orders again?", detail: detail, accept: "Take orders") {
+      await Server.review.resume_orders(summary.day, @decision.seen)
+    }
+  }
 
   fn refill() {
     if await dialog.confirm(
@@ -73,6 +84,9 @@ view Reviewing(summary: DaySummary, fingerprint: Text) {
       </p>
     </hgroup>
     <div class="row end">
+      if may_resume {
+        <button on.click={await resume()}>"Take orders again"</button>
+      }
       <button on.click={await refill()}>"Fill again"</button>
       <button class="primary" on.click={await confirm()}>"Confirm the fill"</button>
     </div>
