@@ -42,5 +42,5 @@
 fieldset[name=code] { display: contents }
 
 @media print {
-  .screen-only { display: none }
+  .screen-only, .shell > header { display: none }
 }

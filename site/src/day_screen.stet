@@ -39,9 +39,11 @@ view DayScreen(day: Date, edit show: Section = :boxes) at "/kitchen/{day}" in Sh
       if @details.may_remove {
         <button class="ghost" on.click={await remove()}>"Remove this day"</button>
       }
-      <a class="button screen-only" href="/kitchen/{day}/plan">
-        <Icon name={icons.pencil}/>"Counts and cutoff"
-      </a>
+      if @details.summary.stage is not :confirmed {
+        <a class="button screen-only" href="/kitchen/{day}/plan">
+          <Icon name={icons.pencil}/>"Counts and cutoff"
+        </a>
+      }
     </header>
     <NextStep details={@details}/>
     <Figures summary={@details.summary}/>

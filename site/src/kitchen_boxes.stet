@@ -76,7 +76,11 @@ view PackingTools(edit chosen: Filter) {
 view BoxCard(day: Date, stage: Stage, box: KitchenBox, trays: List<Tray>) {
   live surprises = if stage is :ordering { none } else { some(box.surprises) }
 
-  <article class="card" class.is-short={box.flagged > 0} id="box-{box.number}">
+  <article
+    class="card is-{box.progress.name}"
+    class.is-short={box.flagged > 0}
+    id="box-{box.number}"
+  >
     <div class="heading">
       <span class="box-number">"{box.number}"</span>
       <hgroup>

@@ -106,7 +106,9 @@ view Confirmed(summary: DaySummary, fingerprint: Text) {
   <div class="step row screen-only">
     <hgroup>
       <h2>"The fill is confirmed"</h2>
-      <p>"Pack each box from its list. Customers can now see what's in theirs."</p>
+      <p>
+        "Pack each box from its list. If a batch goes wrong, reopen the fill to change the counts."
+      </p>
     </hgroup>
     <button class="end" on.click={await reopen()}>"Reopen the fill"</button>
   </div>
