@@ -98,3 +98,17 @@ fn Bake.put_order(edit self, number: Int, take order: Order) {
 
   @orders[number] = order
 }
+
+// The two harms that the brief rules out, stated without the helpers that the code counts with.
+pub proof fn nobody_is_let_down(bake: Bake, flavor: Text) {
+  claim every _, order in bake.orders {
+    if order.wishes.nevers.has(flavor) {
+      not (order.wishes.must_haves + order.surprises).has(flavor)
+    }
+  }
+
+  claim bake.orders.values().sum(order => {
+    Int(order.wishes.must_haves.count(it => it == flavor))
+      + order.surprises.count(it => it == flavor)
+  }) <= (bake.counts.get(flavor) else 0)
+}

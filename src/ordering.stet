@@ -50,6 +50,8 @@ pub fn Bake.change(edit self, number: Int, wishes: Wishes, now: Moment) {
 }
 
 pub fn Bake.withdraw(edit self, number: Int, now: Moment) {
+  claim every other, order in old @orders { other == number or @orders.get(other) == order }
+
   @check_open(now)
   _ = @orders.swap_remove(number)
 }

@@ -88,12 +88,16 @@ pub State is saved_state.Stored {
     tx.guard_rule("only staff can set someone else's name", only_own_name or is_staff)
 
     admins_keep_shop = shop == before.shop or tx.role >= Role.admin.rank()
-    tx.guard_rule("only an admin changes the shop's settings", admins_keep_shop)
+    kept_admins_keep_shop =
+      tx.keeps_rule("only an admin changes the shop's settings", admins_keep_shop)
+    proved require kept_admins_keep_shop
 
     staff_keep_flavors =
       flavors.all_changes(before.flavors, (_, _, flavor) => { is_staff and flavor is not none })
 
-    tx.guard_rule("only staff change flavors, and none is renamed or removed", staff_keep_flavors)
+    kept_staff_keep_flavors =
+      tx.keeps_rule("only staff change flavors, and none is renamed or removed", staff_keep_flavors)
+    proved require kept_staff_keep_flavors
 
     staff_run_days = is_staff or bakes.all_changes(before.bakes, (day, old_bake, new_bake) => {
       (some(was), some(bake)) = (old_bake, new_bake) else return false
@@ -112,7 +116,9 @@ pub State is saved_state.Stored {
       })
     })
 
-    tx.guard_rule("only its customer says what a box asks for, before the cutoff", own_wishes)
+    kept_own_wishes =
+      tx.keeps_rule("only its customer says what a box asks for, before the cutoff", own_wishes)
+    proved require kept_own_wishes
 
     own_tickets = tickets.all_new_values(before.tickets, it => it.owner, id => id == tx.user_id)
       and tickets.all_changes(before.tickets, (_, old_ticket, ticket) => {
@@ -120,7 +126,8 @@ pub State is saved_state.Stored {
         was.owner == tx.user_id or (is_staff and ticket?.owner == was.owner)
       })
 
-    tx.guard_rule("a ticket stays with the customer who ordered", own_tickets)
+    kept_own_tickets = tx.keeps_rule("a ticket stays with the customer who ordered", own_tickets)
+    proved require kept_own_tickets
   }
 
   fn invariants(before: State, after: State, edit checks: saved_state.Checks) {
