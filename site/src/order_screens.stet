@@ -3,6 +3,7 @@ import editing { Draft }
 import router
 import time { Date }
 import widgets/toasts
+import ../../share/wishes { OrderForm }
 import ../../src/menu { Menu }
 import ../../src/orders
 import ./box_builder { BoxBuilder }
@@ -12,7 +13,7 @@ import ./wording
 view NewOrderScreen(day: Date) at "/order/{day}" in Shell {
   live start = await Server.orders.blank_form()
   live days_menu = await Server.menu.for_day(day)
-  var draft = Draft.of(@start)
+  var draft = Draft<OrderForm>.blank().preset((edit new) => new.set(@start))
 
   <title>"Order a box"</title>
   <main class="flow">

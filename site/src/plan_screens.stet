@@ -13,7 +13,7 @@ import ./wording
 
 view NewDayScreen() at "/kitchen/new" in Shell {
   live suggestion = await Server.days.suggestion()
-  var draft = Draft.of(@suggestion)
+  var draft = Draft<days.NewDay>.blank().preset((edit new) => new.set(@suggestion))
 
   <title>"Post a day"</title>
   <main class="flow">
