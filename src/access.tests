@@ -5,10 +5,12 @@ import server/two_worlds
 import ../share/wishes { OrderForm }
 import ./account { joined, signed_in }
 import ./bake { six }
-import ./days { glazed, open_shop, set_counts, tuesday }
+import ./days { NewDay, glazed, open_shop, plan_with, set_counts, tuesday }
 import ./main { play }
 import ./orders { ordering }
 import ./people { invited }
+import ./review { close_now }
+import ./reset
 
 // This fails if a user can see or change what's another's, or use what's only for staff. It finds
 // each export by itself. What the app is meant to share is listed here.
@@ -25,8 +27,7 @@ test "each route keeps users apart" with scenarios {
 }
 
 // The test above lets a `:shared` route send anything. This one plays a scene twice, changing only
-// a secret, and fails if any route then sends an outsider something different. Copy it for each
-// thing that your app hides, such as a private title or a bid.
+// a secret, and fails if any route then sends an outsider something different.
 test "only staff can tell what a member's email address is" with scenarios {
   set_time_limit(5m)
   two_worlds.run(play, worlds => {
@@ -37,7 +38,34 @@ test "only staff can tell what a member's email address is" with scenarios {
       () => admin.post_call(Server.people.invite("Ann", "ann@example.com", :customer)),
       () => admin.post_call(Server.people.invite("Ann", "amy@example.com", :customer)),
     )
+    try_other_calls([bo, anonymous()])
   })
+}
+
+test "nobody else can tell a customer's name or nevers, before or after the fill" with scenarios {
+  set_time_limit(5m)
+  is_filled = each(false, true)
+  two_worlds.run(play, worlds => {
+    (admin, ann, bo) = (open_shop(), joined("ann"), joined("bo"))
+    _ = worlds.secretly_either(
+      owner: ann,
+      outsiders: [bo, anonymous()],
+      () => ann.post_call(ordering("Ann", six(nevers: [glazed]))),
+      () => ann.post_call(ordering("Amy", six())),
+    )
+    if is_filled { close_now(admin) }
+    worlds.also_get(["2027-03-02", "1"])
+    try_other_calls([bo, anonymous()])
+  })
+}
+
+// two_worlds can't make up these calls by itself.
+fn try_other_calls(outsiders: [TestClient]) {
+  posting = Server.days.post(NewDay { day: tuesday, plan: plan_with([(glazed, 12)]) })
+  for outsider in outsiders {
+    expect outsider.send(posting) fails e and e.kind is :forbidden | :signed_out
+    expect outsider.send(Server.reset.set_password("a-guess", "a-password")) fails _
+  }
 }
 
 // List what a lower role may use after `except`, so that a route that's added later is refused too.

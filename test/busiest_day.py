@@ -1,0 +1,86 @@
+#!/usr/bin/env python3
+"""Runs the largest day through the built server: 500 dozens that need every doughnut it makes."""
+import collections
+import datetime
+import json
+import os
+import subprocess
+import tempfile
+import time
+import urllib.error
+import urllib.request
+import uuid
+
+URL = os.environ["URL"]
+ADMIN = {"email": "admin@example.com", "password": "a-long-test-password"}
+DAY = str(datetime.date.today() + datetime.timedelta(days=3))
+FLAVORS = [f"Flavor {i:02}" for i in range(30)]
+COUNTS = {flavor: 55 + 10 * i for i, flavor in enumerate(FLAVORS)}  # 6,000 in all
+
+headers = {"Content-Type": "application/json"}
+
+
+def call(export, **arguments):
+    request = urllib.request.Request(
+        f"{URL}/_calls/{export}",
+        json.dumps(arguments).encode(),
+        {**headers, "Idempotency-Key": str(uuid.uuid4())},
+    )
+    try:
+        with urllib.request.urlopen(request, timeout=40) as reply:
+            if cookies := reply.headers.get_all("Set-Cookie"):
+                headers["Cookie"] = "; ".join(cookie.split(";")[0] for cookie in cookies)
+            return json.loads(reply.read() or "null")
+    except urllib.error.HTTPError as refusal:
+        raise SystemExit(f"{export} got {refusal.code}: {refusal.read().decode()}")
+
+
+def wait_for_server():
+    for _ in range(300):
+        try:
+            return urllib.request.urlopen(f"{URL}/healthz", timeout=5).close()
+        except OSError:
+            time.sleep(0.1)
+    raise SystemExit("The server didn't start.")
+
+
+def take_orders():
+    for name in FLAVORS:
+        call("flavors/add", flavor={"name": name})
+    batches = [{"flavor": flavor, "count": count} for flavor, count in COUNTS.items()]
+    plan = {"cutoff": {"days_before": 1, "time": "18:00"}, "batches": batches}
+    call("days/post", new={"day": DAY, "plan": plan})
+    for i in range(500):
+        nevers = [FLAVORS[(i + 1) % 20], FLAVORS[29 - i % 7]]
+        wishes = {"size": "dozen", "must_haves": [FLAVORS[i % 20]], "nevers": nevers}
+        call("orders/place", day=DAY, form={"name": f"Customer {i}", "wishes": wishes})
+
+
+def fill_and_check():
+    cutoff = call("kitchen/day_details", day=DAY)["summary"]["cutoff"]
+    start = time.monotonic()
+    call("review/close_early", day=DAY, cutoff=cutoff)
+    print(f"The fill took {time.monotonic() - start:.1f} s.")
+
+    used = collections.Counter()
+    for box in call("kitchen/day_details", day=DAY)["boxes"]:
+        doughnuts = box["wishes"]["must_haves"] + box["surprises"]
+        assert len(set(doughnuts)) == 12, box
+        assert not set(doughnuts) & set(box["wishes"]["nevers"]), box
+        used.update(doughnuts)
+    assert used == COUNTS, used
+
+
+settings = {"ADMIN_EMAIL": ADMIN["email"], "ADMIN_PASSWORD": ADMIN["password"]}
+with tempfile.TemporaryDirectory() as folder:
+    server = subprocess.Popen(
+        [os.environ["PROGRAM"]], env={**os.environ, **settings, "DATA": f"{folder}/data"}
+    )
+    try:
+        wait_for_server()
+        call("account/sign_in", **ADMIN)
+        take_orders()
+        fill_and_check()
+    finally:
+        server.terminate()
+        server.wait()
