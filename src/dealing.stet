@@ -82,20 +82,31 @@ fn cheapest_chains(boxes: [OpenBox], turn: Size) -> List<Chain?> {
   chains
 }
 
-// Extends the chains by each trade that this box could make, and returns whether any got cheaper.
+// Extends the chains by the trades that this box could make, and returns whether any got cheaper.
 fn try_trades(edit chains: List<Chain?>, box: OpenBox, position: Size) -> Bool {
+  (so_far, given) = cheapest_to_give(chains, box) else return false
   var has_improved = false
-  for given in box.surprises {
-    so_far = chains[given]?.new_pairs else continue
-    for taken in box.allowed {
-      new_pairs = so_far - (box.held[given] - 1) + box.held[taken]
-      if chains[taken] is some(known) and known.new_pairs <= new_pairs { continue }
-      chains[taken] = Chain { new_pairs, last_trade: Trade { box: position, given } }
-      has_improved = true
-    }
+  for taken in box.allowed {
+    new_pairs = so_far + box.held[taken]
+    if chains[taken] is some(known) and known.new_pairs <= new_pairs { continue }
+    chains[taken] = Chain { new_pairs, last_trade: Trade { box: position, given } }
+    has_improved = true
   }
 
   has_improved
+}
+
+// Returns the cost of a chain once this box has given up a surprise, and which one that is. The
+// best one to give is the same whatever the box takes next.
+fn cheapest_to_give(chains: [Chain?], box: OpenBox) -> (Int, Size)? {
+  var best: (Int, Size)? = none
+  for given in box.surprises {
+    new_pairs = (chains[given]?.new_pairs else continue) - (box.held[given] - 1)
+    if best is some((fewest, _)) and fewest <= new_pairs { continue }
+    best = (new_pairs, given)
+  }
+
+  best
 }
 
 fn OpenBox.add(edit self, flavor: Size) {
