@@ -9,6 +9,7 @@
 }
 
 .brand { font-family: var(--font-heading); font-size: 1.15rem }
+.narrow > form.card { max-width: none }
 .my-name { max-width: 10rem; overflow: hidden; text-overflow: ellipsis }
 
 .flavor-grid { display: grid; grid-template-columns: repeat(auto-fill, minmax(min(11rem, 45%), 1fr)); gap: 0.75rem; padding: 0; list-style: none }

@@ -10,7 +10,8 @@ test "an admin names the shop, and a visitor's page follows" with scenarios, tes
     office.click("Account menu")
     office.click("Shop settings")
     office.type("Shop name", "Hole Foods")
-    office.type("Time zone", "America/Chicago")
+    office.type("Time zone", "chicago")
+    office.press("enter")
     office.click("Save settings")
     expect becomes_true(10s, () => visitor.texts(css(".brand")) == ["Hole Foods"])
     office.reload()

@@ -6,3 +6,8 @@
 .hero .carton { flex: 0 0 min(20rem, 35%); rotate: 3deg }
 h2 { font-family: var(--font-heading); font-size: 1.5rem }
 a.button { min-height: 2.75rem; padding-inline: 1.5rem; font-size: 1rem }
+
+@media (width < 44rem) {
+  .hero .carton { display: none }
+  .hero ul { font-size: 0.9rem }
+}

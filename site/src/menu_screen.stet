@@ -64,7 +64,7 @@ view Hero(notice: Str) {
       </ul>
       <p class="muted shop-notice">{notice}</p>
     </div>
-    <div class="carton size-dozen wide-only">
+    <div class="carton size-dozen">
       for flavor in classics { <Doughnut look={flavor.look}/> }
     </div>
   </div>

@@ -1,6 +1,8 @@
 // Where an admin sets the shop's name, notice and time zone.
 import editing { Draft }
 import locale
+import text_search
+import widgets/combobox
 import widgets/toasts
 import ../../src/account
 import ../../src/shop
@@ -32,13 +34,7 @@ view ShopScreen() at "/shop" in Shell {
           "Shown on the menu and with each order. Say where and when to pick up, and what a box costs."
         </small>
       </label>
-      <label>
-        "Time zone"
-        <select aria-label="Time zone" value={edit @draft.time_zone}>
-          for name in @zones { <option value={name}>{name}</option> }
-        </select>
-        <small>"Cutoffs that are already posted stay at the same instant."</small>
-      </label>
+      <ZoneField zone={edit @draft.time_zone} zones={@zones}/>
       <footer>
         if locale.zone_name() is some(here)
             and here != @draft.time_zone.text()
@@ -53,4 +49,23 @@ view ShopScreen() at "/shop" in Shell {
       </footer>
     </form>
   </main>
+}
+
+view ZoneField(edit zone: Draft<Text>, zones: List<Text>) {
+  live matches = zones.filter(name => text_search.contains(name, @zone.text().replace(" ", "_")))
+
+  <label>
+    "Time zone"
+    <combobox.Combobox
+      aria-label="Time zone"
+      text={@zone.text()}
+      options={@matches[..min(50, @matches.size)]}
+      mode={:auto_highlight}
+      on.input={@zone.set(value)}
+      on.pick={@zone.set(value)}
+    >
+      view row(name) { {name} }
+    </combobox.Combobox>
+    <small>"Type a nearby city. Cutoffs that are already posted stay at the same instant."</small>
+  </label>
 }
