@@ -1,9 +1,11 @@
 // A scene starts on Monday 2027-03-01, just after 09:00 UTC.
 import test_tabs { css }
 import server/scenarios { TestClient }
+import ../share/flavor { Flavor }
 import ./account { signed_in }
 import ./main { play }
 import ./review { two_orders }
+import ./shop { ShopDetails }
 import ./flavors
 
 pub const tuesday = Date { year: 2027, month: 3, day: 2 }
@@ -64,6 +66,18 @@ test "a form that's out of date doesn't undo someone else's counts" with scenari
   })
 }
 
+test "a retired flavor stays on its day, but can't go on a new one" with scenarios {
+  play(() => {
+    admin = open_shop()
+    earlier = admin.send(Server.days.suggestion())
+    was = copy (admin.send(Server.flavors.list()).first_where(it => it.name == jam) else never)
+    _ = admin.send(Server.flavors.update(jam, Edit.of(was, Flavor { ..was, is_retired: true })))
+    set_counts(admin, [(glazed, 20), (jam, 12)])
+    expect admin.send(Server.days.post(earlier)) fails e and e.message.contains("doesn't make")
+    _ = admin.send(Server.days.post(admin.send(Server.days.suggestion())))
+  })
+}
+
 // ## Through the page
 
 test "a new shop posts tomorrow's counts, and then changes them" with scenarios, test_tabs {
@@ -105,5 +119,21 @@ test "a day with orders can't be removed" with scenarios, test_tabs {
     (admin, _, _) = two_orders()
     expect not admin.open_tab("/kitchen/2027-03-02").is_visible("Remove this day")
     expect admin.send(Server.days.remove(tuesday)) fails e and e.message.contains("has had orders")
+  })
+}
+
+test "a cutoff is set by the shop's clock, and shown by the reader's" with scenarios, test_tabs {
+  play(() => {
+    admin = signed_in("admin")
+    was = admin.send(Server.shop.details())
+    _ = admin.send(Server.shop.update(Edit.of(was, ShopDetails {
+      ..was,
+      time_zone: "Europe/Paris",
+    })))
+
+    tab = open_shop().open_tab("/kitchen/2027-03-02")
+    expect tab.is_visible("Cutoff: Mon, Mar 1 at 5:00 PM")
+    tab.click("Counts and cutoff")
+    expect tab.value("Cutoff time") == "18:00" and tab.has_text(css(".alert"), "Europe/Paris")
   })
 }

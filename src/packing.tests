@@ -1,10 +1,14 @@
 import tasks
 import test_tabs { css }
 import server/scenarios { TestClient, wait }
-import ./days { tuesday }
+import ../share/wishes { OrderForm }
+import ./account { joined }
+import ./bake { six }
+import ./days { glazed, lemon, maple, open_shop, tuesday }
 import ./main { play }
 import ./people { invited }
 import ./review { close_now, confirm_fill, details, two_orders }
+import ./orders
 
 fn confirmed_day() -> (TestClient, TestClient, TestClient) {
   (admin, ann, bo) = two_orders()
@@ -93,5 +97,44 @@ test "a box that staff cancel fills another's flags, and its customer sees why"
     phone = ann.open_tab("/boxes")
     expect phone.is_visible("The shop canceled box 1 for Tuesday, Mar 2: You phoned to cancel.")
     expect phone.count(css("article")) == 0
+  })
+}
+
+test "a packing list says who ordered, their note, and which are must-haves"
+    with scenarios, test_tabs {
+  play(() => {
+    admin = open_shop()
+    form = OrderForm {
+      wishes: six([glazed, maple, maple], nevers: [lemon]),
+      name: "Gran",
+      note: "At 8",
+    }
+
+    _ = joined("ann").send(Server.orders.place(tuesday, form))
+    close_now(admin)
+    confirm_fill(admin)
+    tab = admin.open_tab("/kitchen/2027-03-02")
+    expect tab.is_visible("Half dozen, ordered by ann") and tab.is_visible("“At 8”")
+    expect tab.texts(css(".line")) == ["2 × Honey Glazed", "2 × Maple Pecan", "2 × Raspberry Jam"]
+    expect tab.texts(css(".contents small")) == ["1 must-have", "must-have"]
+  })
+}
+
+test "the list of days follows the work, and a slip can be undone" with scenarios, test_tabs {
+  play(() => {
+    tab = confirmed_day().0.open_tab("/kitchen")
+    steps: [(List<Text>, Str)] = [
+      (["Mark box 1 packed", "Undo packing box 1"], "2 to pack"),
+      (["Mark box 1 packed", "Mark box 2 packed"], "2 to hand over"),
+      (["Hand over box 1", "Hand over box 2"], "Done"),
+      (["Undo pickup of box 2"], "1 to hand over"),
+      (["Reopen the fill", "Reopen", "Fill again", "Start over"], "Fill to confirm"),
+    ]
+    for (buttons, status) in steps {
+      tab.click("Tuesday, Mar 2")
+      for button in buttons { tab.click(button) }
+      tab.click("Kitchen")
+      expect tab.texts(css("td .badge")) == [status, "3 flagged"]
+    }
   })
 }
