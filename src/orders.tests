@@ -159,3 +159,15 @@ test "a box is ordered once, whatever the network does" with scenarios, test_tab
     expect tab.texts(css("article hgroup p")) == ["Box 1 · Dozen for ann"]
   })
 }
+
+test "on a sold-out day, a box can still be changed but not made bigger" with scenarios, test_tabs {
+  play(() => {
+    admin = open_shop()
+    set_counts(admin, [(glazed, 6)])
+    _ = admin.send(ordering("Ann", six()))
+    tab = admin.open_tab("/boxes/2027-03-02/1")
+    expect tab.count(css(".alert")) == 0
+    tab.click("Dozen")
+    expect tab.texts(css(".alert")) == ["There aren't enough doughnuts left for a box of 12."]
+  })
+}
