@@ -4,7 +4,7 @@
 The brief leaves these open. Each says what the app does today.
 - **Should the shop take more boxes than it has doughnuts for?** It doesn't. An order is refused once the day's boxes would hold more than the day's doughnuts. A space can still go unfilled, because of nevers or because staff lower a count.
 - **Who goes short when there isn't enough?** The shortage is spread as evenly as the nevers allow, and the latest orders go short first.
-- **May a flavor that's added after an order go in that box?** Yes, unless it was ruled out. Customers can rule out any of the shop's flavors, even one that isn't on that day's menu, but not one that didn't exist when they last saved their order.
+- **May a flavor that's added after an order go in that box?** Yes, unless it was ruled out. Customers can rule out any of the shop's current flavors, even one that isn't on that day's menu, but not one that was retired or didn't exist when they last saved their order.
 - **Is there money in it?** No. The shop's notice can give prices, and customers pay at the counter.
 
 ## Rules that always hold
@@ -12,7 +12,7 @@ The brief leaves these open. Each says what the app does today.
 1. A box never contains a flavor that its customer ruled out.
 2. A box has all of its must-haves, and never more doughnuts than it has spaces.
 3. Must-haves are reserved when the order is accepted. No other order, no surprise and no change to the day's counts can take them, since a day's boxes never hold more of a flavor than the shop is making.
-4. Every space that isn't filled is flagged, and the fill leaves as few as it can.
+4. Every space that isn't filled is flagged, and each fill leaves as few as it can.
 5. The fill avoids repeats within a box where it can, and otherwise takes from the flavors with the most left.
 6. Nobody places or changes an order after the cutoff, and only its customer can change what it asks for.
 7. Nothing is packed until staff have confirmed the fill. A box doesn't change while its fill is confirmed, or once it's packed.
@@ -22,3 +22,25 @@ The brief leaves these open. Each says what the app does today.
 - **A customer** also orders boxes, and changes or cancels their own until the cutoff. They see nobody else's, and see their own surprises only once staff have confirmed them.
 - **Staff** also keep the list of flavors, post each day's counts, see every box, review and confirm the fill, pack, hand over, and cancel an order with a reason. They can invite and disable customers.
 - **An admin** also sets the shop's name, notice and time zone, and gives out roles.
+
+## Other rules
+### Ordering
+- A box is a dozen or a half dozen. A customer can have six for one day, and a day takes 500. Staff have no limit of their own, so that they can take orders by phone.
+- A customer's new order starts with the nevers from their latest box.
+- An order whose nevers would leave it short is accepted, after a warning.
+- "My boxes" shows the upcoming boxes and the last twelve earlier ones. It's the only place where a customer learns that a box is short or canceled, since no mail is sent about orders.
+
+### Days
+- Several days can take orders at once. A cutoff is set in the shop's time zone, on or before the pickup day, and shown in the reader's.
+- A count is at most 9,999, and can't go below what's reserved or already packed.
+- Staff can close orders early. They can take that back, or set a new cutoff, unless the fill is confirmed or a box is packed.
+- A day can be removed only if it has no orders, counting those that the shop canceled.
+
+### The fill
+- Variety comes before plenty, so a box gets a scarce flavor sooner than a repeat. Must-haves count toward repeats.
+- While they review, staff can swap a surprise for any spare flavor that the customer accepts. New counts fill the unpacked boxes afresh, which undoes swaps. So does canceling a box, if that fills a flagged space.
+- Staff can confirm a fill that has flagged spaces, once they've been asked.
+- Staff can reopen a confirmed fill. That hides the unpacked boxes' surprises from customers again, and changes nothing else until they fill again or change the counts. A packed box is never topped up, so undo its packing before reopening.
+
+### Flavors
+- A flavor is never renamed or removed, since nevers go by its name. It can be retired, which keeps it off new menus. No two names differ only by capitals.
