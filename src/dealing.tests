@@ -1,3 +1,5 @@
+import sim
+
 fn empty_box(empty_spaces: Int, allowed: List<Size> = [0, 1, 2]) -> OpenBox {
   OpenBox { empty_spaces, held: [0, 0, 0], allowed }
 }
@@ -73,6 +75,16 @@ fn move(edit spare: List<Int>, edit box: OpenBox, flavor: Size) {
   spare[flavor] -= 1
   box.held[flavor] += 1
   box.empty_spaces -= 1
+  box.surprises.push(flavor)
+}
+
+fn deal_into(edit spare: List<Int>, edit boxes: List<OpenBox>) {
+  for turn, surprises in deal(spare, boxes) {
+    for flavor in surprises {
+      expect boxes[turn].allowed.has(flavor) and spare[flavor] > 0 and boxes[turn].empty_spaces > 0
+      move(edit spare, edit boxes[turn], flavor)
+    }
+  }
 }
 
 fn Sample.box(self) -> OpenBox {
@@ -97,12 +109,94 @@ test "no other deal is fuller, fairer, more varied or takes more from the plenti
   set_time_limit(2m)
   var spare = stock.map(left => Int(left)), boxes = samples.map(sample => sample.box())
   best = best_score(spare, boxes, 0, 0)
-  for turn, surprises in deal(spare, boxes) {
-    for flavor in surprises {
-      expect boxes[turn].allowed.has(flavor) and spare[flavor] > 0
-      move(edit spare, edit boxes[turn], flavor)
+  deal_into(edit spare, edit boxes)
+  expect score(spare, boxes) == best
+}
+
+// ## On days that are too large to try every deal
+
+// These keep the parts of a Score in their order, for up to 30 boxes and counts under 500.
+const space_weight = 1_000_000_000_000
+const turn_weight = 1_000_000_000
+const pair_weight = 10_000
+
+// Whether any round of moves would lower the score. A move fills or empties a space, takes or gives
+// up a flavor, or lifts a doughnut off its tray or puts one back. Each part of the score rises ever
+// faster, so a deal that no round improves is the best one, as the next test bears out.
+pub fn can_improve(spare: [Int], boxes: [OpenBox]) -> Bool {
+  counter = spare.size + boxes.size
+  var costs: List<List<Int?>> = List.filled(counter + 1, List.filled(counter + 1, none))
+  for flavor, left in spare {
+    if left > 0 { costs[flavor][counter] = 1 - 2 * left }
+    costs[counter][flavor] = 1 + 2 * left
+  }
+
+  for turn, box in boxes {
+    (at, empty) = (spare.size + turn, box.empty_spaces)
+    if empty > 0 {
+      costs[counter][at] = (1 - 2 * empty) * space_weight + turn * turn_weight
+    }
+
+    costs[at][counter] = (1 + 2 * empty) * space_weight - turn * turn_weight
+    for flavor in box.allowed { costs[at][flavor] = box.held[flavor] * pair_weight }
+    for flavor in box.surprises { costs[flavor][at] = (1 - box.held[flavor]) * pair_weight }
+  }
+
+  has_gainful_round(costs)
+}
+
+// This is Floyd and Warshall's search.
+fn has_gainful_round(take costs: List<List<Int?>>) -> Bool {
+  for via in 0..costs.size {
+    for from in 0..costs.size {
+      first = costs[from][via] else continue
+      for to in 0..costs.size {
+        cost = first + (costs[via][to] else continue)
+        if from == to and cost < 0 { return true }
+        costs[from][to] = min(cost, costs[from][to] else cost)
+      }
     }
   }
 
-  expect score(spare, boxes) == best
+  false
+}
+
+test "a round of moves improves every deal but the best" (stock: [Stock; 4], samples: [Sample; 3]) {
+  set_time_limit(2m)
+  (full_trays, open_boxes) = (stock.map(left => Int(left)), samples.map(sample => sample.box()))
+  best = best_score(full_trays, open_boxes, 0, 0)
+  for _ in 0..50 {
+    var spare = copy full_trays, boxes = copy open_boxes
+    for _ in 0..40 {
+      (turn, flavor) = (Sim.below(3), Size(Sim.below(4)))
+      if boxes[turn].allowed.has(flavor) and spare[flavor] > 0 and boxes[turn].empty_spaces > 0 {
+        move(edit spare, edit boxes[turn], flavor)
+      }
+    }
+
+    expect can_improve(spare, boxes) == (score(spare, boxes) != best)
+  }
+}
+
+type BoxCount = Int where 1 <= it <= 30
+type FlavorCount = Int where 1 <= it <= 12
+
+test "nothing improves a deal of up to thirty dozens" (box_count: BoxCount, flavors: FlavorCount) {
+  set_time_limit(2m)
+  (most, choosiness) = (1 + Sim.below(1 + 16 * box_count / flavors), Sim.below(9))
+  var spare = List.filled_by(flavors, _ => Sim.below(most + 1)), boxes = List<OpenBox>()
+  for _ in 0..box_count {
+    var box = OpenBox { empty_spaces: 12, held: List.filled(flavors, 0), allowed: [] }
+    for flavor in 0..flavors {
+      if Sim.below(10) < choosiness { continue }
+      box.allowed.push(flavor)
+      if Sim.below(3) == 0 { box.held[flavor] = Sim.below(box.empty_spaces + 1) }
+      box.empty_spaces -= box.held[flavor]
+    }
+
+    boxes.push(box)
+  }
+
+  deal_into(edit spare, edit boxes)
+  expect not can_improve(spare, boxes)
 }
