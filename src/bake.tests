@@ -51,6 +51,11 @@ test "a change keeps its own reservations, and frees those that it drops" {
   expect bake.spare("Maple") == 1 and bake.place(six(), morning) == 3
 }
 
+test "a box that isn't there can't be withdrawn" {
+  var bake = bake_of([("Glazed", 30)])
+  expect bake.withdraw(1, morning) fails e and e.kind is :not_found
+}
+
 test "orders close at the very moment of the cutoff" {
   var bake = bake_of([("Glazed", 30)])
   number = bake.place(six(), evening - 1ms)

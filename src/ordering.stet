@@ -53,6 +53,7 @@ pub fn Bake.withdraw(edit self, number: Int, now: Moment) {
   claim every other, order in old @orders { other == number or @orders.get(other) == order }
 
   @check_open(now)
+  _ = @order(number)
   _ = @orders.swap_remove(number)
 }
 

@@ -1,0 +1,211 @@
+// A plain model of one day, written from NOTES.md. It shares no code with `Bake`.
+import sim
+import ../share/day { Count, Stage }
+import ../share/wishes { BoxSize, Progress, Wishes }
+import ./dealing { OpenBox, can_improve }
+
+pub const flavor_names: List<Text> = [
+  "Honey Glazed", "Lemon Drizzle", "Maple Pecan", "Pistachio", "Raspberry Jam",
+]
+
+pub type Step =
+  | place(Wishes)
+  | change(number: Int, wishes: Wishes)
+  | withdraw(number: Int)
+  | set_counts(Map<Text, Count>)
+  | close_early
+  | pass_cutoff
+  | postpone
+  | resume_orders
+  | refill
+  | swap(number: Int, given: Text, taken: Text)
+  | confirm
+  | reopen
+  | set_progress(number: Int, progress: Progress)
+  | cancel(number: Int)
+
+pub data PlainBox {
+  number: Int,
+  wishes: Wishes,
+  surprises: List<Text> = [],  // in alphabetical order
+  progress: Progress = :waiting,
+}
+
+fn spaces_in(wishes: Wishes) -> Int {
+  if wishes.size is :dozen { 12 } else { 6 }
+}
+
+fn PlainBox.doughnuts(self) -> List<Text> { @wishes.must_haves + @surprises }
+fn PlainBox.holds(self, flavor: Str) -> Int { @doughnuts().count(it => it == flavor) }
+fn PlainBox.empty_spaces(self) -> Int { spaces_in(@wishes) - @doughnuts().size }
+
+pub data PlainDay {
+  counts: Map<Text, Count>,
+  boxes: List<PlainBox> = [],
+  stage: Stage = :ordering,
+  is_past_cutoff: Bool = false,
+  orders_taken: Int = 0,
+}
+
+pub fn PlainDay.spare(self, flavor: Str) -> Int {
+  (@counts.get(flavor) else 0) - @boxes.sum(box => box.holds(flavor))
+}
+
+pub fn PlainDay.reserved(self, flavor: Str) -> Int {
+  @boxes.sum(box => box.wishes.must_haves.count(it => it == flavor))
+}
+
+pub fn PlainDay.room(self) -> Int {
+  @counts.values().sum(count => Int(count)) - @boxes.sum(box => spaces_in(box.wishes))
+}
+
+pub fn PlainDay.flags(self) -> List<Int> {
+  @boxes.map(box => if @stage is :ordering { 0 } else { box.empty_spaces() })
+}
+
+fn PlainDay.position(self, number: Int) -> Size? { @boxes.find_where(box => box.number == number) }
+
+// These are rules 1 to 3.
+fn PlainDay.keeps_promises(self) -> Bool {
+  @boxes.all(box => box.empty_spaces() >= 0 and box.wishes.nevers.all(it => box.holds(it) == 0))
+    and flavor_names.all(flavor => @spare(flavor) >= 0)
+}
+
+// Returns the day after a step, or none if that should be refused. Several fills may be equally
+// good, so where one is due, this judges the fill that's `shown` and goes on from that.
+pub fn PlainDay.after(self, step: Step, shown: [PlainBox]) -> PlainDay? {
+  var next = copy self
+  match (step, @stage) {
+    (:place(wishes), :ordering) => {
+      next.orders_taken += 1
+      next.boxes.push(PlainBox { number: next.orders_taken, wishes })
+      if next.room() < 0 { return none }
+    }
+    (:change(number, wishes), :ordering) => {
+      next.boxes[try @position(number)].wishes = wishes
+      if next.room() < min(0, @room()) { return none }
+    }
+    (:withdraw(number), :ordering) => _ = next.boxes.remove(try @position(number))
+    (:set_counts(counts), _) if counts == @counts => {}
+    (:set_counts(counts), :ordering | :reviewing) => {
+      next.counts = counts
+      next.clear_fill()
+      if @stage is :reviewing and next.keeps_promises() { next.take_fill(shown) }
+    }
+    (:close_early | :pass_cutoff, _) => {
+      if step is :pass_cutoff { next.is_past_cutoff = true }
+      if @stage is :ordering { next.take_fill(shown) }
+    }
+    (:postpone | :resume_orders, :ordering | :reviewing) => {
+      if step is :resume_orders and @is_past_cutoff { return none }
+      if @boxes.any(box => box.progress is not :waiting) { return none }
+      next.clear_fill()
+      (next.stage, next.is_past_cutoff) = (:ordering, false)
+    }
+    (:refill, :reviewing) => next.take_fill(shown)
+    (:swap(number, given, taken), :reviewing) => {
+      edit box = next.boxes[try @position(number)]
+      if box.progress is not :waiting or @spare(taken) == 0 { return none }
+      box.surprises[try box.surprises.find(given)] = taken
+      box.surprises.sort()
+    }
+    (:confirm, :reviewing) => next.stage = :confirmed
+    (:reopen, :confirmed) => next.stage = :reviewing
+    (:set_progress(number, progress), _) => {
+      edit box = next.boxes[try @position(number)]
+      is_handover = box.progress is not :waiting and progress is not :waiting
+      if @stage is not :confirmed and not is_handover { return none }
+      box.progress = progress
+    }
+    (:cancel(number), _) => {
+      if next.boxes.remove(try @position(number)).progress is :collected { return none }
+      if @stage is :reviewing and next.flags().sum() > next.fewest_flags() { next.take_fill(shown) }
+    }
+    else => return none
+  }
+
+  if next.keeps_promises() { next } else { none }
+}
+
+fn PlainDay.clear_fill(edit self) {
+  for edit box in @boxes {
+    if box.progress is :waiting { box.surprises.clear() }
+  }
+}
+
+// These are rules 4 and 5.
+fn PlainDay.take_fill(edit self, shown: [PlainBox]) {
+  @stage = :reviewing
+  expect shown.size == @boxes.size
+  for position, box in shown {
+    if @boxes[position].progress is :waiting { @boxes[position].surprises = box.surprises }
+  }
+
+  unpacked = @boxes.filter(box => box.progress is :waiting).map(box => OpenBox {
+    empty_spaces: box.empty_spaces(),
+    held: flavor_names.map(flavor => box.holds(flavor)),
+    allowed: positions(flavor_names.filter(flavor => not box.wishes.nevers.has(flavor))),
+    surprises: positions(box.surprises),
+  })
+
+  expect @keeps_promises() and @flags().sum() == @fewest_flags()
+  expect not can_improve(flavor_names.map(flavor => @spare(flavor)), unpacked)
+}
+
+fn positions(flavors: [Text]) -> List<Size> { flavors.filter_map(it => flavor_names.find(it)) }
+
+// The boxes that accept only some set of flavors go short by whatever those trays lack. By Hall's
+// theorem, the worst such set gives the whole shortage.
+fn PlainDay.fewest_flags(self) -> Int {
+  var cleared = copy self, sets: List<List<Text>> = [[]]
+  cleared.clear_fill()
+  for flavor in flavor_names { sets += sets.map(set => set + [copy flavor]) }
+
+  unpacked = cleared.boxes.filter(box => box.progress is :waiting)
+  shortages = sets.map(set => {
+    choosy =
+      unpacked.filter(box => flavor_names.all(it => set.has(it) or box.wishes.nevers.has(it)))
+    choosy.sum(box => box.empty_spaces()) - set.sum(flavor => cleared.spare(flavor))
+  })
+
+  packed = @boxes.filter(box => box.progress is not :waiting)
+  (shortages.max() else 0) + packed.sum(box => box.empty_spaces())
+}
+
+// ## Drawing steps
+
+// They're few enough that a day is often short, and a flavor is often off the menu.
+pub fn drawn_counts() -> Map<Text, Count> {
+  most = sim.one_of([6, 15, 30, 60])
+  on_menu = flavor_names.filter(flavor => flavor == flavor_names[0] or Sim.below(5) > 0)
+  Map.of(on_menu, flavor => (flavor, Count(1 + Sim.below(most))))
+}
+
+// Now and then these contradict themselves, or overfill the box.
+fn drawn_wishes() -> Wishes {
+  picks = sim.one_of([0, 0, 0, 1, 1, 2, 3, 4, 6, 7])
+  must_haves = List.filled_by(picks, _ => sim.one_of(flavor_names)).sorted()
+  choosiness = Sim.below(5)
+  nevers =
+    flavor_names.filter(it => Sim.below(if must_haves.has(it) { 60 } else { 5 }) < choosiness)
+  Wishes { size: sim.one_of([BoxSize.half_dozen, :half_dozen, :dozen]), must_haves, nevers }
+}
+
+// Most steps suit the stage, so that a day gets as far as packing. The rest may be anything.
+pub fn PlainDay.drawn_step(self) -> Step {
+  box = if @boxes.is_empty() or Sim.below(10) == 0 { none } else { some(sim.one_of(@boxes)) }
+  number = box?.number else Sim.below(@orders_taken + 2)
+  placing = List.filled_by(12, _ => Step.place(drawn_wishes()))
+  changing = List.filled(3, Step.change(number, drawn_wishes()))
+  swapping = List.filled(5, Step.swap(number, sim.one_of(flavor_names), sim.one_of(flavor_names)))
+  packing = Progress.all.map(progress => Step.set_progress(number, progress))
+  recounting = Step.set_counts(if Sim.below(10) == 0 { copy @counts } else { drawn_counts() })
+  steps: List<Step> = match if Sim.below(6) == 0 { sim.one_of(Stage.all) } else { @stage } {
+    :ordering => placing + changing + [:withdraw(number), :close_early, :pass_cutoff]
+    :reviewing =>
+      swapping + [:refill, :confirm, :confirm, sim.one_of([Step.postpone, :resume_orders])]
+    :confirmed => packing + [:reopen, :reopen]
+  }
+
+  sim.one_of(steps + [recounting, :cancel(number)])
+}
