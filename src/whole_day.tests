@@ -1,6 +1,21 @@
 // Plays drawn days from the first order to the last pickup, beside the model in plain_day.tests.
+import calls { Edit, Seen }
+import sim
+import time
+import server/scenarios { TestClient, anonymous, kill, start, wait }
+import ../share/day { Batch, Count, LocalCutoff, Plan }
+import ../share/wishes { OrderForm }
+import ./account { joined }
 import ./bake { Bake }
+import ./days { open_shop, tuesday }
+import ./kitchen { KitchenBox }
+import ./main { play }
+import ./orders { ordering }
 import ./plain_day { PlainBox, PlainDay, Step, drawn_counts, flavor_names }
+import ./review { close_now, confirm_fill, details }
+import ./menu
+import ./my_boxes
+import ./packing
 
 type StepCount = Int where 20 <= it <= 80
 
@@ -56,4 +71,135 @@ test "a day agrees with the plain one after every step" (step_count: StepCount) 
       expect bake.empty_spaces() == plain.flags().sum()
     }
   }
+}
+
+// ## Through the server
+
+// Ann orders the odd boxes, and Bo the even ones.
+data People { staff: TestClient, customers: List<TestClient> }
+
+fn People.owner(self, number: Int) -> read TestClient { @customers[number % 2] }
+
+fn People.seen_box(self, number: Int) -> Seen<KitchenBox> {
+  Seen.of(details(@staff).boxes.first_where(it => it.number == number) else fail calls.not_found())
+}
+
+fn People.edit_plan(self, change: fn(edit Plan)) {
+  was = @staff.send(Server.days.plan(tuesday))
+  var edited = copy was
+  change(edit edited)
+  _ = @staff.send(Server.days.update(tuesday, Edit.of(was, edited)))
+}
+
+fn People.send_step(self, step: Step, next_number: Int) {
+  day = details(@staff)
+  fill = Seen.of(day.fingerprint)
+  match step {
+    :place(wishes) => _ = @owner(next_number).send(ordering("Me", wishes))
+    :change(number, wishes) => {
+      was = @owner(number).send(Server.orders.saved_form(tuesday, number))
+      change = Edit.of(was, OrderForm { ..was, wishes })
+      _ = @owner(number).send(Server.orders.change(tuesday, number, change))
+    }
+    :withdraw(number) => {
+      was = @owner(number).send(Server.orders.saved_form(tuesday, number))
+      @owner(number).send(Server.orders.withdraw(tuesday, number, Seen.of(was)))
+    }
+    :set_counts(counts) => @edit_plan(plan => {
+      plan.batches = counts.map((flavor, count) => Batch { flavor, count })
+    })
+    :close_early => close_now(@staff)
+    :pass_cutoff => wait(max(0s, day.summary.cutoff - Clock.now()) + 5s)
+    :postpone => @edit_plan(plan => { plan.cutoff.time.minute += 1 })
+    :resume_orders => @staff.send(Server.review.resume_orders(tuesday, fill))
+    :refill => @staff.send(Server.review.refill(tuesday, fill))
+    :swap(number, given, taken) => {
+      surprises = Seen.of(@seen_box(number).value.surprises)
+      @staff.send(Server.review.swap(tuesday, number, surprises, given, taken))
+    }
+    :confirm => confirm_fill(@staff)
+    :reopen => @staff.send(Server.review.reopen(tuesday, fill))
+    :set_progress(number, progress) => {
+      @staff.send(Server.packing.set_progress(tuesday, @seen_box(number), progress))
+    }
+    :cancel(number) => @staff.send(Server.packing.cancel(tuesday, @seen_box(number), "No {number}"))
+  }
+}
+
+fn People.check_kitchen(self, plain: PlainDay) {
+  day = details(@staff)
+  expect day.summary.stage == plain.stage and day.boxes.map(plain_box) == plain.boxes
+  expect day.boxes.map(box => box.flagged) == plain.flags()
+  expect day.summary.flagged == plain.flags().sum()
+  expect day.trays.map(tray => (tray.flavor, tray.baking, tray.must_haves, tray.spare))
+    == plain.counts.map((it, count) => (it, Int(count), plain.reserved(it), plain.spare(it)))
+}
+
+fn check_menu(plain: PlainDay) {
+  shown = anonymous().send(Server.menu.for_day(tuesday))
+  expect shown.is_open == (plain.stage is :ordering) and shown.room == max(0, plain.room())
+  expect shown.items.map(item => (Text(item.flavor.name), item.left))
+    == plain.counts.map((flavor, count) => (flavor, count - plain.reserved(flavor)))
+}
+
+fn People.check_own_boxes(self, plain: PlainDay, canceled: [Int]) {
+  for parity, customer in @customers {
+    (own, shown) =
+      (plain.boxes.filter(box => box.number % 2 == parity), customer.send(Server.my_boxes.list()))
+    expect shown.upcoming.map(it => (it.number, it.form.wishes))
+      == own.map(it => (it.number, it.wishes))
+    expect shown.upcoming.map(box => box.surprises?.sorted()) == own.map(box => {
+      if plain.stage is :confirmed or box.progress is not :waiting {
+        some(box.surprises)
+      } else {
+        none
+      }
+    })
+
+    expect shown.canceled.map(it => (it.number, it.reason))
+      == canceled.filter(it => it % 2 == parity).sorted().map(it => (it, "No {it}"))
+  }
+}
+
+fn is_seventh_box(plain: PlainDay, step: Step) -> Bool {
+  step is :place(_) and plain.boxes.count(it => it.number % 2 == (plain.orders_taken + 1) % 2) == 6
+}
+
+fn plain_box(box: KitchenBox) -> PlainBox {
+  KitchenBox { number, wishes, surprises, progress, .. } = box
+  PlainBox { number, wishes, surprises: surprises.sorted(), progress }
+}
+
+test "the kitchen, the menu and My boxes agree with the plain day after every step" (
+  step_count: StepCount,
+) with scenarios {
+  set_time_limit(5m)
+  play(() => {
+    people = People { staff: open_shop(), customers: [joined("bo"), joined("ann")] }
+    var plain = PlainDay { counts: drawn_counts() }, canceled = List<Int>()
+    people.send_step(:set_counts(plain.counts), 1)
+    for _ in 0..step_count {
+      step = plain.drawn_step()
+      var is_accepted = true
+      people.send_step(step, plain.orders_taken + 1) catch e {
+        expect e.kind is :invalid | :not_found
+        is_accepted = false
+      }
+
+      if Sim.below(40) == 0 {
+        kill()
+        start([])
+      }
+
+      shown = details(people.staff).boxes.map(plain_box)
+      next = if is_seventh_box(plain, step) { none } else { plain.after(step, shown) }
+      expect is_accepted == (next is not none)
+
+      if next is some(day) { plain = day }
+      if is_accepted and step is :cancel(number) { canceled.push(number) }
+      people.check_kitchen(plain)
+      people.check_own_boxes(plain, canceled)
+      check_menu(plain)
+    }
+  })
 }
