@@ -8,7 +8,7 @@ import server/store
 import ../share/day { Count, Stage }
 import ../share/wishes { Progress, Wishes, count_of }
 import ./dealing
-import ./order { Order }
+import ./order { Order, suits }
 
 pub type Bake {
   pub readonly cutoff: Moment,

@@ -25,7 +25,7 @@ pub fn Bake.swap(edit self, number: Int, given: Str, taken: Str) {
 
   var surprises = copy order.surprises
   surprises[position] = taken
-  @put_order(number, Order { ..order, surprises })
+  @put_order(number, Order(order.wishes, surprises))
 }
 
 pub fn Bake.empty_spaces(self) -> Int { @orders.values().sum(order => order.empty_spaces()) }
@@ -56,25 +56,79 @@ fn Bake.fill(edit self) {
   claim only_refills(old @orders, @orders)
 
   @clear_surprises()
-  flavors = @counts.keys()
-  numbers = @orders.filter((_, order) => order.progress is :waiting).keys().sorted()
-  boxes = numbers.filter_map(number => @orders.get(number)?.to_deal(flavors))
-  for turn, surprises in dealing.deal(flavors.map(flavor => @spare(flavor)), boxes) {
+  numbers = @unpacked()
+  dealt = @surprises_for(numbers)
+  for turn, surprises in dealt {
     invariant only_refills(old @orders, @orders)
+    invariant every flavor: Text { total_of(dealt[turn..], flavor) <= @spare(flavor) }
 
-    @add_surprises(numbers[turn], surprises.map(position => flavors[position]))
+    prove every flavor: Text {
+      total_of(dealt[turn..], flavor)
+        == count_of(surprises, flavor) + total_of(dealt[turn + 1..], flavor)
+    }
+
+    @add_surprises(numbers[turn], surprises)
   }
 }
 
-// The dealing isn't proved, so this takes nothing about its answer on trust.
-fn Bake.add_surprises(edit self, number: Int, surprises: List<Text>) {
-  order = copy (@orders.get(number) else panic("only the day's boxes are dealt to"))
-  if order.progress is not :waiting { panic("a packed box isn't dealt to") }
-  for flavor in surprises {
-    if count_of(surprises, flavor) > @spare(flavor) { panic("only spare doughnuts are dealt") }
+spec fn total_of(boxes: [List<Text>], flavor: Text) -> Int {
+  claim result >= 0
+
+  boxes.sum(surprises => Int(count_of(surprises, flavor)))
+}
+
+// Returns their numbers, from the earliest order.
+fn Bake.unpacked(self) -> List<Int> {
+  claim every number: Int {
+    result.has(number) == (@orders.get(number)?.progress == :waiting)
   }
 
-  @put_order(number, Order { ..order, surprises })
+  @orders.keys().filter(number => @orders[number].progress is :waiting).sorted()
+}
+
+fn Bake.surprises_for(self, numbers: [Int]) -> List<List<Text>> {
+  proved require every number in numbers { @orders.has(number) }
+  claim result.size == numbers.size
+  claim every turn, number in numbers { suits(@orders[number].wishes, result[turn]) }
+  claim every flavor: Text { total_of(result, flavor) <= @spare(flavor) }
+
+  flavors = @counts.keys()
+  boxes = numbers.map(number => @orders[number].to_deal(flavors))
+  dealt = dealing.deal(flavors.map(flavor => @spare(flavor)), boxes)
+  surprises = dealt.map(positions => named(positions, flavors))
+  prove every position, flavor in flavors {
+    total_of(surprises, flavor) == dealt.sum(positions => positions.count_of(position))
+  }
+
+  prove every flavor: Text { flavors.has(flavor) or total_of(surprises, flavor) == 0 }
+  surprises
+}
+
+fn named(positions: [Size], flavors: [Text]) -> List<Text> {
+  proved require every position in positions { position < flavors.size }
+  proved require every j in 0..flavors.size {
+    every i in 0..j { flavors[i] != flavors[j] }
+  }
+
+  claim result.size == positions.size
+    and every i, flavor in result { flavor == flavors[positions[i]] }
+  claim every position, flavor in flavors {
+    count_of(result, flavor) == positions.count_of(position)
+  }
+
+  claim every flavor: Text { flavors.has(flavor) or count_of(result, flavor) == 0 }
+
+  positions.map(position => flavors[position])
+}
+
+fn Bake.add_surprises(edit self, number: Int, surprises: List<Text>) {
+  proved require @orders.get(number) is some(order) and suits(order.wishes, surprises)
+  proved require every flavor in surprises { count_of(surprises, flavor) <= @spare(flavor) }
+  claim every flavor: Text {
+    @spare(flavor) >= (old self).spare(flavor) - count_of(surprises, flavor)
+  }
+
+  @put_order(number, Order(@orders[number].wishes, surprises))
 }
 
 fn Bake.clear_surprises(edit self) {
@@ -84,7 +138,7 @@ fn Bake.clear_surprises(edit self) {
     invariant only_refills(old @orders, @orders)
 
     if @orders.get(number) is some(order) and order.progress is :waiting {
-      @put_order(number, Order { wishes: order.wishes })
+      @put_order(number, Order(order.wishes))
     }
   }
 }

@@ -8,6 +8,20 @@ pub data Order { wishes: Wishes, surprises: List<Text> = [], progress: Progress 
     and surprises.all(flavor => not wishes.nevers.has(flavor))
     and wishes.must_haves.size + surprises.size <= wishes.size.spaces
 
+// A box's doughnuts are only set here, so every caller has to prove the `where` above.
+pub fn Order.new(wishes: Wishes, surprises: List<Text> = []) -> Order {
+  proved require suits(wishes, surprises)
+  claim never panics
+
+  Order { wishes, surprises }
+}
+
+pub spec fn suits(wishes: Wishes, surprises: [Text]) -> Bool {
+  wishes.must_haves.size + surprises.size <= wishes.size.spaces
+    and every flavor in wishes.must_haves { not wishes.nevers.has(flavor) }
+    and every flavor in surprises { not wishes.nevers.has(flavor) }
+}
+
 pub fn Order.holds(self, flavor: Str) -> Int {
   claim if @wishes.nevers.has(flavor) { result == 0 }
 
@@ -22,6 +36,12 @@ pub fn Order.empty_spaces(self) -> Int {
 }
 
 pub fn Order.to_deal(self, flavors: [Text]) -> OpenBox {
+  claim result.empty_spaces == @empty_spaces() and result.surprises.is_empty()
+  claim result.held == flavors.map(flavor => @holds(flavor))
+  claim every position: Size {
+    result.allowed.has(position) == (position < flavors.size and not @wishes.nevers.has(flavors[position]))
+  }
+
   var box = OpenBox { empty_spaces: @empty_spaces(), held: [], allowed: [] }
   for position, flavor in flavors {
     box.held.push(@holds(flavor))

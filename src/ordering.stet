@@ -29,7 +29,7 @@ pub fn Bake.place(edit self, wishes: Wishes, now: Moment) -> Int {
   for flavor in wishes.must_haves { check_left(wishes, flavor, @spare(flavor)) }
 
   @last_number += 1
-  @put_order(@last_number, Order { wishes })
+  @put_order(@last_number, Order(wishes))
   @last_number
 }
 
@@ -46,7 +46,7 @@ pub fn Bake.change(edit self, number: Int, wishes: Wishes, now: Moment) {
     check_left(wishes, flavor, @spare(flavor) + current.holds(flavor))
   }
 
-  @put_order(number, Order { wishes })
+  @put_order(number, Order(wishes))
 }
 
 pub fn Bake.withdraw(edit self, number: Int, now: Moment) {
