@@ -9,6 +9,7 @@
 // is the method of successive shortest paths for a minimum-cost flow.
 //
 // A flavor is a position in `spare`, and in each box's `held`.
+part dealing_proof
 
 pub data OpenBox {
   empty_spaces: Int,
@@ -22,12 +23,18 @@ data Trade { box: Size, given: Size }
 
 // The cheapest known way to fill a space that ends with taking a certain flavor from its tray. With
 // no trade, that doughnut goes straight in the space.
-data Chain { new_pairs: Int, last_trade: Trade? = none }
+data Chain {
+  new_pairs: Int,
+  last_trade: Trade? = none,
+  length: ProofOnly<Length> = proof_only(Length {}),
+}
 
 // Returns each box's surprises. If there aren't enough, the later boxes go short first.
 pub fn deal(take spare: List<Int>, take boxes: List<OpenBox>) -> List<List<Size>> {
-  proved require every left in spare { left >= 0 }
-  proved require every box in boxes { box.surprises.is_empty() and box.empty_spaces >= 0 }
+  proved require spare.size <= max_flavors and every left in spare { left >= 0 }
+  proved require every box in boxes { box.surprises.is_empty() and box.is_sound(spare.size) }
+  claim never panics
+  claim terminates
   claim result.size == boxes.size
 
   // A box gets only flavors that it accepts, and no more than it has room for.
@@ -40,57 +47,102 @@ pub fn deal(take spare: List<Int>, take boxes: List<OpenBox>) -> List<List<Size>
   claim every flavor, left in spare { result.sum(it => it.count_of(flavor)) <= left }
 
   most_spaces = boxes.map(box => box.empty_spaces).max() else 0
+  var market: ProofOnly<Market> = proof_only(Market { prices: spare.map(_ => 0) })
 
   // The emptiest boxes go first. One that can't be served now never can, and drops out.
   for level in reverse 0..most_spaces {
-    invariant are_dealt_from(old boxes, boxes) and none_is_lost(old spare, spare, boxes)
+    invariant is_dealt_from(old spare, old boxes, spare, boxes) and market.clears(spare, boxes)
 
     for turn in 0..boxes.size {
-      invariant are_dealt_from(old boxes, boxes) and none_is_lost(old spare, spare, boxes)
+      invariant is_dealt_from(old spare, old boxes, spare, boxes) and market.clears(spare, boxes)
 
-      if boxes[turn].empty_spaces == level + 1 { deal_one(edit spare, edit boxes, turn) }
+      if boxes[turn].empty_spaces == level + 1 {
+        deal_one(edit spare, edit boxes, turn, edit market)
+      }
     }
   }
 
   boxes.map(box => box.surprises.sorted())
 }
 
-fn deal_one(edit spare: List<Int>, edit boxes: List<OpenBox>, turn: Size) {
-  proved require turn < boxes.size and boxes[turn].empty_spaces > 0
-  proved require every box in boxes { box.is_sound() }
-  claim are_dealt_from(old boxes, boxes)
-  claim spare.size == (old spare).size
-  claim every flavor, left in spare {
-    left >= min(0, (old spare)[flavor])
-      and left + dealt(boxes, flavor) == (old spare)[flavor] + dealt(old boxes, flavor)
+fn deal_one(
+  edit spare: List<Int>,
+  edit boxes: List<OpenBox>,
+  turn: Size,
+  edit market: ProofOnly<Market>,
+) {
+  proved require turn < boxes.size and boxes[turn].empty_spaces > 0 and market.clears(spare, boxes)
+  claim never panics
+  claim is_dealt_from(old spare, old boxes, spare, boxes) and market.clears(spare, boxes)
+
+  chains = cheapest_chains(boxes, turn, market)
+  flavor = best_tray(spare, chains) else return
+  spare[flavor] -= 1
+  pass_along(edit boxes, turn, chains, flavor, edit market)
+}
+
+// Makes the trades of the chain that ends at this tray, from the last to the first.
+fn pass_along(
+  edit boxes: List<OpenBox>,
+  turn: Size,
+  chains: [Chain?],
+  tray: Size,
+  edit market: ProofOnly<Market>,
+) {
+  proved require market.satisfies(boxes) and are_cheapest(chains, boxes, turn, market)
+  proved require boxes[turn].empty_spaces > 0 and reaches(chains, tray) and market.price(tray) == 0
+  claim never panics
+  claim market == (old market).raised(chains, tray) and market.satisfies(boxes)
+  claim are_refilled(old boxes, boxes)
+  claim every flavor: Size {
+    dealt(boxes, flavor) == dealt(old boxes, flavor) + Int(flavor == tray)
   }
 
-  chains = cheapest_chains(boxes, turn)
-  var flavor = best_tray(spare, chains) else return
-  spare[flavor] -= 1
+  proof raising_satisfies(chains, boxes, turn, market, tray)
+  market = proof_only(market.raised(chains, tray))
+  var flavor = tray
   while chains[flavor]?.last_trade is some(trade) {
-    invariant are_dealt_from(old boxes, boxes) and boxes[turn].empty_spaces > 0
-    invariant flavor < chains.size and chains[flavor] is not none
-    invariant every other, left in spare {
-      left + dealt(boxes, other) + Int(other == flavor)
-        == (old spare)[other] + dealt(old boxes, other)
+    invariant are_refilled(old boxes, boxes) and market.satisfies(boxes)
+    invariant boxes[turn].empty_spaces > 0
+    invariant reaches(chains, flavor)
+      and pairs(chains, flavor) + market.prices[flavor] == pairs(chains, tray)
+    invariant every other in boxes[turn].allowed {
+      market.cost(boxes[turn], other) >= pairs(chains, tray)
     }
 
-    boxes[trade.box].remove(trade.given)
-    boxes[trade.box].add(flavor)
+    invariant are_untouched(old boxes, boxes, chains, old market, flavor)
+    invariant every other: Size {
+      dealt(boxes, other) + Int(other == flavor) == dealt(old boxes, other) + Int(other == tray)
+    }
+
+    decreases rank(chains, old market, flavor)
+
+    proof rank_falls(chains, old boxes, turn, old market, flavor)
+    boxes[trade.box].trade(trade.given, flavor, market)
     flavor = trade.given
   }
 
-  boxes[turn].add(flavor)
+  boxes[turn].add(flavor, market)
 }
 
 fn best_tray(spare: [Int], chains: [Chain?]) -> Size? {
-  claim if result is some(flavor) {
-    flavor < min(spare.size, chains.size) and spare[flavor] > 0 and chains[flavor] is not none
+  proved require spare.size == chains.size
+  claim if result is some(tray) { reaches(chains, tray) and spare[tray] > 0 }
+  claim every flavor, left in spare {
+    if left > 0 and reaches(chains, flavor) {
+      result is some(tray) and pairs(chains, tray) <= pairs(chains, flavor)
+    }
   }
 
   var choices = List<(Int, Int, Size)>()
   for flavor, found in chains {
+    invariant every choice in choices { choice.0 == pairs(chains, choice.2) }
+    invariant every other in 0..flavor {
+      if spare[other] > 0 and reaches(chains, other) {
+        choices.any(it => it.0 == pairs(chains, other))
+      }
+    }
+
     if found is some(chain) and spare[flavor] > 0 {
       choices.push((chain.new_pairs, -spare[flavor], flavor))
     }
@@ -100,43 +152,89 @@ fn best_tray(spare: [Int], chains: [Chain?]) -> Size? {
 }
 
 // Returns the cheapest chain to each flavor, if there is one. This is Bellman and Ford's search.
-fn cheapest_chains(boxes: [OpenBox], turn: Size) -> List<Chain?> {
-  proved require turn < boxes.size
-  claim are_chains(result, boxes, turn)
+fn cheapest_chains(boxes: [OpenBox], turn: Size, market: ProofOnly<Market>) -> List<Chain?> {
+  proved require turn < boxes.size and market.satisfies(boxes)
+  claim never panics
+  claim are_cheapest(result, boxes, turn, market)
 
   served = boxes[turn]
   var chains: List<Chain?> = List.filled(served.held.size, none)
-  for flavor in served.allowed { chains[flavor] = Chain { new_pairs: served.held[flavor] } }
+  for done, flavor in served.allowed {
+    invariant are_linked(chains, boxes, turn, market)
+    invariant every other in served.allowed[..done] { pairs(chains, other) <= served.held[other] }
 
-  // No chain passes a flavor twice, so none needs more rounds than there are flavors.
-  for _ in 0..chains.size {
-    invariant are_chains(chains, boxes, turn)
-
-    var has_improved = false
-    for position, box in boxes {
-      invariant are_chains(chains, boxes, turn)
-
-      if try_trades(edit chains, box, position) { has_improved = true }
-    }
-
-    if not has_improved { break }
+    chains[flavor] = Chain { new_pairs: served.held[flavor] }
   }
 
-  chains
+  // No chain passes a flavor twice, so this takes no more rounds than there are flavors.
+  loop {
+    invariant are_linked(chains, boxes, turn, market)
+    invariant every flavor in served.allowed { pairs(chains, flavor) <= served.held[flavor] }
+    decreases slack(chains)
+
+    if not try_every_box(edit chains, boxes, proof_only(turn), market) { return chains }
+  }
+}
+
+fn try_every_box(
+  edit chains: List<Chain?>,
+  boxes: [OpenBox],
+  turn: ProofOnly<Size>,
+  market: ProofOnly<Market>,
+) -> Bool {
+  proved require market.satisfies(boxes) and are_linked(chains, boxes, turn, market)
+  claim never panics
+  claim are_linked(chains, boxes, turn, market) and are_no_dearer(old chains, chains)
+  claim if result {
+    slack(chains) < slack(old chains)
+  } else {
+    every box in boxes { box.is_no_help(chains) }
+  }
+
+  var has_improved = false
+  for position, box in boxes {
+    invariant are_linked(chains, boxes, turn, market) and are_no_dearer(old chains, chains)
+    invariant if has_improved {
+      slack(chains) < slack(old chains)
+    } else {
+      chains == old chains and every earlier in boxes[..position] { earlier.is_no_help(chains) }
+    }
+
+    prove every flavor in 0..chains.size { pairs(chains, flavor) >= -25 * max_flavors } by {
+      chain_is_short(chains, boxes, turn, market, flavor)
+    }
+
+    if try_trades(edit chains, box, position) { has_improved = true }
+  }
+
+  has_improved
 }
 
 // Extends the chains by the trades that this box could make, and returns whether any got cheaper.
 fn try_trades(edit chains: List<Chain?>, box: OpenBox, position: Size) -> Bool {
+  proved require box.is_sound(chains.size) and cannot_overflow(chains)
+  claim never panics
   claim are_extended(old chains, chains, box, position)
+  claim if result {
+    slack(chains) < slack(old chains)
+  } else {
+    chains == old chains and box.is_no_help(chains)
+  }
 
   (so_far, given) = cheapest_to_give(chains, box) else return false
+  length: ProofOnly<Length> = proof_only(Length { trades: trades(chains, given) + 1 })
   var has_improved = false
-  for taken in box.allowed {
+  for done, taken in box.allowed {
     invariant are_extended(old chains, chains, box, position)
+      and chains[given] == (old chains)[given]
+    invariant if has_improved { slack(chains) < slack(old chains) } else { chains == old chains }
+    invariant every other in box.allowed[..done] {
+      pairs(chains, other) <= so_far + box.held[other]
+    }
 
     new_pairs = so_far + box.held[taken]
     if chains[taken] is some(known) and known.new_pairs <= new_pairs { continue }
-    chains[taken] = Chain { new_pairs, last_trade: Trade { box: position, given } }
+    chains[taken] = Chain { new_pairs, last_trade: Trade { box: position, given }, length }
     has_improved = true
   }
 
@@ -146,10 +244,14 @@ fn try_trades(edit chains: List<Chain?>, box: OpenBox, position: Size) -> Bool {
 // Returns the cost of a chain once this box has given up a surprise, and which one that is. The
 // best one to give is the same whatever the box takes next.
 fn cheapest_to_give(chains: [Chain?], box: OpenBox) -> (Int, Size)? {
-  claim if result is some((_, given)) { given < chains.size and chains[given] is not none }
+  proved require box.is_sound(chains.size) and cannot_overflow(chains)
+  claim never panics
+  claim is_best_to_give(result, chains, box, box.surprises)
 
   var best: (Int, Size)? = none
-  for given in box.surprises {
+  for done, given in box.surprises {
+    invariant is_best_to_give(best, chains, box, box.surprises[..done])
+
     new_pairs = (chains[given]?.new_pairs else continue) - (box.held[given] - 1)
     if best is some((fewest, _)) and fewest <= new_pairs { continue }
     best = (new_pairs, given)
@@ -158,63 +260,29 @@ fn cheapest_to_give(chains: [Chain?], box: OpenBox) -> (Int, Size)? {
   best
 }
 
-fn OpenBox.add(edit self, flavor: Size) {
+fn OpenBox.add(edit self, flavor: Size, market: ProofOnly<Market>) {
+  proved require @is_content(market) and @allowed.has(flavor) and @empty_spaces > 0
+  proved require every other in @allowed { market.cost(self, flavor) <= market.cost(self, other) }
+  claim never panics
+  claim @is_content(market) and @is_refill_of(old self)
+
   @surprises.push(flavor)
   @held[flavor] += 1
   @empty_spaces -= 1
 }
 
-fn OpenBox.remove(edit self, flavor: Size) {
-  _ = @surprises.swap_remove(@surprises.find(flavor) else panic("a box only trades what it has"))
-  @held[flavor] -= 1
-  @empty_spaces += 1
-}
-
-// ## What the proofs keep track of
-
-spec fn OpenBox.is_sound(self) -> Bool {
-  @empty_spaces >= 0 and every flavor in @surprises { @allowed.has(flavor) }
-}
-
-spec fn are_dealt_from(before: [OpenBox], boxes: [OpenBox]) -> Bool {
-  boxes.size == before.size and every turn, box in boxes {
-    box.is_sound()
-      and box.allowed == before[turn].allowed
-      and box.empty_spaces + box.surprises.size
-        == before[turn].empty_spaces + before[turn].surprises.size
+fn OpenBox.trade(edit self, given: Size, taken: Size, market: ProofOnly<Market>) {
+  proved require @is_content(market) and @surprises.has(given) and @allowed.has(taken)
+  proved require market.cost(self, taken) < market.cost(self, given)
+  claim never panics
+  claim @is_content(market) and @is_refill_of(old self)
+  claim every flavor: Size {
+    @surprises.count_of(flavor)
+      == (old @surprises).count_of(flavor) + Int(flavor == taken) - Int(flavor == given)
   }
-}
 
-spec fn dealt(boxes: [OpenBox], flavor: Size) -> Int {
-  boxes.sum(box => box.surprises.count_of(flavor))
-}
-
-spec fn none_is_lost(trays: [Int], spare: [Int], boxes: [OpenBox]) -> Bool {
-  spare.size == trays.size
-    and every flavor, left in spare { left >= 0 and left + dealt(boxes, flavor) == trays[flavor] }
-}
-
-spec fn are_chains(chains: [Chain?], boxes: [OpenBox], turn: Size) -> Bool {
-  every flavor, found in chains {
-    if found is some(chain) {
-      match chain.last_trade {
-        some(trade) => trade.box < boxes.size
-          and boxes[trade.box].allowed.has(flavor)
-          and trade.given < chains.size
-          and chains[trade.given] is not none
-        none => turn < boxes.size and boxes[turn].allowed.has(flavor)
-      }
-    }
-  }
-}
-
-spec fn are_extended(before: [Chain?], chains: [Chain?], box: OpenBox, position: Size) -> Bool {
-  chains.size == before.size and every flavor, found in chains {
-    found == before[flavor]
-      or (found?.last_trade is some(trade)
-        and trade.box == position
-        and box.allowed.has(flavor)
-        and trade.given < chains.size
-        and before[trade.given] is not none)
-  }
+  position = @surprises.find(given) else panic("a box only trades what it has")
+  @surprises[position] = taken
+  @held[given] -= 1
+  @held[taken] += 1
 }

@@ -3,6 +3,11 @@ part of bake
 
 // Ends the ordering and fills the boxes, if that hasn't been done yet.
 pub fn Bake.close(edit self) {
+  // Whatever was ordered, no day is left unfilled at its cutoff.
+  claim never panics
+  claim terminates
+  claim if old @stage is :ordering { @stage is :reviewing } else { identical(self, old self) }
+
   if @stage is not :ordering { return }
   @stage = :reviewing
   @fill()

@@ -39,7 +39,8 @@ pub fn Order.to_deal(self, flavors: [Text]) -> OpenBox {
   claim result.empty_spaces == @empty_spaces() and result.surprises.is_empty()
   claim result.held == flavors.map(flavor => @holds(flavor))
   claim every position: Size {
-    result.allowed.has(position) == (position < flavors.size and not @wishes.nevers.has(flavors[position]))
+    result.allowed.has(position)
+      == (position < flavors.size and not @wishes.nevers.has(flavors[position]))
   }
 
   var box = OpenBox { empty_spaces: @empty_spaces(), held: [], allowed: [] }

@@ -1,7 +1,6 @@
 // Plays drawn days from the first order to the last pickup, beside the model in plain_day.tests.
 import calls { Edit, Seen }
 import sim
-import time
 import server/scenarios { TestClient, anonymous, kill, start, wait }
 import ../share/day { Batch, Count, LocalCutoff, Plan }
 import ../share/wishes { OrderForm }
