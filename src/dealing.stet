@@ -29,40 +29,94 @@ data Chain {
   length: ProofOnly<Length> = proof_only(Length {}),
 }
 
+// A box gets only flavors that it accepts, and no more than it has room for. Every surprise is
+// spare.
+pub spec fn is_possible(proposal: [List<Size>], spare: [Int], boxes: [OpenBox]) -> Bool {
+  proposal.size == boxes.size
+    and every turn, surprises in proposal {
+      surprises.size <= boxes[turn].empty_spaces
+        and every flavor in surprises { boxes[turn].allowed.has(flavor) }
+    }
+    and every flavor, left in spare { proposal.sum(it => it.count_of(flavor)) <= left }
+}
+
 // Returns each box's surprises. If there aren't enough, the later boxes go short first.
 pub fn deal(take spare: List<Int>, take boxes: List<OpenBox>) -> List<List<Size>> {
   proved require spare.size <= max_flavors and every left in spare { left >= 0 }
   proved require every box in boxes { box.surprises.is_empty() and box.is_sound(spare.size) }
   claim never panics
   claim terminates
-  claim result.size == boxes.size
+  claim is_possible(result, spare, boxes)
 
-  // A box gets only flavors that it accepts, and no more than it has room for.
-  claim every turn, surprises in result {
-    surprises.size <= boxes[turn].empty_spaces
-      and every flavor in surprises { boxes[turn].allowed.has(flavor) }
+  // No other deal fills more spaces.
+  claim every other: List<List<Size>> {
+    if is_possible(other, spare, boxes) { other.sum(it => it.size) <= result.sum(it => it.size) }
   }
 
-  // Every surprise is spare.
-  claim every flavor, left in spare { result.sum(it => it.count_of(flavor)) <= left }
-
-  most_spaces = boxes.map(box => box.empty_spaces).max() else 0
-  var market: ProofOnly<Market> = proof_only(Market { prices: spare.map(_ => 0) })
-
-  // The emptiest boxes go first. One that can't be served now never can, and drops out.
-  for level in reverse 0..most_spaces {
-    invariant is_dealt_from(old spare, old boxes, spare, boxes) and market.clears(spare, boxes)
-
-    for turn in 0..boxes.size {
-      invariant is_dealt_from(old spare, old boxes, spare, boxes) and market.clears(spare, boxes)
-
-      if boxes[turn].empty_spaces == level + 1 {
-        deal_one(edit spare, edit boxes, turn, edit market)
+  // While a flavor is left on its tray, each box that accepts it is full, and couldn't lose a
+  // repeat by taking it in place of a surprise.
+  claim every turn, box in boxes {
+    every flavor in box.allowed {
+      if result.sum(it => it.count_of(flavor)) < spare[flavor] {
+        result[turn].size == box.empty_spaces and every given in result[turn] {
+          box.held[given] + result[turn].count_of(given)
+            <= box.held[flavor] + result[turn].count_of(flavor) + 1
+        }
       }
     }
   }
 
-  boxes.map(box => box.surprises.sorted())
+  most_spaces = boxes.map(box => box.empty_spaces).max() else 0
+  var market: ProofOnly<Market> = proof_only(Market { prices: spare.map(_ => 0) })
+  var shortage: ProofOnly<Shortage> = proof_only(Shortage { flavors: [] })
+
+  // The emptiest boxes go first. One that can't be served now never can, and drops out.
+  for level in reverse 0..most_spaces {
+    invariant is_dealt_from(old spare, old boxes, spare, boxes) and market.clears(spare, boxes)
+    invariant shortage.is_real(spare, boxes)
+    invariant every box in boxes { box.empty_spaces <= level or shortage.traps(box) }
+
+    for turn in 0..boxes.size {
+      invariant is_dealt_from(old spare, old boxes, spare, boxes) and market.clears(spare, boxes)
+      invariant shortage.is_real(spare, boxes)
+      invariant every position, box in boxes {
+        box.empty_spaces <= level + Int(position >= turn) or shortage.traps(box)
+      }
+
+      if boxes[turn].empty_spaces == level + 1 {
+        deal_one(edit spare, edit boxes, turn, edit market, edit shortage)
+      }
+    }
+  }
+
+  surprises = boxes.map(box => box.surprises.sorted())
+  prove every flavor: Size {
+    surprises.sum(it => it.count_of(flavor)) == dealt(boxes, flavor)
+  }
+
+  prove every turn, box in boxes {
+    every flavor in box.allowed {
+      box.holds(flavor) == (old boxes)[turn].held[flavor] + surprises[turn].count_of(flavor)
+    }
+  }
+
+  prove every turn, box in boxes {
+    every flavor in box.allowed {
+      spare[flavor] == 0
+        or every given in surprises[turn] { box.holds(given) <= box.holds(flavor) + 1 }
+    }
+  }
+
+  prove shortage.explains(surprises, old spare, old boxes)
+  prove every other: List<List<Size>> {
+    if is_possible(other, old spare, old boxes) {
+      other.sum(it => it.size) <= surprises.sum(it => it.size)
+    }
+  } by {
+    none_is_fuller(shortage, surprises, other, old spare, old boxes)
+  }
+
+  surprises
 }
 
 fn deal_one(
@@ -70,15 +124,25 @@ fn deal_one(
   edit boxes: List<OpenBox>,
   turn: Size,
   edit market: ProofOnly<Market>,
+  edit shortage: ProofOnly<Shortage>,
 ) {
-  proved require turn < boxes.size and boxes[turn].empty_spaces > 0 and market.clears(spare, boxes)
+  proved require turn < boxes.size and boxes[turn].empty_spaces > 0
+  proved require market.clears(spare, boxes) and shortage.is_real(spare, boxes)
   claim never panics
   claim is_dealt_from(old spare, old boxes, spare, boxes) and market.clears(spare, boxes)
+  claim shortage.is_real(spare, boxes)
+    and every flavor in old shortage.flavors { shortage.flavors.has(flavor) }
+  claim is_one_fuller(old boxes, boxes, turn)
+    or (boxes == old boxes and shortage.traps(boxes[turn]))
 
   chains = cheapest_chains(boxes, turn, market)
-  flavor = best_tray(spare, chains) else return
+  flavor = best_tray(spare, chains) else {
+    shortage = proof_only(shortage.widened(chains))
+    return
+  }
+
   spare[flavor] -= 1
-  pass_along(edit boxes, turn, chains, flavor, edit market)
+  pass_along(edit boxes, turn, chains, flavor, edit market, shortage)
 }
 
 // Makes the trades of the chain that ends at this tray, from the last to the first.
@@ -88,12 +152,15 @@ fn pass_along(
   chains: [Chain?],
   tray: Size,
   edit market: ProofOnly<Market>,
+  shortage: ProofOnly<Shortage>,
 ) {
+  proved require shortage.is_kept_in(boxes) and not shortage.flavors.has(tray)
   proved require market.satisfies(boxes) and are_cheapest(chains, boxes, turn, market)
   proved require boxes[turn].empty_spaces > 0 and reaches(chains, tray) and market.price(tray) == 0
   claim never panics
   claim market == (old market).raised(chains, tray) and market.satisfies(boxes)
-  claim are_refilled(old boxes, boxes)
+  claim are_refilled(old boxes, boxes) and is_one_fuller(old boxes, boxes, turn)
+  claim shortage.is_kept_in(boxes)
   claim every flavor: Size {
     dealt(boxes, flavor) == dealt(old boxes, flavor) + Int(flavor == tray)
   }
@@ -103,7 +170,11 @@ fn pass_along(
   var flavor = tray
   while chains[flavor]?.last_trade is some(trade) {
     invariant are_refilled(old boxes, boxes) and market.satisfies(boxes)
-    invariant boxes[turn].empty_spaces > 0
+    invariant every position, box in boxes {
+      box.empty_spaces == (old boxes)[position].empty_spaces
+    }
+
+    invariant shortage.is_kept_in(boxes) and not shortage.flavors.has(flavor)
     invariant reaches(chains, flavor)
       and pairs(chains, flavor) + market.prices[flavor] == pairs(chains, tray)
     invariant every other in boxes[turn].allowed {

@@ -38,6 +38,12 @@ spec fn are_refilled(before: [OpenBox], boxes: [OpenBox]) -> Bool {
   boxes.size == before.size and every turn, box in boxes { box.is_refill_of(before[turn]) }
 }
 
+spec fn is_one_fuller(before: [OpenBox], boxes: [OpenBox], turn: Int) -> Bool {
+  boxes.size == before.size and every position, box in boxes {
+    box.empty_spaces == before[position].empty_spaces - Int(position == turn)
+  }
+}
+
 spec fn dealt(boxes: [OpenBox], flavor: Size) -> Int {
   boxes.sum(box => box.surprises.count_of(flavor))
 }
@@ -284,4 +290,94 @@ spec fn slack(chains: [Chain?]) -> Int {
   claim result >= 0
 
   chains.sum(found => max(0, out_of_reach + (found?.new_pairs else out_of_reach)))
+}
+
+// ## No deal is fuller
+
+// Flavors that have run out, and that have gone only to boxes which accept nothing else. Every
+// short box is one of those, so it could only get more at the cost of another.
+spec data Shortage { flavors: List<Int> }
+
+spec fn Shortage.traps(self, box: OpenBox) -> Bool {
+  every flavor in box.allowed { @flavors.has(flavor) }
+}
+
+spec fn Shortage.is_kept_in(self, boxes: [OpenBox]) -> Bool {
+  every box in boxes {
+    @traps(box) or every flavor in box.surprises { not @flavors.has(flavor) }
+  }
+}
+
+spec fn Shortage.is_real(self, spare: [Int], boxes: [OpenBox]) -> Bool {
+  @is_kept_in(boxes) and every flavor in @flavors { spare.get(flavor) == 0 }
+}
+
+spec fn Shortage.widened(self, chains: [Chain?]) -> Shortage {
+  opaque
+
+  claim every flavor: Int {
+    result.flavors.has(flavor) == (@flavors.has(flavor) or reaches(chains, flavor))
+  }
+
+  Shortage { flavors: @flavors + range_list(0, chains.size).filter(it => reaches(chains, it)) }
+}
+
+// How many of these doughnuts are of a short flavor that comes before `end`.
+spec fn Shortage.count_in(self, surprises: [Size], end: Int) -> Int {
+  surprises.count(flavor => flavor < end and @flavors.has(flavor))
+}
+
+spec fn Shortage.explains(self, proposal: [List<Size>], spare: [Int], boxes: [OpenBox]) -> Bool {
+  is_possible(proposal, spare, boxes)
+    and every flavor in @flavors {
+      0 <= flavor < spare.size and proposal.sum(it => it.count_of(flavor)) == spare[flavor]
+    }
+    and every turn, box in boxes {
+      @traps(box)
+        or (proposal[turn].size == box.empty_spaces
+          and every flavor in proposal[turn] { not @flavors.has(flavor) })
+    }
+}
+
+// Another deal has no more of the short flavors in all, and no more of the rest in any box.
+proof fn none_is_fuller(
+  shortage: Shortage,
+  ours: [List<Size>],
+  other: [List<Size>],
+  spare: [Int],
+  boxes: [OpenBox],
+) {
+  require shortage.explains(ours, spare, boxes) and is_possible(other, spare, boxes)
+  claim other.sum(it => it.size) <= ours.sum(it => it.size)
+
+  takes_no_more(shortage, ours, other, spare.size)
+  prove every turn in 0..boxes.size {
+    other[turn].size - shortage.count_in(other[turn], spare.size)
+      <= ours[turn].size - shortage.count_in(ours[turn], spare.size)
+  }
+
+  prove other.sum(it => it.size - shortage.count_in(it, spare.size))
+    <= ours.sum(it => it.size - shortage.count_in(it, spare.size))
+}
+
+proof fn takes_no_more(shortage: Shortage, ours: [List<Size>], other: [List<Size>], end: Size) {
+  require every flavor in 0..end {
+    if shortage.flavors.has(flavor) {
+      other.sum(it => it.count_of(flavor)) <= ours.sum(it => it.count_of(flavor))
+    }
+  }
+
+  claim other.sum(it => shortage.count_in(it, end)) <= ours.sum(it => shortage.count_in(it, end))
+
+  if end > 0 {
+    takes_no_more(shortage, ours, other, end - 1)
+    one_more_flavor(shortage, ours, end - 1)
+    one_more_flavor(shortage, other, end - 1)
+  }
+}
+
+proof fn one_more_flavor(shortage: Shortage, proposal: [List<Size>], flavor: Size) {
+  claim proposal.sum(it => shortage.count_in(it, flavor + 1))
+      - proposal.sum(it => shortage.count_in(it, flavor))
+    == if shortage.flavors.has(flavor) { proposal.sum(it => it.count_of(flavor)) } else { 0 }
 }
