@@ -6,7 +6,11 @@ pub fn Bake.close(edit self) {
   // Whatever was ordered, no day is left unfilled at its cutoff.
   claim never panics
   claim terminates
-  claim if old @stage is :ordering { @stage is :reviewing } else { identical(self, old self) }
+  claim if old @stage is :ordering {
+    @stage is :reviewing and @is_well_filled()
+  } else {
+    identical(self, old self)
+  }
 
   if @stage is not :ordering { return }
   @stage = :reviewing
@@ -15,6 +19,9 @@ pub fn Bake.close(edit self) {
 
 // Starts the fill over, which undoes any swaps.
 pub fn Bake.refill(edit self) {
+  claim succeeds == (old @stage is :reviewing)
+  claim if succeeds { @is_well_filled() }
+
   @check_reviewing()
   @fill()
 }
@@ -56,16 +63,48 @@ spec fn only_refills(before: Map<Int, Order>, after: Map<Int, Order>) -> Bool {
   }
 }
 
+// No spare doughnut could fill a space in a box that's still to be packed, or save it a repeat.
+pub spec fn Bake.is_well_filled(self) -> Bool {
+  every _, order in @orders {
+    every flavor: Text {
+      if order.progress is :waiting and @spare(flavor) > 0 {
+        has_no_use_for(flavor, order.wishes, order.surprises)
+      }
+    }
+  }
+}
+
+spec fn has_no_use_for(flavor: Text, wishes: Wishes, surprises: [Text]) -> Bool {
+  held = count_of(wishes.must_haves, flavor) + count_of(surprises, flavor)
+  wishes.nevers.has(flavor)
+    or (wishes.must_haves.size + surprises.size == wishes.size.spaces and every given in surprises {
+      count_of(wishes.must_haves, given) + count_of(surprises, given) <= held + 1
+    })
+}
+
 // Fills every box that hasn't been packed, from scratch.
 fn Bake.fill(edit self) {
-  claim only_refills(old @orders, @orders)
+  claim only_refills(old @orders, @orders) and @is_well_filled()
 
   @clear_surprises()
   numbers = @unpacked()
   dealt = @surprises_for(numbers)
+  spec cleared = self
   for turn, surprises in dealt {
-    invariant only_refills(old @orders, @orders)
-    invariant every flavor: Text { total_of(dealt[turn..], flavor) <= @spare(flavor) }
+    invariant only_refills(cleared.orders, @orders)
+    invariant every flavor: Text {
+      @spare(flavor) - total_of(dealt[turn..], flavor)
+        == cleared.spare(flavor) - total_of(dealt, flavor)
+    }
+
+    invariant every position, number in numbers {
+      @orders.get(number) is some(order)
+        and if position < turn {
+          order.surprises == dealt[position]
+        } else {
+          order.surprises.is_empty()
+        }
+    }
 
     prove every flavor: Text {
       total_of(dealt[turn..], flavor)
@@ -88,17 +127,29 @@ fn Bake.unpacked(self) -> List<Int> {
     result.has(number) == (@orders.get(number)?.progress == :waiting)
   }
 
+  claim every j in 0..result.size {
+    every i in 0..j { result[i] < result[j] }
+  }
+
   @orders.keys().filter(number => @orders[number].progress is :waiting).sorted()
 }
 
 fn Bake.surprises_for(self, numbers: [Int]) -> List<List<Text>> {
-  proved require every number in numbers { @orders.has(number) }
+  proved require every number in numbers { @orders.get(number)?.surprises.size == 0 }
   claim result.size == numbers.size
   claim every turn, number in numbers { suits(@orders[number].wishes, result[turn]) }
   claim every flavor: Text { total_of(result, flavor) <= @spare(flavor) }
+  claim every turn, number in numbers {
+    every flavor: Text {
+      if total_of(result, flavor) < @spare(flavor) {
+        has_no_use_for(flavor, @orders[number].wishes, result[turn])
+      }
+    }
+  }
 
   flavors = @counts.keys()
   boxes = numbers.map(number => @orders[number].to_deal(flavors))
+  spec open_boxes = boxes
   dealt = dealing.deal(flavors.map(flavor => @spare(flavor)), boxes)
   surprises = dealt.map(positions => named(positions, flavors))
   prove every position, flavor in flavors {
@@ -106,6 +157,13 @@ fn Bake.surprises_for(self, numbers: [Int]) -> List<List<Text>> {
   }
 
   prove every flavor: Text { flavors.has(flavor) or total_of(surprises, flavor) == 0 }
+  prove every turn, number in numbers {
+    every position, flavor in flavors {
+      count_of(@orders[number].wishes.must_haves, flavor) + count_of(surprises[turn], flavor)
+        == open_boxes[turn].held[position] + dealt[turn].count_of(position)
+    }
+  }
+
   surprises
 }
 
@@ -127,10 +185,12 @@ fn named(positions: [Size], flavors: [Text]) -> List<Text> {
 }
 
 fn Bake.add_surprises(edit self, number: Int, surprises: List<Text>) {
-  proved require @orders.get(number) is some(order) and suits(order.wishes, surprises)
+  proved require @orders.get(number) is some(order)
+    and order.surprises.is_empty()
+    and suits(order.wishes, surprises)
   proved require every flavor in surprises { count_of(surprises, flavor) <= @spare(flavor) }
   claim every flavor: Text {
-    @spare(flavor) >= (old self).spare(flavor) - count_of(surprises, flavor)
+    @spare(flavor) == (old self).spare(flavor) - count_of(surprises, flavor)
   }
 
   @put_order(number, Order(@orders[number].wishes, surprises))
@@ -138,9 +198,15 @@ fn Bake.add_surprises(edit self, number: Int, surprises: List<Text>) {
 
 fn Bake.clear_surprises(edit self) {
   claim only_refills(old @orders, @orders)
+  claim every _, order in @orders { order.progress is not :waiting or order.surprises.is_empty() }
 
-  for number in @orders.keys() {
+  numbers = @orders.keys()
+  for done, number in numbers {
     invariant only_refills(old @orders, @orders)
+    invariant every earlier in numbers[..done] {
+      @orders.get(earlier) is some(order)
+        and (order.progress is not :waiting or order.surprises.is_empty())
+    }
 
     if @orders.get(number) is some(order) and order.progress is :waiting {
       @put_order(number, Order(order.wishes))
