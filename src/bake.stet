@@ -30,6 +30,12 @@ pub type Bake {
       @orders.get(number)?.wishes == (old @orders).get(number)?.wishes
     }
   }
+  claim every method except [set_counts] { identical(@counts, old @counts) }
+  claim every method except [set_cutoff] { @cutoff == old @cutoff }
+  // Whatever is refused changes nothing.
+  claim every pub method except [close] {
+    if fails { identical(self, old self) }
+  }
   // A box is only packed from a confirmed fill, and doesn't change while it's confirmed or packed.
   // The exceptions are private steps of the other methods.
   claim if @stage is :ordering {
@@ -62,9 +68,16 @@ fn promised_in(orders: Map<Int, Order>, flavor: Str) -> Int {
   orders.values().sum(order => order.holds(flavor))
 }
 
+proof fn none_off_the_menu(bake: Bake, flavor: Text) {
+  claim bake.counts.has(flavor) or promised_in(bake.orders, flavor) == 0
+
+  prove bake.counts.has(flavor) or every _, order in bake.orders { order.holds(flavor) == 0 }
+}
+
 // How many of a flavor aren't in any box.
 pub fn Bake.spare(self, flavor: Str) -> Int {
   claim result >= 0
+  claim result == (@counts.get(flavor) else 0) - in_boxes(self, flavor)
 
   count = @counts.get(flavor) else return 0
   count - promised_in(@orders, flavor)
@@ -79,7 +92,13 @@ pub fn Bake.total_doughnuts(self) -> Int { @counts.values().sum(count => Int(cou
 pub fn Bake.total_spaces(self) -> Int { @orders.values().sum(order => order.wishes.size.spaces) }
 
 // How many more spaces can be ordered. It's negative if counts were lowered after orders came in.
-pub fn Bake.room(self) -> Int { @total_doughnuts() - @total_spaces() }
+pub fn Bake.room(self) -> Int {
+  claim result
+    == @counts.values().sum(count => Int(count))
+      - @orders.values().sum(order => if order.wishes.size is :dozen { 12 } else { 6 })
+
+  @total_doughnuts() - @total_spaces()
+}
 
 // The job that closes a day can run late, so this goes by the clock as well.
 pub fn Bake.is_open(self, now: Moment) -> Bool { @stage is :ordering and now < @cutoff }
@@ -107,8 +126,12 @@ pub proof fn nobody_is_let_down(bake: Bake, flavor: Text) {
     }
   }
 
-  claim bake.orders.values().sum(order => {
+  claim in_boxes(bake, flavor) <= (bake.counts.get(flavor) else 0)
+}
+
+spec fn in_boxes(bake: Bake, flavor: Str) -> Int {
+  bake.orders.values().sum(order => {
     Int(order.wishes.must_haves.count(it => it == flavor))
       + order.surprises.count(it => it == flavor)
-  }) <= (bake.counts.get(flavor) else 0)
+  })
 }

@@ -27,6 +27,21 @@ pub fn Bake.refill(edit self) {
 }
 
 pub fn Bake.swap(edit self, number: Int, given: Str, taken: Str) {
+  claim succeeds
+    == (old @stage is :reviewing
+      and (old @orders).get(number) is some(was)
+      and was.progress is :waiting
+      and was.surprises.has(given)
+      and not was.wishes.nevers.has(taken)
+      and (old self).spare(taken) > 0)
+  claim if succeeds and (old @orders).get(number) is some(was) {
+    @orders.get(number) is some(order) and every flavor: Text {
+      order.holds(flavor) == was.holds(flavor) - Int(flavor == given) + Int(flavor == taken)
+    }
+  }
+
+  claim differs_only_at(old self, self, number)
+
   @check_reviewing()
   order = copy @order(number)
   if order.progress is not :waiting { fail calls.invalid("That box has already been packed.") }
@@ -196,13 +211,24 @@ fn Bake.add_surprises(edit self, number: Int, surprises: List<Text>) {
   @put_order(number, Order(@orders[number].wishes, surprises))
 }
 
+// How many of a flavor are must-haves, or have been packed.
+spec fn owed_in(orders: Map<Int, Order>, flavor: Text) -> Int {
+  orders.values().sum(order => if order.progress is :waiting {
+    Int(count_of(order.wishes.must_haves, flavor))
+  } else {
+    order.holds(flavor)
+  })
+}
+
 fn Bake.clear_surprises(edit self) {
+  claim every flavor: Text { promised_in(@orders, flavor) == owed_in(old @orders, flavor) }
   claim only_refills(old @orders, @orders)
   claim every _, order in @orders { order.progress is not :waiting or order.surprises.is_empty() }
 
   numbers = @orders.keys()
   for done, number in numbers {
     invariant only_refills(old @orders, @orders)
+    invariant every flavor: Text { owed_in(@orders, flavor) == owed_in(old @orders, flavor) }
     invariant every earlier in numbers[..done] {
       @orders.get(earlier) is some(order)
         and (order.progress is not :waiting or order.surprises.is_empty())

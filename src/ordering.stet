@@ -16,7 +16,11 @@ pub fn Bake.place(edit self, wishes: Wishes, now: Moment) -> Int {
         count_of(wishes.must_haves, flavor) <= (old self).spare(flavor)
       })
 
-  claim if succeeds { @orders.get(result)?.wishes == wishes }
+  claim if succeeds {
+    @orders.get(result)?.wishes == wishes and result == old @last_number + 1 == @last_number
+  }
+
+  claim if succeeds { differs_only_at(old self, self, result) }
   claim every number, order in old @orders { @orders.get(number) == order }
 
   @check_open(now)
@@ -35,8 +39,18 @@ pub fn Bake.place(edit self, wishes: Wishes, now: Moment) -> Int {
 
 // What the box has already reserved is still its own to keep.
 pub fn Bake.change(edit self, number: Int, wishes: Wishes, now: Moment) {
-  claim if fails { identical(self, old self) } else { @orders.get(number)?.wishes == wishes }
-  claim every other, order in old @orders { other == number or @orders.get(other) == order }
+  claim succeeds
+    == (old @stage is :ordering
+      and now < old @cutoff
+      and (old @orders).get(number) is some(was)
+      and makes_sense(wishes)
+      and wishes.size.spaces - was.wishes.size.spaces <= max(0, old @room())
+      and every flavor in wishes.must_haves {
+        count_of(wishes.must_haves, flavor) - was.holds(flavor) <= (old self).spare(flavor)
+      })
+
+  claim if succeeds { @orders.get(number)?.wishes == wishes }
+  claim differs_only_at(old self, self, number)
 
   @check_open(now)
   current = @order(number)
@@ -50,11 +64,25 @@ pub fn Bake.change(edit self, number: Int, wishes: Wishes, now: Moment) {
 }
 
 pub fn Bake.withdraw(edit self, number: Int, now: Moment) {
-  claim every other, order in old @orders { other == number or @orders.get(other) == order }
+  claim succeeds == (old @stage is :ordering and now < old @cutoff and (old @orders).has(number))
+  claim differs_only_at(old self, self, number)
+
+  // The box is gone, and what it had reserved is free for others.
+  claim if succeeds and (old @orders).get(number) is some(was) {
+    not @orders.has(number) and every flavor: Text {
+      @spare(flavor) == (old self).spare(flavor) + was.holds(flavor)
+    }
+  }
 
   @check_open(now)
   _ = @order(number)
   _ = @orders.swap_remove(number)
+}
+
+spec fn differs_only_at(was: Bake, bake: Bake, number: Int) -> Bool {
+  bake.stage == was.stage and every other: Int {
+    other == number or bake.orders.get(other) == was.orders.get(other)
+  }
 }
 
 fn Bake.check_open(self, now: Moment) {

@@ -3,6 +3,13 @@ part of bake
 
 // During the review, this fills the boxes again from the new counts.
 pub fn Bake.set_counts(edit self, counts: Map<Text, Count>) {
+  claim succeeds
+    == (counts == old @counts
+      or (old @stage is not :confirmed
+        and every flavor: Text { owed_in(old @orders, flavor) <= (counts.get(flavor) else 0) }))
+  claim if succeeds { @counts == counts and @stage == old @stage }
+  claim if succeeds and counts != old @counts and @stage is :reviewing { @is_well_filled() }
+
   if counts == @counts { return }
   if @stage is :confirmed {
     fail calls.invalid("This day's fill has been confirmed. Reopen it to change the counts.")
@@ -10,6 +17,12 @@ pub fn Bake.set_counts(edit self, counts: Map<Text, Count>) {
 
   var cleared = copy self
   cleared.clear_surprises()
+  prove every flavor: Text {
+    @counts.has(flavor) or promised_in(cleared.orders, flavor) == 0
+  } by {
+    none_off_the_menu(cleared, flavor)
+  }
+
   for flavor in @counts.keys() + counts.keys() {
     promised = promised_in(cleared.orders, flavor)
     if (counts.get(flavor) else 0) < promised {
@@ -23,6 +36,16 @@ pub fn Bake.set_counts(edit self, counts: Map<Text, Count>) {
 
 // If orders have closed, this opens them again, and throws the fill away.
 pub fn Bake.set_cutoff(edit self, cutoff: Moment, now: Moment) {
+  claim succeeds
+    == (now < cutoff
+      and old @stage is not :confirmed
+      and every _, order in old @orders { order.progress is :waiting })
+  claim if succeeds {
+    @cutoff == cutoff
+      and @stage is :ordering
+      and every _, order in @orders { order.surprises.is_empty() }
+  }
+
   check_is_ahead(cutoff, now)
   if @stage is :confirmed or @orders.any((_, order) => order.progress is not :waiting) {
     fail calls.invalid("Packing has begun for this day, so it can't take orders again.")
@@ -40,17 +63,29 @@ pub fn check_is_ahead(cutoff: Moment, now: Moment) {
 }
 
 pub fn Bake.confirm(edit self) {
+  claim succeeds == (old @stage is :reviewing)
+  claim if succeeds { @stage is :confirmed and identical(@orders, old @orders) }
+
   @check_reviewing()
   @stage = :confirmed
 }
 
 // For when something goes wrong after the fill was confirmed, such as a dropped tray.
 pub fn Bake.reopen(edit self) {
+  claim succeeds == (old @stage is :confirmed)
+  claim if succeeds { @stage is :reviewing and identical(@orders, old @orders) }
+
   if @stage is not :confirmed { fail calls.invalid("This day's fill isn't confirmed.") }
   @stage = :reviewing
 }
 
 pub fn Bake.set_progress(edit self, number: Int, progress: Progress) {
+  claim succeeds
+    == ((old @orders).get(number) is some(was)
+      and (old @stage is :confirmed or (was.progress is not :waiting and progress is not :waiting)))
+  claim if succeeds { @orders.get(number)?.progress == progress }
+  claim differs_only_at(old self, self, number)
+
   order = copy @order(number)
 
   // A box that's already packed can still be handed over while the fill is reopened.
@@ -62,6 +97,8 @@ pub fn Bake.set_progress(edit self, number: Int, progress: Progress) {
 }
 
 pub fn Bake.cancel(edit self, number: Int) {
+  claim succeeds == ((old @orders).get(number)?.progress is some(:waiting | :packed))
+  claim if succeeds { not @orders.has(number) and @stage == old @stage }
   claim every other: Int {
     other == number or @orders.get(other)?.wishes == (old @orders).get(other)?.wishes
   }
