@@ -15,7 +15,7 @@ pub type Bake {
   pub readonly counts: Map<Text, Count>,         // by flavor
   pub readonly orders: Map<Int, Order> = Map(),  // by box number
   pub readonly stage: Stage = :ordering,
-  last_number: Int = 0,
+  pub readonly last_number: Int = 0,
 }
   // No doughnut is promised twice, and none is promised that isn't being made.
   // allow(slow-guard): A day has few flavors, and at most `max_boxes` orders.
@@ -31,6 +31,7 @@ pub type Bake {
     }
   }
   claim every method except [set_counts] { identical(@counts, old @counts) }
+  claim every method except [place] { @last_number == old @last_number }
   claim every method except [set_cutoff] { @cutoff == old @cutoff }
   // Whatever is refused changes nothing.
   claim every pub method except [close] {

@@ -12,6 +12,16 @@ pub fn new_wishes(was: Bake?, bake: Bake) -> List<Int> {
   bake.orders.keys().filter(it => was?.orders.get(it)?.wishes != bake.orders.get(it)?.wishes)
 }
 
+// Returns the numbers of the boxes that are in `first`, and not in `second`.
+pub fn only_in(first: Bake?, second: Bake?) -> List<Int> {
+  claim every number: Int {
+    result.has(number) == (first?.orders.has(number) == true and second?.orders.has(number) != true)
+  }
+
+  bake = first else return []
+  bake.orders.keys().filter(number => second?.orders.has(number) != true)
+}
+
 // Whether this only changes the customer's own boxes, while orders are open.
 pub fn is_own_change(was: Bake, bake: Bake, now: Moment, is_own: fn(Int) -> Bool) -> Bool {
   if bake.counts != was.counts or bake.cutoff != was.cutoff { return false }

@@ -18,7 +18,11 @@ import ./routes
 import ./state { database }
 
 // Nothing else can look inside a ticket.
-claim never uses private_rows.read_as except [access.own_ticket, access.any_ticket]
+claim never uses private_rows.read_as except [
+  access.own_ticket,
+  access.any_ticket,
+  state.is_canceled,
+]
 
 fn main() {
   system.private_file_modes()  // so that this machine's other users can't read what it saves

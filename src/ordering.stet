@@ -49,7 +49,10 @@ pub fn Bake.change(edit self, number: Int, wishes: Wishes, now: Moment) {
         count_of(wishes.must_haves, flavor) - was.holds(flavor) <= (old self).spare(flavor)
       })
 
-  claim if succeeds { @orders.get(number)?.wishes == wishes }
+  claim if succeeds {
+    (old @orders).has(number) and @orders.get(number)?.wishes == wishes
+  }
+
   claim differs_only_at(old self, self, number)
 
   @check_open(now)

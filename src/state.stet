@@ -128,6 +128,29 @@ pub State is saved_state.Stored {
 
     kept_own_tickets = tx.keeps_rule("a ticket stays with the customer who ordered", own_tickets)
     proved require kept_own_tickets
+
+    no_box_is_dropped = bakes.all_changes(before.bakes, (day, was, bake) => {
+      bake_rules.only_in(was, bake).all(number => match tickets.get((day, number)) {
+        none => before.owner_of(day, number) == tx.user_id and was?.is_open(tx.now) == true
+        some(ticket) =>
+          is_staff and is_canceled(ticket) and was?.orders.get(number)?.progress != :collected
+      })
+    })
+
+    tx.guard_rule(
+      "a box only goes if its customer withdraws it, or staff say why",
+      no_box_is_dropped,
+    )
+
+    reasons_stay = tickets.all_old_rows(before.tickets, ticket => not is_canceled(ticket))
+    tx.guard_rule("the reason for a canceled box is never changed or removed", reasons_stay)
+
+    // These proofs rest on the tickets and the boxes agreeing, which `invariants` tests at a start.
+    if not tx.skips_proof {
+      proved require if before.is_valid() { after.is_valid() }
+      proved require if before.is_valid() { no_box_is_dropped }
+      proved require if before.is_valid() { reasons_stay }
+    }
   }
 
   fn invariants(before: State, after: State, edit checks: saved_state.Checks) {
@@ -141,8 +164,43 @@ pub State is saved_state.Stored {
       })
 
     checks.guard_rule("every box has a ticket, and every ticket has a day", boxes_have_tickets)
+
+    tickets_agree = tickets.all_changes(before.tickets, ((day, number), _, new_ticket) => {
+      ticket = new_ticket else return true
+      bakes.get(day) is some(bake) and agrees(ticket, number, bake)
+    })
+      and bakes.all_changes(before.bakes, (day, _, new_bake) => {
+        bake = new_bake else return true
+        tickets.all().under(day).to_list().all(((key, ticket)) => agrees(ticket, key.1, bake))
+      })
+
+    checks.guard_rule("a ticket has a box unless it was canceled", tickets_agree)
   }
 }
+
+// A ticket's number has been used, so no later order gets it.
+fn agrees(ticket: Private<Ticket>, number: Int, bake: Bake) -> Bool {
+  number <= bake.last_number and bake.orders.has(number) != is_canceled(ticket)
+}
+
+// This is all that the rules can see of what's in a ticket.
+fn is_canceled(stored: Private<Ticket>) -> Bool {
+  stored.read(private_rows.read_as(stored.owner))?.canceled_because is not none
+}
+
+// Every box has a ticket that isn't canceled, and every other ticket is. "My boxes" relies on that.
+pub spec fn State.is_valid(self) -> Bool {
+  every day: time.Date {
+    every number: Int {
+      match @tickets.row((day, number)) {
+        some(ticket) => @bakes.row(day) is some(bake) and agrees(ticket, number, bake)
+        none => @bakes.row(day)?.orders.has(number) != true
+      }
+    }
+  }
+}
+
+pub proof fn new_state_is_valid() { claim State {}.is_valid() }
 
 pub fn State.bake(self, day: time.Date) -> Bake {
   @bakes.get(day) else fail calls.not_found("There's no menu for that day.")

@@ -8,17 +8,27 @@ const morning = Moment.epoch()
 const staff = Role.staff.rank()
 const plain_ring = SavedFlavor { description: "", look: Look {} }
 
+type BoxStage = ordered | canceled | filled | confirmed | collected
+
 // Returns whether the rules let `user_id` make this edit, in a shop where Ann has ordered box 1.
 fn is_allowed(
   user_id: Str,
   role: Int = 0,
   now: Moment = morning,
+  box: BoxStage = :ordered,
   make_edit: fn(edit State),
 ) -> Bool {
   var before = State {}
   before.flavors.insert("Glazed", plain_ring)
   before.bakes.insert(tuesday, bake_of([("Glazed", 30)]))
   place(edit before, "ann")
+  if box is :canceled { cancel(edit before) }
+  if box is :filled | :confirmed | :collected { close(edit before) }
+  if box is :confirmed | :collected { edit_bake(edit before, bake => bake.confirm()) }
+  if box is :collected {
+    edit_bake(edit before, bake => bake.set_progress(1, :collected))
+  }
+
   var after = copy before, tx = saved_state.fake_tx(user_id, now, role)
   make_edit(edit after)
   saved_state.run_rules(before, after, edit tx)
@@ -42,6 +52,29 @@ fn place(edit current: State, owner: Str) {
 fn withdraw(edit current: State) {
   edit_bake(edit current, bake => bake.withdraw(1, morning))
   current.tickets.remove((tuesday, 1))
+}
+
+fn drop_box(edit current: State) { edit_bake(edit current, bake => bake.cancel(1)) }
+
+fn give_reason(edit current: State, reason: Str) {
+  current.tickets.put((tuesday, 1), Private("ann", Ticket {
+    name: "Someone",
+    note: "",
+    canceled_because: reason,
+  }))
+}
+
+fn cancel(edit current: State) {
+  drop_box(edit current)
+  give_reason(edit current, "The oven broke.")
+}
+
+// Replaces the day with one that has no boxes. It may have taken some numbers.
+fn replace_day(edit current: State, numbers_used: Int) {
+  current.bakes.put(tuesday, bake_of([("Glazed", 30)]))
+  for _ in 0..numbers_used {
+    edit_bake(edit current, bake => bake.cancel(bake.place(six(), morning)))
+  }
 }
 
 fn insist(edit current: State) {
@@ -93,4 +126,30 @@ test "a ticket stays with the customer who ordered" {
 test "every box has a ticket, and every ticket has a day" {
   expect not is_allowed("ann", it => it.tickets.remove((tuesday, 1)))
   expect not is_allowed("sam", staff, it => it.bakes.remove(tuesday))
+}
+
+test "a box only goes if its customer withdraws it, or staff say why" {
+  expect is_allowed("sam", staff, box: each(:ordered, :filled, :confirmed), cancel)
+  expect not is_allowed("sam", staff, drop_box) and not is_allowed("ann", cancel)
+  expect not is_allowed("sam", staff, it => replace_day(edit it, 1))
+
+  // Staff who have ordered a box can't withdraw it after the cutoff either.
+  expect is_allowed("ann", staff, withdraw)
+    and not is_allowed("ann", staff, now: morning + 10h, withdraw)
+  expect not is_allowed("sam", staff, box: :collected, it => {
+    replace_day(edit it, 1)
+    give_reason(edit it, "The oven broke.")
+  })
+}
+
+test "the reason for a canceled box is never changed or removed" {
+  expect not is_allowed("sam", staff, box: :canceled, it => give_reason(edit it, "You asked."))
+  expect not is_allowed("ann", box: :canceled, it => it.tickets.remove((tuesday, 1)))
+}
+
+test "a ticket has a box unless it was canceled, and its number isn't given out again" {
+  expect not is_allowed("sam", staff, it => give_reason(edit it, "The oven broke."))
+  expect not is_allowed("ann", it => give_ticket(edit it, 2, "ann"))
+  expect is_allowed("sam", staff, box: :canceled, it => replace_day(edit it, 2))
+  expect not is_allowed("sam", staff, box: :canceled, it => replace_day(edit it, 0))
 }
