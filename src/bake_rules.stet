@@ -28,6 +28,19 @@ pub fn is_own_change(was: Bake, bake: Bake, now: Moment, is_own: fn(Int) -> Bool
   was.is_open(now) and bake.stage is :ordering and changed_boxes(was, bake).all(it => is_own(it))
 }
 
+// Bake's own claims say this of each operation. This also covers a change that replaces the day, or
+// that takes several steps, such as reopening a fill, swapping and confirming it again.
+pub fn respects_confirmation(was: Bake, bake: Bake) -> Bool {
+  bake.orders.all((number, order) => {
+    earlier = was.orders.get(number) else return order.progress is :waiting
+    if was.stage is :confirmed or earlier.progress is not :waiting {
+      order.surprises == earlier.surprises
+    } else {
+      order.progress is :waiting
+    }
+  })
+}
+
 // This is the one change that's made with nobody signed in.
 pub fn is_fill_at_cutoff(was: Bake, bake: Bake, now: Moment) -> Bool {
   was.stage is :ordering
@@ -35,5 +48,6 @@ pub fn is_fill_at_cutoff(was: Bake, bake: Bake, now: Moment) -> Bool {
     and bake.stage is :reviewing
     and bake.counts == was.counts
     and bake.cutoff == was.cutoff
-    and bake.orders.size == was.orders.size
+    and only_in(was, bake).is_empty()
+    and only_in(bake, was).is_empty()
 }

@@ -109,6 +109,15 @@ pub State is saved_state.Stored {
 
     tx.guard_rule("a customer changes only their own boxes, while orders are open", staff_run_days)
 
+    confirmed_first = bakes.all_changes(before.bakes, (_, old_bake, new_bake) => {
+      (some(was), some(bake)) = (old_bake, new_bake) else return true
+      bake_rules.respects_confirmation(was, bake)
+    })
+
+    kept_confirmed_first =
+      tx.keeps_rule("a box is packed once it's confirmed, and then doesn't change", confirmed_first)
+    proved require kept_confirmed_first
+
     own_wishes = bakes.all_changes(before.bakes, (day, was, new_bake) => {
       bake = new_bake else return true
       bake_rules.new_wishes(was, bake).all(number => {
@@ -148,6 +157,7 @@ pub State is saved_state.Stored {
     // These proofs rest on the tickets and the boxes agreeing, which `invariants` tests at a start.
     if not tx.skips_proof {
       proved require if before.is_valid() { after.is_valid() }
+      proved require if before.is_valid() and not tx.user_id.is_empty() { staff_run_days }
       proved require if before.is_valid() { no_box_is_dropped }
       proved require if before.is_valid() { reasons_stay }
     }

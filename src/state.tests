@@ -27,6 +27,7 @@ fn is_allowed(
   if box is :confirmed | :collected { edit_bake(edit before, bake => bake.confirm()) }
   if box is :collected {
     edit_bake(edit before, bake => bake.set_progress(1, :collected))
+    edit_bake(edit before, bake => bake.reopen())
   }
 
   var after = copy before, tx = saved_state.fake_tx(user_id, now, role)
@@ -152,4 +153,28 @@ test "a ticket has a box unless it was canceled, and its number isn't given out 
   expect not is_allowed("ann", it => give_ticket(edit it, 2, "ann"))
   expect is_allowed("sam", staff, box: :canceled, it => replace_day(edit it, 2))
   expect not is_allowed("sam", staff, box: :canceled, it => replace_day(edit it, 0))
+}
+
+test "a box is packed once it's confirmed, and then doesn't change" {
+  expect is_allowed(
+    "sam",
+    staff,
+    box: :confirmed,
+    it => edit_bake(edit it, bake => bake.set_progress(1, :packed)),
+  )
+  expect not is_allowed("sam", staff, box: :filled, it => edit_bake(edit it, bake => {
+    bake.confirm()
+    bake.set_progress(1, :packed)
+  }))
+
+  var all_jam = bake_of([("Jam", 30)])
+  _ = all_jam.place(six(), morning)
+  all_jam.close()
+  expect is_allowed("sam", staff, box: :filled, it => it.bakes.put(tuesday, all_jam))
+  expect not is_allowed(
+    "sam",
+    staff,
+    box: each(:confirmed, :collected),
+    it => it.bakes.put(tuesday, all_jam),
+  )
 }
