@@ -63,6 +63,13 @@ export query calendar(_: Staff, db: State, query: Query) -> ServerPage<DaySummar
 }
 
 export query day_details(staff: Staff, db: State, now: Now, day: Date) -> DayDetails {
+  // The kitchen is sent a true list for each box, and no others.
+  claim if succeeds {
+    db.bakes.row(day) is some(bake)
+      and result.boxes.map(box => box.number) == bake.orders.keys().sorted()
+      and every box in result.boxes { is_true_list(box, bake) }
+  }
+
   bake = db.bake(day)
   summary = summarize(day, bake)
   DayDetails {
@@ -89,7 +96,18 @@ fn tray_of(bake: Bake, flavor: Str, baking: Int) -> Tray {
   Tray { flavor, baking, must_haves, surprises: baking - must_haves - spare, spare }
 }
 
+// Once orders have closed, each space is a must-have, a surprise or a flag.
+pub spec fn is_true_list(box: KitchenBox, bake: Bake) -> Bool {
+  bake.orders.get(box.number) is some(order)
+    and box.wishes == order.wishes
+    and box.surprises == order.surprises
+    and (bake.stage is :ordering
+      or box.wishes.must_haves.size + box.surprises.size + box.flagged == box.wishes.size.spaces)
+}
+
 pub fn box_of(staff: Staff, db: State, day: Date, bake: Bake, number: Int) -> KitchenBox {
+  claim if succeeds { result.number == number and is_true_list(result, bake) }
+
   order = bake.order(number)
   (owner, ticket) = access.any_ticket(db, staff, day, number)
   KitchenBox {

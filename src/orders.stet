@@ -2,11 +2,10 @@
 import calls { Edit, Seen }
 import time { Date }
 import server/backend { Tx, User }
-import server/private_rows { Private }
 import ../share/wishes { OrderForm, Wishes }
 import ./access
 import ./account
-import ./state { State, Ticket }
+import ./state { State, new_ticket }
 
 // A new order starts with the customer's name, and the nevers from their latest box.
 export query blank_form(user: User, db: State) -> OrderForm {
@@ -16,11 +15,13 @@ export query blank_form(user: User, db: State) -> OrderForm {
 
 // Returns the box's number.
 export mutation place(user: User, edit db: State, edit tx: Tx, day: Date, form: OrderForm) -> Int {
+  claim if succeeds { has_saved(db, day, result, form.wishes) }
+
   access.check_may_order(db, user, day)
   var bake = db.bake(day)
   number = bake.place(tidied(db, form.wishes), tx.now)
   db.bakes.put(day, bake)
-  db.tickets.insert((day, number), Private(user.id, Ticket { name: form.name, note: form.note }))
+  db.tickets.insert((day, number), new_ticket(user.id, form.name, form.note))
   number
 }
 
@@ -36,11 +37,15 @@ export mutation change(
   number: Int,
   form: Edit<OrderForm>,
 ) -> OrderForm {
+  claim if succeeds {
+    has_saved(db, day, number, form.over(own_form(user, old db, day, number)).wishes)
+  }
+
   OrderForm { wishes, name, note } = form.over(own_form(user, db, day, number))
   var bake = db.bake(day)
   bake.change(number, tidied(db, wishes), tx.now)
   db.bakes.put(day, bake)
-  db.tickets.put((day, number), Private(user.id, Ticket { name, note }))
+  db.tickets.put((day, number), new_ticket(user.id, name, note))
   own_form(user, db, day, number)
 }
 
@@ -52,11 +57,23 @@ export mutation withdraw(
   number: Int,
   seen: Seen<OrderForm>,
 ) {
+  claim if succeeds { db.bakes.row(day)?.orders.has(number) == false }
+
   seen.check_unchanged(own_form(user, db, day, number))
   var bake = db.bake(day)
   bake.withdraw(number, tx.now)
   db.bakes.put(day, bake)
   db.tickets.remove((day, number))
+}
+
+spec fn has_saved(db: State, day: Date, number: Int, asked: Wishes) -> Bool {
+  db.bakes.row(day)?.orders.get(number) is some(order) and means_the_same(order.wishes, asked)
+}
+
+spec fn means_the_same(wishes: Wishes, asked: Wishes) -> Bool {
+  wishes.size == asked.size
+    and is_permutation(wishes.must_haves, asked.must_haves)
+    and every flavor: Text { wishes.nevers.has(flavor) == asked.nevers.has(flavor) }
 }
 
 fn own_form(user: User, db: State, day: Date, number: Int) -> OrderForm {
@@ -66,6 +83,8 @@ fn own_form(user: User, db: State, day: Date, number: Int) -> OrderForm {
 
 // A misspelled never would rule nothing out, so it's refused.
 fn tidied(db: State, wishes: Wishes) -> Wishes {
+  claim if succeeds { means_the_same(result, wishes) }
+
   if not (wishes.must_haves + wishes.nevers).all(flavor => db.flavors.has(flavor)) {
     fail calls.invalid("One of those flavors isn't ours. Choose them from the menu.")
   }

@@ -31,6 +31,8 @@ export mutation cancel(
   seen: Seen<KitchenBox>,
   reason: Reason,
 ) {
+  claim if succeeds { db.bakes.row(day)?.orders.has(seen.value.number) == false }
+
   number = seen.value.number
   var bake = db.bake(day)
   seen.check_unchanged(box_of(staff, db, day, bake, number))

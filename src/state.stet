@@ -36,6 +36,12 @@ pub BakeIndexes is store.Indexes<time.Date, Bake> {
 // The personal side of an order. If staff cancel the order, this stays to tell its customer why.
 pub data Ticket { name: BoxName, note: Note, canceled_because: Text? = none }
 
+pub fn new_ticket(owner: Str, name: BoxName, note: Note) -> Private<Ticket> {
+  claim result.owner == owner and not is_canceled(result)
+
+  Private(owner, Ticket { name, note })
+}
+
 pub data TicketIndexes { owner: store.Index<Text> }
 
 pub TicketIndexes is store.Indexes<(time.Date, Int), Private<Ticket>> {
