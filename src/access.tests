@@ -5,11 +5,12 @@ import server/two_worlds
 import ../share/wishes { OrderForm }
 import ./account { joined, signed_in }
 import ./bake { six }
-import ./days { NewDay, glazed, open_shop, plan_with, set_counts, tuesday }
+import ./days { NewDay, glazed, jam, open_shop, plan_with, set_counts, tuesday }
 import ./main { play }
 import ./orders { ordering }
 import ./people { invited }
-import ./review { close_now }
+import ./review { close_now, details, two_orders }
+import ./packing
 import ./reset
 
 // This fails if a user can see or change what's another's, or use what's only for staff. It finds
@@ -59,8 +60,42 @@ test "nobody else can tell a customer's name or nevers, before or after the fill
   })
 }
 
+test "no customer can tell what's in a fill that isn't confirmed" with scenarios {
+  set_time_limit(5m)
+  two_worlds.run(play, worlds => {
+    (admin, ann, bo) = two_orders()
+    close_now(admin)
+    surprises = Seen.of(details(admin).boxes[0].surprises)
+    _ = worlds.secretly_either(
+      owner: admin,
+      outsiders: [ann, bo],
+      () => admin.post_call(Server.review.swap(tuesday, 1, surprises, jam, glazed)),
+      () => admin.post_call(Server.review.swap(tuesday, 1, surprises, glazed, jam)),
+    )
+    worlds.also_get(["2027-03-02", "1"])
+    try_other_calls([ann, bo])
+  })
+}
+
+test "nobody else can tell why a box was canceled" with scenarios {
+  set_time_limit(5m)
+  two_worlds.run(play, worlds => {
+    (admin, ann, bo) = two_orders()
+    box = Seen.of(details(admin).boxes[0])
+    _ = worlds.secretly_either(
+      owner: ann,
+      outsiders: [bo, anonymous()],
+      () => admin.post_call(Server.packing.cancel(tuesday, box, "You phoned.")),
+      () => admin.post_call(Server.packing.cancel(tuesday, box, "You owe us for last week.")),
+    )
+    worlds.also_get(["2027-03-02", "1"])
+    try_other_calls([bo, anonymous()])
+  })
+}
+
 // two_worlds can't make up these calls by itself.
 fn try_other_calls(outsiders: [TestClient]) {
+  _ = invited("dee")  // This sets a password by a real link.
   posting = Server.days.post(NewDay { day: tuesday, plan: plan_with([(glazed, 12)]) })
   for outsider in outsiders {
     expect outsider.send(posting) fails e and e.kind is :forbidden | :signed_out

@@ -30,9 +30,14 @@ const max_past_boxes = 12
 
 // Gives the upcoming boxes from the soonest, and the past ones from the latest.
 export query list(user: User, db: State, now: Now) -> OwnBoxes {
+  claim if db.is_valid() { never fails }
+  claim if succeeds { may_show(db, user, result) }
+
   today = shop_clock.today(db.shop, now)
   var boxes = OwnBoxes {}
   for (day, number) in access.own_boxes(db, user).reversed() {
+    invariant may_show(db, user, boxes)
+
     ticket = access.own_ticket(db, user, day, number)
     if ticket.canceled_because is some(reason) {
       if day >= today { boxes.canceled.insert(0, Canceled { day, number, reason }) }
@@ -44,6 +49,22 @@ export query list(user: User, db: State, now: Now) -> OwnBoxes {
   }
 
   boxes
+}
+
+// The boxes are all their own, and have surprises only once those are confirmed or packed.
+spec fn may_show(db: State, user: User, boxes: OwnBoxes) -> Bool {
+  every box in boxes.canceled { db.tickets.row((box.day, box.number))?.owner == user.id }
+    and every box in boxes.upcoming { may_show_box(db, user, box) }
+    and every box in boxes.past { may_show_box(db, user, box) }
+}
+
+spec fn may_show_box(db: State, user: User, box: OwnBox) -> Bool {
+  bake = db.bakes.row(box.day) else return false
+  order = bake.orders.get(box.number) else return false
+  is_settled = bake.stage is :confirmed or order.progress is not :waiting
+  db.tickets.row((box.day, box.number))?.owner == user.id
+    and box.form.wishes == order.wishes
+    and box.surprises == if is_settled { some(order.surprises) } else { none }
 }
 
 fn own_box(db: State, day: Date, number: Int, ticket: Ticket, now: Moment) -> OwnBox {
