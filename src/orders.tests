@@ -3,8 +3,9 @@ import test_tabs { css, open_tab }
 import server/scenarios { anonymous, becomes_true, kill, start, wait }
 import ./account { join_by_form, joined }
 import ./bake { six }
-import ./days { glazed, jam, lemon, maple, open_shop, set_counts, tuesday }
+import ./days { glazed, jam, lemon, maple, open_shop, plan_with, set_counts, tuesday }
 import ./main { play }
+import ./review { details }
 
 pub fn ordering(name: Str, wishes: Wishes) -> calls.ExportCall<Int> {
   Server.orders.place(tuesday, OrderForm { wishes, name })
@@ -18,6 +19,55 @@ test "five people race for the last two Maples, and exactly two get one" with sc
       replies = tasks.map_index(5, i => customers[i].post_call(ordering("Me", six([maple]))))
       expect replies.count(reply => reply.status() == 200) == 2
       expect replies.count(reply => reply.contains("There's no Maple Pecan left")) == 3
+    })
+  })
+}
+
+test "an order races a cut in its flavor's count, and exactly one wins" with scenarios {
+  play(() => {
+    (admin, ann) = (open_shop(), joined("ann"))
+    was = admin.send(Server.days.plan(tuesday))
+    cutting = Server.days.update(tuesday, Edit.of(was, plan_with([(glazed, 20), (maple, 1)])))
+    simulate(only: [], () => {
+      replies = tasks.map_index(2, i => {
+        if i == 0 {
+          ann.post_call(ordering("Ann", six([maple, maple])))
+        } else {
+          admin.post_call(cutting)
+        }
+      })
+
+      tray = details(admin).trays.first_where(it => it.flavor == maple)
+      expect (replies[0].status(), replies[1].status(), tray?.baking, tray?.must_haves) is (
+        200,
+        400,
+        some(2),
+        some(2),
+      ) | (400, 200, some(1), some(0))
+    })
+  })
+}
+
+test "a new never races the fill, and is either refused or kept out of the box" with scenarios {
+  play(() => {
+    (admin, ann) = (open_shop(), joined("ann"))
+    was = ann.send(Server.orders.saved_form(tuesday, ann.send(ordering("Ann", six()))))
+    changing = Server.orders.change(tuesday, 1, Edit.of(was, OrderForm {
+      ..was,
+      wishes: six(nevers: [glazed]),
+    }))
+
+    closing = Server.review.close_early(tuesday, Seen.of(details(admin).summary.cutoff))
+    simulate(only: [], () => {
+      replies = tasks.map_index(2, i => if i == 0 {
+        ann.post_call(changing)
+      } else {
+        admin.post_call(closing)
+      })
+
+      surprises = details(admin).boxes[0].surprises
+      expect replies[1].status() == 200 and surprises.size == 6
+      expect (replies[0].status(), surprises.has(glazed)) is (200, false) | (400, true)
     })
   })
 }
