@@ -38,11 +38,10 @@ pub type Bake {
     if fails { identical(self, old self) }
   }
   // A box is only packed from a confirmed fill, and doesn't change while it's confirmed or packed.
-  // The exceptions are private steps of the other methods.
   claim if @stage is :ordering {
     every _, order in @orders { order.progress is :waiting }
   }
-  claim every method except [put_order, fill, add_surprises, clear_surprises, refill_if_fuller] {
+  claim every pub method {
     every number, was in old @orders {
       if @orders.get(number) is some(order) {
         if old @stage is :confirmed or was.progress is not :waiting {

@@ -103,13 +103,30 @@ fn Bake.fill(edit self) {
 
   @clear_surprises()
   numbers = @unpacked()
-  dealt = @surprises_for(numbers)
-  spec cleared = self
+  @add_all_surprises(numbers, @surprises_for(numbers))
+}
+
+fn Bake.add_all_surprises(edit self, numbers: [Int], dealt: [List<Text>]) {
+  proved require dealt.size == numbers.size and is_rising(numbers)
+  proved require every turn, number in numbers {
+    @orders.get(number) is some(order)
+      and order.progress is :waiting
+      and order.surprises.is_empty()
+      and suits(order.wishes, dealt[turn])
+  }
+
+  proved require every flavor: Text { total_of(dealt, flavor) <= @spare(flavor) }
+  claim only_refills(old @orders, @orders)
+  claim every turn, number in numbers { @orders.get(number)?.surprises == dealt[turn] }
+  claim every flavor: Text {
+    @spare(flavor) == (old self).spare(flavor) - total_of(dealt, flavor)
+  }
+
   for turn, surprises in dealt {
-    invariant only_refills(cleared.orders, @orders)
+    invariant only_refills(old @orders, @orders)
     invariant every flavor: Text {
       @spare(flavor) - total_of(dealt[turn..], flavor)
-        == cleared.spare(flavor) - total_of(dealt, flavor)
+        == (old self).spare(flavor) - total_of(dealt, flavor)
     }
 
     invariant every position, number in numbers {
@@ -130,6 +147,12 @@ fn Bake.fill(edit self) {
   }
 }
 
+spec fn is_rising(numbers: [Int]) -> Bool {
+  every j in 0..numbers.size {
+    every i in 0..j { numbers[i] < numbers[j] }
+  }
+}
+
 spec fn total_of(boxes: [List<Text>], flavor: Text) -> Int {
   claim result >= 0
 
@@ -142,9 +165,7 @@ fn Bake.unpacked(self) -> List<Int> {
     result.has(number) == (@orders.get(number)?.progress == :waiting)
   }
 
-  claim every j in 0..result.size {
-    every i in 0..j { result[i] < result[j] }
-  }
+  claim is_rising(result)
 
   @orders.keys().filter(number => @orders[number].progress is :waiting).sorted()
 }

@@ -2,11 +2,10 @@
 import calls { Seen }
 import time { Date }
 import server/backend { Staff }
-import server/private_rows { Private }
 import ../share/wishes { Progress }
 import ./access
 import ./kitchen { KitchenBox, box_of }
-import ./state { State, Ticket }
+import ./state { State, canceled_ticket }
 
 pub type Reason = Text
   where not it.is_blank() and it.char_count() <= 200, "Give a reason of up to 200 characters."
@@ -40,5 +39,5 @@ export mutation cancel(
   db.bakes.put(day, bake)
 
   (owner, ticket) = access.any_ticket(db, staff, day, number)
-  db.tickets.put((day, number), Private(owner, Ticket { ..ticket, canceled_because: reason }))
+  db.tickets.put((day, number), canceled_ticket(owner, ticket, reason))
 }

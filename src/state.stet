@@ -42,6 +42,12 @@ pub fn new_ticket(owner: Str, name: BoxName, note: Note) -> Private<Ticket> {
   Private(owner, Ticket { name, note })
 }
 
+pub fn canceled_ticket(owner: Str, ticket: Ticket, reason: Str) -> Private<Ticket> {
+  claim result.owner == owner and is_canceled(result)
+
+  Private(owner, Ticket { ..ticket, canceled_because: reason })
+}
+
 pub data TicketIndexes { owner: store.Index<Text> }
 
 pub TicketIndexes is store.Indexes<(time.Date, Int), Private<Ticket>> {
