@@ -8,7 +8,8 @@
 // something else. Always using the cheapest such chain keeps the whole deal the best there is. This
 // is the method of successive shortest paths for a minimum-cost flow.
 //
-// A flavor is a position in `spare`, and in each box's `held`.
+// A flavor is a position in `spare`, and in each box's `held`. `market`, `shortage` and `length`
+// are only for the proof, which dealing_proof.stet explains.
 part dealing_proof
 
 pub data OpenBox {
@@ -230,17 +231,12 @@ fn cheapest_chains(boxes: [OpenBox], turn: Size, market: ProofOnly<Market>) -> L
 
   served = boxes[turn]
   var chains: List<Chain?> = List.filled(served.held.size, none)
-  for done, flavor in served.allowed {
-    invariant are_linked(chains, boxes, turn, market)
-    invariant every other in served.allowed[..done] { pairs(chains, other) <= served.held[other] }
-
-    chains[flavor] = Chain { new_pairs: served.held[flavor] }
-  }
+  for flavor in served.allowed { chains[flavor] = Chain { new_pairs: served.held[flavor] } }
 
   // No chain passes a flavor twice, so this takes no more rounds than there are flavors.
   loop {
+    // Every chain leads back to the served box, by trades that can be made.
     invariant are_linked(chains, boxes, turn, market)
-    invariant every flavor in served.allowed { pairs(chains, flavor) <= served.held[flavor] }
     decreases slack(chains)
 
     if not try_every_box(edit chains, boxes, proof_only(turn), market) { return chains }

@@ -108,8 +108,6 @@ proof fn raising_satisfies(
     and are_cheapest(chains, boxes, turn, market)
     and reaches(chains, tray)
   claim market.raised(chains, tray).satisfies(boxes)
-
-  chain_is_short(chains, boxes, turn, market, tray)
 }
 
 // ## Chains

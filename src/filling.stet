@@ -123,7 +123,6 @@ fn Bake.add_all_surprises(edit self, numbers: [Int], dealt: [List<Text>]) {
   }
 
   for turn, surprises in dealt {
-    invariant only_refills(old @orders, @orders)
     invariant every flavor: Text {
       @spare(flavor) - total_of(dealt[turn..], flavor)
         == (old self).spare(flavor) - total_of(dealt, flavor)
@@ -136,11 +135,6 @@ fn Bake.add_all_surprises(edit self, numbers: [Int], dealt: [List<Text>]) {
         } else {
           order.surprises.is_empty()
         }
-    }
-
-    prove every flavor: Text {
-      total_of(dealt[turn..], flavor)
-        == count_of(surprises, flavor) + total_of(dealt[turn + 1..], flavor)
     }
 
     @add_surprises(numbers[turn], surprises)

@@ -36,8 +36,6 @@ export query list(user: User, db: State, now: Now) -> OwnBoxes {
   today = shop_clock.today(db.shop, now)
   var boxes = OwnBoxes {}
   for (day, number) in access.own_boxes(db, user).reversed() {
-    invariant may_show(db, user, boxes)
-
     ticket = access.own_ticket(db, user, day, number)
     if ticket.canceled_because is some(reason) {
       if day >= today { boxes.canceled.insert(0, Canceled { day, number, reason }) }
