@@ -16,6 +16,8 @@ The brief leaves these open. Each says what the app does today.
 5. The fill avoids repeats within a box where it can, and otherwise takes from the flavors with the most left.
 6. Nobody places or changes an order after the cutoff, and only its customer can change what it asks for.
 7. Nothing is packed until staff have confirmed the fill. A box doesn't change while its fill is confirmed, or once it's packed.
+8. A box only goes if its customer withdraws it while orders are open, or staff cancel it with a reason before it's picked up. That reason is never changed or removed.
+9. Every day is filled at its cutoff, whatever was ordered.
 
 ### People
 - **A visitor** sees the menus that are taking orders, and how many of each flavor are left.

@@ -16,25 +16,45 @@ Sign in at http://127.0.0.1:8081, and then:
 Staff are invited under **People**. Any admin can demote or disable another.
 
 ## What's proved, and what's tested
-`stet prove --thorough` proves, taking Stet's store on trust, that:
-- A day's boxes never hold more of a flavor than the shop is making.
-- No other order, fill, swap or change of counts alters a box's must-haves or nevers. Only its customer can, while orders are open. Staff can still cancel the whole box.
-- None of a day's operations packs a box before the fill is confirmed, or changes what's in a box that's confirmed or packed.
-- An order never passes to another customer. Only staff change flavors, and only an admin the shop's settings.
+`stet prove --thorough` proves these, taking Stet's store and sign-in on trust. Each says where its proof stops.
 
-These are checked on every call, and nothing is saved if one is broken:
-- No box has a flavor that its customer ruled out, or more doughnuts than spaces.
-- The surprises that the fill proposes are all spare. The first proof above rests on this.
-- A customer changes nothing in a day but their own boxes.
+**Boxes and the fill**
+- No box has a flavor that its customer ruled out, or more doughnuts than spaces. A day's boxes never hold more of a flavor than the shop is making.
+- Closing a day always ends with its fill made, whatever was ordered. It can't crash or run forever. That this happens at the cutoff, and how long it takes, are only tested.
+- After a fresh fill, no spare doughnut could fill a space in an unpacked box, or save it a repeat. A swap or a canceled box can change that.
+- No other way of dealing the same trays to the same boxes fills more spaces. That a shortage is shared fairly, that the whole day has the fewest repeats, and that plentiful flavors go first are only tested.
+- The kitchen is sent every box with its true contents, and once orders close, a flag for each empty space. The totals are only tested.
 
-`stet test --thorough --scripts` only tests the rest:
-- That the fill is as full, fair and varied as it can be, and favors the plentiful flavors. It's compared with trying every possible fill of small days, and run on a day of 500 boxes, which takes about a second.
-- That empty spaces are flagged, and everything else that the screens show.
-- That customers can't see each other's orders or use the staff's calls.
-- Cutoffs and time zones, races, stale screens, lost replies and restarts.
+**Orders**
+- An order is saved with the size, must-haves and nevers that the server was sent. A box that's withdrawn or canceled is gone.
+- A day accepts an order, a change, a withdrawal or one of the staff's steps just when its rules allow that, and a refusal changes nothing. The server first makes some refusals of its own, for a seventh box, an unknown flavor or a stale screen. Those, and that it passes on the rest, are only tested.
+
+**Every change that the server can save**
+- Only its customer sets a box's must-haves and nevers, while orders are open, and an order never passes to another customer.
+- No box is packed before the fill is confirmed, or changes while it's confirmed or packed.
+- Only staff change flavors, and only an admin the shop's settings.
+- A customer changes no day's counts, cutoff or stage, and no box but their own.†
+- A box only goes if its customer withdraws it while orders are open, or staff cancel it with a reason before it's picked up. That reason is never changed or removed.†
+- Every box has a ticket, which says whose it is, and a ticket with no box was canceled.†
+
+† These rest on the last one being true of the data that the server starts with. It's proved of a new shop, and checked when the server starts on an earlier release's data.
+
+**Privacy**
+- "My boxes" is never refused for want of a box.† It has only the customer's own boxes, with surprises only once they're confirmed or packed. That it leaves none out is only tested.
+- Reading, changing or withdrawing someone else's box gets one and the same refusal, whether or not there's such a box.
+
+The rules about saved changes are checked on every call as well. These two are only checked, and nothing is saved if one is broken:
+- With nobody signed in, a day can only be filled, and only once its cutoff has come.
+- Only staff set someone else's name.
+
+`stet test --thorough --scripts` tests the rest:
+- That the fill is the best there is. It's compared with trying every deal of three small boxes, and searched for any improvement with up to thirty dozens. A day of 500 boxes is run on the built server, and fills in under a second.
+- Thousands of drawn days, with orders, changes, new counts, swaps, cancels, packing and reopening. After each step, the fill and the flags are compared with a plain model. Two hundred more go through the server, with restarts.
+- That nothing sent to a customer depends on another's name, nevers or reason for canceling, or on a fill that isn't confirmed, and that customers can't use the staff's calls. The menu does show how many of a flavor are left, and a confirmed box can depend on what others ruled out.
+- What the screens show, cutoffs and time zones, races, stale screens, lost replies and restarts.
 
 ## Reading the code
-Start at src/bake.stet, which is one day and its claims, and src/dealing.stet, which chooses the surprises. src/state.stet has what's saved and who may change it, and src/access.stet who may see an order. The page is in site/, and share/ has the types that both sides use.
+Start at src/bake.stet, which is one day and its claims, and src/dealing.stet, which chooses the surprises. src/dealing_proof.stet says why that works, and src/plain_day.tests is the model. src/state.stet has what's saved and who may change it, and src/access.stet who may see an order. The page is in site/, and share/ has the types that both sides use.
 
 The page uses Stet's look, data tables, dialogs, toasts, tabs, menus and combobox. It leaves out two that might have fitted. A day's boxes are cards and not a data table, since each is a packing list to print. Nevers are buttons on the flavors and not a MultiSelect, so that a customer sees every flavor before deciding.
 
