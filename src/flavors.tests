@@ -38,6 +38,20 @@ test "a flavor has one spelling, and keeps its name" with scenarios {
   })
 }
 
+test "an extra space or a curly apostrophe doesn't make a second flavor" with scenarios {
+  play(() => {
+    admin = signed_in("admin")
+    spellings: [(FlavorName, FlavorName)] = [
+      ("Maple Pecan", "Maple  Pecan"), ("S'mores", "S’mores"),
+    ]
+    for (name, twin) in spellings {
+      admin.send(Server.flavors.add(Flavor { name }))
+      expect admin.send(Server.flavors.add(Flavor { name: twin })) fails e
+        and e.message == "The shop already has {name}."
+    }
+  })
+}
+
 test "a customer can't open the staff's list of flavors" with scenarios, test_tabs {
   play(() => {
     expect not joined("ann").open_tab("/flavors").is_visible("New flavor")
