@@ -1,3 +1,4 @@
+import sim
 import test_tabs { css }
 import server/scenarios { anonymous }
 import ./account { joined, signed_in }
@@ -49,6 +50,36 @@ test "an extra space or a curly apostrophe doesn't make a second flavor" with sc
       expect admin.send(Server.flavors.add(Flavor { name: twin })) fails e
         and e.message == "The shop already has {name}."
     }
+  })
+}
+
+// These are spaces, marks that can't be seen, hyphens and quotes, as typed or pasted.
+const slips = " \t\u{a0}\u{3000}\u{ad}\u{200b}\u{200e}\u{fe0f}\u{feff}\u{7f}-\u{2011}–'‘’ʼ`´\"“”"
+
+fn drawn_spelling(letters: Str) -> FlavorName {
+  var spelling = ""
+  for letter in unicode.graphemes(letters) {
+    spelling.add(sim.one_of([Text(letter), unicode.upper(letter), unicode.nfd(letter)]))
+    if Sim.below(4) == 0 { spelling.push_char(sim.one_of(slips.chars.list())) }
+  }
+
+  spelling
+}
+
+test "names are one flavor just when they read the same, however they're typed" with scenarios {
+  set_time_limit(2m)
+  play(() => {
+    admin = signed_in("admin")
+    for letters in ["maple", "maplepecan", "crème", "no.1", "no.2", "抹茶", "黒糖", "🍓", "🍋"] {
+      admin.send(Server.flavors.add(Flavor { name: drawn_spelling(letters) }))
+      twin = drawn_spelling(letters)
+      expect admin.send(Server.flavors.add(Flavor { name: twin })) fails e
+        and e.message.starts_with("The shop already has")
+    }
+
+    // Maple Pecan is the only classic that the shop already has.
+    admin.send(Server.flavors.add_classics())
+    expect admin.send(Server.flavors.list()).size == 9 + 11
   })
 }
 
