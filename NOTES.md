@@ -45,4 +45,4 @@ The brief leaves these open. Each says what the app does today.
 - Staff can reopen a confirmed fill. That hides the unpacked boxes' surprises from customers again, and changes nothing else until they fill again or change the counts. A packed box is never topped up, so undo its packing before reopening.
 
 ### Flavors
-- A flavor is never renamed or removed, since nevers go by its name. It can be retired, which keeps it off new menus. No two names differ only by capitals.
+- A flavor is never renamed or removed, since nevers go by its name. It can be retired, which keeps it off new menus. A new name is refused if it differs from another only by capitals, spaces, hyphens, quotes or marks that can't be seen.

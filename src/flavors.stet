@@ -34,7 +34,19 @@ export mutation update(_: Staff, edit db: State, name: Text, change: Edit<Flavor
 
 // With two spellings of one flavor, a customer could rule out one and be given the other.
 fn name_like(db: State, name: Str) -> Text? {
-  db.flavors.all().keys().first_where(other => unicode.name_key(other) == unicode.name_key(name))
+  db.flavors.all().keys().first_where(other => reading_of(other) == reading_of(name))
+}
+
+// Leaves out what two people might type differently for the same name.
+fn reading_of(name: Str) -> Text {
+  unicode.name_key(unicode.split_where(name, is_silent).join(""))
+}
+
+fn is_silent(mark: Char) -> Bool {
+  mark.is_space()
+    or unicode.is_default_ignorable(mark)
+    or unicode.category(mark) is :control | :dash_punctuation
+    or "'‘’ʼ`´\"“”".contains("{mark}")
 }
 
 pub fn all_flavors(db: State) -> List<Flavor> {

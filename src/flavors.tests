@@ -56,23 +56,26 @@ test "an extra space or a curly apostrophe doesn't make a second flavor" with sc
 // These are spaces, marks that can't be seen, hyphens and quotes, as typed or pasted.
 const slips = " \t\u{a0}\u{3000}\u{ad}\u{200b}\u{200e}\u{fe0f}\u{feff}\u{7f}-\u{2011}–'‘’ʼ`´\"“”"
 
-fn drawn_spelling(letters: Str) -> FlavorName {
+type Odds = Int where 1 <= it <= 8
+
+fn drawn_spelling(letters: Str, slip_odds: Odds) -> FlavorName {
   var spelling = ""
   for letter in unicode.graphemes(letters) {
     spelling.add(sim.one_of([Text(letter), unicode.upper(letter), unicode.nfd(letter)]))
-    if Sim.below(4) == 0 { spelling.push_char(sim.one_of(slips.chars.list())) }
+    if Sim.below(slip_odds) == 0 { spelling.push_char(sim.one_of(slips.chars.list())) }
   }
 
   spelling
 }
 
-test "names are one flavor just when they read the same, however they're typed" with scenarios {
+test "names are one flavor just when they read the same, however they're typed" (slip_odds: Odds)
+    with scenarios {
   set_time_limit(2m)
   play(() => {
     admin = signed_in("admin")
     for letters in ["maple", "maplepecan", "crème", "no.1", "no.2", "抹茶", "黒糖", "🍓", "🍋"] {
-      admin.send(Server.flavors.add(Flavor { name: drawn_spelling(letters) }))
-      twin = drawn_spelling(letters)
+      admin.send(Server.flavors.add(Flavor { name: drawn_spelling(letters, slip_odds) }))
+      twin = drawn_spelling(letters, slip_odds)
       expect admin.send(Server.flavors.add(Flavor { name: twin })) fails e
         and e.message.starts_with("The shop already has")
     }
