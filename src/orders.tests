@@ -3,7 +3,7 @@ import test_tabs { css, open_tab }
 import server/scenarios { anonymous, becomes_true, kill, start, wait }
 import ./account { join_by_form, joined }
 import ./bake { six }
-import ./days { glazed, jam, lemon, maple, open_shop, plan_with, set_counts, tuesday }
+import ./days { NewDay, glazed, jam, lemon, maple, open_shop, plan_with, set_counts, tuesday }
 import ./main { play }
 import ./review { details }
 
@@ -134,6 +134,18 @@ test "a customer can order six boxes for a day, and staff can take more" with sc
     for _ in 0..7 { _ = admin.send(ordering("By phone", six())) }
     for _ in 0..6 { _ = ann.send(ordering("Ann", six())) }
     expect ann.send(ordering("Ann", six())) fails e and e.message.contains("6 boxes for one day")
+  })
+}
+
+test "a new order starts with the last nevers, even if an older box is for a later day"
+    with scenarios {
+  play(() => {
+    (admin, ann) = (open_shop(), joined("ann"))
+    later = NewDay { day: tuesday.with_day(5), plan: plan_with([(glazed, 12)]) }
+    friday = admin.send(Server.days.post(later))
+    _ = ann.send(Server.orders.place(friday, OrderForm { wishes: six(), name: "Ann" }))
+    _ = ann.send(ordering("Ann", six(nevers: [maple])))
+    expect ann.send(Server.orders.blank_form()).wishes.nevers == [maple]
   })
 }
 
