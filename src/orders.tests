@@ -1,3 +1,4 @@
+import sim
 import tasks
 import test_tabs { css, open_tab }
 import server/scenarios { anonymous, becomes_true, kill, start, wait }
@@ -6,6 +7,9 @@ import ./bake { six }
 import ./days { NewDay, glazed, jam, lemon, maple, open_shop, plan_with, set_counts, tuesday }
 import ./main { play }
 import ./review { details }
+import ./kitchen
+import ./my_boxes
+import ./packing
 
 pub fn ordering(name: Str, wishes: Wishes) -> calls.ExportCall<Int> {
   Server.orders.place(tuesday, OrderForm { wishes, name })
@@ -146,6 +150,47 @@ test "a new order starts with the last nevers, even if an older box is for a lat
     _ = ann.send(Server.orders.place(friday, OrderForm { wishes: six(), name: "Ann" }))
     _ = ann.send(ordering("Ann", six(nevers: [maple])))
     expect ann.send(Server.orders.blank_form()).wishes.nevers == [maple]
+  })
+}
+
+type Errand = order | change_nevers | change_note | withdraw | be_canceled
+
+test "a new order starts with the nevers that were last set, whatever became of that box" (
+  errands: [Errand; 6],
+) with scenarios {
+  set_time_limit(2m)
+  play(() => {
+    (admin, ann, bo) = (open_shop(), joined("ann"), joined("bo"))
+    plan = plan_with([(glazed, 99)])
+    posted =
+      [3, 4, 5].map(it => admin.send(Server.days.post(NewDay { day: tuesday.with_day(it), plan })))
+    var last_set = List<Text>()
+    for errand in errands {
+      nevers = [lemon, maple, jam].filter(_ => Sim.below(2) == 0).map(it => Text(it))
+      drawn = OrderForm { wishes: six(nevers: nevers), name: "Ann" }
+      boxes = ann.send(Server.my_boxes.list()).upcoming
+      match (errand, if boxes.is_empty() { none } else { some(sim.one_of(boxes)) }) {
+        (:order, _) | (_, none) => {
+          _ = ann.send(Server.orders.place(sim.one_of(posted), drawn))
+          last_set = nevers
+        }
+        (:change_nevers, some(box)) => {
+          _ = ann.send(Server.orders.change(box.day, box.number, Edit.of(box.form, drawn)))
+          if nevers != box.form.wishes.nevers { last_set = nevers }
+        }
+        (:change_note, some(box)) => {
+          noted = Edit.of(box.form, OrderForm { ..box.form, note: "At 8" })
+          _ = ann.send(Server.orders.change(box.day, box.number, noted))
+        }
+        (:withdraw, some(box)) =>
+          ann.send(Server.orders.withdraw(box.day, box.number, Seen.of(box.form)))
+        (:be_canceled, some(box)) =>
+          packing.cancel_box(admin, box.day, box.number, "The oven broke.")
+      }
+
+      expect ann.send(Server.orders.blank_form()).wishes.nevers == last_set
+      expect bo.send(Server.orders.blank_form()).wishes.nevers.is_empty()
+    }
   })
 }
 

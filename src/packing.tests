@@ -21,6 +21,12 @@ fn packing_first_box(staff: TestClient) -> calls.ExportCall<()> {
   Server.packing.set_progress(tuesday, Seen.of(details(staff).boxes[0]), :packed)
 }
 
+pub fn cancel_box(staff: TestClient, day: Date, number: Int, reason: Reason) {
+  boxes = staff.send(Server.kitchen.day_details(day)).boxes
+  seen = Seen.of(boxes.first_where(box => box.number == number) else never)
+  staff.send(Server.packing.cancel(day, seen, reason))
+}
+
 test "a box is packed from its list and handed over, while its customer watches"
     with scenarios, test_tabs {
   play(() => {
