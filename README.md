@@ -43,9 +43,10 @@ Staff are invited under **People**. Any admin can demote or disable another.
 - "My boxes" is never refused for want of a box.† It has only the customer's own boxes, with surprises only once they're confirmed or packed. That it leaves none out is only tested.
 - Reading, changing or withdrawing someone else's box gets one and the same refusal, whether or not there's such a box.
 
-The rules about saved changes are checked on every call as well. These two are only checked, and nothing is saved if one is broken:
+The rules about saved changes are checked on every call as well. These three are only checked, and nothing is saved if one is broken:
 - With nobody signed in, a day can only be filled, and only once its cutoff has come.
 - Only staff set someone else's name.
+- Nobody sets the nevers that someone else's next order starts with.
 
 `stet test --thorough --scripts` tests the rest:
 - That the fill is the best there is. It's compared with trying every deal of three small boxes, and searched for any improvement with up to thirty dozens. A day of 500 boxes is run on the built server, and fills in under a second.

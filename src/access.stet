@@ -4,7 +4,6 @@ import calls
 import time { Date }
 import server/backend { Staff, User }
 import server/private_rows
-import ./order { Order }
 import ./roles { Role }
 import ./state { State, Ticket }
 
@@ -37,14 +36,17 @@ pub fn own_boxes(db: State, user: User) -> List<(Date, Int)> {
   db.tickets.all_with_key(it => it.owner, user.id).keys()
 }
 
-// Returns their latest box. Staff have none, since their boxes are mostly for other people.
-pub fn usual_order(db: State, user: User) -> Order? {
-  if user.role >= Role.staff.rank() { return none }
+// Staff have none, since their boxes are mostly for other people.
+pub fn usual_nevers(db: State, user: User) -> List<Text> {
+  if user.role >= Role.staff.rank() { return [] }
+  if db.last_nevers.get(user.id) is some(nevers) { return nevers }
+
+  // Data from an earlier release has only their boxes to go by.
   for (day, number) in own_boxes(db, user).reversed() {
-    if db.bake(day).orders.get(number) is some(order) { return order }
+    if db.bake(day).orders.get(number) is some(order) { return order.wishes.nevers }
   }
 
-  none
+  []
 }
 
 // Staff have no limit, since they take orders over the phone.

@@ -7,9 +7,9 @@ import ./access
 import ./account
 import ./state { State, new_ticket }
 
-// A new order starts with the customer's name, and the nevers from their latest box.
+// A new order starts with the customer's name, and the nevers that they last set.
 export query blank_form(user: User, db: State) -> OrderForm {
-  nevers = access.usual_order(db, user)?.wishes.nevers else []
+  nevers = access.usual_nevers(db, user)
   OrderForm { wishes: Wishes { nevers }, name: account.name_of(db, user.id) }
 }
 
@@ -19,9 +19,11 @@ export mutation place(user: User, edit db: State, edit tx: Tx, day: Date, form: 
 
   access.check_may_order(db, user, day)
   var bake = db.bake(day)
-  number = bake.place(tidied(db, form.wishes), tx.now)
+  wishes = tidied(db, form.wishes)
+  number = bake.place(wishes, tx.now)
   db.bakes.put(day, bake)
   db.tickets.insert((day, number), new_ticket(user.id, form.name, form.note))
+  db.last_nevers.put(user.id, wishes.nevers)
   number
 }
 
@@ -41,11 +43,14 @@ export mutation change(
     has_saved(db, day, number, form.over(own_form(user, old db, day, number)).wishes)
   }
 
-  OrderForm { wishes, name, note } = form.over(own_form(user, db, day, number))
+  was = own_form(user, db, day, number)
+  edited = form.over(was)
   var bake = db.bake(day)
-  bake.change(number, tidied(db, wishes), tx.now)
+  wishes = tidied(db, edited.wishes)
+  bake.change(number, wishes, tx.now)
   db.bakes.put(day, bake)
-  db.tickets.put((day, number), new_ticket(user.id, name, note))
+  db.tickets.put((day, number), new_ticket(user.id, edited.name, edited.note))
+  if wishes.nevers != was.wishes.nevers { db.last_nevers.put(user.id, wishes.nevers) }
   own_form(user, db, day, number)
 }
 

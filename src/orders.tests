@@ -7,7 +7,6 @@ import ./bake { six }
 import ./days { NewDay, glazed, jam, lemon, maple, open_shop, plan_with, set_counts, tuesday }
 import ./main { play }
 import ./review { details }
-import ./kitchen
 import ./my_boxes
 import ./packing
 

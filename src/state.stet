@@ -68,6 +68,9 @@ pub type State {
   // By pickup day and box number.
   pub tickets: store.Table<(time.Date, Int), Private<Ticket>, store.InMemory, TicketIndexes> =
     store.Table(),
+
+  // By user id. These are the nevers that they last set, which their next order starts with.
+  pub last_nevers: store.Table<Text, List<Text>> = store.Table(),
 }
 
 pub State is store.Tables
@@ -93,11 +96,14 @@ pub State is saved_state.Stored {
   // This runs after every change, whichever mutation, job or sign-up made it. If a rule is broken,
   // nothing is saved.
   fn rules(before: State, after: State, edit tx: saved_state.Tx) {
-    State { shop, names, flavors, bakes, tickets } = after
+    State { shop, names, flavors, bakes, tickets, last_nevers } = after
     is_staff = tx.role >= Role.staff.rank()
 
     only_own_name = names.all_changes(before.names, (member_id, _, _) => member_id == tx.user_id)
     tx.guard_rule("only staff can set someone else's name", only_own_name or is_staff)
+
+    only_own_nevers = last_nevers.all_changes(before.last_nevers, (id, _, _) => id == tx.user_id)
+    tx.guard_rule("nobody sets the nevers that another's order starts with", only_own_nevers)
 
     admins_keep_shop = shop == before.shop or tx.role >= Role.admin.rank()
     kept_admins_keep_shop =

@@ -90,6 +90,11 @@ test "only staff can set someone else's name" {
   expect is_allowed("bo", Role.staff.rank(), current => current.names.put("ann", "Ann"))
 }
 
+test "nobody sets the nevers that another's order starts with" {
+  expect is_allowed("ann", current => current.last_nevers.put("ann", []))
+  expect not is_allowed("bo", each(0, staff), current => current.last_nevers.put("ann", []))
+}
+
 test "only staff change flavors, and none is renamed or removed" {
   expect is_allowed("sam", staff, current => current.flavors.put("Maple", plain_ring))
   expect not is_allowed("ann", current => current.flavors.put("Maple", plain_ring))
