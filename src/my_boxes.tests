@@ -2,9 +2,10 @@ import test_tabs { css }
 import server/scenarios { wait }
 import ./account { joined }
 import ./bake { six }
-import ./days { jam, lemon, maple, open_shop }
+import ./days { jam, lemon, maple, open_shop, tuesday }
 import ./main { play }
 import ./orders { ordering }
+import ./packing { cancel_box }
 
 test "a customer sees only their own box, and canceling it frees its must-haves"
     with scenarios, test_tabs {
@@ -34,5 +35,18 @@ test "a box is upcoming until its pickup day is over" with scenarios {
     wait(1h)
     boxes = ann.send(Server.my_boxes.list())
     expect boxes.upcoming.is_empty() and boxes.past.size == 1
+  })
+}
+
+test "a customer can still read why a box was canceled once its day is over"
+    with scenarios, test_tabs {
+  play(() => {
+    (admin, ann) = (open_shop(), joined("ann"))
+    number = ann.send(ordering("Ann", six()))
+    wait(48h)
+    cancel_box(admin, tuesday, number, "Nobody came for it.")
+    tab = ann.open_tab("/boxes")
+    expect tab.is_visible("The shop canceled box 1 for Tuesday, Mar 2: Nobody came for it.")
+    expect tab.is_visible("Earlier boxes") and tab.count(css(".alert")) == 1
   })
 }
