@@ -31,7 +31,7 @@ pub fn any_ticket(db: State, _: Staff, day: Date, number: Int) -> (Text, Ticket)
 
 // Returns the day and the number of each of their boxes, from the earliest.
 pub fn own_boxes(db: State, user: User) -> List<(Date, Int)> {
-  claim every key in result { db.tickets.row(key)?.owner == user.id }
+  claim every key: (Date, Int) { result.has(key) == (db.tickets.row(key)?.owner == user.id) }
 
   db.tickets.all_with_key(it => it.owner, user.id).keys()
 }

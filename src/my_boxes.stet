@@ -32,6 +32,9 @@ const max_past_boxes = 12
 export query list(user: User, db: State, now: Now) -> OwnBoxes {
   claim if db.is_valid() { never fails }
   claim if succeeds { may_show(db, user, result) }
+  claim if succeeds {
+    leaves_none_out(db, user, shop_clock.today(db.shop, now), result)
+  }
 
   today = shop_clock.today(db.shop, now)
   var boxes = OwnBoxes {}
@@ -47,6 +50,20 @@ export query list(user: User, db: State, now: Now) -> OwnBoxes {
   }
 
   boxes
+}
+
+// Each of their boxes is there, canceled or not, unless it's past and twelve such are shown.
+spec fn leaves_none_out(db: State, user: User, today: Date, boxes: OwnBoxes) -> Bool {
+  every key: (Date, Int) {
+    if db.tickets.row(key)?.owner == user.id { accounts_for(boxes, key, today) }
+  }
+}
+
+spec fn accounts_for(boxes: OwnBoxes, key: (Date, Int), today: Date) -> Bool {
+  boxes.upcoming.any(box => (box.day, box.number) == key)
+    or boxes.past.any(box => (box.day, box.number) == key)
+    or boxes.canceled.any(box => (box.day, box.number) == key)
+    or (key.0 < today and boxes.past.size + boxes.canceled.count(box => box.day < today) == 12)
 }
 
 // The boxes are all their own, and have surprises only once those are confirmed or packed.
