@@ -40,7 +40,7 @@ Staff are invited under **People**. Any admin can demote or disable another.
 † These rest on the last one being true of the data that the server starts with. It's proved of a new shop, and checked when the server starts on an earlier release's data.
 
 **Privacy**
-- "My boxes" is never refused for want of a box.† It has only the customer's own boxes, with surprises only once they're confirmed or packed. That it leaves none out is only tested.
+- "My boxes" is never refused for want of a box.† It has only the customer's own boxes, with surprises only once they're confirmed or packed. It has all their upcoming boxes, canceled or not, and leaves out an earlier one only if it has twelve others.
 - Reading, changing or withdrawing someone else's box gets one and the same refusal, whether or not there's such a box.
 
 The rules about saved changes are checked on every call as well. These three are only checked, and nothing is saved if one is broken:

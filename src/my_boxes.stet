@@ -18,7 +18,7 @@ pub data OwnBox {
   surprises: List<Text>?,  // none until staff have confirmed them
 }
 
-pub data Canceled { day: Date, number: Int, reason: Text }
+pub data Canceled { day: Date, number: Int, reason: Text, is_past: Bool }
 
 pub data OwnBoxes {
   upcoming: List<OwnBox> = [],
@@ -37,15 +37,25 @@ export query list(user: User, db: State, now: Now) -> OwnBoxes {
   }
 
   today = shop_clock.today(db.shop, now)
-  var boxes = OwnBoxes {}
-  for (day, number) in access.own_boxes(db, user).reversed() {
+  keys = access.own_boxes(db, user).reversed()
+  var boxes = OwnBoxes {}, past_count = 0
+  for done, (day, number) in keys {
+    invariant past_count == boxes.past.size + boxes.canceled.count(box => box.day < today)
+    invariant every key in keys[..done] { accounts_for(boxes, key, today) }
+
+    is_past = day < today
+    if is_past {
+      if past_count == max_past_boxes { continue }
+      past_count += 1
+    }
+
     ticket = access.own_ticket(db, user, day, number)
     if ticket.canceled_because is some(reason) {
-      if day >= today { boxes.canceled.insert(0, Canceled { day, number, reason }) }
-    } else if day >= today {
-      boxes.upcoming.insert(0, own_box(db, day, number, ticket, now))
-    } else if boxes.past.size < max_past_boxes {
+      boxes.canceled.insert(0, Canceled { day, number, reason, is_past })
+    } else if is_past {
       boxes.past.push(own_box(db, day, number, ticket, now))
+    } else {
+      boxes.upcoming.insert(0, own_box(db, day, number, ticket, now))
     }
   }
 

@@ -2,7 +2,7 @@ import test_tabs { css }
 import server/scenarios { wait }
 import ./account { joined }
 import ./bake { six }
-import ./days { jam, lemon, maple, open_shop, tuesday }
+import ./days { glazed, jam, lemon, maple, open_shop, set_counts, tuesday }
 import ./main { play }
 import ./orders { ordering }
 import ./packing { cancel_box }
@@ -48,5 +48,18 @@ test "a customer can still read why a box was canceled once its day is over"
     tab = ann.open_tab("/boxes")
     expect tab.is_visible("The shop canceled box 1 for Tuesday, Mar 2: Nobody came for it.")
     expect tab.is_visible("Earlier boxes") and tab.count(css(".alert")) == 1
+  })
+}
+
+test "the earlier boxes are the last twelve, counting those that were canceled" with scenarios {
+  play(() => {
+    admin = open_shop()
+    set_counts(admin, [(glazed, 99)])
+    for _ in 0..14 { _ = admin.send(ordering("By phone", six())) }
+    for number in [1, 13] { cancel_box(admin, tuesday, number, "They phoned.") }
+    wait(48h)
+    boxes = admin.send(Server.my_boxes.list())
+    expect boxes.canceled.map(box => box.number) == [13]
+    expect boxes.past.map(box => box.number) == [14, 12, 11, 10, 9, 8, 7, 6, 5, 4, 3]
   })
 }

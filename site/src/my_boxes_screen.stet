@@ -1,7 +1,7 @@
 // A customer's own boxes.
 import calls
 import widgets/dialog
-import ../../src/my_boxes { OwnBox, Status }
+import ../../src/my_boxes { Canceled, OwnBox, Status }
 import ../../src/orders
 import ../../src/shop
 import ./box_views { BoxContents, BoxPicture }
@@ -11,6 +11,7 @@ import ./wording
 view MyBoxesScreen() at "/boxes" in Shell {
   live boxes = await Server.my_boxes.list()
   live details = await Server.shop.details()
+  live past_canceled = @boxes.canceled.filter(box => box.is_past).reversed()
 
   <title>"My boxes"</title>
   <main class="flow">
@@ -18,19 +19,27 @@ view MyBoxesScreen() at "/boxes" in Shell {
       <hgroup><h1>"My boxes"</h1><p class="shop-notice">{@details.notice}</p></hgroup>
       <a class="button primary" href="/">"See the menu"</a>
     </header>
-    for canceled in @boxes.canceled key (canceled.day, canceled.number) {
-      <p class="alert warning">
-        "The shop canceled box {canceled.number} for {wording.day_name(canceled.day)}: {canceled.reason}"
-      </p>
-    }
+    <CanceledList boxes={@boxes.canceled.filter(box => not box.is_past)}/>
     if @boxes.upcoming.is_empty() {
       <p class="empty">"You have no boxes coming. Pick a day from the menu to order one."</p>
     }
     <BoxList boxes={@boxes.upcoming}/>
-    if not @boxes.past.is_empty() {
-      <section><h2>"Earlier boxes"</h2><BoxList boxes={@boxes.past}/></section>
+    if not (@boxes.past.is_empty() and @past_canceled.is_empty()) {
+      <section>
+        <h2>"Earlier boxes"</h2>
+        <CanceledList boxes={@past_canceled}/>
+        <BoxList boxes={@boxes.past}/>
+      </section>
     }
   </main>
+}
+
+view CanceledList(boxes: List<Canceled>) {
+  for box in boxes key (box.day, box.number) {
+    <p class="alert warning">
+      "The shop canceled box {box.number} for {wording.day_name(box.day)}: {box.reason}"
+    </p>
+  }
 }
 
 view BoxList(boxes: List<OwnBox>) {
