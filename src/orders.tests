@@ -277,3 +277,24 @@ test "on a sold-out day, a box can still be changed but not made bigger" with sc
     expect tab.texts(css(".alert")) == ["There aren't enough doughnuts left for a box of 12."]
   })
 }
+
+test "a box that's half built outlasts a reload, or a look at the menu" with scenarios, test_tabs {
+  play(() => {
+    (_, ann) = (open_shop(), joined("ann"))
+    _ = ann.send(ordering("ann", Wishes { size: :dozen }))
+    tab = ann.open_tab(each("/order/2027-03-02", "/boxes/2027-03-02/1"))
+    for label in ["Half dozen", "One more {jam}", "Never {maple}"] { tab.click(label) }
+    tab.type("Note for the shop", "At 8")
+    if each(true, false) {
+      tab.reload()
+    } else {
+      tab.click("Menu")
+      tab.back()
+    }
+
+    expect tab.is_visible("Never: Maple Pecan")
+    tab.click(css(".builder .primary"))
+    expect ann.send(Server.my_boxes.list()).upcoming.last()?.form
+      == OrderForm { wishes: six([jam], nevers: [maple]), name: "ann", note: "At 8" }
+  })
+}
