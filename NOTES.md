@@ -29,6 +29,7 @@ The brief leaves these open. Each says what the app does today.
 ### Ordering
 - A box is a dozen or a half dozen. A customer can have six for one day, and a day takes 500. Staff have no limit of their own, so that they can take orders by phone.
 - A customer's new order starts with the nevers that they last set, by ordering or by changing a box's, even if that box has since been canceled.
+- A box that's half built, or half changed, stays on the device for that account until it's saved or discarded. It reserves nothing.
 - An order whose nevers would leave it short is accepted, after a warning.
 - "My boxes" shows the upcoming boxes and the last twelve earlier ones, including any that the shop canceled. It's the only place where a customer learns that a box is short or canceled, since no mail is sent about orders.
 

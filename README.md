@@ -57,7 +57,7 @@ The rules about saved changes are checked on every call as well. These three are
 ## Reading the code
 Start at src/bake.stet, which is one day and its claims, and src/dealing.stet, which chooses the surprises. src/dealing_proof.stet says why that works, and src/plain_day.tests is the model. src/state.stet has what's saved and who may change it, and src/access.stet who may see an order. The page is in site/, and share/ has the types that both sides use.
 
-The page uses Stet's look, data tables, dialogs, toasts, tabs, menus and combobox. It leaves out two that might have fitted. A day's boxes are cards and not a data table, since each is a packing list to print. Nevers are buttons on the flavors and not a MultiSelect, so that a customer sees every flavor before deciding.
+The page uses Stet's look, data tables, dialogs, toasts, tabs, menus, drafts and combobox. It leaves out two that might have fitted. A day's boxes are cards and not a data table, since each is a packing list to print. Nevers are buttons on the flavors and not a MultiSelect, so that a customer sees every flavor before deciding.
 
 ## Putting it online
 Stet's pages are experimental, and `stet doc KNOWN.pages` lists their known bugs.

@@ -18,6 +18,7 @@
 .flavor > p { flex: 1; margin: 0; font-size: 0.85rem; color: var(--muted-foreground) }
 .is-faded > .doughnut { filter: grayscale(1); opacity: 0.4 }
 
+.unsaved { padding-inline: 1rem }
 .shop-notice { white-space: pre-line; overflow-wrap: anywhere }
 
 /* A pink bakery box, seen from above. */

@@ -292,9 +292,24 @@ test "a box that's half built outlasts a reload, or a look at the menu" with sce
       tab.back()
     }
 
-    expect tab.is_visible("Never: Maple Pecan")
+    expect tab.is_visible("Never: Maple Pecan") and tab.has_text(css(".kept"), "hasn't been saved")
     tab.click(css(".builder .primary"))
     expect ann.send(Server.my_boxes.list()).upcoming.last()?.form
       == OrderForm { wishes: six([jam], nevers: [maple]), name: "ann", note: "At 8" }
+  })
+}
+
+test "choices don't come back once they've been ordered, or left" with scenarios, test_tabs {
+  play(() => {
+    (_, tab) = (open_shop(), joined("ann").open_tab("/order/2027-03-02"))
+    for label in ["One more {jam}", "Place order", "Menu", "Order a box"] { tab.click(label) }
+    expect tab.is_visible("0 of 12 picked")
+
+    tab.click("My boxes")
+    for label in ["Change box 1", "Never {jam}", "Leave it as it was", "Change box 1"] {
+      tab.click(label)
+    }
+
+    expect tab.is_visible("1 of 12 picked") and tab.count(css(".nevers")) == 0
   })
 }

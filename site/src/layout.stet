@@ -1,5 +1,6 @@
 // What the screens share.
 import avatar { Avatar }
+import drafts
 import icons { Icon }
 import router
 import widgets/dialog
@@ -49,6 +50,7 @@ pub view Shell(children: view()) in Layout {
         <a class="button" href="/boxes">"Sign in or join"</a>
       }
     </header>
+    <div class="unsaved"><drafts.UnsavedDrafts/></div>
     children()
   </div>
 }

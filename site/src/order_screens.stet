@@ -1,4 +1,5 @@
 // Ordering a box, and changing one.
+import drafts
 import editing { Draft }
 import router
 import time { Date }
@@ -29,6 +30,7 @@ view NewOrderScreen(day: Date) at "/order/{day}" in Shell {
         router.push("/boxes")
       }
     >
+      <div class="kept"><drafts.Autosave name="new box"/></div>
       <BoxBuilder order={edit @draft} menu={@days_menu}>
         <button class="primary" disabled={not @days_menu.is_open}>"Place order"</button>
       </BoxBuilder>
@@ -54,9 +56,10 @@ view ChangeOrderScreen(day: Date, number: Int) at "/boxes/{day}/{number}" in She
         router.push("/boxes")
       }
     >
+      <div class="kept"><drafts.Autosave name="changed box"/></div>
       <BoxBuilder order={edit @draft} menu={@days_menu} saved={@saved.wishes}>
         <button class="primary" disabled={not @days_menu.is_open}>"Save changes"</button>
-        <button type="button" class="ghost" on.click={router.push("/boxes")}>
+        <button type="button" class="ghost" on.click={form.reset(); router.push("/boxes")}>
           "Leave it as it was"
         </button>
       </BoxBuilder>
