@@ -19,3 +19,18 @@ test "a cutoff can't be after pickup, or off the calendar" {
 test "today is the shop's, and not UTC's" {
   expect "{today(chicago, time.parse("2027-03-02T03:00:00Z") else never)}" == "2027-03-01"
 }
+
+test "a change of the clocks near midnight doesn't push a cutoff past its pickup day" {
+  set_time_limit(2m)
+  shop = Shop { time_zone: each("America/Nuuk", "America/Santiago", "Africa/Cairo") }
+  late = LocalCutoff { days_before: 0, time: time.TimeOfDay.parse("23:30") else never }
+  for offset in 0..365 {
+    day = Date { year: 2027, month: 1, day: 1 }.plus_days(offset) else never
+    cutoff = cutoff_moment(shop, day, late) catch _ {
+      expect (shop.time_zone, "{day}") == ("America/Nuuk", "2027-03-27")  // It has no 23:30.
+      continue
+    }
+
+    expect today(shop, cutoff) == day
+  }
+}
