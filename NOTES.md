@@ -34,7 +34,7 @@ The brief leaves these open. Each says what the app does today.
 - "My boxes" shows the upcoming boxes and the last twelve earlier ones, including any that the shop canceled. It's the only place where a customer learns that a box is short or canceled, since no mail is sent about orders.
 
 ### Days
-- Several days can take orders at once. A cutoff is set in the shop's time zone, on or before the pickup day, and shown in the reader's.
+- Several days can take orders at once. A cutoff is set in the shop's time zone, on or before the pickup day, and shown in the reader's. A new time zone leaves each cutoff at the same instant, so it's refused if a day would then take orders after its pickup day.
 - A count is at most 9,999, and can't go below what's reserved or already packed.
 - Staff can close orders early. They can take that back, or set a new cutoff, unless the fill is confirmed or a box is packed.
 - A day can be removed only if it has no orders, counting those that the shop canceled.

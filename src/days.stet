@@ -23,9 +23,11 @@ export query suggestion(_: Staff, db: State, now: Now) -> NewDay {
     none => Plan { cutoff: usual_cutoff, batches: batches_of(db, Map()) }
   }
 
+  // In a new time zone, a closed day's cutoff may fall after that day.
+  cutoff = if plan.cutoff.days_before < 0 { usual_cutoff } else { plan.cutoff }
   NewDay {
     day,
-    plan: Plan { ..plan, batches: plan.batches.filter(it => is_offered(db, it.flavor)) },
+    plan: Plan { cutoff, batches: plan.batches.filter(it => is_offered(db, it.flavor)) },
   }
 }
 

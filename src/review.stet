@@ -5,6 +5,7 @@ import server/backend { Staff, Tx }
 import server/jobs
 import ./bake { Bake }
 import ./kitchen { fingerprint }
+import ./shop_clock
 import ./state { State, database }
 
 // Runs until the server stops. A cutoff that passed while it was down is acted on at the start.
@@ -31,6 +32,7 @@ export mutation close_early(
 // Takes back an early close.
 export mutation resume_orders(_: Staff, edit db: State, edit tx: Tx, day: Date, seen: Seen<Text>) {
   var bake = as_seen(db, day, seen)
+  shop_clock.check_closes_in_time(db.shop, day, bake.cutoff)
   bake.set_cutoff(bake.cutoff, tx.now)
   db.bakes.put(day, bake)
 }

@@ -4,6 +4,7 @@ import tzdata
 import server/backend { Staff, User }
 import ../share/shop_text { Notice, ShopName }
 import ./roles
+import ./shop_clock
 import ./state { Shop, State }
 
 pub data ShopDetails { name: ShopName, notice: Notice, time_zone: Text }
@@ -21,5 +22,14 @@ export mutation update(staff: Staff, edit db: State, change: Edit<ShopDetails>) 
   if not tzdata.names().has(time_zone) { fail calls.invalid("Choose a time zone from the list.") }
 
   db.shop = Shop { name, notice, time_zone }
+  for row in db.bakes.all() {
+    (day, bake) = (row.key(), row.value())
+    if bake.stage is :ordering and not shop_clock.closes_in_time(db.shop, day, bake.cutoff) {
+      fail calls.invalid(
+        "In that time zone, orders for {day} would close after that day. Move its cutoff first."
+      )
+    }
+  }
+
   details_of(db.shop)
 }

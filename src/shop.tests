@@ -1,6 +1,5 @@
 import calls { Seen }
 import test_tabs { css, open_tab }
-import time { Date }
 import server/scenarios { TestClient, becomes_true }
 import ./account { joined, signed_in }
 import ./days { NewDay, glazed, open_shop, plan_with, tuesday }

@@ -59,7 +59,14 @@ view ChangeOrderScreen(day: Date, number: Int) at "/boxes/{day}/{number}" in She
       <div class="kept"><drafts.Autosave name="changed box"/></div>
       <BoxBuilder order={edit @draft} menu={@days_menu} saved={@saved.wishes}>
         <button class="primary" disabled={not @days_menu.is_open}>"Save changes"</button>
-        <button type="button" class="ghost" on.click={form.reset(); router.push("/boxes")}>
+        <button
+          type="button"
+          class="ghost"
+          on.click={
+            form.reset()
+            router.push("/boxes")
+          }
+        >
           "Leave it as it was"
         </button>
       </BoxBuilder>
