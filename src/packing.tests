@@ -144,3 +144,23 @@ test "the list of days follows the work, and a slip can be undone" with scenario
     }
   })
 }
+
+test "staff aren't told to bake more when that's needless, or wouldn't help"
+    with scenarios, test_tabs {
+  play(() => {
+    admin = confirmed_day().0
+    tab = admin.open_tab("/kitchen/2027-03-02")
+    advice = if each(true, false) {
+      tab.click("Cancel box 1")  // Bo, who is short, accepts its two Maples.
+      tab.type("What to tell the customer", "You phoned to cancel.")
+      tab.click("Cancel the box")
+      "Press Fill again"
+    } else {
+      tab.click("Mark box 2 packed")
+      "A packed box isn't topped up."
+    }
+
+    for label in ["Reopen the fill", "Reopen"] { tab.click(label) }
+    expect tab.has_text(css(".step"), advice) and not tab.has_text(css(".step"), "Bake more")
+  })
+}
