@@ -11,3 +11,6 @@ pub data Batch { key flavor: Text, count: Count }
 // The cutoff is by the shop's clock. A flavor whose count is 0 isn't on the menu.
 pub data Plan { cutoff: LocalCutoff, batches: List<Batch> }
 pub data LocalCutoff { days_before: Int, time: time.TimeOfDay }
+
+// What staff would do next to clear a flag, while they review the fill.
+pub type Remedy = fill_again | bake_more | unpack

@@ -5,7 +5,7 @@ import sha256
 import time { Date }
 import extra/data_table { Query, ServerPage }
 import server/backend { Now, Staff }
-import ../share/day { Stage }
+import ../share/day { Remedy, Stage }
 import ../share/wishes { Progress, Wishes }
 import ./access
 import ./account
@@ -48,6 +48,7 @@ pub data DayDetails {
   trays: List<Tray>,
   boxes: List<KitchenBox>,
   fingerprint: Text,
+  remedy: Remedy?,
   may_remove: Bool,
   may_resume_orders: Bool,
 }
@@ -77,6 +78,7 @@ export query day_details(staff: Staff, db: State, now: Now, day: Date) -> DayDet
     trays: bake.counts.map((flavor, count) => tray_of(bake, flavor, count)),
     boxes: bake.orders.keys().sorted().map(number => box_of(staff, db, day, bake, number)),
     fingerprint: fingerprint(bake),
+    remedy: remedy_for(bake),
     may_remove: db.tickets.count_under(day) == 0,
     may_resume_orders: bake.stage is :reviewing and now < bake.cutoff and summary.packed == 0,
   }
@@ -89,6 +91,11 @@ pub fn fingerprint(bake: Bake) -> Text {
   })
 
   codec.hex(sha256.sha256(lines.sorted().join("\n")))
+}
+
+fn remedy_for(bake: Bake) -> Remedy? {
+  if bake.stage is not :reviewing or bake.empty_spaces() == 0 { return none }
+  Remedy.bake_more
 }
 
 fn tray_of(bake: Bake, flavor: Str, baking: Int) -> Tray {

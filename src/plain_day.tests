@@ -1,6 +1,6 @@
 // A plain model of one day, written from NOTES.md. It shares no code with `Bake`.
 import sim
-import ../share/day { Count, Stage }
+import ../share/day { Count, Remedy, Stage }
 import ../share/wishes { BoxSize, Progress, Wishes }
 import ./dealing { OpenBox, can_improve }
 
@@ -61,6 +61,13 @@ pub fn PlainDay.room(self) -> Int {
 
 pub fn PlainDay.flags(self) -> List<Int> {
   @boxes.map(box => if @stage is :ordering { 0 } else { box.empty_spaces() })
+}
+
+pub fn PlainDay.remedy(self) -> Remedy? {
+  if @stage is not :reviewing or @flags().sum() == 0 { return none }
+  if @fewest_flags() < @flags().sum() { return Remedy.fill_again }
+  can_top_up = @boxes.any(box => box.progress is :waiting and box.empty_spaces() > 0)
+  if can_top_up { Remedy.bake_more } else { Remedy.unpack }
 }
 
 fn PlainDay.position(self, number: Int) -> Size? { @boxes.find_where(box => box.number == number) }

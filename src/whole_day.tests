@@ -130,6 +130,7 @@ fn People.check_kitchen(self, plain: PlainDay) {
   expect day.summary.stage == plain.stage and day.boxes.map(plain_box) == plain.boxes
   expect day.boxes.map(box => box.flagged) == plain.flags()
   expect day.summary.flagged == plain.flags().sum()
+  expect day.remedy == plain.remedy()
   expect day.trays.map(tray => (tray.flavor, tray.baking, tray.must_haves, tray.spare))
     == plain.counts.map((it, count) => (it, Int(count), plain.reserved(it), plain.spare(it)))
 }

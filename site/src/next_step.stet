@@ -2,6 +2,7 @@
 import calls
 import widgets/dialog
 import widgets/relative_time { RelativeTime }
+import ../../share/day { Remedy }
 import ../../src/kitchen { DayDetails, DaySummary }
 import ../../src/review
 
@@ -11,6 +12,7 @@ pub view NextStep(details: DayDetails) {
     :reviewing => <Reviewing
       summary={details.summary}
       fingerprint={details.fingerprint}
+      remedy={details.remedy}
       may_resume={details.may_resume_orders}
     />
     :confirmed => <Confirmed summary={details.summary} fingerprint={details.fingerprint}/>
@@ -36,7 +38,7 @@ view Ordering(summary: DaySummary) {
   </div>
 }
 
-view Reviewing(summary: DaySummary, fingerprint: Text, may_resume: Bool) {
+view Reviewing(summary: DaySummary, fingerprint: Text, remedy: Remedy?, may_resume: Bool) {
   live decision = calls.deciding_on(fingerprint)
   live flagged = summary.flagged.with_noun("space", "spaces")
 
@@ -76,10 +78,10 @@ view Reviewing(summary: DaySummary, fingerprint: Text, may_resume: Bool) {
     <hgroup>
       <h2>"Check the fill before you pack"</h2>
       <p>
-        if summary.flagged == 0 {
-          "Every box is full. Swap any surprise that you'd like to, and then confirm."
+        if remedy is some(next) {
+          "{@flagged} couldn't be filled. {advice(next)}"
         } else {
-          "{@flagged} couldn't be filled. Bake more of a flavor that those customers accept, or confirm it as it is."
+          "Every box is full. Swap any surprise that you'd like to, and then confirm."
         }
       </p>
     </hgroup>
@@ -91,6 +93,12 @@ view Reviewing(summary: DaySummary, fingerprint: Text, may_resume: Bool) {
       <button class="primary" on.click={await confirm()}>"Confirm the fill"</button>
     </div>
   </div>
+}
+
+table advice(remedy: Remedy) -> Str {
+  :fill_again => "Press Fill again, since there are now doughnuts to spare that would help."
+  :bake_more => "Bake more of a flavor that those customers accept, or confirm it as it is."
+  :unpack => "A packed box isn't topped up. To add to one, confirm, undo its packing and reopen."
 }
 
 view Confirmed(summary: DaySummary, fingerprint: Text) {
