@@ -43,7 +43,7 @@ The brief leaves these open. Each says what the app does today.
 - Variety comes before plenty, so a box gets a scarce flavor sooner than a repeat. Must-haves count toward repeats.
 - While they review, staff can swap a surprise for any spare flavor that the customer accepts. New counts fill the unpacked boxes afresh, which undoes swaps. So does canceling a box, if that fills a flagged space.
 - Staff can confirm a fill that has flagged spaces, once they've been asked.
-- Staff can reopen a confirmed fill. That hides the unpacked boxes' surprises from customers again, and changes nothing else until they fill again or change the counts. A packed box is never topped up, so undo its packing before reopening.
+- Staff can reopen a confirmed fill. That hides the unpacked boxes' surprises from customers again, and changes nothing else until they fill again or change the counts. A packed box is never topped up, so undo its packing before reopening. The day's screen says whether a flag needs that, another fill or more doughnuts.
 
 ### Flavors
 - A flavor is never renamed or removed, since nevers go by its name. It can be retired, which keeps it off new menus. A new name is refused if it differs from another only by capitals, spaces, hyphens, quotes or marks that can't be seen.

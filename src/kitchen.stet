@@ -10,6 +10,7 @@ import ../share/wishes { Progress, Wishes }
 import ./access
 import ./account
 import ./bake { Bake }
+import ./order { Order }
 import ./state { State }
 
 // `packed` includes the boxes that have been collected since.
@@ -93,9 +94,28 @@ pub fn fingerprint(bake: Bake) -> Text {
   codec.hex(sha256.sha256(lines.sorted().join("\n")))
 }
 
-fn remedy_for(bake: Bake) -> Remedy? {
+pub fn remedy_for(bake: Bake) -> Remedy? {
   if bake.stage is not :reviewing or bake.empty_spaces() == 0 { return none }
-  Remedy.bake_more
+  unpacked = bake.orders.values().filter(order => order.progress is :waiting)
+  if unpacked.all(order => order.empty_spaces() == 0) { return Remedy.unpack }
+  if could_fill_more(bake, unpacked) { Remedy.fill_again } else { Remedy.bake_more }
+}
+
+// A short box wants each flavor that it accepts, and so does a box that could give up a wanted one.
+// Following that is much quicker than making a fill, which matters in a query.
+fn could_fill_more(bake: Bake, unpacked: [Order]) -> Bool {
+  var wanted = Set<Text>()
+  loop {
+    known = wanted.size
+    for order in unpacked {
+      if order.empty_spaces() == 0 and not order.surprises.any(it => wanted.has(it)) { continue }
+      for flavor, _ in bake.counts {
+        if not order.wishes.nevers.has(flavor) { wanted.add(flavor) }
+      }
+    }
+
+    if wanted.size == known { return wanted.any(flavor => bake.spare(flavor) > 0) }
+  }
 }
 
 fn tray_of(bake: Bake, flavor: Str, baking: Int) -> Tray {

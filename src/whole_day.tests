@@ -65,6 +65,7 @@ test "a day agrees with the plain one after every step" (step_count: StepCount) 
     if next is some(day) { plain = day }
     expect (bake.stage, bake.counts, boxes_in(bake)) == (plain.stage, plain.counts, plain.boxes)
     expect flavor_names.map(it => bake.spare(it)) == flavor_names.map(it => plain.spare(it))
+    expect kitchen.remedy_for(bake) == plain.remedy()
     if bake.stage is not :ordering {
       expect plain.boxes.map(box => bake.order(box.number).empty_spaces()) == plain.flags()
       expect bake.empty_spaces() == plain.flags().sum()
