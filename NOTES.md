@@ -3,7 +3,12 @@
 ## Open questions
 The brief leaves these open. Each says what the app does today.
 - **Should the shop take more boxes than it has doughnuts for?** It doesn't. An order is refused once the day's boxes would hold more than the day's doughnuts. A space can still go unfilled, because of nevers or because staff lower a count.
-- **Who goes short when there isn't enough?** The shortage is spread as evenly as the nevers allow, and the latest orders go short first.
+- **Who goes short when there isn't enough?** The shortage is spread as evenly as the nevers allow, and the latest orders go short first. That counts empty spaces, so with six doughnuts for a half dozen and a dozen, the half dozen gets none.
+- **Should a customer be warned when others want the same few flavors?** They aren't, since that would show what others ruled out. If two half dozens accept only a flavor that has nine, both go short with no warning.
+- **What if a tray of must-haves is ruined?** A count can't go below what's reserved, and staff can't change a customer's wishes. They have to bake it again, or cancel those whole boxes. The other way would be to flag the lost must-haves.
+- **Should saving counts or a cutoff ask first, once orders have closed?** The form has a line about it, but doesn't ask. New counts undo the swaps, and any new cutoff, even an earlier one, drops the fill and opens orders. That's so even if a colleague closed the day while the form was open.
+- **Should staff be able to change a phone order that a colleague took?** Only that colleague can. Others can cancel it and order again.
+- **What stops someone from reserving a day and not coming?** Only the limit of six boxes for an account, and anyone can join. Disabling an account leaves its boxes, for staff to cancel one at a time.
 - **May a flavor that's added after an order go in that box?** Yes, unless it was ruled out. Customers can rule out any of the shop's current flavors, even one that isn't on that day's menu, but not one that was retired or didn't exist when they last saved their order.
 - **Is there money in it?** No. The shop's notice can give prices, and customers pay at the counter.
 
@@ -30,7 +35,7 @@ The brief leaves these open. Each says what the app does today.
 - A box is a dozen or a half dozen. A customer can have six for one day, and a day takes 500. Staff have no limit of their own, so that they can take orders by phone.
 - A customer's new order starts with the nevers that they last set, by ordering or by changing a box's, even if that box has since been canceled.
 - A box that's half built, or half changed, stays on the device for that account until it's saved or discarded. It reserves nothing.
-- An order whose nevers would leave it short is accepted, after a warning.
+- An order whose nevers leave too few unreserved doughnuts to fill it is accepted, after a warning.
 - "My boxes" shows the upcoming boxes and the last twelve earlier ones, including any that the shop canceled. It's the only place where a customer learns that a box is short or canceled, since no mail is sent about orders.
 
 ### Days
