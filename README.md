@@ -19,11 +19,11 @@ Staff are invited under **People**. Any admin can demote or disable another.
 `stet prove --thorough` proves these, taking Stet's store and sign-in on trust. Each says where its proof stops.
 
 **Boxes and the fill**
-- No box has a flavor that its customer ruled out, or more doughnuts than spaces. A day's boxes never hold more of a flavor than the shop is making.
+- No box has a flavor that its customer ruled out, or more doughnuts than spaces. A day's boxes never hold more of a flavor than the shop is making. That the counts are saved as staff typed them, and that a flavor can't be added again under another spelling, are only tested.
 - Closing a day always ends with its fill made, whatever was ordered. It can't crash or run forever. That this happens at the cutoff, and how long it takes, are only tested.
 - After a fresh fill, no spare doughnut could fill a space in an unpacked box, or save it a repeat. A swap or a canceled box can change that.
-- No other way of dealing the same trays to the same boxes fills more spaces. That a shortage is shared fairly, that the whole day has the fewest repeats, and that plentiful flavors go first are only tested.
-- The kitchen is sent every box with its true contents, and once orders close, a flag for each empty space. The totals are only tested.
+- No other way of dealing the same trays to the same boxes fills more spaces. That's proved of the dealing alone, and tested for a whole day. That a shortage is shared fairly, that the whole day has the fewest repeats, and that plentiful flavors go first are only tested.
+- The kitchen is sent every box with its true contents, and once orders close, a flag for each empty space. The names, notes and totals, and the advice on clearing a flag, are only tested.
 
 **Orders**
 - An order is saved with the size, must-haves and nevers that the server was sent. A box that's withdrawn or canceled is gone.
@@ -49,10 +49,10 @@ The rules about saved changes are checked on every call as well. These three are
 - Nobody sets the nevers that someone else's next order starts with.
 
 `stet test --thorough --scripts` tests the rest:
-- That the fill is the best there is. It's compared with trying every deal of three small boxes, and searched for any improvement with up to thirty dozens. A day of 500 boxes is run on the built server, and fills in under a second.
+- That the fill is the best there is. It's compared with trying every deal of three small boxes, and searched for any improvement with up to thirty dozens. A day of 500 boxes and 30 flavors is run on the built server. By hand, it fills in under a second, and one with 200 flavors in about three.
 - Thousands of drawn days, with orders, changes, new counts, swaps, cancels, packing and reopening. After each step, the fill and the flags are compared with a plain model. Two hundred more go through the server, with restarts.
 - That nothing sent to a customer depends on another's name, nevers or reason for canceling, or on a fill that isn't confirmed, and that customers can't use the staff's calls. The menu does show how many of a flavor are left, and a confirmed box can depend on what others ruled out.
-- What the screens show, cutoffs and time zones, races, stale screens, lost replies and restarts.
+- What the screens show, the nevers that an order starts with, half-built boxes, cutoffs and time zones, races, stale screens, lost replies and restarts.
 
 ## Reading the code
 Start at src/bake.stet, which is one day and its claims, and src/dealing.stet, which chooses the surprises. src/dealing_proof.stet says why that works, and src/plain_day.tests is the model. src/state.stet has what's saved and who may change it, and src/access.stet who may see an order. The page is in site/, and share/ has the types that both sides use.
