@@ -1,8 +1,13 @@
 import sim
 import test_tabs { css }
-import server/scenarios { anonymous }
+import server/scenarios { TestClient, anonymous }
 import ./account { joined, signed_in }
 import ./main { play }
+
+pub fn set_retired(staff: TestClient, name: Str, is_retired: Bool) {
+  was = copy (staff.send(Server.flavors.list()).first_where(it => it.name == name) else never)
+  _ = staff.send(Server.flavors.update(name, Edit.of(was, Flavor { ..was, is_retired })))
+}
 
 test "a new shop has no flavors, which anyone can see" with scenarios {
   play(() => { expect anonymous().send(Server.flavors.list()).is_empty() })
