@@ -1,5 +1,6 @@
 // One day's doughnuts, and the boxes that they go in. Only this module can change a Bake.
 part filling
+part offers
 part ordering
 part staffing
 
@@ -16,6 +17,9 @@ pub type Bake {
   pub readonly orders: Map<Int, Order> = Map(),  // by box number
   pub readonly stage: Stage = :ordering,
   pub readonly last_number: Int = 0,
+
+  // Each set of flavors that a customer has been offered. Boxes share these to keep the row small.
+  pub readonly offers: List<Set<Text>> = [],
 }
   // No doughnut is promised twice, and none is promised that isn't being made.
   // allow(slow-guard): A day has few flavors, and at most `max_boxes` orders.
@@ -23,11 +27,19 @@ pub type Bake {
   // allow(slow-guard): A box holds at most twelve.
   claim every _, order in @orders { is_on_menu(order, @counts) }
   claim every number, _ in @orders { number <= @last_number }
+  // A surprise is always a flavor that its customer could have ruled out.
+  claim every _, order in @orders {
+    every flavor in order.surprises { was_offered(@offers, order.offer, flavor) }
+  }
+  claim every method {
+    every position, offered in old @offers { @offers.get(position) == offered }
+  }
   // Only ordering and canceling change what the boxes ask for, so no fill or swap takes a
-  // must-have.
+  // must-have, or forgets what a customer was offered.
   claim every method except [place, change, withdraw, cancel, put_order] {
     every number: Int {
       @orders.get(number)?.wishes == (old @orders).get(number)?.wishes
+        and @orders.get(number)?.offer == (old @orders).get(number)?.offer
     }
   }
   claim every method except [set_counts] { identical(@counts, old @counts) }
@@ -111,6 +123,7 @@ pub fn Bake.order(self, number: Int) -> Order {
 fn Bake.put_order(edit self, number: Int, take order: Order) {
   proved require number <= @last_number and is_on_menu(order, @counts)
   proved require @stage is not :ordering or order.progress is :waiting
+  proved require every flavor in order.surprises { was_offered(@offers, order.offer, flavor) }
   proved require every flavor, _ in @counts {
     order.holds(flavor) <= @spare(flavor) + (@orders.get(number)?.holds(flavor) else 0)
   }

@@ -52,7 +52,7 @@ pub fn Bake.swap(edit self, number: Int, given: Str, taken: Str) {
 
   var surprises = copy order.surprises
   surprises[position] = taken
-  @put_order(number, Order(order.wishes, surprises))
+  @put_order(number, Order(order.wishes, order.offer, surprises))
 }
 
 pub fn Bake.empty_spaces(self) -> Int { @orders.values().sum(order => order.empty_spaces()) }
@@ -223,7 +223,7 @@ fn Bake.add_surprises(edit self, number: Int, surprises: List<Text>) {
     @spare(flavor) == (old self).spare(flavor) - count_of(surprises, flavor)
   }
 
-  @put_order(number, Order(@orders[number].wishes, surprises))
+  @put_order(number, Order(@orders[number].wishes, @orders[number].offer, surprises))
 }
 
 // How many of a flavor are must-haves, or have been packed.
@@ -250,7 +250,7 @@ fn Bake.clear_surprises(edit self) {
     }
 
     if @orders.get(number) is some(order) and order.progress is :waiting {
-      @put_order(number, Order(order.wishes))
+      @put_order(number, Order(order.wishes, order.offer))
     }
   }
 }

@@ -2,18 +2,23 @@
 import ../share/wishes { Progress, Wishes, count_of }
 import ./dealing { OpenBox }
 
-pub data Order { wishes: Wishes, surprises: List<Text> = [], progress: Progress = :waiting }
+pub data Order {
+  wishes: Wishes,
+  surprises: List<Text> = [],
+  progress: Progress = :waiting,
+  offer: Size? = none,  // a position in its day's `offers`
+}
   // A box never contains a flavor that its customer ruled out, and is never overfilled.
   where wishes.must_haves.all(flavor => not wishes.nevers.has(flavor))
     and surprises.all(flavor => not wishes.nevers.has(flavor))
     and wishes.must_haves.size + surprises.size <= wishes.size.spaces
 
 // A box's doughnuts are only set here, so every caller has to prove the `where` above.
-pub fn Order.new(wishes: Wishes, surprises: List<Text> = []) -> Order {
+pub fn Order.new(wishes: Wishes, offer: Size?, surprises: List<Text> = []) -> Order {
   proved require suits(wishes, surprises)
   claim never panics
 
-  Order { wishes, surprises }
+  Order { wishes, surprises, offer }
 }
 
 pub spec fn suits(wishes: Wishes, surprises: [Text]) -> Bool {

@@ -4,8 +4,9 @@ part of bake
 // A day is saved as one row and filled in one go, so this keeps both quick.
 pub const max_boxes = 500
 
-// Accepts an order, which reserves its must-haves, and returns the box's number.
-pub fn Bake.place(edit self, wishes: Wishes, now: Moment) -> Int {
+// Accepts an order, which reserves its must-haves, and returns the box's number. Its customer was
+// offered the day's menu, and the shop's `unretired` flavors.
+pub fn Bake.place(edit self, wishes: Wishes, now: Moment, unretired: [Text] = []) -> Int {
   claim succeeds
     == (old @stage is :ordering
       and now < old @cutoff
@@ -20,6 +21,7 @@ pub fn Bake.place(edit self, wishes: Wishes, now: Moment) -> Int {
     @orders.get(result)?.wishes == wishes and result == old @last_number + 1 == @last_number
   }
 
+  claim if succeeds { was_offered_just(self, result, unretired) }
   claim if succeeds { differs_only_at(old self, self, result) }
   claim every number, order in old @orders { @orders.get(number) == order }
 
@@ -32,13 +34,14 @@ pub fn Bake.place(edit self, wishes: Wishes, now: Moment) -> Int {
   check_room(wishes, @room())
   for flavor in wishes.must_haves { check_left(wishes, flavor, @spare(flavor)) }
 
+  offer = @record_offer(unretired)
   @last_number += 1
-  @put_order(@last_number, Order(wishes))
+  @put_order(@last_number, Order(wishes, offer))
   @last_number
 }
 
 // What the box has already reserved is still its own to keep.
-pub fn Bake.change(edit self, number: Int, wishes: Wishes, now: Moment) {
+pub fn Bake.change(edit self, number: Int, wishes: Wishes, now: Moment, unretired: [Text] = []) {
   claim succeeds
     == (old @stage is :ordering
       and now < old @cutoff
@@ -53,6 +56,7 @@ pub fn Bake.change(edit self, number: Int, wishes: Wishes, now: Moment) {
     (old @orders).has(number) and @orders.get(number)?.wishes == wishes
   }
 
+  claim if succeeds { was_offered_just(self, number, unretired) }
   claim differs_only_at(old self, self, number)
 
   @check_open(now)
@@ -63,7 +67,8 @@ pub fn Bake.change(edit self, number: Int, wishes: Wishes, now: Moment) {
     check_left(wishes, flavor, @spare(flavor) + current.holds(flavor))
   }
 
-  @put_order(number, Order(wishes))
+  offer = @record_offer(unretired)
+  @put_order(number, Order(wishes, offer))
 }
 
 pub fn Bake.withdraw(edit self, number: Int, now: Moment) {

@@ -5,6 +5,7 @@ import server/backend { Tx, User }
 import ../share/wishes { OrderForm, Wishes }
 import ./access
 import ./account
+import ./bake { was_offered }
 import ./state { State, new_ticket }
 
 // A new order starts with the customer's name, and the nevers that they last set.
@@ -16,11 +17,12 @@ export query blank_form(user: User, db: State) -> OrderForm {
 // Returns the box's number.
 export mutation place(user: User, edit db: State, edit tx: Tx, day: Date, form: OrderForm) -> Int {
   claim if succeeds { has_saved(db, day, result, form.wishes) }
+  claim if succeeds { has_saved_offer(db, day, result) }
 
   access.check_may_order(db, user, day)
   var bake = db.bake(day)
   wishes = tidied(db, form.wishes)
-  number = bake.place(wishes, tx.now)
+  number = bake.place(wishes, tx.now, unretired(db))
   db.bakes.put(day, bake)
   db.tickets.insert((day, number), new_ticket(user.id, form.name, form.note))
   db.last_nevers.put(user.id, wishes.nevers)
@@ -43,11 +45,13 @@ export mutation change(
     has_saved(db, day, number, form.over(own_form(user, old db, day, number)).wishes)
   }
 
+  claim if succeeds { has_saved_offer(db, day, number) }
+
   was = own_form(user, db, day, number)
   edited = form.over(was)
   var bake = db.bake(day)
   wishes = tidied(db, edited.wishes)
-  bake.change(number, wishes, tx.now)
+  bake.change(number, wishes, tx.now, unretired(db))
   db.bakes.put(day, bake)
   db.tickets.put((day, number), new_ticket(user.id, edited.name, edited.note))
   if wishes.nevers != was.wishes.nevers { db.last_nevers.put(user.id, wishes.nevers) }
@@ -75,6 +79,16 @@ spec fn has_saved(db: State, day: Date, number: Int, asked: Wishes) -> Bool {
   db.bakes.row(day)?.orders.get(number) is some(order) and means_the_same(order.wishes, asked)
 }
 
+// The box counts as offered just the flavors that are on its day's menu now, or aren't retired.
+spec fn has_saved_offer(db: State, day: Date, number: Int) -> Bool {
+  db.bakes.row(day) is some(bake)
+    and bake.orders.get(number) is some(order)
+    and every flavor: Text {
+      was_offered(bake.offers, order.offer, flavor)
+        == (bake.counts.has(flavor) or db.flavors.row(flavor)?.is_retired == false)
+    }
+}
+
 spec fn means_the_same(wishes: Wishes, asked: Wishes) -> Bool {
   wishes.size == asked.size
     and is_permutation(wishes.must_haves, asked.must_haves)
@@ -84,6 +98,10 @@ spec fn means_the_same(wishes: Wishes, asked: Wishes) -> Bool {
 fn own_form(user: User, db: State, day: Date, number: Int) -> OrderForm {
   ticket = access.own_ticket(db, user, day, number)
   OrderForm { wishes: db.bake(day).order(number).wishes, name: ticket.name, note: ticket.note }
+}
+
+fn unretired(db: State) -> List<Text> {
+  db.flavors.all().keys().filter(flavor => db.flavors.get(flavor)?.is_retired == false)
 }
 
 // A misspelled never would rule nothing out, so it's refused.

@@ -1,0 +1,28 @@
+// Which flavors each customer was offered, and so could have ruled out.
+part of bake
+
+// A box with no offer was last saved by an earlier release, and takes any flavor but its nevers.
+pub fn was_offered(offers: [Set<Text>], offer: Size?, flavor: Str) -> Bool {
+  position = offer else return true
+  position < offers.size and offers[position].has(flavor)
+}
+
+// Notes what a customer is offered now, and returns its position in `offers`.
+fn Bake.record_offer(edit self, unretired: [Text]) -> Size {
+  claim identical(self, Bake { ..old self, offers: @offers })
+  claim result < @offers.size and every flavor: Text {
+    @offers[result].has(flavor) == (@counts.has(flavor) or unretired.has(flavor))
+  }
+
+  offered = Set.of(@counts.keys() + unretired)
+  if @offers.find(offered) is some(position) { return position }
+  @offers.push(offered)
+  @offers.size - 1
+}
+
+spec fn was_offered_just(bake: Bake, number: Int, unretired: [Text]) -> Bool {
+  bake.orders.get(number) is some(order) and every flavor: Text {
+    was_offered(bake.offers, order.offer, flavor)
+      == (bake.counts.has(flavor) or unretired.has(flavor))
+  }
+}
