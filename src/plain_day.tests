@@ -4,14 +4,17 @@ import ../share/day { Count, Remedy, Stage }
 import ../share/wishes { BoxSize, Progress, Wishes }
 import ./dealing { OpenBox, can_improve }
 
+// A shop doesn't have the last of these until staff create it.
 pub const flavor_names: List<Text> = [
-  "Honey Glazed", "Lemon Drizzle", "Maple Pecan", "Pistachio", "Raspberry Jam",
+  "Honey Glazed", "Lemon Drizzle", "Maple Pecan", "Raspberry Jam", "Walnut Crunch",
 ]
 
 pub type Step =
   | place(Wishes)
   | change(number: Int, wishes: Wishes)
   | withdraw(number: Int)
+  | introduce(flavor: Text)  // This creates it, or brings it back.
+  | retire(flavor: Text)
   | set_counts(Map<Text, Count>)
   | close_early
   | pass_cutoff
@@ -41,7 +44,9 @@ fn PlainBox.empty_spaces(self) -> Int { spaces_in(@wishes) - @doughnuts().size }
 
 pub data PlainDay {
   counts: Map<Text, Count>,
+  unretired: List<Text>,
   boxes: List<PlainBox> = [],
+  offered: Map<Int, List<Text>> = Map(),  // by box number
   stage: Stage = :ordering,
   is_past_cutoff: Bool = false,
   orders_taken: Int = 0,
@@ -63,6 +68,14 @@ pub fn PlainDay.flags(self) -> List<Int> {
   @boxes.map(box => if @stage is :ordering { 0 } else { box.empty_spaces() })
 }
 
+fn PlainDay.on_offer(self) -> List<Text> {
+  flavor_names.filter(flavor => @counts.has(flavor) or @unretired.has(flavor))
+}
+
+fn PlainDay.accepted_by(self, box: PlainBox) -> List<Text> {
+  @offered[box.number].filter(flavor => not box.wishes.nevers.has(flavor))
+}
+
 pub fn PlainDay.remedy(self) -> Remedy? {
   if @stage is not :reviewing or @flags().sum() == 0 { return none }
   if @fewest_flags() < @flags().sum() { return Remedy.fill_again }
@@ -75,6 +88,7 @@ fn PlainDay.position(self, number: Int) -> Size? { @boxes.find_where(box => box.
 // These are rules 1 to 3.
 fn PlainDay.keeps_promises(self) -> Bool {
   @boxes.all(box => box.empty_spaces() >= 0 and box.wishes.nevers.all(it => box.holds(it) == 0))
+    and @boxes.all(box => box.surprises.all(it => @offered[box.number].has(it)))
     and flavor_names.all(flavor => @spare(flavor) >= 0)
 }
 
@@ -86,13 +100,17 @@ pub fn PlainDay.after(self, step: Step, shown: [PlainBox]) -> PlainDay? {
     (:place(wishes), :ordering) => {
       next.orders_taken += 1
       next.boxes.push(PlainBox { number: next.orders_taken, wishes })
+      next.offered[next.orders_taken] = @on_offer()
       if next.room() < 0 { return none }
     }
     (:change(number, wishes), :ordering) => {
       next.boxes[try @position(number)].wishes = wishes
+      next.offered[number] = @on_offer()
       if next.room() < min(0, @room()) { return none }
     }
     (:withdraw(number), :ordering) => _ = next.boxes.remove(try @position(number))
+    (:introduce(flavor), _) => next.unretired.push(flavor)
+    (:retire(flavor), _) => next.unretired.retain(it => it != flavor)
     (:set_counts(counts), _) if counts == @counts => {}
     (:set_counts(counts), :ordering | :reviewing) => {
       next.counts = counts
@@ -151,7 +169,7 @@ fn PlainDay.take_fill(edit self, shown: [PlainBox]) {
   unpacked = @boxes.filter(box => box.progress is :waiting).map(box => OpenBox {
     empty_spaces: box.empty_spaces(),
     held: flavor_names.map(flavor => box.holds(flavor)),
-    allowed: positions(flavor_names.filter(flavor => not box.wishes.nevers.has(flavor))),
+    allowed: positions(@accepted_by(box)),
     surprises: positions(box.surprises),
   })
 
@@ -171,7 +189,7 @@ fn PlainDay.fewest_flags(self) -> Int {
   unpacked = cleared.boxes.filter(box => box.progress is :waiting)
   shortages = sets.map(set => {
     choosy =
-      unpacked.filter(box => flavor_names.all(it => set.has(it) or box.wishes.nevers.has(it)))
+      unpacked.filter(box => @accepted_by(box).all(it => set.has(it)))
     choosy.sum(box => box.empty_spaces()) - set.sum(flavor => cleared.spare(flavor))
   })
 
@@ -181,10 +199,15 @@ fn PlainDay.fewest_flags(self) -> Int {
 
 // ## Drawing steps
 
+pub fn drawn_day() -> PlainDay {
+  unretired = flavor_names.filter(flavor => flavor == flavor_names[0] or Sim.below(4) > 0)
+  PlainDay { counts: drawn_counts(unretired), unretired }
+}
+
 // They're few enough that a day is often short, and a flavor is often off the menu.
-pub fn drawn_counts() -> Map<Text, Count> {
+fn drawn_counts(flavors: [Text]) -> Map<Text, Count> {
   most = sim.one_of([6, 15, 30, 60])
-  on_menu = flavor_names.filter(flavor => flavor == flavor_names[0] or Sim.below(5) > 0)
+  on_menu = flavors.filter(flavor => flavor == flavor_names[0] or Sim.below(5) > 0)
   Map.of(on_menu, flavor => (flavor, Count(1 + Sim.below(most))))
 }
 
@@ -206,7 +229,9 @@ pub fn PlainDay.drawn_step(self) -> Step {
   changing = List.filled(3, Step.change(number, drawn_wishes()))
   swapping = List.filled(5, Step.swap(number, sim.one_of(flavor_names), sim.one_of(flavor_names)))
   packing = Progress.all.map(progress => Step.set_progress(number, progress))
-  recounting = Step.set_counts(if Sim.below(10) == 0 { copy @counts } else { drawn_counts() })
+  recounting = Step.set_counts(if Sim.below(10) == 0 { copy @counts } else { drawn_counts(@on_offer()) })
+  missing = flavor_names.filter(flavor => not @on_offer().has(flavor))
+  listing = missing.map(flavor => Step.introduce(flavor)) + [:retire(sim.one_of(flavor_names))]
   steps: List<Step> = match if Sim.below(6) == 0 { sim.one_of(Stage.all) } else { @stage } {
     :ordering => placing + changing + [:withdraw(number), :close_early, :pass_cutoff]
     :reviewing =>
@@ -214,5 +239,5 @@ pub fn PlainDay.drawn_step(self) -> Step {
     :confirmed => packing + [:reopen, :reopen]
   }
 
-  sim.one_of(steps + [recounting, :cancel(number)])
+  sim.one_of(steps + listing + [recounting, recounting, :cancel(number)])
 }

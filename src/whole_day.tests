@@ -3,26 +3,29 @@ import calls { Edit, Seen }
 import sim
 import server/scenarios { TestClient, anonymous, kill, start, wait }
 import ../share/day { Batch, Count, LocalCutoff, Plan }
+import ../share/flavor { Flavor }
 import ../share/wishes { OrderForm }
 import ./account { joined }
 import ./bake { Bake }
 import ./days { open_shop, tuesday }
+import ./flavors { set_retired }
 import ./kitchen { KitchenBox }
 import ./main { play }
 import ./orders { ordering }
-import ./plain_day { PlainBox, PlainDay, Step, drawn_counts, flavor_names }
+import ./plain_day { PlainBox, PlainDay, Step, drawn_day, flavor_names }
 import ./review { close_now, confirm_fill, details }
 import ./menu
 import ./my_boxes
 import ./packing
 
-type StepCount = Int where 20 <= it <= 80
+type StepCount = Int where 20 <= it <= 100
 
-fn take_step(edit bake: Bake, edit now: Moment, step: Step) {
+fn take_step(edit bake: Bake, edit now: Moment, step: Step, unretired: [Text]) {
   match step {
-    :place(wishes) => _ = bake.place(wishes, now)
-    :change(number, wishes) => bake.change(number, wishes, now)
+    :place(wishes) => _ = bake.place(wishes, now, unretired)
+    :change(number, wishes) => bake.change(number, wishes, now, unretired)
     :withdraw(number) => bake.withdraw(number, now)
+    :introduce(_) | :retire(_) => {}
     :set_counts(counts) => bake.set_counts(counts)
     :close_early => bake.close()
     :pass_cutoff => {
@@ -53,12 +56,12 @@ fn boxes_in(bake: Bake) -> List<PlainBox> {
 
 test "a day agrees with the plain one after every step" (step_count: StepCount) {
   set_time_limit(2m)
-  var plain = PlainDay { counts: drawn_counts() }, now = Moment.epoch()
+  var plain = drawn_day(), now = Moment.epoch()
   var bake = Bake(now + 1h, plain.counts)
   for _ in 0..step_count {
     step = plain.drawn_step()
     var is_accepted = true
-    take_step(edit bake, edit now, step) catch _ { is_accepted = false }
+    take_step(edit bake, edit now, step, plain.unretired) catch _ { is_accepted = false }
     next = plain.after(step, boxes_in(bake))
     expect is_accepted == (next is not none)
 
@@ -91,6 +94,14 @@ fn People.edit_plan(self, change: fn(edit Plan)) {
   _ = @staff.send(Server.days.update(tuesday, Edit.of(was, edited)))
 }
 
+fn People.list_flavor(self, name: Str, is_retired: Bool) {
+  if @staff.send(Server.flavors.list()).any(flavor => flavor.name == name) {
+    set_retired(@staff, name, is_retired)
+  } else if not is_retired {
+    @staff.send(Server.flavors.add(Flavor { name }))
+  }
+}
+
 fn People.send_step(self, step: Step, next_number: Int) {
   day = details(@staff)
   fill = Seen.of(day.fingerprint)
@@ -105,6 +116,8 @@ fn People.send_step(self, step: Step, next_number: Int) {
       was = @owner(number).send(Server.orders.saved_form(tuesday, number))
       @owner(number).send(Server.orders.withdraw(tuesday, number, Seen.of(was)))
     }
+    :introduce(flavor) => @list_flavor(flavor, false)
+    :retire(flavor) => @list_flavor(flavor, true)
     :set_counts(counts) => @edit_plan(plan => {
       plan.batches = counts.map((flavor, count) => Batch { flavor, count })
     })
@@ -177,7 +190,8 @@ test "the kitchen, the menu and My boxes agree with the plain day after every st
   set_time_limit(5m)
   play(() => {
     people = People { staff: open_shop(), customers: [joined("bo"), joined("ann")] }
-    var plain = PlainDay { counts: drawn_counts() }, canceled = List<Int>()
+    var plain = drawn_day(), canceled = List<Int>()
+    for flavor in flavor_names { people.list_flavor(flavor, not plain.unretired.has(flavor)) }
     people.send_step(:set_counts(plain.counts), 1)
     for _ in 0..step_count {
       step = plain.drawn_step()
