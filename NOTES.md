@@ -9,12 +9,11 @@ The brief leaves these open. Each says what the app does today.
 - **Should saving counts or a cutoff ask first, once orders have closed?** The form has a line about it, but doesn't ask. New counts undo the swaps, and any new cutoff, even an earlier one, drops the fill and opens orders. That's so even if a colleague closed the day while the form was open.
 - **Should staff be able to change a phone order that a colleague took?** Only that colleague can. Others can cancel it and order again.
 - **What stops someone from reserving a day and not coming?** Only the limit of six boxes for an account, and anyone can join. Disabling an account leaves its boxes, for staff to cancel one at a time.
-- **May a flavor that's added after an order go in that box?** Yes, unless it was ruled out. Customers can rule out any of the shop's current flavors, even one that isn't on that day's menu, but not one that was retired or didn't exist when they last saved their order.
 - **Is there money in it?** No. The shop's notice can give prices, and customers pay at the counter.
 
 ## Rules that always hold
 ### Boxes
-1. A box never contains a flavor that its customer ruled out.
+1. A box never contains a flavor that its customer ruled out. A surprise is always a flavor that they could have ruled out, and didn't.
 2. A box has all of its must-haves, and never more doughnuts than it has spaces.
 3. Must-haves are reserved when the order is accepted. No other order, no surprise and no change to the day's counts can take them, since a day's boxes never hold more of a flavor than the shop is making.
 4. Every space that isn't filled is flagged, and each fill leaves as few as it can.
@@ -35,6 +34,7 @@ The brief leaves these open. Each says what the app does today.
 - A box is a dozen or a half dozen. A customer can have six for one day, and a day takes 500. Staff have no limit of their own, so that they can take orders by phone.
 - A customer's new order starts with the nevers that they last set, by ordering or by changing a box's, even if that box has since been canceled.
 - A box that's half built, or half changed, stays on the device for that account until it's saved or discarded. It reserves nothing.
+- While orders are open, "My boxes" names the day's flavors that are kept out of a box because its customer wasn't offered them. Saving the box again lets them in, even if nothing is changed. The kitchen lists them on each box. They aren't nevers, so they don't carry over, and one that's also a never is listed only as that.
 - An order whose nevers leave too few unreserved doughnuts to fill it is accepted, after a warning.
 - "My boxes" shows the upcoming boxes and the last twelve earlier ones, including any that the shop canceled. It's the only place where a customer learns that a box is short or canceled, since no mail is sent about orders.
 
@@ -45,6 +45,7 @@ The brief leaves these open. Each says what the app does today.
 - A day can be removed only if it has no orders, counting those that the shop canceled.
 
 ### The fill
+- A surprise, filled or swapped in, has to be a flavor that the customer was offered when they last saved that box: one that was on that day's menu, or wasn't retired, as the server took the save. Any other is kept out, even if that leaves a space flagged, and the advice on clearing a flag allows for that. A box that was last saved before this rule accepts any flavor but its nevers.
 - Variety comes before plenty, so a box gets a scarce flavor sooner than a repeat. Must-haves count toward repeats.
 - While they review, staff can swap a surprise for any spare flavor that the customer accepts. New counts fill the unpacked boxes afresh, which undoes swaps. So does canceling a box, if that fills a flagged space.
 - Staff can confirm a fill that has flagged spaces, once they've been asked.

@@ -42,6 +42,7 @@ pub type Bake {
         and @orders.get(number)?.offer == (old @orders).get(number)?.offer
     }
   }
+  claim every method except [place, change, record_offer] { identical(@offers, old @offers) }
   claim every method except [set_counts] { identical(@counts, old @counts) }
   claim every method except [place] { @last_number == old @last_number }
   claim every method except [set_cutoff] { @cutoff == old @cutoff }

@@ -107,6 +107,31 @@ test "a swap can't use a never or a reserved doughnut, or take out a must-have" 
   expect bake.swap(1, "Maple", "Jam") fails e and e.message.contains("isn't one of this box's")
 }
 
+test "each save of a box replaces what its customer was offered" {
+  var bake = bake_of([("Glazed", 12)])
+  _ = bake.place(six(), morning, ["Jam"])
+  _ = bake.place(six(), morning, ["Jam"])
+  bake.change(1, six(), morning, ["Lemon"])
+  bake.set_counts(bake_of([("Jam", 12), ("Lemon", 12)]).counts)
+  bake.close()
+  expect bake.order(1).holds("Lemon") == 6 and bake.order(2).holds("Jam") == 6
+  expect bake.offers.size == 2
+}
+
+test "a box from an earlier release takes any flavor but its nevers, until it's saved again" {
+  var bake = Bake {
+    ..bake_of([("Glazed", 12)]),
+    orders: Map.of([1, 2], number => (number, Order { wishes: six(nevers: ["Glazed"]) })),
+    last_number: 2,
+  }
+
+  bake.change(2, six(nevers: ["Glazed"]), morning)
+  bake.set_counts(bake_of([("Glazed", 12), ("Walnut", 12)]).counts)
+  bake.close()
+  expect bake.order(1).holds("Walnut") == 6 and bake.kept_out(bake.order(1)).is_empty()
+  expect bake.order(2).empty_spaces() == 6 and bake.kept_out(bake.order(2)) == ["Walnut"]
+}
+
 test "a swap lasts until the fill is started over" {
   var bake = two_filled_boxes()
   bake.swap(1, "Jam", "Glazed")

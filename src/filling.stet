@@ -33,6 +33,7 @@ pub fn Bake.swap(edit self, number: Int, given: Str, taken: Str) {
       and was.progress is :waiting
       and was.surprises.has(given)
       and not was.wishes.nevers.has(taken)
+      and was_offered(old @offers, was.offer, taken)
       and (old self).spare(taken) > 0)
   claim if succeeds and (old @orders).get(number) is some(was) {
     @orders.get(number) is some(order) and every flavor: Text {
@@ -48,6 +49,10 @@ pub fn Bake.swap(edit self, number: Int, given: Str, taken: Str) {
   position = order.surprises.find(given)
     else fail calls.invalid("{given} isn't one of this box's surprises.")
   if order.wishes.nevers.has(taken) { fail calls.invalid("This customer has ruled out {taken}.") }
+  if not @accepts(order, taken) {
+    fail calls.invalid("This customer wasn't offered {taken}, so it's kept out.")
+  }
+
   if @spare(taken) == 0 { fail calls.invalid("There's no {taken} to spare.") }
 
   var surprises = copy order.surprises
@@ -82,7 +87,9 @@ spec fn only_refills(before: Map<Int, Order>, after: Map<Int, Order>) -> Bool {
 pub spec fn Bake.is_well_filled(self) -> Bool {
   every _, order in @orders {
     every flavor: Text {
-      if order.progress is :waiting and @spare(flavor) > 0 {
+      if order.progress is :waiting
+          and @spare(flavor) > 0
+          and was_offered(@offers, order.offer, flavor) {
         has_no_use_for(flavor, order.wishes, order.surprises)
       }
     }
@@ -113,6 +120,7 @@ fn Bake.add_all_surprises(edit self, numbers: [Int], dealt: [List<Text>]) {
       and order.progress is :waiting
       and order.surprises.is_empty()
       and suits(order.wishes, dealt[turn])
+      and every flavor in dealt[turn] { was_offered(@offers, order.offer, flavor) }
   }
 
   proved require every flavor: Text { total_of(dealt, flavor) <= @spare(flavor) }
@@ -168,17 +176,22 @@ fn Bake.surprises_for(self, numbers: [Int]) -> List<List<Text>> {
   proved require every number in numbers { @orders.get(number)?.surprises.size == 0 }
   claim result.size == numbers.size
   claim every turn, number in numbers { suits(@orders[number].wishes, result[turn]) }
+  claim every turn, number in numbers {
+    every flavor in result[turn] { was_offered(@offers, @orders[number].offer, flavor) }
+  }
+
   claim every flavor: Text { total_of(result, flavor) <= @spare(flavor) }
   claim every turn, number in numbers {
     every flavor: Text {
-      if total_of(result, flavor) < @spare(flavor) {
+      if total_of(result, flavor) < @spare(flavor)
+          and was_offered(@offers, @orders[number].offer, flavor) {
         has_no_use_for(flavor, @orders[number].wishes, result[turn])
       }
     }
   }
 
   flavors = @counts.keys()
-  boxes = numbers.map(number => @orders[number].to_deal(flavors))
+  boxes = numbers.map(number => @orders[number].to_deal(flavors, @kept_out(@orders[number])))
   spec open_boxes = boxes
   dealt = dealing.deal(flavors.map(flavor => @spare(flavor)), boxes)
   surprises = dealt.map(positions => named(positions, flavors))
@@ -218,6 +231,7 @@ fn Bake.add_surprises(edit self, number: Int, surprises: List<Text>) {
   proved require @orders.get(number) is some(order)
     and order.surprises.is_empty()
     and suits(order.wishes, surprises)
+    and every flavor in surprises { was_offered(@offers, order.offer, flavor) }
   proved require every flavor in surprises { count_of(surprises, flavor) <= @spare(flavor) }
   claim every flavor: Text {
     @spare(flavor) == (old self).spare(flavor) - count_of(surprises, flavor)

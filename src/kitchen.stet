@@ -40,6 +40,7 @@ pub data KitchenBox {
   ordered_by: Text,
   wishes: Wishes,
   surprises: List<Text>,
+  kept_out: List<Text>,
   flagged: Int,
   progress: Progress,
 }
@@ -110,7 +111,7 @@ fn could_fill_more(bake: Bake, unpacked: [Order]) -> Bool {
     for order in unpacked {
       if order.empty_spaces() == 0 and not order.surprises.any(it => wanted.has(it)) { continue }
       for flavor, _ in bake.counts {
-        if not order.wishes.nevers.has(flavor) { wanted.add(flavor) }
+        if bake.accepts(order, flavor) { wanted.add(flavor) }
       }
     }
 
@@ -128,6 +129,7 @@ pub spec fn is_true_list(box: KitchenBox, bake: Bake) -> Bool {
   bake.orders.get(box.number) is some(order)
     and box.wishes == order.wishes
     and box.surprises == order.surprises
+    and box.kept_out == bake.kept_out(order)
     and (bake.stage is :ordering
       or box.wishes.must_haves.size + box.surprises.size + box.flagged == box.wishes.size.spaces)
 }
@@ -144,6 +146,7 @@ pub fn box_of(staff: Staff, db: State, day: Date, bake: Bake, number: Int) -> Ki
     ordered_by: account.name_of(db, owner),
     wishes: order.wishes,
     surprises: order.surprises,
+    kept_out: bake.kept_out(order),
     flagged: if bake.stage is :ordering { 0 } else { order.empty_spaces() },
     progress: order.progress,
   }

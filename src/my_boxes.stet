@@ -16,6 +16,7 @@ pub data OwnBox {
   status: Status,
   form: OrderForm,
   surprises: List<Text>?,  // none until staff have confirmed them
+  kept_out: List<Text>,    // the flavors that saving it again would let in
 }
 
 pub data Canceled { day: Date, number: Int, reason: Text, is_past: Bool }
@@ -103,6 +104,7 @@ fn own_box(db: State, day: Date, number: Int, ticket: Ticket, now: Moment) -> Ow
     status,
     form: OrderForm { wishes: order.wishes, name: ticket.name, note: ticket.note },
     surprises: if status is :open | :being_filled { none } else { some(order.surprises) },
+    kept_out: if status is :open { bake.kept_out(order) } else { [] },
   }
 }
 

@@ -40,18 +40,20 @@ pub fn Order.empty_spaces(self) -> Int {
   @wishes.size.spaces - @wishes.must_haves.size - @surprises.size
 }
 
-pub fn Order.to_deal(self, flavors: [Text]) -> OpenBox {
+pub fn Order.to_deal(self, flavors: [Text], kept_out: [Text]) -> OpenBox {
   claim result.empty_spaces == @empty_spaces() and result.surprises.is_empty()
   claim result.held == flavors.map(flavor => @holds(flavor))
   claim every position: Size {
     result.allowed.has(position)
-      == (position < flavors.size and not @wishes.nevers.has(flavors[position]))
+      == (position < flavors.size
+        and not @wishes.nevers.has(flavors[position])
+        and not kept_out.has(flavors[position]))
   }
 
   var box = OpenBox { empty_spaces: @empty_spaces(), held: [], allowed: [] }
   for position, flavor in flavors {
     box.held.push(@holds(flavor))
-    if not @wishes.nevers.has(flavor) { box.allowed.push(position) }
+    if not (@wishes.nevers.has(flavor) or kept_out.has(flavor)) { box.allowed.push(position) }
   }
 
   box

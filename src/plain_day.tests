@@ -76,6 +76,10 @@ fn PlainDay.accepted_by(self, box: PlainBox) -> List<Text> {
   @offered[box.number].filter(flavor => not box.wishes.nevers.has(flavor))
 }
 
+pub fn PlainDay.kept_out(self, box: PlainBox) -> List<Text> {
+  @counts.keys().filter(it => not @offered[box.number].has(it) and not box.wishes.nevers.has(it))
+}
+
 pub fn PlainDay.remedy(self) -> Remedy? {
   if @stage is not :reviewing or @flags().sum() == 0 { return none }
   if @fewest_flags() < @flags().sum() { return Remedy.fill_again }
@@ -188,8 +192,7 @@ fn PlainDay.fewest_flags(self) -> Int {
 
   unpacked = cleared.boxes.filter(box => box.progress is :waiting)
   shortages = sets.map(set => {
-    choosy =
-      unpacked.filter(box => @accepted_by(box).all(it => set.has(it)))
+    choosy = unpacked.filter(box => @accepted_by(box).all(it => set.has(it)))
     choosy.sum(box => box.empty_spaces()) - set.sum(flavor => cleared.spare(flavor))
   })
 
@@ -229,7 +232,8 @@ pub fn PlainDay.drawn_step(self) -> Step {
   changing = List.filled(3, Step.change(number, drawn_wishes()))
   swapping = List.filled(5, Step.swap(number, sim.one_of(flavor_names), sim.one_of(flavor_names)))
   packing = Progress.all.map(progress => Step.set_progress(number, progress))
-  recounting = Step.set_counts(if Sim.below(10) == 0 { copy @counts } else { drawn_counts(@on_offer()) })
+  recounting =
+    Step.set_counts(if Sim.below(10) == 0 { copy @counts } else { drawn_counts(@on_offer()) })
   missing = flavor_names.filter(flavor => not @on_offer().has(flavor))
   listing = missing.map(flavor => Step.introduce(flavor)) + [:retire(sim.one_of(flavor_names))]
   steps: List<Step> = match if Sim.below(6) == 0 { sim.one_of(Stage.all) } else { @stage } {

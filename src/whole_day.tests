@@ -143,6 +143,7 @@ fn People.check_kitchen(self, plain: PlainDay) {
   day = details(@staff)
   expect day.summary.stage == plain.stage and day.boxes.map(plain_box) == plain.boxes
   expect day.boxes.map(box => box.flagged) == plain.flags()
+  expect day.boxes.map(box => box.kept_out) == plain.boxes.map(box => plain.kept_out(box))
   expect day.summary.flagged == plain.flags().sum()
   expect day.remedy == plain.remedy()
   expect day.trays.map(tray => (tray.flavor, tray.baking, tray.must_haves, tray.spare))
@@ -170,6 +171,8 @@ fn People.check_own_boxes(self, plain: PlainDay, canceled: [Int]) {
       }
     })
 
+    expect shown.upcoming.map(box => box.kept_out)
+      == own.map(box => if plain.stage is :ordering { plain.kept_out(box) } else { [] })
     expect shown.canceled.map(it => (it.number, it.reason))
       == canceled.filter(it => it % 2 == parity).sorted().map(it => (it, "No {it}"))
   }

@@ -12,6 +12,7 @@ pub view SwapDialog(day: Date, box: KitchenBox, trays: List<Tray>, on.close) {
   live decision = calls.deciding_on(box.surprises)
   live choices = trays
     .filter(tray => tray.spare > 0 and not box.wishes.nevers.has(tray.flavor))
+    .filter(tray => not box.kept_out.has(tray.flavor))
     .sorted_by(tray => -tray.spare)
 
   <dialog.Dialog aria-label="Swap a surprise" on.close={on.close()}>

@@ -9,6 +9,8 @@ article > :global(:is(p, ul, div)) { margin-block: 0 }
 .heading h3 { font-size: 1.05rem }
 .box-number { flex: none; display: grid; place-items: center; min-width: 2.6rem; height: 2.6rem; border-radius: 0.7rem; background: var(--cream); font: bold 1.3rem var(--font-heading) }
 .note { padding: 0.4rem 0.7rem; border-radius: 0.5rem; background: var(--muted) }
+.kept-out { font-size: 0.875rem; color: var(--muted-foreground) }
+.kept-out b { color: var(--foreground) }
 .picture { width: 12.5rem }
 article > .row.actions { margin-top: auto }
 input { flex: 0 1 16rem }

@@ -96,6 +96,11 @@ view BoxCard(day: Date, stage: Stage, box: KitchenBox, trays: List<Tray>) {
       <div class="picture"><BoxPicture wishes={box.wishes} surprises={@surprises}/></div>
     }
     <BoxContents wishes={box.wishes} surprises={@surprises}/>
+    if not box.kept_out.is_empty() {
+      <p class="kept-out">
+        <b>"Kept out: "</b>"{box.kept_out.join(", ")}, which this customer wasn't offered"
+      </p>
+    }
     <div class="row actions screen-only">
       <BoxActions day={day} stage={stage} box={box} trays={trays}/>
     </div>

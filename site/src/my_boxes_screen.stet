@@ -64,8 +64,18 @@ view BoxCard(box: OwnBox) {
         if not box.form.note.is_blank() { <p class="muted">"“{box.form.note}”"</p> }
       </div>
     </div>
+    if not box.kept_out.is_empty() { <KeptOut flavors={box.kept_out}/> }
     if box.status is :open { <Changes box={box}/> }
   </article>
+}
+
+view KeptOut(flavors: List<Text>) {
+  live them = if flavors.size == 1 { "it" } else { "them" }
+
+  <p class="alert kept-out">
+    "Kept out: {flavors.join(", ")}. The shop added {@them} after you saved this box. "
+    "Saving the box again lets {@them} in, unless you rule {@them} out."
+  </p>
 }
 
 view StatusBadge(status: Status) {
