@@ -4,10 +4,12 @@ import test_tabs { css }
 import server/scenarios { TestClient, wait }
 import ./bake { six }
 import ./days { glazed, jam, lemon, tuesday }
+import ./kitchen { DayDetails }
 import ./main { play }
 import ./orders { ordering }
 import ./people { invited }
-import ./review { close_now, details, two_orders }
+import ./review { close_now, confirm_fill, details, two_orders }
+import ./packing
 
 const plan_form: Str = "/kitchen/2027-03-02/plan"
 
@@ -94,5 +96,84 @@ test "while orders are open nothing is asked, and an order doesn't make the form
     wait(each(0s, 5s))
     tab.click("Save")
     expect tab.texts(css("dd")) == ["3", "18 of 38"]
+  })
+}
+
+// ## Whatever a colleague does meanwhile
+
+type Work = close | take_an_order | swap | refill | pack_or_unpack | cancel
+type Chores = List<Work> where it.size <= 3
+type Typing = nothing | count | cutoff | both
+
+// Does what can be done of this work, and leaves the day open or under review.
+fn carry_out(staff: TestClient, work: Work) {
+  if work is :close | :swap | :refill | :pack_or_unpack { close_now(staff) }
+  day = details(staff)
+  (fill, is_packed) = (Seen.of(day.fingerprint), day.summary.packed > 0)
+  match work {
+    :take_an_order if not is_packed and day.boxes.size < 5 => {
+      staff.send(Server.review.resume_orders(tuesday, fill))
+      _ = staff.send(ordering("By phone", six()))
+    }
+    :swap if not is_packed => swap_one(staff)
+    :refill => staff.send(Server.review.refill(tuesday, fill))
+    :pack_or_unpack => {
+      confirm_fill(staff)
+      box = Seen.of(day.boxes[0])
+      staff.send(
+        Server.packing.set_progress(tuesday, box, if is_packed { :waiting } else { :packed })
+      )
+      staff.send(Server.review.reopen(tuesday, fill))
+    }
+    :cancel if day.boxes.size > 1 =>
+      packing.cancel_box(staff, tuesday, day.boxes[1].number, "Sorry.")
+    else => {}
+  }
+}
+
+fn is_same_fill(one: DayDetails, other: DayDetails) -> Bool {
+  one.summary.stage == other.summary.stage and one.boxes == other.boxes
+}
+
+test "a closed day's plan is saved just when its editor agreed to that for the fill as it stands" (
+  before_asking: Chores,
+  while_asking: Chores,
+  typing: Typing,
+  agrees: Bool,
+) with scenarios, test_tabs {
+  set_time_limit(5m)
+  play(() => {
+    (admin, _, _) = two_orders()
+    tab = admin.open_tab(plan_form)
+    (has_count, has_cutoff) = (typing is :count | :both, typing is :cutoff | :both)
+    if has_count { tab.type(lemon, "7") }
+    if has_cutoff { tab.type("Cutoff time", "17:00") }
+    for work in before_asking { carry_out(admin, work) }
+    wait(5s)
+
+    asked_about = details(admin)
+    tab.click("Save")
+    is_asked = asked_about.summary.stage is not :ordering and typing is not :nothing
+    expect tab.is_visible("Don't save") == is_asked
+    if typing is :nothing { expect details(admin) == asked_about }
+    if is_asked {
+      for work in while_asking { carry_out(admin, work) }
+      standing = details(admin)
+      accept = if has_cutoff { "Save and open orders" } else { "Save and fill afresh" }
+      tab.click(if agrees { accept } else { "Don't save" })
+      is_too_late = has_cutoff and standing.summary.packed > 0
+      if not agrees or not is_same_fill(asked_about, standing) or is_too_late {
+        expect details(admin) == standing
+        expect tab.value(lemon) == if has_count { "7" } else { "3" }
+        expect tab.value("Cutoff time") == if has_cutoff { "17:00" } else { "18:00" }
+        return
+      }
+    }
+
+    saved = details(admin).summary
+    expect tab.address() == "/kitchen/2027-03-02"
+    expect saved.doughnuts == if has_count { 38 } else { 34 }
+    expect saved.cutoff == asked_about.summary.cutoff - if has_cutoff { 1h } else { 0s }
+    expect saved.stage == if has_cutoff { :ordering } else { asked_about.summary.stage }
   })
 }
