@@ -6,7 +6,6 @@ The brief leaves these open. Each says what the app does today.
 - **Who goes short when there isn't enough?** The shortage is spread as evenly as the nevers allow, and the latest orders go short first. That counts empty spaces, so with six doughnuts for a half dozen and a dozen, the half dozen gets none.
 - **Should a customer be warned when others want the same few flavors?** They aren't, since that would show what others ruled out. If two half dozens accept only a flavor that has nine, both go short with no warning.
 - **What if a tray of must-haves is ruined?** A count can't go below what's reserved, and staff can't change a customer's wishes. They have to bake it again, or cancel those whole boxes. The other way would be to flag the lost must-haves.
-- **Should saving counts or a cutoff ask first, once orders have closed?** The form has a line about it, but doesn't ask. New counts undo the swaps, and any new cutoff, even an earlier one, drops the fill and opens orders. That's so even if a colleague closed the day while the form was open.
 - **Should staff be able to change a phone order that a colleague took?** Only that colleague can. Others can cancel it and order again.
 - **What stops someone from reserving a day and not coming?** Only the limit of six boxes for an account, and anyone can join. Disabling an account leaves its boxes, for staff to cancel one at a time.
 - **Is there money in it?** No. The shop's notice can give prices, and customers pay at the counter.
@@ -22,6 +21,7 @@ The brief leaves these open. Each says what the app does today.
 7. Nothing is packed until staff have confirmed the fill. A box doesn't change while its fill is confirmed, or once it's packed.
 8. A box only goes if its customer withdraws it while orders are open, or staff cancel it with a reason before it's picked up. That reason is never changed or removed.
 9. Every day is filled at its cutoff, whatever was ordered.
+10. Saving counts or a cutoff never undoes a fill or a swap unless the person saving agreed to that.
 
 ### People
 - **A visitor** sees the menus that are taking orders, and how many of each flavor are left.
@@ -42,6 +42,7 @@ The brief leaves these open. Each says what the app does today.
 - Several days can take orders at once. A cutoff is set in the shop's time zone, on or before the pickup day, and shown in the reader's. A new time zone leaves each cutoff at the same instant, so it's refused if a day would then take orders after its pickup day.
 - A count is at most 9,999, and can't go below what's reserved or already packed.
 - Staff can close orders early. They can take that back, or set a new cutoff, unless the fill is confirmed or a box is packed.
+- Once orders have closed, saving new counts or a new cutoff asks first. New counts fill the unpacked boxes afresh, and any new cutoff, even an earlier one, drops the fill and opens orders. Declining keeps what was typed. The save is refused if the day closed unnoticed, or if its stage, what's in a box or which boxes are packed is no longer as it was when they were asked. Nothing is asked while orders are open, or if nothing was changed.
 - A day can be removed only if it has no orders, counting those that the shop canceled.
 
 ### The fill

@@ -1,9 +1,10 @@
 // Saving a day's counts or cutoff once its orders have closed.
-import calls { Seen }
+import calls { Edit, Seen }
+import tasks
 import test_tabs { css }
 import server/scenarios { TestClient, wait }
 import ./bake { six }
-import ./days { glazed, jam, lemon, tuesday }
+import ./days { glazed, jam, lemon, maple, plan_with, tuesday }
 import ./kitchen { DayDetails }
 import ./main { play }
 import ./orders { ordering }
@@ -96,6 +97,27 @@ test "while orders are open nothing is asked, and an order doesn't make the form
     wait(each(0s, 5s))
     tab.click("Save")
     expect tab.texts(css("dd")) == ["3", "18 of 38"]
+  })
+}
+
+test "agreed counts race a swap, and exactly one wins" with scenarios {
+  play(() => {
+    staff = [two_orders().0, invited("sam", :staff).0]
+    close_now(staff[0])
+    change = Edit.of(staff[0].send(Server.days.plan(tuesday)), plan_with([(jam, 9), (maple, 2)]))
+    saving = Server.days.update(tuesday, change, staff[0].send(Server.days.fill_at_stake(tuesday)))
+    surprises = Seen.of(details(staff[1]).boxes[0].surprises)
+    swapping = Server.review.swap(tuesday, 1, surprises, jam, glazed)
+    simulate(only: [], () => {
+      replies = tasks.map_index(2, i => {
+        if i == 0 { staff[0].post_call(saving) } else { staff[1].post_call(swapping) }
+      })
+
+      jams = details(staff[0]).boxes[0].surprises.count(it => it == jam)
+      expect (replies[0].status() == 200, replies[1].status() == 200, jams) is (true, false, 4)
+        | (false, true, 1)
+      expect replies.count(reply => reply.contains("changed_elsewhere")) == 1
+    })
   })
 }
 

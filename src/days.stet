@@ -1,13 +1,18 @@
 // Posting a day's counts and cutoff, and changing them.
-import calls { Edit }
+import calls { Edit, Seen }
 import time { Date }
 import server/backend { Now, Staff, Tx }
-import ../share/day { Batch, Count, LocalCutoff, Plan }
+import ../share/day { Batch, Count, LocalCutoff, Plan, Stage }
 import ./bake { Bake, check_is_ahead }
+import ./kitchen { fingerprint }
 import ./shop_clock
 import ./state { State }
 
 pub data NewDay { day: Date, plan: Plan }
+
+// Stands for the work that a new plan would undo on a closed day. Packed boxes are spared, so it
+// says which those are.
+pub data Fill { stage: Stage, fingerprint: Text, packed: List<Int> }
 
 const usual_cutoff = LocalCutoff {
   days_before: 1,
@@ -33,6 +38,11 @@ export query suggestion(_: Staff, db: State, now: Now) -> NewDay {
 
 export query plan(_: Staff, db: State, day: Date) -> Plan { plan_of(db, day) }
 
+// Gives none while the day is taking orders.
+export query fill_at_stake(_: Staff, db: State, now: Now, day: Date) -> Fill? {
+  at_stake(db.bake(day), now)
+}
+
 export mutation post(_: Staff, edit db: State, edit tx: Tx, new: NewDay) -> Date {
   if db.bakes.has(new.day) {
     fail calls.invalid("That day has already been posted. Open it from the Kitchen to change it.")
@@ -44,21 +54,34 @@ export mutation post(_: Staff, edit db: State, edit tx: Tx, new: NewDay) -> Date
   new.day
 }
 
+// `agreed` is the fill that the caller was asked about, and has agreed to lose.
 export mutation update(
   _: Staff,
   edit db: State,
   edit tx: Tx,
   day: Date,
   change: Edit<Plan>,
+  agreed: Fill? = none,
 ) -> Plan {
+  claim if succeeds and (old db).bakes.row(day) is some(before) and not before.is_open(tx.now) {
+    db.bakes.row(day) == before or agreed == fill_of(before)
+  }
+
   var bake = db.bake(day)
   was = plan_of(db, day)
   edited = change.over(was)
+  counts = counts_of(db, edited.batches, bake.counts)
+  if edited.cutoff != was.cutoff or counts != bake.counts {
+    Seen.of(agreed).check_unchanged(
+      at_stake(bake, tx.now),
+      message: "This day has just closed, or its fill has changed, so nothing was saved. Save again to go on.",
+    )
+  }
+
   if edited.cutoff != was.cutoff {
     bake.set_cutoff(shop_clock.cutoff_moment(db.shop, day, edited.cutoff), tx.now)
   }
 
-  counts = counts_of(db, edited.batches, bake.counts)
   bake.set_counts(counts)
   db.bakes.put(day, bake)
   plan_of(db, day)
@@ -71,6 +94,15 @@ export mutation remove(_: Staff, edit db: State, day: Date) {
   }
 
   db.bakes.remove(day)
+}
+
+fn at_stake(bake: Bake, now: Moment) -> Fill? {
+  if bake.is_open(now) { none } else { fill_of(bake) }
+}
+
+fn fill_of(bake: Bake) -> Fill {
+  packed = bake.orders.keys().filter(number => bake.orders[number].progress is not :waiting)
+  Fill { stage: bake.stage, fingerprint: fingerprint(bake), packed: packed.sorted() }
 }
 
 fn next_day(day: Date) -> Date {

@@ -27,10 +27,16 @@ pub fn open_shop() -> TestClient {
   admin
 }
 
+// Saves an edit of Tuesday's plan, and agrees to whatever that undoes.
+pub fn save_plan(staff: TestClient, was: Plan, edited: Plan) {
+  agreed = staff.send(Server.days.fill_at_stake(tuesday))
+  _ = staff.send(Server.days.update(tuesday, Edit.of(was, edited), agreed))
+}
+
 pub fn set_counts(staff: TestClient, counts: [(Str, Count)]) {
   was = staff.send(Server.days.plan(tuesday))
   edited = Plan { ..was, batches: plan_with(counts).batches }
-  _ = staff.send(Server.days.update(tuesday, Edit.of(was, edited)))
+  save_plan(staff, was, edited)
 }
 
 test "a day is refused if it's posted, past, empty or has an unknown flavor" with scenarios {
@@ -76,6 +82,12 @@ test "a retired flavor stays on its day, but can't go on a new one" with scenari
     expect admin.send(Server.days.post(earlier)) fails e and e.message.contains("doesn't make")
     _ = admin.send(Server.days.post(admin.send(Server.days.suggestion())))
   })
+}
+
+test "a day's plan needs agreement from its cutoff on, even if its fill is late" {
+  cutoff = Moment.epoch() + 1h
+  expect at_stake(Bake(cutoff, Map()), cutoff - 1ms) is none
+  expect at_stake(Bake(cutoff, Map()), cutoff) is not none
 }
 
 // ## Through the page

@@ -111,10 +111,10 @@ test "staff bake more to clear a flag, swap a surprise, and confirm" with scenar
 
     tab.type(lemon, "7")
     tab.type(maple, "1")
-    tab.click("Save")
+    for label in ["Save", "Save and fill afresh"] { tab.click(label) }
     expect tab.is_visible("Customers have been promised 2 Maple Pecan, so make at least that.")
     tab.type(maple, "2")
-    tab.click("Save")
+    for label in ["Save", "Save and fill afresh"] { tab.click(label) }
     expect tab.texts(css("dd")) == ["2", "12 of 38", "0"]
 
     tab.click("Swap in box 1")

@@ -46,7 +46,7 @@ fn set_cutoff(staff: TestClient, days_before: Int, hour: Int) {
   was = staff.send(Server.days.plan(tuesday))
   var edited = copy was
   (edited.cutoff.days_before, edited.cutoff.time.hour) = (days_before, hour)
-  _ = staff.send(Server.days.update(tuesday, Edit.of(was, edited)))
+  days.save_plan(staff, was, edited)
 }
 
 test "a new time zone can't leave a day taking orders after its pickup" with scenarios {

@@ -7,7 +7,7 @@ import ../share/flavor { Flavor }
 import ../share/wishes { OrderForm }
 import ./account { joined }
 import ./bake { Bake }
-import ./days { open_shop, tuesday }
+import ./days { open_shop, save_plan, tuesday }
 import ./flavors { set_retired }
 import ./kitchen { KitchenBox }
 import ./main { play }
@@ -91,7 +91,7 @@ fn People.edit_plan(self, change: fn(edit Plan)) {
   was = @staff.send(Server.days.plan(tuesday))
   var edited = copy was
   change(edit edited)
-  _ = @staff.send(Server.days.update(tuesday, Edit.of(was, edited)))
+  save_plan(@staff, was, edited)
 }
 
 fn People.list_flavor(self, name: Str, is_retired: Bool) {

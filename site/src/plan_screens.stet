@@ -1,8 +1,11 @@
 // The forms that post a day and change it.
+import calls { Edit }
 import editing { Draft }
+import form_state
 import locale
 import router
 import time { Date }
+import widgets/dialog
 import ../../share/day { LocalCutoff, Plan }
 import ../../src/days
 import ../../src/shop
@@ -43,7 +46,16 @@ view NewDayScreen() at "/kitchen/new" in Shell {
 
 view PlanScreen(day: Date) at "/kitchen/{day}/plan" in Shell {
   live plan = await Server.days.plan(day)
+  live at_stake = await Server.days.fill_at_stake(day)
   var draft = Draft.of(@plan)
+
+  fn save(change: Edit<Plan>) {
+    // This is read before asking, since the answer doesn't cover a swap that's made meanwhile.
+    asked_about = @at_stake
+    if asked_about is not none and not await may_replan(@plan, form_state.typed(change)) { return }
+    await Server.days.update(day, change, asked_about)
+    router.push("/kitchen/{day}")
+  }
 
   <title>"Counts and cutoff"</title>
   <main class="flow">
@@ -53,14 +65,7 @@ view PlanScreen(day: Date) at "/kitchen/{day}/plan" in Shell {
         "Once orders have closed, new counts fill the unpacked boxes afresh, and a new cutoff opens orders again."
       </p>
     </hgroup>
-    <form
-      edits={edit @draft}
-      key={day}
-      on.submit={
-        await Server.days.update(day, form)
-        router.push("/kitchen/{day}")
-      }
-    >
+    <form edits={edit @draft} key={day} on.submit={await save(form)}>
       <PlanFields plan={edit @draft}/>
       <footer>
         <button type="button" on.click={router.push("/kitchen/{day}")}>"Cancel"</button>
@@ -68,6 +73,32 @@ view PlanScreen(day: Date) at "/kitchen/{day}/plan" in Shell {
       </footer>
     </form>
   </main>
+}
+
+// Asks about whatever this edit would undo on a closed day.
+fn may_replan(was: Plan, edited: Plan) -> Bool {
+  if edited == was { return true }
+  (title, detail, accept) = if edited.cutoff != was.cutoff {
+    (
+      "Take orders again?",
+      "The fill is dropped, with any swaps, and orders open again until the new cutoff.",
+      "Save and open orders",
+    )
+  } else {
+    (
+      "Fill the boxes again?",
+      "The unpacked boxes are filled afresh, and any swaps in them are lost.",
+      "Save and fill afresh",
+    )
+  }
+
+  await dialog.confirm(
+    "Orders have closed. {title}",
+    detail: detail,
+    accept: accept,
+    decline: "Don't save",
+    is_destructive: true,
+  )
 }
 
 view PlanFields(edit plan: Draft<Plan>, children: view()) {
