@@ -100,6 +100,28 @@ test "a space stays empty sooner than take a never" {
   expect bake.order(1).surprises == ["Jam", "Jam"] and bake.empty_spaces() == 4
 }
 
+test "a half dozen and a later dozen share a shortage in proportion" {
+  (count, shares) = each((6, [2, 4]), (7, [3, 4]), (12, [4, 8]))
+  var bake = bake_of([("Glazed", 18)])
+  _ = bake.place(six(), morning)
+  _ = bake.place(Wishes { size: :dozen }, morning)
+  bake.close()
+  bake.set_counts(bake_of([("Glazed", Count(count))]).counts)
+  expect [1, 2].map(number => bake.order(number).holds("Glazed")) == shares
+  expect bake.empty_spaces() == 18 - count
+}
+
+test "must-haves count as filled spaces when a shortage is shared" {
+  var bake = bake_of([("Glazed", 12), ("Maple", 6)])
+  _ = bake.place(six(), morning)
+  _ = bake.place(Wishes { size: :dozen, must_haves: List.filled(6, Text("Maple")) }, morning)
+  bake.set_counts(bake_of([("Glazed", 5), ("Maple", 6)]).counts)
+  bake.close()
+  boxes = [bake.order(1), bake.order(2)]
+  expect boxes.map(box => (box.holds("Glazed"), box.holds("Maple"), box.empty_spaces()))
+    == [(4, 0, 2), (1, 6, 5)]
+}
+
 test "a swap can't use a never or a reserved doughnut, or take out a must-have" {
   var bake = two_filled_boxes()
   expect bake.swap(1, "Jam", "Lemon") fails e and e.message == "This customer has ruled out Lemon."
