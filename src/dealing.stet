@@ -12,7 +12,10 @@
 // are only for the proof, which dealing_proof.stet explains.
 part dealing_proof
 
+import ../share/wishes { BoxSize }
+
 pub data OpenBox {
+  size: BoxSize,
   empty_spaces: Int,
   held: List<Int>,  // This includes the surprises.
   allowed: List<Size>,
@@ -41,6 +44,14 @@ pub spec fn is_possible(proposal: [List<Size>], spare: [Int], boxes: [OpenBox]) 
     and every flavor, left in spare { proposal.sum(it => it.count_of(flavor)) <= left }
 }
 
+// With one surprise fewer, the rival would have a larger share of its spaces empty than the box at
+// `turn` has, or the same share and the earlier turn.
+spec fn needed_it_more(rival: Int, turn: Int, proposal: [List<Size>], boxes: [OpenBox]) -> Bool {
+  rivals_need = (boxes[rival].empty_spaces - proposal[rival].size + 1) * boxes[turn].size.spaces
+  need = (boxes[turn].empty_spaces - proposal[turn].size) * boxes[rival].size.spaces
+  rivals_need > need or (rivals_need == need and rival < turn)
+}
+
 // Returns each box's surprises. If there aren't enough, the later boxes go short first.
 pub fn deal(take spare: List<Int>, take boxes: List<OpenBox>) -> List<List<Size>> {
   proved require spare.size <= max_flavors and every left in spare { left >= 0 }
@@ -52,6 +63,13 @@ pub fn deal(take spare: List<Int>, take boxes: List<OpenBox>) -> List<List<Size>
   // No other deal fills more spaces.
   claim every other: List<List<Size>> {
     if is_possible(other, spare, boxes) { other.sum(it => it.size) <= result.sum(it => it.size) }
+  }
+
+  // A box only misses out on a doughnut that it accepts if that went to one which needed it more.
+  claim every turn, box in boxes {
+    every rival, surprises in result {
+      if surprises.any(it => box.allowed.has(it)) { needed_it_more(rival, turn, result, boxes) }
+    }
   }
 
   // While a flavor is left on its tray, each box that accepts it is full, and couldn't lose a

@@ -1,7 +1,7 @@
 import sim
 
 fn empty_box(empty_spaces: Int, allowed: List<Size> = [0, 1, 2]) -> OpenBox {
-  OpenBox { empty_spaces, held: [0, 0, 0], allowed }
+  OpenBox { size: :dozen, empty_spaces, held: [0, 0, 0], allowed }
 }
 
 test "the most plentiful flavors go first, counting what has been dealt so far" {
@@ -38,18 +38,24 @@ test "there may be no boxes, no doughnuts, or nothing that a box accepts" {
 type Few = Int where 0 <= it <= 3
 type Stock = Int where 0 <= it <= 5
 type Taste = ruled_out | welcome | has_one | has_two
-data Sample { spaces: Few, tastes: [Taste; 4] }
+data Sample { size: BoxSize, spaces: Few, tastes: [Taste; 4] }
 
-// Lower is better. It has the boxes' empty spaces from the most down, then how early the short
-// boxes were ordered, then the pairs within boxes, and then how uneven the trays are left.
+// Lower is better. It has the share of its box that each empty space leaves empty, from the largest
+// down. Next come how early the short boxes were ordered, the pairs within boxes, and how uneven
+// the trays are left.
 type Score = (List<Int>, Int, Int, Int)
 
+fn percent_of(box: OpenBox, spaces: Int) -> Int { 100 * spaces / box.size.spaces }
+
 fn score(spare: [Int], boxes: [OpenBox]) -> Score {
-  var earliness = 0
-  for turn, box in boxes { earliness -= turn * box.empty_spaces }
+  var shares = List<Int>(), earliness = 0
+  for turn, box in boxes {
+    for empty in 1..=box.empty_spaces { shares.push(percent_of(box, empty)) }
+    earliness -= turn * box.empty_spaces
+  }
 
   (
-    boxes.map(box => box.empty_spaces).sorted().reversed(),
+    shares.sorted().reversed(),
     earliness,
     boxes.sum(box => box.held.sum(held => held * (held - 1) / 2)),
     spare.sum(left => left * left),
@@ -88,7 +94,7 @@ fn deal_into(edit spare: List<Int>, edit boxes: List<OpenBox>) {
 }
 
 fn Sample.box(self) -> OpenBox {
-  var box = OpenBox { empty_spaces: @spaces, held: [], allowed: [] }
+  var box = OpenBox { size: @size, empty_spaces: @spaces, held: [], allowed: [] }
   for flavor, taste in @tastes {
     box.held.push(match taste {
       :has_two => 2
@@ -134,10 +140,10 @@ pub fn can_improve(spare: [Int], boxes: [OpenBox]) -> Bool {
   for turn, box in boxes {
     (at, empty) = (spare.size + turn, box.empty_spaces)
     if empty > 0 {
-      costs[counter][at] = (1 - 2 * empty) * space_weight + turn * turn_weight
+      costs[counter][at] = -percent_of(box, empty) * space_weight + turn * turn_weight
     }
 
-    costs[at][counter] = (1 + 2 * empty) * space_weight - turn * turn_weight
+    costs[at][counter] = percent_of(box, empty + 1) * space_weight - turn * turn_weight
     for flavor in box.allowed { costs[at][flavor] = box.held[flavor] * pair_weight }
     for flavor in box.surprises { costs[flavor][at] = (1 - box.held[flavor]) * pair_weight }
   }
@@ -181,12 +187,19 @@ test "a round of moves improves every deal but the best" (stock: [Stock; 4], sam
 type BoxCount = Int where 1 <= it <= 30
 type FlavorCount = Int where 1 <= it <= 12
 
-test "nothing improves a deal of up to thirty dozens" (box_count: BoxCount, flavors: FlavorCount) {
+test "nothing improves a deal of up to thirty boxes" (box_count: BoxCount, flavors: FlavorCount) {
   set_time_limit(2m)
   (most, choosiness) = (1 + Sim.below(1 + 16 * box_count / flavors), Sim.below(9))
   var spare = List.filled_by(flavors, _ => Sim.below(most + 1)), boxes = List<OpenBox>()
   for _ in 0..box_count {
-    var box = OpenBox { empty_spaces: 12, held: List.filled(flavors, 0), allowed: [] }
+    size = sim.one_of([BoxSize.dozen, :dozen, :half_dozen])
+    var box = OpenBox {
+      size,
+      empty_spaces: size.spaces,
+      held: List.filled(flavors, 0),
+      allowed: [],
+    }
+
     for flavor in 0..flavors {
       if Sim.below(10) < choosiness { continue }
       box.allowed.push(flavor)

@@ -41,6 +41,7 @@ pub fn Order.empty_spaces(self) -> Int {
 }
 
 pub fn Order.to_deal(self, flavors: [Text], kept_out: [Text]) -> OpenBox {
+  claim result.size == @wishes.size
   claim result.empty_spaces == @empty_spaces() and result.surprises.is_empty()
   claim result.held == flavors.map(flavor => @holds(flavor))
   claim every position: Size {
@@ -50,7 +51,7 @@ pub fn Order.to_deal(self, flavors: [Text], kept_out: [Text]) -> OpenBox {
         and not kept_out.has(flavors[position]))
   }
 
-  var box = OpenBox { empty_spaces: @empty_spaces(), held: [], allowed: [] }
+  var box = OpenBox { size: @wishes.size, empty_spaces: @empty_spaces(), held: [], allowed: [] }
   for position, flavor in flavors {
     box.held.push(@holds(flavor))
     if not (@wishes.nevers.has(flavor) or kept_out.has(flavor)) { box.allowed.push(position) }

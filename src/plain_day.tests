@@ -171,6 +171,7 @@ fn PlainDay.take_fill(edit self, shown: [PlainBox]) {
   }
 
   unpacked = @boxes.filter(box => box.progress is :waiting).map(box => OpenBox {
+    size: box.wishes.size,
     empty_spaces: box.empty_spaces(),
     held: flavor_names.map(flavor => box.holds(flavor)),
     allowed: positions(@accepted_by(box)),
@@ -178,26 +179,59 @@ fn PlainDay.take_fill(edit self, shown: [PlainBox]) {
   })
 
   expect @keeps_promises() and @flags().sum() == @fewest_flags()
+  expect @flags() == @fair_flags()
   expect not can_improve(flavor_names.map(flavor => @spare(flavor)), unpacked)
 }
 
 fn positions(flavors: [Text]) -> List<Size> { flavors.filter_map(it => flavor_names.find(it)) }
 
+fn flavor_sets() -> List<List<Text>> {
+  var sets: List<List<Text>> = [[]]
+  for flavor in flavor_names { sets += sets.map(set => set + [copy flavor]) }
+
+  sets
+}
+
 // The boxes that accept only some set of flavors go short by whatever those trays lack. By Hall's
 // theorem, the worst such set gives the whole shortage.
 fn PlainDay.fewest_flags(self) -> Int {
-  var cleared = copy self, sets: List<List<Text>> = [[]]
+  var cleared = copy self
   cleared.clear_fill()
-  for flavor in flavor_names { sets += sets.map(set => set + [copy flavor]) }
-
   unpacked = cleared.boxes.filter(box => box.progress is :waiting)
-  shortages = sets.map(set => {
+  shortages = flavor_sets().map(set => {
     choosy = unpacked.filter(box => @accepted_by(box).all(it => set.has(it)))
     choosy.sum(box => box.empty_spaces()) - set.sum(flavor => cleared.spare(flavor))
   })
 
   packed = @boxes.filter(box => box.progress is not :waiting)
   (shortages.max() else 0) + packed.sum(box => box.empty_spaces())
+}
+
+// Each next doughnut goes to the box with the largest share of its spaces empty, or the earliest of
+// those, that can still be given one. By Hall's theorem a box can, unless some set of trays that
+// has all its flavors is used up by the boxes that accept nothing else.
+fn PlainDay.fair_flags(self) -> List<Int> {
+  var cleared = copy self
+  cleared.clear_fill()
+  sets = flavor_sets()
+  all_sets = List.filled_by(sets.size, set => set)
+  draws_on = @boxes.map(box => {
+    accepted = @accepted_by(box)
+    all_sets.filter(set => accepted.all(it => sets[set].has(it)))
+  })
+
+  var flags = cleared.flags(), left = sets.map(set => set.sum(flavor => cleared.spare(flavor)))
+  loop {
+    hopeful = List.filled_by(@boxes.size, it => it).filter(it => {
+      @boxes[it].progress is :waiting and flags[it] > 0 and draws_on[it].all(set => left[set] > 0)
+    })
+
+    next = hopeful.min_by(
+      it => (-100 * flags[it] / spaces_in(@boxes[it].wishes), @boxes[it].number)
+    ) else return flags
+    flags[next] -= 1
+    for set in draws_on[next] { left[set] -= 1 }
+  }
 }
 
 // ## Drawing steps
