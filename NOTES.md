@@ -3,7 +3,6 @@
 ## Open questions
 The brief leaves these open. Each says what the app does today.
 - **Should the shop take more boxes than it has doughnuts for?** It doesn't. An order is refused once the day's boxes would hold more than the day's doughnuts. A space can still go unfilled, because of nevers or because staff lower a count.
-- **Who goes short when there isn't enough?** The shortage is spread as evenly as the nevers allow, and the latest orders go short first. That counts empty spaces, so with six doughnuts for a half dozen and a dozen, the half dozen gets none.
 - **Should a customer be warned when others want the same few flavors?** They aren't, since that would show what others ruled out. If two half dozens accept only a flavor that has nine, both go short with no warning.
 - **What if a tray of must-haves is ruined?** A count can't go below what's reserved, and staff can't change a customer's wishes. They have to bake it again, or cancel those whole boxes. The other way would be to flag the lost must-haves.
 - **Should staff be able to change a phone order that a colleague took?** Only that colleague can. Others can cancel it and order again.
@@ -15,7 +14,7 @@ The brief leaves these open. Each says what the app does today.
 1. A box never contains a flavor that its customer ruled out. A surprise is always a flavor that they could have ruled out, and didn't.
 2. A box has all of its must-haves, and never more doughnuts than it has spaces.
 3. Must-haves are reserved when the order is accepted. No other order, no surprise and no change to the day's counts can take them, since a day's boxes never hold more of a flavor than the shop is making.
-4. Every space that isn't filled is flagged, and each fill leaves as few as it can.
+4. Every space that isn't filled is flagged, and each fill leaves as few as it can. Sharing a shortage never takes a must-have, or leaves a space empty that could have been filled.
 5. The fill avoids repeats within a box where it can, and otherwise takes from the flavors with the most left.
 6. Nobody places or changes an order after the cutoff, and only its customer can change what it asks for.
 7. Nothing is packed until staff have confirmed the fill. A box doesn't change while its fill is confirmed, or once it's packed.
@@ -47,6 +46,7 @@ The brief leaves these open. Each says what the app does today.
 
 ### The fill
 - A surprise, filled or swapped in, has to be a flavor that the customer was offered when they last saved that box: one that was on that day's menu, or wasn't retired, as the server took the save. Any other is kept out, even if that leaves a space flagged, and the advice on clearing a flag allows for that. A box that was last saved before this rule accepts any flavor but its nevers.
+- A shortage is shared in proportion to size. Each next doughnut goes to the box with the largest share of its spaces empty, among those that can still be given one, if need be by changing which flavors other boxes get. Must-haves count as filled spaces, and a tie goes to the earlier order. Variety and plenty come after this.
 - Variety comes before plenty, so a box gets a scarce flavor sooner than a repeat. Must-haves count toward repeats.
 - While they review, staff can swap a surprise for any spare flavor that the customer accepts. New counts fill the unpacked boxes afresh, which undoes swaps. So does canceling a box, if that fills a flagged space.
 - Staff can confirm a fill that has flagged spaces, once they've been asked.

@@ -1,5 +1,5 @@
 // Chooses the surprises. In order of importance, it:
-// 1. fills as many spaces as the nevers allow, and spreads any shortage evenly,
+// 1. fills as many spaces as it can, and shares any shortage in proportion to size,
 // 2. puts as few pairs of the same flavor in boxes as it can, and
 // 3. takes from the flavors with the most left.
 //
@@ -52,7 +52,7 @@ spec fn needed_it_more(rival: Int, turn: Int, proposal: [List<Size>], boxes: [Op
   rivals_need > need or (rivals_need == need and rival < turn)
 }
 
-// Returns each box's surprises. If there aren't enough, the later boxes go short first.
+// Returns each box's surprises. Of two boxes that are equally empty, the earlier is served first.
 pub fn deal(take spare: List<Int>, take boxes: List<OpenBox>) -> List<List<Size>> {
   proved require spare.size <= max_flavors and every left in spare { left >= 0 }
   proved require every box in boxes { box.surprises.is_empty() and box.is_sound(spare.size) }
@@ -85,24 +85,26 @@ pub fn deal(take spare: List<Int>, take boxes: List<OpenBox>) -> List<List<Size>
     }
   }
 
-  most_spaces = boxes.map(box => box.empty_spaces).max() else 0
   var market: ProofOnly<Market> = proof_only(Market { prices: spare.map(_ => 0) })
   var shortage: ProofOnly<Shortage> = proof_only(Shortage { flavors: [] })
 
   // The emptiest boxes go first. One that can't be served now never can, and drops out.
-  for level in reverse 0..most_spaces {
+  for level in reverse 0..12 {
     invariant is_dealt_from(old spare, old boxes, spare, boxes) and market.clears(spare, boxes)
     invariant shortage.is_real(spare, boxes)
-    invariant every box in boxes { box.empty_spaces <= level or shortage.traps(box) }
+    invariant every box in boxes { box.is_served_down_to(level, shortage) }
+    invariant is_fair(boxes)
 
     for turn in 0..boxes.size {
       invariant is_dealt_from(old spare, old boxes, spare, boxes) and market.clears(spare, boxes)
       invariant shortage.is_real(spare, boxes)
       invariant every position, box in boxes {
-        box.empty_spaces <= level + Int(position >= turn) or shortage.traps(box)
+        box.is_served_down_to(level + Int(position >= turn), shortage)
       }
 
-      if boxes[turn].empty_spaces == level + 1 {
+      invariant is_fair(boxes)
+
+      if boxes[turn].emptiness() == level + 1 {
         deal_one(edit spare, edit boxes, turn, edit market, edit shortage)
       }
     }
@@ -151,6 +153,7 @@ fn deal_one(
   claim is_dealt_from(old spare, old boxes, spare, boxes) and market.clears(spare, boxes)
   claim shortage.is_real(spare, boxes)
     and every flavor in old shortage.flavors { shortage.flavors.has(flavor) }
+  claim (old shortage).is_left_alone(old boxes, boxes)
   claim is_one_fuller(old boxes, boxes, turn)
     or (boxes == old boxes and shortage.traps(boxes[turn]))
 
@@ -179,7 +182,7 @@ fn pass_along(
   claim never panics
   claim market == (old market).raised(chains, tray) and market.satisfies(boxes)
   claim are_refilled(old boxes, boxes) and is_one_fuller(old boxes, boxes, turn)
-  claim shortage.is_kept_in(boxes)
+  claim shortage.is_left_alone(old boxes, boxes)
   claim every flavor: Size {
     dealt(boxes, flavor) == dealt(old boxes, flavor) + Int(flavor == tray)
   }
@@ -193,7 +196,7 @@ fn pass_along(
       box.empty_spaces == (old boxes)[position].empty_spaces
     }
 
-    invariant shortage.is_kept_in(boxes) and not shortage.flavors.has(flavor)
+    invariant shortage.is_left_alone(old boxes, boxes) and not shortage.flavors.has(flavor)
     invariant reaches(chains, flavor)
       and pairs(chains, flavor) + market.prices[flavor] == pairs(chains, tray)
     invariant every other in boxes[turn].allowed {
@@ -343,6 +346,14 @@ fn cheapest_to_give(chains: [Chain?], box: OpenBox) -> (Int, Size)? {
   }
 
   best
+}
+
+// The share of its spaces that are empty, in twelfths.
+fn OpenBox.emptiness(self) -> Int { @empty_spaces * twelfths_per_space(@size) }
+
+table twelfths_per_space(size: BoxSize) -> Int {
+  :half_dozen => 2
+  :dozen      => 1
 }
 
 fn OpenBox.add(edit self, flavor: Size, market: ProofOnly<Market>) {

@@ -29,7 +29,8 @@ pub spec fn OpenBox.is_sound(self, flavors: Int) -> Bool {
 
 // All that differs is the surprises.
 spec fn OpenBox.is_refill_of(self, was: OpenBox) -> Bool {
-  @allowed == was.allowed
+  @size == was.size
+    and @allowed == was.allowed
     and @empty_spaces + @surprises.size == was.empty_spaces + was.surprises.size
     and every flavor: Size { @must_haves(flavor) == was.must_haves(flavor) }
 }
@@ -378,4 +379,34 @@ proof fn one_more_flavor(shortage: Shortage, proposal: [List<Size>], flavor: Siz
   claim proposal.sum(it => shortage.count_in(it, flavor + 1))
       - proposal.sum(it => shortage.count_in(it, flavor))
     == if shortage.flavors.has(flavor) { proposal.sum(it => it.count_of(flavor)) } else { 0 }
+}
+
+// ## The shortage is fair
+//
+// Boxes are served from the emptiest down. One that's passed over is trapped, along with every box
+// that has a flavor which it accepts, and none of those changes again.
+
+spec fn OpenBox.emptiness_when_last_served(self) -> Int { @emptiness() + twelfths_per_space(@size) }
+
+spec fn OpenBox.is_served_down_to(self, level: Int, shortage: Shortage) -> Bool {
+  (@emptiness() <= level or shortage.traps(self))
+    and (@surprises.is_empty() or @emptiness_when_last_served() > level)
+}
+
+spec fn Shortage.is_left_alone(self, before: [OpenBox], boxes: [OpenBox]) -> Bool {
+  @is_kept_in(boxes) and boxes.size == before.size and every turn, box in boxes {
+    if @traps(box) { box == before[turn] }
+  }
+}
+
+spec fn is_fair(boxes: [OpenBox]) -> Bool {
+  every turn, box in boxes {
+    every position, rival in boxes {
+      every flavor in rival.surprises {
+        if box.allowed.has(flavor) {
+          rival.emptiness_when_last_served() >= box.emptiness() + Int(position >= turn)
+        }
+      }
+    }
+  }
 }
