@@ -71,12 +71,11 @@ export mutation update(
   was = plan_of(db, day)
   edited = change.over(was)
   counts = counts_of(db, edited.batches, bake.counts)
-  if edited.cutoff != was.cutoff or counts != bake.counts {
-    Seen.of(agreed).check_unchanged(
-      at_stake(bake, tx.now),
-      message: "This day has just closed, or its fill has changed, so nothing was saved. Save again to go on.",
-    )
-  }
+  if edited.cutoff == was.cutoff and counts == bake.counts { return was }
+  Seen.of(agreed).check_unchanged(
+    at_stake(bake, tx.now),
+    message: "This day has just closed, or its fill has changed, so nothing was saved. Save again to go on.",
+  )
 
   if edited.cutoff != was.cutoff {
     bake.set_cutoff(shop_clock.cutoff_moment(db.shop, day, edited.cutoff), tx.now)

@@ -21,7 +21,7 @@ spec fn OpenBox.must_haves(self, flavor: Size) -> Int {
 
 pub spec fn OpenBox.is_sound(self, flavors: Int) -> Bool {
   @held.size == flavors
-    and 0 <= @empty_spaces <= 12 - @surprises.size
+    and 0 <= @empty_spaces <= @size.spaces - @surprises.size
     and every flavor in @allowed { flavor < flavors }
     and every flavor in @surprises { @allowed.has(flavor) }
     and every flavor: Size { 0 <= @must_haves(flavor) <= 12 }

@@ -69,6 +69,7 @@ pub fn Bake.change(edit self, number: Int, wishes: Wishes, now: Moment, unretire
 
   offer = @record_offer(unretired)
   @put_order(number, Order(wishes, offer))
+  prove @orders.get(number) == Order(wishes, offer)
 }
 
 pub fn Bake.withdraw(edit self, number: Int, now: Moment) {
