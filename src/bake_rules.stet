@@ -7,9 +7,12 @@ fn changed_boxes(was: Bake, bake: Bake) -> List<Int> {
   (was.orders.keys() + bake.orders.keys()).filter(it => was.orders.get(it) != bake.orders.get(it))
 }
 
-// Returns the numbers of the boxes that ask for something new.
+// Returns the numbers of the boxes that ask for something new, or were offered something new.
 pub fn new_wishes(was: Bake?, bake: Bake) -> List<Int> {
-  bake.orders.keys().filter(it => was?.orders.get(it)?.wishes != bake.orders.get(it)?.wishes)
+  bake.orders.keys().filter(it => {
+    was?.orders.get(it)?.wishes != bake.orders.get(it)?.wishes
+      or was?.orders.get(it)?.offer != bake.orders.get(it)?.offer
+  })
 }
 
 // Returns the numbers of the boxes that are in `first`, and not in `second`.

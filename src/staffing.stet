@@ -100,7 +100,9 @@ pub fn Bake.cancel(edit self, number: Int) {
   claim succeeds == ((old @orders).get(number)?.progress is some(:waiting | :packed))
   claim if succeeds { not @orders.has(number) and @stage == old @stage }
   claim every other: Int {
-    other == number or @orders.get(other)?.wishes == (old @orders).get(other)?.wishes
+    other == number
+      or (@orders.get(other)?.wishes == (old @orders).get(other)?.wishes
+        and @orders.get(other)?.offer == (old @orders).get(other)?.offer)
   }
 
   if @order(number).progress is :collected {

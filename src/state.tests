@@ -82,6 +82,10 @@ fn insist(edit current: State) {
   edit_bake(edit current, bake => bake.change(1, six(["Glazed"]), morning))
 }
 
+fn let_walnut_in(edit current: State) {
+  edit_bake(edit current, bake => bake.change(1, six(), morning, ["Walnut"]))
+}
+
 fn close(edit current: State) { edit_bake(edit current, bake => bake.close()) }
 
 test "only staff can set someone else's name" {
@@ -120,6 +124,10 @@ test "a customer changes only their own boxes, while orders are open" {
 test "only its customer says what a box asks for, before the cutoff" {
   expect is_allowed("ann", insist) and not is_allowed("sam", staff, insist)
   expect not is_allowed("ann", staff, now: morning + 10h, insist)
+}
+
+test "only its customer lets a new flavor into a box" {
+  expect is_allowed("ann", let_walnut_in) and not is_allowed("sam", staff, let_walnut_in)
 }
 
 test "a ticket stays with the customer who ordered" {
