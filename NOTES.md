@@ -1,13 +1,9 @@
 # Notes
 
 ## Open questions
-The brief leaves these open. Each says what the app does today.
-- **Should the shop take more boxes than it has doughnuts for?** It doesn't. An order is refused once the day's boxes would hold more than the day's doughnuts. A space can still go unfilled, because of nevers or because staff lower a count.
-- **Should a customer be warned when others want the same few flavors?** They aren't, since that would show what others ruled out. If two half dozens accept only a flavor that has nine, both go short with no warning.
-- **What if a tray of must-haves is ruined?** A count can't go below what's reserved, and staff can't change a customer's wishes. They have to bake it again, or cancel those whole boxes. The other way would be to flag the lost must-haves.
-- **Should staff be able to change a phone order that a colleague took?** Only that colleague can. Others can cancel it and order again.
-- **What stops someone from reserving a day and not coming?** Only the limit of six boxes for an account, and anyone can join. Disabling an account leaves its boxes, for staff to cancel one at a time.
-- **Is there money in it?** No. The shop's notice can give prices, and customers pay at the counter.
+Each says what the app does today.
+- **Should canceling a box ask before it undoes swaps?** It doesn't. During the review, if the canceled box's doughnuts would fill a flagged space, every unpacked box is filled afresh.
+- **Does a flavor count as offered if the customer's screen was behind?** It does. What's offered goes by the moment that the server takes the save. The form shows a new flavor within seconds, but on a poor connection a save could let in one that it hadn't shown yet.
 
 ## Rules that always hold
 ### Boxes
@@ -31,21 +27,25 @@ The brief leaves these open. Each says what the app does today.
 ## Other rules
 ### Ordering
 - A box is a dozen or a half dozen. A customer can have six for one day, and a day takes 500. Staff have no limit of their own, so that they can take orders by phone.
+- Orders stop once the day's doughnuts are spoken for. A space can still go unfilled, because of nevers, flavors that are kept out or a lowered count.
+- Only the person who took a phone order can change it. Others can cancel it and order again.
+- The limit of six boxes is the only guard against no-shows. A disabled account keeps its boxes, for staff to cancel one at a time.
+- There's no money in it. The shop's notice can give prices, and customers pay at the counter.
 - A customer's new order starts with the nevers that they last set, by ordering or by changing a box's, even if that box has since been canceled.
 - A box that's half built, or half changed, stays on the device for that account until it's saved or discarded. It reserves nothing.
 - While orders are open, "My boxes" names the day's flavors that are kept out of a box because its customer wasn't offered them. Saving the box again lets them in, even if nothing is changed. The kitchen lists them on each box. They aren't nevers, so they don't carry over, and one that's also a never is listed only as that.
-- An order whose nevers leave too few unreserved doughnuts to fill it is accepted, after a warning.
+- An order whose nevers leave too few unreserved doughnuts to fill it is accepted, after a warning. Customers aren't warned about what others have ruled out, so two who accept only the same scarce flavor can both go short.
 - "My boxes" shows the upcoming boxes and the last twelve earlier ones, including any that the shop canceled. It's the only place where a customer learns that a box is short or canceled, since no mail is sent about orders.
 
 ### Days
 - Several days can take orders at once. A cutoff is set in the shop's time zone, on or before the pickup day, and shown in the reader's. A new time zone leaves each cutoff at the same instant, so it's refused if a day would then take orders after its pickup day.
-- A count is at most 9,999, and can't go below what's reserved or already packed.
+- A count is at most 9,999, and can't go below what's reserved or already packed. If a tray of must-haves is ruined, staff bake it again or cancel those boxes.
 - Staff can close orders early. They can take that back, or set a new cutoff, unless the fill is confirmed or a box is packed.
 - Once orders have closed, saving new counts or a new cutoff asks first. New counts fill the unpacked boxes afresh, and any new cutoff, even an earlier one, drops the fill and opens orders. Declining keeps what was typed. The save is refused if the day closed unnoticed, or if its stage, what's in a box or which boxes are packed is no longer as it was when they were asked. Nothing is asked while orders are open, or if nothing was changed.
 - A day can be removed only if it has no orders, counting those that the shop canceled.
 
 ### The fill
-- A surprise, filled or swapped in, has to be a flavor that the customer was offered when they last saved that box: one that was on that day's menu, or wasn't retired, as the server took the save. Any other is kept out, even if that leaves a space flagged, and the advice on clearing a flag allows for that. A box that was last saved before this rule accepts any flavor but its nevers.
+- A surprise, filled or swapped in, has to be a flavor that the customer was offered when they last saved that box: one that was then on that day's menu, or wasn't retired. Any other is kept out, even if that leaves a space flagged, and the advice on clearing a flag allows for that. A box that was last saved before this rule accepts any flavor but its nevers.
 - A shortage is shared in proportion to size. Each next doughnut goes to the box with the largest share of its spaces empty, among those that can still be given one, if need be by changing which flavors other boxes get. Must-haves count as filled spaces, and a tie goes to the earlier order. Variety and plenty come after this.
 - Variety comes before plenty, so a box gets a scarce flavor sooner than a repeat. Must-haves count toward repeats.
 - While they review, staff can swap a surprise for any spare flavor that the customer accepts. New counts fill the unpacked boxes afresh, which undoes swaps. So does canceling a box, if that fills a flagged space.
