@@ -20,17 +20,19 @@ Staff are invited under **People**. Any admin can demote or disable another.
 
 **Boxes and the fill**
 - No box has a flavor that its customer ruled out, or more doughnuts than spaces. A day's boxes never hold more of a flavor than the shop is making. That the counts are saved as staff typed them, and that a flavor can't be added again under another spelling, are only tested.
+- Every surprise, filled or swapped in, is a flavor that its customer was offered when they last saved the box. That leaves out a box that was last saved by a release which didn't record this.
 - Closing a day always ends with its fill made, whatever was ordered. It can't crash or run forever. That this happens at the cutoff, and how long it takes, are only tested.
-- After a fresh fill, no spare doughnut could fill a space in an unpacked box, or save it a repeat. A swap or a canceled box can change that.
-- No other way of dealing the same trays to the same boxes fills more spaces. That's proved of the dealing alone, and tested for a whole day. That a shortage is shared fairly, that the whole day has the fewest repeats, and that plentiful flavors go first are only tested.
-- The kitchen is sent every box with its true contents, and once orders close, a flag for each empty space. The names, notes and totals, and the advice on clearing a flag, are only tested.
+- After a fresh fill, no spare doughnut that an unpacked box accepts could fill a space in it, or save it a repeat. A swap or a canceled box can change that.
+- No other way of dealing the same trays to the same boxes fills more spaces. A short box only misses out on a surprise that it accepts if the box which got it would otherwise have a larger share of its spaces empty, or the same share and an earlier order. Both are proved of the dealing alone, and tested for a whole day. That a shortage is still fair where other boxes have to change flavors, that the whole day has the fewest repeats, and that plentiful flavors go first are only tested.
+- The kitchen is sent every box with its true contents and the flavors that are kept out of it, and once orders close, a flag for each empty space. The names, notes and totals, and the advice on clearing a flag, are only tested.
 
 **Orders**
-- An order is saved with the size, must-haves and nevers that the server was sent. A box that's withdrawn or canceled is gone.
+- An order is saved with the size, must-haves and nevers that the server was sent, and as offered just the flavors that are then on its day's menu or unretired. A box that's withdrawn or canceled is gone.
 - A day accepts an order, a change, a withdrawal or one of the staff's steps just when its rules allow that, and a refusal changes nothing. The server first makes some refusals of its own, for a seventh box, an unknown flavor or a stale screen. Those, and that it passes on the rest, are only tested.
+- Saving counts or a cutoff leaves a closed day as it was, unless the call names that day's fill as it now stands. That the page asks first, that a changed fill gets a different name, and that an agreed save goes through are only tested.
 
 **Every change that the server can save**
-- Only its customer sets a box's must-haves and nevers, while orders are open, and an order never passes to another customer.
+- Only its customer sets a box's must-haves and nevers, or renews what it was offered, while orders are open, and an order never passes to another customer.
 - No box is packed before the fill is confirmed, or changes while it's confirmed or packed.
 - Only staff change flavors, and only an admin the shop's settings.
 - A customer changes no day's counts, cutoff or stage, and no box but their own.†
@@ -49,10 +51,10 @@ The rules about saved changes are checked on every call as well. These three are
 - Nobody sets the nevers that someone else's next order starts with.
 
 `stet test --thorough --scripts` tests the rest:
-- That the fill is the best there is. It's compared with trying every deal of three small boxes, and searched for any improvement with up to thirty dozens. A day of 500 boxes and 30 flavors is run on the built server. By hand, it fills in under a second, and one with 200 flavors in about three.
-- Thousands of drawn days, with orders, changes, new counts, swaps, cancels, packing and reopening. After each step, the fill and the flags are compared with a plain model. Two hundred more go through the server, with restarts.
+- That the fill is the best there is. It's compared with trying every deal of three small boxes, and searched for any improvement with up to thirty boxes of both sizes. A day of 500 boxes and 30 flavors is run on the built server. By hand, it fills in under a second, and one with 200 flavors in about three.
+- Thousands of drawn days, with orders, changes, new and retired flavors, new counts, swaps, cancels, packing and reopening. After each step, the fill and the flags are compared with a plain model. Two hundred more go through the server, with restarts.
 - That nothing sent to a customer depends on another's name, nevers or reason for canceling, or on a fill that isn't confirmed, and that customers can't use the staff's calls. The menu does show how many of a flavor are left, and a confirmed box can depend on what others ruled out.
-- What the screens show, the nevers that an order starts with, half-built boxes, cutoffs and time zones, races, stale screens, lost replies and restarts.
+- What the screens show, the flavors that My boxes says are kept out, the nevers that an order starts with, half-built boxes, cutoffs and time zones, races, stale screens, lost replies and restarts.
 
 ## Reading the code
 Start at src/bake.stet, which is one day and its claims, and src/dealing.stet, which chooses the surprises. src/dealing_proof.stet says why that works, and src/plain_day.tests is the model. src/state.stet has what's saved and who may change it, and src/access.stet who may see an order. The page is in site/, and share/ has the types that both sides use.
