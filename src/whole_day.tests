@@ -182,6 +182,14 @@ fn is_seventh_box(plain: PlainDay, step: Step) -> Bool {
   step is :place(_) and plain.boxes.count(it => it.number % 2 == (plain.orders_taken + 1) % 2) == 6
 }
 
+fn has_unknown_never(step: Step, known: [Flavor]) -> Bool {
+  match step {
+    :place(wishes) | :change(_, wishes) =>
+      wishes.nevers.any(name => known.all(it => it.name != name))
+    else => false
+  }
+}
+
 fn plain_box(box: KitchenBox) -> PlainBox {
   KitchenBox { number, wishes, surprises, progress, .. } = box
   PlainBox { number, wishes, surprises: surprises.sorted(), progress }
@@ -210,7 +218,9 @@ test "the kitchen, the menu and My boxes agree with the plain day after every st
       }
 
       shown = details(people.staff).boxes.map(plain_box)
-      next = if is_seventh_box(plain, step) { none } else { plain.after(step, shown) }
+      known = people.staff.send(Server.flavors.list())
+      is_turned_away = is_seventh_box(plain, step) or has_unknown_never(step, known)
+      next = if is_turned_away { none } else { plain.after(step, shown) }
       expect is_accepted == (next is not none)
 
       if next is some(day) { plain = day }
