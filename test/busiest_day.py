@@ -71,6 +71,22 @@ def fill_and_check():
     assert used == COUNTS, used
 
 
+def run_short():
+    """Halves every count, and adds a flavor that nobody was offered."""
+    call("flavors/add", flavor={"name": "Walnut"})
+    was = call("days/plan", day=DAY)
+    halved = {flavor: count // 2 for flavor, count in COUNTS.items()}
+    batches = [{"flavor": flavor, "count": count} for flavor, count in halved.items()]
+    now = {**was, "batches": batches + [{"flavor": "Walnut", "count": 9999}]}
+    agreed = call("days/fill_at_stake", day=DAY)
+    call("days/update", day=DAY, change={"was": was, "now": now}, agreed=agreed)
+
+    each, extra = divmod(sum(halved.values()), 500)
+    for turn, box in enumerate(call("kitchen/day_details", day=DAY)["boxes"]):
+        assert 12 - box["flagged"] == each + (turn < extra), box
+        assert box["kept_out"] == ["Walnut"] and "Walnut" not in box["surprises"], box
+
+
 settings = {"ADMIN_EMAIL": ADMIN["email"], "ADMIN_PASSWORD": ADMIN["password"]}
 with tempfile.TemporaryDirectory() as folder:
     server = subprocess.Popen(
@@ -81,6 +97,7 @@ with tempfile.TemporaryDirectory() as folder:
         call("account/sign_in", **ADMIN)
         take_orders()
         fill_and_check()
+        run_short()
     finally:
         server.terminate()
         server.wait()
