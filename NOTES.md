@@ -2,8 +2,8 @@
 
 ## Open questions
 Each says what the app does today.
-- **Should canceling a box ask before it undoes swaps?** It doesn't. During the review, if the canceled box's doughnuts would fill a flagged space, every unpacked box is filled afresh.
-- **Does a flavor count as offered if the customer's screen was behind?** It does. What's offered goes by the moment that the server takes the save. The form shows a new flavor within seconds, but on a poor connection a save could let in one that it hadn't shown yet.
+- **May staff undo the pickup of a box that clashes?** They may, since "Hand over" could have been a slip, and the box is then on hold. That doesn't count as packing it.
+- **Should My boxes warn of a clash in a box that's been handed over?** It doesn't, since that box isn't on hold. Only staff are told, and the app has no phone number for them to call.
 
 ## Rules that always hold
 ### Boxes
@@ -17,24 +17,27 @@ Each says what the app does today.
 8. A box only goes if its customer withdraws it while orders are open, or staff cancel it with a reason before it's picked up. That reason is never changed or removed.
 9. Every day is filled at its cutoff, whatever was ordered.
 10. Saving counts or a cutoff never undoes a fill or a swap unless the person saving agreed to that.
+11. No order, fill or swap puts a flavor in a box that it clashes with. Only correcting a label can leave a box holding one.
+12. A box is never packed or handed over while something in it clashes.
+13. Changing a label never changes what's in a box, or what's reserved.
 
 ### People
 - **A visitor** sees the menus that are taking orders, and how many of each flavor are left.
 - **A customer** also orders boxes, and changes or cancels their own until the cutoff. They see nobody else's, and see their own surprises only once staff have confirmed them.
-- **Staff** also keep the list of flavors, post each day's counts, see every box, review and confirm the fill, pack, hand over, and cancel an order with a reason. They can invite and disable customers.
+- **Staff** also keep the list of flavors and their labels, post each day's counts, see every box, review and confirm the fill, pack, hand over, and cancel an order with a reason. They can invite and disable customers.
 - **An admin** also sets the shop's name, notice and time zone, and gives out roles.
 
 ## Other rules
 ### Ordering
 - A box is a dozen or a half dozen. A customer can have six for one day, and a day takes 500. Staff have no limit of their own, so that they can take orders by phone.
-- Orders stop once the day's doughnuts are spoken for. A space can still go unfilled, because of nevers, flavors that are kept out or a lowered count.
+- Orders stop once the day's doughnuts are spoken for. A space can still go unfilled, because of nevers, clashes, flavors that are kept out or a lowered count.
 - Only the person who took a phone order can change it. Others can cancel it and order again.
 - The limit of six boxes is the only guard against no-shows. A disabled account keeps its boxes, for staff to cancel one at a time.
 - There's no money in it. The shop's notice can give prices, and customers pay at the counter.
-- A customer's new order starts with the nevers that they last set, by ordering or by changing a box's, even if that box has since been canceled.
+- A customer's new order starts with the nevers that they last set, by ordering or by changing a box's, even if that box has since been canceled. So it does with the allergens, which are remembered separately. Staff's orders start with neither.
 - A box that's half built, or half changed, stays on the device for that account until it's saved or discarded. It reserves nothing.
-- While orders are open, "My boxes" names the day's flavors that are kept out of a box because its customer wasn't offered them. Saving the box again lets them in, even if nothing is changed. The kitchen lists them on each box. They aren't nevers, so they don't carry over, and one that's also a never is listed only as that.
-- An order whose nevers leave too few unreserved doughnuts to fill it is accepted, after a warning. Customers aren't warned about what others have ruled out, so two who accept only the same scarce flavor can both go short.
+- While orders are open, "My boxes" names the day's flavors that are kept out of a box because its customer wasn't offered them. Saving the box again lets them in, even if nothing is changed. The kitchen lists them on each box. They aren't nevers, so they don't carry over, and one that's also a never or a clash isn't listed as kept out.
+- An order whose nevers and clashes leave too few unreserved doughnuts to fill it is accepted, after a warning. Customers aren't warned about what others have ruled out, so two who accept only the same scarce flavor can both go short.
 - "My boxes" shows the upcoming boxes and the last twelve earlier ones, including any that the shop canceled. It's the only place where a customer learns that a box is short or canceled, since no mail is sent about orders.
 
 ### Days
@@ -45,12 +48,28 @@ Each says what the app does today.
 - A day can be removed only if it has no orders, counting those that the shop canceled.
 
 ### The fill
-- A surprise, filled or swapped in, has to be a flavor that the customer was offered when they last saved that box: one that was then on that day's menu, or wasn't retired. Any other is kept out, even if that leaves a space flagged, and the advice on clearing a flag allows for that. A box that was last saved before this rule accepts any flavor but its nevers.
+- A surprise, filled or swapped in, has to be a flavor that the customer was offered when they last saved that box: one that was then on that day's menu, or wasn't retired. That goes by when the server takes the save, even if their screen was behind. Any other is kept out, even if that leaves a space flagged, and the advice on clearing a flag allows for that. A box that was last saved before this rule accepts any flavor but its nevers.
 - A shortage is shared in proportion to size. Each next doughnut goes to the box with the largest share of its spaces empty, among those that can still be given one, if need be by changing which flavors other boxes get. Must-haves count as filled spaces, and a tie goes to the earlier order. Variety and plenty come after this.
 - Variety comes before plenty, so a box gets a scarce flavor sooner than a repeat. Must-haves count toward repeats.
-- While they review, staff can swap a surprise for any spare flavor that the customer accepts. New counts fill the unpacked boxes afresh, which undoes swaps. So does canceling a box, if that fills a flagged space.
+- While they review, staff can swap a surprise for any spare flavor that the customer accepts. New counts fill the unpacked boxes afresh, which undoes swaps. So does canceling a box, if the fresh fill has fewer flagged spaces. During a review with flagged spaces, the dialog that cancels a box warns that swaps may be lost.
 - Staff can confirm a fill that has flagged spaces, once they've been asked.
 - Staff can reopen a confirmed fill. That hides the unpacked boxes' surprises from customers again, and changes nothing else until they fill again or change the counts. A packed box is never topped up, so undo its packing before reopening. The day's screen says whether a flag needs that, another fill or more doughnuts.
 
 ### Flavors
 - A flavor is never renamed or removed, since nevers go by its name. It can be retired, which keeps it off new menus. A new name is refused if it differs from another only by capitals, spaces, hyphens, quotes or marks that can't be seen.
+
+### Allergens
+- A flavor's label says which of these it contains: peanuts, tree nuts, milk, egg, wheat, soy and sesame. Until staff choose, it's unlabeled, and counts as containing all seven. That's how the classics and flavors from before labels start. "None of these" has to be ticked, so unticking a label's last allergen leaves the flavor unlabeled.
+- The menu, the order form and Flavors show each label, or that it's missing. The order form says that labels cover ingredients, and that everything shares one kitchen.
+- A customer ticks the allergens that a box avoids, and a flavor *clashes* with the box if it contains one. Allergens are changed, kept in half-built boxes and kept private as nevers are, and never turn into nevers. A box from before labels avoids none. My boxes and the packing list, printed too, show what a box avoids.
+- The form marks clashing flavors, and ticking an allergen takes them off the must-haves. Saving a box with a clashing must-have is refused, naming the flavor and why, even if nothing was changed.
+- Fills, swaps and the advice on flags treat a clashing flavor as a never, going by the labels at that moment.
+
+### Correcting a label
+- No order or fill blocks a correction. It applies to every day at once, and moves no doughnut.
+- Each time that staff save a flavor, they're shown every box for today or later that holds it and clashes with it, by day, number and name. Those that were handed over are marked so.
+- A box with a clashing doughnut is *on hold* until nothing in it clashes, unless it's been handed over. It can't be packed or handed over. It can still be canceled, and its packing undone.
+- The kitchen counts each day's holds. A held box stands out, with the flavor, the allergen and what would clear it.
+- A swap or a fresh fill clears a clashing surprise. A fill can't be confirmed while an unpacked box has one, and until then the day's screen says to clear it, in place of the advice on flags.
+- A clashing must-have stays reserved, and doesn't stop the fill or its confirming. The customer can change the box while orders are open. After that, staff cancel it.
+- My boxes shows a hold and its cause, and doesn't call the box ready. It goes only by the doughnuts that the customer can see, so a hidden surprise that clashes shows no hold.
