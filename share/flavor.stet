@@ -1,4 +1,5 @@
 // A kind of doughnut, and how it's drawn.
+import ./allergens { Allergen }
 
 // Orders and menus refer to a flavor by its name. That never changes, so a flavor that someone has
 // ruled out can't come back under another.
@@ -19,4 +20,5 @@ pub data Flavor {
   description: Description = "",
   look: Look = Look {},
   is_retired: Bool = false,
+  contains: List<Allergen>? = none,  // none until staff label it
 }

@@ -2,6 +2,7 @@
 import calls { Edit }
 import unicode
 import server/backend { Staff, User }
+import ../share/allergens { in_order }
 import ../share/classics { classics }
 import ../share/flavor { Flavor, FlavorName }
 import ./state { SavedFlavor, State }
@@ -54,9 +55,11 @@ pub fn all_flavors(db: State) -> List<Flavor> {
 }
 
 fn shown(name: Str, saved: SavedFlavor) -> Flavor {
-  Flavor { name, description: saved.description, look: saved.look, is_retired: saved.is_retired }
+  SavedFlavor { description, look, is_retired, contains } = saved
+  Flavor { name, description, look, is_retired, contains }
 }
 
 fn to_save(flavor: Flavor) -> SavedFlavor {
-  SavedFlavor { description: flavor.description, look: flavor.look, is_retired: flavor.is_retired }
+  Flavor { description, look, is_retired, contains, .. } = flavor
+  SavedFlavor { description, look, is_retired, contains: contains.map(it => in_order(it)) }
 }

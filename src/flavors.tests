@@ -1,12 +1,23 @@
 import sim
 import test_tabs { css }
 import server/scenarios { TestClient, anonymous }
+import ../share/allergens { Allergen }
 import ./account { joined, signed_in }
+import ./days { glazed, jam, lemon, maple, open_shop }
 import ./main { play }
 
+fn saved_flavor(staff: TestClient, name: Str) -> Flavor {
+  staff.send(Server.flavors.list()).first_where(it => it.name == name) else never
+}
+
 pub fn set_retired(staff: TestClient, name: Str, is_retired: Bool) {
-  was = copy (staff.send(Server.flavors.list()).first_where(it => it.name == name) else never)
+  was = saved_flavor(staff, name)
   _ = staff.send(Server.flavors.update(name, Edit.of(was, Flavor { ..was, is_retired })))
+}
+
+pub fn set_label(staff: TestClient, name: Str, contains: List<Allergen>?) {
+  was = saved_flavor(staff, name)
+  _ = staff.send(Server.flavors.update(name, Edit.of(was, Flavor { ..was, contains })))
 }
 
 test "a new shop has no flavors, which anyone can see" with scenarios {
@@ -94,5 +105,85 @@ test "names are one flavor just when they read the same, however they're typed" 
 test "a customer can't open the staff's list of flavors" with scenarios, test_tabs {
   play(() => {
     expect not joined("ann").open_tab("/flavors").is_visible("New flavor")
+  })
+}
+
+// ## Labels
+
+test "a flavor is unlabeled until staff tick an allergen or None of these"
+    with scenarios, test_tabs {
+  play(() => {
+    tab = signed_in("admin").open_tab("/flavors")
+    tab.click("New flavor")
+    tab.type("Name", "Ube")
+    tab.click("Add flavor")
+    expect tab.texts(css(".flavor-label")) == ["Not labeled for allergens"]
+
+    edits: [(List<Text>, Str)] = [
+      ([], "Not labeled for allergens"),
+      (["wheat", "tree nuts"], "Contains tree nuts, wheat"),
+      ([], "Contains tree nuts, wheat"),
+      (["None of these"], "None of the seven allergens"),
+      ([], "None of the seven allergens"),
+      (["egg"], "Contains egg"),
+      (["egg"], "Not labeled for allergens"),
+      (["None of these", "None of these"], "Not labeled for allergens"),
+    ]
+    for turn, (ticks, label) in edits {
+      tab.click("Edit Ube")
+      tab.type("Description", "Recipe {turn}")
+      for tick in ticks { tab.click(tick) }
+      tab.click("Save")
+      expect tab.is_visible("Recipe {turn}") and tab.texts(css(".flavor-label")) == [label]
+    }
+  })
+}
+
+test "a new flavor can be labeled as it's added" with scenarios, test_tabs {
+  play(() => {
+    tab = signed_in("admin").open_tab("/flavors")
+    (tick, label) = each(("soy", "Contains soy"), ("None of these", "None of the seven allergens"))
+    tab.click("New flavor")
+    tab.type("Name", "Ube")
+    for control in [tick, "Add flavor"] { tab.click(control) }
+    expect tab.texts(css(".flavor-label")) == [label]
+  })
+}
+
+test "the menu and the order form show each label, or that it's missing" with scenarios, test_tabs {
+  play(() => {
+    admin = open_shop()
+    set_label(admin, glazed, some([:wheat]))
+    set_label(admin, maple, some([:wheat, :tree_nuts, :wheat]))
+    set_label(admin, jam, some([]))
+    set_label(admin, "Blueberry Cake", some([:egg]))
+    tab = joined("ann").open_tab("/")
+    labels: List<Text> = [
+      "Contains wheat",
+      "Not labeled for allergens",
+      "Contains tree nuts, wheat",
+      "None of the seven allergens",
+    ]
+    expect tab.texts(css(".flavor .flavor-label")) == labels
+    tab.click("Order a box")
+    expect tab.texts(css(".flavor .flavor-label")) == labels
+    expect tab.texts(css(".others .flavor-label"))[..2]
+      == ["Contains egg", "Not labeled for allergens"]
+  })
+}
+
+test "a form that was opened before a correction doesn't undo it" with scenarios, test_tabs {
+  play(() => {
+    admin = open_shop()
+    set_label(admin, lemon, some([:wheat]))
+    tab = admin.open_tab("/flavors")
+    tab.click("Edit {lemon}")
+    tab.type("Description", "Now with curd.")
+    set_label(admin, lemon, some([:egg, :wheat]))
+    tab.click("Save")
+    expect saved_flavor(admin, lemon).description != "Now with curd."
+    tab.click("Save")
+    saved = saved_flavor(admin, lemon)
+    expect saved.description == "Now with curd." and saved.contains == some([:egg, :wheat])
   })
 }

@@ -6,6 +6,7 @@ import server/members
 import server/private_rows { Private }
 import server/saved_state
 import server/store
+import ../share/allergens { Allergen }
 import ../share/flavor { Description, Look }
 import ../share/shop_text { Notice, ShopName }
 import ../share/wishes { BoxName, Note }
@@ -23,7 +24,12 @@ pub data Shop {
   time_zone: Text = "UTC",
 }
 
-pub data SavedFlavor { description: Description, look: Look, is_retired: Bool = false }
+pub data SavedFlavor {
+  description: Description,
+  look: Look,
+  is_retired: Bool = false,
+  contains: List<Allergen>? = none,  // none until staff label it
+}
 
 pub data BakeIndexes { cutoff: store.Due }
 

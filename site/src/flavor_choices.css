@@ -5,3 +5,6 @@
 .stepper b { min-width: 1.1rem }
 .never { padding-inline: 0.65rem }
 .never[aria-pressed="true"] { background: var(--foreground); color: var(--background) }
+.others { display: grid; grid-template-columns: repeat(auto-fill, minmax(min(11rem, 45%), 1fr)); gap: 0.75rem; margin: 0; padding: 0; list-style: none }
+.others li { display: flex; flex-direction: column; gap: 0.25rem; margin: 0; text-align: center }
+.others .never { white-space: normal; overflow-wrap: anywhere }

@@ -3,6 +3,7 @@ import icons { Icon }
 import ../../share/wishes { Wishes, count_of }
 import ../../src/flavors
 import ../../src/menu { MenuItem }
+import ./allergen_views { FlavorLabel }
 import ./doughnut { Doughnut }
 import ./menu_screen { LeftBadge }
 
@@ -17,6 +18,7 @@ pub view FlavorChoice(item: MenuItem, wishes: Wishes, on.choose: Wishes) {
     <Doughnut look={item.flavor.look}/>
     <h3>{@name}</h3>
     <p>{item.flavor.description}</p>
+    <FlavorLabel contains={item.flavor.contains}/>
     <LeftBadge left={item.left}/>
     <div class="controls">
       <div class="stepper">
@@ -57,13 +59,16 @@ pub view OtherNevers(items: List<MenuItem>, wishes: Wishes, on.choose: Wishes) {
     <p class="muted">
       "These aren't on this day's menu, but the baker might add them. You can rule them out too."
     </p>
-    <div class="row">
+    <ul class="others">
       for flavor in @others {
-        <NeverButton name={flavor.name} wishes={wishes} on.choose={on.choose(value)}>
-          <Icon name={icons.ban}/>{flavor.name}
-        </NeverButton>
+        <li>
+          <NeverButton name={flavor.name} wishes={wishes} on.choose={on.choose(value)}>
+            <Icon name={icons.ban}/>{flavor.name}
+          </NeverButton>
+          <FlavorLabel contains={flavor.contains}/>
+        </li>
       }
-    </div>
+    </ul>
   }
 }
 

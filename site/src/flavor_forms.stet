@@ -1,8 +1,10 @@
 // The dialogs that add a flavor and edit one.
 import editing { Draft }
 import widgets/dialog
+import ../../share/allergens { Allergen, toggled }
 import ../../share/flavor { Flavor, Icing, Look, Shape, Topping }
 import ../../src/flavors
+import ./allergen_views { AllergenBoxes }
 import ./doughnut { Doughnut }
 import ./layout { Field }
 
@@ -61,6 +63,7 @@ pub view FlavorEditor(flavor: Flavor, on.close) {
 
 view FlavorFields(edit flavor: Draft<Flavor>) {
   <Field label="Description" value={edit @flavor.description}/>
+  <LabelFields contains={@flavor.contains.value()} on.choose={@flavor.contains.set(value)}/>
   <div class="look-picker">
     <Doughnut look={@flavor.look.value() else Look {}}/>
     <label>
@@ -82,4 +85,29 @@ view FlavorFields(edit flavor: Draft<Flavor>) {
       </select>
     </label>
   </div>
+}
+
+// Only ticking "None of these" gives an empty label, so that it's never chosen by default.
+view LabelFields(contains: List<Allergen>?, on.choose: List<Allergen>?) {
+  fn tick(allergen: Allergen, is_ticked: Bool) {
+    ticked = toggled(contains else [], allergen, is_ticked)
+    on.choose(if ticked.is_empty() { none } else { some(ticked) })
+  }
+
+  <fieldset>
+    <legend>"Contains"</legend>
+    <AllergenBoxes ticked={contains else []} on.tick={tick(value.0, value.1)}>
+      <label>
+        <input
+          type="checkbox"
+          checked={contains?.size == 0}
+          on.change={on.choose(if checked { some([]) } else { none })}
+        />
+        "None of these"
+      </label>
+    </AllergenBoxes>
+    if contains is none {
+      <small class="warning">"Until you choose, it counts as containing all seven."</small>
+    }
+  </fieldset>
 }

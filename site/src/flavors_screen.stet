@@ -2,6 +2,7 @@
 import icons { Icon }
 import ../../share/flavor { Flavor }
 import ../../src/flavors
+import ./allergen_views { FlavorLabel }
 import ./doughnut { Doughnut }
 import ./flavor_forms { FlavorEditor, NewFlavor }
 import ./layout { Shell }
@@ -45,6 +46,7 @@ view FlavorCard(flavor: Flavor) {
     <Doughnut look={flavor.look}/>
     <h3>{flavor.name}</h3>
     <p>{flavor.description}</p>
+    <FlavorLabel contains={flavor.contains}/>
     if flavor.is_retired { <span class="badge">"Retired"</span> }
     <button class="small" aria-label="Edit {flavor.name}" on.click={@is_editing = true}>
       "Edit"

@@ -7,6 +7,7 @@ import ../../share/classics { classics }
 import ../../share/wishes { BoxSize }
 import ../../src/menu { Menu }
 import ../../src/shop
+import ./allergen_views { FlavorLabel }
 import ./doughnut { Doughnut }
 import ./layout { Shell }
 import ./wording
@@ -93,6 +94,7 @@ view DayMenu(menu: Menu) {
           <Doughnut look={item.flavor.look}/>
           <h3>{item.flavor.name}</h3>
           <p>{item.flavor.description}</p>
+          <FlavorLabel contains={item.flavor.contains}/>
           if menu.room >= BoxSize.half_dozen.spaces { <LeftBadge left={item.left}/> }
         </li>
       }

@@ -1,0 +1,29 @@
+// Showing a flavor's label, and ticking allergens.
+import ../../share/allergens { Allergen, listed }
+
+pub view FlavorLabel(contains: List<Allergen>?) {
+  <small class="flavor-label" class.warning={contains is none}>
+    match contains {
+      none => "Not labeled for allergens"
+      some(allergens) if allergens.is_empty() => "None of the seven allergens"
+      some(allergens) => "Contains {listed(allergens)}"
+    }
+  </small>
+}
+
+// `children` go after the seven boxes.
+pub view AllergenBoxes(ticked: List<Allergen>, on.tick: (Allergen, Bool), children: view()) {
+  <div class="row">
+    for allergen in Allergen.all {
+      <label>
+        <input
+          type="checkbox"
+          checked={ticked.has(allergen)}
+          on.change={on.tick((allergen, checked))}
+        />
+        {allergen.label}
+      </label>
+    }
+    children()
+  </div>
+}
