@@ -1,4 +1,5 @@
 // What a customer asks for, and how far their box has got.
+import ./allergens { Allergen, Labels }
 
 pub table BoxSize | spaces: Int | label: Str {
   half_dozen      | 6           | "Half dozen"
@@ -6,7 +7,15 @@ pub table BoxSize | spaces: Int | label: Str {
 }
 
 // `must_haves` has an item for each doughnut, so a flavor may be there several times.
-pub data Wishes { size: BoxSize = :dozen, must_haves: List<Text> = [], nevers: List<Text> = [] }
+pub data Wishes { size: BoxSize = :dozen, must_haves: List<Text> = [], nevers: List<Text> = [], avoids: List<Allergen> = [] }
+
+pub fn Wishes.clashes(self, flavor: Str, labels: Labels) -> Bool {
+  not @avoids.is_empty() and allergens.clashes(labels.get(flavor), @avoids)
+}
+
+pub fn Wishes.rules_out(self, flavor: Str, labels: Labels) -> Bool {
+  @nevers.has(flavor) or @clashes(flavor, labels)
+}
 
 pub fn Wishes.with_count(self, flavor: Str, count: Int) -> Wishes {
   others = @must_haves.filter(other => other != flavor)

@@ -6,11 +6,14 @@ part staffing
 
 import calls
 import server/store
+import ../share/allergens { Clash, Labels }
 import ../share/day { Count, Stage }
 import ../share/wishes { Progress, Wishes, count_of }
 import ./dealing
 import ./order { Order, suits }
 
+// The shop's labels aren't part of a day, since a correction applies to every day at once. A method
+// that needs them is passed them, and without them takes every flavor to be unlabeled.
 pub type Bake {
   pub readonly cutoff: Moment,
   pub readonly counts: Map<Text, Count>,         // by flavor

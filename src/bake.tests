@@ -1,4 +1,6 @@
 // A day's rules, tried without a server.
+import ../share/allergens { Allergen }
+
 const morning = Moment.epoch()
 const evening = Moment.epoch() + 10h
 
@@ -6,8 +8,12 @@ pub fn bake_of(counts: [(Str, Count)]) -> Bake {
   Bake(evening, Map.of(counts, ((flavor, count)) => (Text(flavor), count)))
 }
 
-pub fn six(must_haves: List<Text> = [], nevers: List<Text> = []) -> Wishes {
-  Wishes { size: :half_dozen, must_haves, nevers }
+pub fn six(
+  must_haves: List<Text> = [],
+  nevers: List<Text> = [],
+  avoids: List<Allergen> = [],
+) -> Wishes {
+  Wishes { size: :half_dozen, must_haves, nevers, avoids }
 }
 
 // ## Ordering
@@ -37,6 +43,18 @@ test "wishes that contradict themselves or overfill the box are refused" {
     and e.message == "Glazed can't be both a must-have and a never."
   expect bake.place(six(List.filled(7, Text("Glazed"))), morning) fails e
     and e.message == "This box only holds 6, so choose fewer must-haves."
+}
+
+test "an unlabeled must-have clashes with each allergen, and one with none of them never does" {
+  var bake = bake_of([("Glazed", 30)])
+  allergen = Allergen.all[each(0..7)]
+  wishes = six(["Glazed"], avoids: [allergen])
+  expect bake.place(wishes, morning) fails e
+    and e.message
+      == "Glazed isn't labeled, so it counts as containing {allergen.label}, which this box avoids."
+  var labels: Labels = Map()
+  labels["Glazed"] = []
+  expect bake.place(wishes, morning, labels: labels) == 1
 }
 
 test "a change keeps its own reservations, and frees those that it drops" {

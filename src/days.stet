@@ -81,7 +81,7 @@ export mutation update(
     bake.set_cutoff(shop_clock.cutoff_moment(db.shop, day, edited.cutoff), tx.now)
   }
 
-  bake.set_counts(counts)
+  bake.set_counts(counts, db.labels())
   db.bakes.put(day, bake)
   plan_of(db, day)
 }

@@ -2,37 +2,38 @@
 part of bake
 
 // Ends the ordering and fills the boxes, if that hasn't been done yet.
-pub fn Bake.close(edit self) {
+pub fn Bake.close(edit self, labels: Labels = Map()) {
   // Whatever was ordered, no day is left unfilled at its cutoff.
   claim never panics
   claim terminates
   claim if old @stage is :ordering {
-    @stage is :reviewing and @is_well_filled()
+    @stage is :reviewing and @is_well_filled(labels)
   } else {
     identical(self, old self)
   }
 
   if @stage is not :ordering { return }
   @stage = :reviewing
-  @fill()
+  @fill(labels)
 }
 
 // Starts the fill over, which undoes any swaps.
-pub fn Bake.refill(edit self) {
+pub fn Bake.refill(edit self, labels: Labels = Map()) {
   claim succeeds == (old @stage is :reviewing)
-  claim if succeeds { @is_well_filled() }
+  claim if succeeds { @is_well_filled(labels) }
 
   @check_reviewing()
-  @fill()
+  @fill(labels)
 }
 
-pub fn Bake.swap(edit self, number: Int, given: Str, taken: Str) {
+pub fn Bake.swap(edit self, number: Int, given: Str, taken: Str, labels: Labels = Map()) {
   claim succeeds
     == (old @stage is :reviewing
       and (old @orders).get(number) is some(was)
       and was.progress is :waiting
       and was.surprises.has(given)
       and not was.wishes.nevers.has(taken)
+      and not was.wishes.clashes(taken, labels)
       and was_offered(old @offers, was.offer, taken)
       and (old self).spare(taken) > 0)
   claim if succeeds and (old @orders).get(number) is some(was) {
@@ -49,7 +50,8 @@ pub fn Bake.swap(edit self, number: Int, given: Str, taken: Str) {
   position = order.surprises.find(given)
     else fail calls.invalid("{given} isn't one of this box's surprises.")
   if order.wishes.nevers.has(taken) { fail calls.invalid("This customer has ruled out {taken}.") }
-  if not @accepts(order, taken) {
+  check_no_clash(order.wishes, taken, labels)
+  if not @accepts(order, taken, labels) {
     fail calls.invalid("This customer wasn't offered {taken}, so it's kept out.")
   }
 
@@ -84,12 +86,13 @@ spec fn only_refills(before: Map<Int, Order>, after: Map<Int, Order>) -> Bool {
 }
 
 // No spare doughnut could fill a space in a box that's still to be packed, or save it a repeat.
-pub spec fn Bake.is_well_filled(self) -> Bool {
+pub spec fn Bake.is_well_filled(self, labels: Labels) -> Bool {
   every _, order in @orders {
     every flavor: Text {
       if order.progress is :waiting
           and @spare(flavor) > 0
-          and was_offered(@offers, order.offer, flavor) {
+          and was_offered(@offers, order.offer, flavor)
+          and not order.wishes.clashes(flavor, labels) {
         has_no_use_for(flavor, order.wishes, order.surprises)
       }
     }
@@ -105,12 +108,12 @@ spec fn has_no_use_for(flavor: Text, wishes: Wishes, surprises: [Text]) -> Bool 
 }
 
 // Fills every box that hasn't been packed, from scratch.
-fn Bake.fill(edit self) {
-  claim only_refills(old @orders, @orders) and @is_well_filled()
+fn Bake.fill(edit self, labels: Labels) {
+  claim only_refills(old @orders, @orders) and @is_well_filled(labels)
 
   @clear_surprises()
   numbers = @unpacked()
-  @add_all_surprises(numbers, @surprises_for(numbers))
+  @add_all_surprises(numbers, @surprises_for(numbers, labels))
 }
 
 fn Bake.add_all_surprises(edit self, numbers: [Int], dealt: [List<Text>]) {
@@ -172,7 +175,7 @@ fn Bake.unpacked(self) -> List<Int> {
   @orders.keys().filter(number => @orders[number].progress is :waiting).sorted()
 }
 
-fn Bake.surprises_for(self, numbers: [Int]) -> List<List<Text>> {
+fn Bake.surprises_for(self, numbers: [Int], labels: Labels) -> List<List<Text>> {
   proved require every number in numbers { @orders.get(number)?.surprises.size == 0 }
   claim result.size == numbers.size
   claim every turn, number in numbers { suits(@orders[number].wishes, result[turn]) }
@@ -184,14 +187,18 @@ fn Bake.surprises_for(self, numbers: [Int]) -> List<List<Text>> {
   claim every turn, number in numbers {
     every flavor: Text {
       if total_of(result, flavor) < @spare(flavor)
-          and was_offered(@offers, @orders[number].offer, flavor) {
+          and was_offered(@offers, @orders[number].offer, flavor)
+          and not @orders[number].wishes.clashes(flavor, labels) {
         has_no_use_for(flavor, @orders[number].wishes, result[turn])
       }
     }
   }
 
   flavors = @counts.keys()
-  boxes = numbers.map(number => @orders[number].to_deal(flavors, @kept_out(@orders[number])))
+  boxes = numbers.map(number => {
+    @orders[number].to_deal(flavors, @kept_out(@orders[number], labels), labels)
+  })
+
   spec open_boxes = boxes
   dealt = dealing.deal(flavors.map(flavor => @spare(flavor)), boxes)
   surprises = dealt.map(positions => named(positions, flavors))

@@ -5,6 +5,7 @@ import sha256
 import time { Date }
 import extra/data_table { Query, ServerPage }
 import server/backend { Now, Staff }
+import ../share/allergens { Labels }
 import ../share/day { Remedy, Stage }
 import ../share/wishes { Progress, Wishes }
 import ./access
@@ -70,17 +71,18 @@ export query day_details(staff: Staff, db: State, now: Now, day: Date) -> DayDet
   claim if succeeds {
     db.bakes.row(day) is some(bake)
       and result.boxes.map(box => box.number) == bake.orders.keys().sorted()
-      and every box in result.boxes { is_true_list(box, bake) }
+      and every box in result.boxes { is_true_list(box, bake, db.labels()) }
   }
 
   bake = db.bake(day)
+  labels = db.labels()
   summary = summarize(day, bake)
   DayDetails {
     summary,
     trays: bake.counts.map((flavor, count) => tray_of(bake, flavor, count)),
-    boxes: bake.orders.keys().sorted().map(number => box_of(staff, db, day, bake, number)),
+    boxes: bake.orders.keys().sorted().map(number => box_of(staff, db, day, bake, number, labels)),
     fingerprint: fingerprint(bake),
-    remedy: remedy_for(bake),
+    remedy: remedy_for(bake, labels),
     may_remove: db.tickets.count_under(day) == 0,
     may_resume_orders: bake.stage is :reviewing and now < bake.cutoff and summary.packed == 0,
   }
@@ -95,23 +97,23 @@ pub fn fingerprint(bake: Bake) -> Text {
   codec.hex(sha256.sha256(lines.sorted().join("\n")))
 }
 
-pub fn remedy_for(bake: Bake) -> Remedy? {
+pub fn remedy_for(bake: Bake, labels: Labels = Map()) -> Remedy? {
   if bake.stage is not :reviewing or bake.empty_spaces() == 0 { return none }
   unpacked = bake.orders.values().filter(order => order.progress is :waiting)
   if unpacked.all(order => order.empty_spaces() == 0) { return Remedy.unpack }
-  if could_fill_more(bake, unpacked) { Remedy.fill_again } else { Remedy.bake_more }
+  if could_fill_more(bake, unpacked, labels) { Remedy.fill_again } else { Remedy.bake_more }
 }
 
 // A short box wants each flavor that it accepts, and so does a box that could give up a wanted one.
 // Following that is much quicker than making a fill, which matters in a query.
-fn could_fill_more(bake: Bake, unpacked: [Order]) -> Bool {
+fn could_fill_more(bake: Bake, unpacked: [Order], labels: Labels) -> Bool {
   var wanted = Set<Text>()
   loop {
     known = wanted.size
     for order in unpacked {
       if order.empty_spaces() == 0 and not order.surprises.any(it => wanted.has(it)) { continue }
       for flavor, _ in bake.counts {
-        if bake.accepts(order, flavor) { wanted.add(flavor) }
+        if bake.accepts(order, flavor, labels) { wanted.add(flavor) }
       }
     }
 
@@ -125,17 +127,17 @@ fn tray_of(bake: Bake, flavor: Str, baking: Int) -> Tray {
 }
 
 // Once orders have closed, each space is a must-have, a surprise or a flag.
-pub spec fn is_true_list(box: KitchenBox, bake: Bake) -> Bool {
+pub spec fn is_true_list(box: KitchenBox, bake: Bake, labels: Labels) -> Bool {
   bake.orders.get(box.number) is some(order)
     and box.wishes == order.wishes
     and box.surprises == order.surprises
-    and box.kept_out == bake.kept_out(order)
+    and box.kept_out == bake.kept_out(order, labels)
     and (bake.stage is :ordering
       or box.wishes.must_haves.size + box.surprises.size + box.flagged == box.wishes.size.spaces)
 }
 
-pub fn box_of(staff: Staff, db: State, day: Date, bake: Bake, number: Int) -> KitchenBox {
-  claim if succeeds { result.number == number and is_true_list(result, bake) }
+pub fn box_of(staff: Staff, db: State, day: Date, bake: Bake, number: Int, labels: Labels) -> KitchenBox {
+  claim if succeeds { result.number == number and is_true_list(result, bake, labels) }
 
   order = bake.order(number)
   (owner, ticket) = access.any_ticket(db, staff, day, number)
@@ -146,7 +148,7 @@ pub fn box_of(staff: Staff, db: State, day: Date, bake: Bake, number: Int) -> Ki
     ordered_by: account.name_of(db, owner),
     wishes: order.wishes,
     surprises: order.surprises,
-    kept_out: bake.kept_out(order),
+    kept_out: bake.kept_out(order, labels),
     flagged: if bake.stage is :ordering { 0 } else { order.empty_spaces() },
     progress: order.progress,
   }

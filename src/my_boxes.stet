@@ -1,6 +1,7 @@
 // A customer's list of their own boxes.
 import time { Date }
 import server/backend { Now, User }
+import ../share/allergens { Labels }
 import ../share/day { Stage }
 import ../share/wishes { OrderForm, Progress }
 import ./access
@@ -38,6 +39,7 @@ export query list(user: User, db: State, now: Now) -> OwnBoxes {
   }
 
   today = shop_clock.today(db.shop, now)
+  labels = db.labels()
   keys = access.own_boxes(db, user).reversed()
   var boxes = OwnBoxes {}, past_count = 0
   for done, (day, number) in keys {
@@ -54,9 +56,9 @@ export query list(user: User, db: State, now: Now) -> OwnBoxes {
     if ticket.canceled_because is some(reason) {
       boxes.canceled.insert(0, Canceled { day, number, reason, is_past })
     } else if is_past {
-      boxes.past.push(own_box(db, day, number, ticket, now))
+      boxes.past.push(own_box(db, day, number, ticket, now, labels))
     } else {
-      boxes.upcoming.insert(0, own_box(db, day, number, ticket, now))
+      boxes.upcoming.insert(0, own_box(db, day, number, ticket, now, labels))
     }
   }
 
@@ -93,7 +95,7 @@ spec fn may_show_box(db: State, user: User, box: OwnBox) -> Bool {
     and box.surprises == if is_settled { some(order.surprises) } else { none }
 }
 
-fn own_box(db: State, day: Date, number: Int, ticket: Ticket, now: Moment) -> OwnBox {
+fn own_box(db: State, day: Date, number: Int, ticket: Ticket, now: Moment, labels: Labels) -> OwnBox {
   bake = db.bake(day)
   order = bake.order(number)
   status = status_of(order.progress, bake.stage, bake.is_open(now))
@@ -104,7 +106,7 @@ fn own_box(db: State, day: Date, number: Int, ticket: Ticket, now: Moment) -> Ow
     status,
     form: OrderForm { wishes: order.wishes, name: ticket.name, note: ticket.note },
     surprises: if status is :open | :being_filled { none } else { some(order.surprises) },
-    kept_out: if status is :open { bake.kept_out(order) } else { [] },
+    kept_out: if status is :open { bake.kept_out(order, labels) } else { [] },
   }
 }
 

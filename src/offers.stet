@@ -8,20 +8,23 @@ pub fn was_offered(offers: [Set<Text>], offer: Size?, flavor: Str) -> Bool {
 }
 
 // Whether this box may be given a flavor as a surprise.
-pub fn Bake.accepts(self, order: Order, flavor: Str) -> Bool {
-  not order.wishes.nevers.has(flavor) and was_offered(@offers, order.offer, flavor)
+pub fn Bake.accepts(self, order: Order, flavor: Str, labels: Labels) -> Bool {
+  not order.wishes.rules_out(flavor, labels) and was_offered(@offers, order.offer, flavor)
 }
 
 // The day's flavors that this box would accept, if only its customer had been offered them.
-pub fn Bake.kept_out(self, order: Order) -> List<Text> {
+pub fn Bake.kept_out(self, order: Order, labels: Labels = Map()) -> List<Text> {
   claim every flavor: Text {
     result.has(flavor)
       == (@counts.has(flavor)
         and not order.wishes.nevers.has(flavor)
+        and not order.wishes.clashes(flavor, labels)
         and not was_offered(@offers, order.offer, flavor))
   }
 
-  @counts.keys().filter(flavor => not (@accepts(order, flavor) or order.wishes.nevers.has(flavor)))
+  @counts.keys().filter(flavor => {
+    not (was_offered(@offers, order.offer, flavor) or order.wishes.rules_out(flavor, labels))
+  })
 }
 
 // Notes what a customer is offered now, and returns its position in `offers`.

@@ -1,4 +1,5 @@
 // One box: what was asked for, and what the baker has added. It doesn't say whose it is.
+import ../share/allergens { Labels }
 import ../share/wishes { Progress, Wishes, count_of }
 import ./dealing { OpenBox }
 
@@ -40,7 +41,7 @@ pub fn Order.empty_spaces(self) -> Int {
   @wishes.size.spaces - @wishes.must_haves.size - @surprises.size
 }
 
-pub fn Order.to_deal(self, flavors: [Text], kept_out: [Text]) -> OpenBox {
+pub fn Order.to_deal(self, flavors: [Text], kept_out: [Text], labels: Labels) -> OpenBox {
   claim result.size == @wishes.size
   claim result.empty_spaces == @empty_spaces() and result.surprises.is_empty()
   claim result.held == flavors.map(flavor => @holds(flavor))
@@ -48,13 +49,14 @@ pub fn Order.to_deal(self, flavors: [Text], kept_out: [Text]) -> OpenBox {
     result.allowed.has(position)
       == (position < flavors.size
         and not @wishes.nevers.has(flavors[position])
+        and not @wishes.clashes(flavors[position], labels)
         and not kept_out.has(flavors[position]))
   }
 
   var box = OpenBox { size: @wishes.size, empty_spaces: @empty_spaces(), held: [], allowed: [] }
   for position, flavor in flavors {
     box.held.push(@holds(flavor))
-    if not (@wishes.nevers.has(flavor) or kept_out.has(flavor)) { box.allowed.push(position) }
+    if not (@wishes.rules_out(flavor, labels) or kept_out.has(flavor)) { box.allowed.push(position) }
   }
 
   box

@@ -6,12 +6,18 @@ pub const max_boxes = 500
 
 // Accepts an order, which reserves its must-haves, and returns the box's number. Its customer was
 // offered the day's menu, and the shop's `unretired` flavors.
-pub fn Bake.place(edit self, wishes: Wishes, now: Moment, unretired: [Text] = []) -> Int {
+pub fn Bake.place(
+  edit self,
+  wishes: Wishes,
+  now: Moment,
+  unretired: [Text] = [],
+  labels: Labels = Map(),
+) -> Int {
   claim succeeds
     == (old @stage is :ordering
       and now < old @cutoff
       and (old @orders).size < max_boxes
-      and makes_sense(wishes)
+      and makes_sense(wishes, labels)
       and wishes.size.spaces <= old @room()
       and every flavor in wishes.must_haves {
         count_of(wishes.must_haves, flavor) <= (old self).spare(flavor)
@@ -30,7 +36,7 @@ pub fn Bake.place(edit self, wishes: Wishes, now: Moment, unretired: [Text] = []
     fail calls.invalid("We can't take any more boxes for this day.")
   }
 
-  check_makes_sense(wishes)
+  check_makes_sense(wishes, labels)
   check_room(wishes, @room())
   for flavor in wishes.must_haves { check_left(wishes, flavor, @spare(flavor)) }
 
@@ -41,12 +47,19 @@ pub fn Bake.place(edit self, wishes: Wishes, now: Moment, unretired: [Text] = []
 }
 
 // What the box has already reserved is still its own to keep.
-pub fn Bake.change(edit self, number: Int, wishes: Wishes, now: Moment, unretired: [Text] = []) {
+pub fn Bake.change(
+  edit self,
+  number: Int,
+  wishes: Wishes,
+  now: Moment,
+  unretired: [Text] = [],
+  labels: Labels = Map(),
+) {
   claim succeeds
     == (old @stage is :ordering
       and now < old @cutoff
       and (old @orders).get(number) is some(was)
-      and makes_sense(wishes)
+      and makes_sense(wishes, labels)
       and wishes.size.spaces - was.wishes.size.spaces <= max(0, old @room())
       and every flavor in wishes.must_haves {
         count_of(wishes.must_haves, flavor) - was.holds(flavor) <= (old self).spare(flavor)
@@ -61,7 +74,7 @@ pub fn Bake.change(edit self, number: Int, wishes: Wishes, now: Moment, unretire
 
   @check_open(now)
   current = @order(number)
-  check_makes_sense(wishes)
+  check_makes_sense(wishes, labels)
   check_room(wishes, current.wishes.size.spaces + max(0, @room()))
   for flavor in wishes.must_haves {
     check_left(wishes, flavor, @spare(flavor) + current.holds(flavor))
@@ -100,12 +113,13 @@ fn Bake.check_open(self, now: Moment) {
   }
 }
 
-spec fn makes_sense(wishes: Wishes) -> Bool {
+spec fn makes_sense(wishes: Wishes, labels: Labels) -> Bool {
   wishes.must_haves.size <= wishes.size.spaces
     and every flavor in wishes.must_haves { not wishes.nevers.has(flavor) }
+    and every flavor in wishes.must_haves { not wishes.clashes(flavor, labels) }
 }
 
-fn check_makes_sense(wishes: Wishes) {
+fn check_makes_sense(wishes: Wishes, labels: Labels) {
   if wishes.must_haves.size > wishes.size.spaces {
     fail calls.invalid("This box only holds {wishes.size.spaces}, so choose fewer must-haves.")
   }
@@ -114,7 +128,15 @@ fn check_makes_sense(wishes: Wishes) {
     if wishes.nevers.has(flavor) {
       fail calls.invalid("{flavor} can't be both a must-have and a never.")
     }
+
+    check_no_clash(wishes, flavor, labels)
   }
+}
+
+fn check_no_clash(wishes: Wishes, flavor: Str, labels: Labels) {
+  if not wishes.clashes(flavor, labels) { return }
+  cause = Clash(flavor, labels.get(flavor), wishes.avoids).cause()
+  fail calls.invalid("{cause}, which this box avoids.")
 }
 
 fn check_room(wishes: Wishes, room: Int) {

@@ -2,6 +2,7 @@
 import calls { Edit, Seen }
 import time { Date }
 import server/backend { Tx, User }
+import ../share/allergens { Allergen, in_order }
 import ../share/wishes { OrderForm, Wishes }
 import ./access
 import ./account
@@ -22,7 +23,7 @@ export mutation place(user: User, edit db: State, edit tx: Tx, day: Date, form: 
   access.check_may_order(db, user, day)
   var bake = db.bake(day)
   wishes = tidied(db, form.wishes)
-  number = bake.place(wishes, tx.now, unretired(db))
+  number = bake.place(wishes, tx.now, unretired(db), db.labels())
   db.bakes.put(day, bake)
   db.tickets.insert((day, number), new_ticket(user.id, form.name, form.note))
   db.last_nevers.put(user.id, wishes.nevers)
@@ -51,7 +52,7 @@ export mutation change(
   edited = form.over(was)
   var bake = db.bake(day)
   wishes = tidied(db, edited.wishes)
-  bake.change(number, wishes, tx.now, unretired(db))
+  bake.change(number, wishes, tx.now, unretired(db), db.labels())
   db.bakes.put(day, bake)
   db.tickets.put((day, number), new_ticket(user.id, edited.name, edited.note))
   if wishes.nevers != was.wishes.nevers { db.last_nevers.put(user.id, wishes.nevers) }
@@ -93,6 +94,7 @@ spec fn means_the_same(wishes: Wishes, asked: Wishes) -> Bool {
   wishes.size == asked.size
     and is_permutation(wishes.must_haves, asked.must_haves)
     and every flavor: Text { wishes.nevers.has(flavor) == asked.nevers.has(flavor) }
+    and every allergen: Allergen { wishes.avoids.has(allergen) == asked.avoids.has(allergen) }
 }
 
 fn own_form(user: User, db: State, day: Date, number: Int) -> OrderForm {
@@ -113,5 +115,5 @@ fn tidied(db: State, wishes: Wishes) -> Wishes {
   }
 
   nevers = db.flavors.all().keys().filter(flavor => wishes.nevers.has(flavor))
-  Wishes { size: wishes.size, must_haves: wishes.must_haves.sorted(), nevers }
+  Wishes { size: wishes.size, must_haves: wishes.must_haves.sorted(), nevers, avoids: in_order(wishes.avoids) }
 }

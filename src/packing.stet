@@ -18,7 +18,7 @@ export mutation set_progress(
   progress: Progress,
 ) {
   var bake = db.bake(day)
-  seen.check_unchanged(box_of(staff, db, day, bake, seen.value.number))
+  seen.check_unchanged(box_of(staff, db, day, bake, seen.value.number, db.labels()))
   bake.set_progress(seen.value.number, progress)
   db.bakes.put(day, bake)
 }
@@ -34,8 +34,8 @@ export mutation cancel(
 
   number = seen.value.number
   var bake = db.bake(day)
-  seen.check_unchanged(box_of(staff, db, day, bake, number))
-  bake.cancel(number)
+  seen.check_unchanged(box_of(staff, db, day, bake, number, db.labels()))
+  bake.cancel(number, db.labels())
   db.bakes.put(day, bake)
 
   (owner, ticket) = access.any_ticket(db, staff, day, number)

@@ -1,5 +1,6 @@
 // A plain model of one day, written from NOTES.md. It shares no code with `Bake`.
 import sim
+import ../share/allergens { Allergen }
 import ../share/day { Count, Remedy, Stage }
 import ../share/wishes { BoxSize, Progress, Wishes }
 import ./dealing { OpenBox, can_improve }
@@ -45,6 +46,7 @@ fn PlainBox.empty_spaces(self) -> Int { spaces_in(@wishes) - @doughnuts().size }
 pub data PlainDay {
   counts: Map<Text, Count>,
   unretired: List<Text>,
+  labels: Map<Text, List<Allergen>>,  // An unlabeled flavor isn't here.
   boxes: List<PlainBox> = [],
   offered: Map<Int, List<Text>> = Map(),  // by box number
   stage: Stage = :ordering,
@@ -72,12 +74,24 @@ fn PlainDay.on_offer(self) -> List<Text> {
   flavor_names.filter(flavor => @counts.has(flavor) or @unretired.has(flavor))
 }
 
+// Returns the allergens in a flavor that this box avoids.
+fn PlainDay.avoided_in(self, flavor: Str, box: PlainBox) -> List<Allergen> {
+  contains = if @labels.has(flavor) { @labels[flavor] } else { Allergen.all.list() }
+  contains.filter(allergen => box.wishes.avoids.has(allergen))
+}
+
+fn PlainDay.clashing(self, flavors: [Text], box: PlainBox) -> List<Text> {
+  flavor_names.filter(flavor => flavors.has(flavor) and @avoided_in(flavor, box).size > 0)
+}
+
 fn PlainDay.accepted_by(self, box: PlainBox) -> List<Text> {
-  @offered[box.number].filter(flavor => not box.wishes.nevers.has(flavor))
+  refused = box.wishes.nevers + @clashing(flavor_names, box)
+  @offered[box.number].filter(flavor => not refused.has(flavor))
 }
 
 pub fn PlainDay.kept_out(self, box: PlainBox) -> List<Text> {
-  @counts.keys().filter(it => not @offered[box.number].has(it) and not box.wishes.nevers.has(it))
+  refused = box.wishes.nevers + @clashing(flavor_names, box)
+  @counts.keys().filter(it => not @offered[box.number].has(it) and not refused.has(it))
 }
 
 pub fn PlainDay.remedy(self) -> Remedy? {
@@ -96,6 +110,10 @@ fn PlainDay.keeps_promises(self) -> Bool {
     and flavor_names.all(flavor => @spare(flavor) >= 0)
 }
 
+fn PlainDay.has_clashing_must_have(self, wishes: Wishes) -> Bool {
+  @clashing(wishes.must_haves, PlainBox { number: 0, wishes }).size > 0
+}
+
 // Returns the day after a step, or none if that should be refused. Several fills may be equally
 // good, so where one is due, this judges the fill that's `shown` and goes on from that.
 pub fn PlainDay.after(self, step: Step, shown: [PlainBox]) -> PlainDay? {
@@ -105,12 +123,12 @@ pub fn PlainDay.after(self, step: Step, shown: [PlainBox]) -> PlainDay? {
       next.orders_taken += 1
       next.boxes.push(PlainBox { number: next.orders_taken, wishes })
       next.offered[next.orders_taken] = @on_offer()
-      if next.room() < 0 { return none }
+      if next.room() < 0 or @has_clashing_must_have(wishes) { return none }
     }
     (:change(number, wishes), :ordering) => {
       next.boxes[try @position(number)].wishes = wishes
       next.offered[number] = @on_offer()
-      if next.room() < min(0, @room()) { return none }
+      if next.room() < min(0, @room()) or @has_clashing_must_have(wishes) { return none }
     }
     (:withdraw(number), :ordering) => _ = next.boxes.remove(try @position(number))
     (:introduce(flavor), _) => next.unretired.push(flavor)
@@ -135,6 +153,7 @@ pub fn PlainDay.after(self, step: Step, shown: [PlainBox]) -> PlainDay? {
     (:swap(number, given, taken), :reviewing) => {
       edit box = next.boxes[try @position(number)]
       if box.progress is not :waiting or @spare(taken) == 0 { return none }
+      if not @accepted_by(box).has(taken) { return none }
       box.surprises[try box.surprises.find(given)] = taken
       box.surprises.sort()
     }
@@ -180,6 +199,7 @@ fn PlainDay.take_fill(edit self, shown: [PlainBox]) {
 
   expect @keeps_promises() and @flags().sum() == @fewest_flags()
   expect @flags() == @fair_flags()
+  expect @boxes.all(box => box.progress is not :waiting or @clashing(box.surprises, box).is_empty())
   expect not can_improve(flavor_names.map(flavor => @spare(flavor)), unpacked)
 }
 
@@ -238,7 +258,18 @@ fn PlainDay.fair_flags(self) -> List<Int> {
 
 pub fn drawn_day() -> PlainDay {
   unretired = flavor_names.filter(flavor => flavor == flavor_names[0] or Sim.below(4) > 0)
-  PlainDay { counts: drawn_counts(unretired), unretired }
+  var labels = Map<Text, List<Allergen>>()
+  for flavor in flavor_names {
+    if unretired.has(flavor) and drawn_label() is some(label) { labels[flavor] = label }
+  }
+
+  PlainDay { counts: drawn_counts(unretired), unretired, labels }
+}
+
+fn drawn_allergens() -> List<Allergen> { Allergen.all.filter(_ => Sim.below(4) == 0) }
+
+fn drawn_label() -> List<Allergen>? {
+  if Sim.below(6) == 0 { none } else { some(drawn_allergens()) }
 }
 
 // They're few enough that a day is often short, and a flavor is often off the menu.
@@ -255,7 +286,8 @@ fn drawn_wishes() -> Wishes {
   choosiness = Sim.below(5)
   nevers =
     flavor_names.filter(it => Sim.below(if must_haves.has(it) { 60 } else { 5 }) < choosiness)
-  Wishes { size: sim.one_of([BoxSize.half_dozen, :half_dozen, :dozen]), must_haves, nevers }
+  avoids = if Sim.below(2) == 0 { drawn_allergens() } else { [] }
+  Wishes { size: sim.one_of([BoxSize.half_dozen, :half_dozen, :dozen]), must_haves, nevers, avoids }
 }
 
 // Most steps suit the stage, so that a day gets as far as packing. The rest may be anything.

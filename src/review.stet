@@ -13,7 +13,10 @@ pub fn fill_at_cutoffs() {
   jobs.when_due(database, db => db.bakes.times(it => it.cutoff), close)
 }
 
-fn close(edit db: State, edit _tx: Tx, day: Date) { _ = db.bakes.update(day, bake => bake.close()) }
+fn close(edit db: State, edit _tx: Tx, day: Date) {
+  labels = db.labels()
+  _ = db.bakes.update(day, bake => bake.close(labels))
+}
 
 export mutation close_early(
   _: Staff,
@@ -48,13 +51,13 @@ export mutation swap(
 ) {
   var bake = db.bake(day)
   surprises.check_unchanged(bake.order(number).surprises)
-  bake.swap(number, given, taken)
+  bake.swap(number, given, taken, db.labels())
   db.bakes.put(day, bake)
 }
 
 export mutation refill(_: Staff, edit db: State, day: Date, seen: Seen<Text>) {
   var bake = as_seen(db, day, seen)
-  bake.refill()
+  bake.refill(db.labels())
   db.bakes.put(day, bake)
 }
 

@@ -2,13 +2,13 @@
 part of bake
 
 // During the review, this fills the boxes again from the new counts.
-pub fn Bake.set_counts(edit self, counts: Map<Text, Count>) {
+pub fn Bake.set_counts(edit self, counts: Map<Text, Count>, labels: Labels = Map()) {
   claim succeeds
     == (counts == old @counts
       or (old @stage is not :confirmed
         and every flavor: Text { owed_in(old @orders, flavor) <= (counts.get(flavor) else 0) }))
   claim if succeeds { @counts == counts and @stage == old @stage }
-  claim if succeeds and counts != old @counts and @stage is :reviewing { @is_well_filled() }
+  claim if succeeds and counts != old @counts and @stage is :reviewing { @is_well_filled(labels) }
 
   if counts == @counts { return }
   if @stage is :confirmed {
@@ -31,7 +31,7 @@ pub fn Bake.set_counts(edit self, counts: Map<Text, Count>) {
   }
 
   self = Bake { ..cleared, counts }
-  if @stage is :reviewing { @fill() }
+  if @stage is :reviewing { @fill(labels) }
 }
 
 // If orders have closed, this opens them again, and throws the fill away.
@@ -96,7 +96,7 @@ pub fn Bake.set_progress(edit self, number: Int, progress: Progress) {
   @put_order(number, Order { ..order, progress })
 }
 
-pub fn Bake.cancel(edit self, number: Int) {
+pub fn Bake.cancel(edit self, number: Int, labels: Labels = Map()) {
   claim succeeds == ((old @orders).get(number)?.progress is some(:waiting | :packed))
   claim if succeeds { not @orders.has(number) and @stage == old @stage }
   claim every other: Int {
@@ -110,13 +110,13 @@ pub fn Bake.cancel(edit self, number: Int) {
   }
 
   _ = @orders.swap_remove(number)
-  if @stage is :reviewing { @refill_if_fuller() }
+  if @stage is :reviewing { @refill_if_fuller(labels) }
 }
 
 // A canceled box's doughnuts may fill a flagged space, which matters more than keeping any swaps.
-fn Bake.refill_if_fuller(edit self) {
+fn Bake.refill_if_fuller(edit self, labels: Labels) {
   if @empty_spaces() == 0 { return }
   var refilled = copy self
-  refilled.fill()
+  refilled.fill(labels)
   if refilled.empty_spaces() < @empty_spaces() { self = refilled }
 }

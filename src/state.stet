@@ -6,7 +6,7 @@ import server/members
 import server/private_rows { Private }
 import server/saved_state
 import server/store
-import ../share/allergens { Allergen }
+import ../share/allergens { Allergen, Labels }
 import ../share/flavor { Description, Look }
 import ../share/shop_text { Notice, ShopName }
 import ../share/wishes { BoxName, Note }
@@ -238,6 +238,15 @@ pub proof fn new_state_is_valid() { claim State {}.is_valid() }
 
 pub fn State.bake(self, day: time.Date) -> Bake {
   @bakes.get(day) else fail calls.not_found("There's no menu for that day.")
+}
+
+pub fn State.labels(self) -> Labels {
+  var labels = Map<Text, List<Allergen>>()
+  for flavor in @flavors.all().keys() {
+    if @flavors.get(flavor)?.contains is some(contains) { labels[flavor] = contains }
+  }
+
+  labels
 }
 
 fn State.owner_of(self, day: time.Date, number: Int) -> Text? { @tickets.get((day, number))?.owner }

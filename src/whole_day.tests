@@ -8,7 +8,7 @@ import ../share/wishes { OrderForm }
 import ./account { joined }
 import ./bake { Bake }
 import ./days { open_shop, save_plan, tuesday }
-import ./flavors { set_retired }
+import ./flavors { set_label, set_retired }
 import ./kitchen { KitchenBox }
 import ./main { play }
 import ./orders { ordering }
@@ -20,26 +20,27 @@ import ./packing
 
 type StepCount = Int where 20 <= it <= 100
 
-fn take_step(edit bake: Bake, edit now: Moment, step: Step, unretired: [Text]) {
+fn take_step(edit bake: Bake, edit now: Moment, step: Step, plain: PlainDay) {
+  PlainDay { unretired, labels, .. } = plain
   match step {
-    :place(wishes) => _ = bake.place(wishes, now, unretired)
-    :change(number, wishes) => bake.change(number, wishes, now, unretired)
+    :place(wishes) => _ = bake.place(wishes, now, unretired, labels)
+    :change(number, wishes) => bake.change(number, wishes, now, unretired, labels)
     :withdraw(number) => bake.withdraw(number, now)
     :introduce(_) | :retire(_) => {}
-    :set_counts(counts) => bake.set_counts(counts)
-    :close_early => bake.close()
+    :set_counts(counts) => bake.set_counts(counts, labels)
+    :close_early => bake.close(labels)
     :pass_cutoff => {
       now = bake.cutoff
-      bake.close()
+      bake.close(labels)
     }
     :postpone => bake.set_cutoff(bake.cutoff + 1m, now)
     :resume_orders => bake.set_cutoff(bake.cutoff, now)
-    :refill => bake.refill()
-    :swap(number, given, taken) => bake.swap(number, given, taken)
+    :refill => bake.refill(labels)
+    :swap(number, given, taken) => bake.swap(number, given, taken, labels)
     :confirm => bake.confirm()
     :reopen => bake.reopen()
     :set_progress(number, progress) => bake.set_progress(number, progress)
-    :cancel(number) => bake.cancel(number)
+    :cancel(number) => bake.cancel(number, labels)
   }
 }
 
@@ -61,14 +62,14 @@ test "a day agrees with the plain one after every step" (step_count: StepCount) 
   for _ in 0..step_count {
     step = plain.drawn_step()
     var is_accepted = true
-    take_step(edit bake, edit now, step, plain.unretired) catch _ { is_accepted = false }
+    take_step(edit bake, edit now, step, plain) catch _ { is_accepted = false }
     next = plain.after(step, boxes_in(bake))
     expect is_accepted == (next is not none)
 
     if next is some(day) { plain = day }
     expect (bake.stage, bake.counts, boxes_in(bake)) == (plain.stage, plain.counts, plain.boxes)
     expect flavor_names.map(it => bake.spare(it)) == flavor_names.map(it => plain.spare(it))
-    expect kitchen.remedy_for(bake) == plain.remedy()
+    expect kitchen.remedy_for(bake, plain.labels) == plain.remedy()
     if bake.stage is not :ordering {
       expect plain.boxes.map(box => bake.order(box.number).empty_spaces()) == plain.flags()
       expect bake.empty_spaces() == plain.flags().sum()
@@ -203,6 +204,7 @@ test "the kitchen, the menu and My boxes agree with the plain day after every st
     people = People { staff: open_shop(), customers: [joined("bo"), joined("ann")] }
     var plain = drawn_day(), canceled = List<Int>()
     for flavor in flavor_names { people.list_flavor(flavor, not plain.unretired.has(flavor)) }
+    for flavor, label in plain.labels { set_label(people.staff, flavor, label) }
     people.send_step(:set_counts(plain.counts), 1)
     for _ in 0..step_count {
       step = plain.drawn_step()
