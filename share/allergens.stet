@@ -15,9 +15,8 @@ pub type Labels = Map<Text, List<Allergen>>
 
 // Whether a flavor with this label has something that a box avoids.
 pub fn clashes(contains: [Allergen]?, avoids: [Allergen]) -> Bool {
-  claim result == any allergen: Allergen {
-    avoids.has(allergen) and contains?.has(allergen) != false
-  }
+  claim result
+    == any allergen: Allergen { avoids.has(allergen) and contains?.has(allergen) != false }
 
   labeled = contains else return not avoids.is_empty()  // It counts as containing all seven.
   avoids.any(allergen => labeled.has(allergen))

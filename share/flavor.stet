@@ -1,5 +1,5 @@
 // A kind of doughnut, and how it's drawn.
-import ./allergens { Allergen }
+import ./allergens { Allergen, Labels }
 
 // Orders and menus refer to a flavor by its name. That never changes, so a flavor that someone has
 // ruled out can't come back under another.
@@ -21,4 +21,13 @@ pub data Flavor {
   look: Look = Look {},
   is_retired: Bool = false,
   contains: List<Allergen>? = none,  // none until staff label it
+}
+
+pub fn labels_of(flavors: [Flavor]) -> Labels {
+  var labels: Labels = Map()
+  for flavor in flavors {
+    if flavor.contains is some(contains) { labels[flavor.name] = contains }
+  }
+
+  labels
 }

@@ -1,5 +1,5 @@
 // What a customer asks for, and how far their box has got.
-import ./allergens { Allergen, Labels }
+import ./allergens { Allergen, Clash, Labels, toggled }
 
 pub table BoxSize | spaces: Int | label: Str {
   half_dozen      | 6           | "Half dozen"
@@ -7,10 +7,21 @@ pub table BoxSize | spaces: Int | label: Str {
 }
 
 // `must_haves` has an item for each doughnut, so a flavor may be there several times.
-pub data Wishes { size: BoxSize = :dozen, must_haves: List<Text> = [], nevers: List<Text> = [], avoids: List<Allergen> = [] }
+pub data Wishes {
+  size: BoxSize = :dozen,
+  must_haves: List<Text> = [],
+  nevers: List<Text> = [],
+  avoids: List<Allergen> = [],
+}
 
 pub fn Wishes.clashes(self, flavor: Str, labels: Labels) -> Bool {
   not @avoids.is_empty() and allergens.clashes(labels.get(flavor), @avoids)
+}
+
+// Gives each clashing flavor among these doughnuts once, by name.
+pub fn Wishes.clashes_among(self, doughnuts: [Text], labels: Labels) -> List<Clash> {
+  clashing = Set.of(doughnuts.filter(flavor => @clashes(flavor, labels)).sorted())
+  clashing.map(flavor => Clash(flavor, labels.get(flavor), @avoids))
 }
 
 pub fn Wishes.rules_out(self, flavor: Str, labels: Labels) -> Bool {
@@ -27,6 +38,13 @@ pub fn Wishes.with_never(self, flavor: Str, is_never: Bool) -> Wishes {
   others = @nevers.filter(other => other != flavor)
   if not is_never { return Wishes { ..self, nevers: others } }
   Wishes { ..@with_count(flavor, 0), nevers: (others + [Text(flavor)]).sorted() }
+}
+
+// Ticking an allergen also takes the clashing flavors off the must-haves.
+pub fn Wishes.with_allergen(self, allergen: Allergen, is_avoided: Bool, labels: Labels) -> Wishes {
+  ticked = Wishes { ..self, avoids: toggled(@avoids, allergen, is_avoided) }
+  if not is_avoided { return ticked }
+  Wishes { ..ticked, must_haves: @must_haves.filter(flavor => not ticked.clashes(flavor, labels)) }
 }
 
 pub type Progress = waiting | packed | collected

@@ -5,7 +5,7 @@ import sha256
 import time { Date }
 import extra/data_table { Query, ServerPage }
 import server/backend { Now, Staff }
-import ../share/allergens { Labels }
+import ../share/allergens { Allergen, Labels }
 import ../share/day { Remedy, Stage }
 import ../share/wishes { Progress, Wishes }
 import ./access
@@ -30,7 +30,14 @@ pub data DaySummary {
 pub DaySummary is fields.Fields
 
 // Where a flavor's doughnuts are going.
-pub data Tray { flavor: Text, baking: Int, must_haves: Int, surprises: Int, spare: Int }
+pub data Tray {
+  flavor: Text,
+  baking: Int,
+  must_haves: Int,
+  surprises: Int,
+  spare: Int,
+  contains: List<Allergen>?,
+}
 
 pub Tray is fields.Fields
 
@@ -79,7 +86,7 @@ export query day_details(staff: Staff, db: State, now: Now, day: Date) -> DayDet
   summary = summarize(day, bake)
   DayDetails {
     summary,
-    trays: bake.counts.map((flavor, count) => tray_of(bake, flavor, count)),
+    trays: bake.counts.map((flavor, count) => tray_of(bake, flavor, count, labels)),
     boxes: bake.orders.keys().sorted().map(number => box_of(staff, db, day, bake, number, labels)),
     fingerprint: fingerprint(bake),
     remedy: remedy_for(bake, labels),
@@ -121,9 +128,10 @@ fn could_fill_more(bake: Bake, unpacked: [Order], labels: Labels) -> Bool {
   }
 }
 
-fn tray_of(bake: Bake, flavor: Str, baking: Int) -> Tray {
+fn tray_of(bake: Bake, flavor: Str, baking: Int, labels: Labels) -> Tray {
   (must_haves, spare) = (bake.reserved(flavor), bake.spare(flavor))
-  Tray { flavor, baking, must_haves, surprises: baking - must_haves - spare, spare }
+  surprises = baking - must_haves - spare
+  Tray { flavor, baking, must_haves, surprises, spare, contains: labels.get(flavor) }
 }
 
 // Once orders have closed, each space is a must-have, a surprise or a flag.
@@ -136,8 +144,17 @@ pub spec fn is_true_list(box: KitchenBox, bake: Bake, labels: Labels) -> Bool {
       or box.wishes.must_haves.size + box.surprises.size + box.flagged == box.wishes.size.spaces)
 }
 
-pub fn box_of(staff: Staff, db: State, day: Date, bake: Bake, number: Int, labels: Labels) -> KitchenBox {
-  claim if succeeds { result.number == number and is_true_list(result, bake, labels) }
+pub fn box_of(
+  staff: Staff,
+  db: State,
+  day: Date,
+  bake: Bake,
+  number: Int,
+  labels: Labels,
+) -> KitchenBox {
+  claim if succeeds {
+    result.number == number and is_true_list(result, bake, labels)
+  }
 
   order = bake.order(number)
   (owner, ticket) = access.any_ticket(db, staff, day, number)

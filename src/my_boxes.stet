@@ -95,7 +95,14 @@ spec fn may_show_box(db: State, user: User, box: OwnBox) -> Bool {
     and box.surprises == if is_settled { some(order.surprises) } else { none }
 }
 
-fn own_box(db: State, day: Date, number: Int, ticket: Ticket, now: Moment, labels: Labels) -> OwnBox {
+fn own_box(
+  db: State,
+  day: Date,
+  number: Int,
+  ticket: Ticket,
+  now: Moment,
+  labels: Labels,
+) -> OwnBox {
   bake = db.bake(day)
   order = bake.order(number)
   status = status_of(order.progress, bake.stage, bake.is_open(now))

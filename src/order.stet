@@ -56,7 +56,9 @@ pub fn Order.to_deal(self, flavors: [Text], kept_out: [Text], labels: Labels) ->
   var box = OpenBox { size: @wishes.size, empty_spaces: @empty_spaces(), held: [], allowed: [] }
   for position, flavor in flavors {
     box.held.push(@holds(flavor))
-    if not (@wishes.rules_out(flavor, labels) or kept_out.has(flavor)) { box.allowed.push(position) }
+    if not (@wishes.rules_out(flavor, labels) or kept_out.has(flavor)) {
+      box.allowed.push(position)
+    }
   }
 
   box

@@ -115,5 +115,10 @@ fn tidied(db: State, wishes: Wishes) -> Wishes {
   }
 
   nevers = db.flavors.all().keys().filter(flavor => wishes.nevers.has(flavor))
-  Wishes { size: wishes.size, must_haves: wishes.must_haves.sorted(), nevers, avoids: in_order(wishes.avoids) }
+  Wishes {
+    size: wishes.size,
+    must_haves: wishes.must_haves.sorted(),
+    nevers,
+    avoids: in_order(wishes.avoids),
+  }
 }

@@ -1,5 +1,6 @@
 // Showing a flavor's label, and ticking allergens.
-import ../../share/allergens { Allergen, listed }
+import ../../share/allergens { Allergen, Clash, clashes, listed }
+import ../../share/flavor { Flavor }
 
 pub view FlavorLabel(contains: List<Allergen>?) {
   <small class="flavor-label" class.warning={contains is none}>
@@ -11,8 +12,20 @@ pub view FlavorLabel(contains: List<Allergen>?) {
   </small>
 }
 
+pub view ClashBadge(flavor: Flavor, avoids: List<Allergen>) {
+  if clashes(flavor.contains, avoids) {
+    <span class="badge danger clash">
+      "Clashes: {listed(Clash(flavor.name, flavor.contains, avoids).allergens)}"
+    </span>
+  }
+}
+
 // `children` go after the seven boxes.
-pub view AllergenBoxes(ticked: List<Allergen>, on.tick: (Allergen, Bool), children: view()) {
+pub view AllergenBoxes(
+  ticked: List<Allergen>,
+  on.tick: (Allergen, Bool),
+  children: view() = view() {},
+) {
   <div class="row">
     for allergen in Allergen.all {
       <label>

@@ -1,7 +1,10 @@
 // The fields of an order, beside a picture of the box so far.
 import editing { Draft }
+import ../../share/allergens { Labels }
+import ../../share/flavor { labels_of }
 import ../../share/wishes { BoxSize, OrderForm, Wishes, count_of }
 import ../../src/menu { Menu, MenuItem }
+import ./allergen_views { AllergenBoxes }
 import ./box_views { BoxContents, BoxPicture }
 import ./flavor_choices { FlavorChoice, OtherNevers }
 import ./layout { Field }
@@ -21,6 +24,8 @@ pub view BoxBuilder(
     left: item.left + count_of(saved?.must_haves else [], item.flavor.name),
   })
 
+  live labels = labels_of(menu.items.map(item => item.flavor))
+
   <div class="stack">
     <div class="row progress">
       <div class="segmented" role="group" aria-label="Box size">
@@ -38,6 +43,14 @@ pub view BoxBuilder(
         "{@wishes.must_haves.size} of {@wishes.size.spaces} picked"
       </span>
     </div>
+    <fieldset>
+      <legend>"Allergens to avoid"</legend>
+      <AllergenBoxes
+        ticked={@wishes.avoids}
+        on.tick={@order.wishes.set(@wishes.with_allergen(value.0, value.1, @labels))}
+      />
+      <small class="muted">"Labels cover ingredients, and everything shares one kitchen."</small>
+    </fieldset>
     <ul class="flavor-grid">
       for item in @items key item.flavor.name {
         <FlavorChoice item={item} wishes={@wishes} on.choose={@order.wishes.set(value)}/>
@@ -48,7 +61,7 @@ pub view BoxBuilder(
   <aside class="card stack" aria-label="Your box">
     <BoxPicture wishes={@wishes}/>
     <BoxContents wishes={@wishes}/>
-    if warning(@wishes, @items, @room) is some(text) {
+    if warning(@wishes, @items, @room, @labels) is some(text) {
       <p class="alert warning" role="status">{text}</p>
     }
     for flavor in Set.of(@wishes.must_haves) if not @items.any(it => it.flavor.name == flavor) {
@@ -65,9 +78,7 @@ pub view BoxBuilder(
     />
     children()
     if menu.is_open {
-      <small class="muted">
-        "You can change it until {wording.deadline(menu.cutoff)}. Nevers go by flavor, so ask us about allergies."
-      </small>
+      <small class="muted">"You can change it until {wording.deadline(menu.cutoff)}."</small>
     } else {
       <p class="alert danger">"Orders for this day have closed."</p>
     }
@@ -75,7 +86,7 @@ pub view BoxBuilder(
 }
 
 // The server decides. This only tells the customer sooner.
-fn warning(wishes: Wishes, items: [MenuItem], room: Int) -> Text? {
+fn warning(wishes: Wishes, items: [MenuItem], room: Int, labels: Labels) -> Text? {
   spaces = wishes.size.spaces
   if spaces > room {
     return "There aren't enough doughnuts left for a box of {spaces}."
@@ -85,7 +96,20 @@ fn warning(wishes: Wishes, items: [MenuItem], room: Int) -> Text? {
     return "This box holds {spaces}, so take out {wishes.must_haves.size - spaces}."
   }
 
-  acceptable = items.filter(item => not wishes.nevers.has(item.flavor.name)).sum(item => item.left)
+  on_menu = wishes.must_haves.filter(flavor => items.any(item => item.flavor.name == flavor))
+  if wishes.clashes_among(on_menu, labels).first() is some(clash) {
+    return "{clash.cause()}, so take it out."
+  }
+
+  acceptable = items.filter(it => not wishes.rules_out(it.flavor.name, labels)).sum(it => it.left)
   if acceptable >= spaces { return none }
-  "With these nevers, at least {(spaces - acceptable).with_noun("space", "spaces")} would stay empty."
+  choices = if wishes.avoids.is_empty() {
+    "nevers"
+  } else if wishes.nevers.is_empty() {
+    "allergens"
+  } else {
+    "nevers and allergens"
+  }
+
+  "With these {choices}, at least {(spaces - acceptable).with_noun("space", "spaces")} would stay empty."
 }

@@ -3,6 +3,7 @@ import calls
 import icons { Icon }
 import time { Date }
 import widgets/dialog
+import ../../share/allergens { clashes }
 import ../../src/kitchen { KitchenBox, Tray }
 import ../../src/packing
 import ../../src/review
@@ -13,6 +14,7 @@ pub view SwapDialog(day: Date, box: KitchenBox, trays: List<Tray>, on.close) {
   live choices = trays
     .filter(tray => tray.spare > 0 and not box.wishes.nevers.has(tray.flavor))
     .filter(tray => not box.kept_out.has(tray.flavor))
+    .filter(tray => not clashes(tray.contains, box.wishes.avoids))
     .sorted_by(tray => -tray.spare)
 
   <dialog.Dialog aria-label="Swap a surprise" on.close={on.close()}>

@@ -9,5 +9,6 @@
 .contents li { display: flex; align-items: center; gap: 0.5rem }
 .contents .space { width: var(--doughnut-size); margin: 0 }
 .contents small { margin-inline-start: auto; color: var(--primary-text); white-space: nowrap }
+.avoids { font-size: 0.875rem }
 .nevers { font-size: 0.875rem; color: var(--muted-foreground) }
 .nevers b { color: var(--foreground) }

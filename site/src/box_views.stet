@@ -1,6 +1,7 @@
 // A box as a picture and as a list. In both, `surprises` is none while they're still to be chosen.
 // Once they're known, any space that's left over is flagged.
 import icons { Icon }
+import ../../share/allergens { listed }
 import ../../share/wishes { Wishes, count_of }
 import ./doughnut { FlavorPicture }
 
@@ -52,6 +53,9 @@ pub view BoxContents(wishes: Wishes, surprises: List<Text>? = none) {
     <p class="alert danger shortage">
       <Icon name={icons.flag}/>"{@left.with_noun("space", "spaces")} couldn't be filled"
     </p>
+  }
+  if not wishes.avoids.is_empty() {
+    <p class="avoids"><b>"Avoids: "</b>{listed(wishes.avoids)}</p>
   }
   if not wishes.nevers.is_empty() {
     <p class="nevers"><b>"Never: "</b>{wishes.nevers.join(", ")}</p>

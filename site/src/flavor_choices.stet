@@ -1,24 +1,26 @@
 // The controls that pick must-haves and nevers. Each sends the wishes as they'd then be.
 import icons { Icon }
+import ../../share/allergens { clashes }
 import ../../share/wishes { Wishes, count_of }
 import ../../src/flavors
 import ../../src/menu { MenuItem }
-import ./allergen_views { FlavorLabel }
+import ./allergen_views { ClashBadge, FlavorLabel }
 import ./doughnut { Doughnut }
 import ./menu_screen { LeftBadge }
 
 pub view FlavorChoice(item: MenuItem, wishes: Wishes, on.choose: Wishes) {
   live name = item.flavor.name
   live count = count_of(wishes.must_haves, @name)
-  live is_never = wishes.nevers.has(@name)
+  live is_ruled_out = wishes.nevers.has(@name) or clashes(item.flavor.contains, wishes.avoids)
   live can_add =
-    not @is_never and @count < item.left and wishes.must_haves.size < wishes.size.spaces
+    not @is_ruled_out and @count < item.left and wishes.must_haves.size < wishes.size.spaces
 
-  <li class="card flavor" class.is-picked={@count > 0} class.is-faded={@is_never}>
+  <li class="card flavor" class.is-picked={@count > 0} class.is-faded={@is_ruled_out}>
     <Doughnut look={item.flavor.look}/>
     <h3>{@name}</h3>
     <p>{item.flavor.description}</p>
     <FlavorLabel contains={item.flavor.contains}/>
+    <ClashBadge flavor={item.flavor} avoids={wishes.avoids}/>
     <LeftBadge left={item.left}/>
     <div class="controls">
       <div class="stepper">
@@ -66,6 +68,7 @@ pub view OtherNevers(items: List<MenuItem>, wishes: Wishes, on.choose: Wishes) {
             <Icon name={icons.ban}/>{flavor.name}
           </NeverButton>
           <FlavorLabel contains={flavor.contains}/>
+          <ClashBadge flavor={flavor} avoids={wishes.avoids}/>
         </li>
       }
     </ul>

@@ -97,7 +97,7 @@ view Reviewing(summary: DaySummary, fingerprint: Text, remedy: Remedy?, may_resu
 
 table advice(remedy: Remedy) -> Str {
   :fill_again => "Press Fill again, since there are now doughnuts to spare that would help."
-  :bake_more  => "Bake more of a flavor that those customers were offered and didn't rule out, or confirm it as it is."
+  :bake_more  => "Bake more of a flavor that those customers were offered, and that isn't a never or a clash for them, or confirm it as it is."
   :unpack     => "A packed box isn't topped up. To add to one, confirm, undo its packing and reopen."
 }
 

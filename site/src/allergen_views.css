@@ -1,0 +1,1 @@
+.clash { align-self: center; height: auto; white-space: normal }
