@@ -4,6 +4,7 @@ import calls
 import time { Date }
 import server/backend { Staff, User }
 import server/private_rows
+import ../share/allergens { Allergen }
 import ./roles { Role }
 import ./state { State, Ticket }
 
@@ -47,6 +48,10 @@ pub fn usual_nevers(db: State, user: User) -> List<Text> {
   }
 
   []
+}
+
+pub fn usual_avoids(db: State, user: User) -> List<Allergen> {
+  if user.role >= Role.staff.rank() { [] } else { db.last_avoids.get(user.id) else [] }
 }
 
 // Staff have no limit, since they take orders over the phone.

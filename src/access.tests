@@ -43,7 +43,8 @@ test "only staff can tell what a member's email address is" with scenarios {
   })
 }
 
-test "nobody else can tell a customer's name or nevers, before or after the fill" with scenarios {
+test "nobody else can tell a customer's name, nevers or allergens, before or after the fill"
+    with scenarios {
   set_time_limit(5m)
   is_filled = each(false, true)
   two_worlds.run(play, worlds => {
@@ -51,7 +52,7 @@ test "nobody else can tell a customer's name or nevers, before or after the fill
     _ = worlds.secretly_either(
       owner: ann,
       outsiders: [bo, anonymous()],
-      () => ann.post_call(ordering("Ann", six(nevers: [glazed]))),
+      () => ann.post_call(ordering("Ann", six(nevers: [glazed], avoids: [:egg]))),
       () => ann.post_call(ordering("Amy", six())),
     )
     if is_filled { close_now(admin) }

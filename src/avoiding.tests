@@ -1,13 +1,13 @@
 // Boxes that avoid allergens.
 import calls { Seen }
 import test_tabs { css }
-import server/scenarios { TestClient }
+import server/scenarios { TestClient, wait }
 import ../share/day { Count }
 import ../share/flavor { Flavor }
 import ../share/wishes { OrderForm, Wishes }
 import ./account { joined }
 import ./bake { six }
-import ./days { glazed, lemon, maple, open_shop, set_counts, tuesday }
+import ./days { NewDay, glazed, lemon, maple, open_shop, plan_with, set_counts, tuesday }
 import ./flavors { set_label }
 import ./main { play }
 import ./orders { ordering }
@@ -50,6 +50,32 @@ test "a clashing flavor is neither filled nor swapped in" with scenarios, test_t
 
     confirm_fill(admin)
     expect admin.open_tab(kitchen_day).texts(css("#box-1 .avoids")) == ["Avoids: tree nuts"]
+  })
+}
+
+test "a customer says no nuts once, and a new flavor with nuts stays out of their next box"
+    with scenarios, test_tabs {
+  play(() => {
+    (admin, ann) = labeled_shop([(glazed, 24), (lemon, 24), (maple, 12)])
+    _ = ann.send(ordering("Ann", Wishes { avoids: [:tree_nuts] }))
+    admin.send(Server.flavors.add(Flavor { name: walnut, contains: some([:tree_nuts]) }))
+    plan = plan_with([(walnut, 24), (glazed, 12)])
+    _ = admin.send(Server.days.post(NewDay { day: tuesday.with_day(3), plan }))
+
+    phone = ann.open_tab("/order/2027-03-03")
+    expect phone.is_checked("tree nuts") and phone.count(css(".nevers")) == 0
+    phone.click("Place order")
+    phone.close()
+    wait(34h)
+    expect admin.open_tab("/kitchen/2027-03-03").texts(css(".line")) == ["12 × Honey Glazed"]
+  })
+}
+
+test "a phone order's allergens aren't carried to the next caller's" with scenarios {
+  play(() => {
+    admin = open_shop()
+    _ = admin.send(ordering("By phone", six(avoids: [:egg])))
+    expect admin.send(Server.orders.blank_form()).wishes == Wishes {}
   })
 }
 

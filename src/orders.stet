@@ -9,10 +9,10 @@ import ./account
 import ./bake { was_offered }
 import ./state { State, new_ticket }
 
-// A new order starts with the customer's name, and the nevers that they last set.
+// A new order starts with the customer's name, and the nevers and allergens that they last set.
 export query blank_form(user: User, db: State) -> OrderForm {
-  nevers = access.usual_nevers(db, user)
-  OrderForm { wishes: Wishes { nevers }, name: account.name_of(db, user.id) }
+  wishes = Wishes { nevers: access.usual_nevers(db, user), avoids: access.usual_avoids(db, user) }
+  OrderForm { wishes, name: account.name_of(db, user.id) }
 }
 
 // Returns the box's number.
@@ -27,6 +27,7 @@ export mutation place(user: User, edit db: State, edit tx: Tx, day: Date, form: 
   db.bakes.put(day, bake)
   db.tickets.insert((day, number), new_ticket(user.id, form.name, form.note))
   db.last_nevers.put(user.id, wishes.nevers)
+  db.last_avoids.put(user.id, wishes.avoids)
   number
 }
 
@@ -56,6 +57,7 @@ export mutation change(
   db.bakes.put(day, bake)
   db.tickets.put((day, number), new_ticket(user.id, edited.name, edited.note))
   if wishes.nevers != was.wishes.nevers { db.last_nevers.put(user.id, wishes.nevers) }
+  if wishes.avoids != was.wishes.avoids { db.last_avoids.put(user.id, wishes.avoids) }
   own_form(user, db, day, number)
 }
 

@@ -5,6 +5,7 @@ import server/scenarios { anonymous, becomes_true, kill, start, wait }
 import ./account { join_by_form, joined }
 import ./bake { six }
 import ./days { NewDay, glazed, jam, lemon, maple, open_shop, plan_with, set_counts, tuesday }
+import ./flavors { set_label }
 import ./main { play }
 import ./review { details }
 import ./my_boxes
@@ -152,9 +153,9 @@ test "a new order starts with the last nevers, even if an older box is for a lat
   })
 }
 
-type Errand = order | change_nevers | change_note | withdraw | be_canceled
+type Errand = order | change_wishes | change_note | withdraw | be_canceled
 
-test "a new order starts with the nevers that were last set, whatever became of that box" (
+test "a new order starts with the nevers and allergens last set, whatever became of that box" (
   errands: [Errand; 6],
 ) with scenarios {
   set_time_limit(2m)
@@ -163,19 +164,21 @@ test "a new order starts with the nevers that were last set, whatever became of 
     plan = plan_with([(glazed, 99)])
     posted =
       [3, 4, 5].map(it => admin.send(Server.days.post(NewDay { day: tuesday.with_day(it), plan })))
-    var last_set = List<Text>()
+    var last_set = Wishes {}
     for errand in errands {
       nevers = [lemon, maple, jam].filter(_ => Sim.below(2) == 0).map(it => Text(it))
-      drawn = OrderForm { wishes: six(nevers: nevers), name: "Ann" }
+      avoids = [Allergen.milk, :soy].filter(_ => Sim.below(2) == 0)
+      drawn = OrderForm { wishes: six(nevers: nevers, avoids: avoids), name: "Ann" }
       boxes = ann.send(Server.my_boxes.list()).upcoming
       match (errand, if boxes.is_empty() { none } else { some(sim.one_of(boxes)) }) {
         (:order, _) | (_, none) => {
           _ = ann.send(Server.orders.place(sim.one_of(posted), drawn))
-          last_set = nevers
+          last_set = Wishes { nevers, avoids }
         }
-        (:change_nevers, some(box)) => {
+        (:change_wishes, some(box)) => {
           _ = ann.send(Server.orders.change(box.day, box.number, Edit.of(box.form, drawn)))
-          if nevers != box.form.wishes.nevers { last_set = nevers }
+          if nevers != box.form.wishes.nevers { last_set.nevers = nevers }
+          if avoids != box.form.wishes.avoids { last_set.avoids = avoids }
         }
         (:change_note, some(box)) => {
           noted = Edit.of(box.form, OrderForm { ..box.form, note: "At 8" })
@@ -187,8 +190,8 @@ test "a new order starts with the nevers that were last set, whatever became of 
           packing.cancel_box(admin, box.day, box.number, "The oven broke.")
       }
 
-      expect ann.send(Server.orders.blank_form()).wishes.nevers == last_set
-      expect bo.send(Server.orders.blank_form()).wishes.nevers.is_empty()
+      expect ann.send(Server.orders.blank_form()).wishes == last_set
+      expect bo.send(Server.orders.blank_form()).wishes == Wishes {}
     }
   })
 }
@@ -280,10 +283,11 @@ test "on a sold-out day, a box can still be changed but not made bigger" with sc
 
 test "a box that's half built outlasts a reload, or a look at the menu" with scenarios, test_tabs {
   play(() => {
-    (_, ann) = (open_shop(), joined("ann"))
+    (admin, ann) = (open_shop(), joined("ann"))
+    set_label(admin, jam, some([:wheat]))
     _ = ann.send(ordering("ann", Wishes { size: :dozen }))
     tab = ann.open_tab(each("/order/2027-03-02", "/boxes/2027-03-02/1"))
-    for label in ["Half dozen", "One more {jam}", "Never {maple}"] { tab.click(label) }
+    for label in ["Half dozen", "One more {jam}", "Never {maple}", "egg"] { tab.click(label) }
     tab.type("Note for the shop", "At 8")
     if each(true, false) {
       tab.reload()
@@ -294,8 +298,11 @@ test "a box that's half built outlasts a reload, or a look at the menu" with sce
 
     expect tab.is_visible("Never: Maple Pecan") and tab.has_text(css(".kept"), "hasn't been saved")
     tab.click(css(".builder .primary"))
-    expect ann.send(Server.my_boxes.list()).upcoming.last()?.form
-      == OrderForm { wishes: six([jam], nevers: [maple]), name: "ann", note: "At 8" }
+    expect ann.send(Server.my_boxes.list()).upcoming.last()?.form == OrderForm {
+      wishes: six([jam], nevers: [maple], avoids: [:egg]),
+      name: "ann",
+      note: "At 8",
+    }
   })
 }
 

@@ -77,6 +77,7 @@ pub type State {
 
   // By user id. These are the nevers that they last set, which their next order starts with.
   pub last_nevers: store.Table<Text, List<Text>> = store.Table(),
+  pub last_avoids: store.Table<Text, List<Allergen>> = store.Table(),  // the same, for allergens
 }
 
 pub State is store.Tables
@@ -102,7 +103,7 @@ pub State is saved_state.Stored {
   // This runs after every change, whichever mutation, job or sign-up made it. If a rule is broken,
   // nothing is saved.
   fn rules(before: State, after: State, edit tx: saved_state.Tx) {
-    State { shop, names, flavors, bakes, tickets, last_nevers } = after
+    State { shop, names, flavors, bakes, tickets, last_nevers, last_avoids } = after
     is_staff = tx.role >= Role.staff.rank()
 
     only_own_name = names.all_changes(before.names, (member_id, _, _) => member_id == tx.user_id)
@@ -110,6 +111,9 @@ pub State is saved_state.Stored {
 
     only_own_nevers = last_nevers.all_changes(before.last_nevers, (id, _, _) => id == tx.user_id)
     tx.guard_rule("nobody sets the nevers that another's order starts with", only_own_nevers)
+
+    only_own_avoids = last_avoids.all_changes(before.last_avoids, (id, _, _) => id == tx.user_id)
+    tx.guard_rule("nobody sets the allergens that another's order starts with", only_own_avoids)
 
     admins_keep_shop = shop == before.shop or tx.role >= Role.admin.rank()
     kept_admins_keep_shop =

@@ -82,6 +82,10 @@ fn insist(edit current: State) {
   edit_bake(edit current, bake => bake.change(1, six(["Glazed"]), morning))
 }
 
+fn avoid_egg(edit current: State) {
+  edit_bake(edit current, bake => bake.change(1, six(avoids: [:egg]), morning))
+}
+
 fn let_walnut_in(edit current: State) {
   edit_bake(edit current, bake => bake.change(1, six(), morning, ["Walnut"]))
 }
@@ -97,6 +101,11 @@ test "only staff can set someone else's name" {
 test "nobody sets the nevers that another's order starts with" {
   expect is_allowed("ann", current => current.last_nevers.put("ann", []))
   expect not is_allowed("bo", each(0, staff), current => current.last_nevers.put("ann", []))
+}
+
+test "nobody sets the allergens that another's order starts with" {
+  expect is_allowed("ann", current => current.last_avoids.put("ann", []))
+  expect not is_allowed("bo", each(0, staff), current => current.last_avoids.put("ann", []))
 }
 
 test "only staff change flavors, and none is renamed or removed" {
@@ -124,6 +133,10 @@ test "a customer changes only their own boxes, while orders are open" {
 test "only its customer says what a box asks for, before the cutoff" {
   expect is_allowed("ann", insist) and not is_allowed("sam", staff, insist)
   expect not is_allowed("ann", staff, now: morning + 10h, insist)
+}
+
+test "only its customer says which allergens a box avoids" {
+  expect is_allowed("ann", avoid_egg) and not is_allowed("sam", staff, avoid_egg)
 }
 
 test "only its customer lets a new flavor into a box" {
