@@ -12,5 +12,6 @@ pub data Batch { key flavor: Text, count: Count }
 pub data Plan { cutoff: LocalCutoff, batches: List<Batch> }
 pub data LocalCutoff { days_before: Int, time: time.TimeOfDay }
 
-// What staff would do next to clear a flag, while they review the fill.
-pub type Remedy = fill_again | bake_more | unpack
+// What staff would do next to clear a flag, while they review the fill. A clashing surprise comes
+// first, since the fill can't be confirmed with one, and clearing it can change the flags.
+pub type Remedy = clear_clashes | fill_again | bake_more | unpack

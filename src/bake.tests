@@ -250,3 +250,55 @@ test "a canceled box's doughnuts go to the flagged spaces" {
   bake.cancel(1)
   expect bake.empty_spaces() == 0 and bake.order(2).holds("Maple") == 2
 }
+
+// ## Corrected labels
+
+fn egg_in(flavors: [Text]) -> Labels {
+  Map.of(["Glazed", "Lemon"], name => (Text(name), [Allergen.egg].filter(_ => flavors.has(name))))
+}
+
+// Box 1 avoids egg, and is filled with three Glazed and three Lemon while neither has any.
+fn eggless_box(must_haves: List<Text>) -> Bake {
+  var bake = bake_of([("Glazed", 24), ("Lemon", 12)])
+  _ = bake.place(six(must_haves, avoids: [:egg]), morning, labels: egg_in([]))
+  bake.close(egg_in([]))
+  bake
+}
+
+test "a held box can't be packed or handed over, but can be taken back a step or canceled" {
+  var bake = eggless_box(each([], ["Lemon", "Lemon", "Lemon"]))
+  (from, to) =
+    (each(Progress.waiting, :packed, :collected), each(Progress.waiting, :packed, :collected))
+  bake.confirm(egg_in([]))
+  bake.set_progress(1, from, egg_in([]))
+  corrected = egg_in(["Lemon"])
+  if from is :collected or to is :waiting {
+    bake.set_progress(1, to, corrected)
+    expect bake.order(1).is_held(corrected) == (to is not :collected)
+  } else {
+    expect bake.set_progress(1, to, corrected) fails e and e.message.contains("on hold")
+    bake.cancel(1, corrected)
+  }
+}
+
+test "a clashing surprise stops a fill from being confirmed until each one is swapped out" {
+  var bake = eggless_box(["Lemon"])
+  corrected = egg_in(["Lemon"])
+  for _ in 0..2 {
+    expect bake.confirm(corrected) fails e and e.message.contains("a surprise that clashes")
+    bake.swap(1, "Lemon", "Glazed", corrected)
+  }
+
+  bake.confirm(corrected)
+  expect bake.order(1).is_held(corrected) and bake.reserved("Lemon") == 1
+}
+
+test "a packed box that's on hold doesn't stop a reopened fill from being confirmed" {
+  var bake = eggless_box([])
+  bake.confirm(egg_in([]))
+  bake.set_progress(1, :packed, egg_in([]))
+  bake.reopen()
+  corrected = egg_in(["Lemon"])
+  expect bake.set_progress(1, :collected, corrected) fails e and e.message.contains("on hold")
+  bake.confirm(corrected)
+}

@@ -105,7 +105,9 @@ pub fn fingerprint(bake: Bake) -> Text {
 }
 
 pub fn remedy_for(bake: Bake, labels: Labels = Map()) -> Remedy? {
-  if bake.stage is not :reviewing or bake.empty_spaces() == 0 { return none }
+  if bake.stage is not :reviewing { return none }
+  if bake.has_clash_to_clear(labels) { return Remedy.clear_clashes }
+  if bake.empty_spaces() == 0 { return none }
   unpacked = bake.orders.values().filter(order => order.progress is :waiting)
   if unpacked.all(order => order.empty_spaces() == 0) { return Remedy.unpack }
   if could_fill_more(bake, unpacked, labels) { Remedy.fill_again } else { Remedy.bake_more }

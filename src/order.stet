@@ -41,6 +41,17 @@ pub fn Order.empty_spaces(self) -> Int {
   @wishes.size.spaces - @wishes.must_haves.size - @surprises.size
 }
 
+// Only a corrected label can put a box on hold.
+pub fn Order.is_held(self, labels: Labels) -> Bool {
+  @progress is not :collected
+    and (@wishes.must_haves.any(flavor => @wishes.clashes(flavor, labels))
+      or @has_clashing_surprise(labels))
+}
+
+pub fn Order.has_clashing_surprise(self, labels: Labels) -> Bool {
+  @surprises.any(flavor => @wishes.clashes(flavor, labels))
+}
+
 pub fn Order.to_deal(self, flavors: [Text], kept_out: [Text], labels: Labels) -> OpenBox {
   claim result.size == @wishes.size
   claim result.empty_spaces == @empty_spaces() and result.surprises.is_empty()

@@ -18,8 +18,9 @@ export mutation set_progress(
   progress: Progress,
 ) {
   var bake = db.bake(day)
-  seen.check_unchanged(box_of(staff, db, day, bake, seen.value.number, db.labels()))
-  bake.set_progress(seen.value.number, progress)
+  labels = db.labels()
+  seen.check_unchanged(box_of(staff, db, day, bake, seen.value.number, labels))
+  bake.set_progress(seen.value.number, progress, labels)
   db.bakes.put(day, bake)
 }
 
@@ -34,8 +35,9 @@ export mutation cancel(
 
   number = seen.value.number
   var bake = db.bake(day)
-  seen.check_unchanged(box_of(staff, db, day, bake, number, db.labels()))
-  bake.cancel(number, db.labels())
+  labels = db.labels()
+  seen.check_unchanged(box_of(staff, db, day, bake, number, labels))
+  bake.cancel(number, labels)
   db.bakes.put(day, bake)
 
   (owner, ticket) = access.any_ticket(db, staff, day, number)

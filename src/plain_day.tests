@@ -16,6 +16,7 @@ pub type Step =
   | withdraw(number: Int)
   | introduce(flavor: Text)  // This creates it, or brings it back.
   | retire(flavor: Text)
+  | relabel(flavor: Text, label: List<Allergen>?)
   | set_counts(Map<Text, Count>)
   | close_early
   | pass_cutoff
@@ -94,7 +95,17 @@ pub fn PlainDay.kept_out(self, box: PlainBox) -> List<Text> {
   @counts.keys().filter(it => not @offered[box.number].has(it) and not refused.has(it))
 }
 
+// Returns the flavors that have this box on hold.
+pub fn PlainDay.hold(self, box: PlainBox) -> List<Text> {
+  if box.progress is :collected { [] } else { @clashing(box.doughnuts(), box) }
+}
+
+fn PlainDay.has_unpacked_clashing_surprise(self) -> Bool {
+  @boxes.any(box => box.progress is :waiting and @clashing(box.surprises, box).size > 0)
+}
+
 pub fn PlainDay.remedy(self) -> Remedy? {
+  if @stage is :reviewing and @has_unpacked_clashing_surprise() { return Remedy.clear_clashes }
   if @stage is not :reviewing or @flags().sum() == 0 { return none }
   if @fewest_flags() < @flags().sum() { return Remedy.fill_again }
   can_top_up = @boxes.any(box => box.progress is :waiting and box.empty_spaces() > 0)
@@ -133,6 +144,8 @@ pub fn PlainDay.after(self, step: Step, shown: [PlainBox]) -> PlainDay? {
     (:withdraw(number), :ordering) => _ = next.boxes.remove(try @position(number))
     (:introduce(flavor), _) => next.unretired.push(flavor)
     (:retire(flavor), _) => next.unretired.retain(it => it != flavor)
+    (:relabel(flavor, some(label)), _) => next.labels[flavor] = label
+    (:relabel(flavor, none), _) => _ = next.labels.swap_remove(flavor)
     (:set_counts(counts), _) if counts == @counts => {}
     (:set_counts(counts), :ordering | :reviewing) => {
       next.counts = counts
@@ -157,12 +170,13 @@ pub fn PlainDay.after(self, step: Step, shown: [PlainBox]) -> PlainDay? {
       box.surprises[try box.surprises.find(given)] = taken
       box.surprises.sort()
     }
-    (:confirm, :reviewing) => next.stage = :confirmed
+    (:confirm, :reviewing) if not @has_unpacked_clashing_surprise() => next.stage = :confirmed
     (:reopen, :confirmed) => next.stage = :reviewing
     (:set_progress(number, progress), _) => {
       edit box = next.boxes[try @position(number)]
       is_handover = box.progress is not :waiting and progress is not :waiting
       if @stage is not :confirmed and not is_handover { return none }
+      if progress is not :waiting and @hold(box).size > 0 { return none }
       box.progress = progress
     }
     (:cancel(number), _) => {
@@ -199,7 +213,7 @@ fn PlainDay.take_fill(edit self, shown: [PlainBox]) {
 
   expect @keeps_promises() and @flags().sum() == @fewest_flags()
   expect @flags() == @fair_flags()
-  expect @boxes.all(box => box.progress is not :waiting or @clashing(box.surprises, box).is_empty())
+  expect not @has_unpacked_clashing_surprise()
   expect not can_improve(flavor_names.map(flavor => @spare(flavor)), unpacked)
 }
 
@@ -302,6 +316,7 @@ pub fn PlainDay.drawn_step(self) -> Step {
     Step.set_counts(if Sim.below(10) == 0 { copy @counts } else { drawn_counts(@on_offer()) })
   missing = flavor_names.filter(flavor => not @on_offer().has(flavor))
   listing = missing.map(flavor => Step.introduce(flavor)) + [:retire(sim.one_of(flavor_names))]
+  relabeling = Step.relabel(sim.one_of(@on_offer()), drawn_label())
   steps: List<Step> = match if Sim.below(6) == 0 { sim.one_of(Stage.all) } else { @stage } {
     :ordering => placing + changing + [:withdraw(number), :close_early, :pass_cutoff]
     :reviewing =>
@@ -309,5 +324,5 @@ pub fn PlainDay.drawn_step(self) -> Step {
     :confirmed => packing + [:reopen, :reopen]
   }
 
-  sim.one_of(steps + listing + [recounting, recounting, :cancel(number)])
+  sim.one_of(steps + listing + [relabeling, relabeling, recounting, recounting, :cancel(number)])
 }

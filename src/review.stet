@@ -63,7 +63,7 @@ export mutation refill(_: Staff, edit db: State, day: Date, seen: Seen<Text>) {
 
 export mutation confirm(_: Staff, edit db: State, day: Date, seen: Seen<Text>) {
   var bake = as_seen(db, day, seen)
-  bake.confirm()
+  bake.confirm(db.labels())
   db.bakes.put(day, bake)
 }
 

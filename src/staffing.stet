@@ -62,12 +62,28 @@ pub fn check_is_ahead(cutoff: Moment, now: Moment) {
   }
 }
 
-pub fn Bake.confirm(edit self) {
-  claim succeeds == (old @stage is :reviewing)
+// A clashing must-have doesn't stop this, since no fill could take it out.
+pub fn Bake.confirm(edit self, labels: Labels = Map()) {
+  claim succeeds
+    == (old @stage is :reviewing and every _, order in old @orders {
+      order.progress is not :waiting
+        or every flavor in order.surprises { not order.wishes.clashes(flavor, labels) }
+    })
+
   claim if succeeds { @stage is :confirmed and identical(@orders, old @orders) }
 
   @check_reviewing()
+  if @has_clash_to_clear(labels) {
+    fail calls.invalid(
+      "A box has a surprise that clashes with it. Swap that or fill again, and then confirm."
+    )
+  }
+
   @stage = :confirmed
+}
+
+pub fn Bake.has_clash_to_clear(self, labels: Labels) -> Bool {
+  @orders.any((_, order) => order.progress is :waiting and order.has_clashing_surprise(labels))
 }
 
 // For when something goes wrong after the fill was confirmed, such as a dropped tray.
@@ -79,10 +95,16 @@ pub fn Bake.reopen(edit self) {
   @stage = :reviewing
 }
 
-pub fn Bake.set_progress(edit self, number: Int, progress: Progress) {
+pub fn Bake.set_progress(edit self, number: Int, progress: Progress, labels: Labels = Map()) {
   claim succeeds
     == ((old @orders).get(number) is some(was)
-      and (old @stage is :confirmed or (was.progress is not :waiting and progress is not :waiting)))
+      and (old @stage is :confirmed or (was.progress is not :waiting and progress is not :waiting))
+      and (progress is :waiting
+        or was.progress is :collected
+        or every flavor in was.wishes.must_haves + was.surprises {
+          not was.wishes.clashes(flavor, labels)
+        }))
+
   claim if succeeds { @orders.get(number)?.progress == progress }
   claim differs_only_at(old self, self, number)
 
@@ -91,6 +113,13 @@ pub fn Bake.set_progress(edit self, number: Int, progress: Progress) {
   // A box that's already packed can still be handed over while the fill is reopened.
   if @stage is not :confirmed and (order.progress is :waiting or progress is :waiting) {
     fail calls.invalid("Confirm the fill before you pack or unpack a box.")
+  }
+
+  // A box that was handed over isn't on hold, so its pickup can still be undone.
+  if progress is not :waiting and order.is_held(labels) {
+    fail calls.invalid(
+      "This box is on hold, since something in it clashes. It can't be packed or handed over."
+    )
   }
 
   @put_order(number, Order { ..order, progress })

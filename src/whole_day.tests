@@ -26,7 +26,7 @@ fn take_step(edit bake: Bake, edit now: Moment, step: Step, plain: PlainDay) {
     :place(wishes) => _ = bake.place(wishes, now, unretired, labels)
     :change(number, wishes) => bake.change(number, wishes, now, unretired, labels)
     :withdraw(number) => bake.withdraw(number, now)
-    :introduce(_) | :retire(_) => {}
+    :introduce(_) | :retire(_) | :relabel(_, _) => {}
     :set_counts(counts) => bake.set_counts(counts, labels)
     :close_early => bake.close(labels)
     :pass_cutoff => {
@@ -37,9 +37,9 @@ fn take_step(edit bake: Bake, edit now: Moment, step: Step, plain: PlainDay) {
     :resume_orders => bake.set_cutoff(bake.cutoff, now)
     :refill => bake.refill(labels)
     :swap(number, given, taken) => bake.swap(number, given, taken, labels)
-    :confirm => bake.confirm()
+    :confirm => bake.confirm(labels)
     :reopen => bake.reopen()
-    :set_progress(number, progress) => bake.set_progress(number, progress)
+    :set_progress(number, progress) => bake.set_progress(number, progress, labels)
     :cancel(number) => bake.cancel(number, labels)
   }
 }
@@ -70,6 +70,8 @@ test "a day agrees with the plain one after every step" (step_count: StepCount) 
     expect (bake.stage, bake.counts, boxes_in(bake)) == (plain.stage, plain.counts, plain.boxes)
     expect flavor_names.map(it => bake.spare(it)) == flavor_names.map(it => plain.spare(it))
     expect kitchen.remedy_for(bake, plain.labels) == plain.remedy()
+    expect plain.boxes.map(box => bake.order(box.number).is_held(plain.labels))
+      == plain.boxes.map(box => plain.hold(box).size > 0)
     if bake.stage is not :ordering {
       expect plain.boxes.map(box => bake.order(box.number).empty_spaces()) == plain.flags()
       expect bake.empty_spaces() == plain.flags().sum()
@@ -119,6 +121,7 @@ fn People.send_step(self, step: Step, next_number: Int) {
     }
     :introduce(flavor) => @list_flavor(flavor, false)
     :retire(flavor) => @list_flavor(flavor, true)
+    :relabel(flavor, label) => set_label(@staff, flavor, label)
     :set_counts(counts) => @edit_plan(plan => {
       plan.batches = counts.map((flavor, count) => Batch { flavor, count })
     })

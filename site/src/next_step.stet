@@ -79,7 +79,8 @@ view Reviewing(summary: DaySummary, fingerprint: Text, remedy: Remedy?, may_resu
       <h2>"Check the fill before you pack"</h2>
       <p>
         if remedy is some(next) {
-          "{@flagged} couldn't be filled. {advice(next)}"
+          if summary.flagged > 0 { "{@flagged} couldn't be filled. " }
+          {advice(next)}
         } else {
           "Every box is full. Swap any surprise that you'd like to, and then confirm."
         }
@@ -90,15 +91,18 @@ view Reviewing(summary: DaySummary, fingerprint: Text, remedy: Remedy?, may_resu
         <button on.click={await resume()}>"Take orders again"</button>
       }
       <button on.click={await refill()}>"Fill again"</button>
-      <button class="primary" on.click={await confirm()}>"Confirm the fill"</button>
+      <button class="primary" disabled={remedy is some(:clear_clashes)} on.click={await confirm()}>
+        "Confirm the fill"
+      </button>
     </div>
   </div>
 }
 
 table advice(remedy: Remedy) -> Str {
-  :fill_again => "Press Fill again, since there are now doughnuts to spare that would help."
-  :bake_more  => "Bake more of a flavor that those customers were offered, and that isn't a never or a clash for them, or confirm it as it is."
-  :unpack     => "A packed box isn't topped up. To add to one, confirm, undo its packing and reopen."
+  :clear_clashes => "This fill can't be confirmed while a surprise clashes with its box. Swap each one, or press Fill again."
+  :fill_again    => "Press Fill again, since there are now doughnuts to spare that would help."
+  :bake_more     => "Bake more of a flavor that those customers were offered, and that isn't a never or a clash for them, or confirm it as it is."
+  :unpack        => "A packed box isn't topped up. To add to one, confirm, undo its packing and reopen."
 }
 
 view Confirmed(summary: DaySummary, fingerprint: Text) {
