@@ -4,8 +4,10 @@ import server/scenarios { TestClient, anonymous }
 import server/two_worlds
 import ../share/wishes { OrderForm }
 import ./account { joined, signed_in }
+import ./avoiding { labeled_shop }
 import ./bake { six }
-import ./days { NewDay, glazed, jam, open_shop, plan_with, set_counts, tuesday }
+import ./days { NewDay, glazed, jam, lemon, maple, open_shop, plan_with, set_counts, tuesday }
+import ./flavors { set_label }
 import ./main { play }
 import ./orders { ordering }
 import ./people { invited }
@@ -75,6 +77,25 @@ test "no customer can tell what's in a fill that isn't confirmed" with scenarios
     )
     worlds.also_get(["2027-03-02", "1"])
     try_other_calls([ann, bo])
+  })
+}
+
+test "no customer can tell whether a surprise that isn't confirmed clashes" with scenarios {
+  set_time_limit(5m)
+  two_worlds.run(play, worlds => {
+    (admin, ann) = labeled_shop([(glazed, 24), (lemon, 1), (maple, 12)])
+    _ = ann.send(ordering("Ann", six(avoids: [:egg])))
+    close_now(admin)
+    surprises = Seen.of(details(admin).boxes[0].surprises)
+    _ = worlds.secretly_either(
+      owner: admin,
+      outsiders: [ann],
+      () => admin.post_call(Server.review.swap(tuesday, 1, surprises, lemon, glazed)),
+      () => admin.post_call(Server.review.swap(tuesday, 1, surprises, maple, glazed)),
+    )
+    set_label(admin, lemon, some([:egg]))
+    worlds.also_get(["2027-03-02", "1"])
+    try_other_calls([ann])
   })
 }
 

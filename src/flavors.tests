@@ -15,9 +15,17 @@ pub fn set_retired(staff: TestClient, name: Str, is_retired: Bool) {
   _ = staff.send(Server.flavors.update(name, Edit.of(was, Flavor { ..was, is_retired })))
 }
 
-pub fn set_label(staff: TestClient, name: Str, contains: List<Allergen>?) {
+pub fn relabeling(
+  staff: TestClient,
+  name: Str,
+  contains: List<Allergen>?,
+) -> calls.ExportCall<Flavor> {
   was = saved_flavor(staff, name)
-  _ = staff.send(Server.flavors.update(name, Edit.of(was, Flavor { ..was, contains })))
+  Server.flavors.update(name, Edit.of(was, Flavor { ..was, contains }))
+}
+
+pub fn set_label(staff: TestClient, name: Str, contains: List<Allergen>?) {
+  _ = staff.send(relabeling(staff, name, contains))
 }
 
 test "a new shop has no flavors, which anyone can see" with scenarios {

@@ -5,7 +5,7 @@ import sha256
 import time { Date }
 import extra/data_table { Query, ServerPage }
 import server/backend { Now, Staff }
-import ../share/allergens { Allergen, Labels }
+import ../share/allergens { Allergen, Clash, Labels }
 import ../share/day { Remedy, Stage }
 import ../share/wishes { Progress, Wishes }
 import ./access
@@ -23,6 +23,7 @@ pub data DaySummary {
   boxes: Int,
   spaces: Int,
   flagged: Int,
+  held: Int,
   packed: Int,
   collected: Int,
 }
@@ -50,6 +51,7 @@ pub data KitchenBox {
   surprises: List<Text>,
   kept_out: List<Text>,
   flagged: Int,
+  hold: List<Clash>,  // empty unless it's on hold
   progress: Progress,
 }
 
@@ -66,8 +68,9 @@ pub data DayDetails {
 // Gives the latest days first.
 export query calendar(_: Staff, db: State, query: Query) -> ServerPage<DaySummary> {
   page = query.page_of(db.bakes.all().reversed().keys())
+  labels = db.labels()
   ServerPage {
-    rows: page.rows.map(day => summarize(day, db.bake(day))),
+    rows: page.rows.map(day => summarize(day, db.bake(day), labels)),
     total: page.total,
     query: page.query,
   }
@@ -83,7 +86,7 @@ export query day_details(staff: Staff, db: State, now: Now, day: Date) -> DayDet
 
   bake = db.bake(day)
   labels = db.labels()
-  summary = summarize(day, bake)
+  summary = summarize(day, bake, labels)
   DayDetails {
     summary,
     trays: bake.counts.map((flavor, count) => tray_of(bake, flavor, count, labels)),
@@ -169,11 +172,12 @@ pub fn box_of(
     surprises: order.surprises,
     kept_out: bake.kept_out(order, labels),
     flagged: if bake.stage is :ordering { 0 } else { order.empty_spaces() },
+    hold: order.hold(order.surprises, labels),
     progress: order.progress,
   }
 }
 
-fn summarize(day: Date, bake: Bake) -> DaySummary {
+fn summarize(day: Date, bake: Bake, labels: Labels) -> DaySummary {
   DaySummary {
     day,
     cutoff: bake.cutoff,
@@ -182,6 +186,7 @@ fn summarize(day: Date, bake: Bake) -> DaySummary {
     boxes: bake.orders.size,
     spaces: bake.total_spaces(),
     flagged: if bake.stage is :ordering { 0 } else { bake.empty_spaces() },
+    held: bake.orders.count((_, order) => order.is_held(labels)),
     packed: bake.orders.count((_, order) => order.progress is not :waiting),
     collected: bake.orders.count((_, order) => order.progress is :collected),
   }

@@ -1,23 +1,25 @@
 // A customer's list of their own boxes.
 import time { Date }
 import server/backend { Now, User }
-import ../share/allergens { Labels }
+import ../share/allergens { Clash, Labels }
 import ../share/day { Stage }
 import ../share/wishes { OrderForm, Progress }
 import ./access
 import ./shop_clock
 import ./state { State, Ticket }
 
-pub type Status = open | being_filled | filled | ready | collected
+pub type Status = open | being_filled | filled | ready | on_hold | collected
 
 pub data OwnBox {
   day: Date,
   number: Int,
   cutoff: Moment,
   status: Status,
+  may_change: Bool,
   form: OrderForm,
   surprises: List<Text>?,  // none until staff have confirmed them
   kept_out: List<Text>,    // the flavors that saving it again would let in
+  hold: List<Clash>,       // This leaves out any surprises that they can't see yet.
 }
 
 pub data Canceled { day: Date, number: Int, reason: Text, is_past: Bool }
@@ -106,14 +108,18 @@ fn own_box(
   bake = db.bake(day)
   order = bake.order(number)
   status = status_of(order.progress, bake.stage, bake.is_open(now))
+  surprises = if status is :open | :being_filled { none } else { some(order.surprises) }
+  hold = order.hold(surprises else [], labels)
   OwnBox {
     day,
     number,
     cutoff: bake.cutoff,
-    status,
+    status: if hold.is_empty() { status } else { :on_hold },
+    may_change: status is :open,
     form: OrderForm { wishes: order.wishes, name: ticket.name, note: ticket.note },
-    surprises: if status is :open | :being_filled { none } else { some(order.surprises) },
+    surprises,
     kept_out: if status is :open { bake.kept_out(order, labels) } else { [] },
+    hold,
   }
 }
 

@@ -1,5 +1,5 @@
 // One box: what was asked for, and what the baker has added. It doesn't say whose it is.
-import ../share/allergens { Labels }
+import ../share/allergens { Clash, Labels }
 import ../share/wishes { Progress, Wishes, count_of }
 import ./dealing { OpenBox }
 
@@ -46,6 +46,12 @@ pub fn Order.is_held(self, labels: Labels) -> Bool {
   @progress is not :collected
     and (@wishes.must_haves.any(flavor => @wishes.clashes(flavor, labels))
       or @has_clashing_surprise(labels))
+}
+
+// Why it's on hold, for someone who can see these of its surprises.
+pub fn Order.hold(self, shown: [Text], labels: Labels) -> List<Clash> {
+  if @progress is :collected { return [] }
+  @wishes.clashes_among(@wishes.must_haves + shown, labels)
 }
 
 pub fn Order.has_clashing_surprise(self, labels: Labels) -> Bool {

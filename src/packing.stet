@@ -19,7 +19,10 @@ export mutation set_progress(
 ) {
   var bake = db.bake(day)
   labels = db.labels()
-  seen.check_unchanged(box_of(staff, db, day, bake, seen.value.number, labels))
+
+  // A hold may come or go unseen, since the day refuses a held box itself, and says why.
+  current = box_of(staff, db, day, bake, seen.value.number, labels)
+  seen.check_unchanged(KitchenBox { ..current, hold: seen.value.hold })
   bake.set_progress(seen.value.number, progress, labels)
   db.bakes.put(day, bake)
 }

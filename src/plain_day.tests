@@ -40,7 +40,7 @@ fn spaces_in(wishes: Wishes) -> Int {
   if wishes.size is :dozen { 12 } else { 6 }
 }
 
-fn PlainBox.doughnuts(self) -> List<Text> { @wishes.must_haves + @surprises }
+pub fn PlainBox.doughnuts(self) -> List<Text> { @wishes.must_haves + @surprises }
 fn PlainBox.holds(self, flavor: Str) -> Int { @doughnuts().count(it => it == flavor) }
 fn PlainBox.empty_spaces(self) -> Int { spaces_in(@wishes) - @doughnuts().size }
 
@@ -98,6 +98,11 @@ pub fn PlainDay.kept_out(self, box: PlainBox) -> List<Text> {
 // Returns the flavors that have this box on hold.
 pub fn PlainDay.hold(self, box: PlainBox) -> List<Text> {
   if box.progress is :collected { [] } else { @clashing(box.doughnuts(), box) }
+}
+
+// Returns each flavor of the hold that's among these doughnuts, with the allergens that clash.
+pub fn PlainDay.causes(self, box: PlainBox, shown: [Text]) -> List<(Text, List<Allergen>)> {
+  @hold(box).filter(flavor => shown.has(flavor)).map(flavor => (flavor, @avoided_in(flavor, box)))
 }
 
 fn PlainDay.has_unpacked_clashing_surprise(self) -> Bool {
@@ -304,6 +309,18 @@ fn drawn_wishes() -> Wishes {
   Wishes { size: sim.one_of([BoxSize.half_dozen, :half_dozen, :dozen]), must_haves, nevers, avoids }
 }
 
+// Where it can, this often puts the box on hold.
+fn PlainDay.drawn_correction(self, box: PlainBox?) -> Step {
+  if box is some(it)
+      and it.doughnuts().size > 0
+      and it.wishes.avoids.size > 0
+      and Sim.below(3) > 0 {
+    return :relabel(sim.one_of(it.doughnuts()), some([sim.one_of(it.wishes.avoids)]))
+  }
+
+  :relabel(sim.one_of(@on_offer()), drawn_label())
+}
+
 // Most steps suit the stage, so that a day gets as far as packing. The rest may be anything.
 pub fn PlainDay.drawn_step(self) -> Step {
   box = if @boxes.is_empty() or Sim.below(10) == 0 { none } else { some(sim.one_of(@boxes)) }
@@ -316,7 +333,7 @@ pub fn PlainDay.drawn_step(self) -> Step {
     Step.set_counts(if Sim.below(10) == 0 { copy @counts } else { drawn_counts(@on_offer()) })
   missing = flavor_names.filter(flavor => not @on_offer().has(flavor))
   listing = missing.map(flavor => Step.introduce(flavor)) + [:retire(sim.one_of(flavor_names))]
-  relabeling = Step.relabel(sim.one_of(@on_offer()), drawn_label())
+  relabeling = @drawn_correction(box)
   steps: List<Step> = match if Sim.below(6) == 0 { sim.one_of(Stage.all) } else { @stage } {
     :ordering => placing + changing + [:withdraw(number), :close_early, :pass_cutoff]
     :reviewing =>

@@ -2,6 +2,7 @@
 import calls { Edit, Seen }
 import sim
 import server/scenarios { TestClient, anonymous, kill, start, wait }
+import ../share/allergens { Allergen, Clash }
 import ../share/day { Batch, Count, LocalCutoff, Plan }
 import ../share/flavor { Flavor }
 import ../share/wishes { OrderForm }
@@ -143,12 +144,19 @@ fn People.send_step(self, step: Step, next_number: Int) {
   }
 }
 
+fn causes(hold: [Clash]) -> List<(Text, List<Allergen>)> {
+  hold.map(clash => (clash.flavor, clash.allergens))
+}
+
 fn People.check_kitchen(self, plain: PlainDay) {
   day = details(@staff)
   expect day.summary.stage == plain.stage and day.boxes.map(plain_box) == plain.boxes
   expect day.boxes.map(box => box.flagged) == plain.flags()
   expect day.boxes.map(box => box.kept_out) == plain.boxes.map(box => plain.kept_out(box))
   expect day.summary.flagged == plain.flags().sum()
+  expect day.boxes.map(box => causes(box.hold))
+    == plain.boxes.map(box => plain.causes(box, box.doughnuts()))
+  expect day.summary.held == plain.boxes.count(box => plain.hold(box).size > 0)
   expect day.remedy == plain.remedy()
   expect day.trays.map(tray => (tray.flavor, tray.baking, tray.must_haves, tray.spare))
     == plain.counts.map((it, count) => (it, Int(count), plain.reserved(it), plain.spare(it)))
@@ -177,6 +185,12 @@ fn People.check_own_boxes(self, plain: PlainDay, canceled: [Int]) {
 
     expect shown.upcoming.map(box => box.kept_out)
       == own.map(box => if plain.stage is :ordering { plain.kept_out(box) } else { [] })
+    for turn, box in shown.upcoming {
+      visible = plain.causes(own[turn], box.form.wishes.must_haves + (box.surprises else []))
+      expect causes(box.hold) == visible and (box.status is :on_hold) == (visible.size > 0)
+      expect box.may_change == (plain.stage is :ordering)
+    }
+
     expect shown.canceled.map(it => (it.number, it.reason))
       == canceled.filter(it => it % 2 == parity).sorted().map(it => (it, "No {it}"))
   }

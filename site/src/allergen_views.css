@@ -1,1 +1,8 @@
 .clash { align-self: center; height: auto; white-space: normal }
+.hold p { margin: 0 }
+.hold .remedy { margin-top: 0.35rem }
+
+/* A printer may leave out colors. */
+@media print {
+  .hold { border: 3px solid }
+}

@@ -40,3 +40,13 @@ pub view AllergenBoxes(
     children()
   </div>
 }
+
+// `children` say what would clear it.
+pub view Hold(causes: List<Clash>, children: view()) {
+  <div class="alert danger hold">
+    <div>
+      for clash in causes { <p class="cause"><b>"On hold: "</b>"{clash.cause()}."</p> }
+      <p class="remedy">children()</p>
+    </div>
+  </div>
+}

@@ -9,7 +9,8 @@ import ../../src/packing
 import ./box_dialogs { SwapDialog }
 
 pub view BoxActions(day: Date, stage: Stage, box: KitchenBox, trays: List<Tray>) {
-  live decision = calls.deciding_on(box)
+  live decision = calls.deciding_on(KitchenBox { ..box, hold: [] })
+  live is_held = not box.hold.is_empty()
   var is_swapping = false
 
   fn mark(progress: Progress) {
@@ -19,7 +20,11 @@ pub view BoxActions(day: Date, stage: Stage, box: KitchenBox, trays: List<Tray>)
   match box.progress {
     :waiting => {
       if stage is :confirmed {
-        <button aria-label="Mark box {box.number} packed" on.click={await mark(:packed)}>
+        <button
+          aria-label="Mark box {box.number} packed"
+          disabled={@is_held}
+          on.click={await mark(:packed)}
+        >
           <Icon name={icons.package_check}/>"Mark packed"
         </button>
       } else if stage is :reviewing and not box.surprises.is_empty() {
@@ -30,7 +35,12 @@ pub view BoxActions(day: Date, stage: Stage, box: KitchenBox, trays: List<Tray>)
     }
     :packed => {
       <span class="status success">"Packed"</span>
-      <button class="end" aria-label="Hand over box {box.number}" on.click={await mark(:collected)}>
+      <button
+        class="end"
+        aria-label="Hand over box {box.number}"
+        disabled={@is_held}
+        on.click={await mark(:collected)}
+      >
         "Hand over"
       </button>
       if stage is :confirmed {

@@ -86,6 +86,9 @@ view Figures(summary: DaySummary) {
         <dt>"Flagged spaces"</dt><dd class.danger={summary.flagged > 0}>"{summary.flagged}"</dd>
       </div>
     }
+    if summary.held > 0 {
+      <div><dt>"On hold"</dt><dd class="danger">"{summary.held}"</dd></div>
+    }
     if summary.stage is :confirmed {
       <div><dt>"Packed"</dt><dd>"{summary.packed} of {summary.boxes}"</dd></div>
       <div><dt>"Picked up"</dt><dd>"{summary.collected} of {summary.boxes}"</dd></div>

@@ -4,6 +4,7 @@ article > :global(:is(p, ul, div)) { margin-block: 0 }
 .is-packed { background: color-mix(in srgb, #2f9e44 8%, var(--card)) }
 .is-collected { background: var(--muted); color: var(--muted-foreground) }
 .is-short { border-color: var(--destructive) }
+.is-held { border-color: var(--destructive); background: var(--card); box-shadow: 0 0 0 2px var(--destructive) }
 .heading { display: flex; align-items: center; gap: 0.75rem }
 .heading hgroup { flex: 1; gap: 0 }
 .heading h3 { font-size: 1.05rem }

@@ -3,7 +3,9 @@ import icons { Icon }
 import text_search
 import time { Date }
 import ../../share/day { Stage }
+import ../../share/wishes { Progress }
 import ../../src/kitchen { DayDetails, KitchenBox, Tray }
+import ./allergen_views { Hold }
 import ./box_actions { BoxActions }
 import ./box_dialogs { CancelButton }
 import ./box_views { BoxContents, BoxPicture }
@@ -11,6 +13,7 @@ import ./box_views { BoxContents, BoxPicture }
 table Filter   | label: Str {
   everything   | "All"
   flagged      | "Flagged"
+  held         | "On hold"
   to_pack      | "To pack"
   to_hand_over | "To hand over"
 }
@@ -19,6 +22,7 @@ fn Filter.passes(self, box: KitchenBox) -> Bool {
   match self {
     :everything => true
     :flagged => box.flagged > 0
+    :held => not box.hold.is_empty()
     :to_pack => box.progress is :waiting
     :to_hand_over => box.progress is :packed
   }
@@ -34,10 +38,15 @@ pub view KitchenBoxes(details: DayDetails) {
   live stage = details.summary.stage
   live filter = if @stage is :confirmed { @chosen } else { Filter.everything }
 
-  // Flagged boxes come first while there's still something to be done about them.
+  // Held and then flagged boxes come first while there's still something to be done about them.
   live shown = details.boxes
     .filter(box => @filter.passes(box) and is_found(box, @search.trim()))
-    .sorted_by(box => @stage is not :reviewing or box.flagged == 0)
+    .sorted_by(
+      box => (
+        @stage is :confirmed or box.hold.is_empty(),
+        @stage is not :reviewing or box.flagged == 0,
+      )
+    )
 
   <div class="stack">
     <div class="row screen-only">
@@ -79,6 +88,7 @@ view BoxCard(day: Date, stage: Stage, box: KitchenBox, trays: List<Tray>) {
   <article
     class="card is-{box.progress.name}"
     class.is-short={box.flagged > 0}
+    class.is-held={not box.hold.is_empty()}
     id="box-{box.number}"
   >
     <div class="heading">
@@ -91,6 +101,9 @@ view BoxCard(day: Date, stage: Stage, box: KitchenBox, trays: List<Tray>) {
       </hgroup>
       if box.progress is not :collected { <CancelButton day={day} box={box}/> }
     </div>
+    if not box.hold.is_empty() {
+      <Hold causes={box.hold}>{what_would_clear(box, stage)}</Hold>
+    }
     if not box.note.is_blank() { <p class="note">"“{box.note}”"</p> }
     if stage is not :confirmed {
       <div class="picture"><BoxPicture wishes={box.wishes} surprises={@surprises}/></div>
@@ -105,4 +118,23 @@ view BoxCard(day: Date, stage: Stage, box: KitchenBox, trays: List<Tray>) {
       <BoxActions day={day} stage={stage} box={box} trays={trays}/>
     </div>
   </article>
+}
+
+fn what_would_clear(box: KitchenBox, stage: Stage) -> Text {
+  if not box.hold.any(clash => box.wishes.must_haves.has(clash.flavor)) {
+    return surprise_advice(stage, box.progress)
+  }
+
+  if stage is :ordering {
+    return "A must-have clashes. The customer can change the box until the cutoff. After that, cancel it."
+  }
+
+  "A must-have clashes and orders have closed, so cancel this box."
+}
+
+table surprise_advice(stage: Stage, progress: Progress) -> Str {
+  :confirmed | :waiting => "Reopen the fill, and then swap what clashes or fill again."
+  :confirmed | _        => "Undo its packing, reopen the fill, and then swap what clashes or fill again."
+  _          | :waiting => "Swap what clashes, or fill again."
+  _          | _        => "Confirm the fill, undo this box's packing, reopen, and then swap what clashes or fill again."
 }

@@ -63,6 +63,7 @@ view DayStatus(summary: DaySummary) {
       </span>
       :confirmed => <span class="badge">"Done"</span>
     }
+    if summary.held > 0 { <span class="badge danger">"{summary.held} on hold"</span> }
     if summary.flagged > 0 {
       <span class="badge danger">"{summary.flagged} flagged"</span>
     }

@@ -4,6 +4,7 @@ import widgets/dialog
 import ../../src/my_boxes { Canceled, OwnBox, Status }
 import ../../src/orders
 import ../../src/shop
+import ./allergen_views { Hold }
 import ./box_views { BoxContents, BoxPicture }
 import ./layout { Shell }
 import ./wording
@@ -57,6 +58,15 @@ view BoxCard(box: OwnBox) {
       </hgroup>
       <StatusBadge status={box.status}/>
     </div>
+    if not box.hold.is_empty() {
+      <Hold causes={box.hold}>
+        if box.may_change {
+          "Change the box to take that out."
+        } else {
+          "We won't pack it or hand it over as it is. Ask at the shop."
+        }
+      </Hold>
+    }
     <div class="inside">
       <BoxPicture wishes={box.form.wishes} surprises={box.surprises}/>
       <div class="stack">
@@ -65,7 +75,7 @@ view BoxCard(box: OwnBox) {
       </div>
     </div>
     if not box.kept_out.is_empty() { <KeptOut flavors={box.kept_out}/> }
-    if box.status is :open { <Changes box={box}/> }
+    if box.may_change { <Changes box={box}/> }
   </article>
 }
 
@@ -84,6 +94,7 @@ view StatusBadge(status: Status) {
     :being_filled => <span class="badge warning end">"The baker is choosing"</span>
     :filled => <span class="badge primary end">"Flavors chosen"</span>
     :ready => <span class="badge success end">"Ready for pickup"</span>
+    :on_hold => <span class="badge danger end">"On hold"</span>
     :collected => <span class="badge end">"Picked up"</span>
   }
 }
