@@ -1,13 +1,13 @@
 // Correcting a label, and the boxes that it puts on hold.
 import calls { Seen }
 import tasks
-import test_tabs { css }
+import test_tabs { BrowserTab, css }
 import server/scenarios { TestClient, wait }
-import ../share/wishes { Progress }
+import ../share/wishes { OrderForm, Progress, Wishes }
 import ./account { joined }
 import ./avoiding { kitchen_day, labeled_shop, left_on_menu }
 import ./bake { six }
-import ./days { glazed, lemon, tuesday }
+import ./days { NewDay, glazed, lemon, plan_with, tuesday }
 import ./flavors { relabeling, set_label }
 import ./main { play }
 import ./orders { ordering }
@@ -25,6 +25,21 @@ fn eggless_order(must_haves: List<Text>) -> (TestClient, TestClient) {
 
 fn add_egg(staff: TestClient) { set_label(staff, lemon, some([:egg, :wheat])) }
 
+// Adds it on the page, and returns a line for each box that's then shown.
+fn add_egg_by_hand(staff: TestClient) -> List<Text> {
+  tab = staff.open_tab("/flavors")
+  for label in ["Edit {lemon}", "egg", "Save"] { tab.click(label) }
+  rows = listed_boxes(tab)
+  tab.click("Done")
+  expect tab.count(css("dialog")) == 0
+  tab.close()
+  rows
+}
+
+fn listed_boxes(tab: BrowserTab) -> List<Text> {
+  tab.texts(css("dialog td")).chunks(4).map(row => row.join(" | "))
+}
+
 fn marking(staff: TestClient, number: Int, progress: Progress) -> calls.ExportCall<()> {
   Server.packing.set_progress(tuesday, Seen.of(details(staff).boxes[number - 1]), progress)
 }
@@ -33,7 +48,7 @@ test "a clashing must-have stays reserved and on hold, until its customer takes 
     with scenarios, test_tabs {
   play(() => {
     (admin, ann) = eggless_order([lemon, lemon])
-    add_egg(admin)
+    expect add_egg_by_hand(admin) == ["Tuesday, Mar 2 | 1 | Ann | On hold"]
     (tab, phone) = (admin.open_tab("/kitchen"), ann.open_tab("/boxes"))
     expect tab.texts(css("td .badge")) == ["Taking orders", "1 on hold"]
     tab.click("Tuesday, Mar 2")
@@ -115,7 +130,8 @@ test "a packed box is held and filled again, and one that was handed over is lef
     for number in [1, 2] { admin.send(marking(admin, number, :packed)) }
     admin.send(marking(admin, 2, :collected))
     (earlier, stale) = (details(admin), marking(admin, 1, :collected))
-    add_egg(admin)
+    expect add_egg_by_hand(admin)
+      == ["Tuesday, Mar 2 | 1 | Ann | On hold", "Tuesday, Mar 2 | 2 | Bo | Handed over"]
     expect admin.send(stale) fails e and e.message.contains("on hold")
     expect admin.send(marking(admin, 1, :collected)) fails e and e.message.contains("on hold")
 
@@ -140,6 +156,43 @@ test "a packed box is held and filled again, and one that was handed over is lef
     expect phone.texts(css(".line")) == ["6 × Honey Glazed"] and phone.count(css(".hold")) == 0
     expect tab.texts(css("#box-2 .line")) == ["3 × Honey Glazed", "3 × Lemon Drizzle"]
     expect details(admin).boxes[1] == earlier.boxes[1]
+  })
+}
+
+test "staff are shown the boxes from today on that hold the flavor and clash with it"
+    with scenarios, test_tabs {
+  play(() => {
+    (admin, _) = eggless_order([lemon])
+    plan = plan_with([(glazed, 48), (lemon, 12)])
+    orders: [(Text, Wishes)] = [
+      ("No lemon", six([glazed], nevers: [lemon], avoids: [:egg])),
+      ("Eats egg", six([lemon], avoids: [:soy])),
+      ("Cy", six([lemon, lemon], avoids: [:soy, :egg])),
+    ]
+    for date in [9, 3] {
+      day = admin.send(Server.days.post(NewDay { day: tuesday.with_day(date), plan }))
+      for (name, wishes) in orders {
+        _ = admin.send(Server.orders.place(day, OrderForm { wishes, name }))
+      }
+    }
+
+    wait(48h)
+    expect add_egg_by_hand(admin)
+      == ["Wednesday, Mar 3 | 3 | Cy | On hold", "Tuesday, Mar 9 | 3 | Cy | On hold"]
+    expect details(admin).summary.held == 1  // The correction applies to yesterday too.
+  })
+}
+
+test "staff are shown the boxes even if the save is slow, and they've closed its dialog"
+    with scenarios, test_tabs {
+  play(() => {
+    tab = eggless_order([lemon]).0.open_tab("/flavors")
+    for label in ["Edit {lemon}", "egg"] { tab.click(label) }
+    tab.set_network(each(:lost_reply(1), :late_request(5s)))
+    tab.click("Save")
+    tab.press("escape")
+    wait(30s)
+    expect listed_boxes(tab) == ["Tuesday, Mar 2 | 1 | Ann | On hold"]
   })
 }
 

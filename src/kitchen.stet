@@ -12,6 +12,7 @@ import ./access
 import ./account
 import ./bake { Bake }
 import ./order { Order }
+import ./shop_clock
 import ./state { State }
 
 // `packed` includes the boxes that have been collected since.
@@ -65,6 +66,10 @@ pub data DayDetails {
   may_resume_orders: Bool,
 }
 
+pub data ClashingBox { day: Date, number: Int, name: Text, is_handed_over: Bool }
+
+pub ClashingBox is fields.Fields
+
 // Gives the latest days first.
 export query calendar(_: Staff, db: State, query: Query) -> ServerPage<DaySummary> {
   page = query.page_of(db.bakes.all().reversed().keys())
@@ -96,6 +101,24 @@ export query day_details(staff: Staff, db: State, now: Now, day: Date) -> DayDet
     may_remove: db.tickets.count_under(day) == 0,
     may_resume_orders: bake.stage is :reviewing and now < bake.cutoff and summary.packed == 0,
   }
+}
+
+// Gives each box for today or later that holds this flavor and clashes with it, from the soonest.
+export query clashing_boxes(staff: Staff, db: State, now: Now, flavor: Text) -> List<ClashingBox> {
+  labels = db.labels()
+  var boxes = List<ClashingBox>()
+  for day in db.bakes.all().from(shop_clock.today(db.shop, now)).keys() {
+    bake = db.bake(day)
+    for number in bake.orders.keys().sorted() {
+      order = bake.orders[number]
+      if order.holds(flavor) == 0 or not order.wishes.clashes(flavor, labels) { continue }
+      (_, ticket) = access.any_ticket(db, staff, day, number)
+      is_handed_over = order.progress is :collected
+      boxes.push(ClashingBox { day, number, name: ticket.name, is_handed_over })
+    }
+  }
+
+  boxes
 }
 
 // Stands for what's in all the boxes, so that a page can say which fill it showed.

@@ -81,7 +81,7 @@ fn PlainDay.avoided_in(self, flavor: Str, box: PlainBox) -> List<Allergen> {
   contains.filter(allergen => box.wishes.avoids.has(allergen))
 }
 
-fn PlainDay.clashing(self, flavors: [Text], box: PlainBox) -> List<Text> {
+pub fn PlainDay.clashing(self, flavors: [Text], box: PlainBox) -> List<Text> {
   flavor_names.filter(flavor => flavors.has(flavor) and @avoided_in(flavor, box).size > 0)
 }
 

@@ -162,6 +162,13 @@ fn People.check_kitchen(self, plain: PlainDay) {
     == plain.counts.map((it, count) => (it, Int(count), plain.reserved(it), plain.spare(it)))
 }
 
+fn People.check_clashing_boxes(self, plain: PlainDay, flavor: Text) {
+  expected = plain.boxes.filter(box => plain.clashing(box.doughnuts(), box).has(flavor))
+  expect @staff.send(Server.kitchen.clashing_boxes(flavor))
+      .map(it => (it.number, it.is_handed_over))
+    == expected.map(box => (box.number, box.progress is :collected))
+}
+
 fn check_menu(plain: PlainDay) {
   shown = anonymous().send(Server.menu.for_day(tuesday))
   expect shown.is_open == (plain.stage is :ordering) and shown.room == max(0, plain.room())
@@ -244,6 +251,7 @@ test "the kitchen, the menu and My boxes agree with the plain day after every st
 
       if next is some(day) { plain = day }
       if is_accepted and step is :cancel(number) { canceled.push(number) }
+      if step is :relabel(flavor, _) { people.check_clashing_boxes(plain, flavor) }
       people.check_kitchen(plain)
       people.check_own_boxes(plain, canceled)
       check_menu(plain)

@@ -4,6 +4,7 @@ import widgets/dialog
 import ../../share/allergens { Allergen, toggled }
 import ../../share/flavor { Flavor, Icing, Look, Shape, Topping }
 import ../../src/flavors
+import ../../src/kitchen { ClashingBox }
 import ./allergen_views { AllergenBoxes }
 import ./doughnut { Doughnut }
 import ./layout { Field }
@@ -35,16 +36,18 @@ pub view NewFlavor(on.close) {
   </dialog.Dialog>
 }
 
-pub view FlavorEditor(flavor: Flavor, on.close) {
+// Once it's saved, this sends the boxes that the flavor clashes in.
+pub view FlavorEditor(flavor: Flavor, on.close: List<ClashingBox>) {
   var draft = Draft.of(flavor)
 
-  <dialog.Dialog aria-label={flavor.name} on.close={on.close()}>
+  <dialog.Dialog aria-label={flavor.name} on.close={on.close([])}>
     <form
       edits={edit @draft}
       key={flavor.name}
       on.submit={
         await Server.flavors.update(flavor.name, form)
-        on.close()
+        boxes = await Server.kitchen.clashing_boxes(flavor.name)
+        await on.close(boxes)
       }
     >
       <h2>{flavor.name}</h2>
@@ -54,7 +57,7 @@ pub view FlavorEditor(flavor: Flavor, on.close) {
         "Retire it from new menus"
       </label>
       <footer>
-        <button type="button" on.click={on.close()}>"Cancel"</button>
+        <button type="button" on.click={on.close([])}>"Cancel"</button>
         <button class="primary">"Save"</button>
       </footer>
     </form>

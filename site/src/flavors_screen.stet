@@ -2,7 +2,9 @@
 import icons { Icon }
 import ../../share/flavor { Flavor }
 import ../../src/flavors
+import ../../src/kitchen { ClashingBox }
 import ./allergen_views { FlavorLabel }
+import ./clashing_boxes { ClashingBoxes }
 import ./doughnut { Doughnut }
 import ./flavor_forms { FlavorEditor, NewFlavor }
 import ./layout { Shell }
@@ -41,6 +43,7 @@ pub view NoFlavors() {
 
 view FlavorCard(flavor: Flavor) {
   var is_editing = false
+  var clashing = List<ClashingBox>()
 
   <li class="card flavor" class.is-faded={flavor.is_retired}>
     <Doughnut look={flavor.look}/>
@@ -52,7 +55,10 @@ view FlavorCard(flavor: Flavor) {
       "Edit"
     </button>
     if @is_editing {
-      <FlavorEditor flavor={flavor} on.close={@is_editing = false}/>
+      <FlavorEditor flavor={flavor} on.close={(@is_editing, @clashing) = (false, value)}/>
+    }
+    if not @clashing.is_empty() {
+      <ClashingBoxes flavor={flavor.name} boxes={@clashing} on.close={@clashing = []}/>
     }
   </li>
 }

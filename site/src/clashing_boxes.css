@@ -1,0 +1,1 @@
+.clashing-boxes { width: min(44rem, 100%); text-align: start }
