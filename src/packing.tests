@@ -1,10 +1,11 @@
 import tasks
 import test_tabs { css }
 import server/scenarios { TestClient, wait }
+import ../share/day { Stage }
 import ../share/wishes { OrderForm }
 import ./account { joined }
 import ./bake { six }
-import ./days { glazed, lemon, maple, open_shop, tuesday }
+import ./days { glazed, lemon, maple, open_shop, set_counts, tuesday }
 import ./main { play }
 import ./people { invited }
 import ./review { close_now, confirm_fill, details, two_orders }
@@ -103,6 +104,21 @@ test "a box that staff cancel fills another's flags, and its customer sees why"
     phone = ann.open_tab("/boxes")
     expect phone.is_visible("The shop canceled box 1 for Tuesday, Mar 2: You phoned to cancel.")
     expect phone.count(css("article")) == 0
+  })
+}
+
+test "canceling a box warns that swaps may be lost, just during a review with flagged spaces"
+    with scenarios, test_tabs {
+  play(() => {
+    (admin, _, _) = two_orders()  // Box 2 will be short, and box 1 won't.
+    (stage, is_short) = (each(Stage.ordering, :reviewing, :confirmed), each(true, false))
+    if not is_short { set_counts(admin, [(glazed, 20), (lemon, 6), (maple, 2)]) }
+    if stage is not :ordering { close_now(admin) }
+    if stage is :confirmed { confirm_fill(admin) }
+    tab = admin.open_tab("/kitchen/2027-03-02")
+    tab.click("Cancel box 1")
+    expect tab.has_text(css("dialog"), "Any swaps in them would be lost.")
+      == (stage is :reviewing and is_short)
   })
 }
 

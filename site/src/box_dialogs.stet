@@ -50,7 +50,7 @@ pub view SwapDialog(day: Date, box: KitchenBox, trays: List<Tray>, on.close) {
   </dialog.Dialog>
 }
 
-pub view CancelButton(day: Date, box: KitchenBox) {
+pub view CancelButton(day: Date, box: KitchenBox, may_refill: Bool) {
   live decision = calls.deciding_on(box)
   var is_asking = false
 
@@ -66,6 +66,11 @@ pub view CancelButton(day: Date, box: KitchenBox) {
     <dialog.Dialog aria-label="Cancel a box" on.close={@is_asking = false}>
       <form on.submit={await Server.packing.cancel(day, @decision.seen, form)}>
         <h2>"Cancel box {box.number} for {box.name}?"</h2>
+        if may_refill {
+          <p class="alert warning">
+            "Some spaces are flagged, so this may fill the unpacked boxes afresh. Any swaps in them would be lost."
+          </p>
+        }
         <Field label="What to tell the customer" name="reason" required autofocus/>
         <footer>
           <button type="button" on.click={@is_asking = false}>"Keep it"</button>

@@ -65,7 +65,13 @@ pub view KitchenBoxes(details: DayDetails) {
     }
     <div class="kitchen-boxes">
       for box in @shown {
-        <BoxCard day={details.summary.day} stage={@stage} box={box} trays={details.trays}/>
+        <BoxCard
+          day={details.summary.day}
+          stage={@stage}
+          box={box}
+          trays={details.trays}
+          day_has_flags={details.summary.flagged > 0}
+        />
       }
     </div>
   </div>
@@ -82,7 +88,7 @@ view PackingTools(edit chosen: Filter) {
   </button>
 }
 
-view BoxCard(day: Date, stage: Stage, box: KitchenBox, trays: List<Tray>) {
+view BoxCard(day: Date, stage: Stage, box: KitchenBox, trays: List<Tray>, day_has_flags: Bool) {
   live surprises = if stage is :ordering { none } else { some(box.surprises) }
 
   <article
@@ -99,7 +105,9 @@ view BoxCard(day: Date, stage: Stage, box: KitchenBox, trays: List<Tray>) {
           {box.wishes.size.label} if box.ordered_by != box.name { ", ordered by {box.ordered_by}" }
         </p>
       </hgroup>
-      if box.progress is not :collected { <CancelButton day={day} box={box}/> }
+      if box.progress is not :collected {
+        <CancelButton day={day} box={box} may_refill={stage is :reviewing and day_has_flags}/>
+      }
     </div>
     if not box.hold.is_empty() {
       <Hold causes={box.hold}>{what_would_clear(box, stage)}</Hold>
