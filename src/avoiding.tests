@@ -49,7 +49,9 @@ test "a clashing flavor is neither filled nor swapped in" with scenarios, test_t
       and e.message == "Maple Pecan contains tree nuts, which this box avoids."
 
     confirm_fill(admin)
-    expect admin.open_tab(kitchen_day).texts(css("#box-1 .avoids")) == ["Avoids: tree nuts"]
+    lists = admin.open_tab(kitchen_day)
+    expect lists.texts(css("#box-1 .avoids")) == ["Avoids: tree nuts"]
+    expect lists.count(css(".screen-only .avoids")) == 0  // It's printed too.
   })
 }
 

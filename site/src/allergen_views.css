@@ -1,5 +1,6 @@
 .clash { align-self: center; height: auto; white-space: normal }
-.hold p { margin: 0 }
+.allergens { column-gap: 1.5rem }
+.hold, .hold p { margin: 0 }
 .hold .remedy { margin-top: 0.35rem }
 
 /* A printer may leave out colors. */

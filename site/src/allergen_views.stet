@@ -26,7 +26,7 @@ pub view AllergenBoxes(
   on.tick: (Allergen, Bool),
   children: view() = view() {},
 ) {
-  <div class="row">
+  <div class="row allergens">
     for allergen in Allergen.all {
       <label>
         <input

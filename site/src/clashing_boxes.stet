@@ -18,7 +18,12 @@ pub view ClashingBoxes(flavor: Str, boxes: List<ClashingBox>, on.close) {
       <p>"The label is saved, and nothing in any box has been moved."</p>
       if @handed_over > 0 {
         <p class="alert danger">
-          "{@handed_over.with_noun("box has", "boxes have")} been handed over. Call whoever has one."
+          "{@handed_over.with_noun("box has", "boxes have")} been handed over. "
+          if @handed_over == 1 {
+            "Its customer needs a call."
+          } else {
+            "Their customers need a call."
+          }
         </p>
       }
       <data_table.Table table={@table} label="Boxes that clash">
