@@ -20,6 +20,11 @@ pub fn Wishes.clashes(self, flavor: Str, labels: Labels) -> Bool {
 
 // Gives each clashing flavor among these doughnuts once, by name.
 pub fn Wishes.clashes_among(self, doughnuts: [Text], labels: Labels) -> List<Clash> {
+  claim every flavor: Text {
+    result.any(clash => clash.flavor == flavor)
+      == (doughnuts.has(flavor) and @clashes(flavor, labels))
+  }
+
   clashing = Set.of(doughnuts.filter(flavor => @clashes(flavor, labels)).sorted())
   clashing.map(flavor => Clash(flavor, labels.get(flavor), @avoids))
 }

@@ -1,5 +1,7 @@
 // Who may change what in a day. `State.rules` asks these about every change. What a day has to be
 // like, whoever changes it, is claimed in bake.stet.
+import ../share/allergens { Labels }
+import ../share/wishes { count_of }
 import ./bake { Bake }
 
 // Returns the numbers of the boxes that were added, changed or removed.
@@ -40,6 +42,32 @@ pub fn respects_confirmation(was: Bake, bake: Bake) -> Bool {
       order.surprises == earlier.surprises
     } else {
       order.progress is :waiting
+    }
+  })
+}
+
+// Whether each doughnut that clashes was in its box already, and that box asks for what it did.
+pub fn adds_no_clash(was: Bake?, bake: Bake, labels: Labels) -> Bool {
+  bake.orders.all((number, order) => {
+    if order.wishes.avoids.is_empty() { return true }
+    earlier = was?.orders.get(number)
+    is_same_order = earlier?.wishes == order.wishes
+    order.wishes.must_haves.all(flavor => is_same_order or not order.wishes.clashes(flavor, labels))
+      and order.surprises.all(flavor => {
+        not order.wishes.clashes(flavor, labels)
+          or (is_same_order
+            and count_of(order.surprises, flavor) <= count_of(earlier?.surprises else [], flavor))
+      })
+  })
+}
+
+// Whether nothing clashes in any box that this packs or hands over.
+pub fn packs_no_clash(was: Bake?, bake: Bake, labels: Labels) -> Bool {
+  bake.orders.all((number, order) => {
+    match (was?.orders.get(number)?.progress else :waiting, order.progress) {
+      (:waiting, :packed | :collected) | (:packed, :collected) =>
+        (order.wishes.must_haves + order.surprises).all(it => not order.wishes.clashes(it, labels))
+      else => true
     }
   })
 }

@@ -7,7 +7,7 @@ pub fn Bake.close(edit self, labels: Labels = Map()) {
   claim never panics
   claim terminates
   claim if old @stage is :ordering {
-    @stage is :reviewing and @is_well_filled(labels)
+    @stage is :reviewing and @is_well_filled(labels) and not @has_clash_to_clear(labels)
   } else {
     identical(self, old self)
   }
@@ -20,7 +20,7 @@ pub fn Bake.close(edit self, labels: Labels = Map()) {
 // Starts the fill over, which undoes any swaps.
 pub fn Bake.refill(edit self, labels: Labels = Map()) {
   claim succeeds == (old @stage is :reviewing)
-  claim if succeeds { @is_well_filled(labels) }
+  claim if succeeds { @is_well_filled(labels) and not @has_clash_to_clear(labels) }
 
   @check_reviewing()
   @fill(labels)
@@ -110,6 +110,7 @@ spec fn has_no_use_for(flavor: Text, wishes: Wishes, surprises: [Text]) -> Bool 
 // Fills every box that hasn't been packed, from scratch.
 fn Bake.fill(edit self, labels: Labels) {
   claim only_refills(old @orders, @orders) and @is_well_filled(labels)
+  claim not @has_clash_to_clear(labels)
 
   @clear_surprises()
   numbers = @unpacked()
@@ -181,6 +182,10 @@ fn Bake.surprises_for(self, numbers: [Int], labels: Labels) -> List<List<Text>> 
   claim every turn, number in numbers { suits(@orders[number].wishes, result[turn]) }
   claim every turn, number in numbers {
     every flavor in result[turn] { was_offered(@offers, @orders[number].offer, flavor) }
+  }
+
+  claim every turn, number in numbers {
+    every flavor in result[turn] { not @orders[number].wishes.clashes(flavor, labels) }
   }
 
   claim every flavor: Text { total_of(result, flavor) <= @spare(flavor) }

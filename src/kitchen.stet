@@ -168,6 +168,12 @@ pub spec fn is_true_list(box: KitchenBox, bake: Bake, labels: Labels) -> Bool {
     and box.wishes == order.wishes
     and box.surprises == order.surprises
     and box.kept_out == bake.kept_out(order, labels)
+    and every flavor: Text {
+      box.hold.any(clash => clash.flavor == flavor)
+        == (order.progress is not :collected
+          and order.holds(flavor) > 0
+          and order.wishes.clashes(flavor, labels))
+    }
     and (bake.stage is :ordering
       or box.wishes.must_haves.size + box.surprises.size + box.flagged == box.wishes.size.spaces)
 }

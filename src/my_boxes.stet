@@ -81,7 +81,8 @@ spec fn accounts_for(boxes: OwnBoxes, key: (Date, Int), today: Date) -> Bool {
     or (key.0 < today and boxes.past.size + boxes.canceled.count(box => box.day < today) == 12)
 }
 
-// The boxes are all their own, and have surprises only once those are confirmed or packed.
+// The boxes are all their own, and have surprises only once those are confirmed or packed. A hold
+// goes by just the doughnuts that are shown.
 spec fn may_show(db: State, user: User, boxes: OwnBoxes) -> Bool {
   every box in boxes.canceled { db.tickets.row((box.day, box.number))?.owner == user.id }
     and every box in boxes.upcoming { may_show_box(db, user, box) }
@@ -95,6 +96,13 @@ spec fn may_show_box(db: State, user: User, box: OwnBox) -> Bool {
   db.tickets.row((box.day, box.number))?.owner == user.id
     and box.form.wishes == order.wishes
     and box.surprises == if is_settled { some(order.surprises) } else { none }
+    and (box.status is :on_hold) == not box.hold.is_empty()
+    and every flavor: Text {
+      box.hold.any(clash => clash.flavor == flavor)
+        == (order.progress is not :collected
+          and (order.wishes.must_haves.has(flavor) or (is_settled and order.surprises.has(flavor)))
+          and order.wishes.clashes(flavor, db.labels()))
+    }
 }
 
 fn own_box(

@@ -146,6 +146,32 @@ pub State is saved_state.Stored {
       tx.keeps_rule("a box is packed once it's confirmed, and then doesn't change", confirmed_first)
     proved require kept_confirmed_first
 
+    no_new_clash = bakes.all_changes(before.bakes, (_, was, new_bake) => {
+      bake = new_bake else return true
+      bake_rules.adds_no_clash(was, bake, after.labels())
+    })
+
+    kept_no_new_clash =
+      tx.keeps_rule("no flavor is put in a box that it clashes with", no_new_clash)
+    proved require kept_no_new_clash
+
+    holds_stay = bakes.all_changes(before.bakes, (_, was, new_bake) => {
+      bake = new_bake else return true
+      bake_rules.packs_no_clash(was, bake, after.labels())
+    })
+
+    kept_holds_stay =
+      tx.keeps_rule("no box is packed or handed over with a clash in it", holds_stay)
+    proved require kept_holds_stay
+
+    labels_move_nothing = flavors.all_changes(
+      before.flavors,
+      (_, was, now) => was?.contains == now?.contains,
+    ) or bakes.all_changes(before.bakes, (_, was, bake) => was == bake)
+
+    kept_labels_move_nothing = tx.keeps_rule("changing a label changes no day", labels_move_nothing)
+    proved require kept_labels_move_nothing
+
     own_wishes = bakes.all_changes(before.bakes, (day, was, new_bake) => {
       bake = new_bake else return true
       bake_rules.new_wishes(was, bake).all(number => {
@@ -245,6 +271,8 @@ pub fn State.bake(self, day: time.Date) -> Bake {
 }
 
 pub fn State.labels(self) -> Labels {
+  claim every flavor: Text { result.get(flavor) == @flavors.row(flavor)?.contains }
+
   var labels = Map<Text, List<Allergen>>()
   for flavor in @flavors.all().keys() {
     if @flavors.get(flavor)?.contains is some(contains) { labels[flavor] = contains }

@@ -1,6 +1,7 @@
 // These tests break each rule in `State.rules` on purpose. The mutations never do, so nothing else
 // would notice if a rule were weakened or removed.
 
+import ../share/wishes { Progress }
 import ./bake { bake_of, six }
 import ./days { tuesday }
 
@@ -30,6 +31,16 @@ fn is_allowed(
     edit_bake(edit before, bake => bake.reopen())
   }
 
+  is_allowed_from(before, user_id, role, now, make_edit)
+}
+
+fn is_allowed_from(
+  before: State,
+  user_id: Str,
+  role: Int,
+  now: Moment,
+  make_edit: fn(edit State),
+) -> Bool {
   var after = copy before, tx = saved_state.fake_tx(user_id, now, role)
   make_edit(edit after)
   saved_state.run_rules(before, after, edit tx)
@@ -203,4 +214,84 @@ test "a box is packed once it's confirmed, and then doesn't change" {
     box: each(:confirmed, :collected),
     it => it.bakes.put(tuesday, all_jam),
   )
+}
+
+// ## Allergens
+
+fn label(edit current: State, flavor: Str, contains: List<Allergen>) {
+  current.flavors.put(flavor, SavedFlavor { ..plain_ring, contains })
+}
+
+// A day that's given these doesn't know of any correction.
+fn old_labels() -> Labels {
+  Map.of(["Glazed", "Jam"], name => (Text(name), List<Allergen>()))
+}
+
+// Whether Ann, who is staff, may make this edit. Her box avoids egg, and has been through
+// `earlier`. Jam was then labeled with `in_jam`.
+fn may_with_jam(
+  in_jam: List<Allergen>,
+  earlier: fn(edit Bake) fails calls.CallError,
+  change: fn(edit Bake) fails calls.CallError,
+) -> Bool {
+  var before = State {}
+  before.bakes.insert(tuesday, bake_of([("Glazed", 30), ("Jam", 30)]))
+  place(edit before, "ann")
+  avoid_egg(edit before)
+  edit_bake(edit before, earlier)
+  label(edit before, "Glazed", [])
+  label(edit before, "Jam", in_jam)
+  is_allowed_from(before, "ann", staff, morning, it => edit_bake(edit it, change))
+}
+
+fn ask_for_jam(edit bake: Bake, avoids: List<Allergen>) {
+  bake.change(1, six(["Jam"], avoids: avoids), morning, labels: old_labels())
+}
+
+fn take_as_far_as(edit bake: Bake, progress: Progress) {
+  bake.close(old_labels())
+  bake.confirm(old_labels())
+  bake.set_progress(1, progress, old_labels())
+}
+
+test "no flavor is put in a box that it clashes with" {
+  (in_jam, is_safe) = each(([Allergen.milk], true), ([Allergen.egg], false))
+  expect may_with_jam(in_jam, _ => {}, it => ask_for_jam(edit it, [:egg])) == is_safe
+  expect may_with_jam(in_jam, it => ask_for_jam(edit it, []), it => ask_for_jam(edit it, [:egg]))
+    == is_safe
+  expect may_with_jam(in_jam, _ => {}, it => it.close(old_labels())) == is_safe
+  expect may_with_jam(
+    in_jam,
+    it => it.close(old_labels()),
+    it => it.swap(1, "Glazed", "Jam", old_labels()),
+  ) == is_safe
+  expect may_with_jam(
+    in_jam,
+    it => it.close(old_labels()),
+    it => it.swap(1, "Jam", "Glazed", old_labels()),
+  )
+}
+
+test "no box is packed or handed over with a clash in it" {
+  (from, to) =
+    each((Progress.waiting, Progress.packed), (:waiting, :collected), (:packed, :collected))
+  (in_jam, is_safe) = each(([Allergen.milk], true), ([Allergen.egg], false))
+  expect may_with_jam(
+    in_jam,
+    it => take_as_far_as(edit it, from),
+    it => it.set_progress(1, to, old_labels()),
+  ) == is_safe
+  expect may_with_jam(
+    in_jam,
+    it => take_as_far_as(edit it, to),
+    it => it.set_progress(1, from, old_labels()),
+  )
+}
+
+test "changing a label changes no day" {
+  expect is_allowed("sam", staff, it => label(edit it, "Glazed", [:egg]))
+  expect not is_allowed("sam", staff, it => {
+    label(edit it, "Glazed", [:egg])
+    close(edit it)
+  })
 }
