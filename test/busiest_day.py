@@ -46,13 +46,14 @@ def wait_for_server():
 
 def take_orders():
     for name in FLAVORS:
-        call("flavors/add", flavor={"name": name})
+        call("flavors/add", flavor={"name": name, "contains": ["wheat"]})
     batches = [{"flavor": flavor, "count": count} for flavor, count in COUNTS.items()]
     plan = {"cutoff": {"days_before": 1, "time": "18:00"}, "batches": batches}
     call("days/post", new={"day": DAY, "plan": plan})
     for i in range(500):
         nevers = [FLAVORS[(i + 1) % 20], FLAVORS[29 - i % 7]]
         wishes = {"size": "dozen", "must_haves": [FLAVORS[i % 20]], "nevers": nevers}
+        wishes["avoids"] = ["peanuts", "tree_nuts", "milk", "egg", "soy", "sesame"]
         call("orders/place", day=DAY, form={"name": f"Customer {i}", "wishes": wishes})
 
 
@@ -73,7 +74,7 @@ def fill_and_check():
 
 def run_short():
     """Halves every count, and adds a flavor that nobody was offered."""
-    call("flavors/add", flavor={"name": "Walnut"})
+    call("flavors/add", flavor={"name": "Walnut", "contains": []})
     was = call("days/plan", day=DAY)
     halved = {flavor: count // 2 for flavor, count in COUNTS.items()}
     batches = [{"flavor": flavor, "count": count} for flavor, count in halved.items()]
@@ -87,6 +88,27 @@ def run_short():
         assert box["kept_out"] == ["Walnut"] and "Walnut" not in box["surprises"], box
 
 
+def correct_label():
+    """Finds egg in a flavor that's both a must-have and a surprise, and fills again."""
+    eggy = FLAVORS[19]
+    before = call("kitchen/day_details", day=DAY)
+    was = next(flavor for flavor in call("flavors/list") if flavor["name"] == eggy)
+    call("flavors/update", name=eggy, change={"was": was, "now": {**was, "contains": ["egg"]}})
+
+    insisting = [box["number"] for box in before["boxes"] if eggy in box["wishes"]["must_haves"]]
+    surprised = [box["number"] for box in before["boxes"] if eggy in box["surprises"]]
+    assert insisting and surprised
+    shown = [box["number"] for box in call("kitchen/clashing_boxes", flavor=eggy)]
+    assert shown == sorted({*insisting, *surprised}), shown
+    held = call("kitchen/day_details", day=DAY)
+    assert held["fingerprint"] == before["fingerprint"] and held["summary"]["held"] == len(shown)
+
+    call("review/refill", day=DAY, seen=held["fingerprint"])
+    after = call("kitchen/day_details", day=DAY)
+    assert [box["number"] for box in after["boxes"] if box["hold"]] == insisting
+    call("review/confirm", day=DAY, seen=after["fingerprint"])
+
+
 settings = {"ADMIN_EMAIL": ADMIN["email"], "ADMIN_PASSWORD": ADMIN["password"]}
 with tempfile.TemporaryDirectory() as folder:
     server = subprocess.Popen(
@@ -98,6 +120,7 @@ with tempfile.TemporaryDirectory() as folder:
         take_orders()
         fill_and_check()
         run_short()
+        correct_label()
     finally:
         server.terminate()
         server.wait()
