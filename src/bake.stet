@@ -135,6 +135,17 @@ fn Bake.put_order(edit self, number: Int, take order: Order) {
   @orders[number] = order
 }
 
+// A box that's new or changed is unpacked, and all that can clash in it is a must-have that it had.
+spec fn changed_boxes_are_safe(was: Bake, bake: Bake, labels: Labels) -> Bool {
+  every number, order in bake.orders {
+    was.orders.get(number) == order
+      or (order.progress is :waiting
+        and every flavor in order.surprises { not order.wishes.clashes(flavor, labels) }
+        and (was.orders.get(number)?.wishes == order.wishes
+          or every flavor in order.wishes.must_haves { not order.wishes.clashes(flavor, labels) }))
+  }
+}
+
 // The two harms that the brief rules out, stated without the helpers that the code counts with.
 pub proof fn nobody_is_let_down(bake: Bake, flavor: Text) {
   claim every _, order in bake.orders {

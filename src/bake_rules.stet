@@ -64,6 +64,7 @@ pub fn adds_no_clash(was: Bake?, bake: Bake, labels: Labels) -> Bool {
 // Whether nothing clashes in any box that this packs or hands over.
 pub fn packs_no_clash(was: Bake?, bake: Bake, labels: Labels) -> Bool {
   bake.orders.all((number, order) => {
+    if order.wishes.avoids.is_empty() { return true }
     match (was?.orders.get(number)?.progress else :waiting, order.progress) {
       (:waiting, :packed | :collected) | (:packed, :collected) =>
         (order.wishes.must_haves + order.surprises).all(it => not order.wishes.clashes(it, labels))

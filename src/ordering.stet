@@ -29,6 +29,7 @@ pub fn Bake.place(
 
   claim if succeeds { was_offered_just(self, result, unretired) }
   claim if succeeds { differs_only_at(old self, self, result) }
+  claim changed_boxes_are_safe(old self, self, labels)
   claim every number, order in old @orders { @orders.get(number) == order }
 
   @check_open(now)
@@ -71,6 +72,7 @@ pub fn Bake.change(
 
   claim if succeeds { was_offered_just(self, number, unretired) }
   claim differs_only_at(old self, self, number)
+  claim changed_boxes_are_safe(old self, self, labels)
 
   @check_open(now)
   current = @order(number)
@@ -120,6 +122,8 @@ spec fn makes_sense(wishes: Wishes, labels: Labels) -> Bool {
 }
 
 fn check_makes_sense(wishes: Wishes, labels: Labels) {
+  claim succeeds == makes_sense(wishes, labels)
+
   if wishes.must_haves.size > wishes.size.spaces {
     fail calls.invalid("This box only holds {wishes.size.spaces}, so choose fewer must-haves.")
   }

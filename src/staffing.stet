@@ -9,6 +9,7 @@ pub fn Bake.set_counts(edit self, counts: Map<Text, Count>, labels: Labels = Map
         and every flavor: Text { owed_in(old @orders, flavor) <= (counts.get(flavor) else 0) }))
   claim if succeeds { @counts == counts and @stage == old @stage }
   claim if succeeds and counts != old @counts and @stage is :reviewing { @is_well_filled(labels) }
+  claim changed_boxes_are_safe(old self, self, labels)
 
   if counts == @counts { return }
   if @stage is :confirmed {
@@ -128,6 +129,7 @@ pub fn Bake.set_progress(edit self, number: Int, progress: Progress, labels: Lab
 pub fn Bake.cancel(edit self, number: Int, labels: Labels = Map()) {
   claim succeeds == ((old @orders).get(number)?.progress is some(:waiting | :packed))
   claim if succeeds { not @orders.has(number) and @stage == old @stage }
+  claim changed_boxes_are_safe(old self, self, labels)
   claim every other: Int {
     other == number
       or (@orders.get(other)?.wishes == (old @orders).get(other)?.wishes

@@ -9,7 +9,7 @@ import server/store
 import ../share/allergens { Allergen, Labels }
 import ../share/flavor { Description, Look }
 import ../share/shop_text { Notice, ShopName }
-import ../share/wishes { BoxName, Note }
+import ../share/wishes { BoxName, Note, Wishes }
 import ./bake { Bake }
 import ./bake_rules
 import ./roles { Role }
@@ -282,3 +282,13 @@ pub fn State.labels(self) -> Labels {
 }
 
 fn State.owner_of(self, day: time.Date, number: Int) -> Text? { @tickets.get((day, number))?.owner }
+
+// Every rule on allergens rests on `clashes` and `labels`, so this says what they mean together.
+pub proof fn clashes_go_by_saved_labels(db: State, wishes: Wishes, flavor: Text) {
+  claim wishes.clashes(flavor, db.labels()) == any allergen in wishes.avoids {
+    match db.flavors.row(flavor)?.contains {
+      none => true
+      some(contains) => contains.has(allergen)
+    }
+  }
+}
