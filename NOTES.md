@@ -69,7 +69,7 @@ Each says what the app does today.
 - No order or fill blocks a correction. It applies to every day at once, and moves no doughnut.
 - Each time that staff save a flavor, they're shown every box for today or later that holds it and clashes with it, by day, number and name. Those that were handed over are marked so.
 - A box with a clashing doughnut is *on hold* until nothing in it clashes, unless it's been handed over. It can't be packed or handed over. It can still be canceled, and its packing undone. A hold that comes or goes counts as a change to the box for someone who is about to cancel it, so they have to press again.
-- The kitchen counts each day's holds. A held box stands out, with the flavor, the allergen and what would clear it.
+- The kitchen counts each day's holds. A held box stands out, with the flavor, the allergen and what would clear it. Held boxes come first until the fill is confirmed, and then have a filter of their own.
 - A swap or a fresh fill clears a clashing surprise. A fill can't be confirmed while an unpacked box has one, and until then the day's screen says to clear it, in place of the advice on flags.
 - A clashing must-have stays reserved, and doesn't stop the fill or its confirming. The customer can change the box while orders are open. After that, staff cancel it.
 - My boxes shows a hold and its cause, and doesn't call the box ready. It goes only by the doughnuts that the customer can see, so a hidden surprise that clashes shows no hold.
