@@ -183,6 +183,21 @@ test "staff are shown the boxes from today on that hold the flavor and clash wit
   })
 }
 
+test "a long list of boxes has more pages" with scenarios, test_tabs {
+  play(() => {
+    (admin, _) = labeled_shop([(lemon, 200)])
+    for _ in 0..26 {
+      _ = admin.send(ordering("By phone", six([lemon], avoids: [:egg])))
+    }
+
+    tab = admin.open_tab("/flavors")
+    for label in ["Edit {lemon}", "egg", "Save"] { tab.click(label) }
+    expect tab.is_visible("Lemon Drizzle clashes in 26 boxes") and listed_boxes(tab).size == 25
+    tab.click("Next page")
+    expect listed_boxes(tab) == ["Tuesday, Mar 2 | 26 | By phone | On hold"]
+  })
+}
+
 test "staff are shown the boxes even if the save is slow, and they've closed its dialog"
     with scenarios, test_tabs {
   play(() => {

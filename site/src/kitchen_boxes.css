@@ -15,3 +15,4 @@ article > :global(:is(p, ul, div)) { margin-block: 0 }
 .picture { width: 12.5rem }
 article > .row.actions { margin-top: auto }
 input { flex: 0 1 16rem }
+.segmented { flex-wrap: wrap; max-width: 100% }
