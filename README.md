@@ -33,7 +33,7 @@ Staff are invited under **People**. Any admin can demote or disable another.
 - No saved change packs a box or hands it over while something in it clashes. Undoing a pickup doesn't count as packing.
 - A change to a label changes no day, and so no box or reservation.
 - A fresh fill leaves no clashing surprise in an unpacked box, and a day refuses to be confirmed while there is one.
-- That no order or fill blocks a correction, and that staff are then shown every box that it affects, are only tested.
+- These are only tested: that the server passes each day the real labels, so that a safe flavor isn't turned away; that no order or fill blocks a correction; and that staff are then shown every box that it affects.
 
 **Orders**
 - An order is saved with the size, must-haves, nevers and allergens that the server was sent, and as offered just the flavors that are then on its day's menu or unretired. A box that's withdrawn or canceled is gone.

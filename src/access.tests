@@ -2,6 +2,7 @@ import calls { Edit, Seen }
 import server/access_test { Customer }
 import server/scenarios { TestClient, anonymous }
 import server/two_worlds
+import ../share/allergens { Allergen }
 import ../share/wishes { OrderForm }
 import ./account { joined, signed_in }
 import ./avoiding { labeled_shop }
@@ -68,7 +69,8 @@ test "no customer can tell what's in a fill that isn't confirmed" with scenarios
   two_worlds.run(play, worlds => {
     (admin, ann, bo) = two_orders()
     close_now(admin)
-    surprises = Seen.of(details(admin).boxes[0].surprises)
+    unswapped = Seen.of(details(admin).boxes[0])
+    surprises = Seen.of(unswapped.value.surprises)
     _ = worlds.secretly_either(
       owner: admin,
       outsiders: [ann, bo],
@@ -77,6 +79,10 @@ test "no customer can tell what's in a fill that isn't confirmed" with scenarios
     )
     worlds.also_get(["2027-03-02", "1"])
     try_other_calls([ann, bo])
+    packing_it = Server.packing.set_progress(tuesday, unswapped, :packed)
+    for outsider in [ann, bo] {
+      expect outsider.send(packing_it) fails e and e.kind is :forbidden
+    }
   })
 }
 
@@ -133,7 +139,9 @@ const only_for_admins = """
 
 fn play_with_menu(scene: fn()) {
   play(() => {
-    set_counts(open_shop(), [(glazed, 900)])
+    admin = open_shop()
+    set_counts(admin, [(glazed, 900)])
+    set_label(admin, glazed, some([]))  // so that an order can avoid any allergen
     scene()
   })
 }
@@ -170,11 +178,16 @@ fn set_up_users(name: Str) -> Customer {
 
 // Shows the test a call that works for each thing that a customer does, and leaves them one box.
 fn order_boxes(user: TestClient, name: Str) {
-  form = OrderForm { wishes: six([glazed]), name: "Box of {name}" }
+  form = OrderForm { wishes: six([glazed], avoids: Allergen.all.list()), name: "Box of {name}" }
   (kept, dropped) =
     (user.send(ordering(form.name, form.wishes)), user.send(ordering(form.name, form.wishes)))
   noted = OrderForm { ..form, note: "Note from {name}" }
   _ = user.send(Server.orders.change(tuesday, kept, Edit.of(form, noted)))
   _ = user.send(Server.orders.saved_form(tuesday, kept))
   user.send(Server.orders.withdraw(tuesday, dropped, Seen.of(form)))
+  for allergen in Allergen.all {
+    avoiding = OrderForm { ..form, wishes: six([glazed], avoids: [allergen]) }
+    number = user.send(ordering(avoiding.name, avoiding.wishes))
+    user.send(Server.orders.withdraw(tuesday, number, Seen.of(avoiding)))
+  }
 }
