@@ -2,8 +2,8 @@
 
 ## Open questions
 Each says what the app does today.
-- **May staff undo the pickup of a box that clashes?** They may, since "Hand over" could have been a slip, and the box is then on hold. That doesn't count as packing it.
-- **Should My boxes warn of a clash in a box that's been handed over?** It doesn't, since that box isn't on hold. Only staff are told, and the app has no phone number for them to call.
+- **What should happen when more doughnuts have gone than were spare?** The ticket lets staff take off up to a flavor's whole count, and says that no box changes. Together those would break rule 3, which wins. So taking off is refused if it would leave fewer than the boxes hold, and says how many are spare. Staff then replace the doughnuts, or first free them by a swap, new counts or canceling a box.
+- **Should a new day be suggested with the counts from before any were taken off?** "Post a day" starts from the previous day's counts as they now stand, since there's no history. So counter sales lower the suggestion, and a flavor that sold out starts at 0.
 
 ## Rules that always hold
 ### Boxes
@@ -20,11 +20,13 @@ Each says what the app does today.
 11. No order, fill or swap puts a flavor in a box that it clashes with. Only correcting a label can leave a box holding one.
 12. A box is never packed or handed over while something in it clashes.
 13. Changing a label never changes what's in a box, or what's reserved.
+14. Taking doughnuts off never changes what's in a box, or the day's stage.
+15. Each doughnut that's taken off is counted just once.
 
 ### People
 - **A visitor** sees the menus that are taking orders, and how many of each flavor are left.
 - **A customer** also orders boxes, and changes or cancels their own until the cutoff. They see nobody else's, and see their own surprises only once staff have confirmed them.
-- **Staff** also keep the list of flavors and their labels, post each day's counts, see every box, review and confirm the fill, pack, hand over, and cancel an order with a reason. They can invite and disable customers.
+- **Staff** also keep the list of flavors and their labels, post each day's counts, take doughnuts off them, see every box, review and confirm the fill, pack, hand over, and cancel an order with a reason. They can invite and disable customers.
 - **An admin** also sets the shop's name, notice and time zone, and gives out roles.
 
 ## Other rules
@@ -46,6 +48,13 @@ Each says what the app does today.
 - Staff can close orders early. They can take that back, or set a new cutoff, unless the fill is confirmed or a box is packed.
 - Once orders have closed, saving new counts or a new cutoff asks first. New counts fill the unpacked boxes afresh, and any new cutoff, even an earlier one, drops the fill and opens orders. Declining keeps what was typed. The save is refused if the day closed unnoticed, or if its stage, what's in a box or which boxes are packed is no longer as it was when they were asked. Nothing is asked while orders are open, or if nothing was changed.
 - A day can be removed only if it has no orders, counting those that the shop canceled.
+
+### Taking doughnuts off
+- Under "By flavor", staff take dropped or sold doughnuts off a day's count, at any stage. Nothing is reopened or filled again, and swaps stay. The kitchen, the menu, later orders and later fills go by the new count.
+- The number is a whole one from 1 to the flavor's count, and anything else is refused, saying why. Only spare doughnuts can go: those that aren't a must-have or, once there's a fill, a surprise. While orders are open, that can leave fewer doughnuts than ordered spaces.
+- A flavor that reaches 0 leaves that day's menu. A day has to keep at least one doughnut.
+- If two people take some off at once, both count. A counts form that was opened earlier can't put them back unnoticed.
+- No reason or history is kept. A slip is put right by editing the counts. If that took a retired flavor to 0, it has to be brought back first.
 
 ### The fill
 - A surprise, filled or swapped in, has to be a flavor that the customer was offered when they last saved that box: one that was then on that day's menu, or wasn't retired. That goes by when the server takes the save, even if their screen was behind. Any other is kept out, even if that leaves a space flagged, and the advice on clearing a flag allows for that. A box that was last saved before this rule accepts any flavor but its nevers.
@@ -69,7 +78,9 @@ Each says what the app does today.
 - No order or fill blocks a correction. It applies to every day at once, and moves no doughnut.
 - Each time that staff save a flavor, they're shown every box for today or later that holds it and clashes with it, by day, number and name. Those that were handed over are marked so.
 - A box with a clashing doughnut is *on hold* until nothing in it clashes, unless it's been handed over. It can't be packed or handed over. It can still be canceled, and its packing undone. A hold that comes or goes counts as a change to the box for someone who is about to cancel it, so they have to press again.
+- Staff may undo any pickup. If the box clashes, it's then on hold, and that doesn't count as packing it.
 - The kitchen counts each day's holds. A held box stands out, with the flavor, the allergen and what would clear it. Held boxes come first until the fill is confirmed, and then have a filter of their own.
 - A swap or a fresh fill clears a clashing surprise. A fill can't be confirmed while an unpacked box has one, and until then the day's screen says to clear it, in place of the advice on flags.
 - A clashing must-have stays reserved, and doesn't stop the fill or its confirming. The customer can change the box while orders are open. After that, staff cancel it.
 - My boxes shows a hold and its cause, and doesn't call the box ready. It goes only by the doughnuts that the customer can see, so a hidden surprise that clashes shows no hold.
+- My boxes warns of a clash in a box for today or later that's been handed over, naming the flavor and the allergen. That box still shows as picked up, and isn't on hold.
