@@ -3,6 +3,9 @@ import time
 
 pub type Count = Int where 0 <= it <= 9_999, "Enter a number from 0 to 9,999."
 
+// How many doughnuts staff take off a count.
+pub type Gone = Int where it >= 1, "Enter a whole number, 1 or more."
+
 // A day takes orders until its cutoff. Its boxes are then filled, for staff to review and confirm.
 pub type Stage = ordering | reviewing | confirmed
 

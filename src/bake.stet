@@ -7,7 +7,7 @@ part staffing
 import calls
 import server/store
 import ../share/allergens { Clash, Labels }
-import ../share/day { Count, Stage }
+import ../share/day { Count, Gone, Stage }
 import ../share/wishes { Progress, Wishes, count_of }
 import ./dealing
 import ./order { Order, suits }
@@ -46,7 +46,7 @@ pub type Bake {
     }
   }
   claim every method except [place, change, record_offer] { identical(@offers, old @offers) }
-  claim every method except [set_counts] { identical(@counts, old @counts) }
+  claim every method except [set_counts, take_off] { identical(@counts, old @counts) }
   claim every method except [place] { @last_number == old @last_number }
   claim every method except [set_cutoff] { @cutoff == old @cutoff }
   // Whatever is refused changes nothing.

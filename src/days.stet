@@ -2,8 +2,8 @@
 import calls { Edit, Seen }
 import time { Date }
 import server/backend { Now, Staff, Tx }
-import ../share/day { Batch, Count, LocalCutoff, Plan, Stage }
-import ./bake { Bake, check_is_ahead }
+import ../share/day { Batch, Count, Gone, LocalCutoff, Plan, Stage }
+import ./bake { Bake, check_is_ahead, is_lowered }
 import ./kitchen { fingerprint }
 import ./shop_clock
 import ./state { State }
@@ -84,6 +84,22 @@ export mutation update(
   bake.set_counts(counts, db.labels())
   db.bakes.put(day, bake)
   plan_of(db, day)
+}
+
+// This takes no `Seen`, so that if two people take some off at once, both count.
+export mutation take_off(_: Staff, edit db: State, day: Date, flavor: Text, gone: Gone) {
+  claim if succeeds {
+    (old db).bakes.row(day) is some(was)
+      and db.bakes.row(day) is some(bake)
+      and is_lowered(was.counts, bake.counts, flavor, gone)
+      and (bake.orders, bake.stage, bake.cutoff) == (was.orders, was.stage, was.cutoff)
+  }
+
+  claim every other: Date { other == day or db.bakes.row(other) == (old db).bakes.row(other) }
+
+  var bake = db.bake(day)
+  bake.take_off(flavor, gone)
+  db.bakes.put(day, bake)
 }
 
 // For a day that was posted by mistake.

@@ -18,6 +18,7 @@ pub type Step =
   | retire(flavor: Text)
   | relabel(flavor: Text, label: List<Allergen>?)
   | set_counts(Map<Text, Count>)
+  | take_off(flavor: Text, gone: Int)
   | close_early
   | pass_cutoff
   | postpone
@@ -156,6 +157,11 @@ pub fn PlainDay.after(self, step: Step, shown: [PlainBox]) -> PlainDay? {
       next.counts = counts
       next.clear_fill()
       if @stage is :reviewing and next.keeps_promises() { next.take_fill(shown) }
+    }
+    (:take_off(flavor, gone), _) => {
+      next.counts[flavor] = try Count.of((try @counts.get(flavor)) - gone)
+      next.counts.retain((_, count) => count > 0)
+      if next.counts.is_empty() { return none }
     }
     (:close_early | :pass_cutoff, _) => {
       if step is :pass_cutoff { next.is_past_cutoff = true }
@@ -321,6 +327,13 @@ fn PlainDay.drawn_correction(self, box: PlainBox?) -> Step {
   :relabel(sim.one_of(@on_offer()), drawn_label())
 }
 
+// This is often at the edge of what's spare, or of the count.
+fn PlainDay.drawn_taking_off(self) -> Step {
+  flavor = sim.one_of(flavor_names)
+  edge = sim.one_of([@spare(flavor), @counts.get(flavor) else 0])
+  :take_off(flavor, max(1, sim.one_of([1 + Sim.below(4), edge, edge, edge + 1])))
+}
+
 // Most steps suit the stage, so that a day gets as far as packing. The rest may be anything.
 pub fn PlainDay.drawn_step(self) -> Step {
   box = if @boxes.is_empty() or Sim.below(10) == 0 { none } else { some(sim.one_of(@boxes)) }
@@ -341,5 +354,6 @@ pub fn PlainDay.drawn_step(self) -> Step {
     :confirmed => packing + [:reopen, :reopen]
   }
 
-  sim.one_of(steps + listing + [relabeling, relabeling, recounting, recounting, :cancel(number)])
+  at_any_stage = [relabeling, recounting, @drawn_taking_off()].flat_map(it => List.filled(2, it))
+  sim.one_of(steps + listing + at_any_stage + [:cancel(number)])
 }

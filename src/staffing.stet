@@ -35,6 +35,44 @@ pub fn Bake.set_counts(edit self, counts: Map<Text, Count>, labels: Labels = Map
   if @stage is :reviewing { @fill(labels) }
 }
 
+// For doughnuts that were dropped, or sold at the counter. No box changes, so only spares can go.
+pub fn Bake.take_off(edit self, flavor: Str, gone: Gone) {
+  claim succeeds == (gone <= (old self).spare(flavor) and gone < old @total_doughnuts())
+  claim identical(self, Bake { ..old self, counts: @counts })
+  claim if succeeds { is_lowered(old @counts, @counts, flavor, gone) }
+  claim if succeeds { @total_doughnuts() >= 1 }
+
+  count = @counts.get(flavor) else fail calls.invalid("{flavor} isn't on this day's menu.")
+  if gone > count { fail calls.invalid("This day only has {count} {flavor}.") }
+  spare = @spare(flavor)
+  if gone > spare {
+    fail calls.invalid(
+      "Customers have been promised {count - spare} {flavor}, which leaves {spare} to take off."
+    )
+  }
+
+  if gone == @total_doughnuts() { fail calls.invalid("A day has to keep at least one doughnut.") }
+
+  if gone < count {
+    @counts[flavor] = count - gone
+  } else {
+    @counts.retain((other, _) => other != flavor)  // Unlike swap_remove, this keeps their order.
+  }
+}
+
+// Just this flavor's count is down, by just this many, and it's off the menu if that leaves none.
+pub spec fn is_lowered(
+  was: Map<Text, Count>,
+  counts: Map<Text, Count>,
+  flavor: Str,
+  gone: Int,
+) -> Bool {
+  was.get(flavor) is some(count)
+    and (counts.get(flavor) else 0) == count - gone
+    and counts.has(flavor) == (gone < count)
+    and every other: Text { other == flavor or counts.get(other) == was.get(other) }
+}
+
 // If orders have closed, this opens them again, and throws the fill away.
 pub fn Bake.set_cutoff(edit self, cutoff: Moment, now: Moment) {
   claim succeeds

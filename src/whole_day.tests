@@ -29,6 +29,7 @@ fn take_step(edit bake: Bake, edit now: Moment, step: Step, plain: PlainDay) {
     :withdraw(number) => bake.withdraw(number, now)
     :introduce(_) | :retire(_) | :relabel(_, _) => {}
     :set_counts(counts) => bake.set_counts(counts, labels)
+    :take_off(flavor, gone) => bake.take_off(flavor, gone)
     :close_early => bake.close(labels)
     :pass_cutoff => {
       now = bake.cutoff
@@ -126,6 +127,7 @@ fn People.send_step(self, step: Step, next_number: Int) {
     :set_counts(counts) => @edit_plan(plan => {
       plan.batches = counts.map((flavor, count) => Batch { flavor, count })
     })
+    :take_off(flavor, gone) => @staff.send(Server.days.take_off(tuesday, flavor, gone))
     :close_early => close_now(@staff)
     :pass_cutoff => wait(max(0s, day.summary.cutoff - Clock.now()) + 5s)
     :postpone => @edit_plan(plan => { plan.cutoff.time.minute += 1 })
