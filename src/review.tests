@@ -92,11 +92,11 @@ test "staff see the fill arrive, with its short box flagged and first" with scen
       and tab.count(css("#box-2 .carton .icing-lemon")) == 3
 
     tab.click("By flavor")
-    expect tab.texts(css("td")).chunks(5).map(row => row.join(" ")) == [
-      "Honey Glazed 20 0 2 18",
-      "Lemon Drizzle 3 0 3 0",
-      "Maple Pecan 2 2 0 0",
-      "Raspberry Jam 9 0 2 7",
+    expect tab.texts(css("td")).chunks(6).map(row => row.join(" ")) == [
+      "Honey Glazed 20 0 2 18 Take off",
+      "Lemon Drizzle 3 0 3 0 Take off",
+      "Maple Pecan 2 2 0 0 Take off",
+      "Raspberry Jam 9 0 2 7 Take off",
     ]
   })
 }

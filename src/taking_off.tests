@@ -1,11 +1,12 @@
 // Taking dropped and sold doughnuts off a day's counts.
-import calls { Edit }
+import calls { Edit, Seen }
 import tasks
-import server/scenarios { TestClient, anonymous, kill, start }
+import test_tabs { BrowserTab, css }
+import server/scenarios { TestClient, anonymous, kill, start, wait }
 import ../share/day { Gone }
 import ../share/wishes { Wishes }
 import ./account { joined }
-import ./avoiding { labeled_shop, left_on_menu }
+import ./avoiding { kitchen_day, labeled_shop, left_on_menu }
 import ./bake { six }
 import ./days { glazed, jam, lemon, maple, plan_with, set_counts, tuesday }
 import ./main { play }
@@ -139,5 +140,155 @@ test "taking off races an order for the same doughnuts, and exactly one wins" wi
         some(11),
       ) | (400, 200, none)
     })
+  })
+}
+
+// ## Through the page
+
+const how_many: Str = "How many have gone?"
+
+fn by_flavor(staff: TestClient) -> BrowserTab {
+  tab = staff.open_tab(kitchen_day)
+  tab.click("By flavor")
+  tab
+}
+
+fn take_off(tab: BrowserTab, typed: Str, flavor: Str) {
+  tab.click("Take off {flavor}")
+  tab.type(how_many, typed)
+  tab.click("Take them off")
+}
+
+// Each has a flavor, and how many are baking, must-haves, surprises and spare.
+fn rows(tab: BrowserTab) -> List<Text> {
+  tab.texts(css("td")).chunks(6).map(row => row[..5].join(" "))
+}
+
+test "the kitchen, the menu and a later box go by the new count" with scenarios, test_tabs {
+  play(() => {
+    (admin, ann) = two_trays()
+    tab = by_flavor(admin)
+    take_off(tab, "8", lemon)
+    expect tab.count(css("dialog")) == 0 and tab.is_visible("Took off 8 Lemon Drizzle.")
+    expect rows(tab) == ["Honey Glazed 24 0 0 24", "Lemon Drizzle 4 0 0 4"]
+    expect ann.open_tab("/").texts(css(".flavor .badge")) == ["24 left", "Only 4 left"]
+    _ = ann.send(ordering("Ann", Wishes { size: :dozen }))
+    close_now(admin)
+    expect contents(admin) == [(8, 4)]
+  })
+}
+
+test "during the review nothing is asked, and a swap stays" with scenarios, test_tabs {
+  play(() => {
+    (admin, ann) = two_trays()
+    _ = ann.send(ordering("Ann", six()))
+    close_now(admin)
+    expect contents(admin) == [(3, 3)]
+    surprises = Seen.of(details(admin).boxes[0].surprises)
+    admin.send(Server.review.swap(tuesday, 1, surprises, lemon, glazed))
+
+    tab = by_flavor(admin)
+    take_off(tab, "6", glazed)
+    expect tab.count(css("dialog")) == 0 and tab.is_visible("Check the fill before you pack")
+    expect rows(tab) == ["Honey Glazed 18 0 4 14", "Lemon Drizzle 12 0 2 10"]
+    expect contents(admin) == [(4, 2)]
+  })
+}
+
+test "a confirmed fill stays confirmed, and packing goes on" with scenarios, test_tabs {
+  play(() => {
+    (admin, ann) = two_trays()
+    _ = ann.send(ordering("Ann", six()))
+    _ = joined("bo").send(ordering("Bo", six()))
+    close_now(admin)
+    tab = admin.open_tab(kitchen_day)
+    for label in ["Confirm the fill", "Mark box 1 packed", "By flavor"] { tab.click(label) }
+    take_off(tab, "4", lemon)
+    expect rows(tab) == ["Honey Glazed 24 0 6 18", "Lemon Drizzle 8 0 6 2"]
+    expect tab.is_visible("The fill is confirmed")
+    expect ann.open_tab("/boxes").texts(css("article .badge")) == ["Ready for pickup"]
+
+    for label in ["Packing lists", "Mark box 2 packed"] { tab.click(label) }
+    expect tab.texts(css("#box-2 .line")) == ["3 × Honey Glazed", "3 × Lemon Drizzle"]
+    expect details(admin).summary.packed == 2
+  })
+}
+
+test "the dialog says why a number is refused, and a flavor at 0 loses its row"
+    with scenarios, test_tabs {
+  play(() => {
+    tab = by_flavor(two_trays().0)
+    mistakes: [(Str, Str)] = [
+      ("0", "Enter a whole number, 1 or more."),
+      ("-1", "Enter a whole number, 1 or more."),
+      ("1.5", "Enter a whole number."),
+      ("25", "This day only has 24 Honey Glazed."),
+    ]
+    for (typed, reason) in mistakes {
+      take_off(tab, typed, glazed)
+      expect tab.texts(css(".field-error, .form-error")) == [reason]
+      tab.click("Cancel")
+    }
+
+    take_off(tab, "12", lemon)
+    take_off(tab, "24", glazed)
+    expect tab.is_visible("A day has to keep at least one doughnut.")
+    tab.click("Cancel")
+    expect rows(tab) == ["Honey Glazed 24 0 0 24"]
+  })
+}
+
+test "someone whose flavor has just left the menu is told so" with scenarios, test_tabs {
+  play(() => {
+    (admin, _) = two_trays()
+    tab = by_flavor(admin)
+    tab.click("Take off {lemon}")
+    tab.type(how_many, "2")
+    admin.send(taking(12, lemon))
+    wait(5s)
+    tab.click("Take them off")
+    expect tab.is_visible("Lemon Drizzle isn't on this day's menu.")
+  })
+}
+
+test "two people's doughnuts each count once, and an open counts form doesn't put them back"
+    with scenarios, test_tabs {
+  play(() => {
+    (admin, _) = two_trays()
+    (first, second) = (by_flavor(admin), by_flavor(invited("sam", :staff).0))
+    third = invited("tia", :staff).0.open_tab("{kitchen_day}/plan")
+    third.type(lemon, "14")
+    take_off(first, "3", glazed)
+    second.set_network(:lost_reply(1))
+    take_off(second, "4", glazed)
+    wait(30s)
+    expect second.count(css("dialog")) == 0
+    for tab in [first, second] { expect rows(tab)[0] == "Honey Glazed 17 0 0 17" }
+
+    third.click("Save")
+    expect third.has_text(css(".form-error"), "has changed since you opened it")
+    expect third.value(glazed) == "17" and third.value(lemon) == "14"
+    kill()
+    start([])
+    expect baking(admin) == [17, 12]
+  })
+}
+
+test "doughnuts count once if the server restarts before the page tries again"
+    with scenarios, test_tabs {
+  play(() => {
+    (admin, _) = two_trays()
+    tab = by_flavor(admin)
+    tab.set_network(:lost_reply(1))
+    take_off(tab, "4", glazed)
+    expect baking(admin) == [20, 12] and tab.count(css("dialog")) == 1
+    kill()
+    wait(each(0s, 2m))  // The page stops trying in a long outage, and asks what became of it.
+    start([])
+    wait(1m)
+    expect baking(admin) == [20, 12] and tab.count(css("dialog")) == 0
+
+    take_off(tab, "4", glazed)  // The same number again is another four doughnuts.
+    expect baking(admin) == [16, 12]
   })
 }

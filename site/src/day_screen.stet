@@ -2,7 +2,7 @@
 import icons { Icon }
 import router
 import time { Date }
-import extra/data_table { column }
+import extra/data_table { actions_column, column }
 import widgets/dialog
 import widgets/tabs
 import ../../src/days
@@ -11,6 +11,7 @@ import ./doughnut { FlavorPicture }
 import ./kitchen_boxes { KitchenBoxes }
 import ./layout { Shell }
 import ./next_step { NextStep }
+import ./take_off_dialog { TakeOffDialog }
 import ./wording
 
 type Section = boxes | trays
@@ -66,7 +67,7 @@ view DayScreen(day: Date, edit show: Section = :boxes) at "/kitchen/{day}" in Sh
     <tabs.Panel id="day">
       match @show {
         :boxes => <KitchenBoxes details={@details}/>
-        :trays => <Trays trays={@details.trays}/>
+        :trays => <Trays day={day} trays={@details.trays}/>
       }
     </tabs.Panel>
   </main>
@@ -96,10 +97,11 @@ view Figures(summary: DaySummary) {
   </dl>
 }
 
-view Trays(trays: List<Tray>) {
+view Trays(day: Date, trays: List<Tray>) {
+  var taking_off: Text? = none  // the flavor whose dialog is open
   live columns = [
     column("flavor", "Flavor"), column("baking", "Baking"), column("must_haves", "Must-haves"),
-    column("surprises", "Surprises"), column("spare", "Spare"),
+    column("surprises", "Surprises"), column("spare", "Spare"), actions_column("Actions", 112),
   ]
   live table = data_table.table(trays, tray => tray.flavor, @columns, default_sort: "flavor")
 
@@ -107,9 +109,19 @@ view Trays(trays: List<Tray>) {
     view cell(tray, field) {
       match field {
         "flavor" => <span class="row tray"><FlavorPicture name={tray.flavor}/>{tray.flavor}</span>
+        "actions" => <button
+          class="screen-only"
+          aria-label="Take off {tray.flavor}"
+          on.click={@taking_off = tray.flavor}
+        >
+          "Take off"
+        </button>
         else => "{@table.cell_text(tray, field)}"
       }
     }
   </data_table.Table>
   if trays.size > 25 { <data_table.Footer table={@table}/> }
+  if @taking_off is some(flavor) {
+    <TakeOffDialog day={day} flavor={flavor} trays={trays} on.close={@taking_off = none}/>
+  }
 }
