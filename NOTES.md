@@ -53,7 +53,7 @@ Each says what the app does today.
 - Under "By flavor", staff take dropped or sold doughnuts off a day's count, at any stage. Nothing is reopened or filled again, and swaps stay. The kitchen, the menu, later orders and later fills go by the new count.
 - The number is a whole one from 1 to the flavor's count, and anything else is refused, saying why. Only spare doughnuts can go: those that aren't a must-have or, once there's a fill, a surprise. While orders are open, that can leave fewer doughnuts than ordered spaces.
 - A flavor that reaches 0 leaves that day's menu. A day has to keep at least one doughnut.
-- If two people take some off at once, both count. A counts form that was opened earlier can't put them back unnoticed.
+- If two people take some off at once, both count. A counts form that was opened earlier can't put them back unnoticed: its save is refused once as out of date, and it shows the new counts and keeps what was typed. That goes for any fall in the day's total, even one from before typing began.
 - No reason or history is kept. A slip is put right by editing the counts. If that took a retired flavor to 0, it has to be brought back first.
 
 ### The fill

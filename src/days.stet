@@ -95,7 +95,9 @@ export mutation take_off(_: Staff, edit db: State, day: Date, flavor: Text, gone
       and (bake.orders, bake.stage, bake.cutoff) == (was.orders, was.stage, was.cutoff)
   }
 
-  claim every other: Date { other == day or db.bakes.row(other) == (old db).bakes.row(other) }
+  claim every other: Date {
+    other == day or db.bakes.row(other) == (old db).bakes.row(other)
+  }
 
   var bake = db.bake(day)
   bake.take_off(flavor, gone)

@@ -257,7 +257,8 @@ test "two people's doughnuts each count once, and an open counts form doesn't pu
     (admin, _) = two_trays()
     (first, second) = (by_flavor(admin), by_flavor(invited("sam", :staff).0))
     third = invited("tia", :staff).0.open_tab("{kitchen_day}/plan")
-    third.type(lemon, "14")
+    types_first = each(false, true)
+    if types_first { third.type(lemon, "14") }
     take_off(first, "3", glazed)
     second.set_network(:lost_reply(1))
     take_off(second, "4", glazed)
@@ -265,12 +266,16 @@ test "two people's doughnuts each count once, and an open counts form doesn't pu
     expect second.count(css("dialog")) == 0
     for tab in [first, second] { expect rows(tab)[0] == "Honey Glazed 17 0 0 17" }
 
+    if not types_first { third.type(lemon, "14") }
     third.click("Save")
     expect third.has_text(css(".form-error"), "has changed since you opened it")
     expect third.value(glazed) == "17" and third.value(lemon) == "14"
     kill()
     start([])
     expect baking(admin) == [17, 12]
+
+    third.click("Save")  // They've now been shown the new count.
+    expect baking(admin) == [17, 14]
   })
 }
 

@@ -48,8 +48,21 @@ view PlanScreen(day: Date) at "/kitchen/{day}/plan" in Shell {
   live plan = await Server.days.plan(day)
   live at_stake = await Server.days.fill_at_stake(day)
   var draft = Draft.of(@plan)
+  live total = @plan.batches.sum(batch => Int(batch.count))
+
+  // The form itself stops a save if the plan has changed since typing began. These two totals show
+  // whether doughnuts were taken off before that.
+  var opened_with = @total
+  var began_with: Int? = none
 
   fn save(change: Edit<Plan>) {
+    if @began_with is some(began_with) and began_with < @opened_with {
+      @opened_with = began_with
+      fail calls.invalid(
+        "That wasn't saved, because a count has changed since you opened it. Please check it and try again."
+      )
+    }
+
     // This is read before asking, since the answer doesn't cover a swap that's made meanwhile.
     asked_about = @at_stake
     if asked_about is not none and not await may_replan(@plan, form_state.typed(change)) { return }
@@ -65,7 +78,12 @@ view PlanScreen(day: Date) at "/kitchen/{day}/plan" in Shell {
         "Once orders have closed, new counts fill the unpacked boxes afresh, and a new cutoff opens orders again."
       </p>
     </hgroup>
-    <form edits={edit @draft} key={day} on.submit={await save(form)}>
+    <form
+      edits={edit @draft}
+      key={day}
+      on.input={@began_with = @began_with else @total}
+      on.submit={await save(form)}
+    >
       <PlanFields plan={edit @draft}/>
       <footer>
         <button type="button" on.click={router.push("/kitchen/{day}")}>"Cancel"</button>
