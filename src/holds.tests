@@ -159,6 +159,59 @@ test "a packed box is held and filled again, and one that was handed over is lef
   })
 }
 
+// Ann's box has 3 of each flavor, and she has picked it up.
+fn picked_up(must_haves: List<Text>) -> (TestClient, TestClient) {
+  (admin, ann) = eggless_order(must_haves)
+  close_now(admin)
+  confirm_fill(admin)
+  for progress in [Progress.packed, :collected] { admin.send(marking(admin, 1, progress)) }
+  (admin, ann)
+}
+
+test "My boxes warns of a clash in a box that's been picked up, until its day is over"
+    with scenarios, test_tabs {
+  play(() => {
+    (admin, ann) = picked_up(List.filled(each(0, 3), Text(lemon)))
+    phone = ann.open_tab("/boxes")
+    expect phone.texts(css(".line")) == ["3 × Honey Glazed", "3 × Lemon Drizzle"]
+    expect phone.count(css(".alert")) == 0
+    add_egg(admin)
+    wait(5s)
+    expect phone.texts(css(".cause")) == ["Allergen warning: Lemon Drizzle contains egg."]
+    expect phone.texts(css("article .badge")) == ["Picked up"] and details(admin).summary.held == 0
+
+    set_label(admin, lemon, some([:wheat]))
+    wait(5s)
+    expect phone.count(css(".alert")) == 0
+    phone.close()
+
+    add_egg(admin)
+    wait(38h + 55m)
+    late = ann.open_tab("/boxes")
+    expect late.count(css(".clash-warning")) == 1
+    wait(5m)
+    expect late.is_visible("Earlier boxes") and late.count(css(".alert")) == 0
+  })
+}
+
+test "undoing a pickup turns its warning into a hold" with scenarios, test_tabs {
+  play(() => {
+    (admin, ann) = picked_up([])
+    add_egg(admin)
+    set_label(admin, glazed, none)
+    phone = ann.open_tab("/boxes")
+    expect phone.texts(css(".cause")) == [
+      "Allergen warning: Honey Glazed isn't labeled, so it counts as containing egg.",
+      "Allergen warning: Lemon Drizzle contains egg.",
+    ]
+
+    admin.open_tab(kitchen_day).click("Undo pickup of box 1")
+    wait(5s)
+    expect phone.texts(css("article .badge")) == ["On hold"]
+    expect phone.count(css(".clash-warning")) == 0 and details(admin).summary.held == 1
+  })
+}
+
 test "staff are shown the boxes from today on that hold the flavor and clash with it"
     with scenarios, test_tabs {
   play(() => {

@@ -20,6 +20,7 @@ pub data OwnBox {
   surprises: List<Text>?,  // none until staff have confirmed them
   kept_out: List<Text>,    // the flavors that saving it again would let in
   hold: List<Clash>,       // This leaves out any surprises that they can't see yet.
+  warning: List<Clash>,    // what clashes in an upcoming box that has been handed over
 }
 
 pub data Canceled { day: Date, number: Int, reason: Text, is_past: Bool }
@@ -36,6 +37,7 @@ const max_past_boxes = 12
 export query list(user: User, db: State, now: Now) -> OwnBoxes {
   claim if db.is_valid() { never fails }
   claim if succeeds { may_show(db, user, result) }
+  claim if succeeds { warns_of_clashes(db, shop_clock.today(db.shop, now), result) }
   claim if succeeds {
     leaves_none_out(db, user, shop_clock.today(db.shop, now), result)
   }
@@ -58,7 +60,7 @@ export query list(user: User, db: State, now: Now) -> OwnBoxes {
     if ticket.canceled_because is some(reason) {
       boxes.canceled.insert(0, Canceled { day, number, reason, is_past })
     } else if is_past {
-      boxes.past.push(own_box(db, day, number, ticket, now, labels))
+      boxes.past.push(OwnBox { ..own_box(db, day, number, ticket, now, labels), warning: [] })
     } else {
       boxes.upcoming.insert(0, own_box(db, day, number, ticket, now, labels))
     }
@@ -105,6 +107,22 @@ spec fn may_show_box(db: State, user: User, box: OwnBox) -> Bool {
     }
 }
 
+// A box that's been handed over shows as picked up, and warns of each clash until its day is over.
+spec fn warns_of_clashes(db: State, today: Date, boxes: OwnBoxes) -> Bool {
+  every box in boxes.upcoming { box.day >= today and has_true_warning(db, box) }
+    and every box in boxes.past { box.day < today and box.warning.is_empty() }
+}
+
+spec fn has_true_warning(db: State, box: OwnBox) -> Bool {
+  order = db.bakes.row(box.day)?.orders.get(box.number) else return false
+  (box.status is :collected) == (order.progress is :collected) and every flavor: Text {
+    box.warning.any(clash => clash.flavor == flavor)
+      == (order.progress is :collected
+        and (order.wishes.must_haves.has(flavor) or order.surprises.has(flavor))
+        and order.wishes.clashes(flavor, db.labels()))
+  }
+}
+
 fn own_box(
   db: State,
   day: Date,
@@ -128,6 +146,7 @@ fn own_box(
     surprises,
     kept_out: if status is :open { bake.kept_out(order, labels) } else { [] },
     hold,
+    warning: order.warning(labels),
   }
 }
 

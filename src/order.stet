@@ -54,6 +54,12 @@ pub fn Order.hold(self, shown: [Text], labels: Labels) -> List<Clash> {
   @wishes.clashes_among(@wishes.must_haves + shown, labels)
 }
 
+// Once it's been handed over, all that can be done about a clash is to tell its customer.
+pub fn Order.warning(self, labels: Labels) -> List<Clash> {
+  if @progress is not :collected { return [] }
+  @wishes.clashes_among(@wishes.must_haves + @surprises, labels)
+}
+
 pub fn Order.has_clashing_surprise(self, labels: Labels) -> Bool {
   @surprises.any(flavor => @wishes.clashes(flavor, labels))
 }

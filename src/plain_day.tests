@@ -106,6 +106,12 @@ pub fn PlainDay.causes(self, box: PlainBox, shown: [Text]) -> List<(Text, List<A
   @hold(box).filter(flavor => shown.has(flavor)).map(flavor => (flavor, @avoided_in(flavor, box)))
 }
 
+// Returns the same for a box that has been handed over, whose customer is warned.
+pub fn PlainDay.warning(self, box: PlainBox) -> List<(Text, List<Allergen>)> {
+  taken_home = if box.progress is :collected { box.doughnuts() } else { [] }
+  @clashing(taken_home, box).map(flavor => (flavor, @avoided_in(flavor, box)))
+}
+
 fn PlainDay.has_unpacked_clashing_surprise(self) -> Bool {
   @boxes.any(box => box.progress is :waiting and @clashing(box.surprises, box).size > 0)
 }

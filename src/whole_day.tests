@@ -197,6 +197,7 @@ fn People.check_own_boxes(self, plain: PlainDay, canceled: [Int]) {
     for turn, box in shown.upcoming {
       visible = plain.causes(own[turn], box.form.wishes.must_haves + (box.surprises else []))
       expect causes(box.hold) == visible and (box.status is :on_hold) == (visible.size > 0)
+      expect causes(box.warning) == plain.warning(own[turn])
       expect box.may_change == (plain.stage is :ordering)
     }
 

@@ -1,7 +1,7 @@
 .clash { align-self: center; height: auto; white-space: normal }
 .allergens { column-gap: 1.5rem }
-.hold, .hold p { margin: 0 }
-.hold .remedy { margin-top: 0.35rem }
+.hold, .hold p, .clash-warning, .clash-warning p { margin: 0 }
+.hold .remedy, .clash-warning .remedy { margin-top: 0.35rem }
 
 /* A printer may leave out colors. */
 @media print {

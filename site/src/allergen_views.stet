@@ -50,3 +50,13 @@ pub view Hold(causes: List<Clash>, children: view()) {
     </div>
   </div>
 }
+
+// For a box that has been handed over, and so can't be held.
+pub view ClashWarning(causes: List<Clash>) {
+  <div class="alert danger clash-warning" role="alert">
+    <div>
+      for clash in causes { <p class="cause"><b>"Allergen warning: "</b>"{clash.cause()}."</p> }
+      <p class="remedy">"We changed a label after this box was picked up. Check before you eat or share it."</p>
+    </div>
+  </div>
+}

@@ -4,7 +4,7 @@ import widgets/dialog
 import ../../src/my_boxes { Canceled, OwnBox, Status }
 import ../../src/orders
 import ../../src/shop
-import ./allergen_views { Hold }
+import ./allergen_views { ClashWarning, Hold }
 import ./box_views { BoxContents, BoxPicture }
 import ./layout { Shell }
 import ./wording
@@ -67,6 +67,7 @@ view BoxCard(box: OwnBox) {
         }
       </Hold>
     }
+    if not box.warning.is_empty() { <ClashWarning causes={box.warning}/> }
     <div class="inside">
       <BoxPicture wishes={box.form.wishes} surprises={box.surprises}/>
       <div class="stack">
