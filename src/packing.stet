@@ -20,9 +20,15 @@ export mutation set_progress(
   var bake = db.bake(day)
   labels = db.labels()
 
-  // A hold may come or go unseen, since the day refuses a held box itself, and says why.
+  // A hold may come or go unseen, since the day refuses a held box itself, and says why. So may a
+  // flavor that's kept out, which doesn't change what's packed.
   current = box_of(staff, db, day, bake, seen.value.number, labels)
-  seen.check_unchanged(KitchenBox { ..current, hold: seen.value.hold })
+  seen.check_unchanged(KitchenBox {
+    ..current,
+    hold: seen.value.hold,
+    kept_out: seen.value.kept_out,
+  })
+
   bake.set_progress(seen.value.number, progress, labels)
   db.bakes.put(day, bake)
 }

@@ -4,6 +4,7 @@ import tasks
 import test_tabs { BrowserTab, css }
 import server/scenarios { TestClient, anonymous, kill, start, wait }
 import ../share/day { Gone }
+import ../share/flavor { Flavor }
 import ../share/wishes { Wishes }
 import ./account { joined }
 import ./avoiding { kitchen_day, labeled_shop, left_on_menu }
@@ -14,6 +15,7 @@ import ./orders { ordering }
 import ./people { invited }
 import ./review { close_now, confirm_fill, details }
 import ./menu
+import ./flavors
 
 // Returns the admin and Ann.
 fn two_trays() -> (TestClient, TestClient) { labeled_shop([(glazed, 24), (lemon, 12)]) }
@@ -295,5 +297,23 @@ test "doughnuts count once if the server restarts before the page tries again"
 
     take_off(tab, "4", glazed)  // The same number again is another four doughnuts.
     expect baking(admin) == [16, 12]
+  })
+}
+
+test "a flavor that was kept out of a box sells out, and that doesn't stop its packing"
+    with scenarios, test_tabs {
+  play(() => {
+    (admin, ann) = two_trays()
+    _ = ann.send(ordering("Ann", six()))
+    admin.send(Server.flavors.add(Flavor { name: "Walnut Crunch" }))
+    set_counts(admin, [(glazed, 24), ("Walnut Crunch", 2)])
+    close_now(admin)
+    confirm_fill(admin)
+    tab = admin.open_tab(kitchen_day)
+    expect tab.count(css(".kept-out")) == 1
+    admin.send(taking(2, "Walnut Crunch"))
+    wait(each(0s, 5s))  // The page may have heard of it by then, or not.
+    tab.click("Mark box 1 packed")
+    expect details(admin).summary.packed == 1
   })
 }

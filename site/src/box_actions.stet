@@ -9,7 +9,7 @@ import ../../src/packing
 import ./box_dialogs { SwapDialog }
 
 pub view BoxActions(day: Date, stage: Stage, box: KitchenBox, trays: List<Tray>) {
-  live decision = calls.deciding_on(KitchenBox { ..box, hold: [] })
+  live decision = calls.deciding_on(KitchenBox { ..box, hold: [], kept_out: [] })
   live is_held = not box.hold.is_empty()
   var is_swapping = false
 
