@@ -49,6 +49,8 @@ export query list(user: User, db: State, now: Now) -> OwnBoxes {
   for done, (day, number) in keys {
     invariant past_count == boxes.past.size + boxes.canceled.count(box => box.day < today)
     invariant every key in keys[..done] { accounts_for(boxes, key, today) }
+    invariant may_show(db, user, boxes)
+    invariant warns_of_clashes(db, today, boxes)
 
     is_past = day < today
     if is_past {
@@ -57,6 +59,10 @@ export query list(user: User, db: State, now: Now) -> OwnBoxes {
     }
 
     ticket = access.own_ticket(db, user, day, number)
+    prove if db.is_valid() and ticket.canceled_because is none {
+      db.bakes.row(day)?.orders.has(number) == true
+    }
+
     if ticket.canceled_because is some(reason) {
       boxes.canceled.insert(0, Canceled { day, number, reason, is_past })
     } else if is_past {
@@ -131,6 +137,8 @@ fn own_box(
   now: Moment,
   labels: Labels,
 ) -> OwnBox {
+  claim succeeds == (db.bakes.row(day)?.orders.has(number) == true)
+
   bake = db.bake(day)
   order = bake.order(number)
   status = status_of(order.progress, bake.stage, bake.is_open(now))

@@ -51,7 +51,9 @@ pub fn Bake.take_off(edit self, flavor: Str, gone: Gone) {
     )
   }
 
-  if gone == @total_doughnuts() { fail calls.invalid("A day has to keep at least one doughnut.") }
+  if gone == @total_doughnuts() {
+    fail calls.invalid("A day has to keep at least one doughnut.")
+  }
 
   if gone < count {
     @counts[flavor] = count - gone

@@ -55,8 +55,12 @@ pub view Hold(causes: List<Clash>, children: view()) {
 pub view ClashWarning(causes: List<Clash>) {
   <div class="alert danger clash-warning" role="alert">
     <div>
-      for clash in causes { <p class="cause"><b>"Allergen warning: "</b>"{clash.cause()}."</p> }
-      <p class="remedy">"We changed a label after this box was picked up. Check before you eat or share it."</p>
+      for clash in causes {
+        <p class="cause"><b>"Allergen warning: "</b>"{clash.cause()}."</p>
+      }
+      <p class="remedy">
+        "We changed a label after this box was picked up. Check before you eat or share it."
+      </p>
     </div>
   </div>
 }
