@@ -109,6 +109,39 @@ def correct_label():
     call("review/confirm", day=DAY, seen=after["fingerprint"])
 
 
+def take_off_spares():
+    """Sells every spare doughnut of the confirmed day, including all 9,999 of one flavor."""
+    before = call("kitchen/day_details", day=DAY)
+    spares = {tray["flavor"]: tray["spare"] for tray in before["trays"] if tray["spare"]}
+    assert spares["Walnut"] == 9999
+    start = time.monotonic()
+    for flavor, spare in spares.items():
+        call("days/take_off", day=DAY, flavor=flavor, gone=spare)
+    print(f"Taking off took {(time.monotonic() - start) / len(spares):.3f} s a flavor.")
+
+    after = call("kitchen/day_details", day=DAY)
+    assert after["fingerprint"] == before["fingerprint"]
+    assert after["summary"]["stage"] == "confirmed"
+    assert after["summary"]["doughnuts"] == before["summary"]["doughnuts"] - sum(spares.values())
+    assert [(tray["flavor"], tray["spare"]) for tray in after["trays"]] == [(f, 0) for f in FLAVORS]
+
+
+def warn_after_pickup():
+    """Hands over every box that isn't held, and then finds milk in a flavor."""
+    milky = FLAVORS[18]
+    boxes = [box for box in call("kitchen/day_details", day=DAY)["boxes"] if not box["hold"]]
+    for box in boxes:
+        call("packing/set_progress", day=DAY, seen=box, progress="collected")
+    was = next(flavor for flavor in call("flavors/list") if flavor["name"] == milky)
+    call("flavors/update", name=milky, change={"was": was, "now": {**was, "contains": ["milk"]}})
+
+    start = time.monotonic()
+    warned = [box["number"] for box in call("my_boxes/list")["upcoming"] if box["warning"]]
+    print(f"My boxes took {time.monotonic() - start:.2f} s.")
+    holding = [box for box in boxes if milky in box["wishes"]["must_haves"] + box["surprises"]]
+    assert warned and warned == [box["number"] for box in holding], warned
+
+
 settings = {"ADMIN_EMAIL": ADMIN["email"], "ADMIN_PASSWORD": ADMIN["password"]}
 with tempfile.TemporaryDirectory() as folder:
     server = subprocess.Popen(
@@ -121,6 +154,8 @@ with tempfile.TemporaryDirectory() as folder:
         fill_and_check()
         run_short()
         correct_label()
+        take_off_spares()
+        warn_after_pickup()
     finally:
         server.terminate()
         server.wait()
