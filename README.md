@@ -1,6 +1,6 @@
 # Baker's Choice Dozen
 
-Doughnut preorders for one shop. Staff post how many of each flavor they'll make. Customers order a box, name their must-haves, their nevers and any allergens to avoid, and leave the rest to the baker. At the cutoff the app fills the open spaces and flags any that it can't. Staff check the fill, confirm it, and pack from a list for each box. [NOTES.md](NOTES.md) has the rules.
+Doughnut preorders for one shop. Staff post how many of each flavor they'll make. Customers order a box, name their must-haves, their nevers and any allergens to avoid, and leave the rest to the baker. At the cutoff the app fills the open spaces and flags any that it can't. Staff check the fill, confirm it, and pack from a list for each box. They can take dropped or sold doughnuts off the count at any stage. [NOTES.md](NOTES.md) has the rules.
 
 ## Starting it
 It's written in Stet. Its tests and `stet run --watch` need Node 22.15 or later, and one test script needs Python 3.
@@ -40,6 +40,11 @@ Staff are invited under **People**. Any admin can demote or disable another.
 - A day accepts an order, a change, a withdrawal or one of the staff's steps just when its rules allow that, and a refusal changes nothing. The server first makes some refusals of its own, for a seventh box, an unknown flavor or a stale screen. Those, and that it passes on the rest, are only tested.
 - Saving counts or a cutoff leaves a closed day as it was, unless the call names that day's fill as it now stands. That the page asks first, that a changed fill gets a different name, and that an agreed save goes through are only tested.
 
+**Taking doughnuts off**
+- A day lets doughnuts be taken off just when that many of the flavor are in no box, and at least one doughnut would be left.
+- Each call that succeeds lowers that flavor's count by just that many, and takes it off the menu if none are left. It changes no other count, no box, no stage or cutoff, and no other day.
+- These are only tested: that a call which is sent again counts once, that two people's calls both count, and that an older counts form can't put the doughnuts back.
+
 **Every change that the server can save**
 - Only its customer sets a box's must-haves, nevers and allergens, or renews what it was offered, while orders are open, and an order never passes to another customer.
 - No box is packed before the fill is confirmed, or changes while it's confirmed or packed.
@@ -52,6 +57,7 @@ Staff are invited under **People**. Any admin can demote or disable another.
 
 **Privacy**
 - "My boxes" is never refused for want of a box.† It has only the customer's own boxes, with surprises only once they're confirmed or packed. A box that hasn't been handed over is on hold there, and so isn't called ready, just when a doughnut that's shown clashes. It has all their upcoming boxes, canceled or not, and leaves out an earlier one only if it has twelve others.
+- A box that's been handed over shows there as picked up. If it's for today or later, it warns of just the flavors in it that clash, and no other box warns of any. The allergens that a warning names are only tested.
 - Reading, changing or withdrawing someone else's box gets one and the same refusal, whether or not there's such a box.
 
 The rules about saved changes, including the three on allergens, are checked on every call as well. These three are only checked, and nothing is saved if one is broken:
@@ -60,8 +66,8 @@ The rules about saved changes, including the three on allergens, are checked on 
 - Nobody sets the nevers or allergens that someone else's next order starts with.
 
 `stet test --thorough --scripts` tests the rest:
-- That the fill is the best there is. It's compared with trying every deal of three small boxes, and searched for any improvement with up to thirty boxes of both sizes. A day of 500 boxes and 30 flavors is run on the built server, where a label is then corrected. By hand, it fills in under a second, and one with 200 flavors in about three.
-- Thousands of drawn days, with orders, changes, new and retired flavors, corrected labels, new counts, swaps, cancels, packing and reopening. After each step, the fill, the flags and the holds are compared with a plain model. Two hundred more go through the server, with restarts.
+- That the fill is the best there is. It's compared with trying every deal of three small boxes, and searched for any improvement with up to thirty boxes of both sizes. A day of 500 boxes and 30 flavors is run on the built server, where labels are then corrected and the spares taken off. By hand, it fills in under a second, and one with 200 flavors in about three.
+- Thousands of drawn days, with orders, changes, new and retired flavors, corrected labels, new counts, doughnuts taken off, swaps, cancels, packing and reopening. After each step, the fill, the flags and the holds are compared with a plain model. Two hundred more go through the server, with restarts, and there the warnings in My boxes are compared too.
 - That nothing sent to a customer depends on another's name, nevers, allergens or reason for canceling, or on a fill that isn't confirmed, and that customers can't use the staff's calls. The menu does show how many of a flavor are left, and a confirmed box can depend on what others ruled out or avoid.
 - What the screens show, the flavors that My boxes says are kept out, the nevers and allergens that an order starts with, half-built boxes, cutoffs and time zones, races, stale screens, lost replies and restarts.
 
