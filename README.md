@@ -17,56 +17,66 @@ Sign in at http://127.0.0.1:8081, and then:
 Staff are invited under **People**. Any admin can demote or disable another.
 
 ## What's proved, and what's tested
-`stet prove --thorough` proves these, taking Stet's store and sign-in on trust. Each says where its proof stops.
+`stet prove --thorough` proves the rules below, taking Stet's store and sign-in on trust. Each says where its proof stops, and they all share two limits:
+- The proofs are about what the server saves and sends. What the screens show and send is only tested.
+- Where a day is proved to accept something, the server could still refuse the call before it reaches the day. That it doesn't is only tested.
 
 **Boxes and the fill**
-- No box has a flavor that its customer ruled out, or more doughnuts than spaces. A day's boxes never hold more of a flavor than the shop is making. That the counts are saved as staff typed them, and that a flavor can't be added again under another spelling, are only tested.
-- Every surprise, filled or swapped in, is a flavor that its customer was offered when they last saved the box. That leaves out a box that was last saved by a release which didn't record this.
-- Closing a day always ends with its fill made, whatever was ordered. It can't crash or run forever. That this happens at the cutoff, and how long it takes, are only tested.
-- After a fresh fill, no spare doughnut that an unpacked box accepts could fill a space in it, or save it a repeat. A swap or a canceled box can change that.
-- No other way of dealing the same trays to the same boxes fills more spaces. A short box only misses out on a surprise that it accepts if the box which got it would otherwise have a larger share of its spaces empty, or the same share and an earlier order. Both are proved of the dealing alone, and tested for a whole day. That a shortage is still fair where other boxes have to change flavors, that the whole day has the fewest repeats, and that plentiful flavors go first are only tested.
-- The kitchen is sent every box with its true contents and the flavors that are kept out of it or have it on hold, and once orders close, a flag for each empty space. The names, notes and totals, the allergens that a hold names, and the advice on clearing a flag or a hold, are only tested.
+- No box has a flavor that its customer ruled out, or more doughnuts than spaces.
+- A day's must-haves and surprises never come to more of a flavor than its count, and no fill or swap takes a must-have away.
+- Every surprise, filled or swapped in, is a flavor that its customer was offered when they last saved the box. This doesn't cover a box from an earlier release, which didn't record what was offered.
+- Filling a day can't crash or run forever, whatever was ordered. That it happens at the cutoff, and how long it takes, are only tested.
+- After a fresh fill, no spare doughnut that an unpacked box accepts could fill a space in it, or save it a repeat.‡ A later swap, canceled box or corrected label can change that.
+- The step that chooses the surprises fills as many spaces as any choice could. It only gives another box a surprise that a short box accepts if the other would have a larger share of its spaces empty without it, or the same share and an earlier order. That the day's saved fill does both is only tested.
+- The kitchen's list has every box, with what's in it, the flavors that are kept out of it or have it on hold, and once orders close, a flag for each empty space.
+- These are only tested: that counts are saved as typed; that a flavor can't be added again under another spelling; that a shortage is still fair where other boxes have to change flavors; that the whole day has the fewest repeats; that plentiful flavors go first; and the rest of the kitchen's list, such as names, notes, totals, which boxes are packed, and advice.
 
 **Allergens**
-- A flavor clashes with a box just when its saved label has an allergen that the box avoids, or it has no label and the box avoids any. That a label is saved as staff ticked it is only tested.
-- No saved change puts a doughnut in a box that it clashes with, or adds an allergen that clashes with what the box keeps.
-- No saved change packs a box or hands it over while something in it clashes. Undoing a pickup doesn't count as packing.
-- A change to a label changes no day, and so no box or reservation.
-- A fresh fill leaves no clashing surprise in an unpacked box, and a day refuses to be confirmed while there is one.
-- These are only tested: that the server passes each day the real labels, so that a safe flavor isn't turned away; that no order or fill blocks a correction; and that staff are then shown every box that it affects.
+- A flavor clashes with a box just when its saved label has an allergen that the box avoids, or it has no label and the box avoids any.
+- No saved change puts a doughnut in a box that it clashes with, or makes a box avoid an allergen that's already in it.
+- No box is packed or handed over while something in it clashes. Undoing a pickup doesn't count as packing.
+- Changing a label changes no box or reservation.
+- A fresh fill leaves no clashing surprise in an unpacked box, and a fill can't be confirmed while there is one.‡
+- These are only tested: that a label is saved as staff ticked it; that no order or fill blocks a correction; that staff are then shown the boxes that it affects, for today or later; and which allergens a hold or a warning names.
 
 **Orders**
-- An order is saved with the size, must-haves, nevers and allergens that the server was sent, and as offered just the flavors that are then on its day's menu or unretired. A box that's withdrawn or canceled is gone.
-- A day accepts an order, a change, a withdrawal or one of the staff's steps just when its rules allow that, and a refusal changes nothing. The server first makes some refusals of its own, for a seventh box, an unknown flavor or a stale screen. Those, and that it passes on the rest, are only tested.
-- Saving counts or a cutoff leaves a closed day as it was, unless the call names that day's fill as it now stands. That the page asks first, that a changed fill gets a different name, and that an agreed save goes through are only tested.
+- An order is saved with the size, must-haves, nevers and allergens that the server was sent. It counts as offered just the flavors that are then on its day's menu, or aren't retired.
+- A box that's withdrawn or canceled is taken out of its day.
+- A day accepts an order, a change, a withdrawal or one of the staff's steps just when its rules allow that, and a refusal changes nothing.‡ The server's own refusals, for a seventh box, an unknown flavor or a stale screen, are only tested.
+- Saving counts or a cutoff leaves a closed day as it was, unless the call agrees to lose its fill. That the page asks first, and that the agreement lapses if the fill changes, are only tested.
 
 **Taking doughnuts off**
-- A day lets doughnuts be taken off just when that many of the flavor are in no box, and at least one doughnut would be left.
-- Each call that succeeds lowers that flavor's count by just that many, and takes it off the menu if none are left. It changes no other count, no box, no stage or cutoff, and no other day.
-- These are only tested: that a call which is sent again counts once, that two people's calls both count, and that an older counts form can't put the doughnuts back.
+- A day lets doughnuts be taken off just when that many of the flavor are spare, and at least one doughnut would be left. Until the fill, all but the must-haves count as spare, so taking some off can leave an accepted order short.
+- Each accepted call lowers that flavor's count by just that many, and takes it off the menu if none are left. It changes no other count, no box, no stage or cutoff, and no other day.
+- These are only tested: that a call which is sent again counts once, that two people's calls both count, and that an older counts form is refused. [REVIEWS.md](REVIEWS.md) has a case in which that form isn't.
 
 **Every change that the server can save**
-- Only its customer sets a box's must-haves, nevers and allergens, or renews what it was offered, while orders are open, and an order never passes to another customer.
-- No box is packed before the fill is confirmed, or changes while it's confirmed or packed.
+- Only its customer sets a box's must-haves, nevers and allergens, or renews what it was offered, and only while orders are open. An order never passes to another customer.
+- No box is packed before the fill is confirmed. What's in a box doesn't change while the fill is confirmed, or while the box is packed.
 - Only staff change flavors, and only an admin the shop's settings.
 - A customer changes no day's counts, cutoff or stage, and no box but their own.†
 - A box only goes if its customer withdraws it while orders are open, or staff cancel it with a reason before it's picked up. That reason is never changed or removed.†
-- Every box has a ticket, which says whose it is, and a ticket with no box was canceled.†
+- Every box has a *ticket*, which says whose it is. A ticket has no box only if staff canceled it.†
 
-† These rest on the last one being true of the data that the server starts with. It's proved of a new shop, and checked when the server starts on an earlier release's data.
+**My boxes, and privacy**
+- "My boxes" never fails for want of a box.† It lists only the customer's own boxes. It has all of those for today or later, canceled or not, and leaves out an earlier one only if it shows twelve others. A phone order belongs to whoever took it.
+- It shows a box's surprises only once the fill is confirmed or the box is packed.
+- A box that hasn't been handed over shows as on hold just when a doughnut that the customer can see clashes.
+- A box that's been handed over shows as picked up. If it's for today or later, it warns of just the flavors in it that clash. No other box has a warning.
+- Reading, changing or withdrawing someone else's box gets the same refusal as for a box that doesn't exist.
+- These are only tested: that "My boxes" calls a box canceled or ready only when it is, and which day is today in the shop's time zone.
 
-**Privacy**
-- "My boxes" is never refused for want of a box.† It has only the customer's own boxes, with surprises only once they're confirmed or packed. A box that hasn't been handed over is on hold there, and so isn't called ready, just when a doughnut that's shown clashes. It has all their upcoming boxes, canceled or not, and leaves out an earlier one only if it has twelve others.
-- A box that's been handed over shows there as picked up. If it's for today or later, it warns of just the flavors in it that clash, and no other box warns of any. The allergens that a warning names are only tested.
-- Reading, changing or withdrawing someone else's box gets one and the same refusal, whether or not there's such a box.
+† These assume that the boxes and tickets agree when the server starts. That's proved of a new shop, and checked when the server starts on an earlier release's data.
 
-The rules about saved changes, including the three on allergens, are checked on every call as well. These three are only checked, and nothing is saved if one is broken:
+‡ These assume that the day is given the shop's saved labels, which is only tested. The other rules on allergens don't rest on that.
+
+The rules under "Every change", and those against putting a clash in a box, packing one, or changing a box by its label, are also checked on every call. These three are checked but not proved, and nothing is saved if one is broken:
 - With nobody signed in, a day can only be filled, and only once its cutoff has come.
 - Only staff set someone else's name.
 - Nobody sets the nevers or allergens that someone else's next order starts with.
 
 `stet test --thorough --scripts` tests the rest:
-- That the fill is the best there is. It's compared with trying every deal of three small boxes, and searched for any improvement with up to thirty boxes of both sizes. A day of 500 boxes and 30 flavors is run on the built server, where labels are then corrected and the spares taken off. By hand, it fills in under a second, and one with 200 flavors in about three.
+- That the fill is the best there is. It's compared with trying every deal of three small boxes, and searched for any improvement with up to thirty boxes of both sizes. A day of 500 boxes and 30 flavors is run on the built server, where labels are then corrected and the spares taken off. By hand, it fills in under a second, and one with 200 flavors in three or four.
 - Thousands of drawn days, with orders, changes, new and retired flavors, corrected labels, new counts, doughnuts taken off, swaps, cancels, packing and reopening. After each step, the fill, the flags and the holds are compared with a plain model. Two hundred more go through the server, with restarts, and there the warnings in My boxes are compared too.
 - That nothing sent to a customer depends on another's name, nevers, allergens or reason for canceling, or on a fill that isn't confirmed, and that customers can't use the staff's calls. The menu does show how many of a flavor are left, and a confirmed box can depend on what others ruled out or avoid.
 - What the screens show, the flavors that My boxes says are kept out, the nevers and allergens that an order starts with, half-built boxes, cutoffs and time zones, races, stale screens, lost replies and restarts.
