@@ -25,3 +25,29 @@ Each was seen in a scene. The likeliest to do harm come first.
 - **Repeats.** Twenty take-offs, each sent three times from 16 threads and again after a kill, each counted once. So did one from the page with a lost reply, an outage, a reload or a double click.
 - **Stale screens.** A counts form after a reload, after Back, while its question was up, and when a retired flavor sold out. A swap whose flavor had just been taken off. A double click on "Mark packed" under "To pack".
 - **Edges.** Bad numbers to take off, the years 0 and 9999, every time zone, inviting an address that has an account, 26 flavors falling to 25, a small phone, and starting on the first release's data.
+
+## 2027-01-08, a second review, at d403777
+It looked where the first didn't: printing, several staff at once, accounts and roles, sessions, and a year of data. It found one rare bug, and six more cases for the owner. The code hasn't changed since the first review, so its bug and cases still stand.
+
+### Bug
+**After one take-off ends in "may or may not have been saved", a later sale of the same number isn't counted.** Seen in scenes, and in Chromium on the built server.
+- **Input.** A day has 24 Honey Glazed. Sam takes off 1, which is saved, but its replies are lost for about a minute while the page's other calls get through. The dialog says "This may or may not have been saved. Please check." It shows 23, so he presses Cancel. Later another is sold, and he opens Take off again, on the same screen, and enters 1.
+- **Right answer.** 22, or a refusal that lets him press again. Two doughnuts have gone, and the ticket and rule 15 say that each is counted once.
+- **What it did.** The count stayed at 23. The dialog closed with "Took off 1 Honey Glazed.", beside a notice, "That was the same as your earlier try, so it's been saved only once." That still happened six hours later.
+- **How far it goes.** One lost reply followed by the end of his session does the same. A plain outage doesn't, and nor does it happen after a reload, a visit to another screen or a different take-off. A label can be lost in this way too: Sam's save of egg ends with that message, a colleague takes egg off, and Sam ticks it and saves again. The dialog closes with the same notice, and the label has no egg.
+
+### For the owner to decide
+Each was seen in a scene or in Chromium. The likeliest to do harm come first.
+1. **Should a printed list show that it's out of date?** Ann avoids egg, and her printed list has 3 Lemon Drizzle. Staff add egg to that flavor, reopen, fill again and confirm, which gives her 6 Honey Glazed and ends the hold. Her card doesn't say that it has changed, and "Mark packed" goes through, so whoever packs from the first sheet gives her egg. The two sheets have the same heading, with no time. A sheet also doesn't say which boxes are already packed or picked up.
+2. **Should changing an older box replace the remembered allergens?** Ann orders a box for the office that avoids nothing, and then her own, which avoids tree nuts. She adds sesame to the office's. Her next order starts with sesame alone, though she never unticked tree nuts. NOTES.md allows this, as the allergens that she "last set".
+3. **Should a colleague's press move the cards under a packer's hand?** Under "To hand over", Sam aims at box 3. Tia hands over box 2, the cards close up, and his click a moment later hands over box 4, with no question. Box 4 then leaves that list, and box 3 stays. The same happens under "To pack".
+4. **Should later must-haves be able to empty an accepted box?** A day has 12 Honey Glazed and 24 Maple Pecan. Ann orders a dozen that avoids tree nuts, and gets no warning. Bo then insists on all 12 Honey Glazed. Her box still shows "12 × Baker's choice" while she could change it, and ends as "Ready for pickup" with "12 spaces couldn't be filled".
+5. **Should someone who is no longer staff keep their phone orders?** Sam takes two, and is then made a customer. He still sees the callers' names, notes and allergens. He canceled one, which left no reason or trace in the kitchen, and unticked tree nuts on the other, which was then filled with two Maple Pecan.
+6. **Should counter sales lower the next day's suggested counts?** This is the second open question in NOTES.md. After a day of 24 Honey Glazed and 12 Lemon Drizzle sold 15 and 12, "Post a day" starts from 9 and 0, so the flavor that sold best is left off the menu unless staff notice.
+
+### What else was tried, and held
+- **Size.** A year of days with 60 boxes each, and 16 days of 500. After a kill, each restarted in under a second, and the day that was compared had the same fill. In Chromium, a 500-box day opened in 8 seconds, and marked a box packed in half a second. Sixty lists printed on 16 pages, in light and dark mode.
+- **Forms.** A box changed from two devices, a half-changed box whose allergens were saved elsewhere, and Back after ordering. A flavor added while "Post a day" or a counts form was open. A swap whose choices were reordered under it. Quick taps on a slowed browser, double clicks on "Hand over" and "Undo", and a held Enter.
+- **Accounts.** A session that ended in the middle of an order, a second customer on the same device, staff demoted with the kitchen open, joining with an invited address, and staff inviting an invited admin again.
+- **Time and the network.** A kitchen and My boxes that were offline while a label was corrected, screens left open for two days, and the cutoff after an early close was taken back.
+- **Odd input.** Numbers such as "1,5", "1.000" and "１２" in three languages, readers in Honolulu and Kiritimati, bad addresses and page numbers, and flavor names that differ only by an accent.
