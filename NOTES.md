@@ -2,7 +2,6 @@
 
 ## Open questions
 Each says what the app does today.
-- **What should happen when more doughnuts have gone than were spare?** The ticket lets staff take off up to a flavor's whole count, and says that no box changes. Together those would break rule 3, which wins. So taking off is refused if it would leave fewer than the boxes hold, and says how many are spare. Staff then replace the doughnuts, or first free them by a swap, new counts or canceling a box.
 - **Should a new day be suggested with the counts from before any were taken off?** "Post a day" starts from the previous day's counts as they now stand, since there's no history. So counter sales lower the suggestion, and a flavor that sold out starts at 0.
 
 ## Rules that always hold
@@ -33,13 +32,13 @@ Each says what the app does today.
 ### Ordering
 - A box is a dozen or a half dozen. A customer can have six for one day, and a day takes 500. Staff have no limit of their own, so that they can take orders by phone.
 - Orders stop once the day's doughnuts are spoken for. A space can still go unfilled, because of nevers, clashes, flavors that are kept out or a lowered count.
-- Only the person who took a phone order can change it. Others can cancel it and order again.
+- Only the person who took a phone order can change it. Others can cancel it and order again. If that person stops being staff, it's still theirs to read, change or withdraw, as any customer's box is.
 - The limit of six boxes is the only guard against no-shows. A disabled account keeps its boxes, for staff to cancel one at a time.
 - There's no money in it. The shop's notice can give prices, and customers pay at the counter.
-- A customer's new order starts with the nevers that they last set, by ordering or by changing a box's, even if that box has since been canceled. So it does with the allergens, which are remembered separately. Staff's orders start with neither.
+- A customer's new order starts with the nevers that they last set, by ordering or by changing a box's, even if that box has since been canceled. So it does with the allergens, which are remembered separately. Changing an older box's replaces the remembered ones with that box's, even if one is only added. Staff's orders start with neither.
 - A box that's half built, or half changed, stays on the device for that account until it's saved or discarded. It reserves nothing.
 - While orders are open, "My boxes" names the day's flavors that are kept out of a box because its customer wasn't offered them. Saving the box again lets them in, even if nothing is changed. The kitchen lists them on each box. They aren't nevers, so they don't carry over, and one that's also a never or a clash isn't listed as kept out.
-- An order whose nevers and clashes leave too few unreserved doughnuts to fill it is accepted, after a warning. Customers aren't warned about what others have ruled out, so two who accept only the same scarce flavor can both go short.
+- An order whose nevers and clashes leave too few unreserved doughnuts to fill it is accepted, after a warning. Customers aren't warned about what others have ruled out, so two who accept only the same scarce flavor can both go short. Later must-haves can take all that an accepted box would accept. Its customer only learns that once the fill is confirmed, and it can be ready for pickup with every space flagged.
 - "My boxes" shows the upcoming boxes and the last twelve earlier ones, including any that the shop canceled. It's the only place where a customer learns that a box is short or canceled, since no mail is sent about orders.
 
 ### Days
@@ -47,11 +46,13 @@ Each says what the app does today.
 - A count is at most 9,999, and can't go below what's reserved or already packed. If a tray of must-haves is ruined, staff bake it again or cancel those boxes.
 - Staff can close orders early. They can take that back, or set a new cutoff, unless the fill is confirmed or a box is packed.
 - Once orders have closed, saving new counts or a new cutoff asks first. New counts fill the unpacked boxes afresh, and any new cutoff, even an earlier one, drops the fill and opens orders. Declining keeps what was typed. The save is refused if the day closed unnoticed, or if its stage, what's in a box or which boxes are packed is no longer as it was when they were asked. Nothing is asked while orders are open, or if nothing was changed.
+- "Post a day" suggests the first day after today that isn't posted. Until something is entered, its date moves on with no message if a colleague posts that day.
 - A day can be removed only if it has no orders, counting those that the shop canceled.
 
 ### Taking doughnuts off
 - Under "By flavor", staff take dropped or sold doughnuts off a day's count, at any stage. Nothing is reopened or filled again, and swaps stay. The kitchen, the menu, later orders and later fills go by the new count.
-- The number is a whole one from 1 to the flavor's count, and anything else is refused, saying why. Only spare doughnuts can go: those that aren't a must-have or, once there's a fill, a surprise. While orders are open, that can leave fewer doughnuts than ordered spaces.
+- The number is a whole one from 1 to the flavor's count, and anything else is refused, saying why. Only spare doughnuts can go: those that aren't a must-have or, once there's a fill, a surprise. While orders are open, that can leave fewer doughnuts than ordered spaces, with no warning.
+- If more have gone than were spare, the refusal says how many are. Staff then replace the doughnuts, or first free them by a swap, new counts or canceling a box.
 - A flavor that reaches 0 leaves that day's menu. A day has to keep at least one doughnut.
 - If two people take some off at once, both count. A counts form that was opened earlier can't put them back unnoticed: its save is refused once as out of date, and it shows the new counts and keeps what was typed. That goes for any fall in the day's total, even one from before typing began.
 - No reason or history is kept. A slip is put right by editing the counts. If that took a retired flavor to 0, it has to be brought back first.
@@ -63,6 +64,10 @@ Each says what the app does today.
 - While they review, staff can swap a surprise for any spare flavor that the customer accepts. New counts fill the unpacked boxes afresh, which undoes swaps. So does canceling a box, if the fresh fill has fewer flagged spaces. During a review with flagged spaces, the dialog that cancels a box warns that swaps may be lost.
 - Staff can confirm a fill that has flagged spaces, once they've been asked.
 - Staff can reopen a confirmed fill. That hides the unpacked boxes' surprises from customers again, and changes nothing else until they fill again or change the counts. A packed box is never topped up, so undo its packing before reopening. The day's screen says whether a flag needs that, another fill or more doughnuts.
+
+### Packing
+- A printed list doesn't show when it was printed, that it's out of date, or which boxes are packed or picked up. "Mark packed" goes by the screen, so print the lists again after a box changes.
+- Under "To pack" and "To hand over", the cards close up when a colleague marks one, so a click can land on the next box. Nothing is asked, and Undo puts it right.
 
 ### Flavors
 - A flavor is never renamed or removed, since nevers go by its name. It can be retired, which keeps it off new menus. A new name is refused if it differs from another only by capitals, spaces, hyphens, quotes or marks that can't be seen.
@@ -76,7 +81,7 @@ Each says what the app does today.
 
 ### Correcting a label
 - No order or fill blocks a correction. It applies to every day at once, and moves no doughnut.
-- Each time that staff save a flavor, they're shown every box for today or later that holds it and clashes with it, by day, number and name. Those that were handed over are marked so.
+- Each time that staff save a flavor, they're shown every box for today or later that holds it and clashes with it, by day, number and name. Those that were handed over are marked so. The kitchen doesn't mark those, and their cards only say "Picked up". If the network fails before the list comes, the label may be saved even so, and saving again shows the list.
 - A box with a clashing doughnut is *on hold* until nothing in it clashes, unless it's been handed over. It can't be packed or handed over. It can still be canceled, and its packing undone. A hold that comes or goes counts as a change to the box for someone who is about to cancel it, so they have to press again.
 - Staff may undo any pickup. If the box clashes, it's then on hold, and that doesn't count as packing it.
 - The kitchen counts each day's holds. A held box stands out, with the flavor, the allergen and what would clear it. Held boxes come first until the fill is confirmed, and then have a filter of their own.
@@ -84,3 +89,4 @@ Each says what the app does today.
 - A clashing must-have stays reserved, and doesn't stop the fill or its confirming. The customer can change the box while orders are open. After that, staff cancel it.
 - My boxes shows a hold and its cause, and doesn't call the box ready. It goes only by the doughnuts that the customer can see, so a hidden surprise that clashes shows no hold.
 - My boxes warns of a clash in a box for today or later that's been handed over, naming the flavor and the allergen. That box still shows as picked up, and isn't on hold.
+- That warning and the staff's list go by a box's pickup day, so a box for an earlier day gets neither, even if it was picked up late.
