@@ -1,7 +1,9 @@
 // The nevers and allergens of a box that's left half built, while others are saved.
 import calls { Edit, Seen }
+import sim
 import test_tabs { BrowserTab, css }
 import server/scenarios { TestClient, wait }
+import ../share/allergens { Allergen }
 import ../share/wishes { OrderForm, Wishes }
 import ./avoiding { labeled_shop }
 import ./bake { six }
@@ -115,5 +117,92 @@ test "a half-changed box keeps what she saved for it on another device" with sce
     if is_left { tab.visit("/boxes/2027-03-02/1") }
     for label in ["Save changes", "Keep mine", "Save changes"] { tab.click(label) }
     expect ann.send(Server.orders.saved_form(tuesday, 1)).wishes == both
+  })
+}
+
+// ## Whatever she does, in any order
+
+type Move = tick | rule_out | insist | order_another | order_another_while_away | reload
+
+// What the box should show, written from NOTES.md. It calls an allergen or a never by its button.
+data PlainForm { ticked: Set<Text>, taken_off: Set<Text> = Set(), must_haves: List<Text> = [] }
+
+fn buttons_for(wishes: Wishes) -> Set<Text> {
+  Set.of(wishes.avoids.map(it => Text(it.label)) + wishes.nevers.map(it => "Never {it}"))
+}
+
+fn PlainForm.allows(self, flavor: Str) -> Bool {
+  not (@ticked.has("Never {flavor}") or (flavor == maple and @ticked.has("tree nuts")))
+}
+
+fn PlainForm.tick(edit self, button: Text) {
+  @ticked.add(button)
+  @must_haves = @must_haves.filter(flavor => @allows(flavor))
+}
+
+fn PlainForm.press(edit self, button: Text) {
+  if not @ticked.has(button) { return @tick(button) }
+  _ = @ticked.swap_remove(button)
+  @taken_off.add(button)
+}
+
+fn drawn_usual() -> Wishes {
+  six(
+    nevers: [lemon, maple].filter(_ => Sim.below(3) == 0).map(it => Text(it)),
+    avoids: [Allergen.tree_nuts, :egg].filter(_ => Sim.below(3) == 0),
+  )
+}
+
+test "a box has each allergen and never that it had or she has used since, unless she took it off" (
+  moves: [Move; 8],
+) with scenarios, test_tabs {
+  set_time_limit(5m)
+  play(() => {
+    (ann, first) = (two_days().1, drawn_usual())
+    remember(ann, first)
+    var plain = PlainForm { ticked: buttons_for(first) }
+    tab = ann.open_tab(tuesdays_form)
+    tab.type("Note for the shop", "At 8")
+    for move in moves {
+      flavor = sim.one_of([lemon, maple])
+      match move {
+        :tick | :rule_out => {
+          button: Text = if move is :tick {
+            sim.one_of(["tree nuts", "egg"])
+          } else {
+            "Never {flavor}"
+          }
+
+          tab.click(button)
+          plain.press(button)
+        }
+        :insist => if plain.allows(flavor) {
+          tab.click("One more {flavor}")
+          plain.must_haves.push(flavor)
+        }
+        :order_another | :order_another_while_away => {
+          if move is :order_another_while_away { tab.click("Menu") }
+          usual = drawn_usual()
+          remember(ann, usual)
+          if move is :order_another_while_away { tab.visit(tuesdays_form) } else { wait(3s) }
+          for button in buttons_for(usual) {
+            if not plain.taken_off.has(button) { plain.tick(button) }
+          }
+        }
+        :reload => tab.reload()
+      }
+
+      if tab.is_visible("Continue here") { tab.click("Continue here") }
+      for box in ["tree nuts", "egg"] { expect tab.is_checked(box) == plain.ticked.has(box) }
+      for button in ["Never {lemon}", "Never {maple}"] {
+        expect tab.attribute(button, "aria-pressed") == "{plain.ticked.has(button)}"
+      }
+
+      expect tab.is_visible("{plain.must_haves.size} of 12 picked")
+    }
+
+    tab.click("Place order")
+    saved = ann.send(Server.orders.saved_form(tuesday, 1)).wishes
+    expect buttons_for(saved) == plain.ticked and saved.must_haves == plain.must_haves.sorted()
   })
 }
