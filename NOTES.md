@@ -21,6 +21,7 @@ Each says what the app does today.
 13. Changing a label never changes what's in a box, or what's reserved.
 14. Taking doughnuts off never changes what's in a box, or the day's stage.
 15. Each doughnut that's taken off is counted just once.
+16. Nobody loses an allergen from a half-built box without taking it off themselves.
 
 ### People
 - **A visitor** sees the menus that are taking orders, and how many of each flavor are left.
@@ -37,6 +38,8 @@ Each says what the app does today.
 - There's no money in it. The shop's notice can give prices, and customers pay at the counter.
 - A customer's new order starts with the nevers that they last set, by ordering or by changing a box's, even if that box has since been canceled. So it does with the allergens, which are remembered separately. Changing an older box's replaces the remembered ones with that box's, even if one is only added. Staff's orders start with neither.
 - A box that's half built, or half changed, stays on the device for that account until it's saved or discarded. It reserves nothing.
+- A half-built box keeps its customer's choices, and gains any nevers and allergens that have joined their remembered ones since they began it. That happens when they continue it, while its form is open, and as it's ordered if the screen was behind. A must-have that those rule out comes off. Anything that they've unticked in that box stays off, even if they only ticked it by mistake. A form that they haven't touched just follows the remembered ones.
+- A half-changed box doesn't gain the remembered ones, but those that are saved for that box on another device. If both changed its nevers or its allergens, saving asks first. "Keep mine" then keeps both changes, and "Use theirs" drops this device's.
 - While orders are open, "My boxes" names the day's flavors that are kept out of a box because its customer wasn't offered them. Saving the box again lets them in, even if nothing is changed. The kitchen lists them on each box. They aren't nevers, so they don't carry over, and one that's also a never or a clash isn't listed as kept out.
 - An order whose nevers and clashes leave too few unreserved doughnuts to fill it is accepted, after a warning. Customers aren't warned about what others have ruled out, so two who accept only the same scarce flavor can both go short. Later must-haves can take all that an accepted box would accept. Its customer only learns that once the fill is confirmed, and it can be ready for pickup with every space flagged.
 - "My boxes" shows the upcoming boxes and the last twelve earlier ones, including any that the shop canceled. It's the only place where a customer learns that a box is short or canceled, since no mail is sent about orders.

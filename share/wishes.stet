@@ -1,5 +1,5 @@
 // What a customer asks for, and how far their box has got.
-import ./allergens { Allergen, Clash, Labels, toggled }
+import ./allergens { Allergen, Clash, Labels, in_order, toggled }
 
 pub table BoxSize | spaces: Int | label: Str {
   half_dozen      | 6           | "Half dozen"
@@ -52,6 +52,49 @@ pub fn Wishes.with_allergen(self, allergen: Allergen, is_avoided: Bool, labels: 
   Wishes { ..ticked, must_haves: @must_haves.filter(flavor => not ticked.clashes(flavor, labels)) }
 }
 
+// The nevers and allergens that a customer has unticked in one form.
+pub data TakenOff { nevers: List<Text> = [], avoids: List<Allergen> = [] }
+
+pub fn TakenOff.after(self, was: Wishes, now: Wishes) -> TakenOff {
+  TakenOff {
+    nevers: (@nevers + was.nevers).filter(flavor => not now.nevers.has(flavor)),
+    avoids: (@avoids + was.avoids).filter(allergen => not now.avoids.has(allergen)),
+  }
+}
+
+// Adds the nevers and allergens of `others`, apart from any that were taken off this box. A
+// must-have comes off if one that's added rules it out.
+pub fn Wishes.gaining(self, others: Wishes, taken_off: TakenOff, labels: Labels) -> Wishes {
+  claim result.size == @size
+  claim every flavor: Text {
+    result.nevers.has(flavor)
+      == (@nevers.has(flavor) or (others.nevers.has(flavor) and not taken_off.nevers.has(flavor)))
+  }
+
+  claim every allergen: Allergen {
+    result.avoids.has(allergen)
+      == (@avoids.has(allergen)
+        or (others.avoids.has(allergen) and not taken_off.avoids.has(allergen)))
+  }
+
+  claim every flavor: Text {
+    count_of(result.must_haves, flavor) == count_of(@must_haves, flavor)
+      or (result.rules_out(flavor, labels) and not result.must_haves.has(flavor))
+  }
+
+  gained = Wishes {
+    nevers: others.nevers.filter(it => not (@nevers.has(it) or taken_off.nevers.has(it))),
+    avoids: others.avoids.filter(it => not (@avoids.has(it) or taken_off.avoids.has(it))),
+  }
+
+  Wishes {
+    size: @size,
+    must_haves: @must_haves.filter(flavor => not gained.rules_out(flavor, labels)),
+    nevers: (@nevers + gained.nevers).sorted(),
+    avoids: in_order(@avoids + gained.avoids),
+  }
+}
+
 pub type Progress = waiting | packed | collected
 
 pub fn count_of(doughnuts: [Text], flavor: Str) -> Size {
@@ -66,4 +109,10 @@ pub type BoxName = Text
 pub type Note = Text where it.char_count() <= 200, "Keep the note to 200 characters."
 
 // All that a customer enters. `name` is what to call out at the counter.
-pub data OrderForm { wishes: Wishes, name: BoxName, note: Note = "" }
+pub data OrderForm {
+  wishes: Wishes,
+  name: BoxName,
+  note: Note = "",
+  // This is kept with a half-built box, and isn't saved with an order.
+  taken_off: TakenOff? = none,
+}

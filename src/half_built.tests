@@ -8,6 +8,7 @@ import ../share/wishes { OrderForm, Wishes }
 import ./avoiding { labeled_shop }
 import ./bake { six }
 import ./days { NewDay, glazed, lemon, maple, plan_with, tuesday }
+import ./flavors { set_label }
 import ./main { play }
 import ./orders { ordering }
 import ./review { close_now, details }
@@ -52,7 +53,7 @@ test "a half-built box gains the allergen and the never of a later order"
     }
 
     expect summary(tab)
-      == ["1 × Honey Glazed", "11 × Baker's choice", "Never: Lemon Drizzle", "Avoids: tree nuts"]
+      == ["1 × Honey Glazed", "11 × Baker's choice", "Avoids: tree nuts", "Never: Lemon Drizzle"]
     tab.click("Place order")
     close_now(admin)
     box = details(admin).boxes[0]
@@ -117,6 +118,45 @@ test "a half-changed box keeps what she saved for it on another device" with sce
     if is_left { tab.visit("/boxes/2027-03-02/1") }
     for label in ["Save changes", "Keep mine", "Save changes"] { tab.click(label) }
     expect ann.send(Server.orders.saved_form(tuesday, 1)).wishes == both
+  })
+}
+
+test "a form that she hasn't touched follows her usual ones, and doesn't become a half-built box"
+    with scenarios, test_tabs {
+  play(() => {
+    (_, ann) = two_days()
+    remember(ann, six(avoids: [:soy]))
+    tab = ann.open_tab(tuesdays_form)
+    remember(ann, six(nevers: [lemon], avoids: [:egg]))
+    wait(3s)
+    expect summary(tab) == ["12 × Baker's choice", "Avoids: egg", "Never: Lemon Drizzle"]
+    tab.reload()
+    expect not tab.is_visible("Discard")
+  })
+}
+
+test "discarding a half-built box forgets what was taken off it" with scenarios, test_tabs {
+  play(() => {
+    (_, ann) = two_days()
+    remember(ann, six(avoids: [:soy]))
+    tab = ann.open_tab(tuesdays_form)
+    for label in ["soy", "One more {glazed}"] { tab.click(label) }
+    tab.reload()
+    tab.click("Discard")
+    expect summary(tab) == ["12 × Baker's choice", "Avoids: soy"]
+  })
+}
+
+test "a must-have whose label is corrected is still hers to take out" with scenarios, test_tabs {
+  play(() => {
+    (admin, ann) = two_days()
+    tab = ann.open_tab(tuesdays_form)
+    for label in ["egg", "One more {lemon}"] { tab.click(label) }
+    set_label(admin, lemon, some([:egg]))
+    remember(ann, six(avoids: [:egg, :soy]))
+    wait(3s)
+    tab.click("Place order")
+    expect tab.is_visible("Lemon Drizzle contains egg, which this box avoids.")
   })
 }
 

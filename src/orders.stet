@@ -11,18 +11,26 @@ import ./state { State, new_ticket }
 
 // A new order starts with the customer's name, and the nevers and allergens that they last set.
 export query blank_form(user: User, db: State) -> OrderForm {
-  wishes = Wishes { nevers: access.usual_nevers(db, user), avoids: access.usual_avoids(db, user) }
-  OrderForm { wishes, name: account.name_of(db, user.id) }
+  OrderForm { wishes: usual_wishes(db, user), name: account.name_of(db, user.id) }
 }
 
-// Returns the box's number.
+// Returns the box's number. If the form says what was taken off, the box gains the customer's other
+// usual nevers and allergens, since their page may not have heard of the latest.
 export mutation place(user: User, edit db: State, edit tx: Tx, day: Date, form: OrderForm) -> Int {
-  claim if succeeds { has_saved(db, day, result, form.wishes) }
+  claim if succeeds { has_saved(db, day, result, with_usual(old db, user, form)) }
   claim if succeeds { has_saved_offer(db, day, result) }
+
+  // No allergen is lost, whether it's in the form or has been remembered since.
+  claim if succeeds and db.bakes.row(day)?.orders.get(result) is some(order) {
+    every allergen in form.wishes.avoids { order.wishes.avoids.has(allergen) }
+      and every allergen in access.usual_avoids(old db, user) {
+        order.wishes.avoids.has(allergen) or form.taken_off?.avoids.has(allergen) != false
+      }
+  }
 
   access.check_may_order(db, user, day)
   var bake = db.bake(day)
-  wishes = tidied(db, form.wishes)
+  wishes = tidied(db, with_usual(db, user, form))
   number = bake.place(wishes, tx.now, unretired(db), db.labels())
   db.bakes.put(day, bake)
   db.tickets.insert((day, number), new_ticket(user.id, form.name, form.note))
@@ -97,6 +105,15 @@ spec fn means_the_same(wishes: Wishes, asked: Wishes) -> Bool {
     and is_permutation(wishes.must_haves, asked.must_haves)
     and every flavor: Text { wishes.nevers.has(flavor) == asked.nevers.has(flavor) }
     and every allergen: Allergen { wishes.avoids.has(allergen) == asked.avoids.has(allergen) }
+}
+
+fn usual_wishes(db: State, user: User) -> Wishes {
+  Wishes { nevers: access.usual_nevers(db, user), avoids: access.usual_avoids(db, user) }
+}
+
+fn with_usual(db: State, user: User, form: OrderForm) -> Wishes {
+  taken_off = form.taken_off else return form.wishes
+  form.wishes.gaining(usual_wishes(db, user), taken_off, db.labels())
 }
 
 fn own_form(user: User, db: State, day: Date, number: Int) -> OrderForm {

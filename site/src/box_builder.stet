@@ -2,7 +2,7 @@
 import editing { Draft }
 import ../../share/allergens { Labels }
 import ../../share/flavor { labels_of }
-import ../../share/wishes { BoxSize, OrderForm, Wishes, count_of }
+import ../../share/wishes { BoxSize, OrderForm, TakenOff, Wishes, count_of }
 import ../../src/menu { Menu, MenuItem }
 import ./allergen_views { AllergenBoxes }
 import ./box_views { BoxContents, BoxPicture }
@@ -10,10 +10,12 @@ import ./flavor_choices { FlavorChoice, OtherNevers }
 import ./layout { Field }
 import ./wording
 
-// `saved` is what this box has already reserved, and `children` are the form's buttons.
+// `saved` is what this box has already reserved, and `children` are the form's buttons. The box
+// gains the nevers and allergens in `standing`, which another tab or device can add to.
 pub view BoxBuilder(
   edit order: Draft<OrderForm>,
   menu: Menu,
+  standing: Wishes,
   saved: Wishes? = none,
   children: view(),
 ) {
@@ -25,6 +27,21 @@ pub view BoxBuilder(
   })
 
   live labels = labels_of(menu.items.map(item => item.flavor))
+  live taken_off = @order.taken_off.value() else TakenOff {}
+
+  task gain {
+    restart on standing, @wishes
+
+    await next_draw()  // A form that has no edit of its own has followed by then.
+    gained = @wishes.gaining(standing, @taken_off, @labels)
+    if gained != @wishes { @order.wishes.set(gained) }
+  }
+
+  fn choose(chosen: Wishes) {
+    now_off = @taken_off.after(@wishes, chosen)
+    if now_off != @taken_off { @order.taken_off.set(now_off) }
+    @order.wishes.set(chosen)
+  }
 
   <div class="stack">
     <div class="row progress">
@@ -47,16 +64,16 @@ pub view BoxBuilder(
       <legend>"Allergens to avoid"</legend>
       <AllergenBoxes
         ticked={@wishes.avoids}
-        on.tick={@order.wishes.set(@wishes.with_allergen(value.0, value.1, @labels))}
+        on.tick={choose(@wishes.with_allergen(value.0, value.1, @labels))}
       />
       <small class="muted">"Labels cover ingredients, and everything shares one kitchen."</small>
     </fieldset>
     <ul class="flavor-grid">
       for item in @items key item.flavor.name {
-        <FlavorChoice item={item} wishes={@wishes} on.choose={@order.wishes.set(value)}/>
+        <FlavorChoice item={item} wishes={@wishes} on.choose={choose(value)}/>
       }
     </ul>
-    <OtherNevers items={@items} wishes={@wishes} on.choose={@order.wishes.set(value)}/>
+    <OtherNevers items={@items} wishes={@wishes} on.choose={choose(value)}/>
   </div>
   <aside class="card stack" aria-label="Your box">
     <BoxPicture wishes={@wishes}/>

@@ -4,7 +4,7 @@ import editing { Draft }
 import router
 import time { Date }
 import widgets/toasts
-import ../../share/wishes { OrderForm }
+import ../../share/wishes { OrderForm, TakenOff }
 import ../../src/menu { Menu }
 import ../../src/orders
 import ./box_builder { BoxBuilder }
@@ -14,7 +14,8 @@ import ./wording
 view NewOrderScreen(day: Date) at "/order/{day}" in Shell {
   live start = await Server.orders.blank_form()
   live days_menu = await Server.menu.for_day(day)
-  var draft = Draft<OrderForm>.blank().preset((edit new) => new.set(@start))
+  var draft = Draft<OrderForm>.blank()
+    .preset((edit new) => new.set(OrderForm { ..@start, taken_off: TakenOff {} }))
 
   <title>"Order a box"</title>
   <main class="flow">
@@ -31,7 +32,7 @@ view NewOrderScreen(day: Date) at "/order/{day}" in Shell {
       }
     >
       <div class="kept"><drafts.Autosave name="new box"/></div>
-      <BoxBuilder order={edit @draft} menu={@days_menu}>
+      <BoxBuilder order={edit @draft} menu={@days_menu} standing={@start.wishes}>
         <button class="primary" disabled={not @days_menu.is_open}>"Place order"</button>
       </BoxBuilder>
     </form>
@@ -57,7 +58,12 @@ view ChangeOrderScreen(day: Date, number: Int) at "/boxes/{day}/{number}" in She
       }
     >
       <div class="kept"><drafts.Autosave name="changed box"/></div>
-      <BoxBuilder order={edit @draft} menu={@days_menu} saved={@saved.wishes}>
+      <BoxBuilder
+        order={edit @draft}
+        menu={@days_menu}
+        standing={@saved.wishes}
+        saved={@saved.wishes}
+      >
         <button class="primary" disabled={not @days_menu.is_open}>"Save changes"</button>
         <button
           type="button"
