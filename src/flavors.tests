@@ -6,7 +6,7 @@ import ./account { joined, signed_in }
 import ./days { glazed, jam, lemon, maple, open_shop }
 import ./main { play }
 
-fn saved_flavor(staff: TestClient, name: Str) -> Flavor {
+pub fn saved_flavor(staff: TestClient, name: Str) -> Flavor {
   staff.send(Server.flavors.list()).first_where(it => it.name == name) else never
 }
 
