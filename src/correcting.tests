@@ -1,4 +1,5 @@
 // Two people correcting one label at the same time.
+import sim
 import test_tabs { BrowserTab, css }
 import server/scenarios { TestClient, wait }
 import ../share/allergens { Allergen }
@@ -45,5 +46,59 @@ test "two corrections to one label both count" with scenarios, test_tabs {
 
     for label in ["Edit {lemon}", "egg", "Save"] { sam.click(label) }
     expect saved_flavor(tia, lemon).contains?.has(:egg) != true
+  })
+}
+
+type Turn = sam_ticks | sam_ticks_none | tia_saves
+
+const in_play: List<Allergen> = [:milk, :egg, :wheat]
+
+fn drawn_label() -> List<Allergen>? {
+  if Sim.below(5) == 0 { none } else { some(in_play.filter(_ => Sim.below(2) == 0)) }
+}
+
+fn ticked_in(tab: BrowserTab) -> List<Allergen> { in_play.filter(it => tab.is_checked(it.label)) }
+
+test "a save adds what its editor ticked, and drops only what he saw on the label and took off" (
+  turns: [Turn; 6],
+  is_behind: Bool,
+) with scenarios, test_tabs {
+  set_time_limit(5m)
+  play(() => {
+    (sam, tia) = open_lemon()
+    var his_ticks = List<Allergen>(), taken_off = List<Allergen>()
+    for turn in turns {
+      if turn is :tia_saves {
+        set_label(tia, lemon, drawn_label())
+        wait(3s)
+        continue
+      }
+
+      (seen, picked) = (ticked_in(sam), sim.one_of(in_play))
+      sam.click(if turn is :sam_ticks { picked.label } else { "None of these" })
+      for allergen in in_play.filter(it => turn is :sam_ticks_none or it == picked) {
+        if his_ticks.has(allergen) {
+          his_ticks.retain(it => it != allergen)  // He can't tell that Tia has saved it too.
+        } else if seen.has(allergen) {
+          taken_off.push(allergen)
+        } else if turn is :sam_ticks {
+          his_ticks.push(allergen)
+        }
+      }
+    }
+
+    if is_behind { set_label(tia, lemon, drawn_label()) }
+    before = saved_flavor(tia, lemon).contains
+    (shown, says_none) = (ticked_in(sam), sam.is_checked("None of these"))
+    save(sam)
+    after = saved_flavor(tia, lemon).contains
+    expect (after else []) == in_play.filter(
+      it => his_ticks.has(it) or (before?.has(it) == true and not taken_off.has(it))
+    )
+    if not is_behind {
+      expect (after else []) == shown and (after?.size == 0) == says_none
+    }
+
+    if after?.size == 0 { expect before?.size == 0 or turns.has(:sam_ticks_none) }
   })
 }
