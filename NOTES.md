@@ -21,7 +21,7 @@ Each says what the app does today.
 13. Changing a label never changes what's in a box, or what's reserved.
 14. Taking doughnuts off never changes what's in a box, or the day's stage.
 15. Each doughnut that's taken off is counted just once.
-16. Nobody loses an allergen from a half-built box without taking it off themselves.
+16. Nobody loses an allergen from a half-built box or a label without taking it off themselves.
 
 ### People
 - **A visitor** sees the menus that are taking orders, and how many of each flavor are left.
@@ -84,6 +84,7 @@ Each says what the app does today.
 
 ### Correcting a label
 - No order or fill blocks a correction. It applies to every day at once, and moves no doughnut.
+- If two people correct one label, both count. An open dialog shows a colleague's correction beside its editor's own, and its save may be stopped once. An allergen only leaves if the person saving saw it on the label and took it off, by unticking it or by "None of these". Unticking their own tick only takes that back, so it stays ticked if a colleague has saved it too.
 - Each time that staff save a flavor, they're shown every box for today or later that holds it and clashes with it, by day, number and name. Those that were handed over are marked so. The kitchen doesn't mark those, and their cards only say "Picked up". If the network fails before the list comes, the label may be saved even so, and saving again shows the list.
 - A box with a clashing doughnut is *on hold* until nothing in it clashes, unless it's been handed over. It can't be packed or handed over. It can still be canceled, and its packing undone. A hold that comes or goes counts as a change to the box for someone who is about to cancel it, so they have to press again.
 - Staff may undo any pickup. If the box clashes, it's then on hold, and that doesn't count as packing it.

@@ -17,12 +17,10 @@ fn open_lemon() -> (BrowserTab, TestClient) {
   (sam, tia)
 }
 
-// A save may be stopped once.
-fn save(tab: BrowserTab) {
-  tab.click("Save")
-  if tab.count(css("dialog")) > 0 { tab.click("Save") }
-  if tab.is_visible("Keep mine") {
-    for label in ["Keep mine", "Save"] { tab.click(label) }
+// A save may be stopped once, and again for a correction that the page only hears of after that.
+fn save(tab: BrowserTab, stops: Int = 1) {
+  for _ in 0..=stops {
+    if tab.count(css("dialog")) > 0 { tab.click("Save") }
   }
 
   expect tab.count(css("dialog")) == 0
@@ -49,6 +47,49 @@ test "two corrections to one label both count" with scenarios, test_tabs {
   })
 }
 
+test "the dialog shows a colleague's correction beside his own, and he can take that off too"
+    with scenarios, test_tabs {
+  play(() => {
+    (sam, tia) = open_lemon()
+    for label in ["None of these", "egg"] { sam.click(label) }
+    set_label(tia, lemon, some([:milk, :egg, :wheat]))
+    wait(3s)
+    expect ticked_in(sam) == [:milk, :egg]
+    sam.click("egg")  // This takes back his own tick, and leaves hers.
+    expect ticked_in(sam) == [:milk, :egg]
+    sam.click("egg")
+    save(sam)
+    expect saved_flavor(tia, lemon).contains == some([:milk])
+  })
+}
+
+test "two people who each take off one of two allergens leave the flavor unlabeled"
+    with scenarios, test_tabs {
+  play(() => {
+    (sam, tia) = open_lemon()
+    set_label(tia, lemon, some([:egg, :wheat]))
+    wait(3s)
+    sam.click("egg")
+    set_label(tia, lemon, some([:egg]))
+    save(sam)
+    expect saved_flavor(tia, lemon).contains is none
+  })
+}
+
+test "an allergen that a colleague takes off and puts back stays on" with scenarios, test_tabs {
+  play(() => {
+    (sam, tia) = open_lemon()
+    for label in ["wheat", "milk"] { sam.click(label) }
+    for label in [Allergen.egg, :wheat] {
+      set_label(tia, lemon, some([label]))
+      wait(3s)
+    }
+
+    save(sam)
+    expect saved_flavor(tia, lemon).contains == some([:milk, :wheat])
+  })
+}
+
 type Turn = sam_ticks | sam_ticks_none | tia_saves
 
 const in_play: List<Allergen> = [:milk, :egg, :wheat]
@@ -69,7 +110,9 @@ test "a save adds what its editor ticked, and drops only what he saw on the labe
     var his_ticks = List<Allergen>(), taken_off = List<Allergen>()
     for turn in turns {
       if turn is :tia_saves {
-        set_label(tia, lemon, drawn_label())
+        label = drawn_label()
+        set_label(tia, lemon, label)
+        taken_off.retain(it => label?.has(it) == true)  // If it comes back, he hasn't seen that.
         wait(3s)
         continue
       }
@@ -90,7 +133,7 @@ test "a save adds what its editor ticked, and drops only what he saw on the labe
     if is_behind { set_label(tia, lemon, drawn_label()) }
     before = saved_flavor(tia, lemon).contains
     (shown, says_none) = (ticked_in(sam), sam.is_checked("None of these"))
-    save(sam)
+    save(sam, stops: Int(turns.has(:tia_saves)) + Int(is_behind))
     after = saved_flavor(tia, lemon).contains
     expect (after else []) == in_play.filter(
       it => his_ticks.has(it) or (before?.has(it) == true and not taken_off.has(it))

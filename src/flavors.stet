@@ -2,7 +2,7 @@
 import calls { Edit }
 import unicode
 import server/backend { Staff, User }
-import ../share/allergens { in_order }
+import ../share/allergens { Allergen, Correction, in_order }
 import ../share/classics { classics }
 import ../share/flavor { Flavor, FlavorName }
 import ./state { SavedFlavor, State }
@@ -25,10 +25,32 @@ export mutation add_classics(_: Staff, edit db: State) {
   }
 }
 
-// The flavor keeps its name, whatever the form sends.
-export mutation update(_: Staff, edit db: State, name: Text, change: Edit<Flavor>) -> Flavor {
+// The flavor keeps its name, whatever the form sends. The page leaves the label out of its edit and
+// sends a correction, since a form would make its editor choose between two whole labels.
+export mutation update(
+  _: Staff,
+  edit db: State,
+  name: Text,
+  change: Edit<Flavor>,
+  correction: Correction = Correction {},
+) -> Flavor {
+  // An allergen only leaves the label if the caller was shown it there, and took it off.
+  claim if succeeds and (old db).flavors.row(name) is some(was) {
+    every allergen: Allergen {
+      was.contains?.has(allergen) != true
+        or db.flavors.row(name)?.contains?.has(allergen) == true
+        or correction.removed.has(allergen)
+        or change.over(shown(name, was)).contains?.has(allergen) != true
+    }
+  }
+
+  claim if succeeds {
+    every allergen in correction.added { db.flavors.row(name)?.contains?.has(allergen) == true }
+  }
+
   saved = db.flavors.get(name) else fail calls.not_found("The shop has no such flavor.")
-  edited = to_save(change.over(shown(name, saved)))
+  typed = change.over(shown(name, saved))
+  edited = to_save(Flavor { ..typed, contains: correction.applied_to(typed.contains) })
   db.flavors.put(name, edited)
   shown(name, edited)
 }

@@ -1,7 +1,8 @@
 // The dialogs that add a flavor and edit one.
+import calls { Edit }
 import editing { Draft }
 import widgets/dialog
-import ../../share/allergens { Allergen, toggled }
+import ../../share/allergens { Allergen, Correction, toggled }
 import ../../share/flavor { Flavor, Icing, Look, Shape, Topping }
 import ../../src/flavors
 import ../../src/kitchen { ClashingBox }
@@ -27,7 +28,9 @@ pub view NewFlavor(on.close) {
         <input aria-label="Name" value={edit @draft.name} required autofocus/>
         <small>"This can't be changed later, since customers rule flavors out by name."</small>
       </label>
-      <FlavorFields flavor={edit @draft}/>
+      <FlavorFields flavor={edit @draft}>
+        <LabelFields contains={@draft.contains.value()} on.choose={@draft.contains.set(value)}/>
+      </FlavorFields>
       <footer>
         <button type="button" on.click={on.close()}>"Cancel"</button>
         <button class="primary">"Add flavor"</button>
@@ -39,19 +42,28 @@ pub view NewFlavor(on.close) {
 // Once it's saved, this sends the boxes that the flavor clashes in.
 pub view FlavorEditor(flavor: Flavor, on.close: List<ClashingBox>) {
   var draft = Draft.of(flavor)
+  var correction = Correction {}
+  live label = @correction.applied_to(flavor.contains)
+
+  // If an allergen leaves the saved label and is put back, they haven't taken that one off.
+  task forget_removals {
+    restart on flavor.contains
+
+    @correction.removed.retain(allergen => flavor.contains?.has(allergen) == true)
+  }
+
+  fn save(change: Edit<Flavor>) {
+    await Server.flavors.update(flavor.name, change, @correction)
+    boxes = await Server.kitchen.clashing_boxes(flavor.name)
+    await on.close(boxes)
+  }
 
   <dialog.Dialog aria-label={flavor.name} on.close={on.close([])}>
-    <form
-      edits={edit @draft}
-      key={flavor.name}
-      on.submit={
-        await Server.flavors.update(flavor.name, form)
-        boxes = await Server.kitchen.clashing_boxes(flavor.name)
-        await on.close(boxes)
-      }
-    >
+    <form edits={edit @draft} key={flavor.name} on.submit={await save(form)}>
       <h2>{flavor.name}</h2>
-      <FlavorFields flavor={edit @draft}/>
+      <FlavorFields flavor={edit @draft}>
+        <LabelFields contains={@label} on.choose={@correction = @correction.after(@label else [], value)}/>
+      </FlavorFields>
       <label>
         <input type="checkbox" role="switch" checked={edit @draft.is_retired}/>
         "Retire it from new menus"
@@ -64,9 +76,10 @@ pub view FlavorEditor(flavor: Flavor, on.close: List<ClashingBox>) {
   </dialog.Dialog>
 }
 
-view FlavorFields(edit flavor: Draft<Flavor>) {
+// `children` are the label's fields.
+view FlavorFields(edit flavor: Draft<Flavor>, children: view()) {
   <Field label="Description" value={edit @flavor.description}/>
-  <LabelFields contains={@flavor.contains.value()} on.choose={@flavor.contains.set(value)}/>
+  children()
   <div class="look-picker">
     <Doughnut look={@flavor.look.value() else Look {}}/>
     <label>
