@@ -10,7 +10,7 @@ import ./main { play }
 import ./people { invited }
 
 // Sam opens Lemon Drizzle, which is labeled wheat. Returns his tab, and Tia.
-fn open_lemon() -> (BrowserTab, TestClient) {
+pub fn open_lemon() -> (BrowserTab, TestClient) {
   (tia, _) = labeled_shop([(glazed, 24), (lemon, 12)])
   sam = invited("sam", :staff).0.open_tab("/flavors")
   sam.click("Edit {lemon}")

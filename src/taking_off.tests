@@ -18,13 +18,13 @@ import ./menu
 import ./flavors
 
 // Returns the admin and Ann.
-fn two_trays() -> (TestClient, TestClient) { labeled_shop([(glazed, 24), (lemon, 12)]) }
+pub fn two_trays() -> (TestClient, TestClient) { labeled_shop([(glazed, 24), (lemon, 12)]) }
 
 fn taking(gone: Gone, flavor: Str) -> calls.ExportCall<()> {
   Server.days.take_off(tuesday, flavor, gone)
 }
 
-fn baking(staff: TestClient) -> List<Int> { details(staff).trays.map(tray => tray.baking) }
+pub fn baking(staff: TestClient) -> List<Int> { details(staff).trays.map(tray => tray.baking) }
 
 // Returns how many Glazed and how many Lemon each box has.
 fn contents(staff: TestClient) -> List<(Size, Size)> {
@@ -149,13 +149,13 @@ test "taking off races an order for the same doughnuts, and exactly one wins" wi
 
 const how_many: Str = "How many have gone?"
 
-fn by_flavor(staff: TestClient) -> BrowserTab {
+pub fn by_flavor(staff: TestClient) -> BrowserTab {
   tab = staff.open_tab(kitchen_day)
   tab.click("By flavor")
   tab
 }
 
-fn take_off(tab: BrowserTab, typed: Str, flavor: Str) {
+pub fn take_off(tab: BrowserTab, typed: Str, flavor: Str) {
   tab.click("Take off {flavor}")
   tab.type(how_many, typed)
   tab.click("Take them off")
