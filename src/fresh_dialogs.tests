@@ -1,10 +1,15 @@
 // Opening a dialog again, after a save from it that may or may not have gone through.
+import calls { Seen }
 import test_tabs { BrowserTab, css }
-import server/scenarios { wait }
+import server/scenarios { TestClient, wait }
+import ../share/flavor { Flavor }
+import ./avoiding { kitchen_day }
 import ./correcting { open_lemon }
-import ./days { glazed, lemon }
+import ./days { glazed, jam, lemon, maple, set_counts, tuesday }
 import ./flavors { saved_flavor, set_label }
+import ./kitchen { DayDetails }
 import ./main { play }
+import ./review { close_now, confirm_fill, details, two_orders }
 import ./taking_off { baking, by_flavor, take_off, two_trays }
 
 // The server saves what these steps send, but every reply is lost until the page gives up.
@@ -57,5 +62,97 @@ test "a label's correction is saved again after a colleague has undone it"
     for label in ["Edit {lemon}", "egg", "Save"] { sam.click(label) }
     press_again_if_stopped(sam, "Save")
     expect saved_flavor(tia, lemon).contains == some([:egg, :wheat])
+  })
+}
+
+// ## Every dialog whose save a colleague can undo
+
+type Opened =
+  | taking_off
+  | new_flavor
+  | flavor
+  | swapping
+  | closing
+  | resuming
+  | refilling
+  | confirming
+  | reopening
+
+// The first opens the dialog, and the last saves.
+table presses(dialog: Opened) -> List<Text> {
+  :taking_off => ["Take off Honey Glazed", "Take them off"]
+  :new_flavor => ["New flavor", "egg", "Add flavor"]
+  :flavor     => ["Edit Lemon Drizzle", "egg", "Save"]
+  :swapping   => ["Swap in box 1", "Swap"]
+  :closing    => ["Close orders now", "Close and fill"]
+  :resuming   => ["Take orders again", "Take orders"]
+  :refilling  => ["Fill again", "Start over"]
+  :confirming => ["Confirm the fill", "Confirm anyway"]
+  :reopening  => ["Reopen the fill", "Reopen"]
+}
+
+fn save_from(tab: BrowserTab, dialog: Opened) {
+  if tab.count(css("dialog")) > 0 { return tab.click(presses(dialog).last() else never) }
+  for turn, label in presses(dialog) {
+    tab.click(label)
+    if turn == 0 and dialog is :taking_off { tab.type("How many have gone?", "1") }
+    if turn == 0 and dialog is :new_flavor { tab.type("Name", "Ube") }
+    if turn == 0 and dialog is :swapping { tab.type("Put in", "Raspberry Jam (7 spare)") }
+  }
+}
+
+fn swap(staff: TestClient, given: Str, taken: Str) {
+  surprises = Seen.of(details(staff).boxes[0].surprises)
+  staff.send(Server.review.swap(tuesday, 1, surprises, given, taken))
+}
+
+fn undo(staff: TestClient, dialog: Opened) {
+  fill = Seen.of(details(staff).fingerprint)
+  match dialog {
+    :taking_off => set_counts(staff, [(glazed, 20), (jam, 9), (lemon, 3), (maple, 2)])
+    :new_flavor => set_label(staff, "Ube", none)
+    :flavor => set_label(staff, lemon, none)
+    :swapping => swap(staff, jam, glazed)
+    :closing => staff.send(Server.review.resume_orders(tuesday, fill))
+    :resuming => close_now(staff)
+    :refilling => swap(staff, jam, glazed)
+    :confirming => staff.send(Server.review.reopen(tuesday, fill))
+    :reopening => confirm_fill(staff)
+  }
+}
+
+fn shop_state(staff: TestClient) -> (DayDetails, List<Flavor>) {
+  (details(staff), staff.send(Server.flavors.list()))
+}
+
+test "no freshly opened dialog's save is passed off as an earlier one" with scenarios, test_tabs {
+  set_time_limit(2m)
+  play(() => {
+    (dialog, admin) = (Opened.all[each(0..Opened.all.size)], two_orders().0)
+    if dialog is not :taking_off | :closing { close_now(admin) }
+    if dialog is :refilling { swap(admin, jam, glazed) }
+    if dialog is :reopening { confirm_fill(admin) }
+    tab = admin.open_tab(if dialog is :new_flavor | :flavor { "/flavors" } else { kitchen_day })
+    if dialog is :taking_off { tab.click("By flavor") }
+
+    lose_replies(tab, () => save_from(tab, dialog))
+    if tab.count(css("dialog")) > 0 { tab.click("Cancel") }
+    saved = shop_state(admin)
+    undo(admin, dialog)
+    expect shop_state(admin) != saved
+    wait(10m)
+
+    // A decision is also stopped once because the colleague has changed what it's about.
+    for _ in 0..3 {
+      if shop_state(admin) != saved { save_from(tab, dialog) }
+      expect not tab.has_text(css("body"), "saved only once")
+      wait(1s)
+    }
+
+    if dialog is :new_flavor {
+      expect tab.is_visible("The shop already has Ube.")
+    } else {
+      expect shop_state(admin) == saved
+    }
   })
 }
