@@ -30,6 +30,10 @@ Each says what the app does today.
 - **An admin** also sets the shop's name, notice and time zone, and gives out roles.
 
 ## Other rules
+### Saves that are in doubt
+- After "This may or may not have been saved", pressing again in the same dialog counts once. What's entered or agreed in a freshly opened dialog is a new change. That may be stopped once, and is never passed off as saved.
+- With no dialog, as with "Mark packed", the same press again is taken for another try. If a colleague has undone the first, it changes nothing and the screen shows that, and the next press works.
+
 ### Ordering
 - A box is a dozen or a half dozen. A customer can have six for one day, and a day takes 500. Staff have no limit of their own, so that they can take orders by phone.
 - Orders stop once the day's doughnuts are spoken for. A space can still go unfilled, because of nevers, clashes, flavors that are kept out or a lowered count.

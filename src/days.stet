@@ -3,6 +3,7 @@ import calls { Edit, Seen }
 import time { Date }
 import server/backend { Now, Staff, Tx }
 import ../share/day { Batch, Count, Gone, LocalCutoff, Plan, Stage }
+import ../share/opening { Opening }
 import ./bake { Bake, check_is_ahead, is_lowered }
 import ./kitchen { fingerprint }
 import ./shop_clock
@@ -87,7 +88,14 @@ export mutation update(
 }
 
 // This takes no `Seen`, so that if two people take some off at once, both count.
-export mutation take_off(_: Staff, edit db: State, day: Date, flavor: Text, gone: Gone) {
+export mutation take_off(
+  _: Staff,
+  edit db: State,
+  day: Date,
+  flavor: Text,
+  gone: Gone,
+  _opening: Opening = "",
+) {
   claim if succeeds {
     (old db).bakes.row(day) is some(was)
       and db.bakes.row(day) is some(bake)
@@ -105,7 +113,7 @@ export mutation take_off(_: Staff, edit db: State, day: Date, flavor: Text, gone
 }
 
 // For a day that was posted by mistake.
-export mutation remove(_: Staff, edit db: State, day: Date) {
+export mutation remove(_: Staff, edit db: State, day: Date, _opening: Opening = "") {
   if db.tickets.count_under(day) > 0 {
     fail calls.invalid("This day has had orders, so it can't be removed. Close it instead.")
   }

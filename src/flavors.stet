@@ -5,6 +5,7 @@ import server/backend { Staff, User }
 import ../share/allergens { Allergen, Correction, in_order }
 import ../share/classics { classics }
 import ../share/flavor { Flavor, FlavorName }
+import ../share/opening { Opening }
 import ./state { SavedFlavor, State }
 
 export query list(_: User?, db: State) -> List<Flavor> by anyone { all_flavors(db) }
@@ -13,7 +14,7 @@ export query to_manage(_: Staff, db: State) -> List<Flavor> {
   all_flavors(db).sorted_by(flavor => flavor.is_retired)
 }
 
-export mutation add(_: Staff, edit db: State, flavor: Flavor) {
+export mutation add(_: Staff, edit db: State, flavor: Flavor, _opening: Opening = "") {
   name = FlavorName.of(Text(unicode.trim(flavor.name))) else fail calls.invalid("Enter a name.")
   if name_like(db, name) is some(taken) { fail calls.invalid("The shop already has {taken}.") }
   db.flavors.insert(name, to_save(flavor))
@@ -33,6 +34,7 @@ export mutation update(
   name: Text,
   change: Edit<Flavor>,
   correction: Correction = Correction {},
+  _opening: Opening = "",
 ) -> Flavor {
   // An allergen only leaves the label if the caller was shown it there, and took it off.
   claim if succeeds and (old db).flavors.row(name) is some(was) {

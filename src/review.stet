@@ -3,6 +3,7 @@ import calls { Seen }
 import time { Date }
 import server/backend { Staff, Tx }
 import server/jobs
+import ../share/opening { Opening }
 import ./bake { Bake }
 import ./kitchen { fingerprint }
 import ./shop_clock
@@ -24,6 +25,7 @@ export mutation close_early(
   edit tx: Tx,
   day: Date,
   cutoff: Seen<Moment>,
+  _opening: Opening = "",
 ) {
   cutoff.check_unchanged(
     db.bake(day).cutoff,
@@ -33,7 +35,14 @@ export mutation close_early(
 }
 
 // Takes back an early close.
-export mutation resume_orders(_: Staff, edit db: State, edit tx: Tx, day: Date, seen: Seen<Text>) {
+export mutation resume_orders(
+  _: Staff,
+  edit db: State,
+  edit tx: Tx,
+  day: Date,
+  seen: Seen<Text>,
+  _opening: Opening = "",
+) {
   var bake = as_seen(db, day, seen)
   shop_clock.check_closes_in_time(db.shop, day, bake.cutoff)
   bake.set_cutoff(bake.cutoff, tx.now)
@@ -48,6 +57,7 @@ export mutation swap(
   surprises: Seen<List<Text>>,
   given: Text,
   taken: Text,
+  _opening: Opening = "",
 ) {
   var bake = db.bake(day)
   surprises.check_unchanged(bake.order(number).surprises)
@@ -55,19 +65,37 @@ export mutation swap(
   db.bakes.put(day, bake)
 }
 
-export mutation refill(_: Staff, edit db: State, day: Date, seen: Seen<Text>) {
+export mutation refill(
+  _: Staff,
+  edit db: State,
+  day: Date,
+  seen: Seen<Text>,
+  _opening: Opening = "",
+) {
   var bake = as_seen(db, day, seen)
   bake.refill(db.labels())
   db.bakes.put(day, bake)
 }
 
-export mutation confirm(_: Staff, edit db: State, day: Date, seen: Seen<Text>) {
+export mutation confirm(
+  _: Staff,
+  edit db: State,
+  day: Date,
+  seen: Seen<Text>,
+  _opening: Opening = "",
+) {
   var bake = as_seen(db, day, seen)
   bake.confirm(db.labels())
   db.bakes.put(day, bake)
 }
 
-export mutation reopen(_: Staff, edit db: State, day: Date, seen: Seen<Text>) {
+export mutation reopen(
+  _: Staff,
+  edit db: State,
+  day: Date,
+  seen: Seen<Text>,
+  _opening: Opening = "",
+) {
   var bake = as_seen(db, day, seen)
   bake.reopen()
   db.bakes.put(day, bake)

@@ -1,6 +1,7 @@
 // What staff can change about one box.
 import calls
 import icons { Icon }
+import page
 import time { Date }
 import widgets/dialog
 import ../../share/allergens { clashes }
@@ -10,6 +11,7 @@ import ../../src/review
 import ./layout { Field }
 
 pub view SwapDialog(day: Date, box: KitchenBox, trays: List<Tray>, on.close) {
+  var opening = page.uuid()
   live decision = calls.deciding_on(box.surprises)
   live choices = trays
     .filter(tray => tray.spare > 0 and not box.wishes.nevers.has(tray.flavor))
@@ -17,13 +19,13 @@ pub view SwapDialog(day: Date, box: KitchenBox, trays: List<Tray>, on.close) {
     .filter(tray => not clashes(tray.contains, box.wishes.avoids))
     .sorted_by(tray => -tray.spare)
 
+  fn swap(given: Text, taken: Text) {
+    await Server.review.swap(day, box.number, @decision.seen, given, taken, @opening)
+    on.close()
+  }
+
   <dialog.Dialog aria-label="Swap a surprise" on.close={on.close()}>
-    <form
-      on.submit={
-        await Server.review.swap(day, box.number, @decision.seen, form)
-        on.close()
-      }
-    >
+    <form on.submit={await swap(form)}>
       <h2>"Swap a surprise in box {box.number}"</h2>
       <label>
         "Take out"

@@ -1,5 +1,6 @@
 // One day in the kitchen.
 import icons { Icon }
+import page
 import router
 import time { Date }
 import extra/data_table { actions_column, column }
@@ -25,7 +26,7 @@ view DayScreen(day: Date, edit show: Section = :boxes) at "/kitchen/{day}" in Sh
       accept: "Remove",
       is_destructive: true,
     ) {
-      await Server.days.remove(day)
+      await Server.days.remove(day, page.uuid())
       router.replace("/kitchen")
     }
   }

@@ -1,6 +1,7 @@
 // The dialogs that add a flavor and edit one.
 import calls { Edit }
 import editing { Draft }
+import page
 import widgets/dialog
 import ../../share/allergens { Allergen, Correction, toggled }
 import ../../share/flavor { Flavor, Icing, Look, Shape, Topping }
@@ -12,16 +13,15 @@ import ./layout { Field }
 
 pub view NewFlavor(on.close) {
   var draft = Draft<Flavor>.blank()
+  var opening = page.uuid()
+
+  fn add(flavor: Flavor) {
+    await Server.flavors.add(flavor, @opening)
+    on.close()
+  }
 
   <dialog.Dialog aria-label="New flavor" on.close={on.close()}>
-    <form
-      edits={edit @draft}
-      key={1}
-      on.submit={
-        await Server.flavors.add(form)
-        on.close()
-      }
-    >
+    <form edits={edit @draft} key={1} on.submit={await add(form)}>
       <h2>"New flavor"</h2>
       <label>
         "Name"
@@ -42,6 +42,7 @@ pub view NewFlavor(on.close) {
 // Once it's saved, this sends the boxes that the flavor clashes in.
 pub view FlavorEditor(flavor: Flavor, on.close: List<ClashingBox>) {
   var draft = Draft.of(flavor)
+  var opening = page.uuid()
   var correction = Correction {}
   live label = @correction.applied_to(flavor.contains)
 
@@ -53,7 +54,7 @@ pub view FlavorEditor(flavor: Flavor, on.close: List<ClashingBox>) {
   }
 
   fn save(change: Edit<Flavor>) {
-    await Server.flavors.update(flavor.name, change, @correction)
+    await Server.flavors.update(flavor.name, change, @correction, @opening)
     boxes = await Server.kitchen.clashing_boxes(flavor.name)
     await on.close(boxes)
   }

@@ -1,5 +1,6 @@
 // Tells staff where a day has got to, with the buttons that move it on.
 import calls
+import page
 import widgets/dialog
 import widgets/relative_time { RelativeTime }
 import ../../share/day { Remedy }
@@ -25,7 +26,7 @@ view Ordering(summary: DaySummary) {
   fn close_early() {
     detail = "Customers won't be able to order or change a box for this day."
     if await dialog.confirm("Close orders now?", detail: detail, accept: "Close and fill") {
-      await Server.review.close_early(summary.day, @decision.seen)
+      await Server.review.close_early(summary.day, @decision.seen, page.uuid())
     }
   }
 
@@ -45,7 +46,7 @@ view Reviewing(summary: DaySummary, fingerprint: Text, remedy: Remedy?, may_resu
   fn resume() {
     detail = "This fill is dropped, and a new one is made at the cutoff."
     if await dialog.confirm("Take orders again?", detail: detail, accept: "Take orders") {
-      await Server.review.resume_orders(summary.day, @decision.seen)
+      await Server.review.resume_orders(summary.day, @decision.seen, page.uuid())
     }
   }
 
@@ -55,7 +56,7 @@ view Reviewing(summary: DaySummary, fingerprint: Text, remedy: Remedy?, may_resu
       detail: "Any swaps will be undone.",
       accept: "Start over",
     ) {
-      await Server.review.refill(summary.day, @decision.seen)
+      await Server.review.refill(summary.day, @decision.seen, page.uuid())
     }
   }
 
@@ -71,7 +72,7 @@ view Reviewing(summary: DaySummary, fingerprint: Text, remedy: Remedy?, may_resu
       }
     }
 
-    await Server.review.confirm(summary.day, @decision.seen)
+    await Server.review.confirm(summary.day, @decision.seen, page.uuid())
   }
 
   <div class="step row">
@@ -111,7 +112,7 @@ view Confirmed(summary: DaySummary, fingerprint: Text) {
   fn reopen() {
     detail = "Packing stops until it's confirmed again. Packed boxes keep what's in them."
     if await dialog.confirm("Reopen the fill?", detail: detail, accept: "Reopen") {
-      await Server.review.reopen(summary.day, @decision.seen)
+      await Server.review.reopen(summary.day, @decision.seen, page.uuid())
     }
   }
 

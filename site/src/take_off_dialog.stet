@@ -1,4 +1,5 @@
 // Taking dropped or sold doughnuts off a flavor's count.
+import page
 import time { Date }
 import widgets/dialog
 import widgets/toasts
@@ -9,10 +10,11 @@ import ./layout { Field }
 
 // This stays open if the flavor leaves the menu meanwhile, so that a refusal is still seen.
 pub view TakeOffDialog(day: Date, flavor: Text, trays: List<Tray>, on.close) {
+  var opening = page.uuid()
   live tray = trays.first_where(it => it.flavor == flavor)
 
   fn take_off(gone: Gone) {
-    await Server.days.take_off(day, flavor, gone)
+    await Server.days.take_off(day, flavor, gone, @opening)
     toasts.show("Took off {gone} {flavor}.", kind: :success)
     on.close()
   }
