@@ -3,7 +3,7 @@ import server/access_test { Customer }
 import server/scenarios { TestClient, anonymous }
 import server/two_worlds
 import ../share/allergens { Allergen }
-import ../share/wishes { OrderForm }
+import ../share/wishes { OrderForm, TakenOff, Wishes }
 import ./account { joined, signed_in }
 import ./avoiding { labeled_shop }
 import ./bake { six }
@@ -181,7 +181,8 @@ fn order_boxes(user: TestClient, name: Str) {
   form = OrderForm { wishes: six([glazed], avoids: Allergen.all.list()), name: "Box of {name}" }
   (kept, dropped) =
     (user.send(ordering(form.name, form.wishes)), user.send(ordering(form.name, form.wishes)))
-  noted = OrderForm { ..form, note: "Note from {name}" }
+  taken_off = TakenOff { nevers: [lemon], avoids: Allergen.all.list() }
+  noted = OrderForm { ..form, note: "Note from {name}", taken_off }
   _ = user.send(Server.orders.change(tuesday, kept, Edit.of(form, noted)))
   _ = user.send(Server.orders.saved_form(tuesday, kept))
   user.send(Server.orders.withdraw(tuesday, dropped, Seen.of(form)))
@@ -190,4 +191,8 @@ fn order_boxes(user: TestClient, name: Str) {
     number = user.send(ordering(avoiding.name, avoiding.wishes))
     user.send(Server.orders.withdraw(tuesday, number, Seen.of(avoiding)))
   }
+
+  dozen = OrderForm { ..form, wishes: Wishes { size: :dozen } }
+  last = user.send(Server.orders.place(tuesday, OrderForm { ..dozen, taken_off }))
+  user.send(Server.orders.withdraw(tuesday, last, Seen.of(dozen)))
 }
