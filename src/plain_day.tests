@@ -47,6 +47,7 @@ fn PlainBox.empty_spaces(self) -> Int { spaces_in(@wishes) - @doughnuts().size }
 
 pub data PlainDay {
   counts: Map<Text, Count>,
+  given: Map<Text, Count>,  // what staff last gave each flavor, by posting or changing its count
   unretired: List<Text>,
   labels: Map<Text, List<Allergen>>,  // An unlabeled flavor isn't here.
   boxes: List<PlainBox> = [],
@@ -66,6 +67,12 @@ pub fn PlainDay.reserved(self, flavor: Str) -> Int {
 
 pub fn PlainDay.room(self) -> Int {
   @counts.values().sum(count => Int(count)) - @boxes.sum(box => spaces_in(box.wishes))
+}
+
+// Returns what the next day starts from.
+pub fn PlainDay.suggestion(self) -> List<(Text, Int)> {
+  made = flavor_names.filter(flavor => @unretired.has(flavor) and (@given.get(flavor) else 0) > 0)
+  made.map(flavor => (flavor, Int(@given[flavor])))
 }
 
 pub fn PlainDay.flags(self) -> List<Int> {
@@ -160,6 +167,10 @@ pub fn PlainDay.after(self, step: Step, shown: [PlainBox]) -> PlainDay? {
     (:relabel(flavor, none), _) => _ = next.labels.swap_remove(flavor)
     (:set_counts(counts), _) if counts == @counts => {}
     (:set_counts(counts), :ordering | :reviewing) => {
+      for flavor in flavor_names {
+        if counts.get(flavor) != @counts.get(flavor) { next.given[flavor] = counts.get(flavor) else 0 }
+      }
+
       next.counts = counts
       next.clear_fill()
       if @stage is :reviewing and next.keeps_promises() { next.take_fill(shown) }
@@ -294,7 +305,8 @@ pub fn drawn_day() -> PlainDay {
     if unretired.has(flavor) and drawn_label() is some(label) { labels[flavor] = label }
   }
 
-  PlainDay { counts: drawn_counts(unretired), unretired, labels }
+  counts = drawn_counts(unretired)
+  PlainDay { counts, given: counts, unretired, labels }
 }
 
 fn drawn_allergens() -> List<Allergen> { Allergen.all.filter(_ => Sim.below(4) == 0) }
@@ -333,6 +345,16 @@ fn PlainDay.drawn_correction(self, box: PlainBox?) -> Step {
   :relabel(sim.one_of(@on_offer()), drawn_label())
 }
 
+// This often changes just one count, as staff mostly do.
+fn PlainDay.drawn_recount(self) -> Step {
+  if Sim.below(10) == 0 { return :set_counts(@counts) }
+  drawn = drawn_counts(@on_offer())
+  if Sim.below(3) > 0 { return :set_counts(drawn) }
+  changed = sim.one_of(drawn.keys())
+  listed = flavor_names.filter(flavor => flavor == changed or @counts.has(flavor))
+  :set_counts(Map.of(listed, it => (it, if it == changed { drawn[it] } else { @counts[it] })))
+}
+
 // This is often at the edge of what's spare, or of the count.
 fn PlainDay.drawn_taking_off(self) -> Step {
   flavor = sim.one_of(flavor_names)
@@ -348,8 +370,7 @@ pub fn PlainDay.drawn_step(self) -> Step {
   changing = List.filled(3, Step.change(number, drawn_wishes()))
   swapping = List.filled(5, Step.swap(number, sim.one_of(flavor_names), sim.one_of(flavor_names)))
   packing = Progress.all.map(progress => Step.set_progress(number, progress))
-  recounting =
-    Step.set_counts(if Sim.below(10) == 0 { copy @counts } else { drawn_counts(@on_offer()) })
+  recounting = @drawn_recount()
   missing = flavor_names.filter(flavor => not @on_offer().has(flavor))
   listing = missing.map(flavor => Step.introduce(flavor)) + [:retire(sim.one_of(flavor_names))]
   relabeling = @drawn_correction(box)

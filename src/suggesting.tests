@@ -6,7 +6,7 @@ import ./flavors { set_retired }
 import ./main { play }
 import ./taking_off { baking, two_trays }
 
-fn suggested(staff: TestClient) -> List<(Text, Int)> {
+pub fn suggested(staff: TestClient) -> List<(Text, Int)> {
   batches = staff.send(Server.days.suggestion()).plan.batches
   batches.filter(it => it.count > 0).map(it => (it.flavor, Int(it.count)))
 }

@@ -15,6 +15,7 @@ import ./main { play }
 import ./orders { ordering }
 import ./plain_day { PlainBox, PlainDay, Step, drawn_day, flavor_names }
 import ./review { close_now, confirm_fill, details }
+import ./suggesting { suggested }
 import ./menu
 import ./my_boxes
 import ./packing
@@ -258,6 +259,7 @@ test "the kitchen, the menu and My boxes agree with the plain day after every st
       people.check_kitchen(plain)
       people.check_own_boxes(plain, canceled)
       check_menu(plain)
+      expect suggested(people.staff) == plain.suggestion()
     }
   })
 }
