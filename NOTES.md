@@ -1,8 +1,7 @@
 # Notes
 
 ## Open questions
-Each says what the app does today.
-- **Should a new day be suggested with the counts from before any were taken off?** "Post a day" starts from the previous day's counts as they now stand, since there's no history. So counter sales lower the suggestion, and a flavor that sold out starts at 0.
+None.
 
 ## Rules that always hold
 ### Boxes
@@ -22,6 +21,7 @@ Each says what the app does today.
 14. Taking doughnuts off never changes what's in a box, or the day's stage.
 15. Each doughnut that's taken off is counted just once.
 16. Nobody loses an allergen from a half-built box or a label without taking it off themselves.
+17. Taking doughnuts off never changes what "Post a day" suggests.
 
 ### People
 - **A visitor** sees the menus that are taking orders, and how many of each flavor are left.
@@ -62,7 +62,7 @@ Each says what the app does today.
 - If more have gone than were spare, the refusal says how many are. Staff then replace the doughnuts, or first free them by a swap, new counts or canceling a box.
 - A flavor that reaches 0 leaves that day's menu. A day has to keep at least one doughnut.
 - If two people take some off at once, both count. A counts form that was opened earlier can't put them back unnoticed: its save is refused once as out of date, and it shows the new counts and keeps what was typed. That goes for any fall in the day's total, even one from before typing began.
-- No reason or history is kept. A slip is put right by editing the counts. If that took a retired flavor to 0, it has to be brought back first.
+- No reason or history is kept, apart from the count that they came off. A slip is put right by editing the counts. If that took a retired flavor to 0, it has to be brought back first.
 
 ### The fill
 - A surprise, filled or swapped in, has to be a flavor that the customer was offered when they last saved that box: one that was then on that day's menu, or wasn't retired. That goes by when the server takes the save, even if their screen was behind. Any other is kept out, even if that leaves a space flagged, and the advice on clearing a flag allows for that. A box that was last saved before this rule accepts any flavor but its nevers.

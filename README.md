@@ -14,6 +14,8 @@ Sign in at http://127.0.0.1:8081, and then:
 4. Order from the **Menu**. Anyone can join, with a mailed code, which `stet run` prints.
 5. Wait for the cutoff or press **Close orders now**, and then confirm and pack.
 
+**Post a day** starts from the last day that's posted before the one it suggests. Each flavor starts from the count that staff last gave it on that day, by posting the day or by changing that flavor's count. Taking doughnuts off doesn't alter that, and nor does saving another flavor's count or the cutoff. Retired flavors stay off. A day from an earlier release goes by its counts as they stood at the upgrade.
+
 Staff are invited under **People**. Any admin can demote or disable another.
 
 ## What's proved, and what's tested

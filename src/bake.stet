@@ -23,6 +23,9 @@ pub type Bake {
 
   // Each set of flavors that a customer has been offered. Boxes share these to keep the row small.
   pub readonly offers: List<Set<Text>> = [],
+
+  // The count that staff last gave each flavor that has had doughnuts taken off since.
+  pub readonly taken_from: Map<Text, Count> = Map(),
 }
   // No doughnut is promised twice, and none is promised that isn't being made.
   // allow(slow-guard): A day has few flavors, and at most `max_boxes` orders.
@@ -46,7 +49,9 @@ pub type Bake {
     }
   }
   claim every method except [place, change, record_offer] { identical(@offers, old @offers) }
-  claim every method except [set_counts, take_off] { identical(@counts, old @counts) }
+  claim every method except [set_counts, take_off] {
+    identical(@counts, old @counts) and identical(@taken_from, old @taken_from)
+  }
   claim every method except [place] { @last_number == old @last_number }
   claim every method except [set_cutoff] { @cutoff == old @cutoff }
   // Whatever is refused changes nothing.
@@ -97,6 +102,11 @@ pub fn Bake.spare(self, flavor: Str) -> Int {
 
   count = @counts.get(flavor) else return 0
   count - promised_in(@orders, flavor)
+}
+
+// The count that staff last gave a flavor, by posting the day or by changing that flavor's count.
+pub fn Bake.given_count(self, flavor: Str) -> Count {
+  @taken_from.get(flavor) else @counts.get(flavor) else 0
 }
 
 // How many of a flavor are someone's must-have.

@@ -30,6 +30,7 @@ pub fn only_in(first: Bake?, second: Bake?) -> List<Int> {
 // Whether this only changes the customer's own boxes, while orders are open.
 pub fn is_own_change(was: Bake, bake: Bake, now: Moment, is_own: fn(Int) -> Bool) -> Bool {
   if bake.counts != was.counts or bake.cutoff != was.cutoff { return false }
+  if bake.taken_from != was.taken_from { return false }
   was.is_open(now) and bake.stage is :ordering and changed_boxes(was, bake).all(it => is_own(it))
 }
 
@@ -79,6 +80,7 @@ pub fn is_fill_at_cutoff(was: Bake, bake: Bake, now: Moment) -> Bool {
     and was.cutoff <= now
     and bake.stage is :reviewing
     and bake.counts == was.counts
+    and bake.taken_from == was.taken_from
     and bake.cutoff == was.cutoff
     and only_in(was, bake).is_empty()
     and only_in(bake, was).is_empty()

@@ -20,21 +20,20 @@ const usual_cutoff = LocalCutoff {
   time: time.TimeOfDay { hour: 18, minute: 0, second: 0, ms: 0 },
 }
 
-// Suggests the first day after today that isn't posted, with the plan of the last one before it.
+// Suggests the first day after today that isn't posted, with the plan that staff gave the last one
+// before it.
 export query suggestion(_: Staff, db: State, now: Now) -> NewDay {
   var day = next_day(shop_clock.today(db.shop, now))
   while db.bakes.has(day) { day = next_day(day) }
-  plan = match db.bakes.all().before(day).reversed().limit(1).keys().first() {
-    some(previous) => plan_of(db, previous)
-    none => Plan { cutoff: usual_cutoff, batches: batches_of(db, Map()) }
-  }
+  previous = db.bakes.all().before(day).reversed().limit(1).keys().first()
+    else return NewDay { day, plan: Plan { cutoff: usual_cutoff, batches: batches_of(db, Map()) } }
+  bake = db.bake(previous)
+  batches = batches_of(db, Map()).map(it => Batch { ..it, count: bake.given_count(it.flavor) })
 
   // In a new time zone, a closed day's cutoff may fall after that day.
-  cutoff = if plan.cutoff.days_before < 0 { usual_cutoff } else { plan.cutoff }
-  NewDay {
-    day,
-    plan: Plan { cutoff, batches: plan.batches.filter(it => is_offered(db, it.flavor)) },
-  }
+  last_cutoff = shop_clock.local_cutoff(db.shop, previous, bake.cutoff)
+  cutoff = if last_cutoff.days_before < 0 { usual_cutoff } else { last_cutoff }
+  NewDay { day, plan: Plan { cutoff, batches } }
 }
 
 export query plan(_: Staff, db: State, day: Date) -> Plan { plan_of(db, day) }
@@ -101,6 +100,7 @@ export mutation take_off(
       and db.bakes.row(day) is some(bake)
       and is_lowered(was.counts, bake.counts, flavor, gone)
       and (bake.orders, bake.stage, bake.cutoff) == (was.orders, was.stage, was.cutoff)
+      and every any_flavor: Text { bake.given_count(any_flavor) == was.given_count(any_flavor) }
   }
 
   claim every other: Date {

@@ -10,6 +10,16 @@ pub fn Bake.set_counts(edit self, counts: Map<Text, Count>, labels: Labels = Map
   claim if succeeds { @counts == counts and @stage == old @stage }
   claim if succeeds and counts != old @counts and @stage is :reviewing { @is_well_filled(labels) }
   claim changed_boxes_are_safe(old self, self, labels)
+  claim if succeeds {
+    every flavor: Text {
+      @given_count(flavor)
+        == if counts.get(flavor) == (old @counts).get(flavor) {
+          (old self).given_count(flavor)
+        } else {
+          counts.get(flavor) else 0
+        }
+    }
+  }
 
   if counts == @counts { return }
   if @stage is :confirmed {
@@ -31,6 +41,7 @@ pub fn Bake.set_counts(edit self, counts: Map<Text, Count>, labels: Labels = Map
     }
   }
 
+  cleared.taken_from.retain((flavor, _) => counts.get(flavor) == @counts.get(flavor))
   self = Bake { ..cleared, counts }
   if @stage is :reviewing { @fill(labels) }
 }
@@ -38,7 +49,8 @@ pub fn Bake.set_counts(edit self, counts: Map<Text, Count>, labels: Labels = Map
 // For doughnuts that were dropped, or sold at the counter. No box changes, so only spares can go.
 pub fn Bake.take_off(edit self, flavor: Str, gone: Gone) {
   claim succeeds == (gone <= (old self).spare(flavor) and gone < old @total_doughnuts())
-  claim identical(self, Bake { ..old self, counts: @counts })
+  claim identical(self, Bake { ..old self, counts: @counts, taken_from: @taken_from })
+  claim every other: Text { @given_count(other) == (old self).given_count(other) }
   claim if succeeds { is_lowered(old @counts, @counts, flavor, gone) }
   claim if succeeds { @total_doughnuts() >= 1 }
 
@@ -55,6 +67,7 @@ pub fn Bake.take_off(edit self, flavor: Str, gone: Gone) {
     fail calls.invalid("A day has to keep at least one doughnut.")
   }
 
+  if not @taken_from.has(flavor) { @taken_from[flavor] = count }
   if gone < count {
     @counts[flavor] = count - gone
   } else {

@@ -139,6 +139,12 @@ test "a customer changes only their own boxes, while orders are open" {
   more = bake_of([("Glazed", 99)])
   expect not is_allowed("ann", it => edit_bake(edit it, bake => bake.set_counts(more.counts)))
   expect not is_allowed("ann", it => it.bakes.put(tuesday.with_day(3), more))
+
+  // This leaves the count as it was, and changes only what the next day starts from.
+  expect not is_allowed("ann", it => edit_bake(edit it, bake => {
+    bake.set_counts(more.counts)
+    bake.take_off("Glazed", 69)
+  }))
 }
 
 test "only its customer says what a box asks for, before the cutoff" {

@@ -72,6 +72,7 @@ test "a day agrees with the plain one after every step" (step_count: StepCount) 
     if next is some(day) { plain = day }
     expect (bake.stage, bake.counts, boxes_in(bake)) == (plain.stage, plain.counts, plain.boxes)
     expect flavor_names.map(it => bake.spare(it)) == flavor_names.map(it => plain.spare(it))
+    expect flavor_names.all(it => bake.given_count(it) == (plain.given.get(it) else 0))
     expect kitchen.remedy_for(bake, plain.labels) == plain.remedy()
     expect plain.boxes.map(box => bake.order(box.number).is_held(plain.labels))
       == plain.boxes.map(box => plain.hold(box).size > 0)
