@@ -19,7 +19,7 @@ None.
 12. A box is never packed or handed over while something in it clashes.
 13. Changing a label never changes what's in a box, or what's reserved.
 14. Taking doughnuts off never changes what's in a box, or the day's stage.
-15. Each doughnut that's taken off is counted just once.
+15. Each doughnut that's taken off is counted just once, and no form puts it back unnoticed.
 16. Nobody loses an allergen from a half-built box or a label without taking it off themselves.
 17. Taking doughnuts off never changes what "Post a day" suggests.
 
@@ -52,6 +52,7 @@ None.
 - Several days can take orders at once. A cutoff is set in the shop's time zone, on or before the pickup day, and shown in the reader's. A new time zone leaves each cutoff at the same instant, so it's refused if a day would then take orders after its pickup day.
 - A count is at most 9,999, and can't go below what's reserved or already packed. If a tray of must-haves is ruined, staff bake it again or cancel those boxes.
 - Staff can close orders early. They can take that back, or set a new cutoff, unless the fill is confirmed or a box is packed.
+- If any count has changed since a counts form was opened, before typing began or after, its save is refused once as out of date. The refusal gives the new counts, and the cutoff if that has changed too. What was typed stays, and the other fields have the new values. A count that was changed and changed back is only noticed if the page was following at the time.
 - Once orders have closed, saving new counts or a new cutoff asks first. New counts fill the unpacked boxes afresh, and any new cutoff, even an earlier one, drops the fill and opens orders. Declining keeps what was typed. The save is refused if the day closed unnoticed, or if its stage, what's in a box or which boxes are packed is no longer as it was when they were asked. Nothing is asked while orders are open, or if nothing was changed.
 - "Post a day" suggests the first day after today that isn't posted. Until something is entered, its date moves on with no message if a colleague posts that day.
 - A day can be removed only if it has no orders, counting those that the shop canceled.
@@ -61,7 +62,7 @@ None.
 - The number is a whole one from 1 to the flavor's count, and anything else is refused, saying why. Only spare doughnuts can go: those that aren't a must-have or, once there's a fill, a surprise. While orders are open, that can leave fewer doughnuts than ordered spaces, with no warning.
 - If more have gone than were spare, the refusal says how many are. Staff then replace the doughnuts, or first free them by a swap, new counts or canceling a box.
 - A flavor that reaches 0 leaves that day's menu. A day has to keep at least one doughnut.
-- If two people take some off at once, both count. A counts form that was opened earlier can't put them back unnoticed: its save is refused once as out of date, and it shows the new counts and keeps what was typed. That goes for any fall in the day's total, even one from before typing began.
+- If two people take some off at once, both count.
 - No reason or history is kept, apart from the count that they came off. A slip is put right by editing the counts. If that took a retired flavor to 0, it has to be brought back first.
 
 ### The fill

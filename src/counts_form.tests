@@ -5,11 +5,12 @@ import server/scenarios { TestClient, wait }
 import ../share/day { Count }
 import ../share/flavor { Flavor }
 import ./avoiding { kitchen_day }
-import ./days { glazed, lemon, set_counts, tuesday }
+import ./days { glazed, lemon, plan_with, save_plan, set_counts, tuesday }
+import ./flavors { set_retired }
 import ./main { play }
 import ./people { invited }
+import ./review { close_now }
 import ./taking_off { baking, two_trays }
-import ./flavors
 
 // Returns Sam, and Tia's form.
 fn open_form() -> (TestClient, BrowserTab) {
@@ -53,6 +54,78 @@ test "a form is saved at once if nobody has changed a count" with scenarios, tes
     tia.type(glazed, "30")
     tia.click("Save")
     expect baking(sam) == [30, 12]
+  })
+}
+
+test "the refusal tells of a new cutoff too, and isn't used up by a count that doesn't fit"
+    with scenarios, test_tabs {
+  play(() => {
+    (sam, tia) = open_form()
+    tia.type("Cutoff time", "17:00")
+    tia.type(lemon, "-1")
+    was = sam.send(Server.days.plan(tuesday))
+    var edited = plan_with([(glazed, 20), (lemon, 12)])
+    (edited.cutoff.days_before, edited.cutoff.time.hour) = (0, 5)
+    save_plan(sam, was, edited)
+    wait(5s)
+    tia.click("Save")
+    expect tia.count(css(".field-error")) == 1
+    tia.type(lemon, "14")
+    tia.click("Save")
+    expect tia.has_text(css(".form-error"), "is now 20. Orders now close on the day, at 5:00 AM.")
+    expect ["Orders close", "Cutoff time", lemon].map(it => tia.value(it)) == ["0", "17:00", "14"]
+    tia.click("Save")
+    expect tia.is_visible("Cutoff: Tue, Mar 2 at 5:00 PM") and baking(sam) == [20, 14]
+  })
+}
+
+test "on a closed day, a count that changes before or during the question refuses the save once"
+    with scenarios, test_tabs {
+  play(() => {
+    (sam, tia) = open_form()
+    close_now(sam)
+    wait(5s)
+    tia.type(glazed, "30")
+    is_asked = each(false, true)
+    if is_asked { tia.click("Save") }
+    for flavor in [glazed, lemon] { sam.send(Server.days.take_off(tuesday, flavor, 7)) }
+    wait(5s)
+    tia.click(if is_asked { "Save and fill afresh" } else { "Save" })
+    expect is_refused(tia) and baking(sam) == [17, 5]
+    for label in ["Save", "Save and fill afresh"] { tia.click(label) }
+    expect baking(sam) == [30, 5]
+  })
+}
+
+test "one refusal covers a change that the page has heard of, and one that it hasn't"
+    with scenarios, test_tabs {
+  play(() => {
+    (sam, tia) = open_form()
+    sam.send(Server.days.take_off(tuesday, glazed, 7))
+    wait(5s)
+    tia.type(glazed, "30")
+    tia.set_network(:lost_reply(999), only: "/_calls/live")
+    wait(40s)
+    sam.send(Server.days.take_off(tuesday, lemon, 2))
+    tia.click("Save")
+    expect tia.has_text(css(".form-error"), "Honey Glazed is now 17. Lemon Drizzle is now 10.")
+    tia.click("Save")
+    expect baking(sam) == [30, 10]
+  })
+}
+
+test "a retired flavor that sells out isn't put back" with scenarios, test_tabs {
+  play(() => {
+    (sam, tia) = open_form()
+    set_retired(sam, lemon, true)
+    tia.type(glazed, "30")
+    if each(false, true) { tia.type(lemon, "14") }
+    sam.send(Server.days.take_off(tuesday, lemon, 12))
+    wait(each(0s, 5s))
+    tia.click("Save")
+    expect tia.has_text(css(".form-error"), "Lemon Drizzle is now 0.")
+    tia.click("Save")
+    expect baking(sam) == [30]
   })
 }
 

@@ -48,21 +48,34 @@ view PlanScreen(day: Date) at "/kitchen/{day}/plan" in Shell {
   live plan = await Server.days.plan(day)
   live at_stake = await Server.days.fill_at_stake(day)
   var draft = Draft.of(@plan)
-  live total = @plan.batches.sum(batch => Int(batch.count))
 
-  // The form itself stops a save if the plan has changed since typing began. These two totals show
-  // whether doughnuts were taken off before that.
-  var opened_with = @total
-  var began_with: Int? = none
+  // The form itself only minds a change once typing has begun, so this notes each from the start.
+  var last_heard = @plan
+  var recounted = Set<Text>()  // since the form was opened, or last refused
+  var shown_cutoff = @plan.cutoff
 
-  fn save(change: Edit<Plan>) {
-    if @began_with is some(began_with) and began_with < @opened_with {
-      @opened_with = began_with
-      fail calls.invalid(
-        "That wasn't saved, because a count has changed since you opened it. Please check it and try again."
-      )
+  task note_recounts {
+    restart on @plan
+
+    for batch in @plan.batches + @last_heard.batches {
+      if count_in(@plan, batch.flavor) != count_in(@last_heard, batch.flavor) {
+        @recounted.add(batch.flavor)
+      }
     }
 
+    @last_heard = @plan
+  }
+
+  fn refuse_as_out_of_date() {
+    var news = @recounted.map(flavor => "{flavor} is now {count_in(@plan, flavor)}.")
+    if @plan.cutoff != @shown_cutoff { news.push(cutoff_news(@plan.cutoff)) }
+    (@recounted, @shown_cutoff) = (Set(), @plan.cutoff)
+    fail calls.invalid(
+      "That wasn't saved, because a count has changed since you opened it. {news.join(" ")} Please check it and try again."
+    )
+  }
+
+  fn save(change: Edit<Plan>) {
     // This is read before asking, since the answer doesn't cover a swap that's made meanwhile.
     asked_about = @at_stake
     if asked_about is not none and not await may_replan(@plan, form_state.typed(change)) { return }
@@ -81,8 +94,26 @@ view PlanScreen(day: Date) at "/kitchen/{day}/plan" in Shell {
     <form
       edits={edit @draft}
       key={day}
-      on.input={@began_with = @began_with else @total}
-      on.submit={await save(form)}
+      on.submit={
+        (typed, shown) = (copy @draft, copy @plan)
+        if @recounted.is_empty() {
+          {
+            await save(form)
+            return
+          } catch error {
+            await next_draw()  // The refusal may have brought news of a count.
+            if error.code != "changed_elsewhere" or @recounted.is_empty() { fail error }
+          }
+        } else {
+          _ = await Server.days.plan(day)  // This brings @plan up to date, so one refusal covers it all.
+        }
+
+        // Starting over from the new counts keeps the form from stopping the next press as well.
+        form.reset()
+        await next_draw()
+        type_again(edit @draft, typed, shown)
+        refuse_as_out_of_date()
+      }
     >
       <PlanFields plan={edit @draft}/>
       <footer>
@@ -91,6 +122,27 @@ view PlanScreen(day: Date) at "/kitchen/{day}/plan" in Shell {
       </footer>
     </form>
   </main>
+}
+
+fn count_in(plan: Plan, flavor: Str) -> Int {
+  plan.batches.first_where(batch => batch.flavor == flavor)?.count else 0
+}
+
+// Enters each part of `typed` that isn't as it was in `shown`.
+fn type_again(edit draft: Draft<Plan>, typed: Draft<Plan>, shown: Plan) {
+  if typed.cutoff.days_before.value() != shown.cutoff.days_before {
+    draft.cutoff.days_before = typed.cutoff.days_before
+  }
+
+  if typed.cutoff.time.value() != shown.cutoff.time { draft.cutoff.time = typed.cutoff.time }
+  for edit batch in draft.batches {
+    entry = typed.batches.first_where(it => it.flavor.text() == batch.flavor.text()) else continue
+    if entry.count.value() != count_in(shown, batch.flavor.text()) { batch.count = entry.count }
+  }
+}
+
+fn cutoff_news(cutoff: LocalCutoff) -> Text {
+  "Orders now close {days_before_text(cutoff.days_before).lower_ascii()}, at {locale.time(cutoff.time)}."
 }
 
 // Asks about whatever this edit would undo on a closed day.
