@@ -39,6 +39,8 @@ test "a form doesn't put back doughnuts that have gone, though another count has
     expect is_refused(tia) and baking(sam) == [17, 24]
     expect tia.value(glazed) == "30" and tia.value(lemon) == "24"
     expect tia.has_text(css(".form-error"), "Honey Glazed is now 17")
+    wait(2s)
+    expect tia.texts(css("#notices")).is_empty()  // Nothing says that her typing was lost.
 
     tia.type(glazed, "23")
     tia.click("Save")
@@ -76,6 +78,27 @@ test "the refusal tells of a new cutoff too, and isn't used up by a count that d
     expect ["Orders close", "Cutoff time", lemon].map(it => tia.value(it)) == ["0", "17:00", "14"]
     tia.click("Save")
     expect tia.is_visible("Cutoff: Tue, Mar 2 at 5:00 PM") and baking(sam) == [20, 14]
+  })
+}
+
+test "a new cutoff alone stops the save once, if typing had begun" with scenarios, test_tabs {
+  play(() => {
+    (sam, tia) = open_form()
+    types_first = each(false, true)
+    if types_first { tia.type(glazed, "30") }
+    was = sam.send(Server.days.plan(tuesday))
+    var edited = copy was
+    edited.cutoff.time.hour = 16
+    save_plan(sam, was, edited)
+    wait(5s)
+    if not types_first { tia.type(glazed, "30") }
+    tia.click("Save")
+    expect is_refused(tia) == types_first
+    if types_first { tia.click("Save") }
+    expect tia.is_visible("Cutoff: Mon, Mar 1 at 4:00 PM") and baking(sam) == [30, 12]
+
+    tia.click("Counts and cutoff")  // What was typed doesn't come back.
+    expect tia.texts(css("#notices")).is_empty() and tia.value(glazed) == "30"
   })
 }
 
@@ -119,12 +142,19 @@ test "a retired flavor that sells out isn't put back" with scenarios, test_tabs 
     (sam, tia) = open_form()
     set_retired(sam, lemon, true)
     tia.type(glazed, "30")
-    if each(false, true) { tia.type(lemon, "14") }
+    is_typed = each(false, true)
+    if is_typed { tia.type(lemon, "14") }
     sam.send(Server.days.take_off(tuesday, lemon, 12))
     wait(each(0s, 5s))
     tia.click("Save")
     expect tia.has_text(css(".form-error"), "Lemon Drizzle is now 0.")
     tia.click("Save")
+    if is_typed {
+      expect tia.is_visible("The shop doesn't make Lemon Drizzle now.")
+      tia.type(lemon, "0")
+      tia.click("Save")
+    }
+
     expect baking(sam) == [30]
   })
 }

@@ -168,7 +168,9 @@ pub fn PlainDay.after(self, step: Step, shown: [PlainBox]) -> PlainDay? {
     (:set_counts(counts), _) if counts == @counts => {}
     (:set_counts(counts), :ordering | :reviewing) => {
       for flavor in flavor_names {
-        if counts.get(flavor) != @counts.get(flavor) { next.given[flavor] = counts.get(flavor) else 0 }
+        if counts.get(flavor) != @counts.get(flavor) {
+          next.given[flavor] = counts.get(flavor) else 0
+        }
       }
 
       next.counts = counts

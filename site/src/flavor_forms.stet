@@ -63,7 +63,10 @@ pub view FlavorEditor(flavor: Flavor, on.close: List<ClashingBox>) {
     <form edits={edit @draft} key={flavor.name} on.submit={await save(form)}>
       <h2>{flavor.name}</h2>
       <FlavorFields flavor={edit @draft}>
-        <LabelFields contains={@label} on.choose={@correction = @correction.after(@label else [], value)}/>
+        <LabelFields
+          contains={@label}
+          on.choose={@correction = @correction.after(@label else [], value)}
+        />
       </FlavorFields>
       <label>
         <input type="checkbox" role="switch" checked={edit @draft.is_retired}/>

@@ -47,14 +47,17 @@ view NewDayScreen() at "/kitchen/new" in Shell {
 view PlanScreen(day: Date) at "/kitchen/{day}/plan" in Shell {
   live plan = await Server.days.plan(day)
   live at_stake = await Server.days.fill_at_stake(day)
+
+  // allow(unchecked-edit): `save` makes the Edit, once it has told of every change since opening.
   var draft = Draft.of(@plan)
 
-  // The form itself only minds a change once typing has begun, so this notes each from the start.
+  // A form that gives its own Edit only minds a change once typing has begun, and never shows what
+  // it was. So this one gives a plain plan, and the changes are noted here until they've been told.
   var last_heard = @plan
-  var recounted = Set<Text>()  // since the form was opened, or last refused
-  var shown_cutoff = @plan.cutoff
+  var recounted = Set<Text>()
+  var is_cutoff_moved = false
 
-  task note_recounts {
+  task note_changes {
     restart on @plan
 
     for batch in @plan.batches + @last_heard.batches {
@@ -63,23 +66,38 @@ view PlanScreen(day: Date) at "/kitchen/{day}/plan" in Shell {
       }
     }
 
+    if @plan.cutoff != @last_heard.cutoff and form_state.is_dirty("counts") {
+      @is_cutoff_moved = true
+    }
+
     @last_heard = @plan
   }
 
-  fn refuse_as_out_of_date() {
+  fn refuse_if_out_of_date() {
+    await next_draw()  // The task above has run by then.
+    if @recounted.is_empty() and not @is_cutoff_moved { return }
+
+    // This brings @plan up to date, so that one refusal covers every change.
+    _ = await Server.days.plan(day)
+    await next_draw()
     var news = @recounted.map(flavor => "{flavor} is now {count_in(@plan, flavor)}.")
-    if @plan.cutoff != @shown_cutoff { news.push(cutoff_news(@plan.cutoff)) }
-    (@recounted, @shown_cutoff) = (Set(), @plan.cutoff)
+    if @is_cutoff_moved { news.push(cutoff_news(@plan.cutoff)) }
+    (@recounted, @is_cutoff_moved) = (Set(), false)
     fail calls.invalid(
-      "That wasn't saved, because a count has changed since you opened it. {news.join(" ")} Please check it and try again."
+      "That wasn't saved, because this day has changed since you opened it. {news.join(" ")} Please check it and try again."
     )
   }
 
-  fn save(change: Edit<Plan>) {
-    // This is read before asking, since the answer doesn't cover a swap that's made meanwhile.
-    asked_about = @at_stake
-    if asked_about is not none and not await may_replan(@plan, form_state.typed(change)) { return }
-    await Server.days.update(day, change, asked_about)
+  fn save(typed: Plan) {
+    // These are read before any wait, so that the server refuses a change that's made meanwhile.
+    (was, asked_about) = (copy @plan, copy @at_stake)
+    await refuse_if_out_of_date()
+    if asked_about is not none and not await may_replan(was, typed) { return }
+    await Server.days.update(day, Edit.of(was, typed), asked_about) catch error {
+      if error.code == "changed_elsewhere" { await refuse_if_out_of_date() }
+      fail error
+    }
+
     router.push("/kitchen/{day}")
   }
 
@@ -91,30 +109,7 @@ view PlanScreen(day: Date) at "/kitchen/{day}/plan" in Shell {
         "Once orders have closed, new counts fill the unpacked boxes afresh, and a new cutoff opens orders again."
       </p>
     </hgroup>
-    <form
-      edits={edit @draft}
-      key={day}
-      on.submit={
-        (typed, shown) = (copy @draft, copy @plan)
-        if @recounted.is_empty() {
-          {
-            await save(form)
-            return
-          } catch error {
-            await next_draw()  // The refusal may have brought news of a count.
-            if error.code != "changed_elsewhere" or @recounted.is_empty() { fail error }
-          }
-        } else {
-          _ = await Server.days.plan(day)  // This brings @plan up to date, so one refusal covers it all.
-        }
-
-        // Starting over from the new counts keeps the form from stopping the next press as well.
-        form.reset()
-        await next_draw()
-        type_again(edit @draft, typed, shown)
-        refuse_as_out_of_date()
-      }
-    >
+    <form id="counts" edits={edit @draft} key={day} on.submit={await save(form)}>
       <PlanFields plan={edit @draft}/>
       <footer>
         <button type="button" on.click={router.push("/kitchen/{day}")}>"Cancel"</button>
@@ -126,19 +121,6 @@ view PlanScreen(day: Date) at "/kitchen/{day}/plan" in Shell {
 
 fn count_in(plan: Plan, flavor: Str) -> Int {
   plan.batches.first_where(batch => batch.flavor == flavor)?.count else 0
-}
-
-// Enters each part of `typed` that isn't as it was in `shown`.
-fn type_again(edit draft: Draft<Plan>, typed: Draft<Plan>, shown: Plan) {
-  if typed.cutoff.days_before.value() != shown.cutoff.days_before {
-    draft.cutoff.days_before = typed.cutoff.days_before
-  }
-
-  if typed.cutoff.time.value() != shown.cutoff.time { draft.cutoff.time = typed.cutoff.time }
-  for edit batch in draft.batches {
-    entry = typed.batches.first_where(it => it.flavor.text() == batch.flavor.text()) else continue
-    if entry.count.value() != count_in(shown, batch.flavor.text()) { batch.count = entry.count }
-  }
 }
 
 fn cutoff_news(cutoff: LocalCutoff) -> Text {
