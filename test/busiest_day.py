@@ -13,7 +13,8 @@ import uuid
 
 URL = os.environ["URL"]
 ADMIN = {"email": "admin@example.com", "password": "a-long-test-password"}
-DAY = str(datetime.date.today() + datetime.timedelta(days=3))
+TODAY = datetime.datetime.now(datetime.timezone.utc).date()  # A new shop goes by UTC.
+DAY = str(TODAY + datetime.timedelta(days=3))
 FLAVORS = [f"Flavor {i:02}" for i in range(30)]
 COUNTS = {flavor: 55 + 10 * i for i, flavor in enumerate(FLAVORS)}  # 6,000 in all
 
@@ -50,11 +51,16 @@ def take_orders():
     batches = [{"flavor": flavor, "count": count} for flavor, count in COUNTS.items()]
     plan = {"cutoff": {"days_before": 1, "time": "18:00"}, "batches": batches}
     call("days/post", new={"day": DAY, "plan": plan})
+    for days_ahead in (1, 2):  # so that the next day is suggested from this one
+        day = str(TODAY + datetime.timedelta(days=days_ahead))
+        late = {**plan, "cutoff": {"days_before": 0, "time": "23:59"}}
+        call("days/post", new={"day": day, "plan": late})
     for i in range(500):
         nevers = [FLAVORS[(i + 1) % 20], FLAVORS[29 - i % 7]]
         wishes = {"size": "dozen", "must_haves": [FLAVORS[i % 20]], "nevers": nevers}
         wishes["avoids"] = ["peanuts", "tree_nuts", "milk", "egg", "soy", "sesame"]
-        call("orders/place", day=DAY, form={"name": f"Customer {i}", "wishes": wishes})
+        form = {"name": f"Customer {i}", "wishes": wishes, "taken_off": {}}
+        call("orders/place", day=DAY, form=form)
 
 
 def fill_and_check():
@@ -114,11 +120,14 @@ def take_off_spares():
     before = call("kitchen/day_details", day=DAY)
     spares = {tray["flavor"]: tray["spare"] for tray in before["trays"] if tray["spare"]}
     assert spares["Walnut"] == 9999
+    suggested = call("days/suggestion")["plan"]["batches"]
+    assert {"flavor": "Walnut", "count": 9999} in suggested, suggested
     start = time.monotonic()
     for flavor, spare in spares.items():
         call("days/take_off", day=DAY, flavor=flavor, gone=spare)
     print(f"Taking off took {(time.monotonic() - start) / len(spares):.3f} s a flavor.")
 
+    assert call("days/suggestion")["plan"]["batches"] == suggested
     after = call("kitchen/day_details", day=DAY)
     assert after["fingerprint"] == before["fingerprint"]
     assert after["summary"]["stage"] == "confirmed"
@@ -133,7 +142,8 @@ def warn_after_pickup():
     for box in boxes:
         call("packing/set_progress", day=DAY, seen=box, progress="collected")
     was = next(flavor for flavor in call("flavors/list") if flavor["name"] == milky)
-    call("flavors/update", name=milky, change={"was": was, "now": {**was, "contains": ["milk"]}})
+    unedited = {"was": was, "now": was}
+    call("flavors/update", name=milky, change=unedited, correction={"added": ["milk"]})
 
     start = time.monotonic()
     warned = [box["number"] for box in call("my_boxes/list")["upcoming"] if box["warning"]]
