@@ -113,6 +113,8 @@ pub data OrderForm {
   wishes: Wishes,
   name: BoxName,
   note: Note = "",
-  // This is kept with a half-built box, and isn't saved with an order.
+
+  // These are kept with a half-built box, and aren't saved with an order.
   taken_off: TakenOff? = none,
+  has_ticked: Bool = false,  // Without this, a box that matched a fresh form would be forgotten.
 }

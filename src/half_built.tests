@@ -135,6 +135,22 @@ test "a form that she hasn't touched follows her usual ones, and doesn't become 
   })
 }
 
+test "an allergen that she ticked stays, though for a while a fresh form had it too"
+    with scenarios, test_tabs {
+  play(() => {
+    (_, ann) = two_days()
+    tab = ann.open_tab(tuesdays_form)
+    tab.click("egg")
+    for usual in [six(avoids: [:egg]), six()] {
+      tab.click("Menu")
+      remember(ann, usual)
+      tab.visit(tuesdays_form)
+      if tab.is_visible("Continue here") { tab.click("Continue here") }
+      expect summary(tab) == ["12 × Baker's choice", "Avoids: egg"]
+    }
+  })
+}
+
 test "discarding a half-built box forgets what was taken off it" with scenarios, test_tabs {
   play(() => {
     (_, ann) = two_days()

@@ -40,6 +40,10 @@ pub view BoxBuilder(
   fn choose(chosen: Wishes) {
     now_off = @taken_off.after(@wishes, chosen)
     if now_off != @taken_off { @order.taken_off.set(now_off) }
+    if (chosen.nevers, chosen.avoids) != (@wishes.nevers, @wishes.avoids) {
+      @order.has_ticked.set(true)
+    }
+
     @order.wishes.set(chosen)
   }
 
