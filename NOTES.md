@@ -42,7 +42,7 @@ None.
 - There's no money in it. The shop's notice can give prices, and customers pay at the counter.
 - A customer's new order starts with the nevers that they last set, by ordering or by changing a box's, even if that box has since been canceled. So it does with the allergens, which are remembered separately. Changing an older box's replaces the remembered ones with that box's, even if one is only added. Staff's orders start with neither.
 - A box that's half built, or half changed, stays on the device for that account until it's saved or discarded. It reserves nothing.
-- A half-built box keeps its customer's choices, and gains any nevers and allergens that have joined their remembered ones since they began it. That happens when they continue it, while its form is open, and as it's ordered if the screen was behind. A must-have that those rule out comes off. Anything that they've unticked in that box stays off, even if they only ticked it by mistake. A form that they haven't touched just follows the remembered ones.
+- A half-built box keeps its customer's choices, and gains any nevers and allergens that have joined their remembered ones since they began it. That happens when they continue it, while its form is open, and as it's ordered if the screen was behind. A must-have that those rule out comes off. Anything that they've unticked in that box stays off, even if they only ticked it by mistake. A form with no choice of theirs in it just follows the remembered ones.
 - A half-changed box doesn't gain the remembered ones, but those that are saved for that box on another device. If both changed its nevers or its allergens, saving asks first. "Keep mine" then keeps both changes, and "Use theirs" drops this device's.
 - While orders are open, "My boxes" names the day's flavors that are kept out of a box because its customer wasn't offered them. Saving the box again lets them in, even if nothing is changed. The kitchen lists them on each box. They aren't nevers, so they don't carry over, and one that's also a never or a clash isn't listed as kept out.
 - An order whose nevers and clashes leave too few unreserved doughnuts to fill it is accepted, after a warning. Customers aren't warned about what others have ruled out, so two who accept only the same scarce flavor can both go short. Later must-haves can take all that an accepted box would accept. Its customer only learns that once the fill is confirmed, and it can be ready for pickup with every space flagged.
@@ -52,7 +52,7 @@ None.
 - Several days can take orders at once. A cutoff is set in the shop's time zone, on or before the pickup day, and shown in the reader's. A new time zone leaves each cutoff at the same instant, so it's refused if a day would then take orders after its pickup day.
 - A count is at most 9,999, and can't go below what's reserved or already packed. If a tray of must-haves is ruined, staff bake it again or cancel those boxes.
 - Staff can close orders early. They can take that back, or set a new cutoff, unless the fill is confirmed or a box is packed.
-- If any count has changed since a counts form was opened, before typing began or after, its save is refused once as out of date. The refusal gives the new counts, and the cutoff if that has changed too. What was typed stays, and the other fields have the new values. A count that was changed and changed back is only noticed if the page was following at the time.
+- If any count has changed since a counts form was opened, before typing began or after, its save is refused once as out of date. So it is if the cutoff has changed since typing began. The refusal gives the new counts or cutoff. What was typed stays, and the other fields have the new values. A count that was changed and changed back is only noticed if the page was following at the time.
 - Once orders have closed, saving new counts or a new cutoff asks first. New counts fill the unpacked boxes afresh, and any new cutoff, even an earlier one, drops the fill and opens orders. Declining keeps what was typed. The save is refused if the day closed unnoticed, or if its stage, what's in a box or which boxes are packed is no longer as it was when they were asked. Nothing is asked while orders are open, or if nothing was changed.
 - "Post a day" suggests the first day after today that isn't posted. Until something is entered, its date moves on with no message if a colleague posts that day.
 - A day can be removed only if it has no orders, counting those that the shop canceled.

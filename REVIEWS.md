@@ -51,3 +51,6 @@ Each was seen in a scene or in Chromium. The likeliest to do harm come first.
 - **Accounts.** A session that ended in the middle of an order, a second customer on the same device, staff demoted with the kitchen open, joining with an invited address, and staff inviting an invited admin again.
 - **Time and the network.** A kitchen and My boxes that were offline while a label was corrected, screens left open for two days, and the cutoff after an early close was taken back.
 - **Odd input.** Numbers such as "1,5", "1.000" and "１２" in three languages, readers in Honolulu and Kiritimati, bad addresses and page numbers, and flavor names that differ only by an accent.
+
+## Since those reviews
+Both bugs are mended, as are the first review's cases 1 and 2 and the second's case 6. The owner settled the rest as the app works, and NOTES.md gives each as a rule or a limit.
