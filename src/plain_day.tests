@@ -351,7 +351,7 @@ fn PlainDay.drawn_correction(self, box: PlainBox?) -> Step {
 fn PlainDay.drawn_recount(self) -> Step {
   if Sim.below(10) == 0 { return :set_counts(@counts) }
   drawn = drawn_counts(@on_offer())
-  if Sim.below(3) > 0 { return :set_counts(drawn) }
+  if drawn.is_empty() or Sim.below(3) > 0 { return :set_counts(drawn) }
   changed = sim.one_of(drawn.keys())
   listed = flavor_names.filter(flavor => flavor == changed or @counts.has(flavor))
   :set_counts(Map.of(listed, it => (it, if it == changed { drawn[it] } else { @counts[it] })))

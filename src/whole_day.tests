@@ -250,7 +250,9 @@ test "the kitchen, the menu and My boxes agree with the plain day after every st
 
       shown = details(people.staff).boxes.map(plain_box)
       known = people.staff.send(Server.flavors.list())
-      is_turned_away = is_seventh_box(plain, step) or has_unknown_never(step, known)
+      is_turned_away = is_seventh_box(plain, step)
+        or has_unknown_never(step, known)
+        or (step is :set_counts(counts) and counts.is_empty())
       next = if is_turned_away { none } else { plain.after(step, shown) }
       expect is_accepted == (next is not none)
 
