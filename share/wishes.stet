@@ -116,5 +116,5 @@ pub data OrderForm {
 
   // These are kept with a half-built box, and aren't saved with an order.
   taken_off: TakenOff? = none,
-  has_ticked: Bool = false,  // Without this, a box that matched a fresh form would be forgotten.
+  revision: Int = 0,  // This goes up whenever the nevers or the allergens change.
 }

@@ -182,7 +182,7 @@ fn order_boxes(user: TestClient, name: Str) {
   (kept, dropped) =
     (user.send(ordering(form.name, form.wishes)), user.send(ordering(form.name, form.wishes)))
   taken_off = TakenOff { nevers: [lemon], avoids: Allergen.all.list() }
-  noted = OrderForm { ..form, note: "Note from {name}", taken_off, has_ticked: true }
+  noted = OrderForm { ..form, note: "Note from {name}", taken_off, revision: 1 }
   _ = user.send(Server.orders.change(tuesday, kept, Edit.of(form, noted)))
   _ = user.send(Server.orders.saved_form(tuesday, kept))
   user.send(Server.orders.withdraw(tuesday, dropped, Seen.of(form)))
@@ -193,6 +193,6 @@ fn order_boxes(user: TestClient, name: Str) {
   }
 
   dozen = OrderForm { ..form, wishes: Wishes { size: :dozen } }
-  last = user.send(Server.orders.place(tuesday, OrderForm { ..dozen, taken_off, has_ticked: true }))
+  last = user.send(Server.orders.place(tuesday, OrderForm { ..dozen, taken_off, revision: 1 }))
   user.send(Server.orders.withdraw(tuesday, last, Seen.of(dozen)))
 }

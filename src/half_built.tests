@@ -151,6 +151,23 @@ test "an allergen that she ticked stays, though for a while a fresh form had it 
   })
 }
 
+test "an allergen that a box has gained stays, though a later order leaves it out"
+    with scenarios, test_tabs {
+  play(() => {
+    (_, ann) = two_days()
+    tab = ann.open_tab(tuesdays_form)
+    tab.type("Note for the shop", "At 8")
+    for allergen in [Allergen.tree_nuts, :egg] {
+      tab.click("Menu")
+      remember(ann, six(avoids: [allergen]))
+      tab.visit(tuesdays_form)
+      tab.click("Continue here")
+    }
+
+    expect summary(tab) == ["12 × Baker's choice", "Avoids: tree nuts, egg"]
+  })
+}
+
 test "discarding a half-built box forgets what was taken off it" with scenarios, test_tabs {
   play(() => {
     (_, ann) = two_days()

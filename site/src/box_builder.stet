@@ -34,14 +34,16 @@ pub view BoxBuilder(
 
     await next_draw()  // A form that has no edit of its own has followed by then.
     gained = @wishes.gaining(standing, @taken_off, @labels)
-    if gained != @wishes { @order.wishes.set(gained) }
+    if gained != @wishes { choose(gained) }
   }
 
   fn choose(chosen: Wishes) {
     now_off = @taken_off.after(@wishes, chosen)
     if now_off != @taken_off { @order.taken_off.set(now_off) }
+
+    // The device only keeps what differs from a fresh form, which these may match for a while.
     if (chosen.nevers, chosen.avoids) != (@wishes.nevers, @wishes.avoids) {
-      @order.has_ticked.set(true)
+      @order.revision.set((@order.revision.value() else 0) + 1)
     }
 
     @order.wishes.set(chosen)
