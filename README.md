@@ -43,7 +43,7 @@ Staff are invited under **People**. Any admin can demote or disable another.
 - These are only tested: that the dialog sends what staff ticked, and takes off only what they saw on the label; that no order or fill blocks a correction; that staff are then shown the boxes that it affects, for today or later; and which allergens a hold or a warning names.
 
 **Orders**
-- An order is saved with the size, nevers and allergens that the server was sent. A new one from the page also gains its customer's remembered nevers and allergens, apart from those that it says were taken off. It has every must-have that was sent, unless the box then rules that flavor out. That the page keeps a half-built box's choices, and what was taken off it, is only tested.
+- An order is saved with the size, nevers and allergens that the server was sent. A new one from the page also gains its customer's remembered nevers and allergens, apart from those that it says were taken off. It has every must-have that was sent, unless the box then rules that flavor out. Which ones are remembered, and that the page keeps a half-built box's choices and what was taken off it, are only tested.
 - An order counts as offered just the flavors that are then on its day's menu, or aren't retired.
 - A box that's withdrawn or canceled is taken out of its day.
 - A day accepts an order, a change, a withdrawal or one of the staff's steps just when its rules allow that, and a refusal changes nothing.‡ The server's own refusals, for a seventh box, an unknown flavor or a stale screen, are only tested.
@@ -83,7 +83,7 @@ The rules under "Every change", and those against putting a clash in a box, pack
 `stet test --thorough --scripts` tests the rest:
 - That the fill is the best there is. It's compared with trying every deal of three small boxes, and searched for any improvement with up to thirty boxes of both sizes. A day of 500 boxes and 30 flavors is run on the built server, where labels are then corrected and the spares taken off. By hand, it fills in under a second, and one with 200 flavors in three or four.
 - Thousands of drawn days, with orders, changes, new and retired flavors, corrected labels, new counts, doughnuts taken off, swaps, cancels, packing and reopening. After each step, the fill, the flags and the holds are compared with a plain model. Two hundred more go through the server, with restarts, and there the warnings in My boxes and the counts that "Post a day" suggests are compared too.
-- Drawn runs through the page: a half-built box while other boxes are ordered, two people correcting one label, and a counts form while the counts change. The dialogs that staff save from are also opened again after a save that was left in doubt.
+- Drawn runs through the page: a half-built box while other boxes are ordered, two people correcting one label, and a counts form while the counts change. Nine of the staff's dialogs are also opened again after a save that was left in doubt.
 - That nothing sent to a customer depends on another's name, nevers, allergens or reason for canceling, or on a fill that isn't confirmed, and that customers can't use the staff's calls. The menu does show how many of a flavor are left, and a confirmed box can depend on what others ruled out or avoid.
 - What the screens show, the flavors that My boxes says are kept out, the nevers and allergens that an order starts with, half-built boxes, cutoffs and time zones, races, stale screens, lost replies and restarts.
 

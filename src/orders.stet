@@ -2,8 +2,8 @@
 import calls { Edit, Seen }
 import time { Date }
 import server/backend { Tx, User }
-import ../share/allergens { Allergen, in_order }
-import ../share/wishes { OrderForm, Wishes }
+import ../share/allergens { Allergen, Labels, in_order }
+import ../share/wishes { OrderForm, Wishes, count_of }
 import ./access
 import ./account
 import ./bake { was_offered }
@@ -20,12 +20,12 @@ export mutation place(user: User, edit db: State, edit tx: Tx, day: Date, form: 
   claim if succeeds { has_saved(db, day, result, with_usual(old db, user, form)) }
   claim if succeeds { has_saved_offer(db, day, result) }
 
-  // No allergen is lost, whether it's in the form or has been remembered since.
   claim if succeeds and db.bakes.row(day)?.orders.get(result) is some(order) {
-    every allergen in form.wishes.avoids { order.wishes.avoids.has(allergen) }
-      and every allergen in access.usual_avoids(old db, user) {
-        order.wishes.avoids.has(allergen) or form.taken_off?.avoids.has(allergen) != false
-      }
+    if form.taken_off is none {
+      means_the_same(order.wishes, form.wishes)
+    } else {
+      loses_nothing(order.wishes, form, usual_wishes(old db, user), (old db).labels())
+    }
   }
 
   access.check_may_order(db, user, day)
@@ -88,6 +88,26 @@ export mutation withdraw(
 
 spec fn has_saved(db: State, day: Date, number: Int, asked: Wishes) -> Bool {
   db.bakes.row(day)?.orders.get(number) is some(order) and means_the_same(order.wishes, asked)
+}
+
+// The box has each never and allergen that's in the form, and each usual one that wasn't taken off.
+// A must-have only goes if the box rules it out.
+spec fn loses_nothing(box: Wishes, form: OrderForm, usual: Wishes, labels: Labels) -> Bool {
+  box.size == form.wishes.size
+    and every flavor: Text {
+      box.nevers.has(flavor)
+        == (form.wishes.nevers.has(flavor)
+          or (usual.nevers.has(flavor) and form.taken_off?.nevers.has(flavor) == false))
+    }
+    and every allergen: Allergen {
+      box.avoids.has(allergen)
+        == (form.wishes.avoids.has(allergen)
+          or (usual.avoids.has(allergen) and form.taken_off?.avoids.has(allergen) == false))
+    }
+    and every flavor: Text {
+      count_of(box.must_haves, flavor) == count_of(form.wishes.must_haves, flavor)
+        or box.rules_out(flavor, labels)
+    }
 }
 
 // The box counts as offered just the flavors that are on its day's menu now, or aren't retired.
