@@ -5,16 +5,17 @@ import server/two_worlds
 import ../share/allergens { Allergen }
 import ../share/wishes { OrderForm, TakenOff, Wishes }
 import ./account { joined, signed_in }
-import ./avoiding { labeled_shop }
-import ./bake { six }
-import ./days { NewDay, glazed, jam, lemon, maple, open_shop, plan_with, set_counts, tuesday }
-import ./flavors { set_label }
+import ./days { NewDay }
+import ./helpers {
+  close_now, details, glazed, jam, labeled_shop, lemon, maple, open_shop, ordering, plan_with,
+  set_counts, set_label, six, tuesday, two_orders,
+}
 import ./main { play }
-import ./orders { ordering }
 import ./people { invited }
-import ./review { close_now, details, two_orders }
 import ./packing
 import ./reset
+import ./review
+import ./orders
 
 // This fails if a user can see or change what's another's, or use what's only for staff. It finds
 // each export by itself. What the app is meant to share is listed here.

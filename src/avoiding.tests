@@ -2,34 +2,21 @@
 import calls { Seen }
 import test_tabs { css }
 import server/scenarios { TestClient, wait }
-import ../share/day { Count }
 import ../share/flavor { Flavor }
 import ../share/wishes { OrderForm, Wishes }
 import ./account { joined }
-import ./bake { six }
-import ./days { NewDay, glazed, lemon, maple, open_shop, plan_with, set_counts, tuesday }
-import ./flavors { set_label }
+import ./days { NewDay }
+import ./helpers {
+  close_now, confirm_fill, details, glazed, kitchen_day, labeled_shop, left_on_menu, lemon, maple,
+  open_shop, ordering, plan_with, set_counts, six, tuesday,
+}
 import ./main { play }
-import ./orders { ordering }
-import ./review { close_now, confirm_fill, details }
-import ./menu
+import ./review
+import ./flavors
+import ./orders
 
-pub const kitchen_day: Str = "/kitchen/2027-03-02"
 const order_form: Str = "/order/2027-03-02"
 const walnut: Str = "Walnut Crunch"
-
-// Labels Glazed, Lemon and Maple, and posts these counts for Tuesday. Returns the admin and Ann.
-pub fn labeled_shop(counts: [(Str, Count)]) -> (TestClient, TestClient) {
-  admin = open_shop()
-  for flavor in [glazed, lemon] { set_label(admin, flavor, some([:wheat])) }
-  set_label(admin, maple, some([:wheat, :tree_nuts]))
-  set_counts(admin, counts)
-  (admin, joined("ann"))
-}
-
-pub fn left_on_menu(anyone: TestClient, flavor: Str) -> Int? {
-  anyone.send(Server.menu.for_day(tuesday)).items.first_where(it => it.flavor.name == flavor)?.left
-}
 
 test "a clashing flavor is neither filled nor swapped in" with scenarios, test_tabs {
   play(() => {

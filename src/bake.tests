@@ -1,19 +1,12 @@
 // A day's rules, tried without a server.
 import ../share/allergens { Allergen }
+import ./helpers { six }
 
 const morning = Moment.epoch()
 const evening = Moment.epoch() + 10h
 
 pub fn bake_of(counts: [(Str, Count)]) -> Bake {
   Bake(evening, Map.of(counts, ((flavor, count)) => (Text(flavor), count)))
-}
-
-pub fn six(
-  must_haves: List<Text> = [],
-  nevers: List<Text> = [],
-  avoids: List<Allergen> = [],
-) -> Wishes {
-  Wishes { size: :half_dozen, must_haves, nevers, avoids }
 }
 
 // ## Ordering

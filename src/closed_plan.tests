@@ -3,14 +3,16 @@ import calls { Edit, Seen }
 import tasks
 import test_tabs { css }
 import server/scenarios { TestClient, wait }
-import ./bake { six }
-import ./days { glazed, jam, lemon, maple, plan_with, tuesday }
+import ./helpers {
+  cancel_box, close_now, confirm_fill, details, glazed, jam, lemon, maple, ordering, plan_with, six,
+  tuesday, two_orders,
+}
 import ./kitchen { DayDetails }
 import ./main { play }
-import ./orders { ordering }
 import ./people { invited }
-import ./review { close_now, confirm_fill, details, two_orders }
 import ./packing
+import ./review
+import ./days
 
 const plan_form: Str = "/kitchen/2027-03-02/plan"
 
@@ -147,8 +149,7 @@ fn carry_out(staff: TestClient, work: Work) {
       )
       staff.send(Server.review.reopen(tuesday, fill))
     }
-    :cancel if day.boxes.size > 1 =>
-      packing.cancel_box(staff, tuesday, day.boxes[1].number, "Sorry.")
+    :cancel if day.boxes.size > 1 => cancel_box(staff, tuesday, day.boxes[1].number, "Sorry.")
     else => {}
   }
 }

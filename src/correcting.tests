@@ -3,19 +3,8 @@ import sim
 import test_tabs { BrowserTab, css }
 import server/scenarios { TestClient, wait }
 import ../share/allergens { Allergen }
-import ./avoiding { labeled_shop }
-import ./days { glazed, lemon }
-import ./flavors { saved_flavor, set_label }
+import ./helpers { lemon, open_lemon, saved_flavor, set_label }
 import ./main { play }
-import ./people { invited }
-
-// Sam opens Lemon Drizzle, which is labeled wheat. Returns his tab, and Tia.
-pub fn open_lemon() -> (BrowserTab, TestClient) {
-  (tia, _) = labeled_shop([(glazed, 24), (lemon, 12)])
-  sam = invited("sam", :staff).0.open_tab("/flavors")
-  sam.click("Edit {lemon}")
-  (sam, tia)
-}
 
 // A save may be stopped once, and again for a correction that the page only hears of after that.
 fn save(tab: BrowserTab, stops: Int = 1) {

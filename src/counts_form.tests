@@ -4,13 +4,14 @@ import test_tabs { BrowserTab, css }
 import server/scenarios { TestClient, wait }
 import ../share/day { Count }
 import ../share/flavor { Flavor }
-import ./avoiding { kitchen_day }
-import ./days { glazed, lemon, plan_with, save_plan, set_counts, tuesday }
-import ./flavors { set_retired }
+import ./helpers {
+  baking, close_now, glazed, kitchen_day, lemon, plan_with, save_plan, set_counts, set_retired,
+  tuesday, two_trays,
+}
 import ./main { play }
 import ./people { invited }
-import ./review { close_now }
-import ./taking_off { baking, two_trays }
+import ./days
+import ./flavors
 
 // Returns Sam, and Tia's form.
 fn open_form() -> (TestClient, BrowserTab) {

@@ -1,43 +1,11 @@
-// A scene starts on Monday 2027-03-01, just after 09:00 UTC.
 import test_tabs { css }
 import server/scenarios { TestClient }
 import ../share/flavor { Flavor }
 import ./account { signed_in }
+import ./helpers { glazed, jam, maple, open_shop, plan_with, set_counts, tuesday, two_orders }
 import ./main { play }
-import ./review { two_orders }
 import ./shop { ShopDetails }
 import ./flavors
-
-pub const tuesday = Date { year: 2027, month: 3, day: 2 }
-pub const glazed: Str = "Honey Glazed"
-pub const jam: Str = "Raspberry Jam"
-pub const lemon: Str = "Lemon Drizzle"
-pub const maple: Str = "Maple Pecan"
-
-pub fn plan_with(counts: [(Str, Count)]) -> Plan {
-  Plan { cutoff: usual_cutoff, batches: counts.map(((flavor, count)) => Batch { flavor, count }) }
-}
-
-// Posts a small menu for Tuesday, whose cutoff is in nine hours. Returns the admin.
-pub fn open_shop() -> TestClient {
-  admin = signed_in("admin")
-  admin.send(Server.flavors.add_classics())
-  small_menu = plan_with([(glazed, 20), (jam, 9), (lemon, 3), (maple, 2)])
-  _ = admin.send(Server.days.post(NewDay { day: tuesday, plan: small_menu }))
-  admin
-}
-
-// Saves an edit of Tuesday's plan, and agrees to whatever that undoes.
-pub fn save_plan(staff: TestClient, was: Plan, edited: Plan) {
-  agreed = staff.send(Server.days.fill_at_stake(tuesday))
-  _ = staff.send(Server.days.update(tuesday, Edit.of(was, edited), agreed))
-}
-
-pub fn set_counts(staff: TestClient, counts: [(Str, Count)]) {
-  was = staff.send(Server.days.plan(tuesday))
-  edited = Plan { ..was, batches: plan_with(counts).batches }
-  save_plan(staff, was, edited)
-}
 
 test "a day is refused if it's posted, past, empty or has an unknown flavor" with scenarios {
   play(() => {

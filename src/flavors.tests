@@ -1,32 +1,9 @@
 import sim
 import test_tabs { css }
 import server/scenarios { TestClient, anonymous }
-import ../share/allergens { Allergen }
 import ./account { joined, signed_in }
-import ./days { glazed, jam, lemon, maple, open_shop }
+import ./helpers { glazed, jam, lemon, maple, open_shop, saved_flavor, set_label }
 import ./main { play }
-
-pub fn saved_flavor(staff: TestClient, name: Str) -> Flavor {
-  staff.send(Server.flavors.list()).first_where(it => it.name == name) else never
-}
-
-pub fn set_retired(staff: TestClient, name: Str, is_retired: Bool) {
-  was = saved_flavor(staff, name)
-  _ = staff.send(Server.flavors.update(name, Edit.of(was, Flavor { ..was, is_retired })))
-}
-
-pub fn relabeling(
-  staff: TestClient,
-  name: Str,
-  contains: List<Allergen>?,
-) -> calls.ExportCall<Flavor> {
-  was = saved_flavor(staff, name)
-  Server.flavors.update(name, Edit.of(was, Flavor { ..was, contains }))
-}
-
-pub fn set_label(staff: TestClient, name: Str, contains: List<Allergen>?) {
-  _ = staff.send(relabeling(staff, name, contains))
-}
 
 test "a new shop has no flavors, which anyone can see" with scenarios {
   play(() => { expect anonymous().send(Server.flavors.list()).is_empty() })

@@ -3,14 +3,14 @@ import calls { Seen }
 import test_tabs { BrowserTab, css }
 import server/scenarios { TestClient, wait }
 import ../share/flavor { Flavor }
-import ./avoiding { kitchen_day }
-import ./correcting { open_lemon }
-import ./days { glazed, jam, lemon, maple, set_counts, tuesday }
-import ./flavors { saved_flavor, set_label }
+import ./helpers {
+  baking, by_flavor, close_now, confirm_fill, details, glazed, how_many, jam, kitchen_day, lemon,
+  maple, open_lemon, saved_flavor, set_counts, set_label, take_off, tuesday, two_orders, two_trays,
+}
 import ./kitchen { DayDetails }
 import ./main { play }
-import ./review { close_now, confirm_fill, details, two_orders }
-import ./taking_off { baking, by_flavor, take_off, two_trays }
+import ./review
+import ./flavors
 
 // The server saves what these steps send, but every reply is lost until the page gives up.
 fn lose_replies(tab: BrowserTab, steps: fn()) {
@@ -95,7 +95,7 @@ fn save_from(tab: BrowserTab, dialog: Opened) {
   if tab.count(css("dialog")) > 0 { return tab.click(presses(dialog).last() else never) }
   for turn, label in presses(dialog) {
     tab.click(label)
-    if turn == 0 and dialog is :taking_off { tab.type("How many have gone?", "1") }
+    if turn == 0 and dialog is :taking_off { tab.type(how_many, "1") }
     if turn == 0 and dialog is :new_flavor { tab.type("Name", "Ube") }
     if turn == 0 and dialog is :swapping { tab.type("Put in", "Raspberry Jam (7 spare)") }
   }

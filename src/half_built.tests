@@ -5,13 +5,13 @@ import test_tabs { BrowserTab, css }
 import server/scenarios { TestClient, wait }
 import ../share/allergens { Allergen }
 import ../share/wishes { OrderForm, Wishes }
-import ./avoiding { labeled_shop }
-import ./bake { six }
-import ./days { NewDay, glazed, lemon, maple, plan_with, tuesday }
-import ./flavors { set_label }
+import ./days { NewDay }
+import ./helpers {
+  close_now, details, glazed, labeled_shop, lemon, maple, ordering, plan_with, set_label, six,
+  tuesday,
+}
 import ./main { play }
-import ./orders { ordering }
-import ./review { close_now, details }
+import ./orders
 
 const tuesdays_form: Str = "/order/2027-03-02"
 const wednesdays_form: Str = "/order/2027-03-03"

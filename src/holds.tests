@@ -5,14 +5,15 @@ import test_tabs { BrowserTab, css }
 import server/scenarios { TestClient, wait }
 import ../share/wishes { OrderForm, Progress, Wishes }
 import ./account { joined }
-import ./avoiding { kitchen_day, labeled_shop, left_on_menu }
-import ./bake { six }
-import ./days { NewDay, glazed, lemon, plan_with, tuesday }
-import ./flavors { relabeling, set_label }
+import ./days { NewDay }
+import ./helpers {
+  close_now, confirm_fill, details, glazed, kitchen_day, labeled_shop, left_on_menu, lemon,
+  ordering, plan_with, relabeling, set_label, six, tuesday,
+}
 import ./main { play }
-import ./orders { ordering }
-import ./review { close_now, confirm_fill, details }
 import ./packing
+import ./review
+import ./orders
 
 const egg_hold: Str = "On hold: Lemon Drizzle contains egg."
 

@@ -5,12 +5,13 @@ import server/scenarios { TestClient, becomes_true }
 import ../share/flavor { Flavor }
 import ../share/wishes { Wishes }
 import ./account { joined }
-import ./bake { six }
-import ./days { glazed, maple, open_shop, set_counts, tuesday }
-import ./flavors { set_retired }
+import ./helpers {
+  close_now, details, glazed, maple, open_shop, ordering, set_counts, set_retired, six, tuesday,
+}
 import ./main { play }
-import ./orders { ordering }
-import ./review { close_now, details }
+import ./flavors
+import ./review
+import ./orders
 
 const walnut: Str = "Walnut Crunch"
 const pistachio: Str = "Pistachio"

@@ -1,4 +1,5 @@
-import ./bake { bake_of, six }
+import ./bake { bake_of }
+import ./helpers { six }
 
 test "filling again is advised when a spare doughnut helps only by way of another box" {
   var bake = bake_of([("Glazed", 11), ("Jam", 6), ("Lemon", 6)])

@@ -1,10 +1,9 @@
 import test_tabs { css, open_tab }
 import server/scenarios { becomes_true }
 import ../share/wishes { Wishes }
-import ./bake { six }
-import ./days { NewDay, jam, maple, open_shop, plan_with, tuesday }
+import ./days { NewDay }
+import ./helpers { jam, maple, open_shop, ordering, plan_with, six, tuesday }
 import ./main { play }
-import ./orders { ordering }
 
 test "a visitor watches the menu appear, run down and sell out" with scenarios, test_tabs {
   play(() => {

@@ -1,11 +1,10 @@
 import test_tabs { css }
 import server/scenarios { wait }
 import ./account { joined }
-import ./bake { six }
-import ./days { glazed, jam, lemon, maple, open_shop, set_counts, tuesday }
+import ./helpers {
+  cancel_box, glazed, jam, lemon, maple, open_shop, ordering, set_counts, six, tuesday,
+}
 import ./main { play }
-import ./orders { ordering }
-import ./packing { cancel_box }
 
 test "a customer sees only their own box, and canceling it frees its must-haves"
     with scenarios, test_tabs {

@@ -3,17 +3,14 @@ import tasks
 import test_tabs { css, open_tab }
 import server/scenarios { anonymous, becomes_true, kill, start, wait }
 import ./account { join_by_form, joined }
-import ./bake { six }
-import ./days { NewDay, glazed, jam, lemon, maple, open_shop, plan_with, set_counts, tuesday }
-import ./flavors { set_label }
-import ./main { play }
-import ./review { details }
-import ./my_boxes
-import ./packing
-
-pub fn ordering(name: Str, wishes: Wishes) -> calls.ExportCall<Int> {
-  Server.orders.place(tuesday, OrderForm { wishes, name })
+import ./days { NewDay }
+import ./helpers {
+  cancel_box, details, glazed, jam, lemon, maple, open_shop, ordering, plan_with, set_counts,
+  set_label, six, tuesday,
 }
+import ./main { play }
+import ./my_boxes
+import ./review
 
 test "five people race for the last two Maples, and exactly two get one" with scenarios {
   play(() => {
@@ -186,8 +183,7 @@ test "a new order starts with the nevers and allergens last set, whatever became
         }
         (:withdraw, some(box)) =>
           ann.send(Server.orders.withdraw(box.day, box.number, Seen.of(box.form)))
-        (:be_canceled, some(box)) =>
-          packing.cancel_box(admin, box.day, box.number, "The oven broke.")
+        (:be_canceled, some(box)) => cancel_box(admin, box.day, box.number, "The oven broke.")
       }
 
       expect ann.send(Server.orders.blank_form()).wishes == last_set

@@ -4,11 +4,12 @@ import server/scenarios { TestClient, wait }
 import ../share/day { Stage }
 import ../share/wishes { OrderForm }
 import ./account { joined }
-import ./bake { six }
-import ./days { glazed, lemon, maple, open_shop, set_counts, tuesday }
+import ./helpers {
+  close_now, confirm_fill, details, glazed, lemon, maple, open_shop, set_counts, six, tuesday,
+  two_orders,
+}
 import ./main { play }
 import ./people { invited }
-import ./review { close_now, confirm_fill, details, two_orders }
 import ./orders
 
 fn confirmed_day() -> (TestClient, TestClient, TestClient) {
@@ -20,12 +21,6 @@ fn confirmed_day() -> (TestClient, TestClient, TestClient) {
 
 fn packing_first_box(staff: TestClient) -> calls.ExportCall<()> {
   Server.packing.set_progress(tuesday, Seen.of(details(staff).boxes[0]), :packed)
-}
-
-pub fn cancel_box(staff: TestClient, day: Date, number: Int, reason: Reason) {
-  boxes = staff.send(Server.kitchen.day_details(day)).boxes
-  seen = Seen.of(boxes.first_where(box => box.number == number) else never)
-  staff.send(Server.packing.cancel(day, seen, reason))
 }
 
 test "a box is packed from its list and handed over, while its customer watches"

@@ -1,32 +1,12 @@
 import test_tabs { css }
 import server/scenarios { TestClient, kill, start, wait }
-import ./account { joined }
-import ./bake { six }
-import ./days { glazed, jam, lemon, maple, open_shop, tuesday }
-import ./kitchen { DayDetails }
+import ./helpers {
+  close_now, confirm_fill, details, glazed, jam, lemon, maple, ordering, six, tuesday, two_orders,
+}
 import ./main { play }
-import ./orders { ordering }
 import ./menu
 import ./my_boxes
-
-// Ann insists on both Maples and rules out Lemon. Bo accepts only Lemon and Maple, so he'll get the
-// three Lemons and be three short. Returns the admin, Ann and Bo.
-pub fn two_orders() -> (TestClient, TestClient, TestClient) {
-  (admin, ann, bo) = (open_shop(), joined("ann"), joined("bo"))
-  _ = ann.send(ordering("Ann", six([maple, maple], nevers: [lemon])))
-  _ = bo.send(ordering("Bo", six(nevers: [glazed, jam])))
-  (admin, ann, bo)
-}
-
-pub fn details(staff: TestClient) -> DayDetails { staff.send(Server.kitchen.day_details(tuesday)) }
-
-pub fn close_now(staff: TestClient) {
-  staff.send(Server.review.close_early(tuesday, Seen.of(details(staff).summary.cutoff)))
-}
-
-pub fn confirm_fill(staff: TestClient) {
-  staff.send(Server.review.confirm(tuesday, Seen.of(details(staff).fingerprint)))
-}
+import ./days
 
 test "the boxes are filled at the cutoff, even if the server was down then" with scenarios {
   play(() => {

@@ -2,11 +2,12 @@ import calls { Seen }
 import test_tabs { css, open_tab }
 import server/scenarios { TestClient, becomes_true }
 import ./account { joined, signed_in }
-import ./days { NewDay, glazed, open_shop, plan_with, tuesday }
+import ./days { NewDay }
+import ./helpers { close_now, details, open_shop, save_plan, tuesday }
 import ./main { play }
 import ./people { invited }
-import ./review { close_now }
 import ./menu
+import ./review
 
 test "an admin names the shop, and a visitor's page follows" with scenarios, test_tabs {
   play(() => {
@@ -46,7 +47,7 @@ fn set_cutoff(staff: TestClient, days_before: Int, hour: Int) {
   was = staff.send(Server.days.plan(tuesday))
   var edited = copy was
   (edited.cutoff.days_before, edited.cutoff.time.hour) = (days_before, hour)
-  days.save_plan(staff, was, edited)
+  save_plan(staff, was, edited)
 }
 
 test "a new time zone can't leave a day taking orders after its pickup" with scenarios {
@@ -82,7 +83,7 @@ test "whatever staff do, orders close by the end of their pickup day" (steps: [C
     set_cutoff(admin, 0, 20)
     var time_zone = "UTC"
     for step in steps {
-      was = review.details(admin)
+      was = details(admin)
       match step {
         :move(place)
             if was.summary.stage is :ordering

@@ -2,8 +2,8 @@
 // would notice if a rule were weakened or removed.
 
 import ../share/wishes { Progress }
-import ./bake { bake_of, six }
-import ./days { tuesday }
+import ./bake { bake_of }
+import ./helpers { six, tuesday }
 
 const morning = Moment.epoch()
 const staff = Role.staff.rank()

@@ -1,15 +1,11 @@
 // The counts that "Post a day" starts from.
 import test_tabs
 import server/scenarios { TestClient, kill, start }
-import ./days { glazed, lemon, save_plan, set_counts, tuesday }
-import ./flavors { set_retired }
-import ./main { play }
-import ./taking_off { baking, two_trays }
-
-pub fn suggested(staff: TestClient) -> List<(Text, Int)> {
-  batches = staff.send(Server.days.suggestion()).plan.batches
-  batches.filter(it => it.count > 0).map(it => (it.flavor, Int(it.count)))
+import ./helpers {
+  baking, glazed, lemon, save_plan, set_counts, set_retired, suggested, tuesday, two_trays,
 }
+import ./main { play }
+import ./days
 
 test "a new day starts from the counts that staff gave, and not from what's left"
     with scenarios, test_tabs {

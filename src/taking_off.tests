@@ -7,24 +7,20 @@ import ../share/day { Gone }
 import ../share/flavor { Flavor }
 import ../share/wishes { Wishes }
 import ./account { joined }
-import ./avoiding { kitchen_day, labeled_shop, left_on_menu }
-import ./bake { six }
-import ./days { glazed, jam, lemon, maple, plan_with, set_counts, tuesday }
+import ./helpers {
+  baking, by_flavor, close_now, confirm_fill, details, glazed, how_many, jam, kitchen_day,
+  left_on_menu, lemon, ordering, plan_with, set_counts, six, take_off, tuesday, two_trays,
+}
 import ./main { play }
-import ./orders { ordering }
 import ./people { invited }
-import ./review { close_now, confirm_fill, details }
 import ./menu
 import ./flavors
-
-// Returns the admin and Ann.
-pub fn two_trays() -> (TestClient, TestClient) { labeled_shop([(glazed, 24), (lemon, 12)]) }
+import ./days
+import ./review
 
 fn taking(gone: Gone, flavor: Str) -> calls.ExportCall<()> {
   Server.days.take_off(tuesday, flavor, gone)
 }
-
-pub fn baking(staff: TestClient) -> List<Int> { details(staff).trays.map(tray => tray.baking) }
 
 // Returns how many Glazed and how many Lemon each box has.
 fn contents(staff: TestClient) -> List<(Size, Size)> {
@@ -146,20 +142,6 @@ test "taking off races an order for the same doughnuts, and exactly one wins" wi
 }
 
 // ## Through the page
-
-const how_many: Str = "How many have gone?"
-
-pub fn by_flavor(staff: TestClient) -> BrowserTab {
-  tab = staff.open_tab(kitchen_day)
-  tab.click("By flavor")
-  tab
-}
-
-pub fn take_off(tab: BrowserTab, typed: Str, flavor: Str) {
-  tab.click("Take off {flavor}")
-  tab.type(how_many, typed)
-  tab.click("Take them off")
-}
 
 // Each has a flavor, and how many are baking, must-haves, surprises and spare.
 fn rows(tab: BrowserTab) -> List<Text> {

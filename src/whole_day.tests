@@ -8,17 +8,20 @@ import ../share/flavor { Flavor }
 import ../share/wishes { OrderForm }
 import ./account { joined }
 import ./bake { Bake }
-import ./days { open_shop, save_plan, tuesday }
-import ./flavors { set_label, set_retired }
+import ./helpers {
+  close_now, confirm_fill, details, open_shop, ordering, save_plan, set_label, set_retired,
+  suggested, tuesday,
+}
 import ./kitchen { KitchenBox }
 import ./main { play }
-import ./orders { ordering }
 import ./plain_day { PlainBox, PlainDay, Step, drawn_day, flavor_names }
-import ./review { close_now, confirm_fill, details }
-import ./suggesting { suggested }
 import ./menu
 import ./my_boxes
 import ./packing
+import ./days
+import ./flavors
+import ./orders
+import ./review
 
 type StepCount = Int where 20 <= it <= 100
 

@@ -1,0 +1,172 @@
+// What the test files share. A helper that only one of them uses stays in that file. The ones that
+// came with Stet's starter stay where its guide says: `play` in main.tests, `joined` and
+// `signed_in` in account.tests, and `invited` in people.tests.
+//
+// A scene starts on Monday 2027-03-01, just after 09:00 UTC. A helper that names no day means
+// Tuesday.
+import calls { Edit, Seen }
+import test_tabs { BrowserTab }
+import time { Date }
+import server/scenarios { TestClient }
+import ../share/allergens { Allergen }
+import ../share/day { Batch, Count, LocalCutoff, Plan }
+import ../share/flavor { Flavor }
+import ../share/wishes { OrderForm, Wishes }
+import ./account { joined, signed_in }
+import ./days { NewDay }
+import ./kitchen { DayDetails }
+import ./packing { Reason }
+import ./people { invited }
+import ./flavors
+import ./menu
+import ./orders
+import ./review
+
+// ## Names and values
+
+pub const tuesday = Date { year: 2027, month: 3, day: 2 }
+pub const glazed: Str = "Honey Glazed"
+pub const jam: Str = "Raspberry Jam"
+pub const lemon: Str = "Lemon Drizzle"
+pub const maple: Str = "Maple Pecan"
+pub const kitchen_day: Str = "/kitchen/2027-03-02"
+
+pub fn six(
+  must_haves: List<Text> = [],
+  nevers: List<Text> = [],
+  avoids: List<Allergen> = [],
+) -> Wishes {
+  Wishes { size: :half_dozen, must_haves, nevers, avoids }
+}
+
+pub fn plan_with(counts: [(Str, Count)]) -> Plan {
+  cutoff = LocalCutoff { days_before: 1, time: time.TimeOfDay.parse("18:00") else never }
+  Plan { cutoff, batches: counts.map(((flavor, count)) => Batch { flavor, count }) }
+}
+
+// ## Shops to start from
+
+// Posts a small menu for Tuesday, whose cutoff is in nine hours. Returns the admin.
+pub fn open_shop() -> TestClient {
+  admin = signed_in("admin")
+  admin.send(Server.flavors.add_classics())
+  small_menu = plan_with([(glazed, 20), (jam, 9), (lemon, 3), (maple, 2)])
+  _ = admin.send(Server.days.post(NewDay { day: tuesday, plan: small_menu }))
+  admin
+}
+
+// Ann insists on both Maples and rules out Lemon. Bo accepts only Lemon and Maple, so he'll get the
+// three Lemons and be three short. Returns the admin, Ann and Bo.
+pub fn two_orders() -> (TestClient, TestClient, TestClient) {
+  (admin, ann, bo) = (open_shop(), joined("ann"), joined("bo"))
+  _ = ann.send(ordering("Ann", six([maple, maple], nevers: [lemon])))
+  _ = bo.send(ordering("Bo", six(nevers: [glazed, jam])))
+  (admin, ann, bo)
+}
+
+// Labels Glazed, Lemon and Maple, and posts these counts for Tuesday. Returns the admin and Ann.
+pub fn labeled_shop(counts: [(Str, Count)]) -> (TestClient, TestClient) {
+  admin = open_shop()
+  for flavor in [glazed, lemon] { set_label(admin, flavor, some([:wheat])) }
+  set_label(admin, maple, some([:wheat, :tree_nuts]))
+  set_counts(admin, counts)
+  (admin, joined("ann"))
+}
+
+// Posts 24 Glazed and 12 Lemon, both labeled wheat. Returns the admin and Ann.
+pub fn two_trays() -> (TestClient, TestClient) { labeled_shop([(glazed, 24), (lemon, 12)]) }
+
+// ## Reading from the server
+
+pub fn details(staff: TestClient) -> DayDetails { staff.send(Server.kitchen.day_details(tuesday)) }
+
+pub fn baking(staff: TestClient) -> List<Int> { details(staff).trays.map(tray => tray.baking) }
+
+pub fn left_on_menu(anyone: TestClient, flavor: Str) -> Int? {
+  anyone.send(Server.menu.for_day(tuesday)).items.first_where(it => it.flavor.name == flavor)?.left
+}
+
+pub fn suggested(staff: TestClient) -> List<(Text, Int)> {
+  batches = staff.send(Server.days.suggestion()).plan.batches
+  batches.filter(it => it.count > 0).map(it => (it.flavor, Int(it.count)))
+}
+
+pub fn saved_flavor(staff: TestClient, name: Str) -> Flavor {
+  staff.send(Server.flavors.list()).first_where(it => it.name == name) else never
+}
+
+// ## Calls that a scene may send later, race or expect to fail
+
+pub fn ordering(name: Str, wishes: Wishes) -> calls.ExportCall<Int> {
+  Server.orders.place(tuesday, OrderForm { wishes, name })
+}
+
+pub fn relabeling(
+  staff: TestClient,
+  name: Str,
+  contains: List<Allergen>?,
+) -> calls.ExportCall<Flavor> {
+  was = saved_flavor(staff, name)
+  Server.flavors.update(name, Edit.of(was, Flavor { ..was, contains }))
+}
+
+// ## Steps through the server
+
+// Saves an edit of Tuesday's plan, and agrees to whatever that undoes.
+pub fn save_plan(staff: TestClient, was: Plan, edited: Plan) {
+  agreed = staff.send(Server.days.fill_at_stake(tuesday))
+  _ = staff.send(Server.days.update(tuesday, Edit.of(was, edited), agreed))
+}
+
+pub fn set_counts(staff: TestClient, counts: [(Str, Count)]) {
+  was = staff.send(Server.days.plan(tuesday))
+  edited = Plan { ..was, batches: plan_with(counts).batches }
+  save_plan(staff, was, edited)
+}
+
+pub fn set_label(staff: TestClient, name: Str, contains: List<Allergen>?) {
+  _ = staff.send(relabeling(staff, name, contains))
+}
+
+pub fn set_retired(staff: TestClient, name: Str, is_retired: Bool) {
+  was = saved_flavor(staff, name)
+  _ = staff.send(Server.flavors.update(name, Edit.of(was, Flavor { ..was, is_retired })))
+}
+
+pub fn close_now(staff: TestClient) {
+  staff.send(Server.review.close_early(tuesday, Seen.of(details(staff).summary.cutoff)))
+}
+
+pub fn confirm_fill(staff: TestClient) {
+  staff.send(Server.review.confirm(tuesday, Seen.of(details(staff).fingerprint)))
+}
+
+pub fn cancel_box(staff: TestClient, day: Date, number: Int, reason: Reason) {
+  boxes = staff.send(Server.kitchen.day_details(day)).boxes
+  seen = Seen.of(boxes.first_where(box => box.number == number) else never)
+  staff.send(Server.packing.cancel(day, seen, reason))
+}
+
+// ## Steps on the page
+
+pub const how_many: Str = "How many have gone?"
+
+pub fn by_flavor(staff: TestClient) -> BrowserTab {
+  tab = staff.open_tab(kitchen_day)
+  tab.click("By flavor")
+  tab
+}
+
+pub fn take_off(tab: BrowserTab, typed: Str, flavor: Str) {
+  tab.click("Take off {flavor}")
+  tab.type(how_many, typed)
+  tab.click("Take them off")
+}
+
+// Sam opens Lemon Drizzle, which is labeled wheat. Returns his tab, and Tia.
+pub fn open_lemon() -> (BrowserTab, TestClient) {
+  (tia, _) = labeled_shop([(glazed, 24), (lemon, 12)])
+  sam = invited("sam", :staff).0.open_tab("/flavors")
+  sam.click("Edit {lemon}")
+  (sam, tia)
+}
