@@ -7,14 +7,13 @@ import ../share/wishes { OrderForm, TakenOff, Wishes }
 import ./account { joined, signed_in }
 import ./days { NewDay }
 import ./helpers {
-  close_now, details, glazed, jam, labeled_shop, lemon, maple, open_shop, ordering, plan_with,
-  set_counts, set_label, six, tuesday, two_orders,
+  close_now, glazed, jam, labeled_shop, lemon, maple, marking, open_shop, ordering, plan_with,
+  seen_box, set_counts, set_label, six, swapping, tuesday, two_orders,
 }
 import ./main { play }
 import ./people { invited }
 import ./packing
 import ./reset
-import ./review
 import ./orders
 
 // This fails if a user can see or change what's another's, or use what's only for staff. It finds
@@ -70,17 +69,16 @@ test "no customer can tell what's in a fill that isn't confirmed" with scenarios
   two_worlds.run(play, worlds => {
     (admin, ann, bo) = two_orders()
     close_now(admin)
-    unswapped = Seen.of(details(admin).boxes[0])
-    surprises = Seen.of(unswapped.value.surprises)
+    packing_it = marking(admin, 1, :packed)
+    (one, other) = (swapping(admin, 1, jam, glazed), swapping(admin, 1, glazed, jam))
     _ = worlds.secretly_either(
       owner: admin,
       outsiders: [ann, bo],
-      () => admin.post_call(Server.review.swap(tuesday, 1, surprises, jam, glazed)),
-      () => admin.post_call(Server.review.swap(tuesday, 1, surprises, glazed, jam)),
+      () => admin.post_call(one),
+      () => admin.post_call(other),
     )
     worlds.also_get(["2027-03-02", "1"])
     try_other_calls([ann, bo])
-    packing_it = Server.packing.set_progress(tuesday, unswapped, :packed)
     for outsider in [ann, bo] {
       expect outsider.send(packing_it) fails e and e.kind is :forbidden
     }
@@ -93,12 +91,12 @@ test "no customer can tell whether a surprise that isn't confirmed clashes" with
     (admin, ann) = labeled_shop([(glazed, 24), (lemon, 1), (maple, 12)])
     _ = ann.send(ordering("Ann", six(avoids: [:egg])))
     close_now(admin)
-    surprises = Seen.of(details(admin).boxes[0].surprises)
+    (one, other) = (swapping(admin, 1, lemon, glazed), swapping(admin, 1, maple, glazed))
     _ = worlds.secretly_either(
       owner: admin,
       outsiders: [ann],
-      () => admin.post_call(Server.review.swap(tuesday, 1, surprises, lemon, glazed)),
-      () => admin.post_call(Server.review.swap(tuesday, 1, surprises, maple, glazed)),
+      () => admin.post_call(one),
+      () => admin.post_call(other),
     )
     set_label(admin, lemon, some([:egg]))
     worlds.also_get(["2027-03-02", "1"])
@@ -110,7 +108,7 @@ test "nobody else can tell why a box was canceled" with scenarios {
   set_time_limit(5m)
   two_worlds.run(play, worlds => {
     (admin, ann, bo) = two_orders()
-    box = Seen.of(details(admin).boxes[0])
+    box = seen_box(admin, 1)
     _ = worlds.secretly_either(
       owner: ann,
       outsiders: [bo, anonymous()],

@@ -8,10 +8,9 @@ import ./account { joined }
 import ./days { NewDay }
 import ./helpers {
   close_now, confirm_fill, details, glazed, kitchen_day, labeled_shop, left_on_menu, lemon, maple,
-  open_shop, ordering, plan_with, set_counts, six, tuesday,
+  open_shop, ordering, plan_with, set_counts, six, swapping, tuesday,
 }
 import ./main { play }
-import ./review
 import ./flavors
 import ./orders
 
@@ -31,8 +30,7 @@ test "a clashing flavor is neither filled nor swapped in" with scenarios, test_t
     tab.click("Swap in box 1")
     expect tab.texts(css("[name=taken] option"))
       == ["Honey Glazed (18 spare)", "Lemon Drizzle (18 spare)"]
-    surprises = Seen.of(details(admin).boxes[0].surprises)
-    expect admin.send(Server.review.swap(tuesday, 1, surprises, glazed, maple)) fails e
+    expect admin.send(swapping(admin, 1, glazed, maple)) fails e
       and e.message == "Maple Pecan contains tree nuts, which this box avoids."
 
     confirm_fill(admin)

@@ -4,24 +4,16 @@ import tasks
 import test_tabs { css }
 import server/scenarios { TestClient, wait }
 import ./helpers {
-  cancel_box, close_now, confirm_fill, details, glazed, jam, lemon, maple, ordering, plan_with, six,
-  tuesday, two_orders,
+  cancel_box, close_now, confirm_fill, details, glazed, jam, lemon, maple, marking, ordering,
+  plan_with, six, swapping, tuesday, two_orders,
 }
 import ./kitchen { DayDetails }
 import ./main { play }
 import ./people { invited }
-import ./packing
 import ./review
 import ./days
 
 const plan_form: Str = "/kitchen/2027-03-02/plan"
-
-// Swaps one of Ann's surprises for the other flavor that she accepts.
-fn swap_one(staff: TestClient) {
-  surprises = details(staff).boxes[0].surprises
-  (given, taken) = if surprises.has(jam) { (jam, glazed) } else { (glazed, jam) }
-  staff.send(Server.review.swap(tuesday, 1, Seen.of(surprises), given, taken))
-}
 
 test "a new cutoff asks before it drops a fill that was made while the form was open"
     with scenarios, test_tabs {
@@ -29,7 +21,7 @@ test "a new cutoff asks before it drops a fill that was made while the form was 
     (admin, ann, _) = two_orders()
     tab = invited("sam", :staff).0.open_tab(plan_form)
     close_now(admin)
-    swap_one(admin)
+    admin.send(swapping(admin, 1, jam, glazed))
     swapped = details(admin)
     wait(5s)
     tab.type("Cutoff time", "17:00")
@@ -57,7 +49,7 @@ test "new counts are refused if a swap is made while the question is up, and can
     tab.type(lemon, "7")
     tab.click("Save")
     expect tab.is_visible("The unpacked boxes are filled afresh, and any swaps in them are lost.")
-    swap_one(admin)
+    admin.send(swapping(admin, 1, jam, glazed))
     swapped = details(admin)
     wait(each(0s, 5s))  // The page may have heard of the swap by then, or not.
     tab.click("Save and fill afresh")
@@ -108,11 +100,10 @@ test "agreed counts race a swap, and exactly one wins" with scenarios {
     close_now(staff[0])
     change = Edit.of(staff[0].send(Server.days.plan(tuesday)), plan_with([(jam, 9), (maple, 2)]))
     saving = Server.days.update(tuesday, change, staff[0].send(Server.days.fill_at_stake(tuesday)))
-    surprises = Seen.of(details(staff[1]).boxes[0].surprises)
-    swapping = Server.review.swap(tuesday, 1, surprises, jam, glazed)
+    swap = swapping(staff[1], 1, jam, glazed)
     simulate(only: [], () => {
       replies = tasks.map_index(2, i => {
-        if i == 0 { staff[0].post_call(saving) } else { staff[1].post_call(swapping) }
+        if i == 0 { staff[0].post_call(saving) } else { staff[1].post_call(swap) }
       })
 
       jams = details(staff[0]).boxes[0].surprises.count(it => it == jam)
@@ -139,14 +130,14 @@ fn carry_out(staff: TestClient, work: Work) {
       staff.send(Server.review.resume_orders(tuesday, fill))
       _ = staff.send(ordering("By phone", six()))
     }
-    :swap if not is_packed => swap_one(staff)
+    :swap if not is_packed => {
+      (given, taken) = if day.boxes[0].surprises.has(jam) { (jam, glazed) } else { (glazed, jam) }
+      staff.send(swapping(staff, 1, given, taken))
+    }
     :refill => staff.send(Server.review.refill(tuesday, fill))
     :pack_or_unpack => {
       confirm_fill(staff)
-      box = Seen.of(day.boxes[0])
-      staff.send(
-        Server.packing.set_progress(tuesday, box, if is_packed { :waiting } else { :packed })
-      )
+      staff.send(marking(staff, 1, if is_packed { :waiting } else { :packed }))
       staff.send(Server.review.reopen(tuesday, fill))
     }
     :cancel if day.boxes.size > 1 => cancel_box(staff, tuesday, day.boxes[1].number, "Sorry.")

@@ -3,17 +3,8 @@ import sim
 import test_tabs { BrowserTab, css }
 import server/scenarios { TestClient, wait }
 import ../share/allergens { Allergen }
-import ./helpers { lemon, open_lemon, saved_flavor, set_label }
+import ./helpers { lemon, open_lemon, press_until_closed, saved_flavor, set_label }
 import ./main { play }
-
-// A save may be stopped once, and again for a correction that the page only hears of after that.
-fn save(tab: BrowserTab, stops: Int = 1) {
-  for _ in 0..=stops {
-    if tab.count(css("dialog")) > 0 { tab.click("Save") }
-  }
-
-  expect tab.count(css("dialog")) == 0
-}
 
 test "two corrections to one label both count" with scenarios, test_tabs {
   play(() => {
@@ -28,7 +19,7 @@ test "two corrections to one label both count" with scenarios, test_tabs {
     for label in clicks { sam.click(label) }
     set_label(tia, lemon, some([:egg, :wheat]))
     wait(each(0s, 5s))  // His page may have heard by then, or not.
-    save(sam)
+    press_until_closed(sam, "Save", at_most: 2)
     expect saved_flavor(tia, lemon).contains == some(both)
 
     for label in ["Edit {lemon}", "egg", "Save"] { sam.click(label) }
@@ -47,7 +38,7 @@ test "the dialog shows a colleague's correction beside his own, and he can take 
     sam.click("egg")  // This takes back his own tick, and leaves hers.
     expect ticked_in(sam) == [:milk, :egg]
     sam.click("egg")
-    save(sam)
+    press_until_closed(sam, "Save", at_most: 2)
     expect saved_flavor(tia, lemon).contains == some([:milk])
   })
 }
@@ -60,7 +51,7 @@ test "two people who each take off one of two allergens leave the flavor unlabel
     wait(3s)
     sam.click("egg")
     set_label(tia, lemon, some([:egg]))
-    save(sam)
+    press_until_closed(sam, "Save", at_most: 2)
     expect saved_flavor(tia, lemon).contains is none
   })
 }
@@ -74,7 +65,7 @@ test "an allergen that a colleague takes off and puts back stays on" with scenar
       wait(3s)
     }
 
-    save(sam)
+    press_until_closed(sam, "Save", at_most: 2)
     expect saved_flavor(tia, lemon).contains == some([:milk, :wheat])
   })
 }
@@ -122,7 +113,11 @@ test "a save adds what its editor ticked, and drops only what he saw on the labe
     if is_behind { set_label(tia, lemon, drawn_label()) }
     before = saved_flavor(tia, lemon).contains
     (shown, says_none) = (ticked_in(sam), sam.is_checked("None of these"))
-    save(sam, stops: Int(turns.has(:tia_saves)) + Int(is_behind))
+
+    // A save may be stopped once, and again for a correction that the page only hears of after
+    // that.
+    stops = Int(turns.has(:tia_saves)) + Int(is_behind)
+    press_until_closed(sam, "Save", at_most: stops + 1)
     after = saved_flavor(tia, lemon).contains
     expect (after else []) == in_play.filter(
       it => his_ticks.has(it) or (before?.has(it) == true and not taken_off.has(it))

@@ -2,11 +2,11 @@
 import sim
 import test_tabs { BrowserTab, css }
 import server/scenarios { TestClient, wait }
-import ../share/day { Count }
+import ../share/day { Count, Plan }
 import ../share/flavor { Flavor }
 import ./helpers {
-  baking, close_now, glazed, kitchen_day, lemon, plan_with, save_plan, set_counts, set_retired,
-  tuesday, two_trays,
+  baking, close_now, cutoff_at, edit_plan, glazed, kitchen_day, lemon, plan_with, set_counts,
+  set_cutoff, set_retired, taking, tuesday, two_trays,
 }
 import ./main { play }
 import ./people { invited }
@@ -28,9 +28,9 @@ test "a form doesn't put back doughnuts that have gone, though another count has
     (sam, tia) = open_form()
     if each(false, true) {
       set_counts(sam, [(glazed, 24), (lemon, 24)])
-      sam.send(Server.days.take_off(tuesday, glazed, 7))
+      sam.send(taking(7, glazed))
     } else {
-      sam.send(Server.days.take_off(tuesday, glazed, 7))
+      sam.send(taking(7, glazed))
       set_counts(sam, [(glazed, 17), (lemon, 24)])
     }
 
@@ -66,10 +66,10 @@ test "the refusal tells of a new cutoff too, and isn't used up by a count that d
     (sam, tia) = open_form()
     tia.type("Cutoff time", "17:00")
     tia.type(lemon, "-1")
-    was = sam.send(Server.days.plan(tuesday))
-    var edited = plan_with([(glazed, 20), (lemon, 12)])
-    (edited.cutoff.days_before, edited.cutoff.time.hour) = (0, 5)
-    save_plan(sam, was, edited)
+    edit_plan(sam, plan => {
+      plan = Plan { ..plan_with([(glazed, 20), (lemon, 12)]), cutoff: cutoff_at(0, 5) }
+    })
+
     wait(5s)
     tia.click("Save")
     expect tia.count(css(".field-error")) == 1
@@ -87,10 +87,7 @@ test "a new cutoff alone stops the save once, if typing had begun" with scenario
     (sam, tia) = open_form()
     types_first = each(false, true)
     if types_first { tia.type(glazed, "30") }
-    was = sam.send(Server.days.plan(tuesday))
-    var edited = copy was
-    edited.cutoff.time.hour = 16
-    save_plan(sam, was, edited)
+    set_cutoff(sam, days_before: 1, hour: 16)
     wait(5s)
     if not types_first { tia.type(glazed, "30") }
     tia.click("Save")
@@ -112,7 +109,7 @@ test "on a closed day, a count that changes before or during the question refuse
     tia.type(glazed, "30")
     is_asked = each(false, true)
     if is_asked { tia.click("Save") }
-    for flavor in [glazed, lemon] { sam.send(Server.days.take_off(tuesday, flavor, 7)) }
+    for flavor in [glazed, lemon] { sam.send(taking(7, flavor)) }
     wait(5s)
     tia.click(if is_asked { "Save and fill afresh" } else { "Save" })
     expect is_refused(tia) and baking(sam) == [17, 5]
@@ -125,12 +122,12 @@ test "one refusal covers a change that the page has heard of, and one that it ha
     with scenarios, test_tabs {
   play(() => {
     (sam, tia) = open_form()
-    sam.send(Server.days.take_off(tuesday, glazed, 7))
+    sam.send(taking(7, glazed))
     wait(5s)
     tia.type(glazed, "30")
     tia.set_network(:lost_reply(999), only: "/_calls/live")
     wait(40s)
-    sam.send(Server.days.take_off(tuesday, lemon, 2))
+    sam.send(taking(2, lemon))
     tia.click("Save")
     expect tia.has_text(css(".form-error"), "Honey Glazed is now 17. Lemon Drizzle is now 10.")
     tia.click("Save")
@@ -145,7 +142,7 @@ test "a retired flavor that sells out isn't put back" with scenarios, test_tabs 
     tia.type(glazed, "30")
     is_typed = each(false, true)
     if is_typed { tia.type(lemon, "14") }
-    sam.send(Server.days.take_off(tuesday, lemon, 12))
+    sam.send(taking(12, lemon))
     wait(each(0s, 5s))
     tia.click("Save")
     expect tia.has_text(css(".form-error"), "Lemon Drizzle is now 0.")
@@ -180,7 +177,7 @@ test "a save is refused once, with the new counts, whenever a count has changed"
       row = Sim.below(2)
       match event {
         :take_off => {
-          sam.send(Server.days.take_off(tuesday, both[row], 2))
+          sam.send(taking(2, both[row]))
           saved[row] -= 2
           changed.add(row)
         }

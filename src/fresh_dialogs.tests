@@ -5,7 +5,8 @@ import server/scenarios { TestClient, wait }
 import ../share/flavor { Flavor }
 import ./helpers {
   baking, by_flavor, close_now, confirm_fill, details, glazed, how_many, jam, kitchen_day, lemon,
-  maple, open_lemon, saved_flavor, set_counts, set_label, take_off, tuesday, two_orders, two_trays,
+  maple, open_lemon, press_until_closed, saved_flavor, set_counts, set_label, swapping, take_off,
+  tuesday, two_orders, two_trays,
 }
 import ./kitchen { DayDetails }
 import ./main { play }
@@ -19,12 +20,6 @@ fn lose_replies(tab: BrowserTab, steps: fn()) {
   wait(1m)
   expect tab.has_text(css("body"), "This may or may not have been saved")
   tab.set_network(:ok)
-}
-
-// A save from a fresh dialog may be stopped once, if that leaves the dialog open.
-fn press_again_if_stopped(tab: BrowserTab, button: Str) {
-  if tab.count(css("dialog")) > 0 { tab.click(button) }
-  expect tab.count(css("dialog")) == 0
 }
 
 test "a later sale is counted, and a second press in the first dialog isn't"
@@ -43,7 +38,7 @@ test "a later sale is counted, and a second press in the first dialog isn't"
     wait(10m)
     take_off(tab, "1", glazed)
     expect tab.is_visible("Took off 1 Honey Glazed.") == (baking(admin) == [22, 12])
-    press_again_if_stopped(tab, "Take them off")
+    press_until_closed(tab, "Take them off", at_most: 1)  // It may have been stopped once.
     expect baking(admin) == [22, 12]
   })
 }
@@ -60,7 +55,7 @@ test "a label's correction is saved again after a colleague has undone it"
     set_label(tia, lemon, some([:wheat]))
     wait(5s)
     for label in ["Edit {lemon}", "egg", "Save"] { sam.click(label) }
-    press_again_if_stopped(sam, "Save")
+    press_until_closed(sam, "Save", at_most: 1)  // It may have been stopped once.
     expect saved_flavor(tia, lemon).contains == some([:egg, :wheat])
   })
 }
@@ -101,21 +96,16 @@ fn save_from(tab: BrowserTab, dialog: Opened) {
   }
 }
 
-fn swap(staff: TestClient, given: Str, taken: Str) {
-  surprises = Seen.of(details(staff).boxes[0].surprises)
-  staff.send(Server.review.swap(tuesday, 1, surprises, given, taken))
-}
-
 fn undo(staff: TestClient, dialog: Opened) {
   fill = Seen.of(details(staff).fingerprint)
   match dialog {
     :taking_off => set_counts(staff, [(glazed, 20), (jam, 9), (lemon, 3), (maple, 2)])
     :new_flavor => set_label(staff, "Ube", none)
     :flavor => set_label(staff, lemon, none)
-    :swapping => swap(staff, jam, glazed)
+    :swapping => staff.send(swapping(staff, 1, jam, glazed))
     :closing => staff.send(Server.review.resume_orders(tuesday, fill))
     :resuming => close_now(staff)
-    :refilling => swap(staff, jam, glazed)
+    :refilling => staff.send(swapping(staff, 1, jam, glazed))
     :confirming => staff.send(Server.review.reopen(tuesday, fill))
     :reopening => confirm_fill(staff)
   }
@@ -130,7 +120,7 @@ test "no freshly opened dialog's save is passed off as an earlier one" with scen
   play(() => {
     (dialog, admin) = (Opened.all[each(0..Opened.all.size)], two_orders().0)
     if dialog is not :taking_off | :closing { close_now(admin) }
-    if dialog is :refilling { swap(admin, jam, glazed) }
+    if dialog is :refilling { admin.send(swapping(admin, 1, jam, glazed)) }
     if dialog is :reopening { confirm_fill(admin) }
     tab = admin.open_tab(if dialog is :new_flavor | :flavor { "/flavors" } else { kitchen_day })
     if dialog is :taking_off { tab.click("By flavor") }

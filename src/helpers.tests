@@ -5,16 +5,16 @@
 // A scene starts on Monday 2027-03-01, just after 09:00 UTC. A helper that names no day means
 // Tuesday.
 import calls { Edit, Seen }
-import test_tabs { BrowserTab }
+import test_tabs { BrowserTab, css }
 import time { Date }
 import server/scenarios { TestClient }
 import ../share/allergens { Allergen }
-import ../share/day { Batch, Count, LocalCutoff, Plan }
+import ../share/day { Batch, Count, Gone, LocalCutoff, Plan }
 import ../share/flavor { Flavor }
-import ../share/wishes { OrderForm, Wishes }
+import ../share/wishes { OrderForm, Progress, Wishes }
 import ./account { joined, signed_in }
 import ./days { NewDay }
-import ./kitchen { DayDetails }
+import ./kitchen { DayDetails, KitchenBox }
 import ./packing { Reason }
 import ./people { invited }
 import ./flavors
@@ -39,9 +39,15 @@ pub fn six(
   Wishes { size: :half_dozen, must_haves, nevers, avoids }
 }
 
+pub fn cutoff_at(days_before: Int, hour: Int) -> LocalCutoff {
+  LocalCutoff { days_before, time: time.TimeOfDay { hour, minute: 0, second: 0, ms: 0 } }
+}
+
 pub fn plan_with(counts: [(Str, Count)]) -> Plan {
-  cutoff = LocalCutoff { days_before: 1, time: time.TimeOfDay.parse("18:00") else never }
-  Plan { cutoff, batches: counts.map(((flavor, count)) => Batch { flavor, count }) }
+  Plan {
+    cutoff: cutoff_at(1, 18),
+    batches: counts.map(((flavor, count)) => Batch { flavor, count }),
+  }
 }
 
 // ## Shops to start from
@@ -80,6 +86,11 @@ pub fn two_trays() -> (TestClient, TestClient) { labeled_shop([(glazed, 24), (le
 
 pub fn details(staff: TestClient) -> DayDetails { staff.send(Server.kitchen.day_details(tuesday)) }
 
+pub fn seen_box(staff: TestClient, number: Int, day: Date = tuesday) -> Seen<KitchenBox> {
+  boxes = staff.send(Server.kitchen.day_details(day)).boxes
+  Seen.of(boxes.first_where(box => box.number == number) else fail calls.not_found())
+}
+
 pub fn baking(staff: TestClient) -> List<Int> { details(staff).trays.map(tray => tray.baking) }
 
 pub fn left_on_menu(anyone: TestClient, flavor: Str) -> Int? {
@@ -101,6 +112,19 @@ pub fn ordering(name: Str, wishes: Wishes) -> calls.ExportCall<Int> {
   Server.orders.place(tuesday, OrderForm { wishes, name })
 }
 
+pub fn taking(gone: Gone, flavor: Str) -> calls.ExportCall<()> {
+  Server.days.take_off(tuesday, flavor, gone)
+}
+
+pub fn swapping(staff: TestClient, number: Int, given: Str, taken: Str) -> calls.ExportCall<()> {
+  surprises = Seen.of(seen_box(staff, number).value.surprises)
+  Server.review.swap(tuesday, number, surprises, given, taken)
+}
+
+pub fn marking(staff: TestClient, number: Int, progress: Progress) -> calls.ExportCall<()> {
+  Server.packing.set_progress(tuesday, seen_box(staff, number), progress)
+}
+
 pub fn relabeling(
   staff: TestClient,
   name: Str,
@@ -112,16 +136,21 @@ pub fn relabeling(
 
 // ## Steps through the server
 
-// Saves an edit of Tuesday's plan, and agrees to whatever that undoes.
-pub fn save_plan(staff: TestClient, was: Plan, edited: Plan) {
+// This agrees to whatever the change undoes.
+pub fn edit_plan(staff: TestClient, change: fn(edit Plan)) {
+  was = staff.send(Server.days.plan(tuesday))
+  var edited = copy was
+  change(edit edited)
   agreed = staff.send(Server.days.fill_at_stake(tuesday))
   _ = staff.send(Server.days.update(tuesday, Edit.of(was, edited), agreed))
 }
 
 pub fn set_counts(staff: TestClient, counts: [(Str, Count)]) {
-  was = staff.send(Server.days.plan(tuesday))
-  edited = Plan { ..was, batches: plan_with(counts).batches }
-  save_plan(staff, was, edited)
+  edit_plan(staff, plan => { plan.batches = plan_with(counts).batches })
+}
+
+pub fn set_cutoff(staff: TestClient, days_before: Int, hour: Int) {
+  edit_plan(staff, plan => { plan.cutoff = cutoff_at(days_before, hour) })
 }
 
 pub fn set_label(staff: TestClient, name: Str, contains: List<Allergen>?) {
@@ -142,9 +171,7 @@ pub fn confirm_fill(staff: TestClient) {
 }
 
 pub fn cancel_box(staff: TestClient, day: Date, number: Int, reason: Reason) {
-  boxes = staff.send(Server.kitchen.day_details(day)).boxes
-  seen = Seen.of(boxes.first_where(box => box.number == number) else never)
-  staff.send(Server.packing.cancel(day, seen, reason))
+  staff.send(Server.packing.cancel(day, seen_box(staff, number, day), reason))
 }
 
 // ## Steps on the page
@@ -169,4 +196,13 @@ pub fn open_lemon() -> (BrowserTab, TestClient) {
   sam = invited("sam", :staff).0.open_tab("/flavors")
   sam.click("Edit {lemon}")
   (sam, tia)
+}
+
+// A save that's stopped leaves its dialog open. This fails if it takes more presses than these.
+pub fn press_until_closed(tab: BrowserTab, button: Str, at_most: Int) {
+  for _ in 0..at_most {
+    if tab.count(css("dialog")) > 0 { tab.click(button) }
+  }
+
+  expect tab.count(css("dialog")) == 0
 }

@@ -7,8 +7,8 @@ import ../share/wishes { OrderForm, Progress, Wishes }
 import ./account { joined }
 import ./days { NewDay }
 import ./helpers {
-  close_now, confirm_fill, details, glazed, kitchen_day, labeled_shop, left_on_menu, lemon,
-  ordering, plan_with, relabeling, set_label, six, tuesday,
+  close_now, confirm_fill, details, glazed, kitchen_day, labeled_shop, left_on_menu, lemon, marking,
+  ordering, plan_with, relabeling, seen_box, set_label, six, tuesday,
 }
 import ./main { play }
 import ./packing
@@ -39,10 +39,6 @@ fn add_egg_by_hand(staff: TestClient) -> List<Text> {
 
 fn listed_boxes(tab: BrowserTab) -> List<Text> {
   tab.texts(css("dialog td")).chunks(4).map(row => row.join(" | "))
-}
-
-fn marking(staff: TestClient, number: Int, progress: Progress) -> calls.ExportCall<()> {
-  Server.packing.set_progress(tuesday, Seen.of(details(staff).boxes[number - 1]), progress)
 }
 
 test "a clashing must-have stays reserved and on hold, until its customer takes it off"
@@ -284,7 +280,7 @@ test "a box isn't canceled for a hold that has just been cleared" with scenarios
   play(() => {
     (admin, _) = eggless_order([lemon])
     add_egg(admin)
-    canceling = Server.packing.cancel(tuesday, Seen.of(details(admin).boxes[0]), "It has egg.")
+    canceling = Server.packing.cancel(tuesday, seen_box(admin, 1), "It has egg.")
     set_label(admin, lemon, some([:wheat]))
     expect admin.send(canceling) fails e and e.code == "changed_elsewhere"
     add_egg(admin)

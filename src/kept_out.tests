@@ -6,11 +6,10 @@ import ../share/flavor { Flavor }
 import ../share/wishes { Wishes }
 import ./account { joined }
 import ./helpers {
-  close_now, details, glazed, maple, open_shop, ordering, set_counts, set_retired, six, tuesday,
+  close_now, details, glazed, maple, open_shop, ordering, set_counts, set_retired, six, swapping,
 }
 import ./main { play }
 import ./flavors
-import ./review
 import ./orders
 
 const walnut: Str = "Walnut Crunch"
@@ -43,8 +42,7 @@ test "a new flavor is kept out of an earlier box, and goes in a later one"
 
     tab.click("Swap in box 1")
     expect tab.texts(css("[name=taken] option")) == ["Honey Glazed (10 spare)"]
-    surprises = Seen.of(details(admin).boxes[0].surprises)
-    expect admin.send(Server.review.swap(tuesday, 1, surprises, glazed, walnut)) fails e
+    expect admin.send(swapping(admin, 1, glazed, walnut)) fails e
       and e.message == "This customer wasn't offered Walnut Crunch, so it's kept out."
   })
 }

@@ -5,8 +5,8 @@ import ../share/day { Stage }
 import ../share/wishes { OrderForm }
 import ./account { joined }
 import ./helpers {
-  close_now, confirm_fill, details, glazed, lemon, maple, open_shop, set_counts, six, tuesday,
-  two_orders,
+  close_now, confirm_fill, details, glazed, lemon, maple, marking, open_shop, set_counts, six,
+  tuesday, two_orders,
 }
 import ./main { play }
 import ./people { invited }
@@ -17,10 +17,6 @@ fn confirmed_day() -> (TestClient, TestClient, TestClient) {
   close_now(admin)
   confirm_fill(admin)
   (admin, ann, bo)
-}
-
-fn packing_first_box(staff: TestClient) -> calls.ExportCall<()> {
-  Server.packing.set_progress(tuesday, Seen.of(details(staff).boxes[0]), :packed)
 }
 
 test "a box is packed from its list and handed over, while its customer watches"
@@ -66,7 +62,7 @@ test "staff find a box by its name, its number or its state" with scenarios, tes
 test "of two packers who take the same box, the second is told" with scenarios {
   play(() => {
     packers = [confirmed_day().0, invited("sam", :staff).0]
-    call = packing_first_box(packers[0])
+    call = marking(packers[0], 1, :packed)
     replies = tasks.map_index(2, i => packers[i].post_call(call))
     expect replies.count(reply => reply.contains("changed_elsewhere")) == 1
     expect details(packers[0]).summary.packed == 1
@@ -76,11 +72,11 @@ test "of two packers who take the same box, the second is told" with scenarios {
 test "only staff pack, and only while the fill is confirmed" with scenarios, test_tabs {
   play(() => {
     (admin, ann, _) = confirmed_day()
-    expect ann.send(packing_first_box(admin)) fails e and e.kind is :forbidden
+    expect ann.send(marking(admin, 1, :packed)) fails e and e.kind is :forbidden
     tab = admin.open_tab("/kitchen/2027-03-02")
     for label in ["Reopen the fill", "Reopen"] { tab.click(label) }
     expect not tab.is_visible("Mark box 1 packed")
-    expect admin.send(packing_first_box(admin)) fails e and e.message.contains("Confirm the fill")
+    expect admin.send(marking(admin, 1, :packed)) fails e and e.message.contains("Confirm the fill")
   })
 }
 

@@ -1,7 +1,8 @@
 import test_tabs { css }
 import server/scenarios { TestClient, kill, start, wait }
 import ./helpers {
-  close_now, confirm_fill, details, glazed, jam, lemon, maple, ordering, six, tuesday, two_orders,
+  close_now, confirm_fill, details, glazed, jam, lemon, maple, ordering, six, swapping, tuesday,
+  two_orders,
 }
 import ./main { play }
 import ./menu
@@ -43,11 +44,11 @@ test "a fill that has changed isn't confirmed, redone or swapped from an old scr
     (admin, _, _) = two_orders()
     close_now(admin)
     was = details(admin)
-    swapping = Server.review.swap(tuesday, 1, Seen.of(was.boxes[0].surprises), jam, glazed)
-    admin.send(swapping)
+    swap = swapping(admin, 1, jam, glazed)
+    admin.send(swap)
     stale = Seen.of(was.fingerprint)
     for call in [
-      swapping,
+      swap,
       Server.review.confirm(tuesday, stale),
       Server.review.refill(tuesday, stale),
     ] {

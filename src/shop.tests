@@ -3,7 +3,7 @@ import test_tabs { css, open_tab }
 import server/scenarios { TestClient, becomes_true }
 import ./account { joined, signed_in }
 import ./days { NewDay }
-import ./helpers { close_now, details, open_shop, save_plan, tuesday }
+import ./helpers { close_now, details, open_shop, set_cutoff, tuesday }
 import ./main { play }
 import ./people { invited }
 import ./menu
@@ -41,13 +41,6 @@ test "only an admin changes the settings, and only to a real time zone" with sce
 fn move_to(admin: TestClient, time_zone: Str) {
   was = admin.send(Server.shop.details())
   _ = admin.send(Server.shop.update(Edit.of(was, ShopDetails { ..was, time_zone })))
-}
-
-fn set_cutoff(staff: TestClient, days_before: Int, hour: Int) {
-  was = staff.send(Server.days.plan(tuesday))
-  var edited = copy was
-  (edited.cutoff.days_before, edited.cutoff.time.hour) = (days_before, hour)
-  save_plan(staff, was, edited)
 }
 
 test "a new time zone can't leave a day taking orders after its pickup" with scenarios {

@@ -2,17 +2,16 @@
 import test_tabs
 import server/scenarios { TestClient, kill, start }
 import ./helpers {
-  baking, glazed, lemon, save_plan, set_counts, set_retired, suggested, tuesday, two_trays,
+  baking, glazed, lemon, set_counts, set_cutoff, set_retired, suggested, taking, two_trays,
 }
 import ./main { play }
-import ./days
 
 test "a new day starts from the counts that staff gave, and not from what's left"
     with scenarios, test_tabs {
   play(() => {
     (admin, _) = two_trays()
-    admin.send(Server.days.take_off(tuesday, glazed, 15))
-    admin.send(Server.days.take_off(tuesday, lemon, 12))
+    admin.send(taking(15, glazed))
+    admin.send(taking(12, lemon))
     tab = admin.open_tab("/kitchen/new")
     expect tab.value(glazed) == "24" and tab.value(lemon) == "12"
     tab.close()
@@ -20,10 +19,7 @@ test "a new day starts from the counts that staff gave, and not from what's left
     start([])
     expect suggested(admin) == [(glazed, 24), (lemon, 12)]
 
-    was = admin.send(Server.days.plan(tuesday))
-    var earlier = copy was
-    earlier.cutoff.time.hour = 17
-    save_plan(admin, was, earlier)
+    set_cutoff(admin, days_before: 1, hour: 17)
     expect suggested(admin) == [(glazed, 24), (lemon, 12)]
 
     set_counts(admin, [(glazed, 9), (lemon, 6)])

@@ -3,24 +3,19 @@ import calls { Edit, Seen }
 import tasks
 import test_tabs { BrowserTab, css }
 import server/scenarios { TestClient, anonymous, kill, start, wait }
-import ../share/day { Gone }
 import ../share/flavor { Flavor }
 import ../share/wishes { Wishes }
 import ./account { joined }
 import ./helpers {
   baking, by_flavor, close_now, confirm_fill, details, glazed, how_many, jam, kitchen_day,
-  left_on_menu, lemon, ordering, plan_with, set_counts, six, take_off, tuesday, two_trays,
+  left_on_menu, lemon, ordering, plan_with, set_counts, six, swapping, take_off, taking, tuesday,
+  two_trays,
 }
 import ./main { play }
 import ./people { invited }
 import ./menu
 import ./flavors
 import ./days
-import ./review
-
-fn taking(gone: Gone, flavor: Str) -> calls.ExportCall<()> {
-  Server.days.take_off(tuesday, flavor, gone)
-}
 
 // Returns how many Glazed and how many Lemon each box has.
 fn contents(staff: TestClient) -> List<(Size, Size)> {
@@ -168,8 +163,7 @@ test "during the review nothing is asked, and a swap stays" with scenarios, test
     _ = ann.send(ordering("Ann", six()))
     close_now(admin)
     expect contents(admin) == [(3, 3)]
-    surprises = Seen.of(details(admin).boxes[0].surprises)
-    admin.send(Server.review.swap(tuesday, 1, surprises, lemon, glazed))
+    admin.send(swapping(admin, 1, lemon, glazed))
 
     tab = by_flavor(admin)
     take_off(tab, "6", glazed)

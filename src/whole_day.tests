@@ -9,16 +9,14 @@ import ../share/wishes { OrderForm }
 import ./account { joined }
 import ./bake { Bake }
 import ./helpers {
-  close_now, confirm_fill, details, open_shop, ordering, save_plan, set_label, set_retired,
-  suggested, tuesday,
+  cancel_box, close_now, confirm_fill, details, edit_plan, marking, open_shop, ordering, set_label,
+  set_retired, suggested, swapping, taking, tuesday,
 }
 import ./kitchen { KitchenBox }
 import ./main { play }
 import ./plain_day { PlainBox, PlainDay, Step, drawn_day, flavor_names }
 import ./menu
 import ./my_boxes
-import ./packing
-import ./days
 import ./flavors
 import ./orders
 import ./review
@@ -93,17 +91,6 @@ data People { staff: TestClient, customers: List<TestClient> }
 
 fn People.owner(self, number: Int) -> read TestClient { @customers[number % 2] }
 
-fn People.seen_box(self, number: Int) -> Seen<KitchenBox> {
-  Seen.of(details(@staff).boxes.first_where(it => it.number == number) else fail calls.not_found())
-}
-
-fn People.edit_plan(self, change: fn(edit Plan)) {
-  was = @staff.send(Server.days.plan(tuesday))
-  var edited = copy was
-  change(edit edited)
-  save_plan(@staff, was, edited)
-}
-
 fn People.list_flavor(self, name: Str, is_retired: Bool) {
   if @staff.send(Server.flavors.list()).any(flavor => flavor.name == name) {
     set_retired(@staff, name, is_retired)
@@ -129,25 +116,20 @@ fn People.send_step(self, step: Step, next_number: Int) {
     :introduce(flavor) => @list_flavor(flavor, false)
     :retire(flavor) => @list_flavor(flavor, true)
     :relabel(flavor, label) => set_label(@staff, flavor, label)
-    :set_counts(counts) => @edit_plan(plan => {
+    :set_counts(counts) => edit_plan(@staff, plan => {
       plan.batches = counts.map((flavor, count) => Batch { flavor, count })
     })
-    :take_off(flavor, gone) => @staff.send(Server.days.take_off(tuesday, flavor, gone))
+    :take_off(flavor, gone) => @staff.send(taking(gone, flavor))
     :close_early => close_now(@staff)
     :pass_cutoff => wait(max(0s, day.summary.cutoff - Clock.now()) + 5s)
-    :postpone => @edit_plan(plan => { plan.cutoff.time.minute += 1 })
+    :postpone => edit_plan(@staff, plan => { plan.cutoff.time.minute += 1 })
     :resume_orders => @staff.send(Server.review.resume_orders(tuesday, fill))
     :refill => @staff.send(Server.review.refill(tuesday, fill))
-    :swap(number, given, taken) => {
-      surprises = Seen.of(@seen_box(number).value.surprises)
-      @staff.send(Server.review.swap(tuesday, number, surprises, given, taken))
-    }
+    :swap(number, given, taken) => @staff.send(swapping(@staff, number, given, taken))
     :confirm => confirm_fill(@staff)
     :reopen => @staff.send(Server.review.reopen(tuesday, fill))
-    :set_progress(number, progress) => {
-      @staff.send(Server.packing.set_progress(tuesday, @seen_box(number), progress))
-    }
-    :cancel(number) => @staff.send(Server.packing.cancel(tuesday, @seen_box(number), "No {number}"))
+    :set_progress(number, progress) => @staff.send(marking(@staff, number, progress))
+    :cancel(number) => cancel_box(@staff, tuesday, number, "No {number}")
   }
 }
 
