@@ -12,9 +12,9 @@ import ./helpers {
 }
 import ./main { play }
 import ./people { invited }
+import ./orders
 import ./packing
 import ./reset
-import ./orders
 
 // This fails if a user can see or change what's another's, or use what's only for staff. It finds
 // each export by itself. What the app is meant to share is listed here.

@@ -5,17 +5,14 @@ import server/scenarios { TestClient, wait }
 import ../share/flavor { Flavor }
 import ../share/wishes { OrderForm, Wishes }
 import ./account { joined }
-import ./days { NewDay }
 import ./helpers {
-  close_now, confirm_fill, details, glazed, kitchen_day, labeled_shop, left_on_menu, lemon, maple,
-  open_shop, ordering, plan_with, set_counts, six, swapping, tuesday,
+  close_now, confirm_fill, details, first_box_form, glazed, kitchen_day, labeled_shop, left_on_menu,
+  lemon, maple, open_shop, order_form, ordering, post_day, set_counts, six, swapping, tuesday,
+  walnut, wednesday,
 }
 import ./main { play }
 import ./flavors
 import ./orders
-
-const order_form: Str = "/order/2027-03-02"
-const walnut: Str = "Walnut Crunch"
 
 test "a clashing flavor is neither filled nor swapped in" with scenarios, test_tabs {
   play(() => {
@@ -46,15 +43,14 @@ test "a customer says no nuts once, and a new flavor with nuts stays out of thei
     (admin, ann) = labeled_shop([(glazed, 24), (lemon, 24), (maple, 12)])
     _ = ann.send(ordering("Ann", Wishes { avoids: [:tree_nuts] }))
     admin.send(Server.flavors.add(Flavor { name: walnut, contains: some([:tree_nuts]) }))
-    plan = plan_with([(walnut, 24), (glazed, 12)])
-    _ = admin.send(Server.days.post(NewDay { day: tuesday.with_day(3), plan }))
+    post_day(admin, wednesday, [(walnut, 24), (glazed, 12)])
 
-    phone = ann.open_tab("/order/2027-03-03")
+    phone = ann.open_tab("/order/{wednesday}")
     expect phone.is_checked("tree nuts") and phone.count(css(".nevers")) == 0
     phone.click("Place order")
     phone.close()
     wait(34h)
-    expect admin.open_tab("/kitchen/2027-03-03").texts(css(".line")) == ["12 × Honey Glazed"]
+    expect admin.open_tab("/kitchen/{wednesday}").texts(css(".line")) == ["12 × Honey Glazed"]
   })
 }
 
@@ -152,7 +148,7 @@ test "allergens are saved once each, and kept in a half-built box" with scenario
     _ = ann.send(ordering("ann", six(avoids: [:soy, :egg, :soy])))
     expect ann.send(Server.orders.saved_form(tuesday, 1)).wishes.avoids == [:egg, :soy]
 
-    tab = ann.open_tab("/boxes/2027-03-02/1")
+    tab = ann.open_tab(first_box_form)
     for label in ["soy", "milk"] { tab.click(label) }
     tab.reload()
     expect tab.is_checked("milk") and tab.is_checked("egg") and not tab.is_checked("soy")

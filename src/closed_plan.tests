@@ -4,16 +4,14 @@ import tasks
 import test_tabs { css }
 import server/scenarios { TestClient, wait }
 import ./helpers {
-  cancel_box, close_now, confirm_fill, details, glazed, jam, lemon, maple, marking, ordering,
-  plan_with, six, swapping, tuesday, two_orders,
+  cancel_box, close_now, confirm_fill, details, glazed, jam, kitchen_day, lemon, maple, marking,
+  ordering, plan_form, plan_with, six, swapping, tuesday, two_orders,
 }
 import ./kitchen { DayDetails }
 import ./main { play }
 import ./people { invited }
-import ./review
 import ./days
-
-const plan_form: Str = "/kitchen/2027-03-02/plan"
+import ./review
 
 test "a new cutoff asks before it drops a fill that was made while the form was open"
     with scenarios, test_tabs {
@@ -185,7 +183,7 @@ test "a closed day's plan is saved just when its editor agreed to that for the f
     }
 
     saved = details(admin).summary
-    expect tab.address() == "/kitchen/2027-03-02"
+    expect tab.address() == kitchen_day
     expect saved.doughnuts == if has_count { 38 } else { 34 }
     expect saved.cutoff == asked_about.summary.cutoff - if has_cutoff { 1h } else { 0s }
     expect saved.stage == if has_cutoff { :ordering } else { asked_about.summary.stage }

@@ -5,8 +5,8 @@ import server/scenarios { TestClient, wait }
 import ../share/day { Count, Plan }
 import ../share/flavor { Flavor }
 import ./helpers {
-  baking, close_now, cutoff_at, edit_plan, glazed, kitchen_day, lemon, plan_with, set_counts,
-  set_cutoff, set_retired, taking, tuesday, two_trays,
+  baking, close_now, cutoff_at, edit_plan, glazed, kitchen_day, lemon, plan_form, plan_with,
+  set_counts, set_cutoff, set_retired, taking, tuesday, two_trays,
 }
 import ./main { play }
 import ./people { invited }
@@ -15,7 +15,7 @@ import ./flavors
 
 // Returns Sam, and Tia's form.
 fn open_form() -> (TestClient, BrowserTab) {
-  (two_trays().0, invited("tia", :staff).0.open_tab("{kitchen_day}/plan"))
+  (two_trays().0, invited("tia", :staff).0.open_tab(plan_form))
 }
 
 fn is_refused(tab: BrowserTab) -> Bool {

@@ -2,7 +2,10 @@ import test_tabs { css }
 import server/scenarios { TestClient }
 import ../share/flavor { Flavor }
 import ./account { signed_in }
-import ./helpers { glazed, jam, maple, open_shop, plan_with, set_counts, tuesday, two_orders }
+import ./helpers {
+  glazed, jam, kitchen_day, maple, open_shop, plan_form, plan_with, set_counts, tuesday, two_orders,
+  wednesday,
+}
 import ./main { play }
 import ./shop { ShopDetails }
 import ./flavors
@@ -27,7 +30,7 @@ test "the next day is suggested with the last one's counts" with scenarios {
   play(() => {
     admin = open_shop()
     expect admin.send(Server.days.suggestion())
-      == NewDay { day: tuesday.with_day(3), plan: admin.send(Server.days.plan(tuesday)) }
+      == NewDay { day: wednesday, plan: admin.send(Server.days.plan(tuesday)) }
   })
 }
 
@@ -76,7 +79,7 @@ test "a new shop posts tomorrow's counts, and then changes them" with scenarios,
     expect tab.texts(css("td"))
       == ["Tuesday, Mar 2", "Taking orders", "Mon, Mar 1 at 6:00 PM", "0", "0 of 35"]
 
-    tab.visit("/kitchen/2027-03-02/plan")
+    tab.visit(plan_form)
     tab.type(jam, "5")
     tab.type("Orders close", "On the day")
     tab.type("Cutoff time", "05:30")
@@ -88,7 +91,7 @@ test "a new shop posts tomorrow's counts, and then changes them" with scenarios,
 
 test "a day with no orders can be removed" with scenarios, test_tabs {
   play(() => {
-    tab = open_shop().open_tab("/kitchen/2027-03-02")
+    tab = open_shop().open_tab(kitchen_day)
     for label in ["Remove this day", "Remove"] { tab.click(label) }
     expect tab.address() == "/kitchen" and tab.has_text(css("main"), "Nothing is posted yet.")
   })
@@ -97,7 +100,7 @@ test "a day with no orders can be removed" with scenarios, test_tabs {
 test "a day with orders can't be removed" with scenarios, test_tabs {
   play(() => {
     (admin, _, _) = two_orders()
-    expect not admin.open_tab("/kitchen/2027-03-02").is_visible("Remove this day")
+    expect not admin.open_tab(kitchen_day).is_visible("Remove this day")
     expect admin.send(Server.days.remove(tuesday)) fails e and e.message.contains("has had orders")
   })
 }
@@ -111,7 +114,7 @@ test "a cutoff is set by the shop's clock, and shown by the reader's" with scena
       time_zone: "Europe/Paris",
     })))
 
-    tab = open_shop().open_tab("/kitchen/2027-03-02")
+    tab = open_shop().open_tab(kitchen_day)
     expect tab.is_visible("Cutoff: Mon, Mar 1 at 5:00 PM")
     tab.click("Counts and cutoff")
     expect tab.value("Cutoff time") == "18:00" and tab.has_text(css(".alert"), "Europe/Paris")

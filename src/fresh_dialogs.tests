@@ -10,8 +10,8 @@ import ./helpers {
 }
 import ./kitchen { DayDetails }
 import ./main { play }
-import ./review
 import ./flavors
+import ./review
 
 // The server saves what these steps send, but every reply is lost until the page gives up.
 fn lose_replies(tab: BrowserTab, steps: fn()) {

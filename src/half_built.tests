@@ -4,32 +4,28 @@ import sim
 import test_tabs { BrowserTab, css }
 import server/scenarios { TestClient, wait }
 import ../share/allergens { Allergen }
+import ../share/day { Count }
 import ../share/wishes { OrderForm, Wishes }
-import ./days { NewDay }
 import ./helpers {
-  close_now, details, glazed, labeled_shop, lemon, maple, ordering, plan_with, set_label, six,
-  tuesday,
+  close_now, details, first_box_form, glazed, labeled_shop, lemon, maple, order_form, ordering,
+  post_day, set_label, six, tuesday, wednesday,
 }
 import ./main { play }
 import ./orders
 
-const tuesdays_form: Str = "/order/2027-03-02"
-const wednesdays_form: Str = "/order/2027-03-03"
-
 // Posts the same menu for Tuesday and Wednesday. Returns the admin and Ann.
 fn two_days() -> (TestClient, TestClient) {
-  (admin, ann) = labeled_shop([(glazed, 24), (lemon, 12), (maple, 12)])
-  plan = plan_with([(glazed, 24), (lemon, 12), (maple, 12)])
-  _ = admin.send(Server.days.post(NewDay { day: tuesday.with_day(3), plan }))
+  counts: [(Str, Count)] = [(glazed, 24), (lemon, 12), (maple, 12)]
+  (admin, ann) = labeled_shop(counts)
+  post_day(admin, wednesday, counts)
   (admin, ann)
 }
 
 // Has her next order start with these nevers and allergens.
 fn remember(customer: TestClient, wishes: Wishes) {
-  (day, form) = (tuesday.with_day(3), OrderForm { wishes, name: "ann" })
-  number = customer.send(Server.orders.place(day, form))
-  saved = customer.send(Server.orders.saved_form(day, number))
-  customer.send(Server.orders.withdraw(day, number, Seen.of(saved)))
+  number = customer.send(Server.orders.place(wednesday, OrderForm { wishes, name: "ann" }))
+  saved = customer.send(Server.orders.saved_form(wednesday, number))
+  customer.send(Server.orders.withdraw(wednesday, number, Seen.of(saved)))
 }
 
 fn summary(tab: BrowserTab) -> List<Text> { tab.texts(css(".line, .avoids, .nevers")) }
@@ -38,17 +34,17 @@ test "a half-built box gains the allergen and the never of a later order"
     with scenarios, test_tabs {
   play(() => {
     (admin, ann) = two_days()
-    tab = ann.open_tab(tuesdays_form)
+    tab = ann.open_tab(order_form)
     tab.click("One more {glazed}")
     stays_open = each(false, true)
     if stays_open { tab.hide() } else { tab.click("Menu") }
 
-    other = ann.open_tab(wednesdays_form)
+    other = ann.open_tab("/order/{wednesday}")
     for label in ["tree nuts", "Never {lemon}", "Place order"] { other.click(label) }
     if stays_open {
       tab.show()
     } else {
-      tab.visit(tuesdays_form)
+      tab.visit(order_form)
       tab.click("Continue here")
     }
 
@@ -68,12 +64,12 @@ test "what she takes off a half-built box stays off, and so does a must-have tha
   play(() => {
     (_, ann) = two_days()
     remember(ann, six(avoids: [:soy]))
-    tab = ann.open_tab(tuesdays_form)
+    tab = ann.open_tab(order_form)
     for label in ["soy", "egg", "One more {maple}", "One more {maple}", "Menu"] { tab.click(label) }
-    tab.visit(wednesdays_form)
+    tab.visit("/order/{wednesday}")
     for label in ["tree nuts", "Place order"] { tab.click(label) }
 
-    tab.visit(tuesdays_form)
+    tab.visit(order_form)
     tab.click("Continue here")
     expect summary(tab) == ["12 × Baker's choice", "Avoids: tree nuts, egg"]
     tab.click("tree nuts")
@@ -87,7 +83,7 @@ test "what she takes off a half-built box stays off, and so does a must-have tha
 test "a box gains them even if it's ordered before its page has heard" with scenarios, test_tabs {
   play(() => {
     (_, ann) = two_days()
-    tab = ann.open_tab(tuesdays_form)
+    tab = ann.open_tab(order_form)
     for flavor in [glazed, lemon, maple] { tab.click("One more {flavor}") }
     tab.set_network(:late_request(1s))
     tab.click("Place order")
@@ -106,7 +102,7 @@ test "a half-changed box keeps what she saved for it on another device" with sce
       (["soy", "Never Lemon Drizzle"], six(nevers: [maple]), six(nevers: [lemon, maple])),
     )
     _ = ann.send(ordering("ann", six(avoids: [:soy])))
-    tab = ann.open_tab("/boxes/2027-03-02/1")
+    tab = ann.open_tab(first_box_form)
     for label in clicks { tab.click(label) }
     is_left = each(false, true)
     if is_left { tab.click("Menu") }
@@ -115,7 +111,7 @@ test "a half-changed box keeps what she saved for it on another device" with sce
     change = Edit.of(was, OrderForm { ..was, wishes: elsewhere })
     _ = ann.send(Server.orders.change(tuesday, 1, change))
     wait(5s)
-    if is_left { tab.visit("/boxes/2027-03-02/1") }
+    if is_left { tab.visit(first_box_form) }
     for label in ["Save changes", "Keep mine", "Save changes"] { tab.click(label) }
     expect ann.send(Server.orders.saved_form(tuesday, 1)).wishes == both
   })
@@ -126,7 +122,7 @@ test "a form that she hasn't touched follows her usual ones, and doesn't become 
   play(() => {
     (_, ann) = two_days()
     remember(ann, six(avoids: [:soy]))
-    tab = ann.open_tab(tuesdays_form)
+    tab = ann.open_tab(order_form)
     remember(ann, six(nevers: [lemon], avoids: [:egg]))
     wait(3s)
     expect summary(tab) == ["12 × Baker's choice", "Avoids: egg", "Never: Lemon Drizzle"]
@@ -139,12 +135,12 @@ test "an allergen that she ticked stays, though for a while a fresh form had it 
     with scenarios, test_tabs {
   play(() => {
     (_, ann) = two_days()
-    tab = ann.open_tab(tuesdays_form)
+    tab = ann.open_tab(order_form)
     tab.click("egg")
     for usual in [six(avoids: [:egg]), six()] {
       tab.click("Menu")
       remember(ann, usual)
-      tab.visit(tuesdays_form)
+      tab.visit(order_form)
       if tab.is_visible("Continue here") { tab.click("Continue here") }
       expect summary(tab) == ["12 × Baker's choice", "Avoids: egg"]
     }
@@ -155,12 +151,12 @@ test "an allergen that a box has gained stays, though a later order leaves it ou
     with scenarios, test_tabs {
   play(() => {
     (_, ann) = two_days()
-    tab = ann.open_tab(tuesdays_form)
+    tab = ann.open_tab(order_form)
     tab.type("Note for the shop", "At 8")
     for allergen in [Allergen.tree_nuts, :egg] {
       tab.click("Menu")
       remember(ann, six(avoids: [allergen]))
-      tab.visit(tuesdays_form)
+      tab.visit(order_form)
       tab.click("Continue here")
     }
 
@@ -172,7 +168,7 @@ test "discarding a half-built box forgets what was taken off it" with scenarios,
   play(() => {
     (_, ann) = two_days()
     remember(ann, six(avoids: [:soy]))
-    tab = ann.open_tab(tuesdays_form)
+    tab = ann.open_tab(order_form)
     for label in ["soy", "One more {glazed}"] { tab.click(label) }
     tab.reload()
     tab.click("Discard")
@@ -183,7 +179,7 @@ test "discarding a half-built box forgets what was taken off it" with scenarios,
 test "a must-have whose label is corrected is still hers to take out" with scenarios, test_tabs {
   play(() => {
     (admin, ann) = two_days()
-    tab = ann.open_tab(tuesdays_form)
+    tab = ann.open_tab(order_form)
     for label in ["egg", "One more {lemon}"] { tab.click(label) }
     set_label(admin, lemon, some([:egg]))
     remember(ann, six(avoids: [:egg, :soy]))
@@ -234,7 +230,7 @@ test "a box has each allergen and never that it had or she has used since, unles
     (ann, first) = (two_days().1, drawn_usual())
     remember(ann, first)
     var plain = PlainForm { ticked: buttons_for(first) }
-    tab = ann.open_tab(tuesdays_form)
+    tab = ann.open_tab(order_form)
     tab.type("Note for the shop", "At 8")
     for move in moves {
       flavor = sim.one_of([lemon, maple])
@@ -257,7 +253,7 @@ test "a box has each allergen and never that it had or she has used since, unles
           if move is :order_another_while_away { tab.click("Menu") }
           usual = drawn_usual()
           remember(ann, usual)
-          if move is :order_another_while_away { tab.visit(tuesdays_form) } else { wait(3s) }
+          if move is :order_another_while_away { tab.visit(order_form) } else { wait(3s) }
           for button in buttons_for(usual) {
             if not plain.taken_off.has(button) { plain.tick(button) }
           }

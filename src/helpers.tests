@@ -25,11 +25,21 @@ import ./review
 // ## Names and values
 
 pub const tuesday = Date { year: 2027, month: 3, day: 2 }
+pub const wednesday = Date { year: 2027, month: 3, day: 3 }
+pub const thursday = Date { year: 2027, month: 3, day: 4 }
+pub const friday = Date { year: 2027, month: 3, day: 5 }
+
 pub const glazed: Str = "Honey Glazed"
 pub const jam: Str = "Raspberry Jam"
 pub const lemon: Str = "Lemon Drizzle"
 pub const maple: Str = "Maple Pecan"
+pub const walnut: Str = "Walnut Crunch"  // This isn't a classic, so a scene has to add it.
+
+// Tuesday's screens.
 pub const kitchen_day: Str = "/kitchen/2027-03-02"
+pub const plan_form: Str = "/kitchen/2027-03-02/plan"
+pub const order_form: Str = "/order/2027-03-02"
+pub const first_box_form: Str = "/boxes/2027-03-02/1"
 
 pub fn six(
   must_haves: List<Text> = [],
@@ -56,8 +66,7 @@ pub fn plan_with(counts: [(Str, Count)]) -> Plan {
 pub fn open_shop() -> TestClient {
   admin = signed_in("admin")
   admin.send(Server.flavors.add_classics())
-  small_menu = plan_with([(glazed, 20), (jam, 9), (lemon, 3), (maple, 2)])
-  _ = admin.send(Server.days.post(NewDay { day: tuesday, plan: small_menu }))
+  post_day(admin, tuesday, [(glazed, 20), (jam, 9), (lemon, 3), (maple, 2)])
   admin
 }
 
@@ -135,6 +144,10 @@ pub fn relabeling(
 }
 
 // ## Steps through the server
+
+pub fn post_day(staff: TestClient, day: Date, counts: [(Str, Count)]) {
+  _ = staff.send(Server.days.post(NewDay { day, plan: plan_with(counts) }))
+}
 
 // This agrees to whatever the change undoes.
 pub fn edit_plan(staff: TestClient, change: fn(edit Plan)) {

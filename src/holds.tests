@@ -5,15 +5,14 @@ import test_tabs { BrowserTab, css }
 import server/scenarios { TestClient, wait }
 import ../share/wishes { OrderForm, Progress, Wishes }
 import ./account { joined }
-import ./days { NewDay }
 import ./helpers {
   close_now, confirm_fill, details, glazed, kitchen_day, labeled_shop, left_on_menu, lemon, marking,
-  ordering, plan_with, relabeling, seen_box, set_label, six, tuesday,
+  ordering, post_day, relabeling, seen_box, set_label, six, tuesday, wednesday,
 }
 import ./main { play }
+import ./orders
 import ./packing
 import ./review
-import ./orders
 
 const egg_hold: Str = "On hold: Lemon Drizzle contains egg."
 
@@ -213,14 +212,13 @@ test "staff are shown the boxes from today on that hold the flavor and clash wit
     with scenarios, test_tabs {
   play(() => {
     (admin, _) = eggless_order([lemon])
-    plan = plan_with([(glazed, 48), (lemon, 12)])
     orders: [(Text, Wishes)] = [
       ("No lemon", six([glazed], nevers: [lemon], avoids: [:egg])),
       ("Eats egg", six([lemon], avoids: [:soy])),
       ("Cy", six([lemon, lemon], avoids: [:soy, :egg])),
     ]
-    for date in [9, 3] {
-      day = admin.send(Server.days.post(NewDay { day: tuesday.with_day(date), plan }))
+    for day in [tuesday.with_day(9), wednesday] {
+      post_day(admin, day, [(glazed, 48), (lemon, 12)])
       for (name, wishes) in orders {
         _ = admin.send(Server.orders.place(day, OrderForm { wishes, name }))
       }

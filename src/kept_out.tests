@@ -6,13 +6,13 @@ import ../share/flavor { Flavor }
 import ../share/wishes { Wishes }
 import ./account { joined }
 import ./helpers {
-  close_now, details, glazed, maple, open_shop, ordering, set_counts, set_retired, six, swapping,
+  close_now, details, glazed, kitchen_day, maple, open_shop, ordering, set_counts, set_retired, six,
+  swapping, walnut,
 }
 import ./main { play }
 import ./flavors
 import ./orders
 
-const walnut: Str = "Walnut Crunch"
 const pistachio: Str = "Pistachio"
 
 // Ann orders a dozen with never Maple, and staff then create Walnut. Returns the admin and Ann.
@@ -31,7 +31,7 @@ test "a new flavor is kept out of an earlier box, and goes in a later one"
     (admin, _) = walnut_after_anns_order()
     _ = joined("bo").send(ordering("Bo", six()))
     close_now(admin)
-    tab = admin.open_tab("/kitchen/2027-03-02")
+    tab = admin.open_tab(kitchen_day)
     expect tab.texts(css("#box-1 .line")) == ["12 × Honey Glazed"]
     expect tab.texts(css("#box-2 .line"))
       == ["2 × Honey Glazed", "2 × Maple Pecan", "2 × Walnut Crunch"]
@@ -58,7 +58,7 @@ test "a customer is told of a new flavor, and lets it in by saving their box unc
     expect tab.address() == "/boxes" and tab.count(css(".kept-out")) == 0
 
     close_now(admin)
-    expect admin.open_tab("/kitchen/2027-03-02").texts(css(".line"))
+    expect admin.open_tab(kitchen_day).texts(css(".line"))
       == ["6 × Honey Glazed", "6 × Walnut Crunch"]
   })
 }

@@ -1,8 +1,7 @@
 import test_tabs { css, open_tab }
 import server/scenarios { becomes_true }
 import ../share/wishes { Wishes }
-import ./days { NewDay }
-import ./helpers { jam, maple, open_shop, ordering, plan_with, six, tuesday }
+import ./helpers { friday, jam, maple, open_shop, order_form, ordering, post_day, six }
 import ./main { play }
 
 test "a visitor watches the menu appear, run down and sell out" with scenarios, test_tabs {
@@ -23,12 +22,11 @@ test "a visitor watches the menu appear, run down and sell out" with scenarios, 
 
 test "with several days posted, the soonest is shown first" with scenarios, test_tabs {
   play(() => {
-    friday = NewDay { day: tuesday.with_day(5), plan: plan_with([(jam, 12)]) }
-    _ = open_shop().send(Server.days.post(friday))
+    post_day(open_shop(), friday, [(jam, 12)])
     tab = open_tab("/")
-    expect tab.attribute("Order a box", "href") == "/order/2027-03-02"
+    expect tab.attribute("Order a box", "href") == order_form
     tab.click("Friday, Mar 5")
-    expect tab.attribute("Order a box", "href") == "/order/2027-03-05"
+    expect tab.attribute("Order a box", "href") == "/order/{friday}"
     expect tab.texts(css(".flavor h3")) == [jam]
   })
 }

@@ -5,8 +5,8 @@ import server/scenarios { anonymous, becomes_true, kill, start, wait }
 import ./account { join_by_form, joined }
 import ./days { NewDay }
 import ./helpers {
-  cancel_box, details, glazed, jam, lemon, maple, open_shop, ordering, plan_with, set_counts,
-  set_label, six, tuesday,
+  cancel_box, details, first_box_form, friday, glazed, jam, lemon, maple, open_shop, order_form,
+  ordering, plan_with, post_day, set_counts, set_label, six, thursday, tuesday, wednesday,
 }
 import ./main { play }
 import ./my_boxes
@@ -142,8 +142,7 @@ test "a new order starts with the last nevers, even if an older box is for a lat
     with scenarios {
   play(() => {
     (admin, ann) = (open_shop(), joined("ann"))
-    later = NewDay { day: tuesday.with_day(5), plan: plan_with([(glazed, 12)]) }
-    friday = admin.send(Server.days.post(later))
+    post_day(admin, friday, [(glazed, 12)])
     _ = ann.send(Server.orders.place(friday, OrderForm { wishes: six(), name: "Ann" }))
     _ = ann.send(ordering("Ann", six(nevers: [maple])))
     expect ann.send(Server.orders.blank_form()).wishes.nevers == [maple]
@@ -158,9 +157,8 @@ test "a new order starts with the nevers and allergens last set, whatever became
   set_time_limit(2m)
   play(() => {
     (admin, ann, bo) = (open_shop(), joined("ann"), joined("bo"))
-    plan = plan_with([(glazed, 99)])
-    posted =
-      [3, 4, 5].map(it => admin.send(Server.days.post(NewDay { day: tuesday.with_day(it), plan })))
+    posted = [wednesday, thursday, friday]
+    for day in posted { post_day(admin, day, [(glazed, 99)]) }
     var last_set = Wishes {}
     for errand in errands {
       nevers = [lemon, maple, jam].filter(_ => Sim.below(2) == 0).map(it => Text(it))
@@ -217,14 +215,14 @@ test "a visitor joins, builds a box, and changes it" with scenarios, test_tabs {
     expect tab.address() == "/boxes"
     expect tab.texts(css(".line")) == ["2 × Maple Pecan", "4 × Baker's choice"]
 
-    tab.visit("/order/2027-03-02")
+    tab.visit(order_form)
     expect tab.is_visible("Never: Lemon Drizzle, Pistachio") and tab.is_visible("0 of 12 picked")
   })
 }
 
 test "the builder warns of a box that would be short, or overfull" with scenarios, test_tabs {
   play(() => {
-    tab = open_shop().open_tab("/order/2027-03-02")
+    tab = open_shop().open_tab(order_form)
     for _ in 0..8 { tab.click("One more {glazed}") }
     tab.click("Half dozen")
     expect tab.is_visible("This box holds 6, so take out 2.")
@@ -236,7 +234,7 @@ test "the builder warns of a box that would be short, or overfull" with scenario
 test "someone who is beaten to a must-have is told, and keeps their other choices"
     with scenarios, test_tabs {
   play(() => {
-    (admin, tab) = (open_shop(), joined("ann").open_tab("/order/2027-03-02"))
+    (admin, tab) = (open_shop(), joined("ann").open_tab(order_form))
     for flavor in [maple, jam, lemon] { tab.click("One more {flavor}") }
     tab.set_network(:late_request(2s))
     tab.click("Place order")
@@ -256,7 +254,7 @@ test "someone who is beaten to a must-have is told, and keeps their other choice
 
 test "a box is ordered once, whatever the network does" with scenarios, test_tabs {
   play(() => {
-    (_, tab) = (open_shop(), joined("ann").open_tab("/order/2027-03-02"))
+    (_, tab) = (open_shop(), joined("ann").open_tab(order_form))
     tab.click("Never {lemon}")
     tab.set_network(each(:lost_request(1), :lost_reply(1), :repeat(5s)))
     tab.click("Place order")
@@ -270,7 +268,7 @@ test "on a sold-out day, a box can still be changed but not made bigger" with sc
     admin = open_shop()
     set_counts(admin, [(glazed, 6)])
     _ = admin.send(ordering("Ann", six()))
-    tab = admin.open_tab("/boxes/2027-03-02/1")
+    tab = admin.open_tab(first_box_form)
     expect tab.count(css(".alert")) == 0
     tab.click("Dozen")
     expect tab.texts(css(".alert")) == ["There aren't enough doughnuts left for a box of 12."]
@@ -282,7 +280,7 @@ test "a box that's half built outlasts a reload, or a look at the menu" with sce
     (admin, ann) = (open_shop(), joined("ann"))
     set_label(admin, jam, some([:wheat]))
     _ = ann.send(ordering("ann", Wishes { size: :dozen }))
-    tab = ann.open_tab(each("/order/2027-03-02", "/boxes/2027-03-02/1"))
+    tab = ann.open_tab(each(order_form, first_box_form))
     for label in ["Half dozen", "One more {jam}", "Never {maple}", "egg"] { tab.click(label) }
     tab.type("Note for the shop", "At 8")
     if each(true, false) {
@@ -304,7 +302,7 @@ test "a box that's half built outlasts a reload, or a look at the menu" with sce
 
 test "choices don't come back once they've been ordered, or left" with scenarios, test_tabs {
   play(() => {
-    (_, tab) = (open_shop(), joined("ann").open_tab("/order/2027-03-02"))
+    (_, tab) = (open_shop(), joined("ann").open_tab(order_form))
     for label in ["One more {jam}", "Place order", "Menu", "Order a box"] { tab.click(label) }
     expect tab.is_visible("0 of 12 picked")
 

@@ -5,8 +5,8 @@ import ../share/day { Stage }
 import ../share/wishes { OrderForm }
 import ./account { joined }
 import ./helpers {
-  close_now, confirm_fill, details, glazed, lemon, maple, marking, open_shop, set_counts, six,
-  tuesday, two_orders,
+  close_now, confirm_fill, details, glazed, kitchen_day, lemon, maple, marking, open_shop,
+  set_counts, six, tuesday, two_orders,
 }
 import ./main { play }
 import ./people { invited }
@@ -23,7 +23,7 @@ test "a box is packed from its list and handed over, while its customer watches"
     with scenarios, test_tabs {
   play(() => {
     (admin, ann, _) = confirmed_day()
-    (tab, phone) = (admin.open_tab("/kitchen/2027-03-02"), ann.open_tab("/boxes"))
+    (tab, phone) = (admin.open_tab(kitchen_day), ann.open_tab("/boxes"))
     expect tab.texts(css("#box-1 .line"))
       == ["2 × Honey Glazed", "2 × Maple Pecan", "2 × Raspberry Jam"]
     expect tab.texts(css(".nevers"))
@@ -46,7 +46,7 @@ test "a box is packed from its list and handed over, while its customer watches"
 
 test "staff find a box by its name, its number or its state" with scenarios, test_tabs {
   play(() => {
-    tab = confirmed_day().0.open_tab("/kitchen/2027-03-02")
+    tab = confirmed_day().0.open_tab(kitchen_day)
     tab.click("Mark box 1 packed")
     for (filter, name) in [("Flagged", "Bo"), ("To hand over", "Ann"), ("To pack", "Bo")] {
       tab.click(filter)
@@ -73,7 +73,7 @@ test "only staff pack, and only while the fill is confirmed" with scenarios, tes
   play(() => {
     (admin, ann, _) = confirmed_day()
     expect ann.send(marking(admin, 1, :packed)) fails e and e.kind is :forbidden
-    tab = admin.open_tab("/kitchen/2027-03-02")
+    tab = admin.open_tab(kitchen_day)
     for label in ["Reopen the fill", "Reopen"] { tab.click(label) }
     expect not tab.is_visible("Mark box 1 packed")
     expect admin.send(marking(admin, 1, :packed)) fails e and e.message.contains("Confirm the fill")
@@ -85,7 +85,7 @@ test "a box that staff cancel fills another's flags, and its customer sees why"
   play(() => {
     (admin, ann, _) = two_orders()
     close_now(admin)
-    tab = admin.open_tab("/kitchen/2027-03-02")
+    tab = admin.open_tab(kitchen_day)
     tab.click("Cancel box 1")
     tab.type("What to tell the customer", "You phoned to cancel.")
     tab.click("Cancel the box")
@@ -106,7 +106,7 @@ test "canceling a box warns that swaps may be lost, just during a review with fl
     if not is_short { set_counts(admin, [(glazed, 20), (lemon, 6), (maple, 2)]) }
     if stage is not :ordering { close_now(admin) }
     if stage is :confirmed { confirm_fill(admin) }
-    tab = admin.open_tab("/kitchen/2027-03-02")
+    tab = admin.open_tab(kitchen_day)
     tab.click("Cancel box 1")
     expect tab.has_text(css("dialog"), "Any swaps in them would be lost.")
       == (stage is :reviewing and is_short)
@@ -126,7 +126,7 @@ test "a packing list says who ordered, their note, and which are must-haves"
     _ = joined("ann").send(Server.orders.place(tuesday, form))
     close_now(admin)
     confirm_fill(admin)
-    tab = admin.open_tab("/kitchen/2027-03-02")
+    tab = admin.open_tab(kitchen_day)
     expect tab.is_visible("Half dozen, ordered by ann") and tab.is_visible("“At 8”")
     expect tab.texts(css(".line")) == ["2 × Honey Glazed", "2 × Maple Pecan", "2 × Raspberry Jam"]
     expect tab.texts(css(".contents small")) == ["1 must-have", "must-have"]
@@ -156,7 +156,7 @@ test "staff aren't told to bake more when that's needless, or wouldn't help"
     with scenarios, test_tabs {
   play(() => {
     admin = confirmed_day().0
-    tab = admin.open_tab("/kitchen/2027-03-02")
+    tab = admin.open_tab(kitchen_day)
     advice = if each(true, false) {
       tab.click("Cancel box 1")  // Bo, who is short, accepts its two Maples.
       tab.type("What to tell the customer", "You phoned to cancel.")

@@ -1,13 +1,13 @@
 import test_tabs { css }
 import server/scenarios { TestClient, kill, start, wait }
 import ./helpers {
-  close_now, confirm_fill, details, glazed, jam, lemon, maple, ordering, six, swapping, tuesday,
-  two_orders,
+  close_now, confirm_fill, details, glazed, jam, kitchen_day, lemon, maple, ordering, six, swapping,
+  tuesday, two_orders,
 }
 import ./main { play }
+import ./days
 import ./menu
 import ./my_boxes
-import ./days
 
 test "the boxes are filled at the cutoff, even if the server was down then" with scenarios {
   play(() => {
@@ -63,7 +63,7 @@ test "staff see the fill arrive, with its short box flagged and first" with scen
   play(() => {
     (admin, _, _) = two_orders()
     wait(8h + 58m)
-    tab = admin.open_tab("/kitchen/2027-03-02")
+    tab = admin.open_tab(kitchen_day)
     expect tab.texts(css("dd")) == ["2", "12 of 34"] and tab.count(css(".flagged")) == 0
     wait(3m)
     expect tab.texts(css("dd")) == ["2", "12 of 34", "3"]
@@ -115,7 +115,7 @@ test "staff are asked before they confirm a short box, and its customer is told"
   play(() => {
     (admin, _, bo) = two_orders()
     close_now(admin)
-    (tab, phone) = (admin.open_tab("/kitchen/2027-03-02"), bo.open_tab("/boxes"))
+    (tab, phone) = (admin.open_tab(kitchen_day), bo.open_tab("/boxes"))
     tab.click("Confirm the fill")
     expect tab.is_visible("Leave 3 spaces empty?")
     expect phone.is_visible("The baker is choosing") and not phone.is_visible("Change box 2")
@@ -131,7 +131,7 @@ test "an early close can be taken back, and doesn't move the cutoff" with scenar
     (admin, ann, _) = two_orders()
     close_now(admin)
     expect admin.send(Server.days.suggestion()).plan.cutoff.time.hour == 18
-    tab = admin.open_tab("/kitchen/2027-03-02")
+    tab = admin.open_tab(kitchen_day)
     for label in ["Take orders again", "Take orders"] { tab.click(label) }
     expect ann.send(ordering("Ann", six([lemon, lemon, lemon]))) == 3
     tab.close()

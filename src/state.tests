@@ -3,7 +3,7 @@
 
 import ../share/wishes { Progress }
 import ./bake { bake_of }
-import ./helpers { six, tuesday }
+import ./helpers { six, tuesday, wednesday }
 
 const morning = Moment.epoch()
 const staff = Role.staff.rank()
@@ -138,7 +138,7 @@ test "a customer changes only their own boxes, while orders are open" {
   expect not is_allowed("ann", now: morning + 10h, close)
   more = bake_of([("Glazed", 99)])
   expect not is_allowed("ann", it => edit_bake(edit it, bake => bake.set_counts(more.counts)))
-  expect not is_allowed("ann", it => it.bakes.put(tuesday.with_day(3), more))
+  expect not is_allowed("ann", it => it.bakes.put(wednesday, more))
 
   // This leaves the count as it was, and changes only what the next day starts from.
   expect not is_allowed("ann", it => edit_bake(edit it, bake => {

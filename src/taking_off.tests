@@ -8,14 +8,14 @@ import ../share/wishes { Wishes }
 import ./account { joined }
 import ./helpers {
   baking, by_flavor, close_now, confirm_fill, details, glazed, how_many, jam, kitchen_day,
-  left_on_menu, lemon, ordering, plan_with, set_counts, six, swapping, take_off, taking, tuesday,
-  two_trays,
+  left_on_menu, lemon, ordering, plan_form, plan_with, set_counts, six, swapping, take_off, taking,
+  tuesday, two_trays, walnut,
 }
 import ./main { play }
 import ./people { invited }
-import ./menu
-import ./flavors
 import ./days
+import ./flavors
+import ./menu
 
 // Returns how many Glazed and how many Lemon each box has.
 fn contents(staff: TestClient) -> List<(Size, Size)> {
@@ -234,7 +234,7 @@ test "two people's doughnuts each count once, and an open counts form doesn't pu
   play(() => {
     (admin, _) = two_trays()
     (first, second) = (by_flavor(admin), by_flavor(invited("sam", :staff).0))
-    third = invited("tia", :staff).0.open_tab("{kitchen_day}/plan")
+    third = invited("tia", :staff).0.open_tab(plan_form)
     types_first = each(false, true)
     if types_first { third.type(lemon, "14") }
     take_off(first, "3", glazed)
@@ -281,13 +281,13 @@ test "a flavor that was kept out of a box sells out, and that doesn't stop its p
   play(() => {
     (admin, ann) = two_trays()
     _ = ann.send(ordering("Ann", six()))
-    admin.send(Server.flavors.add(Flavor { name: "Walnut Crunch" }))
-    set_counts(admin, [(glazed, 24), ("Walnut Crunch", 2)])
+    admin.send(Server.flavors.add(Flavor { name: walnut }))
+    set_counts(admin, [(glazed, 24), (walnut, 2)])
     close_now(admin)
     confirm_fill(admin)
     tab = admin.open_tab(kitchen_day)
     expect tab.count(css(".kept-out")) == 1
-    admin.send(taking(2, "Walnut Crunch"))
+    admin.send(taking(2, walnut))
     wait(each(0s, 5s))  // The page may have heard of it by then, or not.
     tab.click("Mark box 1 packed")
     expect details(admin).summary.packed == 1

@@ -15,9 +15,9 @@ import ./helpers {
 import ./kitchen { KitchenBox }
 import ./main { play }
 import ./plain_day { PlainBox, PlainDay, Step, drawn_day, flavor_names }
+import ./flavors
 import ./menu
 import ./my_boxes
-import ./flavors
 import ./orders
 import ./review
 
