@@ -6,10 +6,7 @@ import ../share/allergens { Allergen }
 import ../share/wishes { OrderForm, TakenOff, Wishes }
 import ./account { joined, signed_in }
 import ./days { NewDay }
-import ./helpers {
-  close_now, glazed, jam, labeled_shop, lemon, maple, marking, open_shop, ordering, plan_with,
-  seen_box, set_counts, set_label, six, swapping, tuesday, two_orders,
-}
+import ./helpers { close_now, glazed, jam, labeled_shop, lemon, maple, marking, open_shop, ordering, plan_with, seen_box, set_counts, set_label, six, swapping, tuesday, two_orders }
 import ./main { play }
 import ./people { invited }
 import ./orders

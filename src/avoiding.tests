@@ -5,11 +5,7 @@ import server/scenarios { TestClient, wait }
 import ../share/flavor { Flavor }
 import ../share/wishes { OrderForm, Wishes }
 import ./account { joined }
-import ./helpers {
-  close_now, confirm_fill, details, first_box_form, glazed, kitchen_day, labeled_shop, left_on_menu,
-  lemon, maple, open_shop, order_form, ordering, post_day, set_counts, six, swapping, tuesday,
-  walnut, wednesday,
-}
+import ./helpers { close_now, confirm_fill, details, first_box_form, glazed, kitchen_day, labeled_shop, left_on_menu, lemon, maple, open_shop, order_form, ordering, post_day, set_counts, six, swapping, tuesday, walnut, wednesday }
 import ./main { play }
 import ./flavors
 import ./orders

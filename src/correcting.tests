@@ -70,6 +70,26 @@ test "an allergen that a colleague takes off and puts back stays on" with scenar
   })
 }
 
+test "two people's changes to a flavor and its label all count, after one stop"
+    with scenarios, test_tabs {
+  play(() => {
+    (sam, tia) = open_lemon()
+    for label in ["milk", "Retire it from new menus"] { sam.click(label) }
+    hers = tia.open_tab("/flavors")
+    for label in ["Edit {lemon}", "egg"] { hers.click(label) }
+    hers.type("Description", "Now with curd.")
+    hers.click("Save")
+    wait(each(0s, 5s))  // His page may have heard by then, or not.
+
+    sam.click("Save")
+    expect not saved_flavor(tia, lemon).is_retired
+    press_until_closed(sam, "Save", at_most: 1)
+    saved = saved_flavor(tia, lemon)
+    expect saved.is_retired and saved.description == "Now with curd."
+    expect saved.contains == some([:milk, :egg, :wheat])
+  })
+}
+
 type Turn = sam_ticks | sam_ticks_none | tia_saves
 
 const in_play: List<Allergen> = [:milk, :egg, :wheat]

@@ -1,15 +1,16 @@
-// Opening a dialog again, after a save from it that may or may not have gone through.
+// Doing something again, after a save of it that may or may not have gone through.
 import calls { Seen }
 import test_tabs { BrowserTab, css }
 import server/scenarios { TestClient, wait }
 import ../share/flavor { Flavor }
 import ./helpers {
   baking, by_flavor, close_now, confirm_fill, details, glazed, how_many, jam, kitchen_day, lemon,
-  maple, open_lemon, press_until_closed, saved_flavor, set_counts, set_label, swapping, take_off,
-  tuesday, two_orders, two_trays,
+  maple, marking, open_lemon, post_day, press_until_closed, saved_flavor, set_counts, set_label,
+  swapping, take_off, tuesday, two_orders, two_trays,
 }
 import ./kitchen { DayDetails }
 import ./main { play }
+import ./people { invited }
 import ./flavors
 import ./review
 
@@ -57,6 +58,41 @@ test "a label's correction is saved again after a colleague has undone it"
     for label in ["Edit {lemon}", "egg", "Save"] { sam.click(label) }
     press_until_closed(sam, "Save", at_most: 1)  // It may have been stopped once.
     expect saved_flavor(tia, lemon).contains == some([:egg, :wheat])
+  })
+}
+
+test "a day is removed again after a colleague has posted it again" with scenarios, test_tabs {
+  play(() => {
+    (admin, _) = two_trays()
+    tab = invited("sam", :staff).0.open_tab(kitchen_day)
+    lose_replies(tab, () => {
+      for label in ["Remove this day", "Remove"] { tab.click(label) }
+    })
+
+    post_day(admin, tuesday, [(glazed, 24), (lemon, 12)])
+    wait(10m)
+    for label in ["Remove this day", "Remove"] { tab.click(label) }
+    expect tab.address() == "/kitchen" and tab.has_text(css("main"), "Nothing is posted yet.")
+  })
+}
+
+test "with no dialog, it takes three presses to pack a box that a colleague has unpacked"
+    with scenarios, test_tabs {
+  play(() => {
+    (admin, _, _) = two_orders()
+    close_now(admin)
+    confirm_fill(admin)
+    tab = admin.open_tab(kitchen_day)
+    lose_replies(tab, () => tab.click("Mark box 1 packed"))
+    admin.send(marking(admin, 1, :waiting))
+    wait(10m)
+    for notice in ["has changed since you opened it", "saved only once"] {
+      tab.click("Mark box 1 packed")
+      expect tab.has_text(css("#notices"), notice) and details(admin).summary.packed == 0
+    }
+
+    tab.click("Mark box 1 packed")
+    expect details(admin).summary.packed == 1
   })
 }
 

@@ -7,25 +7,25 @@ import ../share/allergens { Allergen }
 import ../share/day { Count }
 import ../share/wishes { OrderForm, Wishes }
 import ./helpers {
-  close_now, details, first_box_form, glazed, labeled_shop, lemon, maple, order_form, ordering,
-  post_day, set_label, six, tuesday, wednesday,
+  close_now, details, first_box_form, glazed, lemon, maple, order_form, ordering, post_day,
+  set_label, six, thursday, tuesday, two_days, wednesday,
 }
 import ./main { play }
+import ./people { invited }
 import ./orders
-
-// Posts the same menu for Tuesday and Wednesday. Returns the admin and Ann.
-fn two_days() -> (TestClient, TestClient) {
-  counts: [(Str, Count)] = [(glazed, 24), (lemon, 12), (maple, 12)]
-  (admin, ann) = labeled_shop(counts)
-  post_day(admin, wednesday, counts)
-  (admin, ann)
-}
 
 // Has her next order start with these nevers and allergens.
 fn remember(customer: TestClient, wishes: Wishes) {
   number = customer.send(Server.orders.place(wednesday, OrderForm { wishes, name: "ann" }))
   saved = customer.send(Server.orders.saved_form(wednesday, number))
   customer.send(Server.orders.withdraw(wednesday, number, Seen.of(saved)))
+}
+
+// Changes her box from another device, and gives her page time to hear of that.
+fn save_elsewhere(customer: TestClient, wishes: Wishes) {
+  was = customer.send(Server.orders.saved_form(tuesday, 1))
+  _ = customer.send(Server.orders.change(tuesday, 1, Edit.of(was, OrderForm { ..was, wishes })))
+  wait(5s)
 }
 
 fn summary(tab: BrowserTab) -> List<Text> { tab.texts(css(".line, .avoids, .nevers")) }
@@ -107,10 +107,7 @@ test "a half-changed box keeps what she saved for it on another device" with sce
     is_left = each(false, true)
     if is_left { tab.click("Menu") }
 
-    was = ann.send(Server.orders.saved_form(tuesday, 1))
-    change = Edit.of(was, OrderForm { ..was, wishes: elsewhere })
-    _ = ann.send(Server.orders.change(tuesday, 1, change))
-    wait(5s)
+    save_elsewhere(ann, elsewhere)
     if is_left { tab.visit(first_box_form) }
     for label in ["Save changes", "Keep mine", "Save changes"] { tab.click(label) }
     expect ann.send(Server.orders.saved_form(tuesday, 1)).wishes == both
@@ -186,6 +183,58 @@ test "a must-have whose label is corrected is still hers to take out" with scena
     wait(3s)
     tab.click("Place order")
     expect tab.is_visible("Lemon Drizzle contains egg, which this box avoids.")
+  })
+}
+
+test "of two half-built boxes, only the one where she didn't untick an allergen gains it"
+    with scenarios, test_tabs {
+  play(() => {
+    (admin, ann) = two_days()
+    post_day(admin, thursday, [(glazed, 24)])
+    tab = ann.open_tab(order_form)
+    for label in ["One more {maple}", "Menu"] { tab.click(label) }
+    tab.visit("/order/{wednesday}")
+    for label in ["One more {lemon}", "tree nuts", "tree nuts", "Menu"] { tab.click(label) }
+    tab.visit("/order/{thursday}")
+    for label in ["tree nuts", "Place order"] { tab.click(label) }
+
+    tab.visit(order_form)
+    tab.click("Continue here")
+    expect summary(tab) == ["12 × Baker's choice", "Avoids: tree nuts"]
+    tab.visit("/order/{wednesday}")
+    tab.click("Continue here")
+    expect summary(tab) == ["1 × Lemon Drizzle", "11 × Baker's choice"]
+  })
+}
+
+test "a half-built phone order gains nothing from another caller's" with scenarios, test_tabs {
+  play(() => {
+    (_, sam) = (two_days(), invited("sam", :staff).0)
+    tab = sam.open_tab(order_form)
+    for label in ["One more {maple}", "Menu"] { tab.click(label) }
+    tab.visit("/order/{wednesday}")
+    for label in ["tree nuts", "Never {lemon}", "Place order"] { tab.click(label) }
+
+    tab.visit(order_form)
+    tab.click("Place order")
+    expect sam.send(Server.orders.saved_form(tuesday, 1)).wishes == Wishes { must_haves: [maple] }
+  })
+}
+
+test "Use theirs drops what she ticked in a half-changed box" with scenarios, test_tabs {
+  play(() => {
+    (_, ann) = two_days()
+    _ = ann.send(ordering("ann", six(avoids: [:soy])))
+    tab = ann.open_tab(first_box_form)
+    tab.click("milk")
+    save_elsewhere(ann, six(avoids: [:egg, :soy]))
+    expect summary(tab) == ["6 × Baker's choice", "Avoids: milk, egg, soy"]
+
+    tab.click("Save changes")
+    expect tab.is_visible("Keep mine")
+    for label in ["Use theirs", "Save changes"] { tab.click(label) }
+    expect tab.address() == "/boxes"
+    expect ann.send(Server.orders.saved_form(tuesday, 1)).wishes == six(avoids: [:egg, :soy])
   })
 }
 

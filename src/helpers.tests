@@ -91,6 +91,14 @@ pub fn labeled_shop(counts: [(Str, Count)]) -> (TestClient, TestClient) {
 // Posts 24 Glazed and 12 Lemon, both labeled wheat. Returns the admin and Ann.
 pub fn two_trays() -> (TestClient, TestClient) { labeled_shop([(glazed, 24), (lemon, 12)]) }
 
+// Posts the same menu for Tuesday and Wednesday. Returns the admin and Ann.
+pub fn two_days() -> (TestClient, TestClient) {
+  counts: [(Str, Count)] = [(glazed, 24), (lemon, 12), (maple, 12)]
+  (admin, ann) = labeled_shop(counts)
+  post_day(admin, wednesday, counts)
+  (admin, ann)
+}
+
 // ## Reading from the server
 
 pub fn details(staff: TestClient) -> DayDetails { staff.send(Server.kitchen.day_details(tuesday)) }

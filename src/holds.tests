@@ -5,10 +5,7 @@ import test_tabs { BrowserTab, css }
 import server/scenarios { TestClient, wait }
 import ../share/wishes { OrderForm, Progress, Wishes }
 import ./account { joined }
-import ./helpers {
-  close_now, confirm_fill, details, glazed, kitchen_day, labeled_shop, left_on_menu, lemon, marking,
-  ordering, post_day, relabeling, seen_box, set_label, six, tuesday, wednesday,
-}
+import ./helpers { close_now, confirm_fill, details, glazed, kitchen_day, labeled_shop, left_on_menu, lemon, marking, ordering, post_day, relabeling, seen_box, set_label, six, tuesday, wednesday }
 import ./main { play }
 import ./orders
 import ./packing

@@ -1,10 +1,13 @@
 import test_tabs { css }
 import server/scenarios { wait }
+import ../share/wishes { Wishes }
 import ./account { joined }
 import ./helpers {
-  cancel_box, glazed, jam, lemon, maple, open_shop, ordering, set_counts, six, tuesday,
+  cancel_box, close_now, confirm_fill, details, glazed, jam, labeled_shop, lemon, maple, marking,
+  open_shop, ordering, set_counts, six, tuesday, two_days,
 }
 import ./main { play }
+import ./people { invited }
 
 test "a customer sees only their own box, and canceling it frees its must-haves"
     with scenarios, test_tabs {
@@ -60,5 +63,34 @@ test "the earlier boxes are the last twelve, counting those that were canceled" 
     boxes = admin.send(Server.my_boxes.list())
     expect boxes.canceled.map(box => box.number) == [13]
     expect boxes.past.map(box => box.number) == [14, 12, 11, 10, 9, 8, 7, 6, 5, 4, 3]
+  })
+}
+
+test "someone who is no longer staff keeps their phone orders" with scenarios, test_tabs {
+  play(() => {
+    ((admin, _), (sam, sam_id)) = (two_days(), invited("sam", :staff))
+    for caller in ["Cy", "Di"] { _ = sam.send(ordering(caller, six(avoids: [:tree_nuts]))) }
+    admin.send(Server.people.set_role(sam_id, :customer))
+    tab = sam.open_tab("/boxes")
+    expect tab.texts(css("article hgroup p"))
+      == ["Box 1 · Half dozen for Cy", "Box 2 · Half dozen for Di"]
+
+    for label in ["Cancel box 1", "Cancel the box"] { tab.click(label) }
+    for label in ["Change box 2", "tree nuts", "egg", "Save changes"] { tab.click(label) }
+    expect details(admin).boxes.map(box => (box.number, box.wishes)) == [(2, six(avoids: [:egg]))]
+  })
+}
+
+test "a box that later must-haves have emptied is ready for pickup, with every space flagged"
+    with scenarios, test_tabs {
+  play(() => {
+    (admin, ann) = labeled_shop([(glazed, 12), (maple, 24)])
+    _ = ann.send(ordering("Ann", Wishes { avoids: [:tree_nuts] }))
+    _ = joined("bo").send(ordering("Bo", Wishes { must_haves: List.filled(12, Text(glazed)) }))
+    close_now(admin)
+    confirm_fill(admin)
+    admin.send(marking(admin, 1, :packed))
+    tab = ann.open_tab("/boxes")
+    expect tab.is_visible("Ready for pickup") and tab.is_visible("12 spaces couldn't be filled")
   })
 }

@@ -4,10 +4,7 @@ import test_tabs { css, open_tab }
 import server/scenarios { anonymous, becomes_true, kill, start, wait }
 import ./account { join_by_form, joined }
 import ./days { NewDay }
-import ./helpers {
-  cancel_box, details, first_box_form, friday, glazed, jam, lemon, maple, open_shop, order_form,
-  ordering, plan_with, post_day, set_counts, set_label, six, thursday, tuesday, wednesday,
-}
+import ./helpers { cancel_box, details, first_box_form, friday, glazed, jam, lemon, maple, open_shop, order_form, ordering, plan_with, post_day, set_counts, set_label, six, thursday, tuesday, wednesday }
 import ./main { play }
 import ./my_boxes
 import ./review
