@@ -53,28 +53,28 @@ pub fn Wishes.with_allergen(self, allergen: Allergen, is_avoided: Bool, labels: 
 }
 
 // The nevers and allergens that a customer has unticked in one form.
-pub data TakenOff { nevers: List<Text> = [], avoids: List<Allergen> = [] }
+pub data Unticked { nevers: List<Text> = [], avoids: List<Allergen> = [] }
 
-pub fn TakenOff.after(self, was: Wishes, now: Wishes) -> TakenOff {
-  TakenOff {
+pub fn Unticked.after(self, was: Wishes, now: Wishes) -> Unticked {
+  Unticked {
     nevers: (@nevers + was.nevers).filter(flavor => not now.nevers.has(flavor)),
     avoids: (@avoids + was.avoids).filter(allergen => not now.avoids.has(allergen)),
   }
 }
 
-// Adds the nevers and allergens of `others`, apart from any that were taken off this box. A
+// Adds the nevers and allergens of `others`, apart from any that were unticked in this box. A
 // must-have comes off if one that's added rules it out.
-pub fn Wishes.gaining(self, others: Wishes, taken_off: TakenOff, labels: Labels) -> Wishes {
+pub fn Wishes.gaining(self, others: Wishes, unticked: Unticked, labels: Labels) -> Wishes {
   claim result.size == @size
   claim every flavor: Text {
     result.nevers.has(flavor)
-      == (@nevers.has(flavor) or (others.nevers.has(flavor) and not taken_off.nevers.has(flavor)))
+      == (@nevers.has(flavor) or (others.nevers.has(flavor) and not unticked.nevers.has(flavor)))
   }
 
   claim every allergen: Allergen {
     result.avoids.has(allergen)
       == (@avoids.has(allergen)
-        or (others.avoids.has(allergen) and not taken_off.avoids.has(allergen)))
+        or (others.avoids.has(allergen) and not unticked.avoids.has(allergen)))
   }
 
   claim every flavor: Text {
@@ -83,8 +83,8 @@ pub fn Wishes.gaining(self, others: Wishes, taken_off: TakenOff, labels: Labels)
   }
 
   gained = Wishes {
-    nevers: others.nevers.filter(it => not (@nevers.has(it) or taken_off.nevers.has(it))),
-    avoids: others.avoids.filter(it => not (@avoids.has(it) or taken_off.avoids.has(it))),
+    nevers: others.nevers.filter(it => not (@nevers.has(it) or unticked.nevers.has(it))),
+    avoids: others.avoids.filter(it => not (@avoids.has(it) or unticked.avoids.has(it))),
   }
 
   Wishes {
@@ -107,14 +107,3 @@ pub type BoxName = Text
   where not it.is_blank() and it.char_count() <= 100, "Enter a name of up to 100 characters."
 
 pub type Note = Text where it.char_count() <= 200, "Keep the note to 200 characters."
-
-// All that a customer enters. `name` is what to call out at the counter.
-pub data OrderForm {
-  wishes: Wishes,
-  name: BoxName,
-  note: Note = "",
-
-  // These are kept with a half-built box, and aren't saved with an order.
-  taken_off: TakenOff? = none,
-  revision: Int = 0,  // This goes up whenever the nevers or the allergens change.
-}

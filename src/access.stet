@@ -4,7 +4,7 @@ import calls
 import time { Date }
 import server/backend { Staff, User }
 import server/private_rows
-import ../share/allergens { Allergen }
+import ../share/wishes { Wishes }
 import ./roles { Role }
 import ./state { State, Ticket }
 
@@ -37,10 +37,15 @@ pub fn own_boxes(db: State, user: User) -> List<(Date, Int)> {
   db.tickets.all_with_key(it => it.owner, user.id).keys()
 }
 
-// Staff have none, since their boxes are mostly for other people.
-pub fn usual_nevers(db: State, user: User) -> List<Text> {
-  if user.role >= Role.staff.rank() { return [] }
-  if db.last_nevers.get(user.id) is some(nevers) { return nevers }
+// The nevers and allergens that their next order starts with. Staff have none, since their boxes
+// are mostly for other people.
+pub fn remembered(db: State, user: User) -> Wishes {
+  if user.role >= Role.staff.rank() { return Wishes {} }
+  Wishes { nevers: remembered_nevers(db, user), avoids: db.remembered_avoids.get(user.id) else [] }
+}
+
+fn remembered_nevers(db: State, user: User) -> List<Text> {
+  if db.remembered_nevers.get(user.id) is some(nevers) { return nevers }
 
   // Data from an earlier release has only their boxes to go by.
   for (day, number) in own_boxes(db, user).reversed() {
@@ -48,10 +53,6 @@ pub fn usual_nevers(db: State, user: User) -> List<Text> {
   }
 
   []
-}
-
-pub fn usual_avoids(db: State, user: User) -> List<Allergen> {
-  if user.role >= Role.staff.rank() { [] } else { db.last_avoids.get(user.id) else [] }
 }
 
 // Staff have no limit, since they take orders over the phone.

@@ -3,10 +3,14 @@ import server/access_test { Customer }
 import server/scenarios { TestClient, anonymous }
 import server/two_worlds
 import ../share/allergens { Allergen }
-import ../share/wishes { OrderForm, TakenOff, Wishes }
+import ../share/order_form { OrderForm }
+import ../share/wishes { Unticked, Wishes }
 import ./account { joined, signed_in }
 import ./days { NewDay }
-import ./helpers { close_now, glazed, jam, labeled_shop, lemon, maple, marking, open_shop, ordering, plan_with, seen_box, set_counts, set_label, six, swapping, tuesday, two_orders }
+import ./helpers {
+  close_now, glazed, jam, labeled_shop, lemon, maple, marking, open_shop, ordering, plan_with,
+  seen_box, set_counts, set_label, six, swapping, tuesday, two_orders,
+}
 import ./main { play }
 import ./people { invited }
 import ./orders
@@ -177,8 +181,8 @@ fn order_boxes(user: TestClient, name: Str) {
   form = OrderForm { wishes: six([glazed], avoids: Allergen.all.list()), name: "Box of {name}" }
   (kept, dropped) =
     (user.send(ordering(form.name, form.wishes)), user.send(ordering(form.name, form.wishes)))
-  taken_off = TakenOff { nevers: [lemon], avoids: Allergen.all.list() }
-  noted = OrderForm { ..form, note: "Note from {name}", taken_off, revision: 1 }
+  unticked = Unticked { nevers: [lemon], avoids: Allergen.all.list() }
+  noted = OrderForm { ..form, note: "Note from {name}", taken_off: unticked, revision: 1 }
   _ = user.send(Server.orders.change(tuesday, kept, Edit.of(form, noted)))
   _ = user.send(Server.orders.saved_form(tuesday, kept))
   user.send(Server.orders.withdraw(tuesday, dropped, Seen.of(form)))
@@ -189,6 +193,7 @@ fn order_boxes(user: TestClient, name: Str) {
   }
 
   dozen = OrderForm { ..form, wishes: Wishes { size: :dozen } }
-  last = user.send(Server.orders.place(tuesday, OrderForm { ..dozen, taken_off, revision: 1 }))
+  last =
+    user.send(Server.orders.place(tuesday, OrderForm { ..dozen, taken_off: unticked, revision: 1 }))
   user.send(Server.orders.withdraw(tuesday, last, Seen.of(dozen)))
 }

@@ -3,9 +3,14 @@ import calls { Seen }
 import test_tabs { css }
 import server/scenarios { TestClient, wait }
 import ../share/flavor { Flavor }
-import ../share/wishes { OrderForm, Wishes }
+import ../share/order_form { OrderForm }
+import ../share/wishes { Wishes }
 import ./account { joined }
-import ./helpers { close_now, confirm_fill, details, first_box_form, glazed, kitchen_day, labeled_shop, left_on_menu, lemon, maple, open_shop, order_form, ordering, post_day, set_counts, six, swapping, tuesday, walnut, wednesday }
+import ./helpers {
+  close_now, confirm_fill, details, first_box_form, glazed, kitchen_day, labeled_shop, left_on_menu,
+  lemon, maple, new_box_form, open_shop, ordering, post_day, set_counts, six, swapping, tuesday,
+  walnut, wednesday,
+}
 import ./main { play }
 import ./flavors
 import ./orders
@@ -13,7 +18,7 @@ import ./orders
 test "a clashing flavor is neither filled nor swapped in" with scenarios, test_tabs {
   play(() => {
     (admin, ann) = labeled_shop([(glazed, 24), (lemon, 24), (maple, 12)])
-    phone = ann.open_tab(order_form)
+    phone = ann.open_tab(new_box_form)
     for label in ["tree nuts", "Place order"] { phone.click(label) }
     expect phone.texts(css(".avoids")) == ["Avoids: tree nuts"] and phone.count(css(".nevers")) == 0
 
@@ -67,7 +72,7 @@ test "an unlabeled flavor clashes until it's labeled, and can then clear flags"
     tab.type("Description", "Custard.")
     tab.click("Save")
 
-    phone = ann.open_tab(order_form)
+    phone = ann.open_tab(new_box_form)
     phone.click("peanuts")
     expect phone.is_visible("With these allergens, at least 3 spaces would stay empty.")
     phone.click("Place order")
@@ -92,7 +97,7 @@ test "ticking an allergen takes off a clashing must-have, and doesn't make it a 
     with scenarios, test_tabs {
   play(() => {
     (_, ann) = labeled_shop([(glazed, 24), (maple, 12)])
-    tab = ann.open_tab(order_form)
+    tab = ann.open_tab(new_box_form)
     expect tab.is_visible("Labels cover ingredients, and everything shares one kitchen.")
     for flavor in [maple, maple, glazed] { tab.click("One more {flavor}") }
     tab.click("tree nuts")
@@ -114,7 +119,7 @@ test "the warning about too few doughnuts counts a never that clashes only once"
     with scenarios, test_tabs {
   play(() => {
     (_, ann) = labeled_shop([(glazed, 7), (lemon, 2), (maple, 12)])
-    tab = ann.open_tab(order_form)
+    tab = ann.open_tab(new_box_form)
     for label in ["tree nuts", "Never {maple}", "Never {lemon}"] { tab.click(label) }
     expect tab.is_visible("With these nevers and allergens, at least 5 spaces would stay empty.")
   })

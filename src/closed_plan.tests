@@ -3,7 +3,10 @@ import calls { Edit, Seen }
 import tasks
 import test_tabs { css }
 import server/scenarios { TestClient, wait }
-import ./helpers { cancel_box, close_now, confirm_fill, details, glazed, jam, kitchen_day, lemon, maple, marking, ordering, plan_form, plan_with, six, swapping, tuesday, two_orders }
+import ./helpers {
+  cancel_box, close_now, confirm_fill, details, glazed, jam, kitchen_day, lemon, maple, marking,
+  ordering, plan_form, plan_with, six, swapping, tuesday, two_orders,
+}
 import ./kitchen { DayDetails }
 import ./main { play }
 import ./people { invited }

@@ -4,7 +4,10 @@ import test_tabs { BrowserTab, css }
 import server/scenarios { TestClient, wait }
 import ../share/day { Count, Plan }
 import ../share/flavor { Flavor }
-import ./helpers { baking, close_now, cutoff_at, edit_plan, glazed, kitchen_day, lemon, plan_form, plan_with, set_counts, set_cutoff, set_retired, taking, tuesday, two_trays }
+import ./helpers {
+  baking, close_now, cutoff_at, edit_plan, glazed, kitchen_day, lemon, plan_form, plan_with,
+  set_counts, set_cutoff, set_retired, taking, tuesday, two_trays,
+}
 import ./main { play }
 import ./people { invited }
 import ./days

@@ -2,7 +2,10 @@ import test_tabs { css }
 import server/scenarios { TestClient }
 import ../share/flavor { Flavor }
 import ./account { signed_in }
-import ./helpers { glazed, jam, kitchen_day, maple, open_shop, plan_form, plan_with, set_counts, tuesday, two_orders, wednesday }
+import ./helpers {
+  glazed, jam, kitchen_day, maple, open_shop, plan_form, plan_with, set_counts, tuesday, two_orders,
+  wednesday,
+}
 import ./main { play }
 import ./shop { ShopDetails }
 import ./flavors

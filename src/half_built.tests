@@ -4,10 +4,10 @@ import sim
 import test_tabs { BrowserTab, css }
 import server/scenarios { TestClient, wait }
 import ../share/allergens { Allergen }
-import ../share/day { Count }
-import ../share/wishes { OrderForm, Wishes }
+import ../share/order_form { OrderForm }
+import ../share/wishes { Wishes }
 import ./helpers {
-  close_now, details, first_box_form, glazed, lemon, maple, order_form, ordering, post_day,
+  close_now, details, first_box_form, glazed, lemon, maple, new_box_form, ordering, post_day,
   set_label, six, thursday, tuesday, two_days, wednesday,
 }
 import ./main { play }
@@ -34,7 +34,7 @@ test "a half-built box gains the allergen and the never of a later order"
     with scenarios, test_tabs {
   play(() => {
     (admin, ann) = two_days()
-    tab = ann.open_tab(order_form)
+    tab = ann.open_tab(new_box_form)
     tab.click("One more {glazed}")
     stays_open = each(false, true)
     if stays_open { tab.hide() } else { tab.click("Menu") }
@@ -44,7 +44,7 @@ test "a half-built box gains the allergen and the never of a later order"
     if stays_open {
       tab.show()
     } else {
-      tab.visit(order_form)
+      tab.visit(new_box_form)
       tab.click("Continue here")
     }
 
@@ -64,12 +64,12 @@ test "what she takes off a half-built box stays off, and so does a must-have tha
   play(() => {
     (_, ann) = two_days()
     remember(ann, six(avoids: [:soy]))
-    tab = ann.open_tab(order_form)
+    tab = ann.open_tab(new_box_form)
     for label in ["soy", "egg", "One more {maple}", "One more {maple}", "Menu"] { tab.click(label) }
     tab.visit("/order/{wednesday}")
     for label in ["tree nuts", "Place order"] { tab.click(label) }
 
-    tab.visit(order_form)
+    tab.visit(new_box_form)
     tab.click("Continue here")
     expect summary(tab) == ["12 × Baker's choice", "Avoids: tree nuts, egg"]
     tab.click("tree nuts")
@@ -83,7 +83,7 @@ test "what she takes off a half-built box stays off, and so does a must-have tha
 test "a box gains them even if it's ordered before its page has heard" with scenarios, test_tabs {
   play(() => {
     (_, ann) = two_days()
-    tab = ann.open_tab(order_form)
+    tab = ann.open_tab(new_box_form)
     for flavor in [glazed, lemon, maple] { tab.click("One more {flavor}") }
     tab.set_network(:late_request(1s))
     tab.click("Place order")
@@ -114,12 +114,12 @@ test "a half-changed box keeps what she saved for it on another device" with sce
   })
 }
 
-test "a form that she hasn't touched follows her usual ones, and doesn't become a half-built box"
+test "a form that she hasn't touched follows her remembered ones, and doesn't become a half-built box"
     with scenarios, test_tabs {
   play(() => {
     (_, ann) = two_days()
     remember(ann, six(avoids: [:soy]))
-    tab = ann.open_tab(order_form)
+    tab = ann.open_tab(new_box_form)
     remember(ann, six(nevers: [lemon], avoids: [:egg]))
     wait(3s)
     expect summary(tab) == ["12 × Baker's choice", "Avoids: egg", "Never: Lemon Drizzle"]
@@ -132,12 +132,12 @@ test "an allergen that she ticked stays, though for a while a fresh form had it 
     with scenarios, test_tabs {
   play(() => {
     (_, ann) = two_days()
-    tab = ann.open_tab(order_form)
+    tab = ann.open_tab(new_box_form)
     tab.click("egg")
-    for usual in [six(avoids: [:egg]), six()] {
+    for remembered in [six(avoids: [:egg]), six()] {
       tab.click("Menu")
-      remember(ann, usual)
-      tab.visit(order_form)
+      remember(ann, remembered)
+      tab.visit(new_box_form)
       if tab.is_visible("Continue here") { tab.click("Continue here") }
       expect summary(tab) == ["12 × Baker's choice", "Avoids: egg"]
     }
@@ -148,12 +148,12 @@ test "an allergen that a box has gained stays, though a later order leaves it ou
     with scenarios, test_tabs {
   play(() => {
     (_, ann) = two_days()
-    tab = ann.open_tab(order_form)
+    tab = ann.open_tab(new_box_form)
     tab.type("Note for the shop", "At 8")
     for allergen in [Allergen.tree_nuts, :egg] {
       tab.click("Menu")
       remember(ann, six(avoids: [allergen]))
-      tab.visit(order_form)
+      tab.visit(new_box_form)
       tab.click("Continue here")
     }
 
@@ -165,7 +165,7 @@ test "discarding a half-built box forgets what was taken off it" with scenarios,
   play(() => {
     (_, ann) = two_days()
     remember(ann, six(avoids: [:soy]))
-    tab = ann.open_tab(order_form)
+    tab = ann.open_tab(new_box_form)
     for label in ["soy", "One more {glazed}"] { tab.click(label) }
     tab.reload()
     tab.click("Discard")
@@ -176,7 +176,7 @@ test "discarding a half-built box forgets what was taken off it" with scenarios,
 test "a must-have whose label is corrected is still hers to take out" with scenarios, test_tabs {
   play(() => {
     (admin, ann) = two_days()
-    tab = ann.open_tab(order_form)
+    tab = ann.open_tab(new_box_form)
     for label in ["egg", "One more {lemon}"] { tab.click(label) }
     set_label(admin, lemon, some([:egg]))
     remember(ann, six(avoids: [:egg, :soy]))
@@ -191,14 +191,14 @@ test "of two half-built boxes, only the one where she didn't untick an allergen 
   play(() => {
     (admin, ann) = two_days()
     post_day(admin, thursday, [(glazed, 24)])
-    tab = ann.open_tab(order_form)
+    tab = ann.open_tab(new_box_form)
     for label in ["One more {maple}", "Menu"] { tab.click(label) }
     tab.visit("/order/{wednesday}")
     for label in ["One more {lemon}", "tree nuts", "tree nuts", "Menu"] { tab.click(label) }
     tab.visit("/order/{thursday}")
     for label in ["tree nuts", "Place order"] { tab.click(label) }
 
-    tab.visit(order_form)
+    tab.visit(new_box_form)
     tab.click("Continue here")
     expect summary(tab) == ["12 × Baker's choice", "Avoids: tree nuts"]
     tab.visit("/order/{wednesday}")
@@ -210,12 +210,12 @@ test "of two half-built boxes, only the one where she didn't untick an allergen 
 test "a half-built phone order gains nothing from another caller's" with scenarios, test_tabs {
   play(() => {
     (_, sam) = (two_days(), invited("sam", :staff).0)
-    tab = sam.open_tab(order_form)
+    tab = sam.open_tab(new_box_form)
     for label in ["One more {maple}", "Menu"] { tab.click(label) }
     tab.visit("/order/{wednesday}")
     for label in ["tree nuts", "Never {lemon}", "Place order"] { tab.click(label) }
 
-    tab.visit(order_form)
+    tab.visit(new_box_form)
     tab.click("Place order")
     expect sam.send(Server.orders.saved_form(tuesday, 1)).wishes == Wishes { must_haves: [maple] }
   })
@@ -243,7 +243,7 @@ test "Use theirs drops what she ticked in a half-changed box" with scenarios, te
 type Move = tick | rule_out | insist | order_another | order_another_while_away | reload
 
 // What the box should show, written from NOTES.md. It calls an allergen or a never by its button.
-data PlainForm { ticked: Set<Text>, taken_off: Set<Text> = Set(), must_haves: List<Text> = [] }
+data PlainForm { ticked: Set<Text>, unticked: Set<Text> = Set(), must_haves: List<Text> = [] }
 
 fn buttons_for(wishes: Wishes) -> Set<Text> {
   Set.of(wishes.avoids.map(it => Text(it.label)) + wishes.nevers.map(it => "Never {it}"))
@@ -261,10 +261,10 @@ fn PlainForm.tick(edit self, button: Text) {
 fn PlainForm.press(edit self, button: Text) {
   if not @ticked.has(button) { return @tick(button) }
   _ = @ticked.swap_remove(button)
-  @taken_off.add(button)
+  @unticked.add(button)
 }
 
-fn drawn_usual() -> Wishes {
+fn drawn_remembered() -> Wishes {
   six(
     nevers: [lemon, maple].filter(_ => Sim.below(3) == 0).map(it => Text(it)),
     avoids: [Allergen.tree_nuts, :egg].filter(_ => Sim.below(3) == 0),
@@ -276,10 +276,10 @@ test "a box has each allergen and never that it had or she has used since, unles
 ) with scenarios, test_tabs {
   set_time_limit(5m)
   play(() => {
-    (ann, first) = (two_days().1, drawn_usual())
+    (ann, first) = (two_days().1, drawn_remembered())
     remember(ann, first)
     var plain = PlainForm { ticked: buttons_for(first) }
-    tab = ann.open_tab(order_form)
+    tab = ann.open_tab(new_box_form)
     tab.type("Note for the shop", "At 8")
     for move in moves {
       flavor = sim.one_of([lemon, maple])
@@ -300,11 +300,11 @@ test "a box has each allergen and never that it had or she has used since, unles
         }
         :order_another | :order_another_while_away => {
           if move is :order_another_while_away { tab.click("Menu") }
-          usual = drawn_usual()
-          remember(ann, usual)
-          if move is :order_another_while_away { tab.visit(order_form) } else { wait(3s) }
-          for button in buttons_for(usual) {
-            if not plain.taken_off.has(button) { plain.tick(button) }
+          remembered = drawn_remembered()
+          remember(ann, remembered)
+          if move is :order_another_while_away { tab.visit(new_box_form) } else { wait(3s) }
+          for button in buttons_for(remembered) {
+            if not plain.unticked.has(button) { plain.tick(button) }
           }
         }
         :reload => tab.reload()

@@ -11,7 +11,8 @@ import server/scenarios { TestClient }
 import ../share/allergens { Allergen }
 import ../share/day { Batch, Count, Gone, LocalCutoff, Plan }
 import ../share/flavor { Flavor }
-import ../share/wishes { OrderForm, Progress, Wishes }
+import ../share/order_form { OrderForm }
+import ../share/wishes { Progress, Wishes }
 import ./account { joined, signed_in }
 import ./days { NewDay }
 import ./kitchen { DayDetails, KitchenBox }
@@ -38,7 +39,7 @@ pub const walnut: Str = "Walnut Crunch"  // This isn't a classic, so a scene has
 // Tuesday's screens.
 pub const kitchen_day: Str = "/kitchen/2027-03-02"
 pub const plan_form: Str = "/kitchen/2027-03-02/plan"
-pub const order_form: Str = "/order/2027-03-02"
+pub const new_box_form: Str = "/order/2027-03-02"
 pub const first_box_form: Str = "/boxes/2027-03-02/1"
 
 pub fn six(

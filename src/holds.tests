@@ -3,9 +3,13 @@ import calls { Seen }
 import tasks
 import test_tabs { BrowserTab, css }
 import server/scenarios { TestClient, wait }
-import ../share/wishes { OrderForm, Progress, Wishes }
+import ../share/order_form { OrderForm }
+import ../share/wishes { Progress, Wishes }
 import ./account { joined }
-import ./helpers { close_now, confirm_fill, details, glazed, kitchen_day, labeled_shop, left_on_menu, lemon, marking, ordering, post_day, relabeling, seen_box, set_label, six, tuesday, wednesday }
+import ./helpers {
+  close_now, confirm_fill, details, glazed, kitchen_day, labeled_shop, left_on_menu, lemon, marking,
+  ordering, post_day, relabeling, seen_box, set_label, six, tuesday, wednesday,
+}
 import ./main { play }
 import ./orders
 import ./packing

@@ -5,7 +5,10 @@ import server/scenarios { TestClient, becomes_true }
 import ../share/flavor { Flavor }
 import ../share/wishes { Wishes }
 import ./account { joined }
-import ./helpers { close_now, details, glazed, kitchen_day, maple, open_shop, ordering, set_counts, set_retired, six, swapping, walnut }
+import ./helpers {
+  close_now, details, glazed, kitchen_day, maple, open_shop, ordering, set_counts, set_retired, six,
+  swapping, walnut,
+}
 import ./main { play }
 import ./flavors
 import ./orders

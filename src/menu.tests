@@ -1,7 +1,7 @@
 import test_tabs { css, open_tab }
 import server/scenarios { becomes_true }
 import ../share/wishes { Wishes }
-import ./helpers { friday, jam, maple, open_shop, order_form, ordering, post_day, six }
+import ./helpers { friday, jam, maple, new_box_form, open_shop, ordering, post_day, six }
 import ./main { play }
 
 test "a visitor watches the menu appear, run down and sell out" with scenarios, test_tabs {
@@ -24,7 +24,7 @@ test "with several days posted, the soonest is shown first" with scenarios, test
   play(() => {
     post_day(open_shop(), friday, [(jam, 12)])
     tab = open_tab("/")
-    expect tab.attribute("Order a box", "href") == order_form
+    expect tab.attribute("Order a box", "href") == new_box_form
     tab.click("Friday, Mar 5")
     expect tab.attribute("Order a box", "href") == "/order/{friday}"
     expect tab.texts(css(".flavor h3")) == [jam]

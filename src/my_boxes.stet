@@ -3,7 +3,8 @@ import time { Date }
 import server/backend { Now, User }
 import ../share/allergens { Clash, Labels }
 import ../share/day { Stage }
-import ../share/wishes { OrderForm, Progress }
+import ../share/order_form { OrderForm }
+import ../share/wishes { Progress }
 import ./access
 import ./shop_clock
 import ./state { State, Ticket }

@@ -3,39 +3,43 @@ import calls { Edit, Seen }
 import time { Date }
 import server/backend { Tx, User }
 import ../share/allergens { Allergen, Labels, in_order }
-import ../share/wishes { OrderForm, Wishes, count_of }
+import ../share/order_form { OrderForm }
+import ../share/wishes { Wishes, count_of }
 import ./access
 import ./account
 import ./bake { was_offered }
 import ./state { State, new_ticket }
 
-// A new order starts with the customer's name, and the nevers and allergens that they last set.
+// A new order starts with the customer's name, and their remembered nevers and allergens.
 export query blank_form(user: User, db: State) -> OrderForm {
-  OrderForm { wishes: usual_wishes(db, user), name: account.name_of(db, user.id) }
+  OrderForm { wishes: access.remembered(db, user), name: account.name_of(db, user.id) }
 }
 
-// Returns the box's number. If the form says what was taken off, the box gains the customer's other
-// usual nevers and allergens, since their page may not have heard of the latest.
+// Returns the box's number. If the form says what was unticked, the box gains the customer's other
+// remembered nevers and allergens. Otherwise it's placed just as it's written.
 export mutation place(user: User, edit db: State, edit tx: Tx, day: Date, form: OrderForm) -> Int {
-  claim if succeeds { has_saved(db, day, result, with_usual(old db, user, form)) }
+  claim if succeeds {
+    has_saved(db, day, result, with_remembered(old db, user, form))
+  }
+
   claim if succeeds { has_saved_offer(db, day, result) }
 
   claim if succeeds and db.bakes.row(day)?.orders.get(result) is some(order) {
     if form.taken_off is none {
       means_the_same(order.wishes, form.wishes)
     } else {
-      loses_nothing(order.wishes, form, usual_wishes(old db, user), (old db).labels())
+      loses_nothing(order.wishes, form, access.remembered(old db, user), (old db).labels())
     }
   }
 
   access.check_may_order(db, user, day)
   var bake = db.bake(day)
-  wishes = tidied(db, with_usual(db, user, form))
+  wishes = tidied(db, with_remembered(db, user, form))
   number = bake.place(wishes, tx.now, unretired(db), db.labels())
   db.bakes.put(day, bake)
   db.tickets.insert((day, number), new_ticket(user.id, form.name, form.note))
-  db.last_nevers.put(user.id, wishes.nevers)
-  db.last_avoids.put(user.id, wishes.avoids)
+  db.remembered_nevers.put(user.id, wishes.nevers)
+  db.remembered_avoids.put(user.id, wishes.avoids)
   number
 }
 
@@ -64,8 +68,8 @@ export mutation change(
   bake.change(number, wishes, tx.now, unretired(db), db.labels())
   db.bakes.put(day, bake)
   db.tickets.put((day, number), new_ticket(user.id, edited.name, edited.note))
-  if wishes.nevers != was.wishes.nevers { db.last_nevers.put(user.id, wishes.nevers) }
-  if wishes.avoids != was.wishes.avoids { db.last_avoids.put(user.id, wishes.avoids) }
+  if wishes.nevers != was.wishes.nevers { db.remembered_nevers.put(user.id, wishes.nevers) }
+  if wishes.avoids != was.wishes.avoids { db.remembered_avoids.put(user.id, wishes.avoids) }
   own_form(user, db, day, number)
 }
 
@@ -90,19 +94,19 @@ spec fn has_saved(db: State, day: Date, number: Int, asked: Wishes) -> Bool {
   db.bakes.row(day)?.orders.get(number) is some(order) and means_the_same(order.wishes, asked)
 }
 
-// The box has each never and allergen that's in the form, and each usual one that wasn't taken off.
-// A must-have only goes if the box rules it out.
-spec fn loses_nothing(box: Wishes, form: OrderForm, usual: Wishes, labels: Labels) -> Bool {
+// The box has each never and allergen that's in the form, and each remembered one that wasn't
+// unticked. A must-have only goes if the box rules it out.
+spec fn loses_nothing(box: Wishes, form: OrderForm, remembered: Wishes, labels: Labels) -> Bool {
   box.size == form.wishes.size
     and every flavor: Text {
       box.nevers.has(flavor)
         == (form.wishes.nevers.has(flavor)
-          or (usual.nevers.has(flavor) and form.taken_off?.nevers.has(flavor) == false))
+          or (remembered.nevers.has(flavor) and form.taken_off?.nevers.has(flavor) == false))
     }
     and every allergen: Allergen {
       box.avoids.has(allergen)
         == (form.wishes.avoids.has(allergen)
-          or (usual.avoids.has(allergen) and form.taken_off?.avoids.has(allergen) == false))
+          or (remembered.avoids.has(allergen) and form.taken_off?.avoids.has(allergen) == false))
     }
     and every flavor: Text {
       count_of(box.must_haves, flavor) == count_of(form.wishes.must_haves, flavor)
@@ -127,13 +131,9 @@ spec fn means_the_same(wishes: Wishes, asked: Wishes) -> Bool {
     and every allergen: Allergen { wishes.avoids.has(allergen) == asked.avoids.has(allergen) }
 }
 
-fn usual_wishes(db: State, user: User) -> Wishes {
-  Wishes { nevers: access.usual_nevers(db, user), avoids: access.usual_avoids(db, user) }
-}
-
-fn with_usual(db: State, user: User, form: OrderForm) -> Wishes {
-  taken_off = form.taken_off else return form.wishes
-  form.wishes.gaining(usual_wishes(db, user), taken_off, db.labels())
+fn with_remembered(db: State, user: User, form: OrderForm) -> Wishes {
+  unticked = form.taken_off else return form.wishes
+  form.wishes.gaining(access.remembered(db, user), unticked, db.labels())
 }
 
 fn own_form(user: User, db: State, day: Date, number: Int) -> OrderForm {

@@ -4,7 +4,10 @@ import test_tabs { css, open_tab }
 import server/scenarios { anonymous, becomes_true, kill, start, wait }
 import ./account { join_by_form, joined }
 import ./days { NewDay }
-import ./helpers { cancel_box, details, first_box_form, friday, glazed, jam, lemon, maple, open_shop, order_form, ordering, plan_with, post_day, set_counts, set_label, six, thursday, tuesday, wednesday }
+import ./helpers {
+  cancel_box, details, first_box_form, friday, glazed, jam, lemon, maple, new_box_form, open_shop,
+  ordering, plan_with, post_day, set_counts, set_label, six, thursday, tuesday, wednesday,
+}
 import ./main { play }
 import ./my_boxes
 import ./review
@@ -212,14 +215,14 @@ test "a visitor joins, builds a box, and changes it" with scenarios, test_tabs {
     expect tab.address() == "/boxes"
     expect tab.texts(css(".line")) == ["2 × Maple Pecan", "4 × Baker's choice"]
 
-    tab.visit(order_form)
+    tab.visit(new_box_form)
     expect tab.is_visible("Never: Lemon Drizzle, Pistachio") and tab.is_visible("0 of 12 picked")
   })
 }
 
 test "the builder warns of a box that would be short, or overfull" with scenarios, test_tabs {
   play(() => {
-    tab = open_shop().open_tab(order_form)
+    tab = open_shop().open_tab(new_box_form)
     for _ in 0..8 { tab.click("One more {glazed}") }
     tab.click("Half dozen")
     expect tab.is_visible("This box holds 6, so take out 2.")
@@ -231,7 +234,7 @@ test "the builder warns of a box that would be short, or overfull" with scenario
 test "someone who is beaten to a must-have is told, and keeps their other choices"
     with scenarios, test_tabs {
   play(() => {
-    (admin, tab) = (open_shop(), joined("ann").open_tab(order_form))
+    (admin, tab) = (open_shop(), joined("ann").open_tab(new_box_form))
     for flavor in [maple, jam, lemon] { tab.click("One more {flavor}") }
     tab.set_network(:late_request(2s))
     tab.click("Place order")
@@ -251,7 +254,7 @@ test "someone who is beaten to a must-have is told, and keeps their other choice
 
 test "a box is ordered once, whatever the network does" with scenarios, test_tabs {
   play(() => {
-    (_, tab) = (open_shop(), joined("ann").open_tab(order_form))
+    (_, tab) = (open_shop(), joined("ann").open_tab(new_box_form))
     tab.click("Never {lemon}")
     tab.set_network(each(:lost_request(1), :lost_reply(1), :repeat(5s)))
     tab.click("Place order")
@@ -277,7 +280,7 @@ test "a box that's half built outlasts a reload, or a look at the menu" with sce
     (admin, ann) = (open_shop(), joined("ann"))
     set_label(admin, jam, some([:wheat]))
     _ = ann.send(ordering("ann", Wishes { size: :dozen }))
-    tab = ann.open_tab(each(order_form, first_box_form))
+    tab = ann.open_tab(each(new_box_form, first_box_form))
     for label in ["Half dozen", "One more {jam}", "Never {maple}", "egg"] { tab.click(label) }
     tab.type("Note for the shop", "At 8")
     if each(true, false) {
@@ -299,7 +302,7 @@ test "a box that's half built outlasts a reload, or a look at the menu" with sce
 
 test "choices don't come back once they've been ordered, or left" with scenarios, test_tabs {
   play(() => {
-    (_, tab) = (open_shop(), joined("ann").open_tab(order_form))
+    (_, tab) = (open_shop(), joined("ann").open_tab(new_box_form))
     for label in ["One more {jam}", "Place order", "Menu", "Order a box"] { tab.click(label) }
     expect tab.is_visible("0 of 12 picked")
 

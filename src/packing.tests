@@ -2,9 +2,12 @@ import tasks
 import test_tabs { css }
 import server/scenarios { TestClient, wait }
 import ../share/day { Stage }
-import ../share/wishes { OrderForm }
+import ../share/order_form { OrderForm }
 import ./account { joined }
-import ./helpers { close_now, confirm_fill, details, glazed, kitchen_day, lemon, maple, marking, open_shop, set_counts, six, tuesday, two_orders }
+import ./helpers {
+  close_now, confirm_fill, details, glazed, kitchen_day, lemon, maple, marking, open_shop,
+  set_counts, six, tuesday, two_orders,
+}
 import ./main { play }
 import ./people { invited }
 import ./orders

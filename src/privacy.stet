@@ -2,7 +2,7 @@
 import calls { CallError, Edit, Seen }
 import time { Date }
 import server/backend { Tx, User }
-import ../share/wishes { OrderForm }
+import ../share/order_form { OrderForm }
 import ./orders
 import ./state { State }
 

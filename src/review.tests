@@ -1,6 +1,9 @@
 import test_tabs { css }
 import server/scenarios { TestClient, kill, start, wait }
-import ./helpers { close_now, confirm_fill, details, glazed, jam, kitchen_day, lemon, maple, ordering, six, swapping, tuesday, two_orders }
+import ./helpers {
+  close_now, confirm_fill, details, glazed, jam, kitchen_day, lemon, maple, ordering, six, swapping,
+  tuesday, two_orders,
+}
 import ./main { play }
 import ./days
 import ./menu

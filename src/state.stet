@@ -75,12 +75,15 @@ pub type State {
   pub tickets: store.Table<(time.Date, Int), Private<Ticket>, store.InMemory, TicketIndexes> =
     store.Table(),
 
-  // By user id. These are the nevers that they last set, which their next order starts with.
-  pub last_nevers: store.Table<Text, List<Text>> = store.Table(),
-  pub last_avoids: store.Table<Text, List<Allergen>> = store.Table(),  // the same, for allergens
+  // By user id. These are the ones that they last set, which their next order starts with.
+  pub remembered_nevers: store.Table<Text, List<Text>> = store.Table(),
+  pub remembered_avoids: store.Table<Text, List<Allergen>> = store.Table(),
 }
 
-pub State is store.Tables
+pub State is store.Tables {
+  remembered_nevers as "last_nevers"
+  remembered_avoids as "last_avoids"
+}
 
 pub const database = saved_state.Database<State>.new()
 
@@ -103,16 +106,18 @@ pub State is saved_state.Stored {
   // This runs after every change, whichever mutation, job or sign-up made it. If a rule is broken,
   // nothing is saved.
   fn rules(before: State, after: State, edit tx: saved_state.Tx) {
-    State { shop, names, flavors, bakes, tickets, last_nevers, last_avoids } = after
+    State { shop, names, flavors, bakes, tickets, remembered_nevers, remembered_avoids } = after
     is_staff = tx.role >= Role.staff.rank()
 
     only_own_name = names.all_changes(before.names, (member_id, _, _) => member_id == tx.user_id)
     tx.guard_rule("only staff can set someone else's name", only_own_name or is_staff)
 
-    only_own_nevers = last_nevers.all_changes(before.last_nevers, (id, _, _) => id == tx.user_id)
+    only_own_nevers =
+      remembered_nevers.all_changes(before.remembered_nevers, (id, _, _) => id == tx.user_id)
     tx.guard_rule("nobody sets the nevers that another's order starts with", only_own_nevers)
 
-    only_own_avoids = last_avoids.all_changes(before.last_avoids, (id, _, _) => id == tx.user_id)
+    only_own_avoids =
+      remembered_avoids.all_changes(before.remembered_avoids, (id, _, _) => id == tx.user_id)
     tx.guard_rule("nobody sets the allergens that another's order starts with", only_own_avoids)
 
     admins_keep_shop = shop == before.shop or tx.role >= Role.admin.rank()

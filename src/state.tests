@@ -110,13 +110,13 @@ test "only staff can set someone else's name" {
 }
 
 test "nobody sets the nevers that another's order starts with" {
-  expect is_allowed("ann", current => current.last_nevers.put("ann", []))
-  expect not is_allowed("bo", each(0, staff), current => current.last_nevers.put("ann", []))
+  expect is_allowed("ann", current => current.remembered_nevers.put("ann", []))
+  expect not is_allowed("bo", each(0, staff), current => current.remembered_nevers.put("ann", []))
 }
 
 test "nobody sets the allergens that another's order starts with" {
-  expect is_allowed("ann", current => current.last_avoids.put("ann", []))
-  expect not is_allowed("bo", each(0, staff), current => current.last_avoids.put("ann", []))
+  expect is_allowed("ann", current => current.remembered_avoids.put("ann", []))
+  expect not is_allowed("bo", each(0, staff), current => current.remembered_avoids.put("ann", []))
 }
 
 test "only staff change flavors, and none is renamed or removed" {

@@ -6,7 +6,11 @@ import server/scenarios { TestClient, anonymous, kill, start, wait }
 import ../share/flavor { Flavor }
 import ../share/wishes { Wishes }
 import ./account { joined }
-import ./helpers { baking, by_flavor, close_now, confirm_fill, details, glazed, how_many, jam, kitchen_day, left_on_menu, lemon, ordering, plan_form, plan_with, set_counts, six, swapping, take_off, taking, tuesday, two_trays, walnut }
+import ./helpers {
+  baking, by_flavor, close_now, confirm_fill, details, glazed, how_many, jam, kitchen_day,
+  left_on_menu, lemon, ordering, plan_form, plan_with, set_counts, six, swapping, take_off, taking,
+  tuesday, two_trays, walnut,
+}
 import ./main { play }
 import ./people { invited }
 import ./days

@@ -5,10 +5,13 @@ import server/scenarios { TestClient, anonymous, kill, start, wait }
 import ../share/allergens { Allergen, Clash }
 import ../share/day { Batch, Count, LocalCutoff, Plan }
 import ../share/flavor { Flavor }
-import ../share/wishes { OrderForm }
+import ../share/order_form { OrderForm }
 import ./account { joined }
 import ./bake { Bake }
-import ./helpers { cancel_box, close_now, confirm_fill, details, edit_plan, marking, open_shop, ordering, set_label, set_retired, suggested, swapping, taking, tuesday }
+import ./helpers {
+  cancel_box, close_now, confirm_fill, details, edit_plan, marking, open_shop, ordering, set_label,
+  set_retired, suggested, swapping, taking, tuesday,
+}
 import ./kitchen { KitchenBox }
 import ./main { play }
 import ./plain_day { PlainBox, PlainDay, Step, drawn_day, flavor_names }

@@ -2,20 +2,23 @@
 import editing { Draft }
 import ../../share/allergens { Labels }
 import ../../share/flavor { labels_of }
-import ../../share/wishes { BoxSize, OrderForm, TakenOff, Wishes, count_of }
+import ../../share/order_form { OrderForm }
+import ../../share/wishes { BoxSize, Wishes, count_of }
 import ../../src/menu { Menu, MenuItem }
 import ./allergen_views { AllergenBoxes }
 import ./box_views { BoxContents, BoxPicture }
 import ./flavor_choices { FlavorChoice, OtherNevers }
 import ./layout { Field }
+import ./half_built
 import ./wording
 
 // `saved` is what this box has already reserved, and `children` are the form's buttons. The box
-// gains the nevers and allergens in `standing`, which another tab or device can add to.
+// gains the nevers and allergens in `gains_from`, which another tab or device can add to. Those are
+// the remembered ones for a new box, and its own saved ones for a box that's being changed.
 pub view BoxBuilder(
   edit order: Draft<OrderForm>,
   menu: Menu,
-  standing: Wishes,
+  gains_from: Wishes,
   saved: Wishes? = none,
   children: view(),
 ) {
@@ -27,27 +30,16 @@ pub view BoxBuilder(
   })
 
   live labels = labels_of(menu.items.map(item => item.flavor))
-  live taken_off = @order.taken_off.value() else TakenOff {}
 
   task gain {
-    restart on standing, @wishes
+    restart on gains_from, @wishes
 
     await next_draw()  // A form that has no edit of its own has followed by then.
-    gained = @wishes.gaining(standing, @taken_off, @labels)
+    gained = @wishes.gaining(gains_from, half_built.unticked_in(@order), @labels)
     if gained != @wishes { choose(gained) }
   }
 
-  fn choose(chosen: Wishes) {
-    now_off = @taken_off.after(@wishes, chosen)
-    if now_off != @taken_off { @order.taken_off.set(now_off) }
-
-    // The device only keeps what differs from a fresh form, which these may match for a while.
-    if (chosen.nevers, chosen.avoids) != (@wishes.nevers, @wishes.avoids) {
-      @order.revision.set((@order.revision.value() else 0) + 1)
-    }
-
-    @order.wishes.set(chosen)
-  }
+  fn choose(chosen: Wishes) { half_built.set_wishes(edit @order, chosen) }
 
   <div class="stack">
     <div class="row progress">

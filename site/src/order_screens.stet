@@ -4,18 +4,19 @@ import editing { Draft }
 import router
 import time { Date }
 import widgets/toasts
-import ../../share/wishes { OrderForm, TakenOff }
+import ../../share/order_form { OrderForm }
 import ../../src/menu { Menu }
 import ../../src/orders
 import ./box_builder { BoxBuilder }
 import ./layout { Shell }
+import ./half_built
 import ./wording
 
 view NewOrderScreen(day: Date) at "/order/{day}" in Shell {
   live start = await Server.orders.blank_form()
   live days_menu = await Server.menu.for_day(day)
-  var draft = Draft<OrderForm>.blank()
-    .preset((edit new) => new.set(OrderForm { ..@start, taken_off: TakenOff {} }))
+  var draft =
+    Draft<OrderForm>.blank().preset((edit new) => new.set(half_built.with_nothing_unticked(@start)))
 
   <title>"Order a box"</title>
   <main class="flow">
@@ -32,7 +33,7 @@ view NewOrderScreen(day: Date) at "/order/{day}" in Shell {
       }
     >
       <div class="kept"><drafts.Autosave name="new box"/></div>
-      <BoxBuilder order={edit @draft} menu={@days_menu} standing={@start.wishes}>
+      <BoxBuilder order={edit @draft} menu={@days_menu} gains_from={@start.wishes}>
         <button class="primary" disabled={not @days_menu.is_open}>"Place order"</button>
       </BoxBuilder>
     </form>
@@ -61,7 +62,7 @@ view ChangeOrderScreen(day: Date, number: Int) at "/boxes/{day}/{number}" in She
       <BoxBuilder
         order={edit @draft}
         menu={@days_menu}
-        standing={@saved.wishes}
+        gains_from={@saved.wishes}
         saved={@saved.wishes}
       >
         <button class="primary" disabled={not @days_menu.is_open}>"Save changes"</button>
