@@ -11,3 +11,11 @@ pub fn deadline(at: Moment) -> Text {
   weekday = locale.moment_date(at, :short_weekday)
   "{weekday}, {locale.moment_date(at, :month_and_day)} at {locale.moment_time(at)}"
 }
+
+pub fn days_before(count: Int) -> Text {
+  match count {
+    0 => "On the day"
+    1 => "The day before"
+    else => "{count} days before"
+  }
+}
