@@ -13,7 +13,7 @@ import ./dealing
 import ./order { Order, suits }
 
 // The shop's labels aren't part of a day, since a correction applies to every day at once. A method
-// that needs them is passed them, and without them takes every flavor to be unlabeled.
+// that needs them is passed them.
 pub type Bake {
   pub readonly cutoff: Moment,
   pub readonly counts: Map<Text, Count>,         // by flavor

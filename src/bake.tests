@@ -1,40 +1,33 @@
 // A day's rules, tried without a server.
 import ../share/allergens { Allergen }
-import ./helpers { six }
-
-const morning = Moment.epoch()
-const evening = Moment.epoch() + 10h
-
-pub fn bake_of(counts: [(Str, Count)]) -> Bake {
-  Bake(evening, Map.of(counts, ((flavor, count)) => (Text(flavor), count)))
-}
+import ./helpers { bake_of, change_box, evening, morning, no_labels, place_box, six }
 
 // ## Ordering
 
 test "must-haves are reserved, down to the last one" {
   var bake = bake_of([("Glazed", 30), ("Maple", 3)])
-  expect bake.place(six(["Maple", "Maple"]), morning) == 1
-  expect bake.place(six(["Maple", "Maple"]), morning) fails e
+  expect place_box(edit bake, six(["Maple", "Maple"])) == 1
+  expect place_box(edit bake, six(["Maple", "Maple"])) fails e
     and e.message == "We only have 1 Maple left for this day."
-  expect bake.place(six(["Maple"]), morning) == 2
-  expect bake.place(six([each("Maple", "Lemon")]), morning) fails e
+  expect place_box(edit bake, six(["Maple"])) == 2
+  expect place_box(edit bake, six([each("Maple", "Lemon")])) fails e
     and e.message.starts_with("There's no")
 }
 
 test "no more boxes are taken than there are doughnuts for" {
   var bake = bake_of([("Glazed", 12), ("Maple", 6)])
-  _ = bake.place(Wishes { size: :dozen }, morning)
-  expect bake.place(Wishes { size: :dozen }, morning) fails e
+  _ = place_box(edit bake, Wishes { size: :dozen })
+  expect place_box(edit bake, Wishes { size: :dozen }) fails e
     and e.message == "There aren't enough doughnuts left for a box of 12."
-  small = bake.place(six(), morning)
-  expect bake.change(small, Wishes { size: :dozen }, morning) fails _
+  small = place_box(edit bake, six())
+  expect change_box(edit bake, small, Wishes { size: :dozen }) fails _
 }
 
 test "wishes that contradict themselves or overfill the box are refused" {
   var bake = bake_of([("Glazed", 30)])
-  expect bake.place(six(["Glazed"], nevers: ["Glazed"]), morning) fails e
+  expect place_box(edit bake, six(["Glazed"], nevers: ["Glazed"])) fails e
     and e.message == "Glazed can't be both a must-have and a never."
-  expect bake.place(six(List.filled(7, Text("Glazed"))), morning) fails e
+  expect place_box(edit bake, six(List.filled(7, Text("Glazed")))) fails e
     and e.message == "This box only holds 6, so choose fewer must-haves."
 }
 
@@ -42,24 +35,24 @@ test "an unlabeled must-have clashes with each allergen, and one with none of th
   var bake = bake_of([("Glazed", 30)])
   allergen = Allergen.all[each(0..7)]
   wishes = six(["Glazed"], avoids: [allergen])
-  expect bake.place(wishes, morning) fails e
+  expect place_box(edit bake, wishes) fails e
     and e.message
       == "Glazed isn't labeled, so it counts as containing {allergen.label}, which this box avoids."
   var labels: Labels = Map()
   labels["Glazed"] = []
-  expect bake.place(wishes, morning, labels: labels) == 1
+  expect bake.place(wishes, morning, [], labels) == 1
 }
 
 test "a change keeps its own reservations, and frees those that it drops" {
   var bake = bake_of([("Glazed", 10), ("Maple", 2)])
-  first = bake.place(six(["Maple", "Maple"]), morning)
-  second = bake.place(six(), morning)
-  bake.change(first, six(["Maple", "Maple", "Glazed"]), morning)
-  expect bake.change(second, six(["Maple"]), morning) fails _
-  bake.change(first, six(["Maple"]), morning)
-  bake.change(second, six(["Maple"]), morning)
+  first = place_box(edit bake, six(["Maple", "Maple"]))
+  second = place_box(edit bake, six())
+  change_box(edit bake, first, six(["Maple", "Maple", "Glazed"]))
+  expect change_box(edit bake, second, six(["Maple"])) fails _
+  change_box(edit bake, first, six(["Maple"]))
+  change_box(edit bake, second, six(["Maple"]))
   bake.withdraw(first, morning)
-  expect bake.spare("Maple") == 1 and bake.place(six(), morning) == 3
+  expect bake.spare("Maple") == 1 and place_box(edit bake, six()) == 3
 }
 
 test "a box that isn't there can't be withdrawn" {
@@ -69,16 +62,17 @@ test "a box that isn't there can't be withdrawn" {
 
 test "orders close at the very moment of the cutoff" {
   var bake = bake_of([("Glazed", 30)])
-  number = bake.place(six(), evening - 1ms)
-  expect bake.place(six(), evening) fails e and e.message.contains("have closed")
-  expect bake.change(number, six(), evening) fails e and e.message.contains("have closed")
+  number = bake.place(six(), evening - 1ms, [], no_labels)
+  expect bake.place(six(), evening, [], no_labels) fails e and e.message.contains("have closed")
+  expect bake.change(number, six(), evening, [], no_labels) fails e
+    and e.message.contains("have closed")
   expect bake.withdraw(number, evening) fails e and e.message.contains("have closed")
 }
 
 test "a day takes 500 boxes" {
   var bake = bake_of([("Glazed", 9_999)])
-  for _ in 0..500 { _ = bake.place(six(), morning) }
-  expect bake.place(six(), morning) fails e and e.message.contains("any more boxes")
+  for _ in 0..500 { _ = place_box(edit bake, six()) }
+  expect place_box(edit bake, six()) fails e and e.message.contains("any more boxes")
 }
 
 // ## Filling
@@ -86,14 +80,14 @@ test "a day takes 500 boxes" {
 // Box 1 insists on both Maples and rules out Lemon, and box 2 leaves it all to the baker.
 fn two_boxes() -> Bake {
   var bake = bake_of([("Glazed", 20), ("Jam", 9), ("Lemon", 3), ("Maple", 2)])
-  _ = bake.place(six(["Maple", "Maple"], nevers: ["Lemon"]), morning)
-  _ = bake.place(six(), morning)
+  _ = place_box(edit bake, six(["Maple", "Maple"], nevers: ["Lemon"]))
+  _ = place_box(edit bake, six())
   bake
 }
 
 fn two_filled_boxes() -> Bake {
   var bake = two_boxes()
-  bake.close()
+  bake.close(no_labels)
   bake
 }
 
@@ -106,28 +100,28 @@ test "the fill leaves out nevers and other people's must-haves" {
 
 test "a space stays empty sooner than take a never" {
   var bake = bake_of([("Glazed", 20), ("Jam", 2)])
-  _ = bake.place(six(nevers: ["Glazed"]), morning)
-  bake.close()
+  _ = place_box(edit bake, six(nevers: ["Glazed"]))
+  bake.close(no_labels)
   expect bake.order(1).surprises == ["Jam", "Jam"] and bake.empty_spaces() == 4
 }
 
 test "a half dozen and a later dozen share a shortage in proportion" {
   (count, shares) = each((6, [2, 4]), (7, [3, 4]), (12, [4, 8]))
   var bake = bake_of([("Glazed", 18)])
-  _ = bake.place(six(), morning)
-  _ = bake.place(Wishes { size: :dozen }, morning)
-  bake.close()
-  bake.set_counts(bake_of([("Glazed", Count(count))]).counts)
+  _ = place_box(edit bake, six())
+  _ = place_box(edit bake, Wishes { size: :dozen })
+  bake.close(no_labels)
+  bake.set_counts(bake_of([("Glazed", Count(count))]).counts, no_labels)
   expect [1, 2].map(number => bake.order(number).holds("Glazed")) == shares
   expect bake.empty_spaces() == 18 - count
 }
 
 test "must-haves count as filled spaces when a shortage is shared" {
   var bake = bake_of([("Glazed", 12), ("Maple", 6)])
-  _ = bake.place(six(), morning)
-  _ = bake.place(Wishes { size: :dozen, must_haves: List.filled(6, Text("Maple")) }, morning)
-  bake.set_counts(bake_of([("Glazed", 5), ("Maple", 6)]).counts)
-  bake.close()
+  _ = place_box(edit bake, six())
+  _ = place_box(edit bake, Wishes { size: :dozen, must_haves: List.filled(6, Text("Maple")) })
+  bake.set_counts(bake_of([("Glazed", 5), ("Maple", 6)]).counts, no_labels)
+  bake.close(no_labels)
   boxes = [bake.order(1), bake.order(2)]
   expect boxes.map(box => (box.holds("Glazed"), box.holds("Maple"), box.empty_spaces()))
     == [(4, 0, 2), (1, 6, 5)]
@@ -135,18 +129,21 @@ test "must-haves count as filled spaces when a shortage is shared" {
 
 test "a swap can't use a never or a reserved doughnut, or take out a must-have" {
   var bake = two_filled_boxes()
-  expect bake.swap(1, "Jam", "Lemon") fails e and e.message == "This customer has ruled out Lemon."
-  expect bake.swap(2, "Jam", "Maple") fails e and e.message == "There's no Maple to spare."
-  expect bake.swap(1, "Maple", "Jam") fails e and e.message.contains("isn't one of this box's")
+  expect bake.swap(1, "Jam", "Lemon", no_labels) fails e
+    and e.message == "This customer has ruled out Lemon."
+  expect bake.swap(2, "Jam", "Maple", no_labels) fails e
+    and e.message == "There's no Maple to spare."
+  expect bake.swap(1, "Maple", "Jam", no_labels) fails e
+    and e.message.contains("isn't one of this box's")
 }
 
 test "each save of a box replaces what its customer was offered" {
   var bake = bake_of([("Glazed", 12)])
-  _ = bake.place(six(), morning, ["Jam"])
-  _ = bake.place(six(), morning, ["Jam"])
-  bake.change(1, six(), morning, ["Lemon"])
-  bake.set_counts(bake_of([("Jam", 12), ("Lemon", 12)]).counts)
-  bake.close()
+  _ = bake.place(six(), morning, ["Jam"], no_labels)
+  _ = bake.place(six(), morning, ["Jam"], no_labels)
+  bake.change(1, six(), morning, ["Lemon"], no_labels)
+  bake.set_counts(bake_of([("Jam", 12), ("Lemon", 12)]).counts, no_labels)
+  bake.close(no_labels)
   expect bake.order(1).holds("Lemon") == 6 and bake.order(2).holds("Jam") == 6
   expect bake.offers.size == 2
 }
@@ -158,19 +155,19 @@ test "a box from an earlier release takes any flavor but its nevers, until it's 
     last_number: 2,
   }
 
-  bake.change(2, six(nevers: ["Glazed"]), morning)
-  bake.set_counts(bake_of([("Glazed", 12), ("Walnut", 12)]).counts)
-  bake.close()
-  expect bake.order(1).holds("Walnut") == 6 and bake.kept_out(bake.order(1)).is_empty()
-  expect bake.order(2).empty_spaces() == 6 and bake.kept_out(bake.order(2)) == ["Walnut"]
+  change_box(edit bake, 2, six(nevers: ["Glazed"]))
+  bake.set_counts(bake_of([("Glazed", 12), ("Walnut", 12)]).counts, no_labels)
+  bake.close(no_labels)
+  expect bake.order(1).holds("Walnut") == 6 and bake.kept_out(bake.order(1), no_labels).is_empty()
+  expect bake.order(2).empty_spaces() == 6 and bake.kept_out(bake.order(2), no_labels) == ["Walnut"]
 }
 
 test "a swap lasts until the fill is started over" {
   var bake = two_filled_boxes()
-  bake.swap(1, "Jam", "Glazed")
-  bake.close()
+  bake.swap(1, "Jam", "Glazed", no_labels)
+  bake.close(no_labels)
   expect bake.order(1).surprises == ["Glazed", "Glazed", "Glazed", "Jam"]
-  bake.refill()
+  bake.refill(no_labels)
   expect bake.orders == two_filled_boxes().orders
 }
 
@@ -180,10 +177,10 @@ test "the largest day is filled to its last doughnut" {
   var bake =
     Bake(evening, Map.of(List.filled_by(30, i => i), i => (flavors[i], Count(55 + 10 * i))))
   for i in 0..max_boxes {
-    _ = bake.place(Wishes { nevers: [flavors[i % 30], flavors[29 - i % 7]] }, morning)
+    _ = place_box(edit bake, Wishes { nevers: [flavors[i % 30], flavors[29 - i % 7]] })
   }
 
-  bake.close()
+  bake.close(no_labels)
   expect bake.room() == 0 and bake.empty_spaces() == 0
 }
 
@@ -192,13 +189,13 @@ test "the largest day is filled to its last doughnut" {
 test "a count can't go below what's reserved, and nor can its flavor be dropped" {
   var bake = each(two_boxes(), two_filled_boxes())
   fewer = each(bake_of([("Glazed", 20), ("Maple", 1)]), bake_of([("Glazed", 20)]))
-  expect bake.set_counts(fewer.counts) fails e
+  expect bake.set_counts(fewer.counts, no_labels) fails e
     and e.message == "Customers have been promised 2 Maple, so make at least that."
 }
 
 test "new counts are filled from at once, and what's short is flagged" {
   var bake = two_filled_boxes()
-  bake.set_counts(bake_of([("Lemon", 20), ("Maple", 2)]).counts)
+  bake.set_counts(bake_of([("Lemon", 20), ("Maple", 2)]).counts, no_labels)
   expect bake.order(1).empty_spaces() == 4 and bake.order(2).holds("Lemon") == 6
 }
 
@@ -208,39 +205,40 @@ test "a later cutoff opens the orders again, unless packing has begun" {
   bake.set_cutoff(evening + 1h, evening)
   expect bake.is_open(evening) and bake.spare("Glazed") == 20
 
-  bake.close()
-  bake.confirm()
-  bake.set_progress(1, :packed)
+  bake.close(no_labels)
+  bake.confirm(no_labels)
+  bake.set_progress(1, :packed, no_labels)
   if each(true, false) { bake.reopen() }
   expect bake.set_cutoff(evening + 2h, evening) fails e and e.message.contains("Packing has begun")
 }
 
 test "nothing is packed before the fill is confirmed, and the fill can't change after" {
   var bake = two_filled_boxes()
-  expect bake.set_progress(1, each(:packed, :collected)) fails _
-  bake.confirm()
-  expect bake.refill() fails _
-  expect bake.swap(1, "Jam", "Glazed") fails _
-  expect bake.set_counts(bake_of([("Glazed", 99), ("Maple", 99)]).counts) fails _
+  expect bake.set_progress(1, each(:packed, :collected), no_labels) fails _
+  bake.confirm(no_labels)
+  expect bake.refill(no_labels) fails _
+  expect bake.swap(1, "Jam", "Glazed", no_labels) fails _
+  expect bake.set_counts(bake_of([("Glazed", 99), ("Maple", 99)]).counts, no_labels) fails _
 }
 
 test "when a tray is dropped, packed boxes keep what they have and the rest are filled again" {
   var bake = two_filled_boxes()
-  bake.confirm()
-  bake.set_progress(1, :packed)
+  bake.confirm(no_labels)
+  bake.set_progress(1, :packed, no_labels)
   bake.reopen()
-  bake.set_counts(bake_of([("Glazed", 20), ("Jam", 2), ("Maple", 2)]).counts)
+  bake.set_counts(bake_of([("Glazed", 20), ("Jam", 2), ("Maple", 2)]).counts, no_labels)
   expect bake.order(1).holds("Jam") == 2 and bake.order(2).holds("Glazed") == 6
-  expect bake.swap(1, "Jam", "Glazed") fails e and e.message.contains("already been packed")
-  bake.set_progress(1, :collected)
-  expect bake.cancel(1) fails e and e.message == "That box has already been picked up."
+  expect bake.swap(1, "Jam", "Glazed", no_labels) fails e
+    and e.message.contains("already been packed")
+  bake.set_progress(1, :collected, no_labels)
+  expect bake.cancel(1, no_labels) fails e and e.message == "That box has already been picked up."
 }
 
 test "a canceled box's doughnuts go to the flagged spaces" {
   var bake = two_filled_boxes()
-  bake.set_counts(bake_of([("Glazed", 4), ("Maple", 2)]).counts)
+  bake.set_counts(bake_of([("Glazed", 4), ("Maple", 2)]).counts, no_labels)
   expect bake.empty_spaces() == 6
-  bake.cancel(1)
+  bake.cancel(1, no_labels)
   expect bake.empty_spaces() == 0 and bake.order(2).holds("Maple") == 2
 }
 
@@ -253,7 +251,7 @@ fn egg_in(flavors: [Text]) -> Labels {
 // Box 1 avoids egg, and is filled with three Glazed and three Lemon while neither has any.
 fn eggless_box(must_haves: List<Text>) -> Bake {
   var bake = bake_of([("Glazed", 24), ("Lemon", 12)])
-  _ = bake.place(six(must_haves, avoids: [:egg]), morning, labels: egg_in([]))
+  _ = bake.place(six(must_haves, avoids: [:egg]), morning, [], egg_in([]))
   bake.close(egg_in([]))
   bake
 }

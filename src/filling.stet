@@ -2,7 +2,7 @@
 part of bake
 
 // Ends the ordering and fills the boxes, if that hasn't been done yet.
-pub fn Bake.close(edit self, labels: Labels = Map()) {
+pub fn Bake.close(edit self, labels: Labels) {
   // Whatever was ordered, no day is left unfilled at its cutoff.
   claim never panics
   claim terminates
@@ -18,7 +18,7 @@ pub fn Bake.close(edit self, labels: Labels = Map()) {
 }
 
 // Starts the fill over, which undoes any swaps.
-pub fn Bake.refill(edit self, labels: Labels = Map()) {
+pub fn Bake.refill(edit self, labels: Labels) {
   claim succeeds == (old @stage is :reviewing)
   claim if succeeds { @is_well_filled(labels) and not @has_clash_to_clear(labels) }
 
@@ -26,7 +26,7 @@ pub fn Bake.refill(edit self, labels: Labels = Map()) {
   @fill(labels)
 }
 
-pub fn Bake.swap(edit self, number: Int, given: Str, taken: Str, labels: Labels = Map()) {
+pub fn Bake.swap(edit self, number: Int, given: Str, taken: Str, labels: Labels) {
   claim succeeds
     == (old @stage is :reviewing
       and (old @orders).get(number) is some(was)

@@ -8,12 +8,13 @@ import calls { Edit, Seen }
 import test_tabs { BrowserTab, css }
 import time { Date }
 import server/scenarios { TestClient }
-import ../share/allergens { Allergen }
+import ../share/allergens { Allergen, Labels }
 import ../share/day { Batch, Count, Gone, LocalCutoff, Plan }
 import ../share/flavor { Flavor }
 import ../share/order_form { OrderForm }
 import ../share/wishes { Progress, Wishes }
 import ./account { joined, signed_in }
+import ./bake { Bake }
 import ./days { NewDay }
 import ./kitchen { DayDetails, KitchenBox }
 import ./packing { Reason }
@@ -59,6 +60,26 @@ pub fn plan_with(counts: [(Str, Count)]) -> Plan {
     cutoff: cutoff_at(1, 18),
     batches: counts.map(((flavor, count)) => Batch { flavor, count }),
   }
+}
+
+// ## A day with no server
+
+pub const morning = Moment.epoch()
+pub const evening = Moment.epoch() + 10h
+pub const no_labels: Labels = Map()
+
+// Its cutoff is in the evening.
+pub fn bake_of(counts: [(Str, Count)]) -> Bake {
+  Bake(evening, Map.of(counts, ((flavor, count)) => (Text(flavor), count)))
+}
+
+// These two act in the morning, in a shop that has no labels and offers only the day's menu.
+pub fn place_box(edit bake: Bake, wishes: Wishes) -> Int {
+  bake.place(wishes, morning, [], no_labels)
+}
+
+pub fn change_box(edit bake: Bake, number: Int, wishes: Wishes) {
+  bake.change(number, wishes, morning, [], no_labels)
 }
 
 // ## Shops to start from

@@ -130,7 +130,7 @@ pub fn fingerprint(bake: Bake) -> Text {
   codec.hex(sha256.sha256(lines.sorted().join("\n")))
 }
 
-pub fn remedy_for(bake: Bake, labels: Labels = Map()) -> Remedy? {
+pub fn remedy_for(bake: Bake, labels: Labels) -> Remedy? {
   if bake.stage is not :reviewing { return none }
   if bake.has_clash_to_clear(labels) { return Remedy.clear_clashes }
   if bake.empty_spaces() == 0 { return none }

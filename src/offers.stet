@@ -13,7 +13,7 @@ pub fn Bake.accepts(self, order: Order, flavor: Str, labels: Labels) -> Bool {
 }
 
 // The day's flavors that this box would accept, if only its customer had been offered them.
-pub fn Bake.kept_out(self, order: Order, labels: Labels = Map()) -> List<Text> {
+pub fn Bake.kept_out(self, order: Order, labels: Labels) -> List<Text> {
   claim every flavor: Text {
     result.has(flavor)
       == (@counts.has(flavor)

@@ -10,8 +10,8 @@ pub fn Bake.place(
   edit self,
   wishes: Wishes,
   now: Moment,
-  unretired: [Text] = [],
-  labels: Labels = Map(),
+  unretired: [Text],
+  labels: Labels,
 ) -> Int {
   claim succeeds
     == (old @stage is :ordering
@@ -53,8 +53,8 @@ pub fn Bake.change(
   number: Int,
   wishes: Wishes,
   now: Moment,
-  unretired: [Text] = [],
-  labels: Labels = Map(),
+  unretired: [Text],
+  labels: Labels,
 ) {
   claim succeeds
     == (old @stage is :ordering

@@ -2,7 +2,7 @@
 part of bake
 
 // During the review, this fills the boxes again from the new counts.
-pub fn Bake.set_counts(edit self, counts: Map<Text, Count>, labels: Labels = Map()) {
+pub fn Bake.set_counts(edit self, counts: Map<Text, Count>, labels: Labels) {
   claim succeeds
     == (counts == old @counts
       or (old @stage is not :confirmed
@@ -117,7 +117,7 @@ pub fn check_is_ahead(cutoff: Moment, now: Moment) {
 }
 
 // A clashing must-have doesn't stop this, since no fill could take it out.
-pub fn Bake.confirm(edit self, labels: Labels = Map()) {
+pub fn Bake.confirm(edit self, labels: Labels) {
   claim succeeds
     == (old @stage is :reviewing and every _, order in old @orders {
       order.progress is not :waiting
@@ -149,7 +149,7 @@ pub fn Bake.reopen(edit self) {
   @stage = :reviewing
 }
 
-pub fn Bake.set_progress(edit self, number: Int, progress: Progress, labels: Labels = Map()) {
+pub fn Bake.set_progress(edit self, number: Int, progress: Progress, labels: Labels) {
   claim succeeds
     == ((old @orders).get(number) is some(was)
       and (old @stage is :confirmed or (was.progress is not :waiting and progress is not :waiting))
@@ -179,7 +179,7 @@ pub fn Bake.set_progress(edit self, number: Int, progress: Progress, labels: Lab
   @put_order(number, Order { ..order, progress })
 }
 
-pub fn Bake.cancel(edit self, number: Int, labels: Labels = Map()) {
+pub fn Bake.cancel(edit self, number: Int, labels: Labels) {
   claim succeeds == ((old @orders).get(number)?.progress is some(:waiting | :packed))
   claim if succeeds { not @orders.has(number) and @stage == old @stage }
   claim changed_boxes_are_safe(old self, self, labels)

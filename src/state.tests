@@ -2,10 +2,8 @@
 // would notice if a rule were weakened or removed.
 
 import ../share/wishes { Progress }
-import ./bake { bake_of }
-import ./helpers { six, tuesday, wednesday }
+import ./helpers { bake_of, change_box, morning, no_labels, place_box, six, tuesday, wednesday }
 
-const morning = Moment.epoch()
 const staff = Role.staff.rank()
 const plain_ring = SavedFlavor { description: "", look: Look {} }
 
@@ -25,9 +23,9 @@ fn is_allowed(
   place(edit before, "ann")
   if box is :canceled { cancel(edit before) }
   if box is :filled | :confirmed | :collected { close(edit before) }
-  if box is :confirmed | :collected { edit_bake(edit before, bake => bake.confirm()) }
+  if box is :confirmed | :collected { edit_bake(edit before, bake => bake.confirm(no_labels)) }
   if box is :collected {
-    edit_bake(edit before, bake => bake.set_progress(1, :collected))
+    edit_bake(edit before, bake => bake.set_progress(1, :collected, no_labels))
     edit_bake(edit before, bake => bake.reopen())
   }
 
@@ -57,7 +55,7 @@ fn give_ticket(edit current: State, number: Int, owner: Str, note: Str = "") {
 
 fn place(edit current: State, owner: Str) {
   var number = 0
-  edit_bake(edit current, bake => { number = bake.place(six(), morning) })
+  edit_bake(edit current, bake => { number = place_box(edit bake, six()) })
   give_ticket(edit current, number, owner)
 }
 
@@ -66,7 +64,7 @@ fn withdraw(edit current: State) {
   current.tickets.remove((tuesday, 1))
 }
 
-fn drop_box(edit current: State) { edit_bake(edit current, bake => bake.cancel(1)) }
+fn drop_box(edit current: State) { edit_bake(edit current, bake => bake.cancel(1, no_labels)) }
 
 fn give_reason(edit current: State, reason: Str) {
   current.tickets.put((tuesday, 1), Private("ann", Ticket {
@@ -85,23 +83,26 @@ fn cancel(edit current: State) {
 fn replace_day(edit current: State, numbers_used: Int) {
   current.bakes.put(tuesday, bake_of([("Glazed", 30)]))
   for _ in 0..numbers_used {
-    edit_bake(edit current, bake => bake.cancel(bake.place(six(), morning)))
+    edit_bake(edit current, bake => {
+      number = place_box(edit bake, six())
+      bake.cancel(number, no_labels)
+    })
   }
 }
 
 fn insist(edit current: State) {
-  edit_bake(edit current, bake => bake.change(1, six(["Glazed"]), morning))
+  edit_bake(edit current, bake => change_box(edit bake, 1, six(["Glazed"])))
 }
 
 fn avoid_egg(edit current: State) {
-  edit_bake(edit current, bake => bake.change(1, six(avoids: [:egg]), morning))
+  edit_bake(edit current, bake => change_box(edit bake, 1, six(avoids: [:egg])))
 }
 
 fn let_walnut_in(edit current: State) {
-  edit_bake(edit current, bake => bake.change(1, six(), morning, ["Walnut"]))
+  edit_bake(edit current, bake => bake.change(1, six(), morning, ["Walnut"], no_labels))
 }
 
-fn close(edit current: State) { edit_bake(edit current, bake => bake.close()) }
+fn close(edit current: State) { edit_bake(edit current, bake => bake.close(no_labels)) }
 
 test "only staff can set someone else's name" {
   expect is_allowed("ann", current => current.names.put("ann", "Ann"))
@@ -137,12 +138,15 @@ test "a customer changes only their own boxes, while orders are open" {
   expect is_allowed("", now: morning + 10h, close)
   expect not is_allowed("ann", now: morning + 10h, close)
   more = bake_of([("Glazed", 99)])
-  expect not is_allowed("ann", it => edit_bake(edit it, bake => bake.set_counts(more.counts)))
+  expect not is_allowed(
+    "ann",
+    it => edit_bake(edit it, bake => bake.set_counts(more.counts, no_labels)),
+  )
   expect not is_allowed("ann", it => it.bakes.put(wednesday, more))
 
   // This leaves the count as it was, and changes only what the next day starts from.
   expect not is_allowed("ann", it => edit_bake(edit it, bake => {
-    bake.set_counts(more.counts)
+    bake.set_counts(more.counts, no_labels)
     bake.take_off("Glazed", 69)
   }))
 }
@@ -203,16 +207,16 @@ test "a box is packed once it's confirmed, and then doesn't change" {
     "sam",
     staff,
     box: :confirmed,
-    it => edit_bake(edit it, bake => bake.set_progress(1, :packed)),
+    it => edit_bake(edit it, bake => bake.set_progress(1, :packed, no_labels)),
   )
   expect not is_allowed("sam", staff, box: :filled, it => edit_bake(edit it, bake => {
-    bake.confirm()
-    bake.set_progress(1, :packed)
+    bake.confirm(no_labels)
+    bake.set_progress(1, :packed, no_labels)
   }))
 
   var all_jam = bake_of([("Jam", 30)])
-  _ = all_jam.place(six(), morning)
-  all_jam.close()
+  _ = place_box(edit all_jam, six())
+  all_jam.close(no_labels)
   expect is_allowed("sam", staff, box: :filled, it => it.bakes.put(tuesday, all_jam))
   expect not is_allowed(
     "sam",
@@ -251,7 +255,7 @@ fn may_with_jam(
 }
 
 fn ask_for_jam(edit bake: Bake, avoids: List<Allergen>) {
-  bake.change(1, six(["Jam"], avoids: avoids), morning, labels: old_labels())
+  bake.change(1, six(["Jam"], avoids: avoids), morning, [], old_labels())
 }
 
 fn take_as_far_as(edit bake: Bake, progress: Progress) {
