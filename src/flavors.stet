@@ -26,8 +26,12 @@ export mutation add_classics(_: Staff, edit db: State) {
   }
 }
 
-// The flavor keeps its name, whatever the form sends. The page leaves the label out of its edit and
-// sends a correction, since a form would make its editor choose between two whole labels.
+// The flavor keeps its name, whatever the form sends.
+//
+// Change a label by `correction`, since a form would make its editor choose between two whole
+// labels. The label is still in `change`, for two reasons. It stops a save once if a colleague has
+// corrected the label unseen. And a page that was loaded before there were corrections edits it
+// there, so ignoring that would drop an allergen and still say that the flavor was saved.
 export mutation update(
   _: Staff,
   edit db: State,

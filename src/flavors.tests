@@ -172,3 +172,21 @@ test "a form that was opened before a correction doesn't undo it" with scenarios
     expect saved.description == "Now with curd." and saved.contains == some([:egg, :wheat])
   })
 }
+
+test "a page from before corrections can still save a whole label, unless it's out of date"
+    with scenarios {
+  play(() => {
+    admin = open_shop()
+    labels: [List<Allergen>?] = [none, some([]), some([:wheat]), some([:wheat, :egg, :wheat])]
+    as_saved: [List<Allergen>?] = [none, some([]), some([:wheat]), some([:egg, :wheat])]
+    (from, to) = (each(0..4), each(0..4))
+    set_label(admin, lemon, labels[from])
+    was = saved_flavor(admin, lemon)
+    saving = Server.flavors.update(lemon, Edit.of(was, Flavor { ..was, contains: labels[to] }))
+    _ = admin.send(saving)
+    expect saved_flavor(admin, lemon).contains == as_saved[to]
+
+    set_label(admin, lemon, some([:soy]))
+    expect admin.send(saving) fails e and e.code == "changed_elsewhere"
+  })
+}

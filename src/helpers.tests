@@ -8,7 +8,7 @@ import calls { Edit, Seen }
 import test_tabs { BrowserTab, css }
 import time { Date }
 import server/scenarios { TestClient }
-import ../share/allergens { Allergen, Labels }
+import ../share/allergens { Allergen, Correction, Labels }
 import ../share/day { Batch, Count, Gone, LocalCutoff, Plan }
 import ../share/flavor { Flavor }
 import ../share/order_form { OrderForm }
@@ -164,13 +164,17 @@ pub fn marking(staff: TestClient, number: Int, progress: Progress) -> calls.Expo
   Server.packing.set_progress(tuesday, seen_box(staff, number), progress)
 }
 
+// Like the page, this leaves the label out of its edit and sends a correction.
 pub fn relabeling(
   staff: TestClient,
   name: Str,
   contains: List<Allergen>?,
 ) -> calls.ExportCall<Flavor> {
   was = saved_flavor(staff, name)
-  Server.flavors.update(name, Edit.of(was, Flavor { ..was, contains }))
+  added = contains else []
+  removed = (was.contains else []).filter(allergen => not added.has(allergen))
+  correction = Correction { added, removed, says_none: contains?.size == 0 }
+  Server.flavors.update(name, Edit.of(was, was), correction)
 }
 
 // ## Steps through the server
