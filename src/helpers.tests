@@ -11,12 +11,13 @@ import server/scenarios { TestClient }
 import ../share/allergens { Allergen, Correction, Labels }
 import ../share/day { Batch, Count, Gone, LocalCutoff, Plan }
 import ../share/flavor { Flavor }
+import ../share/kitchen_box { KitchenBox }
 import ../share/order_form { OrderForm }
 import ../share/wishes { Progress, Wishes }
 import ./account { joined, signed_in }
 import ./bake { Bake }
 import ./days { NewDay }
-import ./kitchen { DayDetails, KitchenBox }
+import ./kitchen { DayDetails }
 import ./packing { Reason }
 import ./people { invited }
 import ./flavors

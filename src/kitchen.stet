@@ -7,7 +7,7 @@ import extra/data_table { Query, ServerPage }
 import server/backend { Now, Staff }
 import ../share/allergens { Allergen, Clash, Labels }
 import ../share/day { Remedy, Stage }
-import ../share/wishes { Progress, Wishes }
+import ../share/kitchen_box { KitchenBox }
 import ./access
 import ./account
 import ./bake { Bake }
@@ -42,19 +42,6 @@ pub data Tray {
 }
 
 pub Tray is fields.Fields
-
-pub data KitchenBox {
-  key number: Int,
-  name: Text,
-  note: Text,
-  ordered_by: Text,
-  wishes: Wishes,
-  surprises: List<Text>,
-  kept_out: List<Text>,
-  flagged: Int,
-  hold: List<Clash>,  // empty unless it's on hold
-  progress: Progress,
-}
 
 pub data DayDetails {
   summary: DaySummary,

@@ -2,9 +2,10 @@
 import calls { Seen }
 import time { Date }
 import server/backend { Staff }
+import ../share/kitchen_box { KitchenBox }
 import ../share/wishes { Progress }
 import ./access
-import ./kitchen { KitchenBox, box_of }
+import ./kitchen { box_of }
 import ./state { State, canceled_ticket }
 
 pub type Reason = Text
@@ -19,16 +20,8 @@ export mutation set_progress(
 ) {
   var bake = db.bake(day)
   labels = db.labels()
-
-  // A hold may come or go unseen, since the day refuses a held box itself, and says why. So may a
-  // flavor that's kept out, which doesn't change what's packed.
   current = box_of(staff, db, day, bake, seen.value.number, labels)
-  seen.check_unchanged(KitchenBox {
-    ..current,
-    hold: seen.value.hold,
-    kept_out: seen.value.kept_out,
-  })
-
+  Seen.of(seen.value.for_packing()).check_unchanged(current.for_packing())
   bake.set_progress(seen.value.number, progress, labels)
   db.bakes.put(day, bake)
 }

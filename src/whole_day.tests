@@ -5,6 +5,7 @@ import server/scenarios { TestClient, anonymous, kill, start, wait }
 import ../share/allergens { Allergen, Clash }
 import ../share/day { Batch, Count, LocalCutoff, Plan }
 import ../share/flavor { Flavor }
+import ../share/kitchen_box { KitchenBox }
 import ../share/order_form { OrderForm }
 import ./account { joined }
 import ./bake { Bake }
@@ -12,7 +13,7 @@ import ./helpers {
   cancel_box, close_now, confirm_fill, details, edit_plan, marking, open_shop, ordering, set_label,
   set_retired, suggested, swapping, taking, tuesday,
 }
-import ./kitchen { KitchenBox }
+import ./kitchen
 import ./main { play }
 import ./plain_day { PlainBox, PlainDay, Step, drawn_day, flavor_names }
 import ./flavors

@@ -3,13 +3,14 @@ import calls
 import icons { Icon }
 import time { Date }
 import ../../share/day { Stage }
+import ../../share/kitchen_box { KitchenBox }
 import ../../share/wishes { Progress }
-import ../../src/kitchen { KitchenBox, Tray }
+import ../../src/kitchen { Tray }
 import ../../src/packing
 import ./box_dialogs { SwapDialog }
 
 pub view BoxActions(day: Date, stage: Stage, box: KitchenBox, trays: List<Tray>) {
-  live decision = calls.deciding_on(KitchenBox { ..box, hold: [], kept_out: [] })
+  live decision = calls.deciding_on(box.for_packing())
   live is_held = not box.hold.is_empty()
   var is_swapping = false
 

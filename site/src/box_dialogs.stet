@@ -5,7 +5,8 @@ import page
 import time { Date }
 import widgets/dialog
 import ../../share/allergens { clashes }
-import ../../src/kitchen { KitchenBox, Tray }
+import ../../share/kitchen_box { KitchenBox }
+import ../../src/kitchen { Tray }
 import ../../src/packing
 import ../../src/review
 import ./layout { Field }

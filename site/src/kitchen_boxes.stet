@@ -3,8 +3,9 @@ import icons { Icon }
 import text_search
 import time { Date }
 import ../../share/day { Stage }
+import ../../share/kitchen_box { KitchenBox }
 import ../../share/wishes { Progress }
-import ../../src/kitchen { DayDetails, KitchenBox, Tray }
+import ../../src/kitchen { DayDetails, Tray }
 import ./allergen_views { Hold }
 import ./box_actions { BoxActions }
 import ./box_dialogs { CancelButton }
