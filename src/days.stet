@@ -134,8 +134,6 @@ fn next_day(day: Date) -> Date {
   day.plus_days(1) else panic("the calendar runs to the year 9999")
 }
 
-fn is_offered(db: State, flavor: Str) -> Bool { db.flavors.get(flavor)?.is_retired == false }
-
 fn plan_of(db: State, day: Date) -> Plan {
   bake = db.bake(day)
   Plan {
@@ -146,14 +144,14 @@ fn plan_of(db: State, day: Date) -> Plan {
 
 // Gives a row for each flavor that's on the menu or could be added to it.
 fn batches_of(db: State, counts: Map<Text, Count>) -> List<Batch> {
-  listed = db.flavors.all().keys().filter(flavor => counts.has(flavor) or is_offered(db, flavor))
+  listed = db.flavors.all().keys().filter(flavor => counts.has(flavor) or db.is_unretired(flavor))
   listed.map(flavor => Batch { flavor, count: counts.get(flavor) else 0 })
 }
 
 fn counts_of(db: State, batches: [Batch], posted: Map<Text, Count>) -> Map<Text, Count> {
   var counts = Map<Text, Count>()
   for batch in batches.filter(it => it.count > 0).sorted_by(it => it.flavor[..]) {
-    if not (posted.has(batch.flavor) or is_offered(db, batch.flavor)) {
+    if not (posted.has(batch.flavor) or db.is_unretired(batch.flavor)) {
       fail calls.invalid("The shop doesn't make {batch.flavor} now.")
     }
 

@@ -35,7 +35,7 @@ export mutation place(user: User, edit db: State, edit tx: Tx, day: Date, form: 
   access.check_may_order(db, user, day)
   var bake = db.bake(day)
   wishes = tidied(db, with_remembered(db, user, form))
-  number = bake.place(wishes, tx.now, unretired(db), db.labels())
+  number = bake.place(wishes, tx.now, db.unretired(), db.labels())
   db.bakes.put(day, bake)
   db.tickets.insert((day, number), new_ticket(user.id, form.name, form.note))
   db.remembered_nevers.put(user.id, wishes.nevers)
@@ -65,7 +65,7 @@ export mutation change(
   edited = form.over(was)
   var bake = db.bake(day)
   wishes = tidied(db, edited.wishes)
-  bake.change(number, wishes, tx.now, unretired(db), db.labels())
+  bake.change(number, wishes, tx.now, db.unretired(), db.labels())
   db.bakes.put(day, bake)
   db.tickets.put((day, number), new_ticket(user.id, edited.name, edited.note))
   if wishes.nevers != was.wishes.nevers { db.remembered_nevers.put(user.id, wishes.nevers) }
@@ -139,10 +139,6 @@ fn with_remembered(db: State, user: User, form: OrderForm) -> Wishes {
 fn own_form(user: User, db: State, day: Date, number: Int) -> OrderForm {
   ticket = access.own_ticket(db, user, day, number)
   OrderForm { wishes: db.bake(day).order(number).wishes, name: ticket.name, note: ticket.note }
-}
-
-fn unretired(db: State) -> List<Text> {
-  db.flavors.all().keys().filter(flavor => db.flavors.get(flavor)?.is_retired == false)
 }
 
 // A misspelled never would rule nothing out, so it's refused.

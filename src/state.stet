@@ -286,6 +286,13 @@ pub fn State.labels(self) -> Labels {
   labels
 }
 
+// Whether the shop has this flavor, and hasn't retired it.
+pub fn State.is_unretired(self, flavor: Str) -> Bool { @flavors.get(flavor)?.is_retired == false }
+
+pub fn State.unretired(self) -> List<Text> {
+  @flavors.all().keys().filter(flavor => @is_unretired(flavor))
+}
+
 fn State.owner_of(self, day: time.Date, number: Int) -> Text? { @tickets.get((day, number))?.owner }
 
 // Every rule on allergens rests on `clashes` and `labels`, so this says what they mean together.
